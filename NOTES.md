@@ -1,0 +1,32 @@
+# Notes
+
+## Open questions about the spec
+Each has the answer that the app gives today.
+
+- **What if someone listens first, and hands out aid in that village later?** All of their interviews there then count as a distributor's, even the earlier ones. That can waste honest interviews, but it can't make a village look satisfied.
+- **How many independent interviews does "satisfied" take?** The spec only rules out none. The app asks for five, as it does for a gap.
+- **How large a gap suggests politeness?** 25 points. With five interviews of each kind, one household is 20 points, so one household is never enough. It's a reason to look closer, and not a test of significance.
+- **Should field workers see a village's findings?** They don't, since totals give away what other workers entered.
+- **Do interviews go out of date, as after a second delivery?** They don't. A village's page says when it was last heard independently.
+- **Is the Urdu wording right?** No native speaker has checked it, and there's no Sindhi, Saraiki, Balochi or Pashto.
+
+## Rules that must always hold
+
+### Who may see and do what
+- A visitor sees only the sign-in form. Nobody joins without a coordinator's invitation.
+- A field worker can read only the interviews that they entered, and learns nothing about anyone else's. They also see the list of villages, and the visits that they've been asked to make.
+- A coordinator can read every interview, and sees the findings.
+- Nobody can enter an interview in someone else's name. Only the person who entered one can correct or delete it, so not even a coordinator can improve an answer.
+- Only a coordinator manages villages and people, lists someone as a distributor, or asks for a visit.
+
+### Interviews
+- An interview has no place for a household's name. Every answer is a choice, and nothing is typed.
+- Every interview is of a village on the list, and says whether its worker also handed out aid there.
+- No interview is dated later than today in Pakistan.
+- An interview is saved once, however often a poor connection sends it.
+
+### Findings
+- A village is never shown as satisfied on distributors' interviews alone.
+- A gap is reported only with five interviews of each kind, from that same village.
+- Someone who handed out aid in a village never counts as independent there. It's enough that one of their interviews there says so, or that a coordinator has listed them. Neither can overrule the other.
+- Nobody is asked for an independent visit to a village where they handed out aid.
