@@ -2,8 +2,10 @@ import server/access_test { Customer }
 import server/scenarios { anonymous }
 import server/two_worlds
 import ./account { coordinator }
+import ./interviews { answers, enter }
 import ./main { play }
 import ./people { invited }
+import ./villages { add_village }
 
 // This fails if a field worker can see or change what's another's, or use what's only for
 // coordinators. It finds each export by itself.
@@ -12,6 +14,7 @@ test "each route keeps users apart" with scenarios {
   access_test.run(play, set_up_users, [
     :shared("/_calls/reset/*"),
     :shared("/_calls/villages/list"),
+    :shared_input("/_calls/interviews/*", "village_id"),
   ])
 }
 
@@ -35,6 +38,8 @@ fn set_up_users(name: Str) -> Customer {
   ((worker, _), (signed_out, _), nadia) = (invited(name), invited("old-{name}"), coordinator())
   expect signed_out.post("/_calls/sign_out", "").status() == 204
   (leaver, leaver_id) = invited("left-{name}", :coordinator)
+  village = add_village(nadia, "Goth {name}")
+  for author in [copy worker, copy leaver] { _ = enter(author, answers(village, :independent)) }
   Customer {
     people: [worker],
     staff: [copy nadia],

@@ -3,9 +3,24 @@
 
 const goth = Village { name: "Goth Sono", district: "Dadu" }
 
+fn interview_by(worker_id: Str, village_id: Str = "goth", days_on: Int = 0) -> Private<Interview> {
+  Private(worker_id, Interview {
+    village_id,
+    date: time.date(Moment.epoch()).plus_days(days_on) else never,
+    asker: :independent,
+    enough: :no,
+    fair: :no,
+    needs: [],
+    entered_at: Moment.epoch(),
+  })
+}
+
+// Asif has entered an interview in Goth Sono. Nobody has been to Miro Khan.
 fn sample_state() -> State {
   var sample = State {}
   sample.villages.insert("goth", goth)
+  sample.villages.insert("miro", Village { name: "Miro Khan", district: "Qambar" })
+  sample.interviews.insert("first", interview_by("asif"))
   sample
 }
 
@@ -28,5 +43,27 @@ test "only a coordinator changes the villages" {
   (id, renamed) = (each("goth", "new"), Village { ..goth, name: "Goth Ali" })
   expect is_allowed("nadia", db => db.villages.put(id, renamed))
   expect not is_allowed("asif", db => db.villages.put(id, renamed))
-  expect not is_allowed("asif", db => db.villages.remove("goth"))
+  expect not is_allowed("asif", db => db.villages.remove("miro"))
+}
+
+test "an interview is only ever changed by its worker" {
+  (id, other) = (each("first", "new"), each("bina", "nadia"))
+  expect is_allowed("asif", db => db.interviews.put(id, interview_by("asif", "miro")))
+  expect is_allowed("asif", db => db.interviews.remove("first"))
+  expect not is_allowed(other, db => db.interviews.put(id, interview_by("asif", "miro")))
+  expect not is_allowed(other, db => db.interviews.put("first", interview_by(other)))
+  expect not is_allowed(other, db => db.interviews.remove("first"))
+}
+
+test "no interview is dated after today" {
+  id = each("first", "new")
+  expect is_allowed("asif", db => db.interviews.put(id, interview_by("asif", days_on: -1)))
+  expect not is_allowed("asif", db => db.interviews.put(id, interview_by("asif", days_on: 1)))
+}
+
+test "an interview's village is on the list, and stays there" {
+  id = each("first", "new")
+  expect not is_allowed("asif", db => db.interviews.put(id, interview_by("asif", "nowhere")))
+  expect not is_allowed("nadia", db => db.villages.remove("goth"))
+  expect is_allowed("nadia", db => db.villages.remove("miro"))
 }

@@ -1,0 +1,43 @@
+// Who may read and change which interviews. They're saved as private rows, and main.stet claims
+// that `read` is the only way for a query or a mutation to look inside one.
+import server/backend { User }
+import server/private_rows { Private }
+import ./roles { Role }
+import ./state { Interview, State }
+
+// Who is asking. Only this module can make one, so an export can't ask as someone else.
+pub check Viewer { pub readonly id: Text, pub readonly is_coordinator: Bool }
+
+pub fn viewer(user: User) -> Viewer {
+  claim result.id == user.id and result.is_coordinator == (user.role >= Role.coordinator.rank())
+
+  Viewer { id: user.id, is_coordinator: roles.with_rank(user.role) is :coordinator }
+}
+
+// An interview that has been read, with its id and who entered it.
+pub data Entry { id: Text, worker_id: Text, interview: Interview }
+
+pub fn read(viewer: Viewer, id: Str, stored: Private<Interview>) -> Entry? {
+  // Field workers can read only the interviews they entered, and a coordinator can read them all.
+  claim (result is not none) == (stored.owner == viewer.id or viewer.is_coordinator)
+  claim if result is some(entry) { entry.id == id and entry.worker_id == stored.owner }
+
+  owner = if viewer.is_coordinator { stored.owner } else { viewer.id }
+  interview = try stored.read(private_rows.read_as(owner))
+  Entry { id, worker_id: stored.owner, interview }
+}
+
+// The interviews that the viewer entered.
+pub fn own_entries(db: State, viewer: Viewer) -> List<Entry> {
+  read_each(db, viewer, db.interviews.all_with_key(it => it.worker, viewer.id).keys())
+}
+
+// All the interviews that the viewer may read.
+pub fn entries(db: State, viewer: Viewer) -> List<Entry> {
+  if not viewer.is_coordinator { return own_entries(db, viewer) }
+  read_each(db, viewer, db.interviews.all().keys())
+}
+
+fn read_each(db: State, viewer: Viewer, ids: [Text]) -> List<Entry> {
+  ids.filter_map(id => read(viewer, id, try db.interviews.get(id)))
+}

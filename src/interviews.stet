@@ -1,0 +1,51 @@
+// Entering an interview.
+import calls
+import time
+import server/backend { After, Tx, User }
+import server/private_rows { Private }
+import ../share/survey { Answer, Asker, Need }
+import ./ids
+import ./state { Interview, State }
+
+// What the form holds. `asker` has no default, so that nobody is taken for independent unasked.
+pub data Details {
+  village_id: Text?,
+  date: time.Date,
+  asker: Asker,
+  enough: Answer,
+  fair: Answer,
+  needs: List<Need> = [],
+}
+
+// Returns the new interview's id.
+export mutation add(_: User, details: Details) -> After<NewInterview, Text> {
+  After(NewInterview { id: ids.random_id(), details })
+}
+
+data NewInterview { id: Text, details: Details }
+
+NewInterview is backend.Change {
+  fn save(self, _: User, edit db: State, edit tx: Tx) -> Text {
+    interview = checked_interview(db, @details, now: tx.now, entered_at: tx.now)
+    db.interviews.insert(@id, Private(tx.user_id, interview))
+    copy @id
+  }
+}
+
+fn checked_interview(db: State, details: Details, now: Moment, entered_at: Moment) -> Interview {
+  Details { village_id, date, asker, enough, fair, needs } = details
+  id = village_id else fail calls.invalid("Choose a village.", field: "village_id")
+  if not db.villages.has(id) {
+    fail calls.invalid("That village is no longer on the list.", field: "village_id")
+  }
+
+  if date > survey.today(now) {
+    fail calls.invalid("That day hasn't come yet.", field: "date")
+  }
+
+  // A date field takes "27" for the year 27.
+  if date.year < 2000 { fail calls.invalid("Check the year.", field: "date") }
+
+  each_need_once = Need.all.filter(need => needs.has(need))
+  Interview { village_id: id, date, asker, enough, fair, needs: each_need_once, entered_at }
+}
