@@ -8,7 +8,7 @@ Each has the answer that the app gives today.
 - **How large a gap suggests politeness?** 25 points. With five interviews of each kind, one household is 20 points, so one household is never enough. It's a reason to look closer, and not a test of significance.
 - **Should field workers see a village's findings?** They don't, since totals give away what other workers entered.
 - **Do interviews go out of date, as after a second delivery?** They don't. A village's page says when it was last heard independently.
-- **Is the Urdu wording right?** No native speaker has checked it, and there's no Sindhi, Saraiki, Balochi or Pashto.
+- **Is the Roman Urdu wording right?** No native speaker has checked it, and there's no Sindhi, Saraiki, Balochi or Pashto.
 
 ## Rules that must always hold
 

@@ -9,3 +9,6 @@
 .sign-in-again[open] { display: grid; gap: 1rem }
 .sign-in-again > .row { order: -1 }
 .sign-in-again::backdrop { background: var(--background) }
+
+form.interview { max-width: 44rem; gap: 1rem }
+form.interview footer .primary { min-height: 3rem; flex: 1 }

@@ -1,3 +1,4 @@
+import test_tabs { BrowserTab, css, role }
 import time
 import server/scenarios { TestClient, anonymous, wait }
 import ./account { coordinator }
@@ -50,5 +51,78 @@ test "an interview can't be dated after today, which begins at midnight in Pakis
     _ = enter(asif, Details { ..on_tuesday, date: day("2022-09-01") })
     expect enter(asif, Details { ..on_tuesday, date: day("0027-03-01") }) fails e
       and e.message == "Check the year."
+  })
+}
+
+// ## Through the page
+
+pub fn choose_village(tab: BrowserTab, label: Str) {
+  tab.type("Village", label.first_bytes(4))
+  tab.click(role(:option, label))
+}
+
+pub fn choose_answers(tab: BrowserTab, enough: Answer, fair: Answer) {
+  tab.click(css("#question-enough input[value={enough.name}]"))
+  tab.click(css("#question-fair input[value={fair.name}]"))
+}
+
+// Returns Asif, and his page with an interview in Goth Sono that's ready to save.
+fn filled_form() -> (TestClient, BrowserTab) {
+  ((asif, _), nadia) = (invited("Asif"), coordinator())
+  for name in ["Goth Sono", "Miro Khan"] { _ = add_village(nadia, name) }
+  tab = asif.open_tab("/")
+  choose_village(tab, "Goth Sono, Dadu")
+  tab.click("No, I only listen")
+  choose_answers(tab, :partly, :no)
+  tab.click(css("input[value=water]"))
+  (asif, tab)
+}
+
+const saved = "Saved. Ready for the next household."
+
+test "the next household starts with the same village and day, and no answers"
+    with scenarios, test_tabs {
+  play(() => {
+    (_, tab) = filled_form()
+    expect tab.value("Date") == "2027-03-01"
+    tab.type("Date", "2027-02-27")
+    tab.click("Save interview")
+    expect tab.is_visible(saved)
+    expect tab.value("Village") == "Goth Sono, Dadu" and tab.value("Date") == "2027-02-27"
+    expect tab.is_checked("No, I only listen") and tab.count(css("input:checked")) == 1
+  })
+}
+
+test "a form that's left open overnight moves on to the new day" with scenarios, test_tabs {
+  play(() => {
+    (_, tab) = filled_form()
+    tab.click("Save interview")
+    wait(11h)
+    expect tab.value("Date") == "2027-03-02"
+  })
+}
+
+test "in another village, a worker has to say again whether they handed out aid"
+    with scenarios, test_tabs {
+  play(() => {
+    (_, tab) = filled_form()
+    choose_village(tab, "Miro Khan, Dadu")
+    tab.click("Save interview")
+    expect not tab.is_visible(saved) and tab.count(css(".field-error")) == 1
+    tab.click("Yes, I handed out aid")
+    tab.click("Save interview")
+    expect tab.is_visible(saved)
+  })
+}
+
+test "a refused date is explained, and the answers last through a reload"
+    with scenarios, test_tabs {
+  play(() => {
+    (_, tab) = filled_form()
+    tab.type("Date", "2027-03-09")
+    tab.click("Save interview")
+    expect tab.is_visible("That day hasn't come yet.")
+    tab.reload()
+    expect tab.value("Village") == "Goth Sono, Dadu" and tab.count(css("input:checked")) == 4
   })
 }

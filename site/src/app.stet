@@ -5,15 +5,21 @@ import site
 import ./layout { Layout, Shell }
 import ./account_screen
 import ./people_screen
+import ./record_screen
 import ./reset_screens
 import ./sign_in { SignInForm }
 import ./villages_screen
+import ../../src/account
 
 const config = site.Config {}
 
 // Sends each person to the screen that they use most.
 view Home() at "/" in Shell {
-  task go_on { router.replace("/villages") }
+  live me = await Server.account.me()
+
+  task go_on {
+    router.replace(if @me.is_coordinator { "/villages" } else { "/record" })
+  }
 }
 
 // This takes a screen's place if there's no such address, or if a query that the screen awaits is

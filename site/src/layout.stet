@@ -1,7 +1,9 @@
 // What the screens share.
 import avatar { Avatar }
+import drafts
 import icons { Icon }
 import router
+import widgets/toasts
 import ./sign_in { SignInAgain }
 import ../../src/account
 
@@ -30,6 +32,7 @@ pub view Shell(children: view()) in Layout {
     <header>
       <a class="brand" href="/"><Icon name={icons.ear}/>"Who Asked the Question"</a>
       <nav>
+        <NavLink to="record" icon={icons.circle_plus}>"Record"</NavLink>
         if @me.is_coordinator {
           <NavLink to="villages" icon={icons.map_pin}>"Villages"</NavLink>
           <NavLink to="people" icon={icons.users}>"People"</NavLink>
@@ -42,8 +45,12 @@ pub view Shell(children: view()) in Layout {
         </button>
       </div>
     </header>
-    <main class="flow">children()</main>
+    <main class="flow">
+      children()
+      <drafts.UnsavedDrafts/>
+    </main>
   </div>
+  <toasts.ToastList/>
 }
 
 view NavLink(to: Str, icon: icons.Drawing, children: view()) {

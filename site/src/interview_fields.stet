@@ -1,0 +1,101 @@
+// The fields of an interview, for entering one and for correcting it.
+import editing { Draft }
+import text_search
+import widgets/combobox { Option }
+import ../../share/survey { Answer, Asker, Need, Question }
+import ../../src/interviews { Details }
+import ../../src/villages { ListedVillage }
+import ./wording { Phrase }
+
+pub view InterviewFields(edit draft: Draft<Details>, villages: List<ListedVillage>) {
+  <div class="card stack">
+    <div class="place">
+      // Whether someone handed out aid is a fact about one village, so a new one asks again.
+      <VillageField
+        village_id={edit @draft.village_id}
+        villages={villages}
+        on.change={@draft.asker = Draft<Asker>.blank()}
+      />
+      <div><label>"Date" <input type="date" value={edit @draft.date} required/></label></div>
+    </div>
+    <AskerField asker={edit @draft.asker}/>
+  </div>
+  <div class="card stack questions">
+    <AnswerField question={:enough} answer={edit @draft.enough}/>
+    <AnswerField question={:fair} answer={edit @draft.fair}/>
+    <NeedsField needs={edit @draft.needs}/>
+  </div>
+}
+
+view VillageField(edit village_id: Draft<Text?>, villages: List<ListedVillage>, on.change) {
+  var search = ""
+  live options = villages.map(it => Option { value: it.id, label: "{it.name}, {it.district}" })
+
+  <div>
+    <label>
+      "Village"
+      <combobox.SelectField
+        value={edit @village_id}
+        options={@options.filter(option => text_search.contains(option.label, @search))}
+        saved={@options.first_where(option => option.value == @village_id.text())}
+        mode={:auto_highlight}
+        no_options="Not on the list. Ask your coordinator to add it."
+        placeholder="Type to search"
+        required
+        on.search={@search = value}
+        on.change={on.change()}
+      />
+    </label>
+  </div>
+}
+
+view AskerField(edit asker: Draft<Asker>) {
+  <fieldset>
+    <legend>"Did you also hand out aid in this village?"</legend>
+    <div class="choices">
+      <label class="choice">
+        <input type="radio" value="distributor" checked={edit @asker}/>
+        <span>"Yes, I handed out aid"</span>
+      </label>
+      <label class="choice">
+        <input type="radio" value="independent" checked={edit @asker}/>
+        <span>"No, I only listen"</span>
+      </label>
+    </div>
+  </fieldset>
+}
+
+view AnswerField(question: Question, edit answer: Draft<Answer>) {
+  <fieldset id="question-{question.name}" tabindex="-1">
+    <legend><BothLanguages phrase={wording.question(question)}/></legend>
+    <div class="choices">
+      for choice in Answer.all {
+        <label class="choice">
+          <input type="radio" value={choice.name} checked={edit @answer}/>
+          <BothLanguages phrase={wording.answer(choice)}/>
+        </label>
+      }
+    </div>
+  </fieldset>
+}
+
+view NeedsField(edit needs: Draft<List<Need>>) {
+  <fieldset>
+    <legend><BothLanguages phrase={wording.needs_question}/></legend>
+    <div class="choices needs">
+      for need in Need.all {
+        <label class="choice">
+          <input type="checkbox" value={need.name} checked={edit @needs}/>
+          <BothLanguages phrase={wording.need(need)}/>
+        </label>
+      }
+    </div>
+  </fieldset>
+}
+
+view BothLanguages(phrase: Phrase) {
+  <span class="both">
+    <span>{phrase.english}</span>
+    <span lang="ur-Latn">{phrase.urdu}</span>
+  </span>
+}
