@@ -3,7 +3,7 @@
 import server/backend { User }
 import server/private_rows { Private }
 import ./roles { Role }
-import ./state { Interview, State }
+import ./state { Interview, Posting, State }
 
 // Who is asking. Only this module can make one, so an export can't ask as someone else.
 pub check Viewer { pub readonly id: Text, pub readonly is_coordinator: Bool }
@@ -16,6 +16,8 @@ pub fn viewer(user: User) -> Viewer {
 
 // An interview that has been read, with its id and who entered it.
 pub data Entry { id: Text, worker_id: Text, interview: Interview }
+
+pub fn Entry.posting(self) -> Posting { (@interview.village_id, @worker_id) }
 
 pub fn read(viewer: Viewer, id: Str, stored: Private<Interview>) -> Entry? {
   // Field workers can read only the interviews they entered, and a coordinator can read them all.

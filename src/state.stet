@@ -49,6 +49,9 @@ pub InterviewIndexes is store.Indexes<Text, Private<Interview>> {
   }
 }
 
+// A village's id, and the id of a worker who goes there.
+pub type Posting = (Text, Text)
+
 pub type State {
   pub names: store.Table<Text, UserName> = store.Table(),  // by user id
   pub villages: store.Table<Text, Village, store.InMemory, VillageIndexes> = store.Table(),

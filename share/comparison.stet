@@ -1,0 +1,100 @@
+// What a village's answers add up to. The server decides with these functions, and the page uses
+// the same ones for the percentages that it draws.
+import ./survey { Answer, Question }
+
+pub const least_interviews = 5
+
+// In percentage points. With five interviews, one household is 20, which shouldn't be enough.
+pub const wide_gap = 25
+
+pub data Counts { yes: Size = 0, partly: Size = 0, no: Size = 0 }
+
+pub table Counts.of(self, answer: Answer) -> Size {
+  _ | :yes    => @yes
+  _ | :partly => @partly
+  _ | :no     => @no
+}
+
+// What one kind of asker heard in one village.
+pub data Tally { interviews: Size = 0, enough: Counts = Counts {}, fair: Counts = Counts {} }
+
+pub fn Tally.counts(self, question: Question) -> Counts {
+  match question {
+    :enough => @enough
+    :fair => @fair
+  }
+}
+
+// How many in a hundred said yes, to the nearest. It's none for too few interviews, since two
+// percentages side by side would be a gap.
+pub fn Tally.percent_yes(self, question: Question) -> Int? {
+  if @interviews < least_interviews { return none }
+  Int((200 * i128(@counts(question).yes) + @interviews) / (2 * @interviews))
+}
+
+// Whether at least four in five said yes to each question.
+fn Tally.is_content(self) -> Bool {
+  5 * @enough.yes >= 4 * @interviews and 5 * @fair.yes >= 4 * @interviews
+}
+
+// How many points more often distributors heard yes. It's the difference between the two rounded
+// percentages, so that a reader's own subtraction agrees with it.
+pub data Gap { enough: Int, fair: Int }
+
+pub fn Gap.on(self, question: Question) -> Int {
+  match question {
+    :enough => @enough
+    :fair => @fair
+  }
+}
+
+pub fn Gap.widest(self) -> Int { max(@enough, @fair) }
+
+// These are in the order that a coordinator should look at them.
+pub type Finding =
+  | polite        // Distributors hear far rosier answers than independent listeners do.
+  | visit_needed  // There are too few independent interviews to say anything.
+  | unsatisfied
+  | conflicting  // Independent listeners hear yes, but distributors hear far worse.
+  | satisfied
+
+pub data Comparison { distributors: Tally, independent: Tally, gap: Gap?, finding: Finding }
+
+pub fn compare(distributors: Tally, independent: Tally) -> Comparison {
+  claim result.distributors == distributors and result.independent == independent
+  claim (result.gap is not none) == (distributors.interviews >= 5 and independent.interviews >= 5)
+  claim (result.finding is :visit_needed) == (independent.interviews < 5)
+  claim (result.finding is :polite)
+    == (result.gap is some(gap) and (gap.enough >= 25 or gap.fair >= 25))
+  claim (result.finding is :satisfied)
+    == (independent.interviews >= 5
+      and 5 * independent.enough.yes >= 4 * independent.interviews
+      and 5 * independent.fair.yes >= 4 * independent.interviews
+      and (result.gap is none
+        or result.gap is some(gap) and -25 < gap.enough < 25 and -25 < gap.fair < 25))
+
+  gap = gap_between(distributors, independent)
+  Comparison { distributors, independent, gap, finding: judge(independent, gap) }
+}
+
+fn gap_between(distributors: Tally, independent: Tally) -> Gap? {
+  Gap {
+    enough: (try distributors.percent_yes(:enough)) - (try independent.percent_yes(:enough)),
+    fair: (try distributors.percent_yes(:fair)) - (try independent.percent_yes(:fair)),
+  }
+}
+
+fn judge(independent: Tally, gap: Gap?) -> Finding {
+  if independent.interviews < least_interviews { return :visit_needed }
+  if gap is some(points) and points.widest() >= wide_gap { return :polite }
+  if not independent.is_content() { return :unsatisfied }
+  if gap is some(points) and min(points.enough, points.fair) <= -wide_gap { return :conflicting }
+  :satisfied
+}
+
+// Praise that's heard by distributors never makes a village look better.
+pub proof fn praise_cannot_satisfy(distributors: Tally, independent: Tally) {
+  claim if compare(distributors, independent).finding is :satisfied {
+    compare(Tally {}, independent).finding is :satisfied
+  }
+}

@@ -1,0 +1,108 @@
+// Decides whose interviews count as independent, and adds up each kind.
+import ../share/comparison { Comparison, Counts, Tally }
+import ../share/survey { Answer, Asker }
+import ./access { Entry }
+import ./state { Posting }
+
+// Who handed out aid where. That's anyone who is `listed` by a coordinator, or who says so in any
+// of these interviews.
+pub fn find_distributors(entries: [Entry], listed: [Posting]) -> Set<Posting> {
+  claim every posting: Posting {
+    result.has(posting) == handed_out_aid(posting, entries, listed)
+  }
+
+  var distributors = Set.of(listed)
+  for entry in entries {
+    if entry.interview.asker is :distributor { distributors.add(entry.posting()) }
+  }
+
+  distributors
+}
+
+pub fn counts_as(entry: Entry, distributors: Set<Posting>) -> Asker {
+  if distributors.has(entry.posting()) { :distributor } else { :independent }
+}
+
+pub fn compare_village(village_id: Str, entries: [Entry], listed: [Posting]) -> Comparison {
+  spec to_distributors =
+    entries.filter(it => was_heard(it, village_id, :distributor, entries, listed))
+  spec to_listeners = entries.filter(it => was_heard(it, village_id, :independent, entries, listed))
+  claim adds_up(result.distributors, to_distributors) and adds_up(result.independent, to_listeners)
+
+  // A village is never shown as satisfied on distributors' interviews alone.
+  claim if result.finding is :satisfied {
+    to_listeners.size >= 5
+      and 5 * to_listeners.count(it => it.interview.enough == :yes) >= 4 * to_listeners.size
+      and 5 * to_listeners.count(it => it.interview.fair == :yes) >= 4 * to_listeners.size
+  }
+
+  // A gap is reported with five interviews of each kind, and never with fewer.
+  claim (result.gap is not none) == (to_distributors.size >= 5 and to_listeners.size >= 5)
+
+  comparison.compare(
+    tally(heard_by(:distributor, village_id, entries, listed)),
+    tally(heard_by(:independent, village_id, entries, listed)),
+  )
+}
+
+fn heard_by(asker: Asker, village_id: Str, entries: [Entry], listed: [Posting]) -> List<Entry> {
+  claim identical(
+    result[..],
+    entries.filter(it => was_heard(it, village_id, asker, entries, listed))[..],
+  )
+
+  distributors = find_distributors(entries, listed)
+  entries.filter(
+    it => it.interview.village_id == village_id and counts_as(it, distributors) == asker
+  )
+}
+
+fn tally(entries: [Entry]) -> Tally {
+  claim adds_up(result, entries)
+
+  Tally {
+    interviews: entries.size,
+    enough: count_answers(entries, entry => entry.interview.enough),
+    fair: count_answers(entries, entry => entry.interview.fair),
+  }
+}
+
+fn count_answers(entries: [Entry], answer_of: fn(Entry) -> Answer) -> Counts {
+  Counts {
+    yes: entries.count(entry => answer_of(entry) == :yes),
+    partly: entries.count(entry => answer_of(entry) == :partly),
+    no: entries.count(entry => answer_of(entry) == :no),
+  }
+}
+
+// ## What the claims mean
+// These say the same as the code above, slowly and plainly, and share none of it.
+
+spec fn handed_out_aid(posting: Posting, entries: [Entry], listed: [Posting]) -> Bool {
+  listed.has(posting) or any entry in entries {
+    (entry.interview.village_id, entry.worker_id) == posting
+      and entry.interview.asker is :distributor
+  }
+}
+
+spec fn was_heard(
+  entry: Entry,
+  village_id: Str,
+  asker: Asker,
+  entries: [Entry],
+  listed: [Posting],
+) -> Bool {
+  entry.interview.village_id == village_id
+    and handed_out_aid((entry.interview.village_id, entry.worker_id), entries, listed)
+      == (asker is :distributor)
+}
+
+spec fn adds_up(totals: Tally, entries: [Entry]) -> Bool {
+  totals.interviews == entries.size
+    and totals.enough.yes == entries.count(it => it.interview.enough == :yes)
+    and totals.enough.partly == entries.count(it => it.interview.enough == :partly)
+    and totals.enough.no == entries.count(it => it.interview.enough == :no)
+    and totals.fair.yes == entries.count(it => it.interview.fair == :yes)
+    and totals.fair.partly == entries.count(it => it.interview.fair == :partly)
+    and totals.fair.no == entries.count(it => it.interview.fair == :no)
+}
