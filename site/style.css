@@ -12,3 +12,10 @@
 
 form.interview { max-width: 44rem; gap: 1rem }
 form.interview footer .primary { min-height: 3rem; flex: 1 }
+
+/* Distributors are an ochre diamond and independent listeners an indigo dot, on every screen. */
+:root { --distributor: light-dark(#c2690a, #f0a742); --independent: light-dark(#2f4596, #93a8ff) }
+.mark { display: inline-block; flex: none; width: 0.75em; height: 0.75em }
+.mark.distributor { background: var(--distributor); border-radius: 15%; rotate: 45deg; scale: 0.88 }
+.mark.independent { background: var(--independent); border-radius: 50% }
+.asker { display: inline-flex; align-items: center; gap: 0.5em }

@@ -43,3 +43,10 @@ pub fn entries(db: State, viewer: Viewer) -> List<Entry> {
 fn read_each(db: State, viewer: Viewer, ids: [Text]) -> List<Entry> {
   ids.filter_map(id => read(viewer, id, try db.interviews.get(id)))
 }
+
+// A field worker sees only where they themselves are listed.
+pub fn listed_distributors(db: State, viewer: Viewer) -> List<Posting> {
+  db.distributors.all()
+    .keys()
+    .filter(((_, worker_id)) => viewer.is_coordinator or worker_id == viewer.id)
+}

@@ -33,6 +33,23 @@ test "only a coordinator can tell what someone's email address is" with scenario
   })
 }
 
+test "a field worker can't tell what another has entered, or whether they have" with scenarios {
+  set_time_limit(5m)
+  two_worlds.run(play, worlds => {
+    (nadia, (asif, _), (bina, _)) = (coordinator(), invited("Asif"), invited("Bina"))
+    goth = add_village(nadia, "Goth Sono")
+    _ = enter(bina, answers(goth, :independent))
+    _ = worlds.secretly(
+      owner: asif,
+      outsiders: [bina, anonymous()],
+      () => asif.post_call(Server.interviews.add(answers(goth, :distributor, :no, :no))),
+    )
+
+    // These come afterward, so that their ids would show a counter.
+    _ = enter(bina, answers(add_village(nadia, "Miro Khan"), :independent))
+  })
+}
+
 // This is called for each of two users, on one server.
 fn set_up_users(name: Str) -> Customer {
   ((worker, _), (signed_out, _), nadia) = (invited(name), invited("old-{name}"), coordinator())
@@ -43,7 +60,11 @@ fn set_up_users(name: Str) -> Customer {
   Customer {
     people: [worker],
     staff: [copy nadia],
-    staff_only: ["/_calls/people/*", "/_calls/villages/* except /_calls/villages/list"],
+    staff_only: [
+      "/_calls/distributors/*",
+      "/_calls/people/*",
+      "/_calls/villages/* except /_calls/villages/list",
+    ],
     refused: [(signed_out, "/_calls/account/me")],
     leavers: [(leaver, nadia.new_call(Server.people.set_disabled(leaver_id, true)))],
   }

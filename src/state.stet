@@ -59,6 +59,9 @@ pub type State {
   // Each is owned by the worker who entered it. access.stet says who may look inside.
   pub interviews: store.Table<Text, Private<Interview>, store.InMemory, InterviewIndexes> =
     store.Table(),
+
+  // Those whom a coordinator has listed as handing out aid, and when.
+  pub distributors: store.Table<Posting, Moment> = store.Table(),
 }
 
 pub State is store.Tables
@@ -82,7 +85,7 @@ pub State is saved_state.Stored {
   // This runs after every change, and nothing is saved if a rule is broken. A `proved require`
   // line has `stet prove` show that no mutation can break the rule above it.
   fn rules(before: State, after: State, edit tx: saved_state.Tx) {
-    State { names, villages, interviews } = after
+    State { names, villages, interviews, distributors } = after
     is_coordinator = tx.role >= Role.coordinator.rank()
 
     only_own_name = names.all_changes(before.names, (user_id, _, _) => user_id == tx.user_id)
@@ -91,6 +94,10 @@ pub State is saved_state.Stored {
     villages_are_managed = villages.all_changes(before.villages, (_, _, _) => is_coordinator)
     kept_villages = tx.keeps_rule("only a coordinator changes the villages", villages_are_managed)
     proved require kept_villages
+
+    lists_are_managed = distributors.all_changes(before.distributors, (_, _, _) => is_coordinator)
+    kept_lists = tx.keeps_rule("only a coordinator lists distributors", lists_are_managed)
+    proved require kept_lists
 
     only_own_interviews = interviews.all_old_rows(before.interviews, row => row.owner == tx.user_id)
       and interviews.all_new_values(before.interviews, row => row.owner, id => id == tx.user_id)

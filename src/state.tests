@@ -15,12 +15,14 @@ fn interview_by(worker_id: Str, village_id: Str = "goth", days_on: Int = 0) -> P
   })
 }
 
-// Asif has entered an interview in Goth Sono. Nobody has been to Miro Khan.
+// Asif has entered an interview in Goth Sono, where Bina hands out aid. Nobody has been to Miro
+// Khan.
 fn sample_state() -> State {
   var sample = State {}
   sample.villages.insert("goth", goth)
   sample.villages.insert("miro", Village { name: "Miro Khan", district: "Qambar" })
   sample.interviews.insert("first", interview_by("asif"))
+  sample.distributors.insert(("goth", "bina"), Moment.epoch())
   sample
 }
 
@@ -66,4 +68,11 @@ test "an interview's village is on the list, and stays there" {
   expect not is_allowed("asif", db => db.interviews.put(id, interview_by("asif", "nowhere")))
   expect not is_allowed("nadia", db => db.villages.remove("goth"))
   expect is_allowed("nadia", db => db.villages.remove("miro"))
+}
+
+test "only a coordinator lists distributors" {
+  expect is_allowed("nadia", db => db.distributors.put(("goth", "asif"), Moment.epoch()))
+  expect is_allowed("nadia", db => db.distributors.remove(("goth", "bina")))
+  expect not is_allowed("asif", db => db.distributors.put(("goth", "asif"), Moment.epoch()))
+  expect not is_allowed("bina", db => db.distributors.remove(("goth", "bina")))
 }

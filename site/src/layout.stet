@@ -33,6 +33,7 @@ pub view Shell(children: view()) in Layout {
       <a class="brand" href="/"><Icon name={icons.ear}/>"Who Asked the Question"</a>
       <nav>
         <NavLink to="record" icon={icons.circle_plus}>"Record"</NavLink>
+        <NavLink to="interviews" icon={icons.clipboard_list}>"Interviews"</NavLink>
         if @me.is_coordinator {
           <NavLink to="villages" icon={icons.map_pin}>"Villages"</NavLink>
           <NavLink to="people" icon={icons.users}>"People"</NavLink>

@@ -30,3 +30,8 @@ pub table need(named: Need) -> Phrase {
   :fodder   => Phrase("Fodder", "Chaara")
   :cash     => Phrase("Cash", "Naqad raqam")
 }
+
+pub table asker(kind: Asker) -> Str {
+  :distributor => "Distributor"
+  :independent => "Independent"
+}

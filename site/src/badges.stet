@@ -1,0 +1,22 @@
+// Small labels that look the same on every screen.
+import ../../share/survey { Answer, Asker }
+import ./wording
+
+// The two kinds differ in shape as well as in color.
+pub view AskerMark(asker: Asker, ...span) {
+  <span class="mark {asker.name}" aria-hidden="true" ...></span>
+}
+
+pub view AskerLabel(asker: Asker) {
+  <span class="asker"><AskerMark asker={asker}/>{wording.asker(asker)}</span>
+}
+
+pub view AnswerBadge(answer: Answer) {
+  <span class="badge {answer_tone(answer)}">{wording.answer(answer).english}</span>
+}
+
+table answer_tone(answer: Answer) -> Literal {
+  :yes    => "success"
+  :partly => "warning"
+  :no     => "danger"
+}

@@ -1,0 +1,93 @@
+// The log: a field worker's own interviews, or all of them for a coordinator.
+import icons { Icon }
+import locale
+import extra/data_table { Column, DataTable, FilterOption, Query }
+import ../../share/survey { Answer, Asker }
+import ../../src/account
+import ../../src/interview_log { LogRow }
+import ../../src/villages { ListedVillage }
+import ./badges { AnswerBadge, AskerLabel }
+import ./layout { Shell }
+import ./wording
+
+view InterviewsScreen(
+  edit search: Text = "",
+  edit filter: Text = "",
+  edit sort: Text = "",
+  edit page: Int = 1,
+  edit page_size: Int = 25,
+) at "/interviews" in Shell {
+  live me = await Server.account.me()
+  live villages = await Server.villages.list()
+  live found = await Server.interview_log.page(Query {
+    search: @search,
+    filter: @filter,
+    sort: @sort,
+    page: @page,
+    page_size: @page_size,
+  })
+
+  live query = Query {
+    search: @search,
+    filter: @filter,
+    sort: @sort,
+    page: @page,
+    page_size: @page_size,
+  }
+
+  live columns = log_columns(@villages, @me.is_coordinator)
+  live table = data_table.table(
+    @found.rows,
+    row => row.id,
+    @columns,
+    @query,
+    default_sort: "-date",
+    server_total: @found.total,
+    is_loading: @found.query != @query,
+    on.query: (@search, @filter, @sort, @page, @page_size) = value.parts(),
+  )
+  live heading = if @me.is_coordinator { "All interviews" } else { "Your interviews" }
+
+  <title>{@heading}</title>
+  <header>
+    <hgroup>
+      <h1>{@heading}</h1>
+      if @me.is_coordinator {
+        <p>"Only the person who entered an interview can change it."</p>
+      } else {
+        <p>"Only you and the coordinators can read these."</p>
+      }
+    </hgroup>
+    <a class="button primary" href="/record"><Icon name={icons.plus}/>"New interview"</a>
+  </header>
+  <DataTable table={@table} label={@heading} empty="No interviews yet." cell={Cell}/>
+}
+
+fn log_columns(villages: [ListedVillage], shows_workers: Bool) -> List<Column> {
+  places = villages.map(it => FilterOption { value: it.id, label: "{it.name}, {it.district}" })
+  askers = Asker.all.map(it => FilterOption { value: it.name, label: wording.asker(it) })
+  answers = Answer.all.map(it => FilterOption { value: it.name, label: wording.answer(it).english })
+  columns: List<Column> = [
+    data_table.column("village", "Village", options: places),
+    data_table.column("date", "Date"),
+    data_table.column("worker", "Worker"),
+    data_table.column("counts_as", "Counts as", options: askers),
+    data_table.column("enough", "Enough", options: answers),
+    data_table.column("fair", "Fair", options: answers),
+    data_table.column("needs", "Still needs", sortable: false, cell_class: "wrap"),
+  ]
+
+  columns.filter(column => shows_workers or column.field != "worker")
+}
+
+view Cell(row: LogRow, field: Text) {
+  match field {
+    "village" => "{row.village}, {row.district}"
+    "date" => "{locale.date(row.date)}"
+    "worker" => "{row.worker}"
+    "counts_as" => <AskerLabel asker={row.counts_as}/>
+    "enough" => <AnswerBadge answer={row.enough}/>
+    "fair" => <AnswerBadge answer={row.fair}/>
+    else => "{row.needs.map(need => copy wording.need(need).english).join(", ")}"
+  }
+}

@@ -1,0 +1,18 @@
+// The coordinators' own list of who handed out aid where. It's for a worker who hasn't said so.
+import calls
+import server/backend { Staff, Tx }
+import ./state { State }
+
+export mutation add(_: Staff, edit db: State, edit tx: Tx, village_id: Text, worker_id: Text) {
+  if not db.villages.has(village_id) { fail calls.not_found("That village has been removed.") }
+  if not db.names.has(worker_id) {
+    fail calls.not_found("That person is no longer on the team.")
+  }
+
+  db.distributors.put((village_id, worker_id), tx.now)
+}
+
+// Someone whose own interviews say that they handed out aid still counts as a distributor.
+export mutation remove(_: Staff, edit db: State, village_id: Text, worker_id: Text) {
+  db.distributors.remove((village_id, worker_id))
+}

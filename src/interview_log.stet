@@ -1,0 +1,92 @@
+// The interviews that someone may read, a page at a time.
+import fields
+import text_search
+import time
+import extra/data_table { Query, ServerPage }
+import extra/text_order
+import server/backend { User }
+import ../share/survey { Answer, Asker, Need }
+import ./access { Entry }
+import ./account
+import ./counting
+import ./state { State }
+
+// `counts_as` may differ from what the worker said in this one interview.
+pub data LogRow {
+  id: Text,
+  date: time.Date,
+  village_id: Text,
+  village: Text,
+  district: Text,
+  worker: Text,
+  counts_as: Asker,
+  enough: Answer,
+  fair: Answer,
+  needs: List<Need>,
+  is_mine: Bool,
+}
+
+pub LogRow is fields.Fields
+
+export query page(user: User, db: State, query: Query) -> ServerPage<LogRow> {
+  viewer = access.viewer(user)
+  var entries = access.entries(db, viewer)
+  distributors = counting.find_distributors(entries, access.listed_distributors(db, viewer))
+
+  // Sorts are stable, so this is also the order within a day, a village or a worker.
+  entries.sort_by(entry => entry.interview.entered_at)
+  var rows = entries.map(entry => {
+    to_row(db, entry, counting.counts_as(entry, distributors), is_mine: entry.worker_id == user.id)
+  })
+
+  keep_matching(edit rows, query)
+  put_in_order(edit rows, query.order("-date"))
+  query.page_of(rows)
+}
+
+fn to_row(db: State, entry: Entry, counts_as: Asker, is_mine: Bool) -> LogRow {
+  interview = entry.interview
+  village = db.villages.get(interview.village_id) else panic("an invariant keeps it on the list")
+  LogRow {
+    id: entry.id,
+    date: interview.date,
+    village_id: interview.village_id,
+    village: village.name,
+    district: village.district,
+    worker: account.name_of(db, entry.worker_id),
+    counts_as,
+    enough: interview.enough,
+    fair: interview.fair,
+    needs: interview.needs,
+    is_mine,
+  }
+}
+
+fn keep_matching(edit rows: List<LogRow>, query: Query) {
+  for word in query.search_words() {
+    rows.retain(row => text_search.contains("{row.village} {row.district} {row.worker}", word))
+    if rows.is_empty() { return }
+  }
+
+  keep_ticked(edit rows, query.filter_values("village"), row => row.village_id)
+  keep_ticked(edit rows, query.filter_values("counts_as"), row => row.counts_as.name)
+  keep_ticked(edit rows, query.filter_values("enough"), row => row.enough.name)
+  keep_ticked(edit rows, query.filter_values("fair"), row => row.fair.name)
+}
+
+fn keep_ticked(edit rows: List<LogRow>, ticked: [Text], value_of: fn(LogRow) -> Text) {
+  if not ticked.is_empty() { rows.retain(row => ticked.has(value_of(row))) }
+}
+
+fn put_in_order(edit rows: List<LogRow>, order: data_table.Sort) {
+  match order.field {
+    "village" => text_order.sort_by(edit rows, row => "{row.village}, {row.district}")
+    "worker" => text_order.sort_by(edit rows, row => row.worker)
+    "counts_as" => rows.sort_by(row => Int(row.counts_as))
+    "enough" => rows.sort_by(row => Int(row.enough))
+    "fair" => rows.sort_by(row => Int(row.fair))
+    else => rows.sort_by(row => row.date.day_number())
+  }
+
+  if order.is_descending { rows.reverse() }
+}
