@@ -1,5 +1,6 @@
 // Who may read and change which interviews. They're saved as private rows, and main.stet claims
 // that `read` is the only way for a query or a mutation to look inside one.
+import calls
 import server/backend { User }
 import server/private_rows { Private }
 import ./roles { Role }
@@ -29,6 +30,19 @@ pub fn read(viewer: Viewer, id: Str, stored: Private<Interview>) -> Entry? {
   Entry { id, worker_id: stored.owner, interview }
 }
 
+// For correcting or deleting. Another field worker isn't told whether the interview exists.
+pub fn own_interview(db: State, viewer: Viewer, id: Str) -> Interview {
+  claim succeeds == (db.interviews.row(id) is some(stored) and stored.owner == viewer.id)
+
+  entry = find(db, viewer, id)
+    else fail calls.not_found("You have no such interview. It may have been deleted.")
+  if entry.worker_id != viewer.id {
+    fail calls.forbidden("Only the person who entered an interview can change it.")
+  }
+
+  copy entry.interview
+}
+
 // The interviews that the viewer entered.
 pub fn own_entries(db: State, viewer: Viewer) -> List<Entry> {
   read_each(db, viewer, db.interviews.all_with_key(it => it.worker, viewer.id).keys())
@@ -41,7 +55,11 @@ pub fn entries(db: State, viewer: Viewer) -> List<Entry> {
 }
 
 fn read_each(db: State, viewer: Viewer, ids: [Text]) -> List<Entry> {
-  ids.filter_map(id => read(viewer, id, try db.interviews.get(id)))
+  ids.filter_map(id => find(db, viewer, id))
+}
+
+fn find(db: State, viewer: Viewer, id: Str) -> Entry? {
+  read(viewer, id, try db.interviews.get(id))
 }
 
 // A field worker sees only where they themselves are listed.

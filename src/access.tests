@@ -1,6 +1,7 @@
 import server/access_test { Customer }
 import server/scenarios { anonymous }
 import server/two_worlds
+import ../share/survey { Answer }
 import ./account { coordinator }
 import ./interviews { answers, enter }
 import ./main { play }
@@ -57,6 +58,10 @@ fn set_up_users(name: Str) -> Customer {
   (leaver, leaver_id) = invited("left-{name}", :coordinator)
   village = add_village(nadia, "Goth {name}")
   for author in [copy worker, copy leaver] { _ = enter(author, answers(village, :independent)) }
+  for answer in Answer.all {
+    _ = enter(worker, answers(village, :distributor, answer, answer))
+  }
+
   Customer {
     people: [worker],
     staff: [copy nadia],

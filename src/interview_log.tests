@@ -10,10 +10,10 @@ pub fn rows_for(reader: TestClient) -> List<LogRow> {
   copy reader.send(Server.interview_log.page(Query {})).rows
 }
 
-// The text of each row of the table, with a bar between its cells.
+// The text of each row of a table, with a bar between the cells that have any.
 pub fn table_rows(tab: BrowserTab) -> List<Text> {
-  width = tab.count(css("thead th"))
-  tab.texts(css("tbody td")).chunks(width).list().map(cells => cells.join(" | "))
+  rows = tab.texts(css("tbody td")).chunks(tab.count(css("thead th"))).list()
+  rows.map(cells => cells.filter(cell => not cell.is_empty()).join(" | "))
 }
 
 // Returns the coordinator and Asif, after he has entered two interviews and Bina one.
@@ -35,12 +35,12 @@ test "a coordinator reads every interview, and a worker only their own" with sce
     (nadia, asif) = three_interviews()
     expect table_rows(nadia.open_tab("/interviews")) == [
       "Goth Sono, Dadu | Mar 1, 2027 | Bina | Independent | No | Yes | Food, Cash",
-      "Miro Khan, Qambar | Mar 1, 2027 | Asif | Distributor | Yes | Partly | ",
-      "Goth Sono, Dadu | Feb 20, 2027 | Asif | Independent | Partly | No | ",
+      "Miro Khan, Qambar | Mar 1, 2027 | Asif | Distributor | Yes | Partly",
+      "Goth Sono, Dadu | Feb 20, 2027 | Asif | Independent | Partly | No",
     ]
     expect table_rows(asif.open_tab("/interviews")) == [
-      "Miro Khan, Qambar | Mar 1, 2027 | Distributor | Yes | Partly | ",
-      "Goth Sono, Dadu | Feb 20, 2027 | Independent | Partly | No | ",
+      "Miro Khan, Qambar | Mar 1, 2027 | Distributor | Yes | Partly",
+      "Goth Sono, Dadu | Feb 20, 2027 | Independent | Partly | No",
     ]
     expect asif.send(Server.interview_log.page(Query { search: "bina" })).total == 0
   })

@@ -1,9 +1,10 @@
-// Entering an interview.
-import calls
+// Entering an interview, and correcting or deleting one's own.
+import calls { Edit, Seen }
 import time
 import server/backend { After, Tx, User }
 import server/private_rows { Private }
 import ../share/survey { Answer, Asker, Need }
+import ./access
 import ./ids
 import ./state { Interview, State }
 
@@ -15,6 +16,18 @@ pub data Details {
   enough: Answer,
   fair: Answer,
   needs: List<Need> = [],
+}
+
+pub data OwnInterview { id: Text, details: Details, entered_at: Moment }
+
+export query own(user: User, db: State, id: Text) -> OwnInterview {
+  shown(id, access.own_interview(db, access.viewer(user), id))
+}
+
+fn shown(id: Str, interview: Interview) -> OwnInterview {
+  Interview { village_id, date, asker, enough, fair, needs, entered_at } = interview
+  details = Details { village_id: some(village_id), date, asker, enough, fair, needs }
+  OwnInterview { id, details, entered_at }
 }
 
 // Returns the new interview's id.
@@ -30,6 +43,26 @@ NewInterview is backend.Change {
     db.interviews.insert(@id, Private(tx.user_id, interview))
     copy @id
   }
+}
+
+export mutation correct(
+  user: User,
+  edit db: State,
+  edit tx: Tx,
+  id: Text,
+  change: Edit<Details>,
+) -> Details {
+  saved = access.own_interview(db, access.viewer(user), id)
+  details = change.over(shown(id, saved).details)
+  corrected = checked_interview(db, details, now: tx.now, entered_at: saved.entered_at)
+  db.interviews.put(id, Private(tx.user_id, corrected))
+  shown(id, corrected).details
+}
+
+export mutation delete(user: User, edit db: State, seen: Seen<OwnInterview>) {
+  id = seen.value.id
+  seen.check_unchanged(shown(id, access.own_interview(db, access.viewer(user), id)))
+  db.interviews.remove(id)
 }
 
 fn checked_interview(db: State, details: Details, now: Moment, entered_at: Moment) -> Interview {

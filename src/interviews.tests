@@ -1,7 +1,9 @@
+import tasks
 import test_tabs { BrowserTab, css, role }
 import time
-import server/scenarios { TestClient, anonymous, wait }
+import server/scenarios { TestClient, anonymous, kill, start, wait }
 import ./account { coordinator }
+import ./interview_log { rows_for, table_rows }
 import ./main { play }
 import ./people { invited }
 import ./villages { add_village }
@@ -51,6 +53,74 @@ test "an interview can't be dated after today, which begins at midnight in Pakis
     _ = enter(asif, Details { ..on_tuesday, date: day("2022-09-01") })
     expect enter(asif, Details { ..on_tuesday, date: day("0027-03-01") }) fails e
       and e.message == "Check the year."
+  })
+}
+
+test "nobody else can open, correct or delete an interview, even a coordinator" with scenarios {
+  play(() => {
+    (nadia, (asif, _), (bina, _)) = (coordinator(), invited("Asif"), invited("Bina"))
+    goth = add_village(nadia, "Goth Sono")
+    id = enter(asif, answers(goth, :independent, :no, :no))
+    seen = asif.send(Server.interviews.own(id))
+    rosier = Edit.of(seen.details, answers(goth, :independent))
+    for (other, refusal) in [
+      (bina, calls.CallErrorKind.not_found),
+      (nadia, calls.CallErrorKind.forbidden),
+    ] {
+      expect other.send(Server.interviews.own(id)) fails e and e.kind == refusal
+      expect other.send(Server.interviews.correct(id, rosier)) fails e and e.kind == refusal
+      expect other.send(Server.interviews.delete(Seen.of(seen))) fails e and e.kind == refusal
+    }
+
+    expect asif.send(Server.interviews.own(id)) == seen
+  })
+}
+
+test "a screen that's out of date can't undo or delete a correction" with scenarios {
+  play(() => {
+    ((asif, _), goth) = (invited("Asif"), add_village(coordinator(), "Goth Sono"))
+    id = enter(asif, answers(goth, :independent))
+    seen = asif.send(Server.interviews.own(id))
+    correct_to = Server.interviews.correct(id, Edit.of(seen.details, answers(goth, :distributor)))
+    _ = asif.send(correct_to)
+
+    late = Server.interviews.correct(id, Edit.of(seen.details, answers(goth, :independent, :no)))
+    expect asif.send(late) fails e and e.code == "changed_elsewhere"
+    expect asif.send(Server.interviews.delete(Seen.of(seen))) fails e
+      and e.code == "changed_elsewhere"
+  })
+}
+
+test "a correction is checked as a new interview is" with scenarios {
+  play(() => {
+    ((asif, _), goth) = (invited("Asif"), add_village(coordinator(), "Goth Sono"))
+    valid = answers(goth, :independent)
+    wrong = each(Details { ..valid, date: day("2027-03-02") }, answers("gone", :independent))
+    expect asif.send(Server.interviews.correct(enter(asif, valid), Edit.of(valid, wrong))) fails e
+      and e.kind is :invalid
+  })
+}
+
+test "interviews that are entered at the same moment are all kept, through a restart"
+    with scenarios {
+  play(() => {
+    goth = add_village(coordinator(), "Goth Sono")
+    workers = ["Asif", "Bina", "Dua"].map(name => invited(name).0)
+    _ = tasks.map_index(9, i => enter(workers[i % 3], answers(goth, :independent)))
+    kill()
+    start([])
+    expect rows_for(coordinator()).size == 9 and workers.all(worker => rows_for(worker).size == 3)
+  })
+}
+
+test "an interview is saved once, even if the server crashes or its disk fails" with scenarios {
+  play(() => {
+    ((asif, _), goth) = (invited("Asif"), add_village(coordinator(), "Goth Sono"))
+    same_call = asif.with_header("idempotency-key", "first-household")
+    adding = Server.interviews.add(answers(goth, :independent))
+    _ = simulate(() => same_call.post_call(adding))
+    _ = same_call.send(adding)
+    expect rows_for(asif).size == 1
   })
 }
 
@@ -124,5 +194,52 @@ test "a refused date is explained, and the answers last through a reload"
     expect tab.is_visible("That day hasn't come yet.")
     tab.reload()
     expect tab.value("Village") == "Goth Sono, Dadu" and tab.count(css("input:checked")) == 4
+  })
+}
+
+test "what a worker ticks is saved once, whatever the network does" with scenarios, test_tabs {
+  play(() => {
+    (_, tab) = filled_form()
+    tab.set_network(each(:ok, :lost_request(1), :lost_reply(1), :repeat(5s)))
+    tab.click("Save interview")
+    wait(45s)
+    tab.visit("/interviews")
+    expect table_rows(tab)
+      == ["Goth Sono, Dadu | Mar 1, 2027 | Independent | Partly | No | Clean water"]
+  })
+}
+
+test "with no signal, the answers wait on the screen to be sent again" with scenarios, test_tabs {
+  play(() => {
+    (asif, tab) = filled_form()
+    tab.set_network(:offline)
+    tab.click("Save interview")
+    wait(2m)
+    expect not tab.is_visible(saved) and tab.count(css("input:checked")) == 4
+    tab.set_network(:ok)
+    tab.click("Save interview")
+    wait(1m)
+    expect rows_for(asif).size == 1
+  })
+}
+
+test "a worker corrects an interview, and then deletes it" with scenarios, test_tabs {
+  play(() => {
+    (_, tab) = filled_form()
+    tab.click("Save interview")
+    expect coordinator().open_tab("/interviews").count(css("tbody a")) == 0
+    tab.click("Interviews")
+    tab.click("Correct the interview in Goth Sono")
+    choose_village(tab, "Miro Khan, Dadu")
+    tab.click("Yes, I handed out aid")
+    choose_answers(tab, :yes, :no)
+    tab.click("Save correction")
+    expect table_rows(tab)
+      == ["Miro Khan, Dadu | Mar 1, 2027 | Distributor | Yes | No | Clean water"]
+
+    tab.click("Correct the interview in Miro Khan")
+    tab.click("Delete")
+    tab.click("Delete it")
+    expect tab.address() == "/interviews" and tab.is_visible("No interviews yet.")
   })
 }

@@ -4,6 +4,7 @@ import router
 import site
 import ./layout { Layout, Shell }
 import ./account_screen
+import ./correction_screen
 import ./interviews_screen
 import ./people_screen
 import ./record_screen

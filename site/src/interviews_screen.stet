@@ -75,6 +75,7 @@ fn log_columns(villages: [ListedVillage], shows_workers: Bool) -> List<Column> {
     data_table.column("enough", "Enough", options: answers),
     data_table.column("fair", "Fair", options: answers),
     data_table.column("needs", "Still needs", sortable: false, cell_class: "wrap"),
+    data_table.actions_column("Correct"),
   ]
 
   columns.filter(column => shows_workers or column.field != "worker")
@@ -88,6 +89,17 @@ view Cell(row: LogRow, field: Text) {
     "counts_as" => <AskerLabel asker={row.counts_as}/>
     "enough" => <AnswerBadge answer={row.enough}/>
     "fair" => <AnswerBadge answer={row.fair}/>
-    else => "{row.needs.map(need => copy wording.need(need).english).join(", ")}"
+    "needs" => "{row.needs.map(need => copy wording.need(need).english).join(", ")}"
+    else => if row.is_mine { <CorrectLink row={row}/> }
   }
+}
+
+view CorrectLink(row: LogRow) {
+  <a
+    class="button ghost icon small"
+    href="/interviews/{row.id}"
+    aria-label="Correct the interview in {row.village}"
+  >
+    <Icon name={icons.pencil}/>
+  </a>
 }

@@ -3,6 +3,7 @@ import avatar { Avatar }
 import drafts
 import icons { Icon }
 import router
+import widgets/dialog
 import widgets/toasts
 import ./sign_in { SignInAgain }
 import ../../src/account
@@ -51,6 +52,7 @@ pub view Shell(children: view()) in Layout {
       <drafts.UnsavedDrafts/>
     </main>
   </div>
+  <dialog.ConfirmDialog/>
   <toasts.ToastList/>
 }
 

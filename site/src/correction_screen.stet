@@ -1,0 +1,58 @@
+// Where a worker corrects or deletes one of their interviews.
+import calls
+import editing { Draft }
+import locale
+import router
+import widgets/dialog
+import widgets/toasts
+import ../../src/interviews
+import ../../src/villages
+import ./interview_fields { InterviewFields }
+import ./layout { Shell }
+
+view CorrectionScreen(id: Text) at "/interviews/{id}" in Shell {
+  live villages = await Server.villages.list()
+  live interview = await Server.interviews.own(id)
+  live decision = calls.deciding_on(@interview)
+  var draft = Draft.of(@interview.details)
+
+  action delete() {
+    skip if running
+
+    is_sure = await dialog.confirm(
+      "Delete this interview?",
+      detail: "The household's answers will no longer count, and can't be brought back.",
+      accept: "Delete it",
+      is_destructive: true,
+    )
+    if not is_sure { return }
+    await Server.interviews.delete(@decision.seen)
+    toasts.show("The interview has been deleted.")
+    router.replace("/interviews")
+  }
+
+  <title>"Correct an interview"</title>
+  <header>
+    <hgroup>
+      <h1>"Correct an interview"</h1>
+      <p>"You entered this on {locale.date_time(@interview.entered_at)}."</p>
+    </hgroup>
+  </header>
+  <form
+    class="interview"
+    edits={edit @draft}
+    key={id}
+    on.submit={
+      await Server.interviews.correct(id, form)
+      toasts.show("Your correction has been saved.", kind: :success)
+      router.push("/interviews")
+    }
+  >
+    <InterviewFields draft={edit @draft} villages={@villages}/>
+    <footer>
+      <button class="primary">"Save correction"</button>
+      <button type="button" on.click={router.push("/interviews")}>"Cancel"</button>
+      <button type="button" class="ghost danger" on.click={delete()}>"Delete"</button>
+    </footer>
+  </form>
+}
