@@ -3,6 +3,8 @@
 /* The indigo of Sindh's ajrak cloth. The build works out the page's other colors from it. */
 @palette { color: #2f4596; gray: warm }
 
+:root { --font-size: 15px; --font-heading: Charter, "Noto Serif", Georgia, serif }
+
 .sign-in { width: 100%; max-width: 24rem; margin-inline: auto }
 .signed-out { visibility: hidden }
 .sign-in-again { width: 26rem; border: 0; background: none; box-shadow: none }
@@ -14,7 +16,11 @@ form.interview { max-width: 44rem; gap: 1rem }
 form.interview footer .primary { min-height: 3rem; flex: 1 }
 
 /* Distributors are an ochre diamond and independent listeners an indigo dot, on every screen. */
-:root { --distributor: light-dark(#c2690a, #f0a742); --independent: light-dark(#2f4596, #93a8ff) }
+:root {
+  --distributor: light-dark(#d47a10, #f0a742);
+  --distributor-text: light-dark(#995200, #f0a742);
+  --independent: light-dark(#2f4596, #93a8ff);
+}
 .mark { display: inline-block; flex: none; width: 0.75em; height: 0.75em }
 .mark.distributor { background: var(--distributor); border-radius: 15%; rotate: 45deg; scale: 0.88 }
 .mark.independent { background: var(--independent); border-radius: 50% }

@@ -1,7 +1,7 @@
 // Who may read and change which interviews. They're saved as private rows, and main.stet claims
 // that `read` is the only way for a query or a mutation to look inside one.
 import calls
-import server/backend { User }
+import server/backend { Staff, User }
 import server/private_rows { Private }
 import ./roles { Role }
 import ./state { Interview, Posting, State }
@@ -13,6 +13,12 @@ pub fn viewer(user: User) -> Viewer {
   claim result.id == user.id and result.is_coordinator == (user.role >= Role.coordinator.rank())
 
   Viewer { id: user.id, is_coordinator: roles.with_rank(user.role) is :coordinator }
+}
+
+pub fn staff_viewer(staff: Staff) -> Viewer {
+  claim result.id == staff.id and result.is_coordinator == (staff.role >= Role.coordinator.rank())
+
+  Viewer { id: staff.id, is_coordinator: roles.with_rank(staff.role) is :coordinator }
 }
 
 // An interview that has been read, with its id and who entered it.
@@ -54,6 +60,10 @@ pub fn entries(db: State, viewer: Viewer) -> List<Entry> {
   read_each(db, viewer, db.interviews.all().keys())
 }
 
+pub fn entries_in(db: State, viewer: Viewer, village_id: Str) -> List<Entry> {
+  read_each(db, viewer, db.interviews.all_with_key(it => it.village, village_id).keys())
+}
+
 fn read_each(db: State, viewer: Viewer, ids: [Text]) -> List<Entry> {
   ids.filter_map(id => find(db, viewer, id))
 }
@@ -62,9 +72,15 @@ fn find(db: State, viewer: Viewer, id: Str) -> Entry? {
   read(viewer, id, try db.interviews.get(id))
 }
 
-// A field worker sees only where they themselves are listed.
 pub fn listed_distributors(db: State, viewer: Viewer) -> List<Posting> {
-  db.distributors.all()
-    .keys()
-    .filter(((_, worker_id)) => viewer.is_coordinator or worker_id == viewer.id)
+  db.distributors.all().keys().filter(posting => may_see(viewer, posting))
+}
+
+pub fn listed_distributors_in(db: State, viewer: Viewer, village_id: Str) -> List<Posting> {
+  db.distributors.all().under(village_id).keys().filter(posting => may_see(viewer, posting))
+}
+
+// A field worker sees only what's said about themselves.
+fn may_see(viewer: Viewer, posting: Posting) -> Bool {
+  viewer.is_coordinator or posting.1 == viewer.id
 }

@@ -67,6 +67,7 @@ fn set_up_users(name: Str) -> Customer {
     staff: [copy nadia],
     staff_only: [
       "/_calls/distributors/*",
+      "/_calls/findings/*",
       "/_calls/people/*",
       "/_calls/villages/* except /_calls/villages/list",
     ],

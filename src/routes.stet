@@ -4,6 +4,7 @@ import server/http
 import ./account
 import ./account_mail
 import ./distributors
+import ./findings
 import ./interview_log
 import ./interviews
 import ./people
@@ -22,6 +23,7 @@ pub fn config() -> http.Config {
 pub fn add(edit router: backend.Router) {
   account.add_routes(edit router)
   distributors.add_routes(edit router)
+  findings.add_routes(edit router)
   interview_log.add_routes(edit router)
   interviews.add_routes(edit router)
   people.add_routes(edit router)

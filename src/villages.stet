@@ -9,8 +9,9 @@ import ./state { PlaceName, State, Village }
 pub data VillageDetails { name: PlaceName, district: PlaceName }
 pub data ListedVillage { key id: Text, name: Text, district: Text }
 
-// Gives every village, in order of name.
-export query list(_: User, db: State) -> List<ListedVillage> {
+export query list(_: User, db: State) -> List<ListedVillage> { by_name(db) }
+
+pub fn by_name(db: State) -> List<ListedVillage> {
   var villages = db.villages.all().map(row => listed(row.key(), row.value()))
   text_order.sort_by(edit villages, village => "{village.name}, {village.district}")
   villages

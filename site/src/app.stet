@@ -5,6 +5,7 @@ import site
 import ./layout { Layout, Shell }
 import ./account_screen
 import ./correction_screen
+import ./findings_screen
 import ./interviews_screen
 import ./people_screen
 import ./record_screen
@@ -20,7 +21,7 @@ view Home() at "/" in Shell {
   live me = await Server.account.me()
 
   task go_on {
-    router.replace(if @me.is_coordinator { "/villages" } else { "/record" })
+    router.replace(if @me.is_coordinator { "/findings" } else { "/record" })
   }
 }
 

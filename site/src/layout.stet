@@ -33,6 +33,9 @@ pub view Shell(children: view()) in Layout {
     <header>
       <a class="brand" href="/"><Icon name={icons.ear}/>"Who Asked the Question"</a>
       <nav>
+        if @me.is_coordinator {
+          <NavLink to="findings" icon={icons.scale}>"Findings"</NavLink>
+        }
         <NavLink to="record" icon={icons.circle_plus}>"Record"</NavLink>
         <NavLink to="interviews" icon={icons.clipboard_list}>"Interviews"</NavLink>
         if @me.is_coordinator {

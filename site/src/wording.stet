@@ -12,6 +12,11 @@ pub table question(asked: Question) -> Phrase {
   :fair   => Phrase("Were they shared fairly?", "Kya imdad insaaf se taqseem hui?")
 }
 
+pub table topic(asked: Question) -> Str {
+  :enough => "Enough"
+  :fair   => "Fair"
+}
+
 pub const needs_question = Phrase("What do you still need?", "Aap ko ab bhi kya chahiye?")
 
 pub table answer(given: Answer) -> Phrase {

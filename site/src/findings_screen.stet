@@ -1,0 +1,126 @@
+// The coordinator's first screen: every village, under what its interviews show.
+import icons { Icon }
+import ../../share/comparison { Finding, Tally, least_interviews }
+import ../../src/findings { VillageFinding }
+import ./badges { AskerMark }
+import ./gap_chart { GapChart, Legend, Progress }
+import ./layout { Shell }
+import ./verdicts
+
+view FindingsScreen(edit district: Text = "") at "/findings" in Shell {
+  live everywhere = await Server.findings.all()
+  live shown = @everywhere.filter(it => @district.is_empty() or it.village.district == @district)
+  live interviews =
+    @shown.sum(it => it.comparison.distributors.interviews + it.comparison.independent.interviews)
+
+  <title>"Findings"</title>
+  <header>
+    <hgroup>
+      <h1>"Findings"</h1>
+      <p>
+        "{@interviews.with_noun("interview", "interviews")} in {@shown.size.with_noun("village", "villages")}"
+      </p>
+    </hgroup>
+    <DistrictChoice district={edit @district} everywhere={@everywhere}/>
+  </header>
+  if @everywhere.is_empty() {
+    <div class="empty">
+      <p>
+        "Add the villages where aid has gone, and invite your field workers. What they hear will be compared here."
+      </p>
+      <a class="button primary" href="/villages">"Add villages"</a>
+    </div>
+  } else {
+    <div class="totals">
+      for finding in Finding.all {
+        <Total finding={finding} count={with_finding(@shown, finding).size}/>
+      }
+    </div>
+    <Legend/>
+    for finding in Finding.all {
+      <Group finding={finding} villages={with_finding(@shown, finding)}/>
+    }
+  }
+}
+
+// The most pressing come first. Sorts are stable, so the rest stay in order of name.
+fn with_finding(villages: [VillageFinding], finding: Finding) -> List<VillageFinding> {
+  villages.filter(it => it.comparison.finding == finding).sorted_by(it => match finding {
+    :polite => -(it.comparison.gap?.widest() else 0)
+    :visit_needed => -it.comparison.distributors.interviews
+    else => 0
+  })
+}
+
+view DistrictChoice(edit district: Text, everywhere: List<VillageFinding>) {
+  live districts = Set.of(everywhere.map(it => copy it.village.district)).keys().sorted()
+
+  if @districts.size > 1 or not @district.is_empty() {
+    <select aria-label="District" value={edit @district}>
+      <option value="">"All districts"</option>
+      for name in @districts { <option value={name}>{name}</option> }
+    </select>
+  }
+}
+
+view Total(finding: Finding, count: Int) {
+  <a class="total" class.zero={count == 0} href="#{finding.name}">
+    <span class="count {verdicts.tone(finding)}">
+      <b>{count}</b><Icon name={verdicts.icon(finding)}/>
+    </span>
+    <span>{verdicts.title(finding)}</span>
+  </a>
+}
+
+view Group(finding: Finding, villages: List<VillageFinding>) {
+  if villages.is_empty() { return }
+  <section id={finding.name}>
+    <hgroup>
+      <h2>
+        <Icon name={verdicts.icon(finding)} class={verdicts.tone(finding)}/>
+        {verdicts.title(finding)}
+      </h2>
+      <p>{verdicts.meaning(finding)}</p>
+    </hgroup>
+    <ul class="villages">
+      for found in villages key found.village.id { <VillageCard found={found}/> }
+    </ul>
+  </section>
+}
+
+view VillageCard(found: VillageFinding) {
+  live comparison = found.comparison
+
+  <li class="card">
+    <div class="place">
+      <h3>{found.village.name}</h3>
+      <span class="muted">{found.village.district}</span>
+    </div>
+    if @comparison.finding is :visit_needed {
+      <p class="heard">{unchecked_answers(@comparison.distributors)}</p>
+      <p class="counts">
+        <Progress asker={:independent} count={@comparison.independent.interviews}/>
+        "{@comparison.independent.interviews} of {least_interviews} independent interviews"
+      </p>
+    } else {
+      <GapChart comparison={@comparison}/>
+      <p class="counts">
+        <span class="asker">
+          <AskerMark asker={:distributor}/>"{@comparison.distributors.interviews} by distributors"
+        </span>
+        <span class="asker">
+          <AskerMark asker={:independent}/>"{@comparison.independent.interviews} independent"
+        </span>
+      </p>
+    }
+  </li>
+}
+
+fn unchecked_answers(heard: Tally) -> Text {
+  if (heard.percent_yes(:enough), heard.percent_yes(:fair)) is (some(enough), some(fair)) {
+    return "Of {heard.interviews} households, {enough}% told distributors that it was enough, and {fair}% that it was fair. That's unchecked."
+  }
+
+  if heard.interviews == 0 { return "Distributors haven't asked anyone." }
+  "Distributors have asked {heard.interviews.with_noun("household", "households")}."
+}

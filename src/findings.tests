@@ -1,0 +1,115 @@
+import test_tabs { BrowserTab, css }
+import server/scenarios { TestClient, becomes_true }
+import ../share/survey { Answer, Asker }
+import ./account { coordinator }
+import ./interviews { answers, enter }
+import ./main { play }
+import ./people { invited }
+import ./villages { add_village }
+
+// Enters a household for each word, whose two letters are its answers. "yn" is enough, but not
+// fair.
+pub fn hear(worker: TestClient, village_id: Str, asker: Asker, households: Str) {
+  for word in households.split(' ') {
+    _ = enter(worker, answers(village_id, asker, answer(word[0]), answer(word[1])))
+  }
+}
+
+table answer(letter: u8) -> Answer {
+  'y'  => :yes
+  'p'  => :partly
+  else => :no
+}
+
+// Returns the coordinator, after Asif has handed out aid and Bina has listened in these villages.
+fn surveyed(plan: [(Str, Str, Str)]) -> TestClient {
+  (nadia, (asif, _), (bina, _)) = (coordinator(), invited("Asif"), invited("Bina"))
+  for (name, to_asif, to_bina) in plan {
+    village = add_village(nadia, name, if name.starts_with("Goth") { "Dadu" } else { "Qambar" })
+    if not to_asif.is_empty() { hear(asif, village, :distributor, to_asif) }
+    if not to_bina.is_empty() { hear(bina, village, :independent, to_bina) }
+  }
+
+  nadia
+}
+
+fn names_under(tab: BrowserTab, finding: Str) -> List<Text> { tab.texts(css("#{finding} h3")) }
+
+test "each village is under its finding, with the most pressing first" with scenarios, test_tabs {
+  play(() => {
+    tab = surveyed([
+      ("Goth Ali", "yy yy yy yy yy", "yy yy yy ny py"),
+      ("Goth Sono", "yy yy yy yy yy", "yn yn yp yp yy"),
+      ("Arija", "", ""),
+      ("Miro Khan", "yy yy yy yy yy yy", "yy yy yy yy"),
+      ("Warah", "yy", "nn nn yy yy yy"),
+      ("Dera", "nn nn nn yy yy", "yy yy yy yy yy"),
+      ("Goth Qasim", "", "yy yy yy yy pn"),
+    ]).open_tab("/")
+    expect tab.is_visible("51 interviews in 7 villages")
+    expect tab.texts(css(".total b")) == ["2", "2", "1", "1", "1"]
+    expect names_under(tab, "polite") == ["Goth Sono", "Goth Ali"]
+    expect names_under(tab, "visit_needed") == ["Miro Khan", "Arija"]
+    expect names_under(tab, "unsatisfied") == ["Warah"]
+    expect names_under(tab, "conflicting") == ["Dera"]
+    expect names_under(tab, "satisfied") == ["Goth Qasim"]
+
+    tab.type("District", "Dadu")
+    expect tab.is_visible("25 interviews in 3 villages")
+    expect tab.texts(css(".total b")) == ["2", "0", "0", "0", "1"]
+  })
+}
+
+test "the chart draws each kind's share of yes, and the gap between them"
+    with scenarios, test_tabs {
+  play(() => {
+    tab = surveyed([("Goth Sono", "yy yy yy yn yn pn", "yy ny py ny yp")]).open_tab("/")
+    expect tab.texts(css(".point.distributor b")) == ["83%", "50%"]
+    expect tab.texts(css(".point.independent b")) == ["40%", "80%"]
+    expect tab.texts(css(".gap")) == ["43 points rosier", "30 points worse"]
+    expect tab.texts(css(".counts .asker")) == ["6 by distributors", "5 independent"]
+
+    expect style_of(tab, ".gap-line:first-child .point.distributor") == "left:83%"
+    expect style_of(tab, ".gap-line:first-child .point.independent") == "left:40%"
+    expect style_of(tab, ".gap-line:last-child .between") == "left:50%width:30%"
+  })
+}
+
+pub fn style_of(tab: BrowserTab, selector: Str) -> Text {
+  (tab.attribute(css(selector), "style") else "").replace(" ", "").replace(";", "")
+}
+
+test "with four distributors' interviews, neither a gap nor their share is drawn"
+    with scenarios, test_tabs {
+  play(() => {
+    tab = surveyed([("Goth Sono", "yy yy yy yy", "nn nn nn nn ny")]).open_tab("/")
+    expect tab.texts(css(".point b")) == ["0%", "20%"] and tab.count(css(".between")) == 0
+    expect tab.texts(css(".gap")) == ["Too few to compare", "Too few to compare"]
+  })
+}
+
+test "a praised village waits for its fifth independent interview, and then moves by itself"
+    with scenarios, test_tabs {
+  play(() => {
+    nadia = surveyed([("Goth Sono", "yy yy yy yy yy yy yy yn", "yy yy yy yy")])
+    tab = nadia.open_tab("/")
+    expect tab.count(css("#satisfied")) == 0 and tab.count(css(".gap")) == 0
+    expect tab.is_visible(
+      "Of 8 households, 100% told distributors that it was enough, and 88% that it was fair. That's unchecked."
+    )
+    expect tab.is_visible("4 of 5 independent interviews") and tab.count(css(".missing")) == 1
+
+    hear(invited("Dua").0, nadia.send(Server.villages.list())[0].id, :independent, "yy")
+    expect becomes_true(15s, () => names_under(tab, "satisfied") == ["Goth Sono"])
+  })
+}
+
+test "a field worker is refused the findings, and a new coordinator is told how to begin"
+    with scenarios, test_tabs {
+  play(() => {
+    (asif, _) = invited("Asif")
+    expect asif.send(Server.findings.all()) fails e and e.kind is :forbidden
+    expect asif.open_tab("/findings").is_visible("Back to the start")
+    expect coordinator().open_tab("/").is_visible("Add villages")
+  })
+}
