@@ -25,3 +25,11 @@ form.interview footer .primary { min-height: 3rem; flex: 1 }
 .mark.distributor { background: var(--distributor); border-radius: 15%; rotate: 45deg; scale: 0.88 }
 .mark.independent { background: var(--independent); border-radius: 50% }
 .asker { display: inline-flex; align-items: center; gap: 0.5em }
+
+/* A form whose fields and button share a line while there's room. */
+form.inline { display: flex; flex-wrap: wrap; align-items: start; gap: 0.75rem; max-width: none }
+form.inline > div { flex: 1 1 13rem }
+@media (min-width: 36rem) { form.inline > button { margin-top: 1.85em } }
+form.inline > .form-error { flex-basis: 100% }
+
+.list small { white-space: normal }

@@ -69,6 +69,7 @@ fn set_up_users(name: Str) -> Customer {
       "/_calls/distributors/*",
       "/_calls/findings/*",
       "/_calls/people/*",
+      "/_calls/village_report/*",
       "/_calls/villages/* except /_calls/villages/list",
     ],
     refused: [(signed_out, "/_calls/account/me")],

@@ -45,7 +45,7 @@ pub fn compare_village(village_id: Str, entries: [Entry], listed: [Posting]) -> 
   )
 }
 
-fn heard_by(asker: Asker, village_id: Str, entries: [Entry], listed: [Posting]) -> List<Entry> {
+pub fn heard_by(asker: Asker, village_id: Str, entries: [Entry], listed: [Posting]) -> List<Entry> {
   claim identical(
     result[..],
     entries.filter(it => was_heard(it, village_id, asker, entries, listed))[..],

@@ -2,9 +2,10 @@
 import calls
 import server/backend { Staff, Tx }
 import ./state { State }
+import ./villages
 
 export mutation add(_: Staff, edit db: State, edit tx: Tx, village_id: Text, worker_id: Text) {
-  if not db.villages.has(village_id) { fail calls.not_found("That village has been removed.") }
+  _ = villages.saved(db, village_id)
   if not db.names.has(worker_id) {
     fail calls.not_found("That person is no longer on the team.")
   }

@@ -21,6 +21,10 @@ pub fn listed(id: Str, village: Village) -> ListedVillage {
   ListedVillage { id, name: village.name, district: village.district }
 }
 
+pub fn saved(db: State, id: Str) -> Village {
+  db.villages.get(id) else fail calls.not_found("That village isn't on the list.")
+}
+
 // Returns the new village's id.
 export mutation add(_: Staff, details: VillageDetails) -> After<NewVillage, Text> {
   After(NewVillage { id: ids.random_id(), details })

@@ -11,6 +11,7 @@ import ./people_screen
 import ./record_screen
 import ./reset_screens
 import ./sign_in { SignInForm }
+import ./village_screen
 import ./villages_screen
 import ../../src/account
 

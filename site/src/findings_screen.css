@@ -11,9 +11,12 @@ section { scroll-margin-top: 4rem }
 h2 { display: flex; align-items: center; gap: 0.5rem }
 
 .villages { display: grid; gap: 0.75rem; grid-template-columns: repeat(auto-fill, minmax(min(100%, 22rem), 1fr)); padding: 0; list-style: none }
-.villages > li { position: relative; display: flex; flex-direction: column; gap: 0.6rem; margin: 0; padding: 1rem }
+.villages > li { position: relative; isolation: isolate; display: flex; flex-direction: column; gap: 0.6rem; margin: 0; padding: 1rem }
 .place { display: flex; justify-content: space-between; align-items: baseline; gap: 1rem; overflow-wrap: anywhere }
 .place h3 { font-size: 1.1rem }
+.place a { color: inherit; text-decoration: none }
+.place a::after { content: ""; position: absolute; inset: 0; z-index: 2 }
+.villages > li:hover { border-color: var(--ring) }
 .counts { display: flex; flex-wrap: wrap; align-items: center; gap: 0.25rem 1rem; margin-top: auto; color: var(--muted-foreground); font-size: 0.9em }
 
 @media (max-width: 36rem) {

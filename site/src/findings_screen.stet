@@ -93,7 +93,7 @@ view VillageCard(found: VillageFinding) {
 
   <li class="card">
     <div class="place">
-      <h3>{found.village.name}</h3>
+      <h3><a href="/villages/{found.village.id}">{found.village.name}</a></h3>
       <span class="muted">{found.village.district}</span>
     </div>
     if @comparison.finding is :visit_needed {

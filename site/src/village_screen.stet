@@ -1,0 +1,69 @@
+// One village: its finding, the answers behind that, and who asked.
+import icons { Icon }
+import locale
+import ../../share/comparison { Comparison, least_interviews }
+import ../../src/village_report { VillageReport }
+import ./gap_chart { GapChart, Legend, Progress }
+import ./layout { Shell }
+import ./verdicts
+import ./village_answers { Answers, Needs }
+import ./village_workers { Workers }
+
+view VillageScreen(id: Text) at "/villages/{id}" in Shell {
+  live report = await Server.village_report.get(id)
+  live village = @report.found.village
+  live comparison = @report.found.comparison
+
+  <title>{@village.name}</title>
+  <header>
+    <hgroup><h1>{@village.name}</h1><p>{@village.district}</p></hgroup>
+    <a class="button" href="/interviews?filter=village:{id}">
+      <Icon name={icons.clipboard_list}/>"Read the interviews"
+    </a>
+  </header>
+  <Verdict report={@report}/>
+  <div class="columns">
+    <section class="wide"><Answers comparison={@comparison}/></section>
+    <section><Needs needs={@report.needs} comparison={@comparison}/></section>
+  </div>
+  <div class="columns">
+    <section class="wide"><Workers village={@village} workers={@report.workers}/></section>
+  </div>
+}
+
+view Verdict(report: VillageReport) {
+  live comparison = report.found.comparison
+  live finding = @comparison.finding
+
+  <div class="card verdict">
+    <div class="stack">
+      <h2 class={verdicts.tone(@finding)}>
+        <Icon name={verdicts.icon(@finding)}/>{verdicts.title(@finding)}
+      </h2>
+      <p>{verdicts.meaning(@finding)}</p>
+      if report.last_independent is some(date) {
+        <p class="muted">"Last heard independently on {locale.date(date)}."</p>
+      }
+    </div>
+    <div class="stack">
+      if @finding is not :visit_needed {
+        <Legend/>
+        <GapChart comparison={@comparison}/>
+      }
+      if @comparison.gap is none { <Shortfall comparison={@comparison}/> }
+    </div>
+  </div>
+}
+
+view Shortfall(comparison: Comparison) {
+  live (by_distributors, independent) =
+    (comparison.distributors.interviews, comparison.independent.interviews)
+
+  <div class="shortfall">
+    <p>"A gap takes {least_interviews} interviews of each kind."</p>
+    <p>
+      <Progress asker={:distributor} count={@by_distributors}/>"{@by_distributors} by distributors"
+    </p>
+    <p><Progress asker={:independent} count={@independent}/>"{@independent} independent"</p>
+  </div>
+}

@@ -1,0 +1,78 @@
+// Who has asked households in a village, and whether they count as independent there.
+import widgets/dialog
+import ../../src/distributors
+import ../../src/people
+import ../../src/village_report { Standing, Worker }
+import ../../src/villages { ListedVillage }
+import ./badges { AskerLabel }
+
+pub view Workers(village: ListedVillage, workers: List<Worker>) {
+  live team = Server.people.list()
+  live others = (@team else []).filter(person => {
+    workers.all(worker => worker.id != person.id or worker.standing is :independent)
+  })
+
+  <h2>"Who asked"</h2>
+  if workers.is_empty() { <p class="muted">"Nobody has entered an interview here."</p> }
+  <ul class="list workers">
+    for worker in workers { <WorkerRow village={village} worker={worker}/> }
+  </ul>
+  if not @others.is_empty() {
+    <form
+      class="inline"
+      on.submit={
+        await Server.distributors.add(village.id, form)
+        form.reset()
+      }
+    >
+      <div>
+        <label>
+          "Who else handed out aid here?"
+          <select name="worker_id" required>
+            <option value="">"Choose someone"</option>
+            for person in @others { <option value={person.id}>{person.name}</option> }
+          </select>
+        </label>
+      </div>
+      <button>"List as a distributor"</button>
+    </form>
+    <p class="muted">"All of their interviews here will count as a distributor's."</p>
+  }
+}
+
+view WorkerRow(village: ListedVillage, worker: Worker) {
+  <li tabindex="-1">
+    <div>
+      <b>{worker.name}</b>
+      <small>
+        "{worker.interviews.with_noun("interview", "interviews")}{reason(worker.standing)}"
+      </small>
+    </div>
+    if worker.standing is :listed {
+      <button
+        class="small"
+        aria-label="Take {worker.name} off the list"
+        on.click={await unlist(village, worker)}
+      >
+        "Take off the list"
+      </button>
+    }
+    <AskerLabel asker={if worker.standing is :independent { :independent } else { :distributor }}/>
+  </li>
+}
+
+table reason(standing: Standing) -> Str {
+  :independent => ""
+  :said_so     => ", and says they handed out aid"
+  :listed      => ", and listed by a coordinator"
+}
+
+// This can make a village satisfied, so it asks first.
+fn unlist(village: ListedVillage, worker: Worker) {
+  is_sure = await dialog.confirm(
+    "Count {worker.name} as independent?",
+    detail: "Only do this if they didn't hand out aid in {village.name}.",
+    accept: "Count as independent",
+  )
+  if is_sure { await Server.distributors.remove(village.id, worker.id) }
+}

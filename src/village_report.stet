@@ -1,0 +1,73 @@
+// All that a coordinator sees of one village.
+import time
+import extra/text_order
+import server/backend { Staff }
+import ../share/survey { Asker, Need }
+import ./access { Entry }
+import ./account
+import ./counting
+import ./findings { VillageFinding }
+import ./state { Posting, State }
+import ./villages
+
+pub data NeedCount { key need: Need, to_distributors: Int, to_listeners: Int }
+
+// Why a worker counts as one kind or the other. Their own word comes before the list.
+pub type Standing = independent | said_so | listed
+
+pub data Worker { key id: Text, name: Text, interviews: Int, standing: Standing }
+
+pub data VillageReport {
+  found: VillageFinding,
+  needs: List<NeedCount>,
+  workers: List<Worker>,
+  last_independent: time.Date?,
+}
+
+export query get(staff: Staff, db: State, id: Text) -> VillageReport {
+  viewer = access.staff_viewer(staff)
+  found = findings.finding_for(db, viewer, villages.listed(id, villages.saved(db, id)))
+  entries = access.entries_in(db, viewer, id)
+  listed = access.listed_distributors_in(db, viewer, id)
+  to_distributors = counting.heard_by(:distributor, id, entries, listed)
+  to_listeners = counting.heard_by(:independent, id, entries, listed)
+  VillageReport {
+    found,
+    needs: count_needs(to_distributors, to_listeners),
+    workers: workers(db, entries, listed),
+    last_independent: to_listeners.map(entry => entry.interview.date).max(),
+  }
+}
+
+// Gives the needs that anyone named, starting with those that independent listeners heard most.
+fn count_needs(to_distributors: [Entry], to_listeners: [Entry]) -> List<NeedCount> {
+  counts = Need.all.map(need => NeedCount {
+    need,
+    to_distributors: to_distributors.count(entry => entry.interview.needs.has(need)),
+    to_listeners: to_listeners.count(entry => entry.interview.needs.has(need)),
+  })
+
+  named = counts.filter(it => it.to_distributors > 0 or it.to_listeners > 0)
+  named.sorted_by(it => (-it.to_listeners, -it.to_distributors))
+}
+
+// Gives everyone who has asked households in the village or is listed there, in order of name.
+fn workers(db: State, entries: [Entry], listed: [Posting]) -> List<Worker> {
+  listed_ids = listed.map(posting => copy posting.1)
+  ids = Set.of(entries.map(entry => copy entry.worker_id) + listed_ids).keys()
+  var found = ids.map(id => {
+    theirs = entries.filter(entry => entry.worker_id == id)
+    said_so = theirs.any(entry => entry.interview.asker is :distributor)
+    standing = standing_of(said_so, is_listed: listed_ids.has(id))
+    Worker { id, name: account.name_of(db, id), interviews: theirs.size, standing }
+  })
+
+  text_order.sort_by(edit found, worker => worker.name)
+  found
+}
+
+table standing_of(said_so: Bool, is_listed: Bool) -> Standing {
+  true  | _     => :said_so
+  false | true  => :listed
+  false | false => :independent
+}
