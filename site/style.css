@@ -30,6 +30,7 @@ form.interview footer .primary { min-height: 3rem; flex: 1 }
 form.inline { display: flex; flex-wrap: wrap; align-items: start; gap: 0.75rem; max-width: none }
 form.inline > div { flex: 1 1 13rem }
 @media (min-width: 36rem) { form.inline > button { margin-top: 1.85em } }
+form.inline > .short { flex: 0 1 10rem }
 form.inline > .form-error { flex-basis: 100% }
 
 .list small { white-space: normal }

@@ -80,6 +80,10 @@ pub fn listed_distributors_in(db: State, viewer: Viewer, village_id: Str) -> Lis
   db.distributors.all().under(village_id).keys().filter(posting => may_see(viewer, posting))
 }
 
+pub fn visits(db: State, viewer: Viewer) -> List<Posting> {
+  db.visits.all().keys().filter(posting => may_see(viewer, posting))
+}
+
 // A field worker sees only what's said about themselves.
 fn may_see(viewer: Viewer, posting: Posting) -> Bool {
   viewer.is_coordinator or posting.1 == viewer.id

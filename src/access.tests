@@ -70,6 +70,7 @@ fn set_up_users(name: Str) -> Customer {
       "/_calls/findings/*",
       "/_calls/people/*",
       "/_calls/village_report/*",
+      "/_calls/visits/*",
       "/_calls/villages/* except /_calls/villages/list",
     ],
     refused: [(signed_out, "/_calls/account/me")],

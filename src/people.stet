@@ -3,6 +3,7 @@
 //
 // Nothing here sets a password or an address, since whoever can do that can sign in as anyone, and
 // read what's private to them. People choose their own passwords, by a link that's mailed to them.
+import extra/text_order
 import server/backend { After, Staff, Tx }
 import server/members
 import server/password_reset
@@ -36,7 +37,7 @@ pub data Person {
 }
 
 export query list(staff: Staff) -> List<Person> {
-  database.members().list().items.map(member => Person {
+  var everyone = database.members().list().items.map(member => Person {
     id: member.id,
     name: account.name_of(database.state(), member.id),
     email: member.name,
@@ -45,6 +46,9 @@ export query list(staff: Staff) -> List<Person> {
     is_disabled: member.disabled,
     may_change: member.id != staff.id,
   })
+
+  text_order.sort_by(edit everyone, person => person.name)
+  everyone
 }
 
 // Adds a member, and mails them a link. Until they've used it, inviting them again sends a new one.
@@ -69,6 +73,7 @@ Invitation is backend.Change {
 export mutation withdraw(staff: Staff, edit db: State, edit tx: Tx, id: Text) {
   members.withdraw_invitation(edit tx, id, members.as_staff(staff), database)
   db.names.remove(id)
+  call_off_visits(edit db, id)
   for posting in db.distributors.all().keys() {
     if posting.1 == id { db.distributors.remove(posting) }
   }
@@ -78,17 +83,25 @@ export mutation set_role(staff: Staff, edit _db: State, edit tx: Tx, id: Text, r
   members.set_role(edit tx, id, role.rank(), members.as_staff(staff), database)
 }
 
-// For someone who has left. They're signed out and can't sign in, and their rows stay.
+// For someone who has left. They're signed out and can't sign in, and their interviews stay.
 export mutation set_disabled(
   staff: Staff,
-  edit _db: State,
+  edit db: State,
   edit tx: Tx,
   id: Text,
   is_disabled: Bool,
 ) {
   if is_disabled {
     members.disable(edit tx, id, members.as_staff(staff), database)
+    call_off_visits(edit db, id)
   } else {
     members.enable(edit tx, id, members.as_staff(staff), database)
+  }
+}
+
+// Otherwise a village would seem to be waiting for someone who isn't coming.
+fn call_off_visits(edit db: State, worker_id: Str) {
+  for posting in db.visits.all().keys() {
+    if posting.1 == worker_id { db.visits.remove(posting) }
   }
 }

@@ -52,6 +52,9 @@ pub InterviewIndexes is store.Indexes<Text, Private<Interview>> {
 // A village's id, and the id of a worker who goes there.
 pub type Posting = (Text, Text)
 
+// A coordinator's request that a worker go to a village and listen.
+pub data Visit { due: time.Date, asked_at: Moment }
+
 pub type State {
   pub names: store.Table<Text, UserName> = store.Table(),  // by user id
   pub villages: store.Table<Text, Village, store.InMemory, VillageIndexes> = store.Table(),
@@ -62,6 +65,7 @@ pub type State {
 
   // Those whom a coordinator has listed as handing out aid, and when.
   pub distributors: store.Table<Posting, Moment> = store.Table(),
+  pub visits: store.Table<Posting, Visit> = store.Table(),
 }
 
 pub State is store.Tables
@@ -85,7 +89,7 @@ pub State is saved_state.Stored {
   // This runs after every change, and nothing is saved if a rule is broken. A `proved require`
   // line has `stet prove` show that no mutation can break the rule above it.
   fn rules(before: State, after: State, edit tx: saved_state.Tx) {
-    State { names, villages, interviews, distributors } = after
+    State { names, villages, interviews, distributors, visits } = after
     is_coordinator = tx.role >= Role.coordinator.rank()
 
     only_own_name = names.all_changes(before.names, (user_id, _, _) => user_id == tx.user_id)
@@ -99,6 +103,16 @@ pub State is saved_state.Stored {
     kept_lists = tx.keeps_rule("only a coordinator lists distributors", lists_are_managed)
     proved require kept_lists
 
+    visits_are_managed = visits.all_changes(before.visits, (_, _, _) => is_coordinator)
+    kept_visits = tx.keeps_rule("only a coordinator asks for a visit", visits_are_managed)
+    proved require kept_visits
+
+    visitors_are_independent = visits.all_changes(before.visits, (posting, _, visit) => {
+      visit is none or not after.has_distributed(posting)
+    })
+
+    tx.guard_rule("nobody is sent to listen where they handed out aid", visitors_are_independent)
+
     only_own_interviews = interviews.all_old_rows(before.interviews, row => row.owner == tx.user_id)
       and interviews.all_new_values(before.interviews, row => row.owner, id => id == tx.user_id)
     kept_own = tx.keeps_rule("an interview is only ever changed by its worker", only_own_interviews)
@@ -106,7 +120,7 @@ pub State is saved_state.Stored {
 
     are_dated_by_today = interviews.all_new_values(
       before.interviews,
-      row => row.read(private_rows.read_as(row.owner))?.date,
+      row => inside(row)?.date,
       dated => dated is some(date) and date <= survey.today(tx.now),
     )
     tx.guard_rule("no interview is dated after today", are_dated_by_today)
@@ -114,19 +128,51 @@ pub State is saved_state.Stored {
 
   // These are true of all the rows, so a new release also tests them on the rows that it finds.
   fn invariants(before: State, after: State, edit checks: saved_state.Checks) {
-    State { villages, interviews, .. } = after
+    State { villages, interviews, distributors, visits, .. } = after
 
     are_of_villages = interviews.all_new_values(
       before.interviews,
-      row => row.read(private_rows.read_as(row.owner))?.village_id,
+      row => inside(row)?.village_id,
       village_id => village_id is some(id) and villages.has(id),
     )
     checks.guard_rule("an interview is of a village on the list", are_of_villages)
 
+    are_in_villages = distributors.all_changes(before.distributors, (posting, _, listed) => {
+      listed is none or villages.has(posting.0)
+    })
+      and visits.all_changes(before.visits, (posting, _, visit) => {
+        visit is none or villages.has(posting.0)
+      })
+
+    checks.guard_rule("a distributor or a visit is for a village on the list", are_in_villages)
+
     none_are_stranded = villages.all_changes(before.villages, (id, _, _) => {
-      villages.has(id) or interviews.count_by(it => it.village, id) == 0
+      villages.has(id) or after.is_unused(id)
     })
 
-    checks.guard_rule("a village that has interviews stays on the list", none_are_stranded)
+    checks.guard_rule("a village stays on the list while anything refers to it", none_are_stranded)
   }
+}
+
+// ## For the rules
+// The claim in main.stet stops anything else from calling `inside`.
+
+fn inside(row: Private<Interview>) -> read Interview? {
+  from row
+
+  row.read(private_rows.read_as(row.owner))
+}
+
+fn State.has_distributed(self, posting: Posting) -> Bool {
+  (village_id, worker_id) = posting
+  @distributors.has(posting)
+    or @interviews.all_with_key(it => it.village, village_id).values().any(row => {
+      row.owner == worker_id and inside(row)?.asker == :distributor
+    })
+}
+
+fn State.is_unused(self, village_id: Text) -> Bool {
+  @interviews.count_by(it => it.village, village_id) == 0
+    and @distributors.count_under(village_id) == 0
+    and @visits.count_under(village_id) == 0
 }

@@ -2,12 +2,18 @@
 // a rule were weakened or removed.
 
 const goth = Village { name: "Goth Sono", district: "Dadu" }
+const visit = Visit { due: time.date(Moment.epoch()), asked_at: Moment.epoch() }
 
-fn interview_by(worker_id: Str, village_id: Str = "goth", days_on: Int = 0) -> Private<Interview> {
+fn interview_by(
+  worker_id: Str,
+  village_id: Str = "goth",
+  days_on: Int = 0,
+  asker: Asker = :independent,
+) -> Private<Interview> {
   Private(worker_id, Interview {
     village_id,
     date: time.date(Moment.epoch()).plus_days(days_on) else never,
-    asker: :independent,
+    asker,
     enough: :no,
     fair: :no,
     needs: [],
@@ -15,14 +21,19 @@ fn interview_by(worker_id: Str, village_id: Str = "goth", days_on: Int = 0) -> P
   })
 }
 
-// Asif has entered an interview in Goth Sono, where Bina hands out aid. Nobody has been to Miro
-// Khan.
+// Asif has listened in Goth Sono, where Bina is listed as a distributor and Dua says she is one.
+// Warah only has a distributor, Dera only a visit, and Miro Khan nothing.
 fn sample_state() -> State {
   var sample = State {}
   sample.villages.insert("goth", goth)
   sample.villages.insert("miro", Village { name: "Miro Khan", district: "Qambar" })
   sample.interviews.insert("first", interview_by("asif"))
   sample.distributors.insert(("goth", "bina"), Moment.epoch())
+  sample.interviews.insert("second", interview_by("dua", asker: :distributor))
+  sample.villages.insert("warah", Village { name: "Warah", district: "Qambar" })
+  sample.distributors.insert(("warah", "bina"), Moment.epoch())
+  sample.villages.insert("dera", Village { name: "Dera", district: "Qambar" })
+  sample.visits.insert(("dera", "asif"), visit)
   sample
 }
 
@@ -75,4 +86,20 @@ test "only a coordinator lists distributors" {
   expect is_allowed("nadia", db => db.distributors.remove(("goth", "bina")))
   expect not is_allowed("asif", db => db.distributors.put(("goth", "asif"), Moment.epoch()))
   expect not is_allowed("bina", db => db.distributors.remove(("goth", "bina")))
+}
+
+test "only a coordinator asks for a visit" {
+  expect is_allowed("nadia", db => db.visits.put(("goth", "asif"), visit))
+  expect not is_allowed("asif", db => db.visits.put(("goth", "asif"), visit))
+}
+
+test "nobody is sent to listen where they handed out aid" {
+  expect is_allowed("nadia", db => db.visits.put(("miro", "bina"), visit))
+  expect not is_allowed("nadia", db => db.visits.put(("goth", each("bina", "dua")), visit))
+}
+
+test "a distributor or a visit is for a village that's on the list" {
+  expect not is_allowed("nadia", db => db.visits.put(("nowhere", "asif"), visit))
+  expect not is_allowed("nadia", db => db.distributors.put(("nowhere", "asif"), Moment.epoch()))
+  expect not is_allowed("nadia", db => db.villages.remove(each("warah", "dera")))
 }

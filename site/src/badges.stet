@@ -1,5 +1,8 @@
 // Small labels that look the same on every screen.
+import locale
+import time
 import ../../share/survey { Answer, Asker }
+import ./calendar
 import ./wording
 
 // The two kinds differ in shape as well as in color.
@@ -19,4 +22,12 @@ table answer_tone(answer: Answer) -> Literal {
   :yes    => "success"
   :partly => "warning"
   :no     => "danger"
+}
+
+pub view DueDate(due: time.Date) {
+  if due < calendar.today {
+    <span class="badge danger">"Was due {locale.date(due, :month_and_day)}"</span>
+  } else {
+    <span class="badge">"By {locale.date(due, :month_and_day)}"</span>
+  }
 }

@@ -18,6 +18,8 @@ h2 { display: flex; align-items: center; gap: 0.5rem }
 .place a::after { content: ""; position: absolute; inset: 0; z-index: 2 }
 .villages > li:hover { border-color: var(--ring) }
 .counts { display: flex; flex-wrap: wrap; align-items: center; gap: 0.25rem 1rem; margin-top: auto; color: var(--muted-foreground); font-size: 0.9em }
+.planned { display: flex; justify-content: space-between; align-items: center; gap: 1rem; min-height: 2.5rem; padding-top: 0.6rem; border-top: 1px solid var(--border) }
+.planned a { z-index: 3 }
 
 @media (max-width: 36rem) {
   .totals { grid-template-columns: 1fr; gap: 0.35rem }

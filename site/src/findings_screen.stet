@@ -2,13 +2,15 @@
 import icons { Icon }
 import ../../share/comparison { Finding, Tally, least_interviews }
 import ../../src/findings { VillageFinding }
-import ./badges { AskerMark }
+import ../../src/visits { OpenVisit }
+import ./badges { AskerMark, DueDate }
 import ./gap_chart { GapChart, Legend, Progress }
 import ./layout { Shell }
 import ./verdicts
 
 view FindingsScreen(edit district: Text = "") at "/findings" in Shell {
   live everywhere = await Server.findings.all()
+  live visits = await Server.visits.all()
   live shown = @everywhere.filter(it => @district.is_empty() or it.village.district == @district)
   live interviews =
     @shown.sum(it => it.comparison.distributors.interviews + it.comparison.independent.interviews)
@@ -38,7 +40,7 @@ view FindingsScreen(edit district: Text = "") at "/findings" in Shell {
     </div>
     <Legend/>
     for finding in Finding.all {
-      <Group finding={finding} villages={with_finding(@shown, finding)}/>
+      <Group finding={finding} villages={with_finding(@shown, finding)} visits={@visits}/>
     }
   }
 }
@@ -72,7 +74,7 @@ view Total(finding: Finding, count: Int) {
   </a>
 }
 
-view Group(finding: Finding, villages: List<VillageFinding>) {
+view Group(finding: Finding, villages: List<VillageFinding>, visits: List<OpenVisit>) {
   if villages.is_empty() { return }
   <section id={finding.name}>
     <hgroup>
@@ -83,12 +85,14 @@ view Group(finding: Finding, villages: List<VillageFinding>) {
       <p>{verdicts.meaning(finding)}</p>
     </hgroup>
     <ul class="villages">
-      for found in villages key found.village.id { <VillageCard found={found}/> }
+      for found in villages key found.village.id {
+        <VillageCard found={found} visits={visits.filter(it => it.village.id == found.village.id)}/>
+      }
     </ul>
   </section>
 }
 
-view VillageCard(found: VillageFinding) {
+view VillageCard(found: VillageFinding, visits: List<OpenVisit>) {
   live comparison = found.comparison
 
   <li class="card">
@@ -102,6 +106,7 @@ view VillageCard(found: VillageFinding) {
         <Progress asker={:independent} count={@comparison.independent.interviews}/>
         "{@comparison.independent.interviews} of {least_interviews} independent interviews"
       </p>
+      <Planned village_id={found.village.id} visits={visits}/>
     } else {
       <GapChart comparison={@comparison}/>
       <p class="counts">
@@ -114,6 +119,18 @@ view VillageCard(found: VillageFinding) {
       </p>
     }
   </li>
+}
+
+view Planned(village_id: Text, visits: List<OpenVisit>) {
+  for visit in visits key visit.worker_id {
+    <div class="planned"><p>"{visit.worker} is to visit"</p><DueDate due={visit.due}/></div>
+  }
+  if visits.is_empty() {
+    <div class="planned">
+      <p class="muted">"Nobody is due to visit"</p>
+      <a class="button small" href="/villages/{village_id}#visits">"Ask someone"</a>
+    </div>
+  }
 }
 
 fn unchecked_answers(heard: Tally) -> Text {

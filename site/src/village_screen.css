@@ -5,6 +5,7 @@
 .shortfall { display: grid; gap: 0.35rem }
 .shortfall p { display: flex; align-items: center; gap: 0.75rem }
 .shortfall p:first-child { color: var(--muted-foreground) }
+#visits { scroll-margin-top: 4rem }
 
 @media (max-width: 50rem) {
   .verdict { grid-template-columns: 1fr }

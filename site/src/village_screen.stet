@@ -7,12 +7,20 @@ import ./gap_chart { GapChart, Legend, Progress }
 import ./layout { Shell }
 import ./verdicts
 import ./village_answers { Answers, Needs }
+import ./village_visits { Visits }
 import ./village_workers { Workers }
+import ../../src/people
+import ../../src/visits
 
 view VillageScreen(id: Text) at "/villages/{id}" in Shell {
   live report = await Server.village_report.get(id)
+  live team = await Server.people.list()
+  live visits = await Server.visits.all()
   live village = @report.found.village
   live comparison = @report.found.comparison
+  live not_distributors = @team.filter(person => {
+    @report.workers.all(worker => worker.id != person.id or worker.standing is :independent)
+  })
 
   <title>{@village.name}</title>
   <header>
@@ -27,7 +35,16 @@ view VillageScreen(id: Text) at "/villages/{id}" in Shell {
     <section><Needs needs={@report.needs} comparison={@comparison}/></section>
   </div>
   <div class="columns">
-    <section class="wide"><Workers village={@village} workers={@report.workers}/></section>
+    <section id="visits">
+      <Visits
+        village={@village}
+        visits={@visits.filter(visit => visit.village.id == id)}
+        listeners={@not_distributors.filter(person => not person.is_disabled)}
+      />
+    </section>
+    <section>
+      <Workers village={@village} workers={@report.workers} others={@not_distributors}/>
+    </section>
   </div>
 }
 

@@ -1,23 +1,19 @@
 // Who has asked households in a village, and whether they count as independent there.
 import widgets/dialog
 import ../../src/distributors
-import ../../src/people
+import ../../src/people { Person }
 import ../../src/village_report { Standing, Worker }
 import ../../src/villages { ListedVillage }
 import ./badges { AskerLabel }
 
-pub view Workers(village: ListedVillage, workers: List<Worker>) {
-  live team = Server.people.list()
-  live others = (@team else []).filter(person => {
-    workers.all(worker => worker.id != person.id or worker.standing is :independent)
-  })
-
+// `others` are the people who aren't known to have handed out aid here.
+pub view Workers(village: ListedVillage, workers: List<Worker>, others: List<Person>) {
   <h2>"Who asked"</h2>
   if workers.is_empty() { <p class="muted">"Nobody has entered an interview here."</p> }
   <ul class="list workers">
     for worker in workers { <WorkerRow village={village} worker={worker}/> }
   </ul>
-  if not @others.is_empty() {
+  if not others.is_empty() {
     <form
       class="inline"
       on.submit={
@@ -30,7 +26,7 @@ pub view Workers(village: ListedVillage, workers: List<Worker>) {
           "Who else handed out aid here?"
           <select name="worker_id" required>
             <option value="">"Choose someone"</option>
-            for person in @others { <option value={person.id}>{person.name}</option> }
+            for person in others { <option value={person.id}>{person.name}</option> }
           </select>
         </label>
       </div>

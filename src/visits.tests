@@ -1,0 +1,117 @@
+import tasks
+import test_tabs { css }
+import server/scenarios { TestClient, wait }
+import ./account { coordinator }
+import ./findings { hear }
+import ./interviews { day }
+import ./main { play }
+import ./people { invited }
+import ./villages { add_village }
+import ./distributors
+
+pub fn ask_to_visit(by: TestClient, village_id: Str, worker_id: Str, due: Str = "2027-03-05") {
+  by.send(Server.visits.ask(village_id, worker_id, day(due)))
+}
+
+fn progress(nadia: TestClient) -> List<Int> { nadia.send(Server.visits.all()).map(it => it.heard) }
+
+test "a visit is done when its worker has heard five more households there" with scenarios {
+  play(() => {
+    (nadia, (asif, _), (bina, bina_id)) = (coordinator(), invited("Asif"), invited("Bina"))
+    (goth, miro) = (add_village(nadia, "Goth Sono"), add_village(nadia, "Miro Khan"))
+    hear(bina, goth, :independent, "yy")
+    wait(1m)
+    ask_to_visit(nadia, goth, bina_id)
+    hear(asif, goth, :independent, "yy")
+    hear(bina, miro, :independent, "yy")
+    hear(bina, goth, :independent, "yy nn yy nn")
+    expect progress(nadia) == [4]
+
+    ask_to_visit(nadia, goth, bina_id, "2027-03-20")
+    expect progress(nadia) == [4] and nadia.send(Server.visits.all())[0].due == day("2027-03-20")
+    hear(bina, goth, :independent, "yy")
+    expect progress(nadia) == []
+
+    wait(1m)
+    ask_to_visit(nadia, goth, bina_id)
+    expect progress(nadia) == [0]
+  })
+}
+
+test "a distributor isn't asked to visit, and their open visit ends" with scenarios {
+  play(() => {
+    (nadia, (asif, asif_id)) = (coordinator(), invited("Asif"))
+    goth = add_village(nadia, "Goth Sono")
+    ask_to_visit(nadia, goth, asif_id)
+    if each(true, false) {
+      hear(asif, goth, :distributor, "yy")
+    } else {
+      nadia.send(Server.distributors.add(goth, asif_id))
+    }
+
+    expect progress(nadia) == []
+    expect ask_to_visit(nadia, goth, asif_id) fails e
+      and e.message == "Asif handed out aid in Goth Sono, so ask someone else."
+  })
+}
+
+test "if a worker reports handing out aid just as they're asked, no visit is left open"
+    with scenarios {
+  play(() => {
+    simulate(only: [], () => {
+      (nadia, (asif, asif_id)) = (coordinator(), invited("Asif"))
+      goth = add_village(nadia, "Goth Sono")
+      statuses = tasks.map_index(2, i => if i == 0 {
+        nadia.post_call(Server.visits.ask(goth, asif_id, day("2027-03-05"))).status()
+      } else {
+        asif.post_call(Server.interviews.add(interviews.answers(goth, :distributor))).status()
+      })
+
+      expect statuses[0] < 500 and statuses[1] == 200 and progress(nadia) == []
+    })
+  })
+}
+
+test "a visit needs a coordinator, a day that hasn't passed, and someone who is still on the team"
+    with scenarios {
+  play(() => {
+    (nadia, (asif, asif_id)) = (coordinator(), invited("Asif"))
+    goth = add_village(nadia, "Goth Sono")
+    expect ask_to_visit(nadia, goth, asif_id, "2027-02-28") fails e
+      and e.message == "That day has passed."
+    expect ask_to_visit(nadia, "gone", asif_id) fails e and e.kind is :not_found
+    expect ask_to_visit(asif, goth, asif_id) fails e and e.kind is :forbidden
+    ask_to_visit(nadia, goth, asif_id, "2027-03-01")
+    expect asif.send(Server.visits.call_off(goth, asif_id)) fails e and e.kind is :forbidden
+
+    nadia.send(Server.people.set_disabled(asif_id, true))
+    expect progress(nadia) == []
+    expect ask_to_visit(nadia, goth, each(asif_id, "nobody")) fails e
+      and e.message == "They're no longer on the team."
+  })
+}
+
+test "a coordinator asks for a visit, sees it fall overdue, and calls it off"
+    with scenarios, test_tabs {
+  play(() => {
+    (nadia, (asif, _), _) = (coordinator(), invited("Asif"), invited("Bina"))
+    (goth, _) = (add_village(nadia, "Goth Sono"), add_village(nadia, "Miro Khan"))
+    hear(asif, goth, :distributor, "yy")
+    tab = nadia.open_tab("/villages/{goth}")
+    expect tab.texts(css("#visits option")) == ["Choose someone", "Bina", "Coordinator"]
+    expect tab.value("By") == "2027-03-08"
+    tab.type("Who should go?", "Bina")
+    tab.type("By", "2027-03-01")
+    tab.click("Ask to visit")
+    expect tab.is_visible("0 of 5 households heard") and tab.is_visible("By Mar 1")
+
+    tab.click("Findings")
+    expect tab.texts(css(".planned p")) == ["Bina is to visit", "Nobody is due to visit"]
+    wait(11h)
+    expect tab.is_visible("Was due Mar 1")
+    tab.click("Goth Sono")
+    expect tab.count(css(".visits li")) == 1
+    tab.click("Call off Bina's visit")
+    expect tab.is_visible("Nobody is due to visit.")
+  })
+}
