@@ -3,10 +3,12 @@ import server/scenarios { anonymous }
 import server/two_worlds
 import ../share/survey { Answer }
 import ./account { coordinator }
+import ./distributors
 import ./interviews { answers, enter }
 import ./main { play }
 import ./people { invited }
 import ./villages { add_village }
+import ./visits { ask_to_visit }
 
 // This fails if a field worker can see or change what's another's, or use what's only for
 // coordinators. It finds each export by itself.
@@ -37,8 +39,9 @@ test "only a coordinator can tell what someone's email address is" with scenario
 test "a field worker can't tell what another has entered, or whether they have" with scenarios {
   set_time_limit(5m)
   two_worlds.run(play, worlds => {
-    (nadia, (asif, _), (bina, _)) = (coordinator(), invited("Asif"), invited("Bina"))
+    (nadia, (asif, _), (bina, bina_id)) = (coordinator(), invited("Asif"), invited("Bina"))
     goth = add_village(nadia, "Goth Sono")
+    ask_to_visit(nadia, goth, bina_id)
     _ = enter(bina, answers(goth, :independent))
     _ = worlds.secretly(
       owner: asif,
@@ -48,6 +51,20 @@ test "a field worker can't tell what another has entered, or whether they have" 
 
     // These come afterward, so that their ids would show a counter.
     _ = enter(bina, answers(add_village(nadia, "Miro Khan"), :independent))
+  })
+}
+
+test "a field worker can't tell who else is a distributor, or has been asked to visit"
+    with scenarios {
+  set_time_limit(5m)
+  two_worlds.run(play, worlds => {
+    (nadia, (_, asif_id), (bina, _)) = (coordinator(), invited("Asif"), invited("Bina"))
+    (goth, miro) = (add_village(nadia, "Goth Sono"), add_village(nadia, "Miro Khan"))
+    _ = enter(bina, answers(goth, :independent))
+    _ = worlds.secretly(owner: nadia, outsiders: [bina], () => {
+      ask_to_visit(nadia, miro, asif_id)
+      nadia.post_call(Server.distributors.add(goth, asif_id))
+    })
   })
 }
 

@@ -4,6 +4,7 @@ import server/http
 import ./account
 import ./account_mail
 import ./distributors
+import ./fieldwork
 import ./findings
 import ./interview_log
 import ./interviews
@@ -25,6 +26,7 @@ pub fn config() -> http.Config {
 pub fn add(edit router: backend.Router) {
   account.add_routes(edit router)
   distributors.add_routes(edit router)
+  fieldwork.add_routes(edit router)
   findings.add_routes(edit router)
   interview_log.add_routes(edit router)
   interviews.add_routes(edit router)

@@ -10,7 +10,7 @@ legend .both { flex-flow: row wrap; justify-content: space-between; align-items:
 .both [lang] { color: var(--muted-foreground); font-size: 0.9em; font-style: italic; font-weight: 400 }
 
 /* The whole tile is the target, since it's pressed with a thumb, outdoors. */
-.choices { display: grid; gap: 0.5rem; grid-auto-flow: column; grid-auto-columns: 1fr }
+.choices { display: grid; gap: 0.5rem; grid-auto-flow: column; grid-auto-columns: minmax(min-content, 1fr) }
 .choices.needs { grid-auto-flow: row; grid-template-columns: repeat(auto-fill, minmax(8.75rem, 1fr)) }
 .choice {
   display: flex; align-items: center; gap: 0.6rem; min-height: 3.25rem; padding: 0.4rem 0.7rem;

@@ -7,7 +7,12 @@ import ../../src/interviews { Details }
 import ../../src/villages { ListedVillage }
 import ./wording { Phrase }
 
-pub view InterviewFields(edit draft: Draft<Details>, villages: List<ListedVillage>) {
+// `children` goes under the question about handing out aid.
+pub view InterviewFields(
+  edit draft: Draft<Details>,
+  villages: List<ListedVillage>,
+  children: view(),
+) {
   <div class="card stack">
     <div class="place">
       // Whether someone handed out aid is a fact about one village, so a new one asks again.
@@ -19,6 +24,7 @@ pub view InterviewFields(edit draft: Draft<Details>, villages: List<ListedVillag
       <div><label>"Date" <input type="date" value={edit @draft.date} required/></label></div>
     </div>
     <AskerField asker={edit @draft.asker}/>
+    children()
   </div>
   <div class="card stack questions">
     <AnswerField question={:enough} answer={edit @draft.enough}/>
@@ -37,7 +43,7 @@ view VillageField(edit village_id: Draft<Text?>, villages: List<ListedVillage>, 
       <combobox.SelectField
         value={edit @village_id}
         options={@options.filter(option => text_search.contains(option.label, @search))}
-        saved={@options.first_where(option => option.value == @village_id.text())}
+        saved={@options.first_where(option => option.value == @village_id.value())}
         mode={:auto_highlight}
         no_options="Not on the list. Ask your coordinator to add it."
         placeholder="Type to search"
@@ -50,7 +56,7 @@ view VillageField(edit village_id: Draft<Text?>, villages: List<ListedVillage>, 
 }
 
 view AskerField(edit asker: Draft<Asker>) {
-  <fieldset>
+  <fieldset id="who-asks" tabindex="-1">
     <legend>"Did you also hand out aid in this village?"</legend>
     <div class="choices">
       <label class="choice">

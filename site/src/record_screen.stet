@@ -4,14 +4,17 @@ import editing { Draft }
 import time
 import widgets/toasts
 import ../../share/survey { Asker }
+import ../../src/fieldwork { Fieldwork }
 import ../../src/interviews { Details }
 import ../../src/villages { ListedVillage }
 import ./calendar
+import ./fieldwork_panel { AskedVisits, ChangeOfKind, Totals }
 import ./interview_fields { InterviewFields }
 import ./layout { Shell }
 
 view RecordScreen() at "/record" in Shell {
   live villages = await Server.villages.list()
+  live work = await Server.fieldwork.mine()
 
   <title>"New interview"</title>
   <header>
@@ -25,14 +28,14 @@ view RecordScreen() at "/record" in Shell {
   if @villages.is_empty() {
     <p class="empty">"There are no villages yet. A coordinator adds them under Villages."</p>
   } else {
-    <RecordForm villages={@villages}/>
+    <RecordForm villages={@villages} work={@work}/>
   }
 }
 
 // What stays the same from one household to the next. `date` is none for today, whenever that is.
 data Round { village_id: Text? = none, asker: Asker? = none, date: time.Date? = none }
 
-view RecordForm(villages: List<ListedVillage>) {
+view RecordForm(villages: List<ListedVillage>, work: Fieldwork) {
   var round = Round {}
   var draft = Draft<Details>.blank().preset((edit new) => {
     new.village_id.set(@round.village_id)
@@ -40,25 +43,43 @@ view RecordForm(villages: List<ListedVillage>) {
     if @round.asker is some(asker) { new.asker.set(asker) }
   })
 
-  fn carry_on() {
-    Details { village_id, asker, date, .. } = @draft.value() else return
-    @round = Round { village_id, asker, date: if date != calendar.today { date } else { none } }
+  live place = work.places.first_where(it => it.village_id == @draft.village_id.value())
+
+  fn start_in(village_id: Text) {
+    if @draft.village_id.value() != village_id { @draft.asker = Draft<Asker>.blank() }
+    @draft.village_id.set(village_id)
+    Window.focus("who-asks")
   }
 
-  <form
-    class="interview"
-    edits={edit @draft}
-    key={1}
-    on.submit={
-      _ = await Server.interviews.add(form)
-      carry_on()
-      form.reset()
-      Window.focus("question-enough")
-      toasts.show("Saved. Ready for the next household.", kind: :success)
-    }
-  >
-    <InterviewFields draft={edit @draft} villages={villages}/>
-    <drafts.Autosave name="interview"/>
-    <footer><button class="primary">"Save interview"</button></footer>
-  </form>
+  fn move_to_next_household() {
+    Details { village_id, asker, date, .. } = @draft.value() else return
+    @round = Round { village_id, asker, date: if date != calendar.today { date } else { none } }
+    toasts.show("Saved. Ready for the next household.", kind: :success)
+    Window.focus("question-enough")
+  }
+
+  <div class="record">
+    <aside>
+      <AskedVisits visits={work.visits} on.start={start_in(value)}/>
+      <Totals work={work}/>
+    </aside>
+    <form
+      class="interview"
+      edits={edit @draft}
+      key={1}
+      on.submit={
+        _ = await Server.interviews.add(form)
+        move_to_next_household()
+        form.reset()
+      }
+    >
+      <InterviewFields draft={edit @draft} villages={villages}>
+        if (@place, @draft.asker.value()) is (some(known), some(said)) {
+          <ChangeOfKind place={known} said={said}/>
+        }
+      </InterviewFields>
+      <drafts.Autosave name="interview"/>
+      <footer><button class="primary">"Save interview"</button></footer>
+    </form>
+  </div>
 }
