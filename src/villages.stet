@@ -1,5 +1,5 @@
 // The list of villages, which coordinators keep and everyone reads.
-import calls
+import calls { Edit, Seen }
 import unicode
 import extra/text_order
 import server/backend { After, Staff, Tx, User }
@@ -7,7 +7,7 @@ import ./ids
 import ./state { PlaceName, State, Village }
 
 pub data VillageDetails { name: PlaceName, district: PlaceName }
-pub data ListedVillage { key id: Text, name: Text, district: Text }
+pub data ListedVillage { key id: Text, name: PlaceName, district: PlaceName }
 
 export query list(_: User, db: State) -> List<ListedVillage> { by_name(db) }
 
@@ -34,18 +34,47 @@ data NewVillage { id: Text, details: VillageDetails }
 
 NewVillage is backend.Change {
   fn save(self, _: Staff, edit db: State, edit _tx: Tx) -> Text {
-    db.villages.insert(@id, checked_village(db, @details))
+    db.villages.insert(@id, checked_village(db, @id, @details))
     copy @id
   }
 }
 
-fn checked_village(db: State, details: VillageDetails) -> Village {
+export mutation rename(
+  _: Staff,
+  edit db: State,
+  id: Text,
+  change: Edit<VillageDetails>,
+) -> VillageDetails {
+  village = checked_village(db, id, change.over(details_of(saved(db, id))))
+  db.villages.put(id, village)
+  details_of(village)
+}
+
+fn details_of(village: Village) -> VillageDetails {
+  VillageDetails { name: village.name, district: village.district }
+}
+
+export mutation remove(_: Staff, edit db: State, seen: Seen<ListedVillage>) {
+  id = seen.value.id
+  village = saved(db, id)
+  seen.check_unchanged(listed(id, village))
+  if db.interviews.count_by(it => it.village, id) > 0 {
+    fail calls.invalid("{village.name} has interviews now, so it stays on the list.")
+  }
+
+  for posting in db.distributors.all().under(id).keys() { db.distributors.remove(posting) }
+  for posting in db.visits.all().under(id).keys() { db.visits.remove(posting) }
+  db.villages.remove(id)
+}
+
+fn checked_village(db: State, id: Str, details: VillageDetails) -> Village {
   village = Village {
     name: tidy(details.name, "name"),
     district: tidy(details.district, "district"),
   }
 
-  if db.villages.find(it => it.place, village.place()) is some((_, other)) {
+  if db.villages.find(it => it.place, village.place()) is some((other_id, other))
+      and other_id != id {
     fail calls.invalid("{other.name} is already listed in {other.district}.", field: "name")
   }
 

@@ -1,8 +1,15 @@
+import tasks
 import test_tabs { css, role }
 import server/scenarios { TestClient }
 import ./account { coordinator }
+import ./distributors
+import ./findings { hear }
+import ./interview_log { table_rows }
+import ./interviews { answers }
 import ./main { play }
 import ./people { invited }
+import ./visits { ask_to_visit }
+import ./fieldwork
 
 // Returns the new village's id.
 pub fn add_village(by: TestClient, name: Str, district: Str = "Dadu") -> Text {
@@ -11,7 +18,8 @@ pub fn add_village(by: TestClient, name: Str, district: Str = "Dadu") -> Text {
 
 test "a coordinator adds villages, which are listed by name" with scenarios, test_tabs {
   play(() => {
-    tab = coordinator().open_tab("/villages")
+    nadia = coordinator()
+    tab = nadia.open_tab("/villages")
     expect tab.has_text(css("main"), "No villages yet")
     for (name, district) in [("Miro Khan", "Qambar"), ("  Goth   Sono ", "Dadu")] {
       tab.type(role(:field, "Village"), name)
@@ -19,7 +27,19 @@ test "a coordinator adds villages, which are listed by name" with scenarios, tes
       tab.click("Add village")
     }
 
-    expect tab.texts(css("tbody td")) == ["Goth Sono", "Dadu", "Miro Khan", "Qambar"]
+    expect tab.value(role(:field, "Village")) == ""
+      and tab.value(role(:field, "District")) == "Dadu"
+    tab.type(role(:field, "Village"), "goth sono")
+    tab.click("Add village")
+    expect tab.texts(css(".field-error")) == ["Goth Sono is already listed in Dadu."]
+
+    miro = copy nadia.send(Server.villages.list())[1].id
+    hear(invited("Asif").0, miro, :distributor, "yy yy")
+    hear(nadia, miro, :independent, "nn nn nn nn nn")
+    expect table_rows(nadia.open_tab("/villages")) == [
+      "Goth Sono | Dadu | Independent visit needed | 0 | 0",
+      "Miro Khan | Qambar | Not satisfied | 2 | 5",
+    ]
   })
 }
 
@@ -40,5 +60,64 @@ test "a field worker reads the list, but can't add to it" with scenarios {
     _ = add_village(coordinator(), "Goth Sono")
     expect add_village(asif, "Miro Khan") fails e and e.kind is :forbidden
     expect asif.send(Server.villages.list()).size == 1
+  })
+}
+
+test "a village is renamed, but not to another's name" with scenarios, test_tabs {
+  play(() => {
+    nadia = coordinator()
+    (goth, _) = (add_village(nadia, "goth sono"), add_village(nadia, "Miro Khan"))
+    tab = nadia.open_tab("/villages/{goth}")
+    tab.click("Edit")
+    tab.type("Village", "Miro Khan")
+    tab.click("Save")
+    expect tab.is_visible("Miro Khan is already listed in Dadu.")
+    tab.type("Village", "Goth Sono")
+    tab.click("Save")
+    expect tab.texts(css("h1")) == ["Goth Sono"]
+  })
+}
+
+test "an unused village is removed, with its visits and distributors" with scenarios, test_tabs {
+  play(() => {
+    (nadia, (asif, asif_id), (_, bina_id)) = (coordinator(), invited("Asif"), invited("Bina"))
+    goth = add_village(nadia, "Goth Sono")
+    ask_to_visit(nadia, goth, asif_id)
+    nadia.send(Server.distributors.add(goth, bina_id))
+    tab = nadia.open_tab("/villages/{goth}")
+    tab.click("Edit")
+    tab.click("Remove")
+    tab.click("Remove it")
+    expect tab.address() == "/villages" and tab.has_text(css("main"), "No villages yet")
+    expect asif.send(Server.fieldwork.mine()).visits.is_empty()
+  })
+}
+
+test "a village that has had an interview since it was shown isn't removed" with scenarios {
+  play(() => {
+    nadia = coordinator()
+    goth = add_village(nadia, "Goth Sono")
+    seen = Seen.of(nadia.send(Server.villages.list())[0])
+    hear(invited("Asif").0, goth, :independent, "nn")
+    expect nadia.send(Server.villages.remove(seen)) fails e
+      and e.message == "Goth Sono has interviews now, so it stays on the list."
+  })
+}
+
+test "if a village is removed just as an interview comes, exactly one of them succeeds"
+    with scenarios {
+  play(() => {
+    simulate(only: [], () => {
+      (nadia, (asif, _)) = (coordinator(), invited("Asif"))
+      goth = add_village(nadia, "Goth Sono")
+      seen = Seen.of(nadia.send(Server.villages.list())[0])
+      statuses = tasks.map_index(2, i => if i == 0 {
+        nadia.post_call(Server.villages.remove(seen)).status()
+      } else {
+        asif.post_call(Server.interviews.add(answers(goth, :independent))).status()
+      })
+
+      expect statuses.count(it => it == 200) == 1 and statuses.all(it => it < 500)
+    })
   })
 }

@@ -7,6 +7,7 @@ import ./gap_chart { GapChart, Legend, Progress }
 import ./layout { Shell }
 import ./verdicts
 import ./village_answers { Answers, Needs }
+import ./village_editor { VillageEditor }
 import ./village_visits { Visits }
 import ./village_workers { Workers }
 import ../../src/people
@@ -22,13 +23,25 @@ view VillageScreen(id: Text) at "/villages/{id}" in Shell {
     @report.workers.all(worker => worker.id != person.id or worker.standing is :independent)
   })
 
+  var is_editing = false
+
   <title>{@village.name}</title>
   <header>
     <hgroup><h1>{@village.name}</h1><p>{@village.district}</p></hgroup>
-    <a class="button" href="/interviews?filter=village:{id}">
-      <Icon name={icons.clipboard_list}/>"Read the interviews"
-    </a>
+    <div class="row">
+      <a class="button" href="/interviews?filter=village:{id}">
+        <Icon name={icons.clipboard_list}/>"Read the interviews"
+      </a>
+      <button class="ghost" on.click={@is_editing = true}><Icon name={icons.pencil}/>"Edit"</button>
+    </div>
   </header>
+  if @is_editing {
+    <VillageEditor
+      village={@village}
+      has_interviews={@report.workers.any(worker => worker.interviews > 0)}
+      on.close={@is_editing = false}
+    />
+  }
   <Verdict report={@report}/>
   <div class="columns">
     <section class="wide"><Answers comparison={@comparison}/></section>

@@ -1,40 +1,87 @@
 // The coordinator's list of villages.
 import fields
-import extra/data_table { DataTable }
-import ../../src/villages { ListedVillage }
+import extra/data_table { DataTable, FilterOption }
+import ../../share/comparison { Finding }
+import ../../src/findings { VillageFinding }
+import ../../src/villages
 import ./layout { Field, Shell }
+import ./verdicts
 
-data Row { id: Text, name: Text, district: Text }
+data Row {
+  id: Text,
+  name: Text,
+  district: Text,
+  finding: Finding,
+  distributors: Int,
+  independent: Int,
+}
 
 Row is fields.Fields
 
+fn Row.new(found: VillageFinding) -> Row {
+  VillageFinding { village, comparison } = found
+  Row {
+    id: village.id,
+    name: village.name,
+    district: village.district,
+    finding: comparison.finding,
+    distributors: comparison.distributors.interviews,
+    independent: comparison.independent.interviews,
+  }
+}
+
 view VillagesScreen() at "/villages" in Shell {
-  live villages = await Server.villages.list()
-  live rows = @villages.map(it => Row { id: it.id, name: it.name, district: it.district })
+  live found = await Server.findings.all()
+  live titles = Finding.all.map(it => FilterOption { value: it.name, label: verdicts.title(it) })
   live columns = [
     data_table.column("name", "Village"),
     data_table.column("district", "District", filter: true),
+    data_table.column("finding", "Finding", options: @titles),
+    data_table.column("distributors", "By distributors"),
+    data_table.column("independent", "Independent"),
   ]
-  live table = data_table.table(@rows, row => row.id, @columns)
+  live table = data_table.table(@found.map(it => Row(it)), row => row.id, @columns)
 
   <title>"Villages"</title>
   <header>
     <hgroup><h1>"Villages"</h1><p>"Field workers choose from this list."</p></hgroup>
   </header>
-  <NewVillageForm/>
-  <DataTable table={@table} label="Villages" empty="No villages yet. Add the first one above."/>
+  <NewVillageForm districts={Set.of(@found.map(it => copy it.village.district)).keys()}/>
+  <DataTable table={@table} label="Villages" empty="No villages yet. Add the first one above.">
+    view cell(row, field) {
+      match field {
+        "name" => <a class="row-link" href="/villages/{row.id}">{row.name}</a>
+        "finding" => <span class="badge {verdicts.tone(row.finding)}">
+          {verdicts.title(row.finding)}
+        </span>
+        else => "{@table.cell_text(row, field)}"
+      }
+    }
+  </DataTable>
 }
 
-view NewVillageForm() {
+// Villages tend to be added a district at a time, so the district stays for the next one.
+view NewVillageForm(districts: List<Text>) {
+  var last_district = ""
+
+  fn add(details: villages.VillageDetails) {
+    _ = await Server.villages.add(details)
+    @last_district = details.district
+  }
+
   <form
-    class="card"
+    class="card inline"
     on.submit={
-      _ = await Server.villages.add(form)
+      await add(form)
       form.reset()
+      Window.focus("new-village")
     }
   >
-    <Field label="Village" name="name" required autocomplete="off"/>
-    <Field label="District" name="district" required/>
+    <Field label="Village" id="new-village" name="name" required autocomplete="off"/>
+    <Field label="District" name="district" value={@last_district} list="districts" required/>
+    <datalist id="districts">
+      for district in districts { <option value={district}></option> }
+    </datalist>
     <button class="primary">"Add village"</button>
   </form>
 }
