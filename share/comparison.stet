@@ -58,6 +58,14 @@ pub type Finding =
   | conflicting  // Independent listeners hear yes, but distributors hear far worse.
   | satisfied
 
+pub table Finding.title(self) -> Str {
+  :polite       => "Praise may be politeness"
+  :visit_needed => "Independent visit needed"
+  :unsatisfied  => "Not satisfied"
+  :conflicting  => "Accounts conflict"
+  :satisfied    => "Satisfied"
+}
+
 pub data Comparison { distributors: Tally, independent: Tally, gap: Gap?, finding: Finding }
 
 pub fn compare(distributors: Tally, independent: Tally) -> Comparison {

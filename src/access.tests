@@ -83,6 +83,7 @@ fn set_up_users(name: Str) -> Customer {
     people: [worker],
     staff: [copy nadia],
     staff_only: [
+      "/findings.csv",
       "/_calls/distributors/*",
       "/_calls/findings/*",
       "/_calls/people/*",

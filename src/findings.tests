@@ -22,7 +22,7 @@ table answer(letter: u8) -> Answer {
 }
 
 // Returns the coordinator, after Asif has handed out aid and Bina has listened in these villages.
-fn surveyed(plan: [(Str, Str, Str)]) -> TestClient {
+pub fn surveyed(plan: [(Str, Str, Str)]) -> TestClient {
   (nadia, (asif, _), (bina, _)) = (coordinator(), invited("Asif"), invited("Bina"))
   for (name, to_asif, to_bina) in plan {
     village = add_village(nadia, name, if name.starts_with("Goth") { "Dadu" } else { "Qambar" })

@@ -6,6 +6,7 @@ import ./account_mail
 import ./distributors
 import ./fieldwork
 import ./findings
+import ./findings_sheet
 import ./interview_log
 import ./interviews
 import ./people
@@ -28,6 +29,7 @@ pub fn add(edit router: backend.Router) {
   distributors.add_routes(edit router)
   fieldwork.add_routes(edit router)
   findings.add_routes(edit router)
+  findings_sheet.add_route(edit router)
   interview_log.add_routes(edit router)
   interviews.add_routes(edit router)
   people.add_routes(edit router)

@@ -23,7 +23,14 @@ view FindingsScreen(edit district: Text = "") at "/findings" in Shell {
         "{@interviews.with_noun("interview", "interviews")} in {@shown.size.with_noun("village", "villages")}"
       </p>
     </hgroup>
-    <DistrictChoice district={edit @district} everywhere={@everywhere}/>
+    <div class="row">
+      <DistrictChoice district={edit @district} everywhere={@everywhere}/>
+      if not @everywhere.is_empty() {
+        <a class="button" href="/findings.csv" download>
+          <Icon name={icons.download}/>"Download all"
+        </a>
+      }
+    </div>
   </header>
   if @everywhere.is_empty() {
     <div class="empty">
@@ -70,7 +77,7 @@ view Total(finding: Finding, count: Int) {
     <span class="count {verdicts.tone(finding)}">
       <b>{count}</b><Icon name={verdicts.icon(finding)}/>
     </span>
-    <span>{verdicts.title(finding)}</span>
+    <span>{finding.title()}</span>
   </a>
 }
 
@@ -80,7 +87,7 @@ view Group(finding: Finding, villages: List<VillageFinding>, visits: List<OpenVi
     <hgroup>
       <h2>
         <Icon name={verdicts.icon(finding)} class={verdicts.tone(finding)}/>
-        {verdicts.title(finding)}
+        {finding.title()}
       </h2>
       <p>{verdicts.meaning(finding)}</p>
     </hgroup>

@@ -2,14 +2,6 @@
 import icons
 import ../../share/comparison { Finding, least_interviews, wide_gap }
 
-pub table title(finding: Finding) -> Str {
-  :polite       => "Praise may be politeness"
-  :visit_needed => "Independent visit needed"
-  :unsatisfied  => "Not satisfied"
-  :conflicting  => "Accounts conflict"
-  :satisfied    => "Satisfied"
-}
-
 pub fn meaning(finding: Finding) -> Text {
   match finding {
     :polite =>

@@ -68,7 +68,7 @@ view Verdict(report: VillageReport) {
   <div class="card verdict">
     <div class="stack">
       <h2 class={verdicts.tone(@finding)}>
-        <Icon name={verdicts.icon(@finding)}/>{verdicts.title(@finding)}
+        <Icon name={verdicts.icon(@finding)}/>{@finding.title()}
       </h2>
       <p>{verdicts.meaning(@finding)}</p>
       if report.last_independent is some(date) {

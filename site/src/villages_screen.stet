@@ -32,7 +32,7 @@ fn Row.new(found: VillageFinding) -> Row {
 
 view VillagesScreen() at "/villages" in Shell {
   live found = await Server.findings.all()
-  live titles = Finding.all.map(it => FilterOption { value: it.name, label: verdicts.title(it) })
+  live titles = Finding.all.map(it => FilterOption { value: it.name, label: it.title() })
   live columns = [
     data_table.column("name", "Village"),
     data_table.column("district", "District", filter: true),
@@ -51,9 +51,7 @@ view VillagesScreen() at "/villages" in Shell {
     view cell(row, field) {
       match field {
         "name" => <a class="row-link" href="/villages/{row.id}">{row.name}</a>
-        "finding" => <span class="badge {verdicts.tone(row.finding)}">
-          {verdicts.title(row.finding)}
-        </span>
+        "finding" => <span class="badge {verdicts.tone(row.finding)}">{row.finding.title()}</span>
         else => "{@table.cell_text(row, field)}"
       }
     }

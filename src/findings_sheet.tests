@@ -1,0 +1,30 @@
+import server/scenarios { anonymous }
+import ./account { coordinator }
+import ./findings { surveyed }
+import ./main { play }
+import ./people { invited }
+
+test "the spreadsheet has each village's figures, and no gap from too few" with scenarios {
+  play(() => {
+    nadia = surveyed([
+      ("Goth Sono", "yy yy yy yn yn pn", "yy ny py ny yp"),
+      ("Miro Khan", "yy yy yy yy yy", "nn nn nn nn"),
+      ("=Warah", "", ""),
+    ])
+
+    // The writer may put any cell in quotes.
+    expect nadia.get("/findings.csv").body.replace(`"`, "").lines()[1..] == [
+      `'=Warah,Qambar,Independent visit needed,0,0,,,,,,`,
+      "Goth Sono,Dadu,Praise may be politeness,6,5,83,40,43,50,80,-30",
+      "Miro Khan,Qambar,Independent visit needed,5,4,100,,,100,,",
+    ]
+  })
+}
+
+test "only a coordinator can download it" with scenarios {
+  play(() => {
+    expect coordinator().get("/findings.csv").status() == 200
+    expect invited("Asif").0.get("/findings.csv").status() == 403
+    expect anonymous().get("/findings.csv").status() == 401
+  })
+}
