@@ -29,8 +29,12 @@ form.interview footer .primary { min-height: 3rem; flex: 1 }
 /* A form whose fields and button share a line while there's room. */
 form.inline { display: flex; flex-wrap: wrap; align-items: start; gap: 0.75rem; max-width: none }
 form.inline > div { flex: 1 1 13rem }
-@media (min-width: 36rem) { form.inline > button { margin-top: 1.85em } }
+form.inline > button { margin-top: 1.8em }
 form.inline > .short { flex: 0 1 10rem }
 form.inline > .form-error { flex-basis: 100% }
+
+@media (max-width: 36rem) {
+  form.inline > div, form.inline > .short, form.inline > button { flex: 1 1 100%; margin-top: 0 }
+}
 
 .list small { white-space: normal }

@@ -1,15 +1,26 @@
 // Signing in, and a user's own account. People only join by invitation, in people.stet.
+import calls { Edit }
 import server/backend { Password, Session, User }
 import ./roles
 import ./state { database, State }
 
 pub type UserName = state.UserName
-pub data Me { name: Text, is_coordinator: Bool }
+pub data Me { name: UserName, is_coordinator: Bool }
 
 pub fn name_of(db: State, user_id: Str) -> Text { db.names.get(user_id) else "" }
 
 export query me(user: User, db: State) -> Me {
-  Me { name: name_of(db, user.id), is_coordinator: roles.with_rank(user.role) is :coordinator }
+  Me { name: own_name(db, user), is_coordinator: roles.with_rank(user.role) is :coordinator }
+}
+
+export mutation rename(user: User, edit db: State, name: Edit<UserName>) -> UserName {
+  renamed = name.over(own_name(db, user))
+  db.names.put(user.id, renamed)
+  renamed
+}
+
+fn own_name(db: State, user: User) -> UserName {
+  db.names.get(user.id) else panic("every account is added with a name")
 }
 
 export mutation sign_in(edit session: Session, email: Text, password: Password) by anyone {

@@ -48,3 +48,12 @@ test "signing out clears every tab" with scenarios, test_tabs {
     expect tab.is_visible("Sign in") and not tab.is_visible("Change password")
   })
 }
+
+test "the first coordinator gives their real name" with scenarios, test_tabs {
+  play(() => {
+    tab = coordinator().open_tab("/account")
+    tab.type("Your name", "Nadia Soomro")
+    tab.click("Change name")
+    expect tab.is_visible("Your account, Nadia Soomro")
+  })
+}

@@ -1,10 +1,16 @@
 import test_tabs { open_tab }
 import server/scenarios { TestClient, anonymous, checkpoint }
 import ./account { coordinator, mailed_code, signed_in }
+import ./distributors
+import ./interview_log { rows_for }
+import ./interviews { answers, enter }
 import ./main { play }
 import ./people
 import ./reset
 import ./roles { Role }
+import ./villages { add_village }
+import ./visits { ask_to_visit }
+import ./village_report
 
 // Returns someone whom the coordinator has invited, and their account's id.
 pub fn invited(name: Str, role: Role = :field_worker) -> (TestClient, Text) {
@@ -54,5 +60,36 @@ test "a coordinator can disable another, even the first, but not themselves" wit
     ann.send(Server.people.set_disabled(id_of(ann, "nadia"), true))
     expect first.send(Server.people.list()) fails e and e.kind is :signed_out
     expect ann.send(Server.people.set_disabled(ann_id, true)) fails e and e.kind is :forbidden
+  })
+}
+
+test "what someone may read follows their role, and their interviews outlast them"
+    with scenarios, test_tabs {
+  play(() => {
+    (nadia, (asif, asif_id), (bina, bina_id)) = (coordinator(), invited("Asif"), invited("Bina"))
+    _ = enter(asif, answers(add_village(nadia, "Goth Sono"), :independent))
+    nadia.send(Server.people.set_disabled(asif_id, true))
+
+    office = nadia.open_tab("/people")
+    office.click("Make bina@example.com a coordinator")
+    office.click("Make them one")
+    expect rows_for(bina).map(row => copy row.worker) == ["Asif"]
+    nadia.send(Server.people.set_role(bina_id, :field_worker))
+    expect rows_for(bina).is_empty()
+  })
+}
+
+test "a withdrawn invitation leaves no visit or listing behind" with scenarios, test_tabs {
+  play(() => {
+    nadia = coordinator()
+    (goth, miro) = (add_village(nadia, "Goth Sono"), add_village(nadia, "Miro Khan"))
+    nadia.send(Server.people.invite("Dua", "dua@example.com", :field_worker))
+    ask_to_visit(nadia, goth, id_of(nadia, "Dua"))
+    nadia.send(Server.distributors.add(miro, id_of(nadia, "Dua")))
+
+    tab = nadia.open_tab("/people")
+    tab.click("Withdraw the invitation to dua@example.com")
+    expect not tab.is_visible("Dua") and nadia.send(Server.visits.all()).is_empty()
+    expect nadia.send(Server.village_report.get(miro)).workers.is_empty()
   })
 }
