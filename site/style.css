@@ -38,3 +38,4 @@ form.inline > .form-error { flex-basis: 100% }
 }
 
 .list small { white-space: normal }
+input[role=combobox] { width: 100% }

@@ -70,15 +70,25 @@ export mutation remove(_: Staff, edit db: State, seen: Seen<ListedVillage>) {
 fn checked_village(db: State, id: Str, details: VillageDetails) -> Village {
   village = Village {
     name: tidy(details.name, "name"),
-    district: tidy(details.district, "district"),
+    district: known_spelling(db, id, tidy(details.district, "district")),
   }
 
   if db.villages.find(it => it.place, village.place()) is some((other_id, other))
       and other_id != id {
-    fail calls.invalid("{other.name} is already listed in {other.district}.", field: "name")
+    hint = "If this is another village, add its union council to the name."
+    fail calls.invalid("{other.name} is already listed in {other.district}. {hint}", field: "name")
   }
 
   village
+}
+
+// Takes the district's spelling from its other villages, so that "dadu" isn't a second "Dadu".
+fn known_spelling(db: State, village_id: Str, district: PlaceName) -> PlaceName {
+  for row in db.villages.all_by(it => it.place).under(unicode.name_key(district)) {
+    if row.key() != village_id { return row.value().district }
+  }
+
+  district
 }
 
 // Stray spaces would make one place look like two.

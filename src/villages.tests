@@ -16,6 +16,10 @@ pub fn add_village(by: TestClient, name: Str, district: Str = "Dadu") -> Text {
   by.send(Server.villages.add(VillageDetails { name, district }))
 }
 
+fn already_listed(name: Str) -> Text {
+  "{name} is already listed in Dadu. If this is another village, add its union council to the name."
+}
+
 test "a coordinator adds villages, which are listed by name" with scenarios, test_tabs {
   play(() => {
     nadia = coordinator()
@@ -31,7 +35,7 @@ test "a coordinator adds villages, which are listed by name" with scenarios, tes
       and tab.value(role(:field, "District")) == "Dadu"
     tab.type(role(:field, "Village"), "goth sono")
     tab.click("Add village")
-    expect tab.texts(css(".field-error")) == ["Goth Sono is already listed in Dadu."]
+    expect tab.texts(css(".field-error")) == [already_listed("Goth Sono")]
 
     miro = copy nadia.send(Server.villages.list())[1].id
     hear(invited("Asif").0, miro, :distributor, "yy yy")
@@ -48,9 +52,11 @@ test "a village is listed once in its district, however it's typed" with scenari
     nadia = coordinator()
     _ = add_village(nadia, "Goth Sono")
     expect add_village(nadia, " goth  SONO", "dadu ") fails e
-      and e.message == "Goth Sono is already listed in Dadu."
+      and e.message == already_listed("Goth Sono")
     _ = add_village(nadia, "Goth Sono", "Thatta")
-    expect nadia.send(Server.villages.list()).map(it => copy it.district) == ["Dadu", "Thatta"]
+    _ = add_village(nadia, "Wahi", "DADU")
+    expect nadia.send(Server.villages.list()).map(it => copy it.district)
+      == ["Dadu", "Thatta", "Dadu"]
   })
 }
 
@@ -71,7 +77,7 @@ test "a village is renamed, but not to another's name" with scenarios, test_tabs
     tab.click("Edit")
     tab.type("Village", "Miro Khan")
     tab.click("Save")
-    expect tab.is_visible("Miro Khan is already listed in Dadu.")
+    expect tab.is_visible(already_listed("Miro Khan"))
     tab.type("Village", "Goth Sono")
     tab.click("Save")
     expect tab.texts(css("h1")) == ["Goth Sono"]

@@ -115,3 +115,13 @@ test "a coordinator asks for a visit, sees it fall overdue, and calls it off"
     expect tab.is_visible("Nobody is due to visit.")
   })
 }
+
+test "two workers with one name are told apart" with scenarios, test_tabs {
+  play(() => {
+    (nadia, _) = (coordinator(), invited("Ali"))
+    nadia.send(Server.people.invite("Ali", "ali.khoso@example.com", :field_worker))
+    tab = nadia.open_tab("/villages/{add_village(nadia, "Goth Sono")}")
+    expect tab.texts(css("#visits option"))[1..]
+      == ["Ali (ali@example.com)", "Ali (ali.khoso@example.com)", "Coordinator"]
+  })
+}

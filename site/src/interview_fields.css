@@ -1,5 +1,4 @@
 .place { display: grid; gap: 1rem; grid-template-columns: 2fr 1fr }
-.place :global(input) { width: 100% }
 .questions { --gap: 1.5rem }
 
 fieldset { display: block; padding: 0; border: 0; min-width: 0; outline: 0; scroll-margin-top: 5rem }

@@ -5,6 +5,7 @@ import ../../src/villages { ListedVillage }
 import ../../src/visits { OpenVisit }
 import ./badges { DueDate }
 import ./calendar
+import ./worker_select { WorkerSelect }
 
 // `listeners` are the people who could go as independent.
 pub view Visits(village: ListedVillage, visits: List<OpenVisit>, listeners: List<Person>) {
@@ -46,10 +47,7 @@ view AskForm(village: ListedVillage, listeners: List<Person>) {
     <div>
       <label>
         "Who should go?"
-        <select name="worker_id" required>
-          <option value="">"Choose someone"</option>
-          for person in listeners { <option value={person.id}>{person.name}</option> }
-        </select>
+        <WorkerSelect people={listeners}/>
       </label>
     </div>
     <div class="short">

@@ -5,6 +5,7 @@ import ../../src/people { Person }
 import ../../src/village_report { Standing, Worker }
 import ../../src/villages { ListedVillage }
 import ./badges { AskerLabel }
+import ./worker_select { WorkerSelect }
 
 // `others` are the people who aren't known to have handed out aid here.
 pub view Workers(village: ListedVillage, workers: List<Worker>, others: List<Person>) {
@@ -24,10 +25,7 @@ pub view Workers(village: ListedVillage, workers: List<Worker>, others: List<Per
       <div>
         <label>
           "Who else handed out aid here?"
-          <select name="worker_id" required>
-            <option value="">"Choose someone"</option>
-            for person in others { <option value={person.id}>{person.name}</option> }
-          </select>
+          <WorkerSelect people={others}/>
         </label>
       </div>
       <button>"List as a distributor"</button>

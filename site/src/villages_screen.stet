@@ -1,6 +1,8 @@
 // The coordinator's list of villages.
 import fields
+import text_search
 import extra/data_table { DataTable, FilterOption }
+import widgets/combobox { Combobox }
 import ../../share/comparison { Finding }
 import ../../src/findings { VillageFinding }
 import ../../src/villages
@@ -37,8 +39,8 @@ view VillagesScreen() at "/villages" in Shell {
     data_table.column("name", "Village"),
     data_table.column("district", "District", filter: true),
     data_table.column("finding", "Finding", options: @titles),
-    data_table.column("distributors", "By distributors"),
-    data_table.column("independent", "Independent"),
+    data_table.column("distributors", "Interviews by distributors"),
+    data_table.column("independent", "Independent interviews"),
   ]
   live table = data_table.table(@found.map(it => Row(it)), row => row.id, @columns)
 
@@ -60,26 +62,32 @@ view VillagesScreen() at "/villages" in Shell {
 
 // Villages tend to be added a district at a time, so the district stays for the next one.
 view NewVillageForm(districts: List<Text>) {
-  var last_district = ""
-
-  fn add(details: villages.VillageDetails) {
-    _ = await Server.villages.add(details)
-    @last_district = details.district
-  }
+  var district = ""
 
   <form
     class="card inline"
     on.submit={
-      await add(form)
+      _ = await Server.villages.add(form)
       form.reset()
       Window.focus("new-village")
     }
   >
     <Field label="Village" id="new-village" name="name" required autocomplete="off"/>
-    <Field label="District" name="district" value={@last_district} list="districts" required/>
-    <datalist id="districts">
-      for district in districts { <option value={district}></option> }
-    </datalist>
+    <div>
+      <label>
+        "District"
+        <Combobox
+          name="district"
+          text={@district}
+          options={districts.filter(known => text_search.contains(known, @district))}
+          required
+          on.input={@district = value}
+          on.pick={@district = value}
+        >
+          view row(known) { {known} }
+        </Combobox>
+      </label>
+    </div>
     <button class="primary">"Add village"</button>
   </form>
 }

@@ -1,0 +1,14 @@
+import ../../src/people { Person }
+
+// A form's `worker_id`. People who share a name are told apart by their addresses.
+pub view WorkerSelect(people: List<Person>) {
+  <select name="worker_id" required>
+    <option value="">"Choose someone"</option>
+    for person in people {
+      is_shared = people.count(other => other.name == person.name) > 1
+      <option value={person.id}>
+        {if is_shared { "{person.name} ({person.email})" } else { person.name }}
+      </option>
+    }
+  </select>
+}
