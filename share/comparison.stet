@@ -28,6 +28,12 @@ pub fn Tally.counts(self, question: Question) -> Counts {
 // How many in a hundred said yes, to the nearest. It's none for too few interviews, since two
 // percentages side by side would be a gap.
 pub fn Tally.percent_yes(self, question: Question) -> Int? {
+  spec said_yes = if question is :enough { @enough.yes } else { @fair.yes }
+  claim (result is none) == (@interviews < 5)
+  claim if result is some(percent) {
+    -@interviews < 2 * (percent * @interviews - 100 * said_yes) <= @interviews
+  }
+
   if @interviews < least_interviews { return none }
   Int((200 * i128(@counts(question).yes) + @interviews) / (2 * @interviews))
 }
@@ -71,6 +77,14 @@ pub data Comparison { distributors: Tally, independent: Tally, gap: Gap?, findin
 pub fn compare(distributors: Tally, independent: Tally) -> Comparison {
   claim result.distributors == distributors and result.independent == independent
   claim (result.gap is not none) == (distributors.interviews >= 5 and independent.interviews >= 5)
+  claim if result.gap is some(gap) {
+    every question: Question {
+      distributors.percent_yes(question) is some(one)
+        and independent.percent_yes(question) is some(other)
+        and gap.on(question) == one - other
+    }
+  }
+
   claim (result.finding is :visit_needed) == (independent.interviews < 5)
   claim (result.finding is :polite)
     == (result.gap is some(gap) and (gap.enough >= 25 or gap.fair >= 25))

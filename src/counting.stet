@@ -36,6 +36,8 @@ pub fn compare_village(village_id: Str, entries: [Entry], listed: [Posting]) -> 
       and 5 * to_listeners.count(it => it.interview.fair == :yes) >= 4 * to_listeners.size
   }
 
+  claim result == comparison.compare(result.distributors, result.independent)
+
   // A gap is reported with five interviews of each kind, and never with fewer.
   claim (result.gap is not none) == (to_distributors.size >= 5 and to_listeners.size >= 5)
 

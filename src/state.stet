@@ -123,7 +123,8 @@ pub State is saved_state.Stored {
       row => inside(row)?.date,
       dated => dated is some(date) and date <= survey.today(tx.now),
     )
-    tx.guard_rule("no interview is dated after today", are_dated_by_today)
+    kept_dates = tx.keeps_rule("no interview is dated after today", are_dated_by_today)
+    proved require kept_dates
   }
 
   // These are true of all the rows, so a new release also tests them on the rows that it finds.
@@ -135,7 +136,8 @@ pub State is saved_state.Stored {
       row => inside(row)?.village_id,
       village_id => village_id is some(id) and villages.has(id),
     )
-    checks.guard_rule("an interview is of a village on the list", are_of_villages)
+    kept_places = checks.keeps_rule("an interview is of a village on the list", are_of_villages)
+    proved require kept_places
 
     are_in_villages = distributors.all_changes(before.distributors, (posting, _, listed) => {
       listed is none or villages.has(posting.0)

@@ -37,6 +37,7 @@ pub view Visits(village: ListedVillage, visits: List<OpenVisit>, listeners: List
 }
 
 view AskForm(village: ListedVillage, listeners: List<Person>) {
+  // allow(unchecked-edit): The date is only a suggestion, and no field shows a saved value.
   <form
     class="inline"
     on.submit={

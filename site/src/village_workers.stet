@@ -15,6 +15,7 @@ pub view Workers(village: ListedVillage, workers: List<Worker>, others: List<Per
     for worker in workers { <WorkerRow village={village} worker={worker}/> }
   </ul>
   if not others.is_empty() {
+    // allow(unchecked-edit): This only adds to the list.
     <form
       class="inline"
       on.submit={

@@ -64,6 +64,7 @@ view VillagesScreen() at "/villages" in Shell {
 view NewVillageForm(districts: List<Text>) {
   var district = ""
 
+  // allow(unchecked-edit): This only adds a village, and the districts are suggestions.
   <form
     class="card inline"
     on.submit={
