@@ -3,7 +3,7 @@
 ## Open questions about the spec
 Each has the answer that the app gives today.
 
-- **What if someone listens first, and hands out aid in that village later?** All of their interviews there then count as a distributor's, even the earlier ones. That can waste honest interviews, but it can't make a village look satisfied.
+- **What if someone listens first, and hands out aid in that village later?** All of their interviews there then count as a distributor's, even the earlier ones. That can waste honest interviews, but it never lets a distributor vouch for a village.
 - **How many independent interviews does "satisfied" take?** The spec only rules out none. The app asks for five, as it does for a gap.
 - **How large a gap suggests politeness?** 25 points. With five interviews of each kind, one household is 20 points, so one household is never enough. It's a reason to look closer, and not a test of significance.
 - **Should field workers see a village's findings?** They don't, since totals give away what other workers entered.
@@ -13,8 +13,8 @@ Each has the answer that the app gives today.
 ## Rules that must always hold
 
 ### Who may see and do what
-- A visitor sees only the sign-in form. Nobody joins without a coordinator's invitation.
-- A field worker can read only the interviews that they entered, and learns nothing about anyone else's. They also see the list of villages, and the visits that they've been asked to make.
+- A visitor can only sign in or choose a password. Nobody joins without a coordinator's invitation.
+- A field worker can read only the interviews that they entered, and learns nothing about anyone else's. They also see the list of villages, the visits that they've been asked to make, and where they count as a distributor.
 - A coordinator can read every interview, and sees the findings.
 - Nobody can enter an interview in someone else's name. Only the person who entered one can correct or delete it, so not even a coordinator can improve an answer.
 - Only a coordinator manages villages and people, lists someone as a distributor, or asks for a visit.
@@ -30,3 +30,15 @@ Each has the answer that the app gives today.
 - A gap is reported only with five interviews of each kind, from that same village.
 - Someone who handed out aid in a village never counts as independent there. It's enough that one of their interviews there says so, or that a coordinator has listed them. Neither can overrule the other.
 - Nobody is asked for an independent visit to a village where they handed out aid.
+
+## Other rules that a user would notice
+- The next household starts with the same village, date and answer about handing out aid. Choosing another village asks that question again.
+- A date before the year 2000 is refused as a slip.
+- With fewer than five interviews of a kind, its answers are shown as counts, with no percentage or bar.
+- A village's name is unique in its district, ignoring case and stray spaces. A district keeps the spelling that its other villages have.
+- A village can be removed only while it has no interviews. Its visits and its list of distributors go with it.
+- A visit is done once its worker has entered five interviews there since they were asked. It also ends if they turn out to be a distributor there, or are disabled.
+- A visit can't be asked for by a day that has passed. One that's late stays open, marked as overdue. Asking the same person again only moves its date.
+- A disabled worker's interviews stay, and still count.
+- A coordinator can enter interviews and be asked to visit, like anyone else.
+- The spreadsheet has every village, whichever district is shown, and no single interview.
