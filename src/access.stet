@@ -80,7 +80,7 @@ pub fn listed_distributors_in(db: State, viewer: Viewer, village_id: Str) -> Lis
   db.distributors.all().under(village_id).keys().filter(posting => may_see(viewer, posting))
 }
 
-pub fn visits(db: State, viewer: Viewer) -> List<Posting> {
+pub fn asked_visits(db: State, viewer: Viewer) -> List<Posting> {
   db.visits.all().keys().filter(posting => may_see(viewer, posting))
 }
 

@@ -4,7 +4,7 @@ import server/two_worlds
 import ../share/survey { Answer }
 import ./account { coordinator }
 import ./distributors
-import ./interviews { answers, enter }
+import ./interviews { answers, day, enter }
 import ./main { play }
 import ./people { invited }
 import ./villages { add_village }
@@ -94,4 +94,20 @@ fn set_up_users(name: Str) -> Customer {
     refused: [(signed_out, "/_calls/account/me")],
     leavers: [(leaver, nadia.new_call(Server.people.set_disabled(leaver_id, true)))],
   }
+}
+
+test "a field worker is only handed the listings and visits that are about them" {
+  var db = State {}
+  for worker_id in ["asif", "bina"] {
+    db.distributors.insert(("goth", worker_id), Moment.epoch())
+    db.visits.insert(("miro", worker_id), state.Visit {
+      due: day("2027-03-01"),
+      asked_at: Moment.epoch(),
+    })
+  }
+
+  asif = Viewer { id: "asif", is_coordinator: false }
+  expect listed_distributors(db, asif) == [("goth", "asif")]
+  expect listed_distributors_in(db, asif, "goth") == [("goth", "asif")]
+  expect asked_visits(db, asif) == [("miro", "asif")]
 }

@@ -67,6 +67,7 @@ test "the chart draws each kind's share of yes, and the gap between them"
     expect tab.texts(css(".point.distributor b")) == ["83%", "50%"]
     expect tab.texts(css(".point.independent b")) == ["40%", "80%"]
     expect tab.texts(css(".gap")) == ["43 points rosier", "30 points worse"]
+    expect tab.count(css(".gap.wide")) == 2 and tab.count(css(".between.wide")) == 1
     expect tab.texts(css(".counts .asker")) == ["6 by distributors", "5 independent"]
 
     expect style_of(tab, ".gap-line:first-child .point.distributor") == "left:83%"

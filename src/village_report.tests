@@ -19,6 +19,7 @@ test "a village's page counts each answer, and draws no bar for too few" with sc
 
     expect tab.texts(css(".verdict h2")) == ["Not satisfied"]
     expect tab.texts(css(".shortfall p"))[1..] == ["4 by distributors", "6 independent"]
+    expect tab.count(css(".missing.distributor")) == 1 and tab.count(css(".missing")) == 1
     expect tab.texts(css(".answers p")) == ["So far 4 yes", "So far 2 yes, 1 partly, 1 no"]
     expect tab.texts(css(".enough .bar span")) == ["1 yes", "2 partly", "3 no"]
     expect tab.texts(css(".fair .bar span")) == ["1 yes", "1 partly", "4 no"]

@@ -25,7 +25,7 @@ export query all(staff: Staff, db: State) -> List<OpenVisit> {
 
 // Gives the open visits that the viewer may see, with the soonest first.
 pub fn still_open(db: State, viewer: Viewer) -> List<OpenVisit> {
-  open = access.visits(db, viewer).filter_map(posting => if_open(db, viewer, posting))
+  open = access.asked_visits(db, viewer).filter_map(posting => if_open(db, viewer, posting))
   open.sorted_by(visit => (visit.due.day_number(), visit.village.name[..]))
 }
 

@@ -3,7 +3,7 @@ import test_tabs { css }
 import server/scenarios { TestClient, wait }
 import ./account { coordinator }
 import ./findings { hear }
-import ./interviews { day }
+import ./interviews { answers, day, enter }
 import ./main { play }
 import ./people { invited }
 import ./villages { add_village }
@@ -64,7 +64,7 @@ test "if a worker reports handing out aid just as they're asked, no visit is lef
       statuses = tasks.map_index(2, i => if i == 0 {
         nadia.post_call(Server.visits.ask(goth, asif_id, day("2027-03-05"))).status()
       } else {
-        asif.post_call(Server.interviews.add(interviews.answers(goth, :distributor))).status()
+        asif.post_call(Server.interviews.add(answers(goth, :distributor))).status()
       })
 
       expect statuses[0] < 500 and statuses[1] == 200 and progress(nadia) == []
@@ -123,5 +123,31 @@ test "two workers with one name are told apart" with scenarios, test_tabs {
     tab = nadia.open_tab("/villages/{add_village(nadia, "Goth Sono")}")
     expect tab.texts(css("#visits option"))[1..]
       == ["Ali (ali@example.com)", "Ali (ali.khoso@example.com)", "Coordinator"]
+  })
+}
+
+test "correcting an old interview doesn't count towards a new visit" with scenarios {
+  play(() => {
+    (nadia, (bina, bina_id)) = (coordinator(), invited("Bina"))
+    goth = add_village(nadia, "Goth Sono")
+    id = enter(bina, answers(goth, :independent))
+    wait(1h)
+    ask_to_visit(nadia, goth, bina_id)
+    change = calls.Edit.of(answers(goth, :independent), answers(goth, :independent, :no))
+    _ = bina.send(Server.interviews.correct(id, change))
+    expect progress(nadia) == [0]
+  })
+}
+
+test "a village's page has only its own visits, and doesn't offer someone who has left"
+    with scenarios, test_tabs {
+  play(() => {
+    (nadia, (_, asif_id), (_, bina_id)) = (coordinator(), invited("Asif"), invited("Bina"))
+    (goth, miro) = (add_village(nadia, "Goth Sono"), add_village(nadia, "Miro Khan"))
+    ask_to_visit(nadia, miro, bina_id)
+    nadia.send(Server.people.set_disabled(asif_id, true))
+    tab = nadia.open_tab("/villages/{goth}")
+    expect tab.is_visible("Nobody is due to visit.")
+    expect tab.texts(css("#visits option"))[1..] == ["Bina", "Coordinator"]
   })
 }
