@@ -39,3 +39,9 @@ form.inline > .form-error { flex-basis: 100% }
 
 .list small { white-space: normal }
 input[role=combobox] { width: 100% }
+
+/* On a tablet, a coordinator's links leave no room for the app's name. */
+@media (48rem <= width < 60rem) { .brand span { display: none } }
+
+/* On a phone, toasts stay clear of the links along the bottom. */
+@media (width < 48rem) { .toasts { --toasts-inset: auto 1rem 4.5rem auto } }

@@ -31,7 +31,9 @@ pub view Shell(children: view()) in Layout {
 
   <div class="shell">
     <header>
-      <a class="brand" href="/"><Icon name={icons.ear}/>"Who Asked the Question"</a>
+      <a class="brand" href="/" aria-label="Who Asked the Question">
+        <Icon name={icons.ear}/><span>"Who Asked the Question"</span>
+      </a>
       <nav>
         if @me.is_coordinator {
           <NavLink to="findings" icon={icons.scale}>"Findings"</NavLink>

@@ -39,14 +39,17 @@ view VillagesScreen() at "/villages" in Shell {
     data_table.column("name", "Village"),
     data_table.column("district", "District", filter: true),
     data_table.column("finding", "Finding", options: @titles),
-    data_table.column("distributors", "Interviews by distributors"),
-    data_table.column("independent", "Independent interviews"),
+    data_table.column("distributors", "By distributors"),
+    data_table.column("independent", "Independent"),
   ]
   live table = data_table.table(@found.map(it => Row(it)), row => row.id, @columns)
 
   <title>"Villages"</title>
   <header>
-    <hgroup><h1>"Villages"</h1><p>"Field workers choose from this list."</p></hgroup>
+    <hgroup>
+      <h1>"Villages"</h1>
+      <p>"Field workers choose from this list. The figures count each kind of interview."</p>
+    </hgroup>
   </header>
   <NewVillageForm districts={Set.of(@found.map(it => copy it.village.district)).keys()}/>
   <DataTable table={@table} label="Villages" empty="No villages yet. Add the first one above.">
