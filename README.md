@@ -22,8 +22,8 @@ The app can't tell if a distributor says that they aren't one, and no coordinato
 ## What's proved
 `stet prove` shows these for every input. It takes Stet's own store and sign-in on trust.
 - Given a village's interviews and listed distributors, it's satisfied only with five independent interviews, of which four in five say yes to each question. It has a gap exactly when it has five of each kind. The counts, the percentages and the gap are right, and nobody who handed out aid there is counted as independent. Fetching those interviews from the store is only tested.
-- One function opens a saved interview for a query or a mutation, and it does so for just its worker and the coordinators. That each export passes it the real caller, and that no total gives anything away, is only tested.
-- No mutation adds, changes or deletes an interview for anyone but its worker, dates one after today, or puts one in a village that isn't on the list.
+- One function opens a saved interview for a query or a mutation, and it does so for just its worker and the coordinators. Its worker and its village are also in the store's indexes, which that doesn't cover. That each export passes it the real caller, and that no total gives anything away, is only tested.
+- No mutation adds, changes or deletes an interview for anyone but its worker, dates one after today, or puts one in a village that isn't on the list. Working out today's date in Pakistan is only tested.
 - No mutation lets anyone but a coordinator change the villages, the listed distributors or the visits.
 
 ## What's only tested
