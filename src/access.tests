@@ -65,6 +65,8 @@ test "a field worker can't tell who else is a distributor, or has been asked to 
       ask_to_visit(nadia, miro, asif_id)
       nadia.post_call(Server.distributors.add(goth, asif_id))
     })
+
+    expect bina.send(Server.people.withdraw(asif_id)) fails e and e.kind is :forbidden
   })
 }
 
