@@ -48,6 +48,8 @@ fn Tally.is_content(self) -> Bool {
 pub data Gap { enough: Int, fair: Int }
 
 pub fn Gap.on(self, question: Question) -> Int {
+  claim result == if question is :enough { @enough } else { @fair }
+
   match question {
     :enough => @enough
     :fair => @fair
@@ -85,15 +87,18 @@ pub fn compare(distributors: Tally, independent: Tally) -> Comparison {
     }
   }
 
-  claim (result.finding is :visit_needed) == (independent.interviews < 5)
-  claim (result.finding is :polite)
-    == (result.gap is some(gap) and (gap.enough >= 25 or gap.fair >= 25))
+  // Each finding is given exactly when README.md's table says.
+  spec is_heard = independent.interviews >= 5
+  spec is_rosier = result.gap is some(gap) and (gap.enough >= 25 or gap.fair >= 25)
+  spec is_worse = result.gap is some(gap) and (gap.enough <= -25 or gap.fair <= -25)
+  spec most_said_yes = 5 * independent.enough.yes >= 4 * independent.interviews
+    and 5 * independent.fair.yes >= 4 * independent.interviews
+  claim (result.finding is :visit_needed) == not is_heard
+  claim (result.finding is :polite) == is_rosier
+  claim (result.finding is :unsatisfied) == (is_heard and not is_rosier and not most_said_yes)
+  claim (result.finding is :conflicting) == (not is_rosier and most_said_yes and is_worse)
   claim (result.finding is :satisfied)
-    == (independent.interviews >= 5
-      and 5 * independent.enough.yes >= 4 * independent.interviews
-      and 5 * independent.fair.yes >= 4 * independent.interviews
-      and (result.gap is none
-        or result.gap is some(gap) and -25 < gap.enough < 25 and -25 < gap.fair < 25))
+    == (is_heard and not is_rosier and most_said_yes and not is_worse)
 
   gap = gap_between(distributors, independent)
   Comparison { distributors, independent, gap, finding: judge(independent, gap) }
@@ -118,5 +123,12 @@ fn judge(independent: Tally, gap: Gap?) -> Finding {
 pub proof fn praise_cannot_satisfy(distributors: Tally, independent: Tally) {
   claim if compare(distributors, independent).finding is :satisfied {
     compare(Tally {}, independent).finding is :satisfied
+  }
+}
+
+// Whatever distributors hear, a complaint to independent listeners stays in front of a coordinator.
+pub proof fn complaints_are_not_explained_away(distributors: Tally, independent: Tally) {
+  claim if compare(Tally {}, independent).finding is :unsatisfied {
+    compare(distributors, independent).finding is :unsatisfied | :polite
   }
 }
