@@ -72,12 +72,17 @@ fn find(db: State, viewer: Viewer, id: Str) -> Entry? {
   read(viewer, id, try db.interviews.get(id))
 }
 
-pub fn listed_distributors(db: State, viewer: Viewer) -> List<Posting> {
-  db.distributors.all().keys().filter(posting => may_see(viewer, posting))
+// Those who count as distributors whatever their interviews now say, because a coordinator listed
+// them or because they once said so. Someone may come twice.
+pub fn on_record(db: State, viewer: Viewer) -> List<Posting> {
+  postings = db.distributors.all().keys() + db.retractions.all().keys()
+  postings.filter(posting => may_see(viewer, posting))
 }
 
-pub fn listed_distributors_in(db: State, viewer: Viewer, village_id: Str) -> List<Posting> {
-  db.distributors.all().under(village_id).keys().filter(posting => may_see(viewer, posting))
+pub fn on_record_in(db: State, viewer: Viewer, village_id: Str) -> List<Posting> {
+  postings =
+    db.distributors.all().under(village_id).keys() + db.retractions.all().under(village_id).keys()
+  postings.filter(posting => may_see(viewer, posting))
 }
 
 pub fn asked_visits(db: State, viewer: Viewer) -> List<Posting> {

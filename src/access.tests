@@ -102,6 +102,7 @@ test "a field worker is only handed the listings and visits that are about them"
   var db = State {}
   for worker_id in ["asif", "bina"] {
     db.distributors.insert(("goth", worker_id), Moment.epoch())
+    db.retractions.insert(("dera", worker_id), Moment.epoch())
     db.visits.insert(("miro", worker_id), state.Visit {
       due: day("2027-03-01"),
       asked_at: Moment.epoch(),
@@ -109,7 +110,8 @@ test "a field worker is only handed the listings and visits that are about them"
   }
 
   asif = Viewer { id: "asif", is_coordinator: false }
-  expect listed_distributors(db, asif) == [("goth", "asif")]
-  expect listed_distributors_in(db, asif, "goth") == [("goth", "asif")]
+  expect on_record(db, asif) == [("goth", "asif"), ("dera", "asif")]
+  expect on_record_in(db, asif, "dera") == [("dera", "asif")]
+  expect on_record_in(db, asif, "goth") == [("goth", "asif")]
   expect asked_visits(db, asif) == [("miro", "asif")]
 }

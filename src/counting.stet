@@ -4,14 +4,14 @@ import ../share/survey { Answer, Asker }
 import ./access { Entry }
 import ./state { Posting }
 
-// Who handed out aid where. That's anyone who is `listed` by a coordinator, or who says so in any
-// of these interviews.
-pub fn find_distributors(entries: [Entry], listed: [Posting]) -> Set<Posting> {
+// Who handed out aid where. That's anyone who is already `on_record`, or who says so in any of
+// these interviews.
+pub fn find_distributors(entries: [Entry], on_record: [Posting]) -> Set<Posting> {
   claim every posting: Posting {
-    result.has(posting) == handed_out_aid(posting, entries, listed)
+    result.has(posting) == handed_out_aid(posting, entries, on_record)
   }
 
-  var distributors = Set.of(listed)
+  var distributors = Set.of(on_record)
   for entry in entries {
     if entry.interview.asker is :distributor { distributors.add(entry.posting()) }
   }
@@ -23,10 +23,11 @@ pub fn counts_as(entry: Entry, distributors: Set<Posting>) -> Asker {
   if distributors.has(entry.posting()) { :distributor } else { :independent }
 }
 
-pub fn compare_village(village_id: Str, entries: [Entry], listed: [Posting]) -> Comparison {
+pub fn compare_village(village_id: Str, entries: [Entry], on_record: [Posting]) -> Comparison {
   spec to_distributors =
-    entries.filter(it => was_heard(it, village_id, :distributor, entries, listed))
-  spec to_listeners = entries.filter(it => was_heard(it, village_id, :independent, entries, listed))
+    entries.filter(it => was_heard(it, village_id, :distributor, entries, on_record))
+  spec to_listeners =
+    entries.filter(it => was_heard(it, village_id, :independent, entries, on_record))
   claim adds_up(result.distributors, to_distributors) and adds_up(result.independent, to_listeners)
 
   // A village is never shown as satisfied on distributors' interviews alone.
@@ -42,18 +43,23 @@ pub fn compare_village(village_id: Str, entries: [Entry], listed: [Posting]) -> 
   claim (result.gap is not none) == (to_distributors.size >= 5 and to_listeners.size >= 5)
 
   comparison.compare(
-    tally(heard_by(:distributor, village_id, entries, listed)),
-    tally(heard_by(:independent, village_id, entries, listed)),
+    tally(heard_by(:distributor, village_id, entries, on_record)),
+    tally(heard_by(:independent, village_id, entries, on_record)),
   )
 }
 
-pub fn heard_by(asker: Asker, village_id: Str, entries: [Entry], listed: [Posting]) -> List<Entry> {
+pub fn heard_by(
+  asker: Asker,
+  village_id: Str,
+  entries: [Entry],
+  on_record: [Posting],
+) -> List<Entry> {
   claim identical(
     result[..],
-    entries.filter(it => was_heard(it, village_id, asker, entries, listed))[..],
+    entries.filter(it => was_heard(it, village_id, asker, entries, on_record))[..],
   )
 
-  distributors = find_distributors(entries, listed)
+  distributors = find_distributors(entries, on_record)
   entries.filter(
     it => it.interview.village_id == village_id and counts_as(it, distributors) == asker
   )
@@ -80,8 +86,8 @@ fn count_answers(entries: [Entry], answer_of: fn(Entry) -> Answer) -> Counts {
 // ## What the claims mean
 // These say the same as the code above, slowly and plainly, and share none of it.
 
-spec fn handed_out_aid(posting: Posting, entries: [Entry], listed: [Posting]) -> Bool {
-  listed.has(posting) or any entry in entries {
+spec fn handed_out_aid(posting: Posting, entries: [Entry], on_record: [Posting]) -> Bool {
+  on_record.has(posting) or any entry in entries {
     (entry.interview.village_id, entry.worker_id) == posting
       and entry.interview.asker is :distributor
   }
@@ -92,10 +98,10 @@ spec fn was_heard(
   village_id: Str,
   asker: Asker,
   entries: [Entry],
-  listed: [Posting],
+  on_record: [Posting],
 ) -> Bool {
   entry.interview.village_id == village_id
-    and handed_out_aid((entry.interview.village_id, entry.worker_id), entries, listed)
+    and handed_out_aid((entry.interview.village_id, entry.worker_id), entries, on_record)
       == (asker is :distributor)
 }
 

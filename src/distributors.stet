@@ -13,7 +13,9 @@ export mutation add(_: Staff, edit db: State, edit tx: Tx, village_id: Text, wor
   db.distributors.put((village_id, worker_id), tx.now)
 }
 
-// Someone whose own interviews say that they handed out aid still counts as a distributor.
+// This also accepts that what they took back was a slip. Someone whose interviews still say that
+// they handed out aid goes on counting as a distributor.
 export mutation remove(_: Staff, edit db: State, village_id: Text, worker_id: Text) {
   db.distributors.remove((village_id, worker_id))
+  db.retractions.remove((village_id, worker_id))
 }

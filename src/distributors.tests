@@ -1,11 +1,18 @@
+import calls { Edit, Seen }
+import test_tabs { css }
 import server/scenarios { TestClient }
+import ../share/comparison { Finding }
 import ../share/survey { Asker }
 import ./account { coordinator }
+import ./findings { hear }
 import ./interview_log { rows_for }
-import ./interviews { answers, enter }
+import ./interviews { Details, answers, enter }
 import ./main { play }
 import ./people { invited }
+import ./village_report
 import ./villages { add_village }
+import ./visits { ask_to_visit }
+import ./fieldwork
 
 fn kinds(reader: TestClient) -> List<Asker> { rows_for(reader).map(row => row.counts_as) }
 
@@ -41,5 +48,86 @@ test "only a real person is listed, in a real village" with scenarios {
     goth = add_village(nadia, "Goth Sono")
     expect nadia.send(Server.distributors.add(goth, "nobody")) fails e and e.kind is :not_found
     expect nadia.send(Server.distributors.add("gone", asif_id)) fails e and e.kind is :not_found
+  })
+}
+
+// ## Taking back what one said
+
+fn finding(nadia: TestClient, village_id: Str) -> Finding {
+  nadia.send(Server.village_report.get(village_id)).found.comparison.finding
+}
+
+type TakingBack = delete | deny | move
+
+// `id` is an interview of theirs that says that they handed out aid.
+fn take_back(worker: TestClient, id: Str, way: TakingBack, other_village_id: Str) {
+  seen = worker.send(Server.interviews.own(id))
+  corrected = match way {
+    :delete => return worker.send(Server.interviews.delete(Seen.of(seen)))
+    :deny => Details { ..seen.details, asker: :independent }
+    :move => Details { ..seen.details, village_id: Text(other_village_id) }
+  }
+
+  _ = worker.send(Server.interviews.correct(id, Edit.of(seen.details, corrected)))
+}
+
+test "a distributor can't make a village satisfied by deleting or correcting what they said"
+    with scenarios {
+  play(() => {
+    (nadia, (asif, asif_id)) = (coordinator(), invited("Asif"))
+    (goth, miro) = (add_village(nadia, "Goth Sono"), add_village(nadia, "Miro Khan"))
+    id = enter(asif, answers(goth, :distributor))
+    hear(asif, goth, :independent, "yy yy yy yy yy")
+    take_back(asif, id, each(TakingBack.all), miro)
+    expect finding(nadia, goth) is :visit_needed
+    expect kinds(asif).all(kind => kind is :distributor)
+    expect ask_to_visit(nadia, goth, asif_id) fails e and e.kind is :invalid
+
+    expect asif.send(Server.distributors.remove(goth, asif_id)) fails e and e.kind is :forbidden
+    nadia.send(Server.distributors.remove(goth, asif_id))
+    expect finding(nadia, goth) is :satisfied
+  })
+}
+
+test "a coordinator who has accepted a slip isn't overruled by a later correction" with scenarios {
+  play(() => {
+    (nadia, (asif, asif_id)) = (coordinator(), invited("Asif"))
+    (goth, miro) = (add_village(nadia, "Goth Sono"), add_village(nadia, "Miro Khan"))
+    id = enter(asif, answers(goth, :distributor))
+    take_back(asif, id, :deny, miro)
+    nadia.send(Server.distributors.remove(goth, asif_id))
+    take_back(asif, id, :move, miro)
+    hear(asif, goth, :independent, "yy")
+    expect kinds(nadia) == [:independent, :independent]
+  })
+}
+
+test "a village whose only interview was taken back can still be removed" with scenarios {
+  play(() => {
+    (nadia, (asif, _)) = (coordinator(), invited("Asif"))
+    goth = add_village(nadia, "Goth Sono")
+    take_back(asif, enter(asif, answers(goth, :distributor)), :delete, "")
+    nadia.send(Server.villages.remove(Seen.of(nadia.send(Server.villages.list())[0])))
+    expect asif.send(Server.fieldwork.mine()).places.is_empty()
+  })
+}
+
+test "a worker is told that a slip needs a coordinator, who sees it and clears it"
+    with scenarios, test_tabs {
+  play(() => {
+    (nadia, (asif, _)) = (coordinator(), invited("Asif"))
+    goth = add_village(nadia, "Goth Sono")
+    form = asif.open_tab("/interviews/{enter(asif, answers(goth, :distributor))}")
+    expect form.has_text(css("form"), "If that was a slip, tell your coordinator too.")
+    form.click("No, I only listen")
+    form.click("Save correction")
+
+    tab = nadia.open_tab("/villages/{goth}")
+    expect tab.texts(css(".workers small"))
+      == ["1 interview, and said they handed out aid in one that they've since changed or deleted"]
+    expect tab.texts(css(".workers .asker")) == ["Distributor"]
+    tab.click("Take Asif off the list")
+    tab.click("Count as independent")
+    expect tab.texts(css(".workers .asker")) == ["Independent"]
   })
 }

@@ -6,7 +6,7 @@ import ./counting
 import ./state { State }
 import ./visits { OpenVisit }
 
-// A village where the worker has entered interviews, or is listed as a distributor.
+// A village where the worker has entered interviews, or is on record as a distributor.
 pub data Place { village_id: Text, interviews: Int, counts_as: Asker }
 
 pub data Fieldwork { visits: List<OpenVisit>, places: List<Place>, today: Int, in_all: Int }
@@ -14,9 +14,9 @@ pub data Fieldwork { visits: List<OpenVisit>, places: List<Place>, today: Int, i
 export query mine(user: User, db: State, now: Now) -> Fieldwork {
   viewer = access.viewer(user)
   entries = access.own_entries(db, viewer)
-  listed = access.listed_distributors(db, viewer).filter(posting => posting.1 == user.id)
-  distributors = counting.find_distributors(entries, listed)
-  postings = Set.of(entries.map(entry => entry.posting()) + listed).keys()
+  on_record = access.on_record(db, viewer).filter(posting => posting.1 == user.id)
+  distributors = counting.find_distributors(entries, on_record)
+  postings = Set.of(entries.map(entry => entry.posting()) + on_record).keys()
   Fieldwork {
     visits: visits.still_open(db, viewer).filter(visit => visit.worker_id == user.id),
     places: postings.map(posting => Place {

@@ -17,6 +17,6 @@ export query all(staff: Staff, db: State) -> List<VillageFinding> {
 
 pub fn finding_for(db: State, viewer: Viewer, village: ListedVillage) -> VillageFinding {
   entries = access.entries_in(db, viewer, village.id)
-  listed = access.listed_distributors_in(db, viewer, village.id)
-  VillageFinding { village, comparison: counting.compare_village(village.id, entries, listed) }
+  on_record = access.on_record_in(db, viewer, village.id)
+  VillageFinding { village, comparison: counting.compare_village(village.id, entries, on_record) }
 }

@@ -31,7 +31,7 @@ pub LogRow is fields.Fields
 export query page(user: User, db: State, query: Query) -> ServerPage<LogRow> {
   viewer = access.viewer(user)
   var entries = access.entries(db, viewer)
-  distributors = counting.find_distributors(entries, access.listed_distributors(db, viewer))
+  distributors = counting.find_distributors(entries, access.on_record(db, viewer))
 
   // Sorts are stable, so this is also the order within a day, a village or a worker.
   entries.sort_by(entry => entry.interview.entered_at)

@@ -55,14 +55,28 @@ export mutation correct(
   saved = access.own_interview(db, access.viewer(user), id)
   details = change.over(shown(id, saved).details)
   corrected = checked_interview(db, details, now: tx.now, entered_at: saved.entered_at)
+  if corrected.asker != saved.asker or corrected.village_id != saved.village_id {
+    keep_on_record(edit db, tx, saved)
+  }
+
   db.interviews.put(id, Private(tx.user_id, corrected))
   shown(id, corrected).details
 }
 
-export mutation delete(user: User, edit db: State, seen: Seen<OwnInterview>) {
+export mutation delete(user: User, edit db: State, edit tx: Tx, seen: Seen<OwnInterview>) {
   id = seen.value.id
-  seen.check_unchanged(shown(id, access.own_interview(db, access.viewer(user), id)))
+  saved = access.own_interview(db, access.viewer(user), id)
+  seen.check_unchanged(shown(id, saved))
+  keep_on_record(edit db, tx, saved)
   db.interviews.remove(id)
+}
+
+// Otherwise a distributor could have the rest of their interviews there counted as independent, by
+// taking back the one in which they said so.
+fn keep_on_record(edit db: State, tx: Tx, taken_back: Interview) {
+  if taken_back.asker is :distributor {
+    db.retractions.put((taken_back.village_id, tx.user_id), tx.now)
+  }
 }
 
 fn checked_interview(db: State, details: Details, now: Moment, entered_at: Moment) -> Interview {

@@ -65,6 +65,9 @@ pub type State {
 
   // Those whom a coordinator has listed as handing out aid, and when.
   pub distributors: store.Table<Posting, Moment> = store.Table(),
+
+  // Those who said so in an interview that they've since corrected or deleted, and when they did.
+  pub retractions: store.Table<Posting, Moment> = store.Table(),
   pub visits: store.Table<Posting, Visit> = store.Table(),
 }
 
@@ -89,7 +92,7 @@ pub State is saved_state.Stored {
   // This runs after every change, and nothing is saved if a rule is broken. A `proved require`
   // line has `stet prove` show that no mutation can break the rule above it.
   fn rules(before: State, after: State, edit tx: saved_state.Tx) {
-    State { names, villages, interviews, distributors, visits } = after
+    State { names, villages, interviews, distributors, retractions, visits } = after
     is_coordinator = tx.role >= Role.coordinator.rank()
 
     only_own_name = names.all_changes(before.names, (user_id, _, _) => user_id == tx.user_id)
@@ -102,6 +105,24 @@ pub State is saved_state.Stored {
     lists_are_managed = distributors.all_changes(before.distributors, (_, _, _) => is_coordinator)
     kept_lists = tx.keeps_rule("only a coordinator lists distributors", lists_are_managed)
     proved require kept_lists
+
+    retractions_are_managed = retractions.all_changes(before.retractions, (posting, _, now) => {
+      is_coordinator or (now is not none and posting.1 == tx.user_id)
+    })
+
+    kept_retractions = tx.keeps_rule(
+      "a worker only adds their own retraction, and only a coordinator clears one",
+      retractions_are_managed,
+    )
+    proved require kept_retractions
+
+    words_are_kept = interviews.all_changes(before.interviews, (_, was, now) => {
+      posting = admission(was) else return true
+      admission(now) == posting or retractions.has(posting)
+    })
+
+    kept_words = tx.keeps_rule("whoever says they handed out aid stays on record", words_are_kept)
+    proved require kept_words
 
     visits_are_managed = visits.all_changes(before.visits, (_, _, _) => is_coordinator)
     kept_visits = tx.keeps_rule("only a coordinator asks for a visit", visits_are_managed)
@@ -129,7 +150,7 @@ pub State is saved_state.Stored {
 
   // These are true of all the rows, so a new release also tests them on the rows that it finds.
   fn invariants(before: State, after: State, edit checks: saved_state.Checks) {
-    State { villages, interviews, distributors, visits, .. } = after
+    State { villages, interviews, distributors, retractions, visits, .. } = after
 
     are_of_villages = interviews.all_new_values(
       before.interviews,
@@ -142,6 +163,9 @@ pub State is saved_state.Stored {
     are_in_villages = distributors.all_changes(before.distributors, (posting, _, listed) => {
       listed is none or villages.has(posting.0)
     })
+      and retractions.all_changes(before.retractions, (posting, _, retracted) => {
+        retracted is none or villages.has(posting.0)
+      })
       and visits.all_changes(before.visits, (posting, _, visit) => {
         visit is none or villages.has(posting.0)
       })
@@ -165,9 +189,17 @@ fn inside(row: Private<Interview>) -> read Interview? {
   row.read(private_rows.read_as(row.owner))
 }
 
+// Who handed out aid where, if this interview says that its worker did.
+fn admission(stored: Private<Interview>?) -> Posting? {
+  row = try stored
+  interview = try inside(row)
+  if interview.asker is :distributor { (interview.village_id, row.owner) } else { none }
+}
+
 fn State.has_distributed(self, posting: Posting) -> Bool {
   (village_id, worker_id) = posting
   @distributors.has(posting)
+    or @retractions.has(posting)
     or @interviews.all_with_key(it => it.village, village_id).values().any(row => {
       row.owner == worker_id and inside(row)?.asker == :distributor
     })
@@ -176,5 +208,6 @@ fn State.has_distributed(self, posting: Posting) -> Bool {
 fn State.is_unused(self, village_id: Text) -> Bool {
   @interviews.count_by(it => it.village, village_id) == 0
     and @distributors.count_under(village_id) == 0
+    and @retractions.count_under(village_id) == 0
     and @visits.count_under(village_id) == 0
 }

@@ -22,7 +22,7 @@ fn interview_by(
 }
 
 // Asif has listened in Goth Sono, where Bina is listed as a distributor and Dua says she is one.
-// Warah only has a distributor, Dera only a visit, and Miro Khan nothing.
+// Warah only has a distributor, Dera only a visit, Arija only a retraction, and Miro Khan nothing.
 fn sample_state() -> State {
   var sample = State {}
   sample.villages.insert("goth", goth)
@@ -34,6 +34,8 @@ fn sample_state() -> State {
   sample.distributors.insert(("warah", "bina"), Moment.epoch())
   sample.villages.insert("dera", Village { name: "Dera", district: "Qambar" })
   sample.visits.insert(("dera", "asif"), visit)
+  sample.villages.insert("arija", Village { name: "Arija", district: "Qambar" })
+  sample.retractions.insert(("arija", "dua"), Moment.epoch())
   sample
 }
 
@@ -88,6 +90,30 @@ test "only a coordinator lists distributors" {
   expect not is_allowed("bina", db => db.distributors.remove(("goth", "bina")))
 }
 
+test "a worker only adds their own retraction, and only a coordinator clears one" {
+  expect is_allowed("asif", db => db.retractions.put(("goth", "asif"), Moment.epoch()))
+  expect not is_allowed("asif", db => db.retractions.put(("goth", "bina"), Moment.epoch()))
+  expect is_allowed("nadia", db => db.retractions.remove(("arija", "dua")))
+  expect not is_allowed("dua", db => db.retractions.remove(("arija", "dua")))
+}
+
+test "whoever says they handed out aid stays on record" {
+  corrected = each(none, interview_by("dua"), interview_by("dua", "miro", asker: :distributor))
+  (village_id, is_enough) = each(("goth", true), ("miro", false))
+  expect is_enough == is_allowed("dua", db => {
+    if corrected is some(row) {
+      db.interviews.put("second", row)
+    } else {
+      db.interviews.remove("second")
+    }
+
+    db.retractions.put((village_id, "dua"), Moment.epoch())
+  })
+
+  redated = interview_by("dua", days_on: -1, asker: :distributor)
+  expect is_allowed("dua", db => db.interviews.put("second", redated))
+}
+
 test "only a coordinator asks for a visit" {
   expect is_allowed("nadia", db => db.visits.put(("goth", "asif"), visit))
   expect not is_allowed("asif", db => db.visits.put(("goth", "asif"), visit))
@@ -96,10 +122,12 @@ test "only a coordinator asks for a visit" {
 test "nobody is sent to listen where they handed out aid" {
   expect is_allowed("nadia", db => db.visits.put(("miro", "bina"), visit))
   expect not is_allowed("nadia", db => db.visits.put(("goth", each("bina", "dua")), visit))
+  expect not is_allowed("nadia", db => db.visits.put(("arija", "dua"), visit))
 }
 
 test "a distributor or a visit is for a village that's on the list" {
   expect not is_allowed("nadia", db => db.visits.put(("nowhere", "asif"), visit))
   expect not is_allowed("nadia", db => db.distributors.put(("nowhere", "asif"), Moment.epoch()))
-  expect not is_allowed("nadia", db => db.villages.remove(each("warah", "dera")))
+  expect not is_allowed("asif", db => db.retractions.put(("nowhere", "asif"), Moment.epoch()))
+  expect not is_allowed("nadia", db => db.villages.remove(each("warah", "dera", "arija")))
 }

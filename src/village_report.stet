@@ -13,7 +13,7 @@ import ./villages
 pub data NeedCount { key need: Need, to_distributors: Int, to_listeners: Int }
 
 // Why a worker counts as one kind or the other. Their own word comes before the list.
-pub type Standing = independent | said_so | listed
+pub type Standing = independent | said_so | retracted | listed
 
 pub data Worker { key id: Text, name: Text, interviews: Int, standing: Standing }
 
@@ -28,13 +28,13 @@ export query get(staff: Staff, db: State, id: Text) -> VillageReport {
   viewer = access.staff_viewer(staff)
   found = findings.finding_for(db, viewer, villages.listed(id, villages.saved(db, id)))
   entries = access.entries_in(db, viewer, id)
-  listed = access.listed_distributors_in(db, viewer, id)
-  to_distributors = counting.heard_by(:distributor, id, entries, listed)
-  to_listeners = counting.heard_by(:independent, id, entries, listed)
+  on_record = access.on_record_in(db, viewer, id)
+  to_distributors = counting.heard_by(:distributor, id, entries, on_record)
+  to_listeners = counting.heard_by(:independent, id, entries, on_record)
   VillageReport {
     found,
     needs: count_needs(to_distributors, to_listeners),
-    workers: workers(db, entries, listed),
+    workers: workers(db, id, entries, on_record),
     last_independent: to_listeners.map(entry => entry.interview.date).max(),
   }
 }
@@ -51,14 +51,18 @@ fn count_needs(to_distributors: [Entry], to_listeners: [Entry]) -> List<NeedCoun
   named.sorted_by(it => (-it.to_listeners, -it.to_distributors))
 }
 
-// Gives everyone who has asked households in the village or is listed there, in order of name.
-fn workers(db: State, entries: [Entry], listed: [Posting]) -> List<Worker> {
-  listed_ids = listed.map(posting => copy posting.1)
-  ids = Set.of(entries.map(entry => copy entry.worker_id) + listed_ids).keys()
+// Gives everyone who has asked households in the village or is on record there, in order of name.
+fn workers(db: State, village_id: Str, entries: [Entry], on_record: [Posting]) -> List<Worker> {
+  recorded_ids = on_record.map(posting => copy posting.1)
+  ids = Set.of(entries.map(entry => copy entry.worker_id) + recorded_ids).keys()
   var found = ids.map(id => {
     theirs = entries.filter(entry => entry.worker_id == id)
     said_so = theirs.any(entry => entry.interview.asker is :distributor)
-    standing = standing_of(said_so, is_listed: listed_ids.has(id))
+    standing = standing_of(
+      said_so,
+      has_retracted: db.retractions.has((village_id, id)),
+      is_listed: db.distributors.has((village_id, id)),
+    )
     Worker { id, name: account.name_of(db, id), interviews: theirs.size, standing }
   })
 
@@ -66,8 +70,9 @@ fn workers(db: State, entries: [Entry], listed: [Posting]) -> List<Worker> {
   found
 }
 
-table standing_of(said_so: Bool, is_listed: Bool) -> Standing {
-  true  | _     => :said_so
-  false | true  => :listed
-  false | false => :independent
+table standing_of(said_so: Bool, has_retracted: Bool, is_listed: Bool) -> Standing {
+  true  | _     | _     => :said_so
+  false | true  | _     => :retracted
+  false | false | true  => :listed
+  false | false | false => :independent
 }

@@ -63,6 +63,7 @@ export mutation remove(_: Staff, edit db: State, seen: Seen<ListedVillage>) {
   }
 
   for posting in db.distributors.all().under(id).keys() { db.distributors.remove(posting) }
+  for posting in db.retractions.all().under(id).keys() { db.retractions.remove(posting) }
   for posting in db.visits.all().under(id).keys() { db.visits.remove(posting) }
   db.villages.remove(id)
 }

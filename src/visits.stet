@@ -44,8 +44,8 @@ fn if_open(db: State, viewer: Viewer, posting: Posting) -> OpenVisit? {
 }
 
 fn is_distributor(db: State, viewer: Viewer, posting: Posting, entries: [Entry]) -> Bool {
-  listed = access.listed_distributors_in(db, viewer, posting.0)
-  counting.find_distributors(entries, listed).has(posting)
+  on_record = access.on_record_in(db, viewer, posting.0)
+  counting.find_distributors(entries, on_record).has(posting)
 }
 
 // Asking again for a visit that's still open only moves its date.

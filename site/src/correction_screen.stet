@@ -48,7 +48,13 @@ view CorrectionScreen(id: Text) at "/interviews/{id}" in Shell {
       router.push("/interviews")
     }
   >
-    <InterviewFields draft={edit @draft} villages={@villages}/>
+    <InterviewFields draft={edit @draft} villages={@villages}>
+      if @interview.details.asker is :distributor {
+        <p class="muted">
+          "You said that you handed out aid. Even if you change or delete this interview, you'll count as a distributor in its village. If that was a slip, tell your coordinator too."
+        </p>
+      }
+    </InterviewFields>
     <footer>
       <button class="primary">"Save correction"</button>
       <button type="button" on.click={router.push("/interviews")}>"Cancel"</button>

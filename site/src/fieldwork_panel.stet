@@ -43,7 +43,7 @@ pub view ChangeOfKind(place: Place, said: Asker) {
   if said == place.counts_as { return }
   <p class="alert warning" role="status">
     match said {
-      :independent => "You're on record as handing out aid here, so this will count as a distributor's interview. If that's wrong, correct your earlier interviews or tell your coordinator."
+      :independent => "You're on record as handing out aid here, so this will count as a distributor's interview. If that's wrong, correct any interview that says so, and tell your coordinator."
       :distributor => "Your {place.interviews.with_noun("earlier interview", "earlier interviews")} here will count as a distributor's too."
     }
   </p>

@@ -43,7 +43,7 @@ view WorkerRow(village: ListedVillage, worker: Worker) {
         "{worker.interviews.with_noun("interview", "interviews")}{reason(worker.standing)}"
       </small>
     </div>
-    if worker.standing is :listed {
+    if worker.standing is :listed | :retracted {
       <button
         class="small"
         aria-label="Take {worker.name} off the list"
@@ -59,6 +59,7 @@ view WorkerRow(village: ListedVillage, worker: Worker) {
 table reason(standing: Standing) -> Str {
   :independent => ""
   :said_so     => ", and says they handed out aid"
+  :retracted   => ", and said they handed out aid in one that they've since changed or deleted"
   :listed      => ", and listed by a coordinator"
 }
 
