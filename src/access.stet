@@ -1,8 +1,11 @@
 // Who may read and change which interviews. They're saved as private rows, and main.stet claims
 // that `read` is the only way for a query or a mutation to look inside one.
+part proofs/access
+
 import calls
 import server/backend { Staff, User }
 import server/private_rows { Private }
+import ./plainly
 import ./roles { Role }
 import ./state { Interview, Posting, State }
 
@@ -30,6 +33,7 @@ pub fn read(viewer: Viewer, id: Str, stored: Private<Interview>) -> Entry? {
   // Field workers can read only the interviews they entered, and a coordinator can read them all.
   claim (result is not none) == (stored.owner == viewer.id or viewer.is_coordinator)
   claim if result is some(entry) { entry.id == id and entry.worker_id == stored.owner }
+  claim if result is some(entry) { identical(entry, plainly.opened(id, stored)) }
 
   owner = if viewer.is_coordinator { stored.owner } else { viewer.id }
   interview = try stored.read(private_rows.read_as(owner))
@@ -51,20 +55,39 @@ pub fn own_interview(db: State, viewer: Viewer, id: Str) -> Interview {
 
 // The interviews that the viewer entered.
 pub fn own_entries(db: State, viewer: Viewer) -> List<Entry> {
-  read_each(db, viewer, db.interviews.all_with_key(it => it.worker, viewer.id).keys())
+  claim identical(result[..], plainly.interviews_by(db, viewer.id))
+
+  ids = db.interviews.all_with_key(it => it.worker, viewer.id).keys()
+  proof index_misses_nothing(db, ids, it => it.worker_id == viewer.id)
+  read_each(db, viewer, ids)
 }
 
 // All the interviews that the viewer may read.
 pub fn entries(db: State, viewer: Viewer) -> List<Entry> {
+  claim if viewer.is_coordinator {
+    identical(result[..], plainly.interviews(db))
+  } else {
+    identical(result[..], plainly.interviews_by(db, viewer.id))
+  }
+
   if not viewer.is_coordinator { return own_entries(db, viewer) }
-  read_each(db, viewer, db.interviews.all().keys())
+  ids = db.interviews.all().keys()
+  proof index_misses_nothing(db, ids, _ => true)
+  read_each(db, viewer, ids)
 }
 
 pub fn entries_in(db: State, viewer: Viewer, village_id: Str) -> List<Entry> {
-  read_each(db, viewer, db.interviews.all_with_key(it => it.village, village_id).keys())
+  claim identical(result[..], readable(viewer, plainly.interviews_in(db, village_id)))
+
+  ids = db.interviews.all_with_key(it => it.village, village_id).keys()
+  proof index_misses_nothing(db, ids, it => it.interview.village_id == village_id)
+  read_each(db, viewer, ids)
 }
 
 fn read_each(db: State, viewer: Viewer, ids: [Text]) -> List<Entry> {
+  proved require every id in ids { db.interviews.row(id) is not none }
+  claim identical(result[..], readable(viewer, ids.map(id => entry_at(db, id))))
+
   ids.filter_map(id => find(db, viewer, id))
 }
 
@@ -75,21 +98,47 @@ fn find(db: State, viewer: Viewer, id: Str) -> Entry? {
 // Those who count as distributors whatever their interviews now say, because a coordinator listed
 // them or because they once said so. Someone may come twice.
 pub fn on_record(db: State, viewer: Viewer) -> List<Posting> {
+  claim every posting: Posting {
+    result.has(posting) == (plainly.is_on_record(db, posting) and is_for(viewer, posting.1))
+  }
+
   postings = db.distributors.all().keys() + db.retractions.all().keys()
   postings.filter(posting => may_see(viewer, posting))
 }
 
 pub fn on_record_in(db: State, viewer: Viewer, village_id: Str) -> List<Posting> {
+  claim every posting: Posting {
+    result.has(posting)
+      == (posting.0 == village_id
+        and plainly.is_on_record(db, posting)
+        and is_for(viewer, posting.1))
+  }
+
   postings =
     db.distributors.all().under(village_id).keys() + db.retractions.all().under(village_id).keys()
   postings.filter(posting => may_see(viewer, posting))
 }
 
 pub fn asked_visits(db: State, viewer: Viewer) -> List<Posting> {
+  claim every posting: Posting {
+    result.has(posting) == (db.visits.row(posting) is not none and is_for(viewer, posting.1))
+  }
+
   db.visits.all().keys().filter(posting => may_see(viewer, posting))
 }
 
 // A field worker sees only what's said about themselves.
 fn may_see(viewer: Viewer, posting: Posting) -> Bool {
   viewer.is_coordinator or posting.1 == viewer.id
+}
+
+// ## What the claims mean
+
+// Whether the viewer may know of what this worker has entered, or what's said about them.
+pub spec fn is_for(viewer: Viewer, worker_id: Str) -> Bool {
+  worker_id == viewer.id or viewer.is_coordinator
+}
+
+pub spec fn readable(viewer: Viewer, saved: [Entry]) -> [Entry] {
+  saved.filter(it => is_for(viewer, it.worker_id))
 }
