@@ -86,14 +86,14 @@ fn count_answers(entries: [Entry], answer_of: fn(Entry) -> Answer) -> Counts {
 // ## What the claims mean
 // These say the same as the code above, slowly and plainly, and share none of it.
 
-spec fn handed_out_aid(posting: Posting, entries: [Entry], on_record: [Posting]) -> Bool {
+pub spec fn handed_out_aid(posting: Posting, entries: [Entry], on_record: [Posting]) -> Bool {
   on_record.has(posting) or any entry in entries {
     (entry.interview.village_id, entry.worker_id) == posting
       and entry.interview.asker is :distributor
   }
 }
 
-spec fn was_heard(
+pub spec fn was_heard(
   entry: Entry,
   village_id: Str,
   asker: Asker,
@@ -105,7 +105,7 @@ spec fn was_heard(
       == (asker is :distributor)
 }
 
-spec fn adds_up(totals: Tally, entries: [Entry]) -> Bool {
+pub spec fn adds_up(totals: Tally, entries: [Entry]) -> Bool {
   totals.interviews == entries.size
     and totals.enough.yes == entries.count(it => it.interview.enough == :yes)
     and totals.enough.partly == entries.count(it => it.interview.enough == :partly)

@@ -4,6 +4,7 @@ import server/backend { Staff }
 import ../share/comparison { Comparison }
 import ./access { Viewer }
 import ./counting
+import ./plainly
 import ./state { State }
 import ./villages { ListedVillage }
 
@@ -11,12 +12,59 @@ pub data VillageFinding { village: ListedVillage, comparison: Comparison }
 
 // Gives every village, in order of name.
 export query all(staff: Staff, db: State) -> List<VillageFinding> {
-  viewer = access.staff_viewer(staff)
+  claim succeeds and are_right(db, result)
+
+  for_every_village(db, access.staff_viewer(staff))
+}
+
+pub fn for_every_village(db: State, viewer: Viewer) -> List<VillageFinding> {
+  claim are_right(db, result)
+
   villages.by_name(db).map(village => finding_for(db, viewer, village))
 }
 
 pub fn finding_for(db: State, viewer: Viewer, village: ListedVillage) -> VillageFinding {
+  // Anyone else is handed only their own interviews, which would give a wrong finding.
+  require viewer.is_coordinator
+  proved require villages.is_as_saved(db, village)
+  claim result.village == village and is_right(db, result)
+
   entries = access.entries_in(db, viewer, village.id)
   on_record = access.on_record_in(db, viewer, village.id)
+  prove identical(entries[..], plainly.interviews_in(db, village.id))
+  prove every worker_id: Text {
+    counting.handed_out_aid((village.id, worker_id), entries, on_record)
+      == plainly.is_distributor(db, (village.id, worker_id))
+  }
+
+  prove identical(
+    entries.filter(it => counting.was_heard(it, village.id, :distributor, entries, on_record))[..],
+    plainly.heard(db, village.id, :distributor),
+  )
+  prove identical(
+    entries.filter(it => counting.was_heard(it, village.id, :independent, entries, on_record))[..],
+    plainly.heard(db, village.id, :independent),
+  )
   VillageFinding { village, comparison: counting.compare_village(village.id, entries, on_record) }
+}
+
+// ## What the claims mean
+
+// Each village is there once, and is right.
+pub spec fn are_right(db: State, all_found: [VillageFinding]) -> Bool {
+  all_found.size == db.villages.size()
+    and (every id: Text {
+      db.villages.row(id) is none or all_found.any(it => it.village.id == id)
+    })
+    and every found in all_found { is_right(db, found) }
+}
+
+pub spec fn is_right(db: State, found: VillageFinding) -> Bool {
+  (id, shown) = (found.village.id, found.comparison)
+  villages.is_as_saved(db, found.village)
+    and counting.adds_up(shown.distributors, plainly.heard(db, id, :distributor))
+    and counting.adds_up(shown.independent, plainly.heard(db, id, :independent))
+    and shown == comparison.compare(shown.distributors, shown.independent)
+    and (shown.finding is not :satisfied or plainly.is_vouched_for(db, id))
+    and (shown.gap is not none) == plainly.has_five_of_each(db, id)
 }

@@ -5,23 +5,19 @@ import server/backend { Staff }
 import server/http { Request }
 import server/sheets
 import server/verbs { Verbs }
+import ../share/comparison { Comparison }
 import ../share/survey { Question }
-import ./access
+import ./access { Viewer }
 import ./findings { VillageFinding }
-import ./state { database }
-import ./villages
+import ./state { database, State }
 
 pub fn add_route(edit router: backend.Router) {
   router.read(
     "GET /findings.csv",
     (staff: Staff, request: Request) => database.read(request, db => {
-      viewer = access.staff_viewer(staff)
       var sheet = csv.Writer.for_people(',', [:words, :words, :words])
       sheet.write_row(headings)
-      for village in villages.by_name(db) {
-        sheet.write_row(cells(findings.finding_for(db, viewer, village)))
-      }
-
+      for row in rows(db, access.staff_viewer(staff)) { sheet.write_row(row) }
       sheets.download("findings.csv", sheet)
     }),
   )
@@ -41,7 +37,17 @@ const headings: List<Text> = [
   "Fair: gap",
 ]
 
+fn rows(db: State, viewer: Viewer) -> List<List<Text>> {
+  spec all_found = findings.for_every_village(db, viewer)
+  claim result.size == all_found.size and every i, row in result { shows(row, all_found[i]) }
+
+  findings.for_every_village(db, viewer).map(cells)
+}
+
 fn cells(found: VillageFinding) -> List<Text> {
+  claim shows(result, found)
+  claim (result[2] == "Satisfied") == (found.comparison.finding is :satisfied)
+
   VillageFinding { village, comparison } = found
   var row: List<Text> = [
     village.name,
@@ -62,4 +68,26 @@ fn cells(found: VillageFinding) -> List<Text> {
 
 fn or_blank(figure: Int?) -> Text {
   if figure is some(number) { "{number}" } else { "" }
+}
+
+// ## What the claims mean
+
+spec fn shows(row: [Text], found: VillageFinding) -> Bool {
+  Comparison { distributors, independent, gap, finding } = found.comparison
+  row.size == 11
+    and row[0] == found.village.name
+    and row[1] == found.village.district
+    and row[2] == finding.title()
+    and holds(row[3], distributors.interviews)
+    and holds(row[4], independent.interviews)
+    and holds(row[5], distributors.percent_yes(:enough))
+    and holds(row[6], independent.percent_yes(:enough))
+    and holds(row[7], gap?.enough)
+    and holds(row[8], distributors.percent_yes(:fair))
+    and holds(row[9], independent.percent_yes(:fair))
+    and holds(row[10], gap?.fair)
+}
+
+spec fn holds(cell: Str, figure: Int?) -> Bool {
+  if figure is none { cell.is_empty() } else { cell.to_int() == figure }
 }

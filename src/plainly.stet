@@ -1,6 +1,7 @@
 // What the saved rows mean, for the claims in other files. These read whole tables, with no index
 // and no viewer, and share nothing with the code that they judge. None of this is ever built.
 import server/private_rows { Private }
+import ../share/survey { Asker }
 import ./access { Entry }
 import ./state { Interview, Posting, State }
 
@@ -24,4 +25,31 @@ pub spec fn interviews_in(db: State, village_id: Str) -> [Entry] {
 
 pub spec fn is_on_record(db: State, posting: Posting) -> Bool {
   db.distributors.row(posting) is not none or db.retractions.row(posting) is not none
+}
+
+pub spec fn is_distributor(db: State, posting: Posting) -> Bool {
+  is_on_record(db, posting) or any entry in interviews(db) {
+    entry.interview.village_id == posting.0
+      and entry.worker_id == posting.1
+      and entry.interview.asker is :distributor
+  }
+}
+
+// The village's interviews that count as this kind.
+pub spec fn heard(db: State, village_id: Text, asker: Asker) -> [Entry] {
+  interviews_in(db, village_id)
+    .filter(it => is_distributor(db, (village_id, it.worker_id)) == (asker is :distributor))
+}
+
+// Whether five or more households spoke to someone who didn't hand out aid there, and four in five
+// of them said yes to each question.
+pub spec fn is_vouched_for(db: State, village_id: Text) -> Bool {
+  to_listeners = heard(db, village_id, :independent)
+  to_listeners.size >= 5
+    and 5 * to_listeners.count(it => it.interview.enough == :yes) >= 4 * to_listeners.size
+    and 5 * to_listeners.count(it => it.interview.fair == :yes) >= 4 * to_listeners.size
+}
+
+pub spec fn has_five_of_each(db: State, village_id: Text) -> Bool {
+  heard(db, village_id, :distributor).size >= 5 and heard(db, village_id, :independent).size >= 5
 }

@@ -1,12 +1,13 @@
 // All that a coordinator sees of one village.
 import time
-import extra/text_order
 import server/backend { Staff }
 import ../share/survey { Asker, Need }
 import ./access { Entry }
 import ./account
+import ./alphabetical
 import ./counting
 import ./findings { VillageFinding }
+import ./plainly
 import ./state { Posting, State }
 import ./villages
 
@@ -25,6 +26,17 @@ pub data VillageReport {
 }
 
 export query get(staff: Staff, db: State, id: Text) -> VillageReport {
+  claim succeeds == (db.villages.row(id) is not none)
+  claim if succeeds {
+    result.found.village.id == id and findings.is_right(db, result.found)
+  }
+
+  claim if succeeds {
+    every worker in result.workers {
+      (worker.standing is :independent) == not plainly.is_distributor(db, (id, worker.id))
+    }
+  }
+
   viewer = access.staff_viewer(staff)
   found = findings.finding_for(db, viewer, villages.listed(id, villages.saved(db, id)))
   entries = access.entries_in(db, viewer, id)
@@ -53,9 +65,14 @@ fn count_needs(to_distributors: [Entry], to_listeners: [Entry]) -> List<NeedCoun
 
 // Gives everyone who has asked households in the village or is on record there, in order of name.
 fn workers(db: State, village_id: Str, entries: [Entry], on_record: [Posting]) -> List<Worker> {
+  proved require identical(entries, plainly.interviews_in(db, village_id))
+  claim every worker in result {
+    (worker.standing is :independent) == not plainly.is_distributor(db, (village_id, worker.id))
+  }
+
   recorded_ids = on_record.map(posting => copy posting.1)
   ids = Set.of(entries.map(entry => copy entry.worker_id) + recorded_ids).keys()
-  var found = ids.map(id => {
+  found = ids.map(id => {
     theirs = entries.filter(entry => entry.worker_id == id)
     said_so = theirs.any(entry => entry.interview.asker is :distributor)
     standing = standing_of(
@@ -66,8 +83,7 @@ fn workers(db: State, village_id: Str, entries: [Entry], on_record: [Posting]) -
     Worker { id, name: account.name_of(db, id), interviews: theirs.size, standing }
   })
 
-  text_order.sort_by(edit found, worker => worker.name)
-  found
+  alphabetical.sorted(found, worker => worker.name)
 }
 
 table standing_of(said_so: Bool, has_retracted: Bool, is_listed: Bool) -> Standing {

@@ -1,8 +1,8 @@
 // The list of villages, which coordinators keep and everyone reads.
 import calls { Edit, Seen }
 import unicode
-import extra/text_order
 import server/backend { After, Staff, Tx, User }
+import ./alphabetical
 import ./ids
 import ./state { PlaceName, State, Village }
 
@@ -12,13 +12,25 @@ pub data ListedVillage { key id: Text, name: PlaceName, district: PlaceName }
 export query list(_: User, db: State) -> List<ListedVillage> { by_name(db) }
 
 pub fn by_name(db: State) -> List<ListedVillage> {
-  var villages = db.villages.all().map(row => listed(row.key(), row.value()))
-  text_order.sort_by(edit villages, village => "{village.name}, {village.district}")
-  villages
+  claim every id: Text {
+    result.any(it => it.id == id) == (db.villages.row(id) is not none)
+  }
+
+  claim result.size == db.villages.size()
+  claim every it in result { is_as_saved(db, it) }
+
+  villages = db.villages.all().to_list().map(((id, village)) => listed(id, village))
+  alphabetical.sorted(villages, village => "{village.name}, {village.district}")
 }
 
 pub fn listed(id: Str, village: Village) -> ListedVillage {
   ListedVillage { id, name: village.name, district: village.district }
+}
+
+pub spec fn is_as_saved(db: State, shown: ListedVillage) -> Bool {
+  db.villages.row(shown.id) is some(village)
+    and shown.name == village.name
+    and shown.district == village.district
 }
 
 pub fn saved(db: State, id: Str) -> Village {
