@@ -18,6 +18,7 @@ export query all(staff: Staff, db: State) -> List<VillageFinding> {
 }
 
 pub fn for_every_village(db: State, viewer: Viewer) -> List<VillageFinding> {
+  proved require viewer.is_coordinator
   claim are_right(db, result)
 
   villages.by_name(db).map(village => finding_for(db, viewer, village))
@@ -25,7 +26,7 @@ pub fn for_every_village(db: State, viewer: Viewer) -> List<VillageFinding> {
 
 pub fn finding_for(db: State, viewer: Viewer, village: ListedVillage) -> VillageFinding {
   // Anyone else is handed only their own interviews, which would give a wrong finding.
-  require viewer.is_coordinator
+  proved require viewer.is_coordinator
   proved require villages.is_as_saved(db, village)
   claim result.village == village and is_right(db, result)
 

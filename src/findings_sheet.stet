@@ -38,6 +38,7 @@ const headings: List<Text> = [
 ]
 
 fn rows(db: State, viewer: Viewer) -> List<List<Text>> {
+  proved require viewer.is_coordinator
   spec all_found = findings.for_every_village(db, viewer)
   claim result.size == all_found.size and every i, row in result { shows(row, all_found[i]) }
 

@@ -74,9 +74,9 @@ export mutation delete(user: User, edit db: State, edit tx: Tx, seen: Seen<OwnIn
 // Otherwise a distributor could have the rest of their interviews there counted as independent, by
 // taking back the one in which they said so.
 fn keep_on_record(edit db: State, tx: Tx, taken_back: Interview) {
-  if taken_back.asker is :distributor {
-    db.retractions.put((taken_back.village_id, tx.user_id), tx.now)
-  }
+  if taken_back.asker is :independent { return }
+  if not db.villages.has(taken_back.village_id) { panic("an invariant keeps it on the list") }
+  db.retractions.put((taken_back.village_id, tx.user_id), tx.now)
 }
 
 fn checked_interview(db: State, details: Details, now: Moment, entered_at: Moment) -> Interview {

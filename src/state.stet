@@ -7,6 +7,7 @@ import server/private_rows { Private }
 import server/saved_state
 import server/store
 import ../share/survey { Answer, Asker, Need }
+import ./plainly
 import ./roles { Role }
 
 // A form shows the message that follows each `where`.
@@ -96,7 +97,9 @@ pub State is saved_state.Stored {
     is_coordinator = tx.role >= Role.coordinator.rank()
 
     only_own_name = names.all_changes(before.names, (user_id, _, _) => user_id == tx.user_id)
-    tx.guard_rule("only a coordinator sets someone else's name", only_own_name or is_coordinator)
+    kept_names =
+      tx.keeps_rule("only a coordinator sets someone else's name", only_own_name or is_coordinator)
+    proved require kept_names
 
     villages_are_managed = villages.all_changes(before.villages, (_, _, _) => is_coordinator)
     kept_villages = tx.keeps_rule("only a coordinator changes the villages", villages_are_managed)
@@ -132,7 +135,9 @@ pub State is saved_state.Stored {
       visit is none or not after.has_distributed(posting)
     })
 
-    tx.guard_rule("nobody is sent to listen where they handed out aid", visitors_are_independent)
+    kept_visitors =
+      tx.keeps_rule("nobody is sent to listen where they handed out aid", visitors_are_independent)
+    proved require kept_visitors
 
     only_own_interviews = interviews.all_old_rows(before.interviews, row => row.owner == tx.user_id)
       and interviews.all_new_values(before.interviews, row => row.owner, id => id == tx.user_id)
@@ -170,13 +175,19 @@ pub State is saved_state.Stored {
         visit is none or villages.has(posting.0)
       })
 
-    checks.guard_rule("a distributor or a visit is for a village on the list", are_in_villages)
+    kept_postings =
+      checks.keeps_rule("a distributor or a visit is for a village on the list", are_in_villages)
+    proved require kept_postings
 
     none_are_stranded = villages.all_changes(before.villages, (id, _, _) => {
       villages.has(id) or after.is_unused(id)
     })
 
-    checks.guard_rule("a village stays on the list while anything refers to it", none_are_stranded)
+    kept_in_use = checks.keeps_rule(
+      "a village stays on the list while anything refers to it",
+      none_are_stranded,
+    )
+    proved require kept_in_use
   }
 }
 
@@ -197,12 +208,28 @@ fn admission(stored: Private<Interview>?) -> Posting? {
 }
 
 fn State.has_distributed(self, posting: Posting) -> Bool {
+  claim result == plainly.is_distributor(self, posting)
+
   (village_id, worker_id) = posting
+  rows = @interviews.all_with_key(it => it.village, village_id).values()
+  prove every entry in plainly.interviews(self) {
+    entry.interview.village_id != village_id
+      or (@interviews.row(entry.id) is some(row)
+        and rows.has(row)
+        and identical(entry, plainly.opened(entry.id, row)))
+  }
+
+  prove every row in rows {
+    any id: Text {
+      identical(@interviews.row(id), some(row))
+        and plainly.opened(id, row).interview.village_id == village_id
+        and plainly.interviews(self).has(plainly.opened(id, row))
+    }
+  }
+
   @distributors.has(posting)
     or @retractions.has(posting)
-    or @interviews.all_with_key(it => it.village, village_id).values().any(row => {
-      row.owner == worker_id and inside(row)?.asker == :distributor
-    })
+    or rows.any(row => row.owner == worker_id and inside(row)?.asker == :distributor)
 }
 
 fn State.is_unused(self, village_id: Text) -> Bool {

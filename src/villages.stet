@@ -74,9 +74,9 @@ export mutation remove(_: Staff, edit db: State, seen: Seen<ListedVillage>) {
     fail calls.invalid("{village.name} has interviews now, so it stays on the list.")
   }
 
-  for posting in db.distributors.all().under(id).keys() { db.distributors.remove(posting) }
-  for posting in db.retractions.all().under(id).keys() { db.retractions.remove(posting) }
-  for posting in db.visits.all().under(id).keys() { db.visits.remove(posting) }
+  _ = db.distributors.remove_range(:under(id))
+  _ = db.retractions.remove_range(:under(id))
+  _ = db.visits.remove_range(:under(id))
   db.villages.remove(id)
 }
 

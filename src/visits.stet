@@ -7,6 +7,7 @@ import ../share/survey
 import ./access { Entry, Viewer }
 import ./account
 import ./counting
+import ./plainly
 import ./state { Posting, State, Visit }
 import ./villages { ListedVillage }
 
@@ -20,17 +21,37 @@ pub data OpenVisit {
 }
 
 export query all(staff: Staff, db: State) -> List<OpenVisit> {
+  claim succeeds and every visit in result { is_independent(db, visit) }
+
   still_open(db, access.staff_viewer(staff))
 }
 
 // Gives the open visits that the viewer may see, with the soonest first.
 pub fn still_open(db: State, viewer: Viewer) -> List<OpenVisit> {
+  claim every visit in result {
+    is_independent(db, visit) and access.is_for(viewer, visit.worker_id)
+  }
+
   open = access.asked_visits(db, viewer).filter_map(posting => if_open(db, viewer, posting))
   open.sorted_by(visit => (visit.due.day_number(), visit.village.name[..]))
 }
 
 // A visit is over once its worker has heard five households, or turns out to be a distributor.
 fn if_open(db: State, viewer: Viewer, posting: Posting) -> OpenVisit? {
+  proved require access.is_for(viewer, posting.1)
+  spec heard_since = plainly.interviews_in(db, posting.0).count(
+    it => it.worker_id == posting.1
+      and db.visits.row(posting) is some(asked)
+      and it.interview.entered_at >= asked.asked_at
+  )
+  claim (result is not none)
+    == (db.visits.row(posting) is not none
+      and heard_since < 5
+      and not plainly.is_distributor(db, posting))
+  claim if result is some(open) {
+    (open.village.id, open.worker_id) == posting and open.heard == heard_since
+  }
+
   (village_id, worker_id) = posting
   visit = try db.visits.get(posting)
   entries = access.entries_in(db, viewer, village_id)
@@ -44,6 +65,9 @@ fn if_open(db: State, viewer: Viewer, posting: Posting) -> OpenVisit? {
 }
 
 fn is_distributor(db: State, viewer: Viewer, posting: Posting, entries: [Entry]) -> Bool {
+  proved require identical(entries, access.readable(viewer, plainly.interviews_in(db, posting.0)))
+  claim if access.is_for(viewer, posting.1) { result == plainly.is_distributor(db, posting) }
+
   on_record = access.on_record_in(db, viewer, posting.0)
   counting.find_distributors(entries, on_record).has(posting)
 }
@@ -57,6 +81,8 @@ export mutation ask(
   worker_id: Text,
   due: time.Date,
 ) {
+  claim if plainly.is_distributor(old db, (village_id, worker_id)) { fails }
+
   (viewer, village) = (access.staff_viewer(staff), villages.saved(db, village_id))
   posting = (village_id, worker_id)
   if tx.members.get(worker_id)?.disabled != false {
@@ -83,4 +109,8 @@ export mutation ask(
 
 export mutation call_off(_: Staff, edit db: State, village_id: Text, worker_id: Text) {
   db.visits.remove((village_id, worker_id))
+}
+
+spec fn is_independent(db: State, visit: OpenVisit) -> Bool {
+  not plainly.is_distributor(db, (visit.village.id, visit.worker_id))
 }
