@@ -6,6 +6,7 @@ import server/private_rows { Private }
 import ../share/survey { Answer, Asker, Need }
 import ./access
 import ./ids
+import ./plainly
 import ./state { Interview, State }
 
 // What the form holds. `asker` has no default, so that nobody is taken for independent unasked.
@@ -39,6 +40,12 @@ data NewInterview { id: Text, details: Details }
 
 NewInterview is backend.Change {
   fn save(self, _: User, edit db: State, edit tx: Tx) -> Text {
+    claim succeeds == is_valid(old db, @details, old tx.now)
+    claim if succeeds {
+      is_saved(db, result, old tx.user_id, @details)
+        and db.interviews.differs_only_at(old db.interviews, result)
+    }
+
     interview = checked_interview(db, @details, now: tx.now, entered_at: tx.now)
     db.interviews.insert(@id, Private(tx.user_id, interview))
     copy @id
@@ -52,6 +59,11 @@ export mutation correct(
   id: Text,
   change: Edit<Details>,
 ) -> Details {
+  claim if succeeds {
+    is_saved(db, id, old tx.user_id, result)
+      and db.interviews.differs_only_at(old db.interviews, id)
+  }
+
   saved = access.own_interview(db, access.viewer(user), id)
   details = change.over(shown(id, saved).details)
   corrected = checked_interview(db, details, now: tx.now, entered_at: saved.entered_at)
@@ -64,6 +76,11 @@ export mutation correct(
 }
 
 export mutation delete(user: User, edit db: State, edit tx: Tx, seen: Seen<OwnInterview>) {
+  claim if succeeds {
+    db.interviews.row(seen.value.id) is none
+      and db.interviews.differs_only_at(old db.interviews, seen.value.id)
+  }
+
   id = seen.value.id
   saved = access.own_interview(db, access.viewer(user), id)
   seen.check_unchanged(shown(id, saved))
@@ -95,4 +112,24 @@ fn checked_interview(db: State, details: Details, now: Moment, entered_at: Momen
 
   each_need_once = Need.all.filter(need => needs.has(need))
   Interview { village_id: id, date, asker, enough, fair, needs: each_need_once, entered_at }
+}
+
+// ## What the claims mean
+
+spec fn is_valid(db: State, details: Details, now: Moment) -> Bool {
+  details.village_id is some(id)
+    and db.villages.row(id) is not none
+    and details.date.year >= 2000
+    and details.date <= time.date(now + 5h)
+}
+
+// Whether that row is this worker's, and has just these answers.
+spec fn is_saved(db: State, id: Text, worker_id: Str, details: Details) -> Bool {
+  stored = db.interviews.row(id) else return false
+  saved = plainly.opened(id, stored).interview
+  stored.owner == worker_id
+    and details.village_id == saved.village_id
+    and (saved.date, saved.asker, saved.enough, saved.fair)
+      == (details.date, details.asker, details.enough, details.fair)
+    and every need: Need { saved.needs.has(need) == details.needs.has(need) }
 }

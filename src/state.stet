@@ -127,6 +127,13 @@ pub State is saved_state.Stored {
     kept_words = tx.keeps_rule("whoever says they handed out aid stays on record", words_are_kept)
     proved require kept_words
 
+    // The harm that those three rules prevent. Only a test that breaks a rule skips the proof.
+    if not tx.skips_proof {
+      proved require is_coordinator or every posting: Posting {
+        not plainly.is_distributor(before, posting) or plainly.is_distributor(after, posting)
+      }
+    }
+
     visits_are_managed = visits.all_changes(before.visits, (_, _, _) => is_coordinator)
     kept_visits = tx.keeps_rule("only a coordinator asks for a visit", visits_are_managed)
     proved require kept_visits
