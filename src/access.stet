@@ -5,6 +5,7 @@ part proofs/access
 import calls
 import server/backend { Staff, User }
 import server/private_rows { Private }
+import server/store
 import ./plainly
 import ./roles { Role }
 import ./state { Interview, Posting, State }
@@ -104,8 +105,15 @@ pub fn on_record(db: State, viewer: Viewer) -> List<Posting> {
     result.has(posting) == (plainly.is_on_record(db, posting) and is_for(viewer, posting.1))
   }
 
-  postings = db.distributors.all().keys() + db.retractions.all().keys()
-  postings.filter(posting => may_see(viewer, posting))
+  claim if not viewer.is_coordinator {
+    identical(
+      result[..],
+      plainly.postings_of(db.distributors, viewer.id)
+        + plainly.postings_of(db.retractions, viewer.id),
+    )
+  }
+
+  visible_keys(db.distributors, viewer) + visible_keys(db.retractions, viewer)
 }
 
 pub fn on_record_in(db: State, viewer: Viewer, village_id: Str) -> List<Posting> {
@@ -126,7 +134,21 @@ pub fn asked_visits(db: State, viewer: Viewer) -> List<Posting> {
     result.has(posting) == (db.visits.row(posting) is not none and is_for(viewer, posting.1))
   }
 
-  db.visits.all().keys().filter(posting => may_see(viewer, posting))
+  claim if not viewer.is_coordinator {
+    identical(result[..], plainly.postings_of(db.visits, viewer.id))
+  }
+
+  visible_keys(db.visits, viewer)
+}
+
+fn visible_keys<V: Copy + Owned>(rows: store.Table<Posting, V>, viewer: Viewer) -> List<Posting> {
+  claim every posting: Posting {
+    result.has(posting) == (rows.row(posting) is not none and is_for(viewer, posting.1))
+  }
+
+  claim if not viewer.is_coordinator { identical(result[..], plainly.postings_of(rows, viewer.id)) }
+
+  rows.all().keys().filter(posting => may_see(viewer, posting))
 }
 
 // A field worker sees only what's said about themselves.

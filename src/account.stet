@@ -2,12 +2,12 @@
 import calls { Edit }
 import server/backend { Password, Session, User }
 import ./roles
-import ./state { database, State }
+import ./state { database, Names, State }
 
 pub type UserName = state.UserName
 pub data Me { name: UserName, is_coordinator: Bool }
 
-pub fn name_of(db: State, user_id: Str) -> Text { db.names.get(user_id) else "" }
+pub fn name_of(names: Names, user_id: Str) -> Text { names.get(user_id) else "" }
 
 export query me(user: User, db: State) -> Me {
   Me { name: own_name(db, user), is_coordinator: roles.with_rank(user.role) is :coordinator }

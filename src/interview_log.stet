@@ -9,7 +9,7 @@ import ../share/survey { Answer, Asker, Need }
 import ./access { Entry }
 import ./account
 import ./counting
-import ./state { State }
+import ./state { Names, Posting, State, Villages }
 
 // `counts_as` may differ from what the worker said in this one interview.
 pub data LogRow {
@@ -30,30 +30,61 @@ pub LogRow is fields.Fields
 
 export query page(user: User, db: State, query: Query) -> ServerPage<LogRow> {
   viewer = access.viewer(user)
-  var entries = access.entries(db, viewer)
-  distributors = counting.find_distributors(entries, access.on_record(db, viewer))
+  rows = to_rows(
+    access.entries(db, viewer),
+    access.on_record(db, viewer),
+    db.villages,
+    db.names,
+    user.id,
+  )
+  query.page_of(chosen(rows, query))
+}
+
+// This isn't handed the saved interviews, so it can't give away one that isn't in `entries`.
+fn to_rows(
+  take entries: List<Entry>,
+  on_record: [Posting],
+  villages: Villages,
+  names: Names,
+  reader_id: Str,
+) -> List<LogRow> {
+  distributors = counting.find_distributors(entries, on_record)
 
   // Sorts are stable, so this is also the order within a day, a village or a worker.
   entries.sort_by(entry => entry.interview.entered_at)
-  var rows = entries.map(entry => {
-    to_row(db, entry, counting.counts_as(entry, distributors), is_mine: entry.worker_id == user.id)
+  entries.map(entry => {
+    to_row(
+      villages,
+      names,
+      entry,
+      counting.counts_as(entry, distributors),
+      is_mine: entry.worker_id == reader_id,
+    )
   })
-
-  keep_matching(edit rows, query)
-  put_in_order(edit rows, query.order("-date"))
-  query.page_of(rows)
 }
 
-fn to_row(db: State, entry: Entry, counts_as: Asker, is_mine: Bool) -> LogRow {
+fn chosen(take rows: List<LogRow>, query: Query) -> List<LogRow> {
+  keep_matching(edit rows, query)
+  put_in_order(edit rows, query.order("-date"))
+  rows
+}
+
+fn to_row(
+  villages: Villages,
+  names: Names,
+  entry: Entry,
+  counts_as: Asker,
+  is_mine: Bool,
+) -> LogRow {
   interview = entry.interview
-  village = db.villages.get(interview.village_id) else panic("an invariant keeps it on the list")
+  village = villages.get(interview.village_id) else panic("an invariant keeps it on the list")
   LogRow {
     id: entry.id,
     date: interview.date,
     village_id: interview.village_id,
     village: village.name,
     district: village.district,
-    worker: account.name_of(db, entry.worker_id),
+    worker: account.name_of(names, entry.worker_id),
     counts_as,
     enough: interview.enough,
     fair: interview.fair,

@@ -36,9 +36,9 @@ export mutation add(_: User, details: Details) -> After<NewInterview, Text> {
   After(NewInterview { id: ids.random_id(), details })
 }
 
-data NewInterview { id: Text, details: Details }
+pub data NewInterview { id: Text, details: Details }
 
-NewInterview is backend.Change {
+pub NewInterview is backend.Change {
   fn save(self, _: User, edit db: State, edit tx: Tx) -> Text {
     claim succeeds == is_valid(old db, @details, old tx.now)
     claim if succeeds {

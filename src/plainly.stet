@@ -1,6 +1,7 @@
 // What the saved rows mean, for the claims in other files. These read whole tables, with no index
 // and no viewer, and share nothing with the code that they judge. None of this is ever built.
 import server/private_rows { Private }
+import server/store
 import ../share/survey { Asker }
 import ./access { Entry }
 import ./state { Interview, Posting, State }
@@ -52,4 +53,12 @@ pub spec fn is_vouched_for(db: State, village_id: Text) -> Bool {
 
 pub spec fn has_five_of_each(db: State, village_id: Text) -> Bool {
   heard(db, village_id, :distributor).size >= 5 and heard(db, village_id, :independent).size >= 5
+}
+
+// The keys of a table's rows that are about this worker, in order.
+pub spec fn postings_of<V: Copy + Owned>(
+  rows: store.Table<Posting, V>,
+  worker_id: Str,
+) -> [Posting] {
+  rows.entries().map(row => row.0).filter(posting => posting.1 == worker_id)
 }

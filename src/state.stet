@@ -56,9 +56,12 @@ pub type Posting = (Text, Text)
 // A coordinator's request that a worker go to a village and listen.
 pub data Visit { due: time.Date, asked_at: Moment }
 
+pub type Names = store.Table<Text, UserName>
+pub type Villages = store.Table<Text, Village, store.InMemory, VillageIndexes>
+
 pub type State {
-  pub names: store.Table<Text, UserName> = store.Table(),  // by user id
-  pub villages: store.Table<Text, Village, store.InMemory, VillageIndexes> = store.Table(),
+  pub names: Names = store.Table(),  // by user id
+  pub villages: Villages = store.Table(),
 
   // Each is owned by the worker who entered it. access.stet says who may look inside.
   pub interviews: store.Table<Text, Private<Interview>, store.InMemory, InterviewIndexes> =

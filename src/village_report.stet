@@ -80,7 +80,7 @@ fn workers(db: State, village_id: Str, entries: [Entry], on_record: [Posting]) -
       has_retracted: db.retractions.has((village_id, id)),
       is_listed: db.distributors.has((village_id, id)),
     )
-    Worker { id, name: account.name_of(db, id), interviews: theirs.size, standing }
+    Worker { id, name: account.name_of(db.names, id), interviews: theirs.size, standing }
   })
 
   alphabetical.sorted(found, worker => worker.name)

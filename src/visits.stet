@@ -32,25 +32,28 @@ pub fn still_open(db: State, viewer: Viewer) -> List<OpenVisit> {
     is_independent(db, visit) and access.is_for(viewer, visit.worker_id)
   }
 
-  open = access.asked_visits(db, viewer).filter_map(posting => if_open(db, viewer, posting))
+  open = open_in_any_order(db, viewer)
+  soonest_first(open)
+}
+
+fn soonest_first(open: [OpenVisit]) -> List<OpenVisit> {
   open.sorted_by(visit => (visit.due.day_number(), visit.village.name[..]))
+}
+
+fn open_in_any_order(db: State, viewer: Viewer) -> List<OpenVisit> {
+  claim every visit in result {
+    is_independent(db, visit) and access.is_for(viewer, visit.worker_id)
+  }
+
+  claim if not viewer.is_coordinator { identical(result[..], open_visits(db, viewer.id)) }
+
+  access.asked_visits(db, viewer).filter_map(posting => if_open(db, viewer, posting))
 }
 
 // A visit is over once its worker has heard five households, or turns out to be a distributor.
 fn if_open(db: State, viewer: Viewer, posting: Posting) -> OpenVisit? {
   proved require access.is_for(viewer, posting.1)
-  spec heard_since = plainly.interviews_in(db, posting.0).count(
-    it => it.worker_id == posting.1
-      and db.visits.row(posting) is some(asked)
-      and it.interview.entered_at >= asked.asked_at
-  )
-  claim (result is not none)
-    == (db.visits.row(posting) is not none
-      and heard_since < 5
-      and not plainly.is_distributor(db, posting))
-  claim if result is some(open) {
-    (open.village.id, open.worker_id) == posting and open.heard == heard_since
-  }
+  claim identical(result, open_visit(db, posting))
 
   (village_id, worker_id) = posting
   visit = try db.visits.get(posting)
@@ -61,7 +64,13 @@ fn if_open(db: State, viewer: Viewer, posting: Posting) -> OpenVisit? {
 
   village =
     villages.listed(village_id, db.villages.get(village_id) else panic("an invariant keeps it"))
-  OpenVisit { village, worker_id, worker: account.name_of(db, worker_id), due: visit.due, heard }
+  OpenVisit {
+    village,
+    worker_id,
+    worker: account.name_of(db.names, worker_id),
+    due: visit.due,
+    heard,
+  }
 }
 
 fn is_distributor(db: State, viewer: Viewer, posting: Posting, entries: [Entry]) -> Bool {
@@ -90,8 +99,7 @@ export mutation ask(
   }
 
   if is_distributor(db, viewer, posting, access.entries_in(db, viewer, village_id)) {
-    reason =
-      "{account.name_of(db, worker_id)} handed out aid in {village.name}, so ask someone else."
+    reason = "{account.name_of(db.names, worker_id)} handed out aid in {village.name}, so ask someone else."
     fail calls.invalid(reason, field: "worker_id")
   }
 
@@ -109,6 +117,28 @@ export mutation ask(
 
 export mutation call_off(_: Staff, edit db: State, village_id: Text, worker_id: Text) {
   db.visits.remove((village_id, worker_id))
+}
+
+// ## What the claims mean
+
+pub spec fn open_visits(db: State, worker_id: Str) -> [OpenVisit] {
+  plainly.postings_of(db.visits, worker_id).filter_map(posting => open_visit(db, posting))
+}
+
+pub spec fn open_visit(db: State, posting: Posting) -> OpenVisit? {
+  (village_id, worker_id) = posting
+  (visit, village) = (try db.visits.row(posting), try db.villages.row(village_id))
+  heard = plainly.interviews_by(db, worker_id).count(
+    it => it.interview.village_id == village_id and it.interview.entered_at >= visit.asked_at
+  )
+  if heard >= 5 or plainly.is_distributor(db, posting) { return none }
+  OpenVisit {
+    village: ListedVillage { id: village_id, name: village.name, district: village.district },
+    worker_id,
+    worker: db.names.row(worker_id) else "",
+    due: visit.due,
+    heard,
+  }
 }
 
 spec fn is_independent(db: State, visit: OpenVisit) -> Bool {
