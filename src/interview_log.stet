@@ -3,12 +3,14 @@ import fields
 import text_search
 import time
 import extra/data_table { Query, ServerPage }
-import extra/text_order
 import server/backend { User }
 import ../share/survey { Answer, Asker, Need }
-import ./access { Entry }
+import ./access { Entry, Viewer }
 import ./account
+import ./alphabetical
 import ./counting
+import ./plainly
+import ./roles { Role }
 import ./state { Names, Posting, State, Villages }
 
 // `counts_as` may differ from what the worker said in this one interview.
@@ -29,15 +31,40 @@ pub data LogRow {
 pub LogRow is fields.Fields
 
 export query page(user: User, db: State, query: Query) -> ServerPage<LogRow> {
-  viewer = access.viewer(user)
-  rows = to_rows(
+  spec readable = if user.role >= Role.coordinator.rank() {
+    plainly.interviews(db)
+  } else {
+    plainly.interviews_by(db, user.id)
+  }
+
+  claim succeeds and if asks_for_all(query) { result.total == readable.size }
+
+  query.page_of(chosen(all_rows(db, access.viewer(user)), query))
+}
+
+fn all_rows(db: State, viewer: Viewer) -> List<LogRow> {
+  spec readable = if viewer.is_coordinator {
+    plainly.interviews(db)
+  } else {
+    plainly.interviews_by(db, viewer.id)
+  }
+
+  claim result.size == readable.size
+  claim every entry in readable {
+    any row in result {
+      shows(row, entry)
+        and (row.counts_as is :distributor)
+          == plainly.is_distributor(db, (entry.interview.village_id, entry.worker_id))
+    }
+  }
+
+  to_rows(
     access.entries(db, viewer),
     access.on_record(db, viewer),
     db.villages,
     db.names,
-    user.id,
+    viewer.id,
   )
-  query.page_of(chosen(rows, query))
 }
 
 // This isn't handed the saved interviews, so it can't give away one that isn't in `entries`.
@@ -48,6 +75,18 @@ fn to_rows(
   names: Names,
   reader_id: Str,
 ) -> List<LogRow> {
+  claim result.size == (old entries).size
+  claim every entry in old entries {
+    any row in result {
+      shows(row, entry)
+        and (row.counts_as is :distributor) == counting.handed_out_aid(
+          (entry.interview.village_id, entry.worker_id),
+          old entries,
+          on_record,
+        )
+    }
+  }
+
   distributors = counting.find_distributors(entries, on_record)
 
   // Sorts are stable, so this is also the order within a day, a village or a worker.
@@ -64,6 +103,8 @@ fn to_rows(
 }
 
 fn chosen(take rows: List<LogRow>, query: Query) -> List<LogRow> {
+  claim if asks_for_all(query) { is_permutation(result, old rows) }
+
   keep_matching(edit rows, query)
   put_in_order(edit rows, query.order("-date"))
   rows
@@ -94,6 +135,8 @@ fn to_row(
 }
 
 fn keep_matching(edit rows: List<LogRow>, query: Query) {
+  claim if asks_for_all(query) { identical(rows, old rows) }
+
   for word in query.search_words() {
     rows.retain(row => text_search.contains("{row.village} {row.district} {row.worker}", word))
     if rows.is_empty() { return }
@@ -110,9 +153,11 @@ fn keep_ticked(edit rows: List<LogRow>, ticked: [Text], value_of: fn(LogRow) -> 
 }
 
 fn put_in_order(edit rows: List<LogRow>, order: data_table.Sort) {
+  claim is_permutation(rows, old rows)
+
   match order.field {
-    "village" => text_order.sort_by(edit rows, row => "{row.village}, {row.district}")
-    "worker" => text_order.sort_by(edit rows, row => row.worker)
+    "village" => rows = alphabetical.sorted(rows, row => "{row.village}, {row.district}")
+    "worker" => rows = alphabetical.sorted(rows, row => row.worker)
     "counts_as" => rows.sort_by(row => Int(row.counts_as))
     "enough" => rows.sort_by(row => Int(row.enough))
     "fair" => rows.sort_by(row => Int(row.fair))
@@ -120,4 +165,14 @@ fn put_in_order(edit rows: List<LogRow>, order: data_table.Sort) {
   }
 
   if order.is_descending { rows.reverse() }
+}
+
+// ## What the claims mean
+
+spec fn asks_for_all(query: Query) -> Bool { query.search.is_empty() and query.filter.is_empty() }
+
+spec fn shows(row: LogRow, entry: Entry) -> Bool {
+  saved = entry.interview
+  (row.id, row.village_id, row.date, row.enough, row.fair, row.needs)
+    == (entry.id, saved.village_id, saved.date, saved.enough, saved.fair, saved.needs)
 }
