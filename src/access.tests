@@ -70,6 +70,21 @@ test "a field worker can't tell who else is a distributor, or has been asked to 
   })
 }
 
+test "a field worker can't tell that another has taken back an interview" with scenarios {
+  set_time_limit(5m)
+  two_worlds.run(play, worlds => {
+    (nadia, (asif, _), (bina, _)) = (coordinator(), invited("Asif"), invited("Bina"))
+    goth = add_village(nadia, "Goth Sono")
+    _ = enter(bina, answers(goth, :independent))
+    seen = asif.send(Server.interviews.own(enter(asif, answers(goth, :distributor))))
+    _ = worlds.secretly(
+      owner: asif,
+      outsiders: [bina],
+      () => asif.post_call(Server.interviews.delete(calls.Seen.of(seen))),
+    )
+  })
+}
+
 // This is called for each of two users, on one server.
 fn set_up_users(name: Str) -> Customer {
   ((worker, _), (signed_out, _), nadia) = (invited(name), invited("old-{name}"), coordinator())

@@ -1,4 +1,5 @@
 import calls { Edit, Seen }
+import tasks
 import test_tabs { css }
 import server/scenarios { TestClient }
 import ../share/comparison { Finding }
@@ -86,6 +87,29 @@ test "a distributor can't make a village satisfied by deleting or correcting wha
     expect asif.send(Server.distributors.remove(goth, asif_id)) fails e and e.kind is :forbidden
     nadia.send(Server.distributors.remove(goth, asif_id))
     expect finding(nadia, goth) is :satisfied
+  })
+}
+
+test "two interviews that say so can't both be taken back unnoticed, by doing it at once"
+    with scenarios {
+  play(() => {
+    simulate(only: [], () => {
+      (nadia, (asif, _)) = (coordinator(), invited("Asif"))
+      goth = add_village(nadia, "Goth Sono")
+      ids = List.filled_by(2, _ => enter(asif, answers(goth, :distributor)))
+      _ = tasks.map_index(2, i => take_back(asif, ids[i], TakingBack.all[i], ""))
+      expect kinds(nadia) == [:distributor]
+    })
+  })
+}
+
+test "a crash can't delete what a distributor said and lose the record of it" with scenarios {
+  play(() => {
+    (nadia, (asif, _)) = (coordinator(), invited("Asif"))
+    goth = add_village(nadia, "Goth Sono")
+    seen = Seen.of(asif.send(Server.interviews.own(enter(asif, answers(goth, :distributor)))))
+    _ = simulate(() => asif.post_call(Server.interviews.delete(seen)))
+    expect asif.send(Server.fieldwork.mine()).places.map(it => it.counts_as) == [:distributor]
   })
 }
 
