@@ -1,6 +1,8 @@
 #!/usr/bin/env python3
-"""Enters a season's interviews into the built server, with all the workers at once, and compares
-every finding with one that's worked out here from the README's words."""
+"""Enters a season's interviews into the built server, with all the workers at once. They then
+correct and delete some, while the coordinator lists distributors. After each stage, this compares
+every finding, the spreadsheet and the log with what's worked out here from the README's words."""
+import csv
 import http.client
 import json
 import math
@@ -14,6 +16,14 @@ from fractions import Fraction
 
 VILLAGES, WORKERS, INTERVIEWS = 300, 8, 6000
 PASSWORD = "a-long-password"
+QUESTIONS = ["enough", "fair"]
+TITLES = dict(
+    polite="Praise may be politeness",
+    visit_needed="Independent visit needed",
+    unsatisfied="Not satisfied",
+    conflicting="Accounts conflict",
+    satisfied="Satisfied",
+)
 
 
 class Client:
@@ -21,15 +31,18 @@ class Client:
         self.cookie = ""
 
     def call(self, export, **arguments):
+        return json.loads(self.send("POST", f"/_calls/{export}", json.dumps(arguments)))
+
+    def send(self, method, path, body=None):
         connection = http.client.HTTPConnection("127.0.0.1", int(os.environ["PORT"]), timeout=60)
         headers = {"content-type": "application/json", "origin": os.environ["URL"], "cookie": self.cookie}
-        connection.request("POST", f"/_calls/{export}", json.dumps(arguments), headers)
+        connection.request(method, path, body, headers)
         reply = connection.getresponse()
         body = reply.read()
         connection.close()
-        assert reply.status == 200, (export, reply.status, body)
+        assert reply.status == 200, (path, reply.status, body)
         self.cookie = reply.getheader("set-cookie", self.cookie).split(";")[0]
-        return json.loads(body)
+        return body.decode()
 
 
 def signed_in(email):
@@ -73,25 +86,27 @@ def make_up_interviews(villages):
     return interviews
 
 
-def expected(interviews):
-    """Returns one village's finding and gap."""
-    team = {worker for worker, details in interviews if details["asker"] == "distributor"}
-    theirs = [details for worker, details in interviews if worker in team]
-    others = [details for worker, details in interviews if worker not in team]
+def distributors(interviews, on_record):
+    """Returns (village, worker) pairs."""
+    return on_record | {(it["village_id"], worker) for worker, it in interviews if it["asker"] == "distributor"}
+
+
+def share(group, question):
+    return Fraction(sum(details[question] == "yes" for details in group), len(group))
+
+
+def percent(group, question):
+    return math.floor(100 * share(group, question) + Fraction(1, 2)) if len(group) >= 5 else None
+
+
+def expected(theirs, others):
+    """Returns a village's finding and gap, from what distributors and the others heard."""
     if len(others) < 5:
         return "visit_needed", None
-
-    def share(group, question):
-        return Fraction(sum(details[question] == "yes" for details in group), len(group))
-
-    def percent(group, question):
-        return math.floor(100 * share(group, question) + Fraction(1, 2))
-
-    questions = ["enough", "fair"]
-    gap = {q: percent(theirs, q) - percent(others, q) for q in questions} if len(theirs) >= 5 else None
+    gap = {q: percent(theirs, q) - percent(others, q) for q in QUESTIONS} if len(theirs) >= 5 else None
     if gap and max(gap.values()) >= 25:
         return "polite", gap
-    if any(share(others, question) < Fraction(4, 5) for question in questions):
+    if any(share(others, question) < Fraction(4, 5) for question in QUESTIONS):
         return "unsatisfied", gap
     return "conflicting" if gap and min(gap.values()) <= -25 else "satisfied", gap
 
@@ -103,28 +118,128 @@ def timed(client, export, **arguments):
     return result
 
 
+def whole_log(client):
+    rows, page = [], 1
+    while True:
+        reply = client.call("interview_log/page", query=dict(page=page, page_size=100))
+        rows += reply["rows"]
+        if len(rows) >= reply["total"]:
+            return rows
+        page += 1
+
+
+class Season:
+    def __init__(self):
+        self.coordinator = signed_in("nadia@example.com")
+        self.workers = [invited(self.coordinator, number) for number in range(WORKERS)]
+        people = {person["name"]: person["id"] for person in self.coordinator.call("people/list")}
+        self.worker_ids = [people[f"Worker {number}"] for number in range(WORKERS)]
+        names = [dict(name=f"Goth {number}", district="Dadu") for number in range(VILLAGES)]
+        self.villages = [self.coordinator.call("villages/add", details=name) for name in names]
+        self.saved = [{} for _ in range(WORKERS)]  # each worker's interviews, by id
+        self.on_record = set()  # who is listed, or has taken back that they handed out aid
+
+    def enter(self, worker, interviews):
+        for details in [details for by, details in interviews if by == worker]:
+            self.saved[worker][self.workers[worker].call("interviews/add", details=details)] = details
+
+    def revise(self, worker):
+        """Revises one interview in ten, and in a fifth of the villages, all that own up to handing out aid."""
+        draw, client = random.Random(worker), self.workers[worker]
+        denied_in = set(draw.sample(self.villages, VILLAGES // 5))
+        for id, was in list(self.saved[worker].items()):
+            owns_up = was["asker"] == "distributor"
+            changes = [None, dict(asker="independent"), dict(village_id=draw.choice(self.villages))]
+            if not (owns_up and was["village_id"] in denied_in):
+                if draw.random() >= 0.1:
+                    continue
+                changes += [dict(asker="distributor"), dict(enough="no"), dict(fair="yes")]
+            change, seen = draw.choice(changes), client.call("interviews/own", id=id)
+            if change is None:
+                client.call("interviews/delete", seen=seen)
+                del self.saved[worker][id]
+            else:
+                client.call("interviews/correct", id=id, change=dict(was=seen["details"], now=was | change))
+                self.saved[worker][id] = was | change
+            now = self.saved[worker].get(id, {})
+            if owns_up and (now.get("asker"), now.get("village_id")) != ("distributor", was["village_id"]):
+                self.on_record.add((was["village_id"], worker))
+
+    def set_listed(self, postings, is_listed):
+        for village, worker in postings:
+            export = "distributors/add" if is_listed else "distributors/remove"
+            self.coordinator.call(export, village_id=village, worker_id=self.worker_ids[worker])
+            (self.on_record.add if is_listed else self.on_record.discard)((village, worker))
+
+    def interviews(self):
+        return [(worker, details) for worker in range(WORKERS) for details in self.saved[worker].values()]
+
+    def heard(self, on_record):
+        """Returns what distributors and what the others heard, by village."""
+        team = distributors(self.interviews(), on_record)
+        heard = {village: ([], []) for village in self.villages}
+        for worker, details in self.interviews():
+            theirs, others = heard[details["village_id"]]
+            (theirs if (details["village_id"], worker) in team else others).append(details)
+        return heard
+
+    def check(self):
+        self.check_findings()
+        self.check_logs()
+
+    def check_findings(self):
+        heard, findings = self.heard(self.on_record), timed(self.coordinator, "findings/all")
+        assert [found["village"]["id"] for found in findings] == self.villages
+        assert {found["comparison"]["finding"] for found in findings} == set(TITLES)
+        sheet = list(csv.reader(self.coordinator.send("GET", "/findings.csv").splitlines()))[1:]
+        for found, row in zip(findings, sheet, strict=True):
+            theirs, others = heard[found["village"]["id"]]
+            finding, gap = expected(theirs, others)
+            assert (found["comparison"]["finding"], found["comparison"].get("gap")) == (finding, gap), found
+            assert self.coordinator.call("village_report/get", id=found["village"]["id"])["found"] == found
+            cells = [found["village"]["name"], "Dadu", TITLES[finding], len(theirs), len(others)]
+            for question in QUESTIONS:
+                cells += [percent(theirs, question), percent(others, question), gap and gap[question]]
+            assert row == ["" if cell is None else str(cell) for cell in cells], row
+
+    def check_logs(self):
+        team = distributors(self.interviews(), self.on_record)
+
+        def rows_of(worker):
+            for id, it in self.saved[worker].items():
+                kind = "distributor" if (it["village_id"], worker) in team else "independent"
+                yield id, it["village_id"], f"Worker {worker}", kind, it["enough"], it["fair"]
+
+        def read_by(client):
+            columns = ["id", "village_id", "worker", "counts_as", "enough", "fair"]
+            return sorted(tuple(row[column] for column in columns) for row in whole_log(client))
+
+        for worker in range(WORKERS):
+            assert read_by(self.workers[worker]) == sorted(rows_of(worker)), worker
+        assert read_by(self.coordinator) == sorted(row for worker in range(WORKERS) for row in rows_of(worker))
+
+
 def play_season():
-    coordinator = signed_in("nadia@example.com")
-    workers = [invited(coordinator, number) for number in range(WORKERS)]
-    names = [dict(name=f"Goth {number}", district="Dadu") for number in range(VILLAGES)]
-    interviews = make_up_interviews([coordinator.call("villages/add", details=name) for name in names])
+    season, draw = Season(), random.Random(2027)
+    interviews = make_up_interviews(season.villages)
+    with ThreadPoolExecutor(WORKERS + 1) as pool:
+        list(pool.map(lambda worker: season.enter(worker, interviews), range(WORKERS)))
+        assert timed(season.coordinator, "interview_log/page", query={"sort": "village"})["total"] == INTERVIEWS
+        season.check()
 
-    def enter_and_read_back(number):
-        own = [details for worker, details in interviews if worker == number]
-        for details in own:
-            workers[number].call("interviews/add", details=details)
-        assert workers[number].call("interview_log/page", query={})["total"] == len(own)
+        listed = {(draw.choice(season.villages), draw.randrange(WORKERS)) for _ in range(100)}
+        listing = pool.submit(season.set_listed, listed, True)
+        list(pool.map(season.revise, range(WORKERS)))
+        listing.result()
+        season.check()
 
-    with ThreadPoolExecutor(WORKERS) as pool:
-        list(pool.map(enter_and_read_back, range(WORKERS)))
+    # Some village has to be one that would wrongly be satisfied, if what was taken back were forgotten.
+    kept, forgotten = season.heard(season.on_record), season.heard(listed)
+    assert any(expected(*forgotten[it])[0] == "satisfied" != expected(*kept[it])[0] for it in season.villages)
 
-    assert timed(coordinator, "interview_log/page", query={"sort": "village"})["total"] == INTERVIEWS
-    findings = timed(coordinator, "findings/all")
-    for found in findings:
-        here = [pair for pair in interviews if pair[1]["village_id"] == found["village"]["id"]]
-        assert (found["comparison"]["finding"], found["comparison"].get("gap")) == expected(here), found
-    assert len(findings) == VILLAGES
-    assert len({found["comparison"]["finding"] for found in findings}) == 5
+    in_order = sorted(season.on_record, key=lambda posting: (season.villages.index(posting[0]), posting[1]))
+    season.set_listed(in_order[::2], False)
+    season.check()
 
 
 settings = dict(ADMIN_EMAIL="nadia@example.com", ADMIN_PASSWORD=PASSWORD, SMTP="log")
