@@ -36,6 +36,7 @@ export mutation add(_: User, details: Details) -> After<NewInterview, Text> {
   After(NewInterview { id: ids.random_id(), details })
 }
 
+// This is public for the proof in privacy.stet.
 pub data NewInterview { id: Text, details: Details }
 
 pub NewInterview is backend.Change {

@@ -12,7 +12,8 @@ import ./account { UserName }
 import ./account_mail
 import ./roles
 import ./roles { Role }
-import ./state { database, State }
+import ./plainly
+import ./state { database, Posting, State }
 
 // If the role went to whoever joined first, a stranger could take over a new server. If no
 // coordinator can sign in, a new ADMIN_EMAIL adds another, who can then disable the old ones.
@@ -71,6 +72,8 @@ Invitation is backend.Change {
 
 // Removes someone who hasn't accepted, which ends their link and frees their address.
 export mutation withdraw(staff: Staff, edit db: State, edit tx: Tx, id: Text) {
+  claim every posting: Posting { posting.1 == id or plainly.agree_on(old db, db, posting) }
+
   members.withdraw_invitation(edit tx, id, members.as_staff(staff), database)
   db.names.remove(id)
   call_off_visits(edit db, id)
@@ -91,6 +94,11 @@ export mutation set_disabled(
   id: Text,
   is_disabled: Bool,
 ) {
+  claim every posting: Posting { posting.1 == id or plainly.agree_on(old db, db, posting) }
+
+  // So their interviews go on counting as they did.
+  claim identical(db, State { ..old db, visits: db.visits })
+
   if is_disabled {
     members.disable(edit tx, id, members.as_staff(staff), database)
     call_off_visits(edit db, id)

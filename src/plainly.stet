@@ -55,6 +55,13 @@ pub spec fn has_five_of_each(db: State, village_id: Text) -> Bool {
   heard(db, village_id, :distributor).size >= 5 and heard(db, village_id, :independent).size >= 5
 }
 
+// Whether all that's recorded about this worker in this village is the same in both.
+pub spec fn agree_on(one: State, other: State, posting: Posting) -> Bool {
+  identical(one.distributors.row(posting), other.distributors.row(posting))
+    and identical(one.retractions.row(posting), other.retractions.row(posting))
+    and identical(one.visits.row(posting), other.visits.row(posting))
+}
+
 // The keys of a table's rows that are about this worker, in order.
 pub spec fn postings_of<V: Copy + Owned>(
   rows: store.Table<Posting, V>,

@@ -29,11 +29,7 @@ spec fn look_alike(user: User, one: State, other: State) -> Bool {
       identical(own_row(one, user.id, id), own_row(other, user.id, id))
     })
     and every posting: Posting {
-      if posting.1 == user.id {
-        identical(one.distributors.row(posting), other.distributors.row(posting))
-          and identical(one.retractions.row(posting), other.retractions.row(posting))
-          and identical(one.visits.row(posting), other.visits.row(posting))
-      }
+      posting.1 != user.id or plainly.agree_on(one, other, posting)
     }
 }
 
@@ -112,7 +108,7 @@ pub fn account_tells_nothing(user: User, one: State, other: State) -> ProofOnly<
 // ## Mutations
 // The stores also look alike afterward, so no series of calls tells anything either.
 
-// The new id is random, and this is for one that neither store has.
+// The new id is random. This says nothing of one that a store already has, which would panic.
 pub fn entering_tells_nothing(
   user: User,
   edit one: State,

@@ -4,7 +4,8 @@ import unicode
 import server/backend { After, Staff, Tx, User }
 import ./alphabetical
 import ./ids
-import ./state { PlaceName, State, Village }
+import ./plainly
+import ./state { PlaceName, Posting, State, Village }
 
 pub data VillageDetails { name: PlaceName, district: PlaceName }
 pub data ListedVillage { key id: Text, name: PlaceName, district: PlaceName }
@@ -67,6 +68,10 @@ fn details_of(village: Village) -> VillageDetails {
 }
 
 export mutation remove(_: Staff, edit db: State, seen: Seen<ListedVillage>) {
+  claim every posting: Posting {
+    posting.0 == seen.value.id or plainly.agree_on(old db, db, posting)
+  }
+
   id = seen.value.id
   village = saved(db, id)
   seen.check_unchanged(listed(id, village))

@@ -32,8 +32,7 @@ pub fn still_open(db: State, viewer: Viewer) -> List<OpenVisit> {
     is_independent(db, visit) and access.is_for(viewer, visit.worker_id)
   }
 
-  open = open_in_any_order(db, viewer)
-  soonest_first(open)
+  soonest_first(open_in_any_order(db, viewer))
 }
 
 fn soonest_first(open: [OpenVisit]) -> List<OpenVisit> {
