@@ -40,7 +40,7 @@ Each has the answer that the app gives today.
 - A village's name is unique in its district, ignoring case and stray spaces. A district keeps the spelling that its other villages have.
 - A village can be removed only while it has no interviews. Its visits and its record of distributors go with it.
 - A visit is done once its worker has entered five interviews there since they were asked. It also ends if they turn out to be a distributor there, or are disabled.
-- A visit that has ended opens again if its worker deletes or moves interviews and is left with fewer than five, or stops counting as a distributor there. One that was called off doesn't.
+- A visit that has ended opens again if its worker deletes or moves interviews and is left with fewer than five, or stops counting as a distributor there. One that was called off, or ended because they were disabled, doesn't.
 - Moving an interview to another village takes back what it said about the first. If it said that they handed out aid, they still count as a distributor there.
 - A deleted interview's answers are gone from every finding and log. If it said that its worker handed out aid, coordinators still see that.
 - A visit can't be asked for by a day that has passed. One that's late stays open, marked as overdue. Asking the same person again only moves its date.

@@ -33,6 +33,8 @@ fn shown(id: Str, interview: Interview) -> OwnInterview {
 
 // Returns the new interview's id.
 export mutation add(_: User, details: Details) -> After<NewInterview, Text> {
+  claim succeeds and result.value.details == details
+
   After(NewInterview { id: ids.random_id(), details })
 }
 
