@@ -155,3 +155,19 @@ test "a worker is told that a slip needs a coordinator, who sees it and clears i
     expect tab.texts(css(".workers .asker")) == ["Independent"]
   })
 }
+
+// ## Taking someone off the list
+
+test "a worker can't pass a coordinator's listing off as a slip of their own"
+    with scenarios, test_tabs {
+  play(() => {
+    (nadia, (asif, asif_id)) = (coordinator(), invited("Asif"))
+    goth = add_village(nadia, "Goth Sono")
+    hear(asif, goth, :independent, "yy yy yy yy yy")
+    nadia.send(Server.distributors.add(goth, asif_id))
+    take_back(asif, enter(asif, answers(goth, :distributor)), :delete, "")
+
+    tab = invited("Omar", :coordinator).0.open_tab("/villages/{goth}")
+    expect tab.has_text(css(".workers small"), "listed by a coordinator")
+  })
+}
