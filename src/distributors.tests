@@ -171,3 +171,27 @@ test "a worker can't pass a coordinator's listing off as a slip of their own"
     expect tab.has_text(css(".workers small"), "listed by a coordinator")
   })
 }
+
+test "a village's page gives every reason that someone counts as a distributor, and no other"
+    with scenarios, test_tabs {
+  (is_listed, has_retracted, says_so) = (each(true, false), each(true, false), each(true, false))
+  play(() => {
+    (nadia, (asif, asif_id)) = (coordinator(), invited("Asif"))
+    goth = add_village(nadia, "Goth Sono")
+    hear(asif, goth, :independent, "yy")
+    if is_listed { nadia.send(Server.distributors.add(goth, asif_id)) }
+    if has_retracted {
+      take_back(asif, enter(asif, answers(goth, :distributor)), :delete, "")
+    }
+
+    if says_so { hear(asif, goth, :distributor, "yy") }
+
+    tab = nadia.open_tab("/villages/{goth}")
+    reasons = copy tab.texts(css(".workers small"))[0]
+    expect reasons.contains("listed by a coordinator") == is_listed
+    expect reasons.contains("since changed or deleted") == has_retracted
+    expect reasons.contains("says they handed out aid") == says_so
+    expect tab.is_visible("Take Asif off the list")
+      == ((is_listed or has_retracted) and not says_so)
+  })
+}
