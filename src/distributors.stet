@@ -1,9 +1,22 @@
 // The coordinators' own list of who handed out aid where. It's for a worker who hasn't said so.
 import calls
 import server/backend { Staff, Tx }
+import ../share/grounds { Grounds }
+import ./access { Entry }
 import ./plainly
 import ./state { Posting, State }
 import ./villages
+
+pub fn grounds_for(db: State, posting: Posting, entries: [Entry]) -> Grounds {
+  proved require identical(entries, plainly.interviews_in(db, posting.0))
+  claim result == plainly.grounds_for(db, posting)
+
+  Grounds {
+    says_so: entries.any(it => it.worker_id == posting.1 and it.interview.asker is :distributor),
+    retracted_at: db.retractions.get(posting),
+    listed_at: db.distributors.get(posting),
+  }
+}
 
 export mutation add(_: Staff, edit db: State, edit tx: Tx, village_id: Text, worker_id: Text) {
   claim if succeeds { plainly.is_distributor(db, (village_id, worker_id)) }

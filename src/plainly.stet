@@ -2,6 +2,7 @@
 // and no viewer, and share nothing with the code that they judge. None of this is ever built.
 import server/private_rows { Private }
 import server/store
+import ../share/grounds { Grounds }
 import ../share/survey { Asker }
 import ./access { Entry }
 import ./state { Interview, Posting, State }
@@ -33,6 +34,15 @@ pub spec fn is_distributor(db: State, posting: Posting) -> Bool {
     entry.interview.village_id == posting.0
       and entry.worker_id == posting.1
       and entry.interview.asker is :distributor
+  }
+}
+
+pub spec fn grounds_for(db: State, posting: Posting) -> Grounds {
+  Grounds {
+    says_so: interviews_in(db, posting.0)
+      .any(it => it.worker_id == posting.1 and it.interview.asker is :distributor),
+    retracted_at: db.retractions.row(posting),
+    listed_at: db.distributors.row(posting),
   }
 }
 

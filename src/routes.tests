@@ -167,7 +167,7 @@ fn compare_village(team: Team, model: Model, place: Place) {
     entered = model.heard.count(it => it.person == person and it.said.place == place)
     is_distributor = model.kind(person, place) is :distributor
     shown = report.workers.filter(it => it.id == user_id)
-    expect shown.map(it => (it.interviews, it.standing is not :independent))
+    expect shown.map(it => (it.interviews, it.grounds.counts_as() is :distributor))
       == if entered > 0 or is_distributor { [(entered, is_distributor)] } else { [] }
     expect open_visits.first_where(it => it.worker_id == user_id)?.heard
       == model.progress(person, place)

@@ -1,11 +1,13 @@
 // All that a coordinator sees of one village.
 import time
 import server/backend { Staff }
+import ../share/grounds { Grounds }
 import ../share/survey { Asker, Need }
 import ./access { Entry }
 import ./account
 import ./alphabetical
 import ./counting
+import ./distributors
 import ./findings { VillageFinding }
 import ./plainly
 import ./state { Posting, State }
@@ -13,10 +15,7 @@ import ./villages
 
 pub data NeedCount { key need: Need, to_distributors: Int, to_listeners: Int }
 
-// Why a worker counts as one kind or the other. Their own word comes before the list.
-pub type Standing = independent | said_so | retracted | listed
-
-pub data Worker { key id: Text, name: Text, interviews: Int, standing: Standing }
+pub data Worker { key id: Text, name: Text, interviews: Int, grounds: Grounds }
 
 pub data VillageReport {
   found: VillageFinding,
@@ -32,9 +31,7 @@ export query get(staff: Staff, db: State, id: Text) -> VillageReport {
   }
 
   claim if succeeds {
-    every worker in result.workers {
-      (worker.standing is :independent) == not plainly.is_distributor(db, (id, worker.id))
-    }
+    every worker in result.workers { is_as_saved(db, id, worker) }
   }
 
   viewer = access.staff_viewer(staff)
@@ -66,29 +63,24 @@ fn count_needs(to_distributors: [Entry], to_listeners: [Entry]) -> List<NeedCoun
 // Gives everyone who has asked households in the village or is on record there, in order of name.
 fn workers(db: State, village_id: Str, entries: [Entry], on_record: [Posting]) -> List<Worker> {
   proved require identical(entries, plainly.interviews_in(db, village_id))
-  claim every worker in result {
-    (worker.standing is :independent) == not plainly.is_distributor(db, (village_id, worker.id))
-  }
+  claim every worker in result { is_as_saved(db, village_id, worker) }
 
   recorded_ids = on_record.map(posting => copy posting.1)
   ids = Set.of(entries.map(entry => copy entry.worker_id) + recorded_ids).keys()
-  found = ids.map(id => {
-    theirs = entries.filter(entry => entry.worker_id == id)
-    said_so = theirs.any(entry => entry.interview.asker is :distributor)
-    standing = standing_of(
-      said_so,
-      has_retracted: db.retractions.has((village_id, id)),
-      is_listed: db.distributors.has((village_id, id)),
-    )
-    Worker { id, name: account.name_of(db.names, id), interviews: theirs.size, standing }
+  found = ids.map(id => Worker {
+    id,
+    name: account.name_of(db.names, id),
+    interviews: entries.count(entry => entry.worker_id == id),
+    grounds: distributors.grounds_for(db, (village_id, id), entries),
   })
 
   alphabetical.sorted(found, worker => worker.name)
 }
 
-table standing_of(said_so: Bool, has_retracted: Bool, is_listed: Bool) -> Standing {
-  true  | _     | _     => :said_so
-  false | true  | _     => :retracted
-  false | false | true  => :listed
-  false | false | false => :independent
+// ## What the claims mean
+
+spec fn is_as_saved(db: State, village_id: Text, worker: Worker) -> Bool {
+  posting = (village_id, worker.id)
+  worker.grounds == plainly.grounds_for(db, posting)
+    and (worker.grounds.counts_as() is :distributor) == plainly.is_distributor(db, posting)
 }

@@ -20,7 +20,7 @@ view VillageScreen(id: Text) at "/villages/{id}" in Shell {
   live village = @report.found.village
   live comparison = @report.found.comparison
   live not_distributors = @team.filter(person => {
-    @report.workers.all(worker => worker.id != person.id or worker.standing is :independent)
+    @report.workers.all(it => it.id != person.id or it.grounds.counts_as() is :independent)
   })
 
   var is_editing = false

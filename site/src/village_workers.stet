@@ -1,8 +1,9 @@
 // Who has asked households in a village, and whether they count as independent there.
 import widgets/dialog
+import ../../share/grounds { Grounds }
 import ../../src/distributors
 import ../../src/people { Person }
-import ../../src/village_report { Standing, Worker }
+import ../../src/village_report { Worker }
 import ../../src/villages { ListedVillage }
 import ./badges { AskerLabel }
 import ./worker_select { WorkerSelect }
@@ -40,10 +41,10 @@ view WorkerRow(village: ListedVillage, worker: Worker) {
     <div>
       <b>{worker.name}</b>
       <small>
-        "{worker.interviews.with_noun("interview", "interviews")}{reason(worker.standing)}"
+        "{worker.interviews.with_noun("interview", "interviews")}{reasons(worker.grounds)}"
       </small>
     </div>
-    if worker.standing is :listed | :retracted {
+    if worker.grounds.counts_as() is :distributor and not worker.grounds.says_so {
       <button
         class="small"
         aria-label="Take {worker.name} off the list"
@@ -52,15 +53,20 @@ view WorkerRow(village: ListedVillage, worker: Worker) {
         "Take off the list"
       </button>
     }
-    <AskerLabel asker={if worker.standing is :independent { :independent } else { :distributor }}/>
+    <AskerLabel asker={worker.grounds.counts_as()}/>
   </li>
 }
 
-table reason(standing: Standing) -> Str {
-  :independent => ""
-  :said_so     => ", and says they handed out aid"
-  :retracted   => ", and said they handed out aid in one that they've since changed or deleted"
-  :listed      => ", and listed by a coordinator"
+fn reasons(grounds: Grounds) -> Text {
+  Grounds { says_so, retracted_at, listed_at } = grounds
+  var text = ""
+  if listed_at is not none { text.add(", and listed by a coordinator") }
+  if says_so { text.add(", and says they handed out aid") }
+  if retracted_at is not none {
+    text.add(", and said they handed out aid in one that they've since changed or deleted")
+  }
+
+  text
 }
 
 // This can make a village satisfied, so it asks first.
