@@ -195,3 +195,18 @@ test "a village's page gives every reason that someone counts as a distributor, 
       == ((is_listed or has_retracted) and not says_so)
   })
 }
+
+test "taking someone off the list doesn't wipe what they've said since it was shown"
+    with scenarios, test_tabs {
+  play(() => {
+    (nadia, (asif, asif_id)) = (coordinator(), invited("Asif"))
+    goth = add_village(nadia, "Goth Sono")
+    hear(asif, goth, :independent, "yy yy yy yy yy")
+    nadia.send(Server.distributors.add(goth, asif_id))
+    tab = nadia.open_tab("/villages/{goth}")
+    tab.click("Take Asif off the list")
+    take_back(asif, enter(asif, answers(goth, :distributor)), :delete, "")
+    tab.click("Count as independent")
+    expect finding(nadia, goth) == :visit_needed
+  })
+}
