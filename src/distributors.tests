@@ -1,7 +1,7 @@
 import calls { Edit, Seen }
 import tasks
 import test_tabs { css }
-import server/scenarios { TestClient }
+import server/scenarios { TestClient, wait }
 import ../share/comparison { Finding }
 import ../share/survey { Asker }
 import ./account { coordinator }
@@ -208,5 +208,39 @@ test "taking someone off the list doesn't wipe what they've said since it was sh
     take_back(asif, enter(asif, answers(goth, :distributor)), :delete, "")
     tab.click("Count as independent")
     expect finding(nadia, goth) == :visit_needed
+  })
+}
+
+type News = listed | retracted | said_so
+
+fn bring(news: News, asif: TestClient, asif_id: Str, goth: Str) {
+  match news {
+    :listed => coordinator().send(Server.distributors.add(goth, asif_id))
+    :retracted => take_back(asif, enter(asif, answers(goth, :distributor)), :delete, "")
+    :said_so => hear(asif, goth, :distributor, "yy")
+  }
+}
+
+test "any news of a distributor stops a decision that was made without it"
+    with scenarios, test_tabs {
+  (known, news, is_late) = (each(News.listed, :retracted), each(News.all), each(true, false))
+  play(() => {
+    (nadia, (asif, asif_id)) = (coordinator(), invited("Asif"))
+    goth = add_village(nadia, "Goth Sono")
+    bring(known, asif, asif_id, goth)
+    tab = nadia.open_tab("/villages/{goth}")
+    tab.click("Take Asif off the list")
+    if is_late {
+      tab.set_network(:late_request(10s))
+      tab.click("Count as independent")
+    }
+
+    wait(1s)
+    bring(news, asif, asif_id, goth)
+    with_news = nadia.send(Server.village_report.get(goth))
+    wait(1s)
+    if not is_late { tab.click("Count as independent") }
+    wait(20s)
+    expect nadia.send(Server.village_report.get(goth)) == with_news
   })
 }
