@@ -3,7 +3,7 @@ import server/scenarios { anonymous }
 import server/two_worlds
 import ../share/survey { Answer }
 import ./account { coordinator }
-import ./distributors
+import ./distributors { unlist }
 import ./interviews { answers, day, enter }
 import ./main { play }
 import ./people { invited }
@@ -26,13 +26,17 @@ test "each route keeps users apart" with scenarios {
 test "only a coordinator can tell what someone's email address is" with scenarios {
   set_time_limit(5m)
   two_worlds.run(play, worlds => {
-    (nadia, (bina, _)) = (coordinator(), invited("Bina"))
+    (nadia, (bina, bina_id)) = (coordinator(), invited("Bina"))
+    goth = add_village(nadia, "Goth Sono")
     _ = worlds.secretly_either(
       owner: nadia,
       outsiders: [bina, anonymous()],
       () => nadia.post_call(Server.people.invite("Asif", "asif@example.com", :field_worker)),
       () => nadia.post_call(Server.people.invite("Asif", "ali@example.com", :field_worker)),
     )
+
+    expect unlist(bina, goth, bina_id) fails e and e.kind is :forbidden
+    expect unlist(anonymous(), goth, bina_id) fails e and e.kind is :signed_out
   })
 }
 
@@ -67,6 +71,7 @@ test "a field worker can't tell who else is a distributor, or has been asked to 
     })
 
     expect bina.send(Server.people.withdraw(asif_id)) fails e and e.kind is :forbidden
+    expect unlist(bina, goth, asif_id) fails e and e.kind is :forbidden
   })
 }
 

@@ -1,5 +1,5 @@
 // The coordinators' own list of who handed out aid where. It's for a worker who hasn't said so.
-import calls
+import calls { Seen }
 import server/backend { Staff, Tx }
 import ../share/grounds { Grounds }
 import ./access { Entry }
@@ -34,12 +34,22 @@ export mutation add(_: Staff, edit db: State, edit tx: Tx, village_id: Text, wor
 
 // This also accepts that what they took back was a slip. Someone whose interviews still say that
 // they handed out aid goes on counting as a distributor.
-export mutation remove(_: Staff, edit db: State, village_id: Text, worker_id: Text) {
-  claim succeeds and not plainly.is_on_record(db, (village_id, worker_id))
+export mutation remove(
+  staff: Staff,
+  edit db: State,
+  village_id: Text,
+  worker_id: Text,
+  seen: Seen<Grounds>,
+) {
+  // Nothing is cleared that the coordinator wasn't shown.
+  claim succeeds == (seen.value == plainly.grounds_for(old db, (village_id, worker_id)))
+  claim if succeeds { not plainly.is_on_record(db, (village_id, worker_id)) }
   claim every posting: Posting {
     posting == (village_id, worker_id) or plainly.agree_on(old db, db, posting)
   }
 
+  entries = access.entries_in(db, access.staff_viewer(staff), village_id)
+  seen.check_unchanged(grounds_for(db, (village_id, worker_id), entries))
   db.distributors.remove((village_id, worker_id))
   db.retractions.remove((village_id, worker_id))
 }

@@ -17,6 +17,14 @@ import ./fieldwork
 
 fn kinds(reader: TestClient) -> List<Asker> { rows_for(reader).map(row => row.counts_as) }
 
+// Takes someone off the list, as from a page that's up to date.
+pub fn unlist(by: TestClient, village_id: Str, worker_id: Str) {
+  workers = copy coordinator().send(Server.village_report.get(village_id)).workers
+  shown = workers.first_where(it => it.id == worker_id)?.grounds
+    else Grounds { says_so: false, retracted_at: none, listed_at: none }
+  by.send(Server.distributors.remove(village_id, worker_id, Seen.of(shown)))
+}
+
 test "a worker can't overrule the coordinator's list" with scenarios {
   play(() => {
     (nadia, (asif, asif_id)) = (coordinator(), invited("Asif"))
@@ -24,10 +32,10 @@ test "a worker can't overrule the coordinator's list" with scenarios {
     _ = enter(asif, answers(goth, :independent))
     nadia.send(Server.distributors.add(goth, asif_id))
     _ = enter(asif, answers(goth, :independent))
-    expect asif.send(Server.distributors.remove(goth, asif_id)) fails e and e.kind is :forbidden
+    expect unlist(asif, goth, asif_id) fails e and e.kind is :forbidden
     expect kinds(asif) == [:distributor, :distributor] and kinds(nadia) == kinds(asif)
 
-    nadia.send(Server.distributors.remove(goth, asif_id))
+    unlist(nadia, goth, asif_id)
     expect kinds(nadia) == [:independent, :independent]
   })
 }
@@ -38,7 +46,7 @@ test "a coordinator can't overrule a worker who says that they handed out aid" w
     goth = add_village(nadia, "Goth Sono")
     _ = enter(asif, answers(goth, :distributor))
     nadia.send(Server.distributors.add(goth, asif_id))
-    nadia.send(Server.distributors.remove(goth, asif_id))
+    unlist(nadia, goth, asif_id)
     expect kinds(nadia) == [:distributor]
   })
 }
@@ -84,8 +92,8 @@ test "a distributor can't make a village satisfied by deleting or correcting wha
     expect kinds(asif).all(kind => kind is :distributor)
     expect ask_to_visit(nadia, goth, asif_id) fails e and e.kind is :invalid
 
-    expect asif.send(Server.distributors.remove(goth, asif_id)) fails e and e.kind is :forbidden
-    nadia.send(Server.distributors.remove(goth, asif_id))
+    expect unlist(asif, goth, asif_id) fails e and e.kind is :forbidden
+    unlist(nadia, goth, asif_id)
     expect finding(nadia, goth) is :satisfied
   })
 }
@@ -119,7 +127,7 @@ test "a coordinator who has accepted a slip isn't overruled by a later correctio
     (goth, miro) = (add_village(nadia, "Goth Sono"), add_village(nadia, "Miro Khan"))
     id = enter(asif, answers(goth, :distributor))
     take_back(asif, id, :deny, miro)
-    nadia.send(Server.distributors.remove(goth, asif_id))
+    unlist(nadia, goth, asif_id)
     take_back(asif, id, :move, miro)
     hear(asif, goth, :independent, "yy")
     expect kinds(nadia) == [:independent, :independent]
@@ -242,5 +250,13 @@ test "any news of a distributor stops a decision that was made without it"
     if not is_late { tab.click("Count as independent") }
     wait(20s)
     expect nadia.send(Server.village_report.get(goth)) == with_news
+
+    // Once they've been told, they can decide again.
+    if news is not :said_so {
+      tab.set_network(:ok)
+      tab.click("Take Asif off the list")
+      tab.click("Count as independent")
+      expect nadia.send(Server.village_report.get(goth)).workers.is_empty()
+    }
   })
 }

@@ -6,6 +6,7 @@ import server/scenarios { TestClient, kill, start, wait }
 import ../share/comparison { Finding }
 import ../share/survey { Answer, Asker }
 import ./account { coordinator }
+import ./distributors { unlist }
 import ./interviews { Details, answers, day, enter }
 import ./main { play }
 import ./people { invited }
@@ -109,7 +110,7 @@ fn take_step(team: Team, edit model: Model, step: Step, at: Int) {
     }
     :unlist(person, place) => {
       (village_id, user_id) = team.ids(person, place)
-      nadia.send(Server.distributors.remove(village_id, user_id))
+      unlist(nadia, village_id, user_id)
       _ = model.marked.swap_remove((person, place))
     }
     :ask(person, place) => {

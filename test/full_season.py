@@ -167,9 +167,15 @@ class Season:
 
     def set_listed(self, postings, is_listed):
         for village, worker in postings:
-            export = "distributors/add" if is_listed else "distributors/remove"
-            self.coordinator.call(export, village_id=village, worker_id=self.worker_ids[worker])
-            (self.on_record.add if is_listed else self.on_record.discard)((village, worker))
+            ids = dict(village_id=village, worker_id=self.worker_ids[worker])
+            if is_listed:
+                self.coordinator.call("distributors/add", **ids)
+                self.on_record.add((village, worker))
+            else:
+                shown = self.coordinator.call("village_report/get", id=village)["workers"]
+                [grounds] = [it["grounds"] for it in shown if it["id"] == ids["worker_id"]]
+                self.coordinator.call("distributors/remove", **ids, seen=grounds)
+                self.on_record.discard((village, worker))
 
     def interviews(self):
         return [(worker, details) for worker in range(WORKERS) for details in self.saved[worker].values()]

@@ -1,4 +1,5 @@
 // Who has asked households in a village, and whether they count as independent there.
+import calls
 import widgets/dialog
 import ../../share/grounds { Grounds }
 import ../../src/distributors
@@ -37,6 +38,20 @@ pub view Workers(village: ListedVillage, workers: List<Worker>, others: List<Per
 }
 
 view WorkerRow(village: ListedVillage, worker: Worker) {
+  live decision = calls.deciding_on(worker.grounds)
+
+  // This can make a village satisfied, so it asks first.
+  fn unlist() {
+    is_sure = await dialog.confirm(
+      "Count {worker.name} as independent?",
+      detail: "Only do this if they didn't hand out aid in {village.name}.",
+      accept: "Count as independent",
+    )
+    if is_sure {
+      await Server.distributors.remove(village.id, worker.id, @decision.seen)
+    }
+  }
+
   <li tabindex="-1">
     <div>
       <b>{worker.name}</b>
@@ -45,11 +60,7 @@ view WorkerRow(village: ListedVillage, worker: Worker) {
       </small>
     </div>
     if worker.grounds.counts_as() is :distributor and not worker.grounds.says_so {
-      <button
-        class="small"
-        aria-label="Take {worker.name} off the list"
-        on.click={await unlist(village, worker)}
-      >
+      <button class="small" aria-label="Take {worker.name} off the list" on.click={await unlist()}>
         "Take off the list"
       </button>
     }
@@ -67,14 +78,4 @@ fn reasons(grounds: Grounds) -> Text {
   }
 
   text
-}
-
-// This can make a village satisfied, so it asks first.
-fn unlist(village: ListedVillage, worker: Worker) {
-  is_sure = await dialog.confirm(
-    "Count {worker.name} as independent?",
-    detail: "Only do this if they didn't hand out aid in {village.name}.",
-    accept: "Count as independent",
-  )
-  if is_sure { await Server.distributors.remove(village.id, worker.id) }
 }
