@@ -260,3 +260,18 @@ test "any news of a distributor stops a decision that was made without it"
     }
   })
 }
+
+test "a coordinator who handed out aid can't vouch for the village by clearing themselves"
+    with scenarios {
+  play(() => {
+    (nadia, (omar, omar_id)) = (coordinator(), invited("Omar", :coordinator))
+    goth = add_village(nadia, "Goth Sono")
+    hear(omar, goth, :independent, "yy yy yy yy yy")
+    bring(each(News.listed, :retracted), omar, omar_id, goth)
+    expect unlist(omar, goth, omar_id) fails e and e.kind is :forbidden
+    expect finding(nadia, goth) == :visit_needed
+
+    unlist(nadia, goth, omar_id)
+    expect finding(nadia, goth) == :satisfied
+  })
+}
