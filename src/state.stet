@@ -130,10 +130,13 @@ pub State is saved_state.Stored {
     kept_words = tx.keeps_rule("whoever says they handed out aid stays on record", words_are_kept)
     proved require kept_words
 
-    // The harm that those three rules prevent. Only a test that breaks a rule skips the proof.
+    // The harm that those rules prevent: it takes a coordinator, and someone other than the
+    // distributor, to make them independent. Only a test that breaks a rule skips the proof.
     if not tx.skips_proof {
-      proved require is_coordinator or every posting: Posting {
-        not plainly.is_distributor(before, posting) or plainly.is_distributor(after, posting)
+      proved require every posting: Posting {
+        not plainly.is_distributor(before, posting)
+          or plainly.is_distributor(after, posting)
+          or (is_coordinator and (posting.1 != tx.user_id or not villages.has(posting.0)))
       }
     }
 
