@@ -5,6 +5,7 @@ Each has the answer that the app gives today.
 
 - **What if someone listens first, and hands out aid in that village later?** All of their interviews there then count as a distributor's, even the earlier ones. That can waste honest interviews, but it never lets a distributor vouch for a village.
 - **What if a worker takes back that they handed out aid?** They may correct or delete that interview, but still count as a distributor in its village until a coordinator takes them off the list. So an honest slip needs a coordinator. The other choice lets a distributor make a village satisfied by deleting one interview.
+- **May a coordinator take themselves off the list?** No, it takes another coordinator, since otherwise one who handed out aid could vouch for that village alone. So a team's only coordinator has to appoint a second to clear a slip of their own.
 - **How many independent interviews does "satisfied" take?** The spec only rules out none. The app asks for five, as it does for a gap.
 - **How large a gap suggests politeness?** 25 points. With five interviews of each kind, one household is 20 points, so one household is never enough. It's a reason to look closer, and not a test of significance.
 - **Should field workers see a village's findings?** They don't, since totals give away what other workers entered.
@@ -30,7 +31,8 @@ Each has the answer that the app gives today.
 - A village is never shown as satisfied on distributors' interviews alone.
 - A gap is reported only with five interviews of each kind, from that same village.
 - Someone who handed out aid in a village never counts as independent there. It's enough that one of their interviews there says so, or that a coordinator has listed them. Neither can overrule the other.
-- No correction or deletion turns a distributor into an independent listener. Only a coordinator can, and only once none of that worker's interviews there says that they handed out aid.
+- No correction or deletion turns a distributor into an independent listener. Only a coordinator can, never for themselves, and only once none of that worker's interviews there says that they handed out aid.
+- A coordinator who takes someone off the list is shown every reason that they're on it, and is stopped if those have changed since.
 - Nobody is asked for an independent visit to a village where they handed out aid.
 
 ## Other rules that a user would notice

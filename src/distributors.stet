@@ -37,15 +37,21 @@ export mutation add(_: Staff, edit db: State, edit tx: Tx, village_id: Text, wor
 export mutation remove(
   staff: Staff,
   edit db: State,
+  edit tx: Tx,
   village_id: Text,
   worker_id: Text,
   seen: Seen<Grounds>,
 ) {
   // Nothing is cleared that the coordinator wasn't shown.
-  claim succeeds == (seen.value == plainly.grounds_for(old db, (village_id, worker_id)))
+  spec is_as_shown = seen.value == plainly.grounds_for(old db, (village_id, worker_id))
+  claim succeeds == (is_as_shown and worker_id != old tx.user_id)
   claim if succeeds { not plainly.is_on_record(db, (village_id, worker_id)) }
   claim every posting: Posting {
     posting == (village_id, worker_id) or plainly.agree_on(old db, db, posting)
+  }
+
+  if worker_id == tx.user_id {
+    fail calls.forbidden("Only another coordinator can take you off the list.")
   }
 
   entries = access.entries_in(db, access.staff_viewer(staff), village_id)

@@ -262,7 +262,7 @@ test "any news of a distributor stops a decision that was made without it"
 }
 
 test "a coordinator who handed out aid can't vouch for the village by clearing themselves"
-    with scenarios {
+    with scenarios, test_tabs {
   play(() => {
     (nadia, (omar, omar_id)) = (coordinator(), invited("Omar", :coordinator))
     goth = add_village(nadia, "Goth Sono")
@@ -270,6 +270,9 @@ test "a coordinator who handed out aid can't vouch for the village by clearing t
     bring(each(News.listed, :retracted), omar, omar_id, goth)
     expect unlist(omar, goth, omar_id) fails e and e.kind is :forbidden
     expect finding(nadia, goth) == :visit_needed
+    tab = omar.open_tab("/villages/{goth}")
+    expect tab.is_visible("Only another coordinator can take you off the list.")
+    expect not tab.is_visible("Take Omar off the list")
 
     unlist(nadia, goth, omar_id)
     expect finding(nadia, goth) == :satisfied

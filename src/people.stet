@@ -3,6 +3,7 @@
 //
 // Nothing here sets a password or an address, since whoever can do that can sign in as anyone, and
 // read what's private to them. People choose their own passwords, by a link that's mailed to them.
+import calls
 import extra/text_order
 import server/backend { After, Staff, Tx }
 import server/members
@@ -73,6 +74,10 @@ Invitation is backend.Change {
 // Removes someone who hasn't accepted, which ends their link and frees their address.
 export mutation withdraw(staff: Staff, edit db: State, edit tx: Tx, id: Text) {
   claim every posting: Posting { posting.1 == id or plainly.agree_on(old db, db, posting) }
+
+  if id == tx.user_id {
+    fail calls.forbidden("You've already accepted your invitation.")
+  }
 
   members.withdraw_invitation(edit tx, id, members.as_staff(staff), database)
   db.names.remove(id)

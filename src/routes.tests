@@ -110,8 +110,12 @@ fn take_step(team: Team, edit model: Model, step: Step, at: Int) {
     }
     :unlist(person, place) => {
       (village_id, user_id) = team.ids(person, place)
-      unlist(nadia, village_id, user_id)
-      _ = model.marked.swap_remove((person, place))
+      if person is :nadia {
+        expect unlist(nadia, village_id, user_id) fails e and e.kind is :forbidden
+      } else {
+        unlist(nadia, village_id, user_id)
+        _ = model.marked.swap_remove((person, place))
+      }
     }
     :ask(person, place) => {
       (village_id, user_id) = team.ids(person, place)

@@ -130,6 +130,16 @@ pub State is saved_state.Stored {
     kept_words = tx.keeps_rule("whoever says they handed out aid stays on record", words_are_kept)
     proved require kept_words
 
+    own_records_stay = distributors.all_changes(before.distributors, (posting, _, now) => {
+      now is not none or posting.1 != tx.user_id or not villages.has(posting.0)
+    })
+      and retractions.all_changes(before.retractions, (posting, _, now) => {
+        now is not none or posting.1 != tx.user_id or not villages.has(posting.0)
+      })
+
+    kept_records = tx.keeps_rule("nobody takes themselves off the list", own_records_stay)
+    proved require kept_records
+
     // The harm that those rules prevent: it takes a coordinator, and someone other than the
     // distributor, to make them independent. Only a test that breaks a rule skips the proof.
     if not tx.skips_proof {

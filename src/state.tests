@@ -40,8 +40,8 @@ fn sample_state() -> State {
 }
 
 // Whether the rules let this user make the edit. Nadia is the coordinator.
-fn is_allowed(user_id: Str, make_edit: fn(edit State)) -> Bool {
-  role: Role = if user_id == "nadia" { :coordinator } else { :field_worker }
+fn is_allowed(user_id: Str, make_edit: fn(edit State), is_promoted: Bool = false) -> Bool {
+  role: Role = if user_id == "nadia" or is_promoted { :coordinator } else { :field_worker }
   before = sample_state()
   var after = copy before, tx = saved_state.fake_tx(user_id, Moment.epoch(), role.rank())
   make_edit(edit after)
@@ -95,6 +95,16 @@ test "a worker only adds their own retraction, and only a coordinator clears one
   expect not is_allowed("asif", db => db.retractions.put(("goth", "bina"), Moment.epoch()))
   expect is_allowed("nadia", db => db.retractions.remove(("arija", "dua")))
   expect not is_allowed("dua", db => db.retractions.remove(("arija", "dua")))
+}
+
+test "nobody takes themselves off the list" {
+  expect not is_allowed("bina", db => db.distributors.remove(("goth", "bina")), is_promoted: true)
+  expect not is_allowed("dua", db => db.retractions.remove(("arija", "dua")), is_promoted: true)
+  expect is_allowed("dua", db => db.distributors.remove(("goth", "bina")), is_promoted: true)
+  expect is_allowed("dua", db => {
+    db.retractions.remove(("arija", "dua"))
+    db.villages.remove("arija")
+  }, is_promoted: true)
 }
 
 test "whoever says they handed out aid stays on record" {

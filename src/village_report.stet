@@ -15,7 +15,7 @@ import ./villages
 
 pub data NeedCount { key need: Need, to_distributors: Int, to_listeners: Int }
 
-pub data Worker { key id: Text, name: Text, interviews: Int, grounds: Grounds }
+pub data Worker { key id: Text, name: Text, interviews: Int, grounds: Grounds, is_me: Bool }
 
 pub data VillageReport {
   found: VillageFinding,
@@ -43,7 +43,7 @@ export query get(staff: Staff, db: State, id: Text) -> VillageReport {
   VillageReport {
     found,
     needs: count_needs(to_distributors, to_listeners),
-    workers: workers(db, id, entries, on_record),
+    workers: workers(db, id, entries, on_record, staff.id),
     last_independent: to_listeners.map(entry => entry.interview.date).max(),
   }
 }
@@ -61,7 +61,13 @@ fn count_needs(to_distributors: [Entry], to_listeners: [Entry]) -> List<NeedCoun
 }
 
 // Gives everyone who has asked households in the village or is on record there, in order of name.
-fn workers(db: State, village_id: Str, entries: [Entry], on_record: [Posting]) -> List<Worker> {
+fn workers(
+  db: State,
+  village_id: Str,
+  entries: [Entry],
+  on_record: [Posting],
+  reader_id: Str,
+) -> List<Worker> {
   proved require identical(entries, plainly.interviews_in(db, village_id))
   claim every worker in result { is_as_saved(db, village_id, worker) }
 
@@ -72,6 +78,7 @@ fn workers(db: State, village_id: Str, entries: [Entry], on_record: [Posting]) -
     name: account.name_of(db.names, id),
     interviews: entries.count(entry => entry.worker_id == id),
     grounds: distributors.grounds_for(db, (village_id, id), entries),
+    is_me: id == reader_id,
   })
 
   alphabetical.sorted(found, worker => worker.name)

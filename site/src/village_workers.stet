@@ -60,9 +60,17 @@ view WorkerRow(village: ListedVillage, worker: Worker) {
       </small>
     </div>
     if worker.grounds.counts_as() is :distributor and not worker.grounds.says_so {
-      <button class="small" aria-label="Take {worker.name} off the list" on.click={await unlist()}>
-        "Take off the list"
-      </button>
+      if worker.is_me {
+        <span class="muted">"Only another coordinator can take you off the list."</span>
+      } else {
+        <button
+          class="small"
+          aria-label="Take {worker.name} off the list"
+          on.click={await unlist()}
+        >
+          "Take off the list"
+        </button>
+      }
     }
     <AskerLabel asker={worker.grounds.counts_as()}/>
   </li>
