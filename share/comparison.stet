@@ -119,7 +119,7 @@ fn judge(independent: Tally, gap: Gap?) -> Finding {
   :satisfied
 }
 
-// Praise that's heard by distributors never makes a village look better.
+// A village is only satisfied if it would be with no distributors' interviews at all.
 pub proof fn praise_cannot_satisfy(distributors: Tally, independent: Tally) {
   claim if compare(distributors, independent).finding is :satisfied {
     compare(Tally {}, independent).finding is :satisfied

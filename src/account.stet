@@ -14,6 +14,8 @@ export query me(user: User, db: State) -> Me {
 }
 
 export mutation rename(user: User, edit db: State, name: Edit<UserName>) -> UserName {
+  claim identical(db, State { ..old db, names: db.names })
+
   renamed = name.over(own_name(db, user))
   db.names.put(user.id, renamed)
   renamed

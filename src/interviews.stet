@@ -7,7 +7,7 @@ import ../share/survey { Answer, Asker, Need }
 import ./access
 import ./ids
 import ./plainly
-import ./state { Interview, State }
+import ./state { Interview, Posting, State }
 
 // What the form holds. `asker` has no default, so that nobody is taken for independent unasked.
 pub data Details {
@@ -49,6 +49,8 @@ pub NewInterview is backend.Change {
         and db.interviews.differs_only_at(old db.interviews, result)
     }
 
+    claim identical(db, State { ..old db, interviews: db.interviews })
+
     interview = checked_interview(db, @details, now: tx.now, entered_at: tx.now)
     db.interviews.insert(@id, Private(tx.user_id, interview))
     copy @id
@@ -67,6 +69,12 @@ export mutation correct(
       and db.interviews.differs_only_at(old db.interviews, id)
   }
 
+  claim every was: Details, typed: Details {
+    if succeeds and identical(change, Edit.of(was, typed)) { is_saved(db, id, old tx.user_id, typed) }
+  }
+
+  claim leaves_others_alone(old db, db, old tx.user_id)
+
   saved = access.own_interview(db, access.viewer(user), id)
   details = change.over(shown(id, saved).details)
   corrected = checked_interview(db, details, now: tx.now, entered_at: saved.entered_at)
@@ -83,6 +91,8 @@ export mutation delete(user: User, edit db: State, edit tx: Tx, seen: Seen<OwnIn
     db.interviews.row(seen.value.id) is none
       and db.interviews.differs_only_at(old db.interviews, seen.value.id)
   }
+
+  claim leaves_others_alone(old db, db, old tx.user_id)
 
   id = seen.value.id
   saved = access.own_interview(db, access.viewer(user), id)
@@ -124,6 +134,10 @@ spec fn is_valid(db: State, details: Details, now: Moment) -> Bool {
     and db.villages.row(id) is not none
     and details.date.year >= 2000
     and details.date <= time.date(now + 5h)
+}
+
+spec fn leaves_others_alone(before: State, after: State, worker_id: Str) -> Bool {
+  every posting: Posting { posting.1 == worker_id or plainly.agree_on(before, after, posting) }
 }
 
 // Whether that row is this worker's, and has just these answers.

@@ -47,6 +47,8 @@ data NewVillage { id: Text, details: VillageDetails }
 
 NewVillage is backend.Change {
   fn save(self, _: Staff, edit db: State, edit _tx: Tx) -> Text {
+    claim identical(db, State { ..old db, villages: db.villages })
+
     db.villages.insert(@id, checked_village(db, @id, @details))
     copy @id
   }
@@ -58,6 +60,9 @@ export mutation rename(
   id: Text,
   change: Edit<VillageDetails>,
 ) -> VillageDetails {
+  claim identical(db, State { ..old db, villages: db.villages })
+  claim db.villages.differs_only_at(old db.villages, id)
+
   village = checked_village(db, id, change.over(details_of(saved(db, id))))
   db.villages.put(id, village)
   details_of(village)

@@ -90,6 +90,8 @@ export mutation ask(
   due: time.Date,
 ) {
   claim if plainly.is_distributor(old db, (village_id, worker_id)) { fails }
+  claim if succeeds { db.visits.row((village_id, worker_id))?.due == due }
+  claim changes_one_visit(old db, db, (village_id, worker_id))
 
   (viewer, village) = (access.staff_viewer(staff), villages.saved(db, village_id))
   posting = (village_id, worker_id)
@@ -115,6 +117,9 @@ export mutation ask(
 }
 
 export mutation call_off(_: Staff, edit db: State, village_id: Text, worker_id: Text) {
+  claim succeeds and db.visits.row((village_id, worker_id)) is none
+  claim changes_one_visit(old db, db, (village_id, worker_id))
+
   db.visits.remove((village_id, worker_id))
 }
 
@@ -138,6 +143,11 @@ pub spec fn open_visit(db: State, posting: Posting) -> OpenVisit? {
     due: visit.due,
     heard,
   }
+}
+
+spec fn changes_one_visit(before: State, after: State, posting: Posting) -> Bool {
+  identical(after, State { ..before, visits: after.visits })
+    and after.visits.differs_only_at(before.visits, posting)
 }
 
 spec fn is_independent(db: State, visit: OpenVisit) -> Bool {
