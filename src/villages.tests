@@ -127,3 +127,12 @@ test "if a village is removed just as an interview comes, exactly one of them su
     })
   })
 }
+
+test "a name that's pasted from a message isn't a second village" with scenarios {
+  play(() => {
+    nadia = coordinator()
+    _ = add_village(nadia, "Goth Sono")
+    expect add_village(nadia, each("Goth\u{a0}Sono", "\u{200f}Goth Sono")) fails e
+      and e.message == already_listed("Goth Sono")
+  })
+}
