@@ -136,3 +136,30 @@ test "a name that's pasted from a message isn't a second village" with scenarios
       and e.message == already_listed("Goth Sono")
   })
 }
+
+fn chars_where(is_wanted: fn(Char) -> Bool) -> List<Char> {
+  var found = List<Char>()
+  for code in 0..0x110000 {
+    if Char.of(u32(code)) is some(char) and is_wanted(char) { found.push(char) }
+  }
+
+  found
+}
+
+fn is_saved_as(typed: PlaceName, wanted: PlaceName) -> Bool {
+  checked_village(State {}, "new", VillageDetails { name: typed, district: typed })
+    == Village { name: wanted, district: wanted }
+}
+
+test "no kind of space, and nothing that can't be seen, makes a place's name another" {
+  set_time_limit(2m)
+  for space in chars_where(char => char.is_space()) {
+    expect is_saved_as("{space}Goth{space}{space}Sono{space}", "Goth Sono")
+  }
+
+  controls = chars_where(char => unicode.category(char) is :control and not char.is_space())
+  for unseen in chars_where(unicode.is_default_ignorable) + controls {
+    expect is_saved_as("{unseen}Go{unseen}th {unseen} Sono{unseen}", "Goth Sono")
+    expect is_saved_as("{unseen}کوٹ{unseen} {unseen}علی{unseen}", "کوٹ علی")
+  }
+}
