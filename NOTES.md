@@ -39,7 +39,7 @@ Each has the answer that the app gives today.
 - The next household starts with the same village, date and answer about handing out aid. Choosing another village asks that question again.
 - A date before the year 2000 is refused as a slip.
 - With fewer than five interviews of a kind, its answers are shown as counts, with no percentage or bar.
-- A village's name is unique in its district, ignoring case and stray spaces. A district keeps the spelling that its other villages have.
+- A village's name is unique in its district, ignoring case, stray spaces of any kind and invisible characters. Another spelling or script is another village. A district keeps the spelling that its other villages have.
 - A village can be removed only while it has no interviews. Its visits and its record of distributors go with it.
 - A visit is done once its worker has entered five interviews there since they were asked. It also ends if they turn out to be a distributor there, or are disabled.
 - A visit that has ended opens again if its worker deletes or moves interviews and is left with fewer than five, or stops counting as a distributor there. One that was called off, or ended because they were disabled, doesn't.

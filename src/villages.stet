@@ -114,8 +114,26 @@ fn known_spelling(db: State, village_id: Str, district: PlaceName) -> PlaceName 
   district
 }
 
-// Stray spaces would make one place look like two.
+// A pasted name may have odd spaces or invisible marks, which would make one place into two.
 fn tidy(typed: Str, field: Str) -> PlaceName {
-  words = unicode.trim(typed).split(' ').list().filter(word => not word.is_empty())
-  PlaceName.of(words.join(" ")) else fail calls.invalid("Enter a name.", field: field)
+  chars = typed.chars.list()
+  var visible = ""
+  for at, char in chars {
+    if not is_invisible(char) or keeps_letters_apart(chars, at) { visible.push_char(char) }
+  }
+
+  PlaceName.of(unicode.words(visible).join(" "))
+    else fail calls.invalid("Enter a name.", field: field)
+}
+
+fn is_invisible(char: Char) -> Bool {
+  is_control = unicode.category(char) is :control and not char.is_space()
+  is_control or unicode.is_default_ignorable(char)
+}
+
+// In Urdu or Sindhi, a non-joiner between two letters is part of the spelling.
+fn keeps_letters_apart(chars: [Char], at: Int) -> Bool {
+  chars[at] == '\u{200c}'
+    and 0 < at < chars.size - 1
+    and [chars[at - 1], chars[at + 1]].all(char => unicode.script(char) is :arabic)
 }

@@ -163,3 +163,8 @@ test "no kind of space, and nothing that can't be seen, makes a place's name ano
     expect is_saved_as("{unseen}کوٹ{unseen} {unseen}علی{unseen}", "کوٹ علی")
   }
 }
+
+test "Urdu letters that were kept apart stay apart, and a name needs something to see" {
+  expect is_saved_as("نصیر\u{200c}آباد", "نصیر\u{200c}آباد")
+  expect is_saved_as("\u{200f}\u{ad}", "Goth") fails e and e.message == "Enter a name."
+}
