@@ -33,14 +33,14 @@ class Client:
     def call(self, export, **arguments):
         return json.loads(self.send("POST", f"/_calls/{export}", json.dumps(arguments)))
 
-    def send(self, method, path, body=None):
+    def send(self, method, path, body=None, status=200):
         connection = http.client.HTTPConnection("127.0.0.1", int(os.environ["PORT"]), timeout=60)
         headers = {"content-type": "application/json", "origin": os.environ["URL"], "cookie": self.cookie}
         connection.request(method, path, body, headers)
         reply = connection.getresponse()
         body = reply.read()
         connection.close()
-        assert reply.status == 200, (path, reply.status, body)
+        assert reply.status == status, (path, reply.status, body[:200])
         self.cookie = reply.getheader("set-cookie", self.cookie).split(";")[0]
         return body.decode()
 
@@ -224,6 +224,18 @@ class Season:
             assert read_by(self.workers[worker]) == sorted(rows_of(worker)), worker
         assert read_by(self.coordinator) == sorted(row for worker in range(WORKERS) for row in rows_of(worker))
 
+    def check_long_queries(self):
+        """The longest that the page can send is answered, and no other keeps the server busy."""
+        worker = self.workers[0]
+        all_ticked = ",".join([f"village:{id}" for id in self.villages] + ["fair:yes", "fair:partly", "fair:no"])
+        assert timed(worker, "interview_log/page", query=dict(filter=all_ticked))["total"] == len(self.saved[0])
+        for query in [
+            dict(filter=",".join(f"fair:{number:x}" for number in range(90_000))),
+            dict(sort=",".join(f"s{number}" for number in range(100_000))),
+            dict(search="ک" * 150_000),
+        ]:
+            worker.send("POST", "/_calls/interview_log/page", json.dumps(dict(query=query)), status=400)
+
 
 def play_season():
     season, draw = Season(), random.Random(2027)
@@ -232,6 +244,7 @@ def play_season():
         list(pool.map(lambda worker: season.enter(worker, interviews), range(WORKERS)))
         assert timed(season.coordinator, "interview_log/page", query={"sort": "village"})["total"] == INTERVIEWS
         season.check()
+        season.check_long_queries()
 
         listed = {(draw.choice(season.villages), draw.randrange(WORKERS)) for _ in range(100)}
         listing = pool.submit(season.set_listed, listed, True)
