@@ -70,7 +70,9 @@ export mutation correct(
   }
 
   claim every was: Details, typed: Details {
-    if succeeds and identical(change, Edit.of(was, typed)) { is_saved(db, id, old tx.user_id, typed) }
+    if succeeds and identical(change, Edit.of(was, typed)) {
+      is_saved(db, id, old tx.user_id, typed)
+    }
   }
 
   claim leaves_others_alone(old db, db, old tx.user_id)
@@ -137,7 +139,9 @@ spec fn is_valid(db: State, details: Details, now: Moment) -> Bool {
 }
 
 spec fn leaves_others_alone(before: State, after: State, worker_id: Str) -> Bool {
-  every posting: Posting { posting.1 == worker_id or plainly.agree_on(before, after, posting) }
+  every posting: Posting {
+    posting.1 == worker_id or plainly.agree_on(before, after, posting)
+  }
 }
 
 // Whether that row is this worker's, and has just these answers.
