@@ -39,7 +39,15 @@ export query page(user: User, db: State, query: Query) -> ServerPage<LogRow> {
 
   claim succeeds and if asks_for_all(query) { result.total == readable.size }
 
-  query.page_of(chosen(all_rows(db, access.viewer(user)), query))
+  query.page_of(chosen(all_rows(db, access.viewer(user)), query, db.villages.size()))
+}
+
+// Reading a query can take time that grows with its square. This leaves room to tick every village,
+// and to search for the longest names.
+fn is_short(query: Query, village_count: Int) -> Bool {
+  query.search.size <= 1_000
+    and query.sort.size <= 1_000
+    and query.filter.bytes.count(byte => byte == ',') - 100 <= village_count
 }
 
 fn all_rows(db: State, viewer: Viewer) -> List<LogRow> {
@@ -102,7 +110,8 @@ fn to_rows(
   })
 }
 
-fn chosen(take rows: List<LogRow>, query: Query) -> List<LogRow> {
+fn chosen(take rows: List<LogRow>, query: Query, village_count: Int) -> List<LogRow> {
+  proved require is_short(query, village_count)
   claim if asks_for_all(query) { is_permutation(result, old rows) }
 
   keep_matching(edit rows, query)
