@@ -48,4 +48,5 @@ Each has the answer that the app gives today.
 - A visit can't be asked for by a day that has passed. One that's late stays open, marked as overdue. Asking the same person again only moves its date.
 - A disabled worker's interviews stay, and still count.
 - A coordinator can enter interviews and be asked to visit, like anyone else.
+- A search of the log is refused if it's over 1,000 bytes. Every village can be ticked in its filter at once.
 - The spreadsheet has every village, whichever district is shown, and no single interview.

@@ -1,4 +1,5 @@
 // The interviews that someone may read, a page at a time.
+import calls
 import fields
 import text_search
 import time
@@ -37,8 +38,11 @@ export query page(user: User, db: State, query: Query) -> ServerPage<LogRow> {
     plainly.interviews_by(db, user.id)
   }
 
-  claim succeeds and if asks_for_all(query) { result.total == readable.size }
+  claim succeeds == is_short(query, db.villages.size())
+  claim if asks_for_all(query) and query.sort.size <= 1_000 { succeeds }
+  claim if succeeds and asks_for_all(query) { result.total == readable.size }
 
+  if not is_short(query, db.villages.size()) { fail calls.invalid("That search is too long.") }
   query.page_of(chosen(all_rows(db, access.viewer(user)), query, db.villages.size()))
 }
 
@@ -146,9 +150,12 @@ fn to_row(
 fn keep_matching(edit rows: List<LogRow>, query: Query) {
   claim if asks_for_all(query) { identical(rows, old rows) }
 
-  for word in query.search_words() {
-    rows.retain(row => text_search.contains("{row.village} {row.district} {row.worker}", word))
-    if rows.is_empty() { return }
+  words = query.search_words()
+  if not words.is_empty() {
+    rows.retain(row => {
+      folded = text_search.fold("{row.village} {row.district} {row.worker}")
+      words.all(word => folded.contains(word))
+    })
   }
 
   keep_ticked(edit rows, query.filter_values("village"), row => row.village_id)
@@ -158,7 +165,8 @@ fn keep_matching(edit rows: List<LogRow>, query: Query) {
 }
 
 fn keep_ticked(edit rows: List<LogRow>, ticked: [Text], value_of: fn(LogRow) -> Text) {
-  if not ticked.is_empty() { rows.retain(row => ticked.has(value_of(row))) }
+  wanted = Set.of(ticked)
+  if not ticked.is_empty() { rows.retain(row => wanted.has(value_of(row))) }
 }
 
 fn put_in_order(edit rows: List<LogRow>, order: data_table.Sort) {
