@@ -172,6 +172,17 @@ test "a form that's left open overnight moves on to the new day" with scenarios,
   })
 }
 
+test "an interview that's saved after midnight doesn't hold back the next one's date"
+    with scenarios, test_tabs {
+  play(() => {
+    (_, tab) = filled_form()
+    wait(11h)
+    tab.click("Save interview")
+    expect tab.is_visible(saved)
+    expect tab.value("Date") == "2027-03-02"
+  })
+}
+
 test "in another village, a worker has to say again whether they handed out aid"
     with scenarios, test_tabs {
   play(() => {
