@@ -183,6 +183,34 @@ test "an interview that's saved after midnight doesn't hold back the next one's 
   })
 }
 
+test "only an earlier day that the worker typed is kept for the next households"
+    with scenarios, test_tabs {
+  set_time_limit(5m)
+  (typed, is_overnight) = (each("", "2027-03-01", "2027-02-28"), each(true, false))
+  play(() => {
+    wait(9h + 50m)  // until just before midnight in Pakistan
+    (asif, tab) = filled_form()
+    if not typed.is_empty() {
+      for date in ["2027-02-01", typed] { tab.type("Date", date) }
+    }
+
+    if is_overnight { wait(20m) }
+    for _ in 0..3 {
+      choose_answers(tab, :yes, :yes)
+      tab.click("Save interview")
+    }
+
+    today = if is_overnight { "2027-03-02" } else { "2027-03-01" }
+    wanted = if typed == "2027-02-28" {
+      [typed, typed, typed]
+    } else {
+      [today, today, "2027-03-01"]
+    }
+
+    expect rows_for(asif).map(row => row.date) == wanted.map(day)
+  })
+}
+
 test "in another village, a worker has to say again whether they handed out aid"
     with scenarios, test_tabs {
   play(() => {
