@@ -36,7 +36,8 @@ Each has the answer that the app gives today.
 - Nobody is asked for an independent visit to a village where they handed out aid.
 
 ## Other rules that a user would notice
-- The next household starts with the same village, date and answer about handing out aid. Choosing another village asks that question again.
+- The next household starts with the same village and answer about handing out aid. Choosing another village asks that question again.
+- An interview is dated on the day that its form was begun, unless the worker types another. An earlier day that they've typed is kept for the next households, until the page is left or reloaded.
 - A date before the year 2000 is refused as a slip.
 - With fewer than five interviews of a kind, its answers are shown as counts, with no percentage or bar.
 - A village's name is unique in its district, ignoring case, stray spaces of any kind and invisible characters. Another spelling or script is another village. A district keeps the spelling that its other villages have.

@@ -7,11 +7,12 @@ import ../../src/interviews { Details }
 import ../../src/villages { ListedVillage }
 import ./wording { Phrase }
 
-// `children` goes under the question about handing out aid.
+// `children` goes under the question about handing out aid. `on.redate` hears a date being typed.
 pub view InterviewFields(
   edit draft: Draft<Details>,
   villages: List<ListedVillage>,
   children: view(),
+  on.redate,
 ) {
   <div class="card stack">
     <div class="place">
@@ -21,7 +22,7 @@ pub view InterviewFields(
         villages={villages}
         on.change={@draft.asker = Draft<Asker>.blank()}
       />
-      <div><label>"Date" <input type="date" value={edit @draft.date} required/></label></div>
+      <div><label>"Date" <input type="date" value={edit @draft.date} required on.change={on.redate()}/></label></div>
     </div>
     <AskerField asker={edit @draft.asker}/>
     children()

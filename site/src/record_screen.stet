@@ -37,6 +37,7 @@ data Round { village_id: Text? = none, asker: Asker? = none, date: time.Date? = 
 
 view RecordForm(villages: List<ListedVillage>, work: Fieldwork) {
   var round = Round {}
+  var chosen_date: time.Date? = none
   var draft = Draft<Details>.blank().preset((edit new) => {
     new.village_id.set(@round.village_id)
     new.date.set(@round.date else calendar.today)
@@ -51,9 +52,15 @@ view RecordForm(villages: List<ListedVillage>, work: Fieldwork) {
     Window.focus("who-asks")
   }
 
+  // A form that's begun before midnight also ends up with an earlier date, which nobody chose.
+  fn note_chosen_date() {
+    typed = @draft.date.value()
+    @chosen_date = if typed != calendar.today { typed } else { none }
+  }
+
   fn move_to_next_household() {
     Details { village_id, asker, date, .. } = @draft.value() else return
-    @round = Round { village_id, asker, date: if date != calendar.today { date } else { none } }
+    @round = Round { village_id, asker, date: if date == @chosen_date { date } else { none } }
     toasts.show("Saved. Ready for the next household.", kind: :success)
     Window.focus("question-enough")
   }
@@ -73,7 +80,7 @@ view RecordForm(villages: List<ListedVillage>, work: Fieldwork) {
         form.reset()
       }
     >
-      <InterviewFields draft={edit @draft} villages={villages}>
+      <InterviewFields draft={edit @draft} villages={villages} on.redate={note_chosen_date()}>
         if (@place, @draft.asker.value()) is (some(known), some(said)) {
           <ChangeOfKind place={known} said={said}/>
         }
