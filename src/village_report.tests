@@ -1,3 +1,4 @@
+import calls
 import test_tabs { css }
 import server/scenarios
 import ./account { coordinator }
@@ -82,5 +83,15 @@ test "a village with no interviews says so, but only to a coordinator" with scen
     expect tab.texts(css(".verdict h2")) == ["Independent visit needed"]
     expect tab.is_visible("Nobody has entered an interview here.")
     expect invited("Asif").0.send(Server.village_report.get(goth)) fails e and e.kind is :forbidden
+  })
+}
+
+test "a coordinator can tell which of two Alis entered the interviews" with scenarios, test_tabs {
+  play(() => {
+    (nadia, _, (khoso, _)) = (coordinator(), invited("Ali"), invited("Khoso"))
+    goth = add_village(nadia, "Goth Sono")
+    _ = khoso.send(Server.account.rename(calls.Edit.of("Khoso", "Ali")))
+    hear(khoso, goth, :independent, "yy yy yy yy yy")
+    expect nadia.open_tab("/villages/{goth}").has_text(css(".workers li"), "khoso@example.com")
   })
 }
