@@ -1,12 +1,13 @@
 import calls
-import test_tabs { css }
+import test_tabs { css, in_row }
 import server/scenarios
-import ./account { coordinator }
+import ./account { UserName, coordinator }
 import ./findings { hear, style_of }
 import ./interviews { Details, answers, day, enter }
 import ./main { play }
 import ./people { invited }
 import ./villages { add_village }
+import ./visits { ask_to_visit }
 
 test "a village's page counts each answer, and draws no bar for too few" with scenarios, test_tabs {
   play(() => {
@@ -93,5 +94,28 @@ test "a coordinator can tell which of two Alis entered the interviews" with scen
     _ = khoso.send(Server.account.rename(calls.Edit.of("Khoso", "Ali")))
     hear(khoso, goth, :independent, "yy yy yy yy yy")
     expect nadia.open_tab("/villages/{goth}").has_text(css(".workers li"), "khoso@example.com")
+  })
+}
+
+test "whatever a worker calls themselves, each row that can be decided on says who it is"
+    with scenarios, test_tabs {
+  play(() => {
+    (nadia, (_, ali_id), (khoso, khoso_id)) = (coordinator(), invited("Ali"), invited("Khoso"))
+    name: UserName = each("Ali", "Ali ", "A\u{200b}li", "Аli", "Zed")
+    _ = khoso.send(Server.account.rename(calls.Edit.of("Khoso", name)))
+    (goth, miro) = (add_village(nadia, "Goth Sono"), add_village(nadia, "Miro Khan"))
+    for id in [ali_id, khoso_id] {
+      nadia.send(Server.distributors.add(goth, id))
+      ask_to_visit(nadia, miro, id)
+    }
+
+    tab = nadia.open_tab("/villages/{goth}")
+    tab.click(in_row("khoso@example.com", css(".workers button")))
+    tab.click("Count as independent")
+    expect nadia.send(Server.village_report.get(goth)).workers.map(it => copy it.id) == [ali_id]
+
+    tab.visit("/villages/{miro}")
+    tab.click(in_row("khoso@example.com", css(".visits button")))
+    expect nadia.send(Server.visits.all()).map(it => copy it.worker_id) == [ali_id]
   })
 }
