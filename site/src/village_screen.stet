@@ -53,10 +53,11 @@ view VillageScreen(id: Text) at "/villages/{id}" in Shell {
         village={@village}
         visits={@visits.filter(visit => visit.village.id == id)}
         listeners={@not_distributors.filter(person => not person.is_disabled)}
+        team={@team}
       />
     </section>
     <section>
-      <Workers village={@village} workers={@report.workers} others={@not_distributors}/>
+      <Workers village={@village} workers={@report.workers} others={@not_distributors} team={@team}/>
     </section>
   </div>
 }

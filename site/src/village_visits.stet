@@ -5,17 +5,18 @@ import ../../src/villages { ListedVillage }
 import ../../src/visits { OpenVisit }
 import ./badges { DueDate }
 import ./calendar
+import ./worker_name { WorkerName }
 import ./worker_select { WorkerSelect }
 
 // `listeners` are the people who could go as independent.
-pub view Visits(village: ListedVillage, visits: List<OpenVisit>, listeners: List<Person>) {
+pub view Visits(village: ListedVillage, visits: List<OpenVisit>, listeners: List<Person>, team: List<Person>) {
   <h2>"Independent visits"</h2>
   if visits.is_empty() { <p class="muted">"Nobody is due to visit."</p> }
   <ul class="list visits">
     for visit in visits key visit.worker_id {
       <li tabindex="-1">
         <div>
-          <b>{visit.worker}</b>
+          <WorkerName id={visit.worker_id} name={visit.worker} team={team}/>
           <small>"{visit.heard} of {least_interviews} households heard"</small>
         </div>
         <DueDate due={visit.due}/>

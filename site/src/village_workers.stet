@@ -7,14 +7,15 @@ import ../../src/people { Person }
 import ../../src/village_report { Worker }
 import ../../src/villages { ListedVillage }
 import ./badges { AskerLabel }
+import ./worker_name { WorkerName }
 import ./worker_select { WorkerSelect }
 
 // `others` are the people who aren't known to have handed out aid here.
-pub view Workers(village: ListedVillage, workers: List<Worker>, others: List<Person>) {
+pub view Workers(village: ListedVillage, workers: List<Worker>, others: List<Person>, team: List<Person>) {
   <h2>"Who asked"</h2>
   if workers.is_empty() { <p class="muted">"Nobody has entered an interview here."</p> }
   <ul class="list workers">
-    for worker in workers { <WorkerRow village={village} worker={worker}/> }
+    for worker in workers { <WorkerRow village={village} worker={worker} team={team}/> }
   </ul>
   if not others.is_empty() {
     // allow(unchecked-edit): This only adds to the list.
@@ -37,7 +38,7 @@ pub view Workers(village: ListedVillage, workers: List<Worker>, others: List<Per
   }
 }
 
-view WorkerRow(village: ListedVillage, worker: Worker) {
+view WorkerRow(village: ListedVillage, worker: Worker, team: List<Person>) {
   live decision = calls.deciding_on(worker.grounds)
 
   // This can make a village satisfied, so it asks first.
@@ -54,7 +55,7 @@ view WorkerRow(village: ListedVillage, worker: Worker) {
 
   <li tabindex="-1">
     <div>
-      <b>{worker.name}</b>
+      <WorkerName id={worker.id} name={worker.name} team={team}/>
       <small>
         "{worker.interviews.with_noun("interview", "interviews")}{reasons(worker.grounds)}"
       </small>

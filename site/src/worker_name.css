@@ -1,0 +1,1 @@
+.address { font-size: 0.875em; overflow-wrap: anywhere }
