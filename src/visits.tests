@@ -151,3 +151,19 @@ test "a village's page has only its own visits, and doesn't offer someone who ha
     expect tab.texts(css("#visits option"))[1..] == ["Bina", "Coordinator"]
   })
 }
+
+test "a visit that's due in another year says which" with scenarios, test_tabs {
+  (due, shown) = each(
+    ("2072-03-08", "By Mar 8, 2072"),
+    ("2028-01-01", "By Jan 1, 2028"),
+    ("2027-12-31", "By Dec 31"),
+  )
+  play(() => {
+    (nadia, (bina, bina_id)) = (coordinator(), invited("Bina"))
+    goth = add_village(nadia, "Goth Sono")
+    ask_to_visit(nadia, goth, bina_id, due)
+    for tab in [bina.open_tab("/"), nadia.open_tab("/"), nadia.open_tab("/villages/{goth}")] {
+      expect tab.is_visible(shown)
+    }
+  })
+}
