@@ -25,9 +25,12 @@ table answer_tone(answer: Answer) -> Literal {
 }
 
 pub view DueDate(due: time.Date) {
+  live shown =
+    if due.year == calendar.today.year { locale.date(due, :month_and_day) } else { locale.date(due) }
+
   if due < calendar.today {
-    <span class="badge danger">"Was due {locale.date(due, :month_and_day)}"</span>
+    <span class="badge danger">"Was due {@shown}"</span>
   } else {
-    <span class="badge">"By {locale.date(due, :month_and_day)}"</span>
+    <span class="badge">"By {@shown}"</span>
   }
 }
