@@ -40,6 +40,7 @@ pub view Workers(village: ListedVillage, workers: List<Worker>, others: List<Per
 
 view WorkerRow(village: ListedVillage, worker: Worker, team: List<Person>) {
   live decision = calls.deciding_on(worker.grounds)
+  live can_be_cleared = worker.grounds.counts_as() is :distributor and not worker.grounds.says_so
 
   // This can make a village satisfied, so it asks first.
   fn unlist() {
@@ -59,19 +60,14 @@ view WorkerRow(village: ListedVillage, worker: Worker, team: List<Person>) {
       <small>
         "{worker.interviews.with_noun("interview", "interviews")}{reasons(worker.grounds)}"
       </small>
-    </div>
-    if worker.grounds.counts_as() is :distributor and not worker.grounds.says_so {
-      if worker.is_me {
-        <span class="muted">"Only another coordinator can take you off the list."</span>
-      } else {
-        <button
-          class="small"
-          aria-label="Take {worker.name} off the list"
-          on.click={await unlist()}
-        >
-          "Take off the list"
-        </button>
+      if @can_be_cleared and worker.is_me {
+        <p class="muted">"Only another coordinator can take you off the list."</p>
       }
+    </div>
+    if @can_be_cleared and not worker.is_me {
+      <button class="small" aria-label="Take {worker.name} off the list" on.click={await unlist()}>
+        "Take off the list"
+      </button>
     }
     <AskerLabel asker={worker.grounds.counts_as()}/>
   </li>
