@@ -3,10 +3,14 @@
 ## Open questions about the spec
 Each has the answer that the app gives today.
 
-- **What if someone listens first, and hands out aid in that village later?** All of their interviews there then count as a distributor's, even the earlier ones. That can waste honest interviews, but it never lets a distributor vouch for a village.
+- **What if someone listens first, and hands out aid in that village later?** All of their interviews there then count as a distributor's, even the earlier ones. That never lets a distributor vouch for a village, but it can set complaints aside. If one listener heard four noes and another five yeses, listing the first turns "Not satisfied" into "Satisfied", since four interviews make no gap. The other choice is to withhold "Satisfied" while distributors mostly hear no.
 - **What if a worker takes back that they handed out aid?** They may correct or delete that interview, but still count as a distributor in its village until a coordinator takes them off the list. So an honest slip needs a coordinator. The other choice lets a distributor make a village satisfied by deleting one interview.
 - **May a coordinator take themselves off the list?** No, it takes another coordinator, since otherwise one who handed out aid could vouch for that village alone. So a team's only coordinator has to appoint a second to clear a slip of their own.
 - **How many independent interviews does "satisfied" take?** The spec only rules out none. The app asks for five, as it does for a gap.
+- **Should more praise to distributors settle "Accounts conflict"?** It does, once the gap is under 25 points, and so does their deleting complaints. The village is then satisfied, though only if the independent interviews alone would make it so.
+- **Should a coordinator see that answers were corrected or deleted?** They don't, unless the interview said that its worker handed out aid. So a listener can delete complaints unnoticed. The other choice is to keep a history, or to lock an interview after a day.
+- **When is a visit over?** Once its worker has entered five interviews there since being asked, even if they're old ones from paper. It opens again, perhaps overdue, if they delete or move interviews and are left with fewer than five, or if it ended because they were a distributor and they stop being one. The other choice is to go by the interviews' dates, and to close a visit for good.
+- **Should a distributor be remembered after their village or invitation is removed?** They aren't. If it's added again, they count as independent until they say so or are listed again.
 - **How large a gap suggests politeness?** 25 points. With five interviews of each kind, one household is 20 points, so one household is never enough. It's a reason to look closer, and not a test of significance.
 - **Should field workers see a village's findings?** They don't, since totals give away what other workers entered.
 - **Do interviews go out of date, as after a second delivery?** They don't. A village's page says when it was last heard independently.
@@ -25,7 +29,7 @@ Each has the answer that the app gives today.
 - An interview has no place for a household's name. Every answer is a choice, and nothing is typed.
 - Every interview is of a village on the list, and says whether its worker also handed out aid there.
 - No interview is dated later than today in Pakistan.
-- An interview is saved once, however often a poor connection sends it.
+- An interview is saved once, however often a poor connection sends it. If the page can't tell whether it was saved, as after a day with no signal, it asks the worker to check.
 
 ### Findings
 - A village is never shown as satisfied on distributors' interviews alone.
@@ -42,11 +46,11 @@ Each has the answer that the app gives today.
 - With fewer than five interviews of a kind, its answers are shown as counts, with no percentage or bar.
 - A village's name is unique in its district, ignoring case, stray spaces of any kind and invisible characters. Another spelling or script is another village. A district keeps the spelling that its other villages have.
 - A village can be removed only while it has no interviews. Its visits and its record of distributors go with it.
-- A visit is done once its worker has entered five interviews there since they were asked. It also ends if they turn out to be a distributor there, or are disabled.
-- A visit that has ended opens again if its worker deletes or moves interviews and is left with fewer than five, or stops counting as a distributor there. One that was called off, or ended because they were disabled, doesn't.
+- A visit also ends if its worker turns out to be a distributor there, or is disabled. One that was called off, or ended because they were disabled, never opens again.
 - Moving an interview to another village takes back what it said about the first. If it said that they handed out aid, they still count as a distributor there.
 - A deleted interview's answers are gone from every finding and log. If it said that its worker handed out aid, coordinators still see that.
 - A visit can't be asked for by a day that has passed. One that's late stays open, marked as overdue. Asking the same person again only moves its date.
+- People may share a name. A village's page gives their addresses too, but the log and the findings don't.
 - A disabled worker's interviews stay, and still count.
 - A coordinator can enter interviews and be asked to visit, like anyone else.
 - A search of the log is refused if it's over 1,000 bytes. Every village can be ticked in its filter at once.
