@@ -38,7 +38,7 @@ The rules about what no mutation does are in src/state.stet. They cover mutation
 - A village's needs, the date that it was last heard, who is shown as having asked there, and a worker's own totals. So are accounts, invitations and unique village names.
 - Nothing about the page is proved. The tests read its figures back, and try lost replies, stale screens, races and crashes.
 - src/routes.tests plays generated entries, corrections, deletions, listings and visits on the server and on a plain model, and compares what each person is sent.
-- test/full_season.py enters 6,000 interviews in 300 villages into the built server, corrects and deletes some, and lists and unlists distributors. After each stage it compares every finding, the spreadsheet and each person's whole log with a separate calculation. It also sends the log the longest queries that it can.
+- test/full_season.py enters 6,000 interviews in 300 villages into the built server, corrects and deletes some, and lists and unlists distributors. After each stage it compares every finding, the spreadsheet and each person's whole log with a separate calculation. It also checks that the log can be filtered by every village at once, and that it refuses far longer queries.
 
 ## Finding your way
 src/state.stet has the saved data and its rules, and src/access.stet says who may read what. src/counting.stet sorts interviews into the two kinds, and share/comparison.stet judges the totals. src/plainly.stet says what the saved rows mean, for the claims, and src/privacy.stet has the privacy proofs. Most other files in src/ export what the screens in site/src/ call.
