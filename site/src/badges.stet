@@ -25,8 +25,11 @@ table answer_tone(answer: Answer) -> Literal {
 }
 
 pub view DueDate(due: time.Date) {
-  live shown =
-    if due.year == calendar.today.year { locale.date(due, :month_and_day) } else { locale.date(due) }
+  live shown = if due.year == calendar.today.year {
+    locale.date(due, :month_and_day)
+  } else {
+    locale.date(due)
+  }
 
   if due < calendar.today {
     <span class="badge danger">"Was due {@shown}"</span>

@@ -22,7 +22,11 @@ pub view InterviewFields(
         villages={villages}
         on.change={@draft.asker = Draft<Asker>.blank()}
       />
-      <div><label>"Date" <input type="date" value={edit @draft.date} required on.change={on.redate()}/></label></div>
+      <div>
+        <label>
+          "Date" <input type="date" value={edit @draft.date} required on.change={on.redate()}/>
+        </label>
+      </div>
     </div>
     <AskerField asker={edit @draft.asker}/>
     children()

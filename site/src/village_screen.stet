@@ -57,7 +57,12 @@ view VillageScreen(id: Text) at "/villages/{id}" in Shell {
       />
     </section>
     <section>
-      <Workers village={@village} workers={@report.workers} others={@not_distributors} team={@team}/>
+      <Workers
+        village={@village}
+        workers={@report.workers}
+        others={@not_distributors}
+        team={@team}
+      />
     </section>
   </div>
 }

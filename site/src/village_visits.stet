@@ -9,7 +9,12 @@ import ./worker_name { WorkerName }
 import ./worker_select { WorkerSelect }
 
 // `listeners` are the people who could go as independent.
-pub view Visits(village: ListedVillage, visits: List<OpenVisit>, listeners: List<Person>, team: List<Person>) {
+pub view Visits(
+  village: ListedVillage,
+  visits: List<OpenVisit>,
+  listeners: List<Person>,
+  team: List<Person>,
+) {
   <h2>"Independent visits"</h2>
   if visits.is_empty() { <p class="muted">"Nobody is due to visit."</p> }
   <ul class="list visits">

@@ -11,11 +11,18 @@ import ./worker_name { WorkerName }
 import ./worker_select { WorkerSelect }
 
 // `others` are the people who aren't known to have handed out aid here.
-pub view Workers(village: ListedVillage, workers: List<Worker>, others: List<Person>, team: List<Person>) {
+pub view Workers(
+  village: ListedVillage,
+  workers: List<Worker>,
+  others: List<Person>,
+  team: List<Person>,
+) {
   <h2>"Who asked"</h2>
   if workers.is_empty() { <p class="muted">"Nobody has entered an interview here."</p> }
   <ul class="list workers">
-    for worker in workers { <WorkerRow village={village} worker={worker} team={team}/> }
+    for worker in workers {
+      <WorkerRow village={village} worker={worker} team={team}/>
+    }
   </ul>
   if not others.is_empty() {
     // allow(unchecked-edit): This only adds to the list.
