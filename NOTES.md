@@ -1,27 +1,14 @@
 # Notes
 
 ## Open questions about the spec
-Each has the answer that the app gives today.
-
-- **What if someone listens first, and hands out aid in that village later?** All of their interviews there then count as a distributor's, even the earlier ones. That never lets a distributor vouch for a village, but it can set complaints aside. If one listener heard four noes and another five yeses, listing the first turns "Not satisfied" into "Satisfied", since four interviews make no gap. The other choice is to withhold "Satisfied" while distributors mostly hear no.
-- **What if a worker takes back that they handed out aid?** They may correct or delete that interview, but still count as a distributor in its village until a coordinator takes them off the list. So an honest slip needs a coordinator. The other choice lets a distributor make a village satisfied by deleting one interview.
-- **May a coordinator take themselves off the list?** No, it takes another coordinator, since otherwise one who handed out aid could vouch for that village alone. So a team's only coordinator has to appoint a second to clear a slip of their own.
-- **How many independent interviews does "satisfied" take?** The spec only rules out none. The app asks for five, as it does for a gap.
-- **Should more praise to distributors settle "Accounts conflict"?** It does, once the gap is under 25 points, and so does their deleting complaints. The village is then satisfied, though only if the independent interviews alone would make it so.
-- **Should a coordinator see that answers were corrected or deleted?** They don't, unless the interview said that its worker handed out aid. So a listener can delete complaints unnoticed. The other choice is to keep a history, or to lock an interview after a day.
-- **When is a visit over?** Once its worker has entered five interviews there since being asked, even if they're old ones from paper. It opens again, perhaps overdue, if they delete or move interviews and are left with fewer than five, or if it ended because they were a distributor and they stop being one. The other choice is to go by the interviews' dates, and to close a visit for good.
-- **Should a distributor be remembered after their village or invitation is removed?** They aren't. If it's added again, they count as independent until they say so or are listed again.
-- **How large a gap suggests politeness?** 25 points. With five interviews of each kind, one household is 20 points, so one household is never enough. It's a reason to look closer, and not a test of significance.
-- **Should field workers see a village's findings?** They don't, since totals give away what other workers entered.
-- **Do interviews go out of date, as after a second delivery?** They don't. A village's page says when it was last heard independently.
-- **Is the Roman Urdu wording right?** No native speaker has checked it, and there's no Sindhi, Saraiki, Balochi or Pashto.
+There are none.
 
 ## Rules that must always hold
 
 ### Who may see and do what
 - A visitor can only sign in or choose a password. Nobody joins without a coordinator's invitation.
 - A field worker can read only the interviews that they entered, and learns nothing about anyone else's. They also see the list of villages, the visits that they've been asked to make, and where they count as a distributor.
-- A coordinator can read every interview, and sees the findings.
+- A coordinator can read every interview, and sees the findings. A field worker doesn't see them, since totals give away what others entered.
 - Nobody can enter an interview in someone else's name. Only the person who entered one can correct or delete it, so not even a coordinator can improve an answer.
 - Only a coordinator manages villages and people, lists someone as a distributor, or asks for a visit.
 
@@ -33,11 +20,22 @@ Each has the answer that the app gives today.
 
 ### Findings
 - A village is never shown as satisfied on distributors' interviews alone.
+- A village is never "Satisfied" while at least two households, and at least half of those that spoke to distributors, didn't say yes to the same question.
 - A gap is reported only with five interviews of each kind, from that same village.
-- Someone who handed out aid in a village never counts as independent there. It's enough that one of their interviews there says so, or that a coordinator has listed them. Neither can overrule the other.
+- Someone who handed out aid in a village never counts as independent there, even for the interviews that they did beforehand. It's enough that one of their interviews there says so, or that a coordinator has listed them. Neither can overrule the other.
 - No correction or deletion turns a distributor into an independent listener. Only a coordinator can, never for themselves, and only once none of that worker's interviews there says that they handed out aid.
 - A coordinator who takes someone off the list is shown every reason that they're on it, and is stopped if those have changed since.
+
+### Complaints
+A complaint is an interview with no or partly to either question. It's *taken back* when its worker deletes it, moves it to another village, or changes a no or partly to yes.
+- No complaint leaves a village, or has a no or partly turned into yes, without coordinators seeing it counted.
+- Each such deletion or saved correction counts once, against that worker in the village where the complaint was, however often a poor connection sends it.
+- Nothing lowers a count, short of removing the village.
+- Field workers see no such counts, not even their own.
+
+### Visits
 - Nobody is asked for an independent visit to a village where they handed out aid.
+- No interview dated before a visit was asked for counts towards it. That goes by the day in Pakistan.
 
 ## Other rules that a user would notice
 - The next household starts with the same village and answer about handing out aid. Choosing another village asks that question again.
@@ -45,11 +43,19 @@ Each has the answer that the app gives today.
 - A date before the year 2000 is refused as a slip.
 - With fewer than five interviews of a kind, its answers are shown as counts, with no percentage or bar.
 - A village's name is unique in its district, ignoring case, stray spaces of any kind and invisible characters. Another spelling or script is another village. A district keeps the spelling that its other villages have.
-- A village can be removed only while it has no interviews. Its visits and its record of distributors go with it.
+- A village can be removed only while it has no interviews. Its visits, its record of distributors and its counts of complaints taken back go with it.
+- Withdrawing an invitation forgets where that person was listed. If they or a removed village are added again, a distributor counts as independent until they say so or are listed again.
+- A team's only coordinator has to appoint a second to be taken off the list.
+- A visit is over once its worker has five interviews there that were entered after the asking, and are dated that day or later. A corrected date counts as corrected. Other interviews still count in the findings.
+- A visit opens again, perhaps overdue, if it's left with fewer than five, or if it ended because its worker was a distributor and they stop being one.
 - A visit also ends if its worker turns out to be a distributor there, or is disabled. One that was called off, or ended because they were disabled, never opens again.
 - Moving an interview to another village takes back what it said about the first. If it said that they handed out aid, they still count as a distributor there.
-- A deleted interview's answers are gone from every finding and log. If it said that its worker handed out aid, coordinators still see that.
-- A visit can't be asked for by a day that has passed. One that's late stays open, marked as overdue. Asking the same person again only moves its date.
+- A deleted interview's answers are gone from every finding and log. If it said that its worker handed out aid, or was a complaint, coordinators still see that. There's no other history of corrections.
+- Under "Who asked", a village's page shows how many complaints each worker took back, and the day of the last in Pakistan. They stay in that list with no interviews left. The village's card shows the total, unless that's zero, and the spreadsheet doesn't.
+- The correction screen tells the worker that coordinators see when a complaint is taken back.
+- More praise to distributors, or their taking complaints back, may settle "Accounts conflict". The village is then satisfied only if the independent interviews alone would make it so.
+- Interviews don't go out of date, even after a second delivery. A village's page says when it was last heard independently.
+- A visit can't be asked for by a day that has passed. One that's late stays open, marked as overdue. Asking the same person again while it's open only moves its due date.
 - People may share a name. A village's page gives their addresses too, but the log and the findings don't.
 - A disabled worker's interviews stay, and still count.
 - A coordinator can enter interviews and be asked to visit, like anyone else.

@@ -7,7 +7,7 @@ A flood relief feedback log. Field workers in Pakistan ask households whether su
 Open http://127.0.0.1:8081 and sign in as that coordinator. Add villages, and invite field workers under People. `stet run` prints their invitations in place of mailing them. The server also starts with no settings, but then nobody can sign in. It needs Node 22.15 or later, and `stet test --scripts` also needs Python 3 and Chromium.
 
 ## How a village is judged
-The first row that fits applies. A gap is the percentage who said yes to distributors, less the percentage who said yes to independent listeners. It takes five interviews of each kind, and "partly" isn't a yes.
+The first row that fits applies. A gap is the percentage who said yes to distributors, less the percentage who said yes to independent listeners. It takes five interviews of each kind, and "partly" isn't a yes. One household in five is 20 points, so one is never enough for 25. A wide gap is a reason to look closer, and not a test of significance.
 
 | Finding | When |
 |-|-|
@@ -19,7 +19,9 @@ The first row that fits applies. A gap is the percentage who said yes to distrib
 
 Someone is a distributor in a village if one of their interviews there says so, or a coordinator has listed them. Correcting or deleting that interview doesn't undo it: they stay a distributor until a coordinator takes them off the list, on the village's page. Nobody can do that for themselves.
 
-The app can't tell if a distributor never says that they are one, and no coordinator lists them. Nor can it tell if a household is entered twice. NOTES.md has the open questions and the other rules.
+The app can't tell if a distributor never says that they are one, and no coordinator lists them. Nor can it tell if a household is entered twice. NOTES.md has the other rules.
+
+The questions' Roman Urdu is unchecked: no native speaker has read it. There's no Sindhi, Saraiki, Balochi or Pashto.
 
 ## What's proved
 `stet prove` shows these for every input, in calls that don't panic. It takes Stet's own store and sign-in on trust, and stops at the server's reply.
