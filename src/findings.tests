@@ -2,6 +2,7 @@ import test_tabs { BrowserTab, css }
 import server/scenarios { TestClient, becomes_true }
 import ../share/survey { Answer, Asker }
 import ./account { coordinator }
+import ./distributors { unlist }
 import ./interviews { answers, enter }
 import ./main { play }
 import ./people { invited }
@@ -112,5 +113,26 @@ test "a field worker is refused the findings, and a new coordinator is told how 
     expect asif.send(Server.findings.all()) fails e and e.kind is :forbidden
     expect asif.open_tab("/findings").is_visible("Back to the start")
     expect coordinator().open_tab("/").is_visible("Add villages")
+  })
+}
+
+// ## Complaints to a few distributors
+
+test "complaints stay in sight when their listener is listed as a distributor"
+    with scenarios, test_tabs {
+  play(() => {
+    (nadia, (asif, _), (chandni, chandni_id)) = (coordinator(), invited("Asif"), invited("Chandni"))
+    johi = add_village(nadia, "Johi")
+    hear(chandni, johi, :independent, "nn nn nn nn")
+    hear(asif, johi, :independent, "yy yy yy yy yy")
+    expect names_under(nadia.open_tab("/"), "unsatisfied") == ["Johi"]
+
+    nadia.send(Server.distributors.add(johi, chandni_id))
+    expect names_under(nadia.open_tab("/"), "conflicting") == ["Johi"]
+    expect nadia.get("/findings.csv").body.replace(`"`, "").lines()[1]
+      == "Johi,Dadu,Accounts conflict,4,5,,100,,,100,"
+
+    unlist(nadia, johi, chandni_id)
+    expect names_under(nadia.open_tab("/"), "unsatisfied") == ["Johi"]
   })
 }
