@@ -67,5 +67,6 @@ pub spec fn is_right(db: State, found: VillageFinding) -> Bool {
     and counting.adds_up(shown.independent, plainly.heard(db, id, :independent))
     and shown == comparison.compare(shown.distributors, shown.independent)
     and (shown.finding is not :satisfied or plainly.is_vouched_for(db, id))
+    and (shown.finding is not :satisfied or not plainly.complains_to_distributors(db, id))
     and (shown.gap is not none) == plainly.has_five_of_each(db, id)
 }

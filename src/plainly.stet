@@ -61,6 +61,16 @@ pub spec fn is_vouched_for(db: State, village_id: Text) -> Bool {
     and 5 * to_listeners.count(it => it.interview.fair == :yes) >= 4 * to_listeners.size
 }
 
+// Whether at least two households, and at least half of those that spoke to distributors, didn't
+// say yes to the same question.
+pub spec fn complains_to_distributors(db: State, village_id: Text) -> Bool {
+  to_distributors = heard(db, village_id, :distributor)
+  not_enough = to_distributors.count(it => it.interview.enough != :yes)
+  not_fair = to_distributors.count(it => it.interview.fair != :yes)
+  (not_enough >= 2 and 2 * not_enough >= to_distributors.size)
+    or (not_fair >= 2 and 2 * not_fair >= to_distributors.size)
+}
+
 pub spec fn has_five_of_each(db: State, village_id: Text) -> Bool {
   heard(db, village_id, :distributor).size >= 5 and heard(db, village_id, :independent).size >= 5
 }
