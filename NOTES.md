@@ -42,6 +42,7 @@ A complaint is an interview with no or partly to either question. It's *taken ba
 - An interview is dated on the day that its form was begun, unless the worker types another. An earlier day that they've typed is kept for the next households, until the page is left or reloaded.
 - A date before the year 2000 is refused as a slip.
 - With fewer than five interviews of a kind, its answers are shown as counts, with no percentage or bar.
+- If accounts conflict with no gap, the village's card and page give the counts for each question that caused it. Nothing said of that village speaks of points, including its heading on Findings.
 - A village's name is unique in its district, ignoring case, stray spaces of any kind and invisible characters. Another spelling or script is another village. A district keeps the spelling that its other villages have.
 - A village can be removed only while it has no interviews. Its visits, its record of distributors and its counts of complaints taken back go with it.
 - Withdrawing an invitation forgets where that person was listed. If they or a removed village are added again, a distributor counts as independent until they say so or are listed again.

@@ -15,9 +15,12 @@ The first row that fits applies. A gap is the percentage who said yes to distrib
 | Praise may be politeness | The gap on either question is 25 points or more |
 | Not satisfied | On either question, fewer than four in five told independent listeners yes |
 | Accounts conflict | The gap on either question is 25 points or more the other way |
+| Accounts conflict, with no gap | Two to four households spoke to distributors, and on either question at least two, and at least half, answered no or partly |
 | Satisfied | Otherwise |
 
 Someone is a distributor in a village if one of their interviews there says so, or a coordinator has listed them. Correcting or deleting that interview doesn't undo it: they stay a distributor until a coordinator takes them off the list, on the village's page. Nobody can do that for themselves.
+
+Listing someone can still set aside a single complaint, or a minority among many, since their interviews no longer count as independent.
 
 The app can't tell if a distributor never says that they are one, and no coordinator lists them. Nor can it tell if a household is entered twice. NOTES.md has the other rules.
 
@@ -25,7 +28,7 @@ The questions' Roman Urdu is unchecked: no native speaker has read it. There's n
 
 ## What's proved
 `stet prove` shows these for every input, in calls that don't panic. It takes Stet's own store and sign-in on trust, and stops at the server's reply.
-- **Findings.** What's sent for the findings and for a village's page counts all of that village's saved interviews, each under the right kind, and follows the table above. So a village is satisfied only with five independent interviews, of which four in five say yes to each question, and has a gap exactly when it has five of each kind. The findings have each village once. The spreadsheet's rows have the same figures, but its headings and writing it as CSV are only tested.
+- **Findings.** What's sent for the findings and for a village's page counts all of that village's saved interviews, each under the right kind, and follows the table above. So a village is satisfied only with five independent interviews, of which four in five say yes to each question, and never while at least two households, and at least half of those that spoke to distributors, didn't say yes to the same question. It has a gap exactly when it has five of each kind. The findings have each village once. The spreadsheet's rows have the same figures, but its headings and writing it as CSV are only tested.
 - **Distributors.** No mutation by a field worker turns a distributor into an independent listener, and none by a coordinator does that for themselves, short of removing a village that has no interviews. A village's report gives each reason that a worker counts as a distributor, and unlisting succeeds exactly when those are as the coordinator saw them, and are someone else's. Listing, unlisting, withdrawing or disabling someone leaves everyone else's listings and visits alone, as does correcting or deleting an interview, and removing a village leaves other villages'. Entering an interview, adding or renaming a village, inviting or renaming a person and changing a role touch no listing or visit. A coordinator's mutation that's added later needs its own such claim.
 - **Visits.** No mutation asks someone to visit a village where they're a distributor, and the list of open visits never has one. Asking for a visit or calling it off changes only that one. That the coordinator's list misses no visit is only tested.
 - **Privacy.** A field worker gets the same replies whatever anyone else has entered, and whoever else is a distributor or is due to visit. That covers the log and its total, their own totals and visits, the villages, their name, and opening, entering, correcting or deleting an interview, with each refusal. It doesn't cover how long a reply takes, an interview's random id, signing in, passwords, the notices that refresh a page, or an export that's added later.

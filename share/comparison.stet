@@ -34,6 +34,10 @@ pub fn Tally.percent_yes(self, question: Question) -> Int? {
     -@interviews < 2 * (percent * @interviews - 100 * said_yes) <= @interviews
   }
 
+  // So if half of five or more complain to distributors, and listeners hear yes, the gap is wide.
+  claim if result is some(percent) and 2 * said_yes <= @interviews { percent <= 50 }
+  claim if result is some(percent) and 5 * said_yes >= 4 * @interviews { percent >= 80 }
+
   if @interviews < least_interviews { return none }
   Int((200 * i128(@counts(question).yes) + @interviews) / (2 * @interviews))
 }
@@ -41,6 +45,12 @@ pub fn Tally.percent_yes(self, question: Question) -> Int? {
 // Whether at least four in five said yes to each question.
 fn Tally.is_content(self) -> Bool {
   5 * @enough.yes >= 4 * @interviews and 5 * @fair.yes >= 4 * @interviews
+}
+
+// How many households answered no or partly, if that's at least two and at least half of them.
+pub fn Tally.common_complaints(self, question: Question) -> Int? {
+  complaints = @interviews - @counts(question).yes
+  if complaints >= 2 and 2 * complaints >= @interviews { complaints } else { none }
 }
 
 // How many points more often distributors heard yes. It's the difference between the two rounded
@@ -93,15 +103,20 @@ pub fn compare(distributors: Tally, independent: Tally) -> Comparison {
   spec is_worse = result.gap is some(gap) and (gap.enough <= -25 or gap.fair <= -25)
   spec most_said_yes = 5 * independent.enough.yes >= 4 * independent.interviews
     and 5 * independent.fair.yes >= 4 * independent.interviews
+  spec fewest_yeses = min(distributors.enough.yes, distributors.fair.yes)
+  spec few_complain = distributors.interviews < 5
+    and distributors.interviews - fewest_yeses >= 2
+    and 2 * fewest_yeses <= distributors.interviews
   claim (result.finding is :visit_needed) == not is_heard
   claim (result.finding is :polite) == is_rosier
   claim (result.finding is :unsatisfied) == (is_heard and not is_rosier and not most_said_yes)
-  claim (result.finding is :conflicting) == (not is_rosier and most_said_yes and is_worse)
+  claim (result.finding is :conflicting)
+    == (is_heard and not is_rosier and most_said_yes and (is_worse or few_complain))
   claim (result.finding is :satisfied)
-    == (is_heard and not is_rosier and most_said_yes and not is_worse)
+    == (is_heard and not is_rosier and most_said_yes and not is_worse and not few_complain)
 
   gap = gap_between(distributors, independent)
-  Comparison { distributors, independent, gap, finding: judge(independent, gap) }
+  Comparison { distributors, independent, gap, finding: judge(distributors, independent, gap) }
 }
 
 fn gap_between(distributors: Tally, independent: Tally) -> Gap? {
@@ -111,11 +126,14 @@ fn gap_between(distributors: Tally, independent: Tally) -> Gap? {
   }
 }
 
-fn judge(independent: Tally, gap: Gap?) -> Finding {
+fn judge(distributors: Tally, independent: Tally, gap: Gap?) -> Finding {
   if independent.interviews < least_interviews { return :visit_needed }
   if gap is some(points) and points.widest() >= wide_gap { return :polite }
   if not independent.is_content() { return :unsatisfied }
   if gap is some(points) and min(points.enough, points.fair) <= -wide_gap { return :conflicting }
+
+  // Too few for a gap can still be enough to believe.
+  if Question.all.any(it => distributors.common_complaints(it) is not none) { return :conflicting }
   :satisfied
 }
 

@@ -136,3 +136,64 @@ test "complaints stay in sight when their listener is listed as a distributor"
     expect names_under(nadia.open_tab("/"), "unsatisfied") == ["Johi"]
   })
 }
+
+test "with no gap, the card and the page give the reason in counts, and never in points"
+    with scenarios, test_tabs {
+  play(() => {
+    tab = surveyed([
+      ("Johi", "nn nn nn nn", "yy yy yy yy yy"),
+      ("Kakar", "yp nn yy", "yy yy yy yy yy"),
+    ]).open_tab("/")
+    in_johi: List<Text> = [
+      "Enough: 4 of 4 households didn't tell distributors yes.",
+      "Fair: 4 of 4 households didn't tell distributors yes.",
+    ]
+    expect tab.texts(css("#conflicting li:first-child .conflict")) == in_johi
+    expect tab.texts(css("#conflicting li:last-child .conflict"))
+      == ["Fair: 2 of 3 households didn't tell distributors yes."]
+    expect not tab.screen().contains("point") and tab.count(css(".point.distributor")) == 0
+
+    tab.click("Johi")
+    expect tab.texts(css(".verdict h2")) == ["Accounts conflict"]
+    expect tab.texts(css(".conflict")) == in_johi
+    expect not tab.screen().contains("point") and tab.count(css(".point.distributor")) == 0
+    expect tab.count(css(".bar")) == 2
+      and tab.texts(css(".answers p")) == ["So far 4 no", "So far 4 no"]
+  })
+}
+
+test "points are only spoken of where there's a gap, and counts only where they're the reason"
+    with scenarios, test_tabs {
+  play(() => {
+    tab = surveyed([
+      ("Dera", "nn nn nn yy yy", "yy yy yy yy yy"),
+      ("Johi", "ny ny", "yy yy yy yy yy"),
+      ("Warah", "nn nn nn nn", "yy yy yy ny ny"),
+    ]).open_tab("/")
+    expect tab.texts(css("#conflicting hgroup p"))
+      == ["Independent listeners hear yes, but distributors hear complaints."]
+    expect tab.texts(css(".conflict"))
+      == ["Enough: 2 of 2 households didn't tell distributors yes."]
+    tab.click("Dera")
+    expect tab.has_text(css(".verdict"), "distributors hear it at least 25 points less often")
+  })
+}
+
+test "it takes two households, and half of the distributors', on the same question" with scenarios {
+  praise = "yy yy yy yy yy"
+  play(() => {
+    found = surveyed([
+      ("A", "nn", praise),
+      ("B", "ny yn", praise),
+      ("C", "yp yn", praise),
+      ("D", "ny ny yy yy", praise),
+      ("E", "ny ny yy yy yy yy yy yy yy", praise),
+      ("F", "nn nn nn nn", "yy yy yy yy"),
+      ("G", "nn nn nn nn", "yy yy yy ny ny"),
+    ]).send(Server.findings.all())
+    expect found.map(it => it.comparison.finding) == [
+      :satisfied, :satisfied, :conflicting, :conflicting, :satisfied, :visit_needed, :unsatisfied,
+    ]
+    expect found.filter_map(it => it.comparison.gap) == [comparison.Gap { enough: -22, fair: 0 }]
+  })
+}

@@ -65,8 +65,8 @@ pub spec fn is_vouched_for(db: State, village_id: Text) -> Bool {
 // say yes to the same question.
 pub spec fn complains_to_distributors(db: State, village_id: Text) -> Bool {
   to_distributors = heard(db, village_id, :distributor)
-  not_enough = to_distributors.count(it => it.interview.enough != :yes)
-  not_fair = to_distributors.count(it => it.interview.fair != :yes)
+  not_enough = to_distributors.size - to_distributors.count(it => it.interview.enough == :yes)
+  not_fair = to_distributors.size - to_distributors.count(it => it.interview.fair == :yes)
   (not_enough >= 2 and 2 * not_enough >= to_distributors.size)
     or (not_fair >= 2 and 2 * not_fair >= to_distributors.size)
 }

@@ -70,7 +70,13 @@ fn Model.finding(self, place: Place) -> Finding {
 
   if gaps.any(gap => gap >= 25.0) { return :polite }
   if shares_of_yes(others).any(share => share < 80.0) { return :unsatisfied }
-  if gaps.any(gap => gap <= -25.0) { :conflicting } else { :satisfied }
+  if gaps.any(gap => gap <= -25.0) { return :conflicting }
+  complaints = [theirs.count(it => it.enough is not :yes), theirs.count(it => it.fair is not :yes)]
+  if complaints.any(count => count >= 2 and count >= theirs.size - count) {
+    :conflicting
+  } else {
+    :satisfied
+  }
 }
 
 // How many households they've heard on their visit, or none if it isn't open.
@@ -245,6 +251,8 @@ test "a village goes through every finding, and a visit that has ended opens aga
     :ask(:bina, :goth),
     :enter_five(:bina, praise),  // satisfied, and her visit is done
     :enter_five(:asif, Said { ..handing_out, enough: :partly }),  // conflicting
+    :delete(:asif),  // still conflicting, with no gap
+    :enter_one(:asif, Said { ..handing_out, enough: :partly }),
     :delete(:bina),  // a visit is needed, and hers is open again
     :list(:bina, :goth),
     :unlist(:bina, :goth),

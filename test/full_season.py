@@ -108,7 +108,10 @@ def expected(theirs, others):
         return "polite", gap
     if any(share(others, question) < Fraction(4, 5) for question in QUESTIONS):
         return "unsatisfied", gap
-    return "conflicting" if gap and min(gap.values()) <= -25 else "satisfied", gap
+    if gap and min(gap.values()) <= -25:
+        return "conflicting", gap
+    complaints = max(sum(details[question] != "yes" for details in theirs) for question in QUESTIONS)
+    return "conflicting" if complaints >= max(2, len(theirs) / 2) else "satisfied", gap
 
 
 def timed(client, export, **arguments):

@@ -6,7 +6,7 @@ import ../../src/visits { OpenVisit }
 import ./badges { AskerMark, DueDate }
 import ./gap_chart { GapChart, Legend, Progress }
 import ./layout { Shell }
-import ./verdicts
+import ./verdicts { ConflictInCounts }
 
 view FindingsScreen(edit district: Text = "") at "/findings" in Shell {
   live everywhere = await Server.findings.all()
@@ -89,7 +89,7 @@ view Group(finding: Finding, villages: List<VillageFinding>, visits: List<OpenVi
         <Icon name={verdicts.icon(finding)} class={verdicts.tone(finding)}/>
         {finding.title()}
       </h2>
-      <p>{verdicts.meaning(finding)}</p>
+      <p>{verdicts.meaning(finding, villages.all(it => it.comparison.gap is not none))}</p>
     </hgroup>
     <ul class="villages">
       for found in villages key found.village.id {
@@ -116,6 +116,7 @@ view VillageCard(found: VillageFinding, visits: List<OpenVisit>) {
       <Planned village_id={found.village.id} visits={visits}/>
     } else {
       <GapChart comparison={@comparison}/>
+      <ConflictInCounts comparison={@comparison}/>
       <p class="counts">
         <span class="asker">
           <AskerMark asker={:distributor}/>"{@comparison.distributors.interviews} by distributors"

@@ -5,7 +5,7 @@ import ../../share/comparison { Comparison, least_interviews }
 import ../../src/village_report { VillageReport }
 import ./gap_chart { GapChart, Legend, Progress }
 import ./layout { Shell }
-import ./verdicts
+import ./verdicts { ConflictInCounts }
 import ./village_answers { Answers, Needs }
 import ./village_editor { VillageEditor }
 import ./village_visits { Visits }
@@ -76,7 +76,8 @@ view Verdict(report: VillageReport) {
       <h2 class={verdicts.tone(@finding)}>
         <Icon name={verdicts.icon(@finding)}/>{@finding.title()}
       </h2>
-      <p>{verdicts.meaning(@finding)}</p>
+      <p>{verdicts.meaning(@finding, @comparison.gap is not none)}</p>
+      <ConflictInCounts comparison={@comparison}/>
       if report.last_independent is some(date) {
         <p class="muted">"Last heard independently on {locale.date(date)}."</p>
       }
