@@ -77,6 +77,12 @@ pub spec fn has_five_of_each(db: State, village_id: Text) -> Bool {
 
 // Whether all that's recorded about this worker in this village is the same in both.
 pub spec fn agree_on(one: State, other: State, posting: Posting) -> Bool {
+  agree_but_for_counts(one, other, posting)
+    and identical(one.taken_back.row(posting), other.taken_back.row(posting))
+}
+
+// The same, leaving out how many complaints they've taken back.
+pub spec fn agree_but_for_counts(one: State, other: State, posting: Posting) -> Bool {
   identical(one.distributors.row(posting), other.distributors.row(posting))
     and identical(one.retractions.row(posting), other.retractions.row(posting))
     and identical(one.visits.row(posting), other.visits.row(posting))

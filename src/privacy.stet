@@ -20,7 +20,7 @@ import ./villages
 import ./visits
 
 // The stores may differ in any number of other people's interviews, listings, retractions and
-// visits.
+// visits, and in anyone's count of complaints taken back, including this worker's own.
 spec fn look_alike(user: User, one: State, other: State) -> Bool {
   user.role < Role.coordinator.rank()
     and identical(one.names, other.names)
@@ -29,7 +29,7 @@ spec fn look_alike(user: User, one: State, other: State) -> Bool {
       identical(own_row(one, user.id, id), own_row(other, user.id, id))
     })
     and every posting: Posting {
-      posting.1 != user.id or plainly.agree_on(one, other, posting)
+      posting.1 != user.id or plainly.agree_but_for_counts(one, other, posting)
     }
 }
 

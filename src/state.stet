@@ -56,6 +56,9 @@ pub type Posting = (Text, Text)
 // A coordinator's request that a worker go to a village and listen.
 pub data Visit { due: time.Date, asked_at: Moment }
 
+// How many complaints a worker has taken back in a village. NOTES.md says what that means.
+pub data TakenBack { count: Int, last_at: Moment }
+
 pub type Names = store.Table<Text, UserName>
 pub type Villages = store.Table<Text, Village, store.InMemory, VillageIndexes>
 
@@ -73,6 +76,7 @@ pub type State {
   // Those who said so in an interview that they've since corrected or deleted, and when they did.
   pub retractions: store.Table<Posting, Moment> = store.Table(),
   pub visits: store.Table<Posting, Visit> = store.Table(),
+  pub taken_back: store.Table<Posting, TakenBack> = store.Table(),
 }
 
 pub State is store.Tables
@@ -96,7 +100,7 @@ pub State is saved_state.Stored {
   // This runs after every change, and nothing is saved if a rule is broken. A `proved require`
   // line has `stet prove` show that no mutation can break the rule above it.
   fn rules(before: State, after: State, edit tx: saved_state.Tx) {
-    State { names, villages, interviews, distributors, retractions, visits } = after
+    State { names, villages, interviews, distributors, retractions, visits, taken_back } = after
     is_coordinator = tx.role >= Role.coordinator.rank()
 
     only_own_name = names.all_changes(before.names, (user_id, _, _) => user_id == tx.user_id)
@@ -150,6 +154,26 @@ pub State is saved_state.Stored {
       }
     }
 
+    complaints_are_counted = interviews.all_changes(before.interviews, (_, was, now) => {
+      posting = lost_complaint(was, now) else return true
+      (taken_back.get(posting)?.count else 0) > (before.taken_back.get(posting)?.count else 0)
+    })
+
+    kept_complaints =
+      tx.keeps_rule("a complaint that's taken back is counted", complaints_are_counted)
+    proved require kept_complaints
+
+    counts_only_rise = taken_back.all_changes(before.taken_back, (posting, was, now) => {
+      counted = now else return not villages.has(posting.0)
+      posting.1 == tx.user_id and counted.count > (was?.count else 0)
+    })
+
+    kept_counts = tx.keeps_rule(
+      "a count of complaints taken back only rises, by its own worker, until its village goes",
+      counts_only_rise,
+    )
+    proved require kept_counts
+
     visits_are_managed = visits.all_changes(before.visits, (_, _, _) => is_coordinator)
     kept_visits = tx.keeps_rule("only a coordinator asks for a visit", visits_are_managed)
     proved require kept_visits
@@ -178,7 +202,7 @@ pub State is saved_state.Stored {
 
   // These are true of all the rows, so a new release also tests them on the rows that it finds.
   fn invariants(before: State, after: State, edit checks: saved_state.Checks) {
-    State { villages, interviews, distributors, retractions, visits, .. } = after
+    State { villages, interviews, distributors, retractions, visits, taken_back, .. } = after
 
     are_of_villages = interviews.all_new_values(
       before.interviews,
@@ -197,9 +221,14 @@ pub State is saved_state.Stored {
       and visits.all_changes(before.visits, (posting, _, visit) => {
         visit is none or villages.has(posting.0)
       })
+      and taken_back.all_changes(before.taken_back, (posting, _, counted) => {
+        counted is none or villages.has(posting.0)
+      })
 
-    kept_postings =
-      checks.keeps_rule("a distributor or a visit is for a village on the list", are_in_villages)
+    kept_postings = checks.keeps_rule(
+      "a distributor, a visit or a count is for a village on the list",
+      are_in_villages,
+    )
     proved require kept_postings
 
     none_are_stranded = villages.all_changes(before.villages, (id, _, _) => {
@@ -228,6 +257,21 @@ fn admission(stored: Private<Interview>?) -> Posting? {
   row = try stored
   interview = try inside(row)
   if interview.asker is :distributor { (interview.village_id, row.owner) } else { none }
+}
+
+// Who heard it and where, if a no or partly that this interview had is no longer in that village.
+fn lost_complaint(was: Private<Interview>?, now: Private<Interview>?) -> Posting? {
+  row = try was
+  earlier = try inside(row)
+  var enough_is_lost = earlier.enough != :yes, fair_is_lost = earlier.fair != :yes
+  if now is some(new_row)
+      and inside(new_row) is some(later)
+      and later.village_id == earlier.village_id {
+    enough_is_lost = enough_is_lost and later.enough == :yes
+    fair_is_lost = fair_is_lost and later.fair == :yes
+  }
+
+  if enough_is_lost or fair_is_lost { (earlier.village_id, row.owner) } else { none }
 }
 
 fn State.has_distributed(self, posting: Posting) -> Bool {
@@ -260,4 +304,5 @@ fn State.is_unused(self, village_id: Text) -> Bool {
     and @distributors.count_under(village_id) == 0
     and @retractions.count_under(village_id) == 0
     and @visits.count_under(village_id) == 0
+    and @taken_back.count_under(village_id) == 0
 }

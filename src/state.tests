@@ -9,13 +9,15 @@ fn interview_by(
   village_id: Str = "goth",
   days_on: Int = 0,
   asker: Asker = :independent,
+  enough: Answer = :yes,
+  fair: Answer = :yes,
 ) -> Private<Interview> {
   Private(worker_id, Interview {
     village_id,
     date: time.date(Moment.epoch()).plus_days(days_on) else never,
     asker,
-    enough: :no,
-    fair: :no,
+    enough,
+    fair,
     needs: [],
     entered_at: Moment.epoch(),
   })
@@ -23,6 +25,7 @@ fn interview_by(
 
 // Asif has listened in Goth Sono, where Bina is listed as a distributor and Dua says she is one.
 // Warah only has a distributor, Dera only a visit, Arija only a retraction, and Miro Khan nothing.
+// Asif has a complaint in Johi, where he has taken back two, and Mehar only has such a count.
 fn sample_state() -> State {
   var sample = State {}
   sample.villages.insert("goth", goth)
@@ -36,8 +39,15 @@ fn sample_state() -> State {
   sample.visits.insert(("dera", "asif"), visit)
   sample.villages.insert("arija", Village { name: "Arija", district: "Qambar" })
   sample.retractions.insert(("arija", "dua"), Moment.epoch())
+  sample.villages.insert("johi", Village { name: "Johi", district: "Dadu" })
+  sample.interviews.insert("complaint", interview_by("asif", "johi", enough: :partly, fair: :no))
+  sample.taken_back.insert(("johi", "asif"), times(2))
+  sample.villages.insert("mehar", Village { name: "Mehar", district: "Dadu" })
+  sample.taken_back.insert(("mehar", "asif"), times(1))
   sample
 }
+
+fn times(count: Int) -> TakenBack { TakenBack { count, last_at: Moment.epoch() } }
 
 // Whether the rules let this user make the edit. Nadia is the coordinator.
 fn is_allowed(user_id: Str, make_edit: fn(edit State), is_promoted: Bool = false) -> Bool {
@@ -124,6 +134,40 @@ test "whoever says they handed out aid stays on record" {
   expect is_allowed("dua", db => db.interviews.put("second", redated))
 }
 
+test "a complaint that's taken back is counted, in the village where it was" {
+  corrected = each(
+    none,
+    interview_by("asif", "miro", enough: :partly, fair: :no),
+    interview_by("asif", "johi", enough: :yes, fair: :no),
+    interview_by("asif", "johi", enough: :no, fair: :yes),
+  )
+  counted_in = each("johi", "miro", "")
+  expect (counted_in == "johi") == is_allowed("asif", db => {
+    if corrected is some(row) {
+      db.interviews.put("complaint", row)
+    } else {
+      db.interviews.remove("complaint")
+    }
+
+    if not counted_in.is_empty() { db.taken_back.put((counted_in, "asif"), times(3)) }
+  })
+
+  still_complains = interview_by("asif", "johi", days_on: -1, enough: :no, fair: :partly)
+  expect is_allowed("asif", db => db.interviews.put("complaint", still_complains))
+}
+
+test "a count of complaints taken back only rises, by its own worker, until its village goes" {
+  posting: Posting = ("mehar", "asif")
+  anyone = each("asif", "nadia")
+  expect is_allowed(anyone, db => db.taken_back.put(posting, times(2))) == (anyone == "asif")
+  expect not is_allowed(anyone, db => db.taken_back.put(("johi", "asif"), times(1)))
+  expect not is_allowed(anyone, db => db.taken_back.remove(posting))
+  expect is_allowed("nadia", db => {
+    db.taken_back.remove(posting)
+    db.villages.remove("mehar")
+  })
+}
+
 test "only a coordinator asks for a visit" {
   expect is_allowed("nadia", db => db.visits.put(("goth", "asif"), visit))
   expect not is_allowed("asif", db => db.visits.put(("goth", "asif"), visit))
@@ -135,9 +179,10 @@ test "nobody is sent to listen where they handed out aid" {
   expect not is_allowed("nadia", db => db.visits.put(("arija", "dua"), visit))
 }
 
-test "a distributor or a visit is for a village that's on the list" {
+test "a distributor, a visit or a count is for a village that's on the list" {
   expect not is_allowed("nadia", db => db.visits.put(("nowhere", "asif"), visit))
   expect not is_allowed("nadia", db => db.distributors.put(("nowhere", "asif"), Moment.epoch()))
   expect not is_allowed("asif", db => db.retractions.put(("nowhere", "asif"), Moment.epoch()))
-  expect not is_allowed("nadia", db => db.villages.remove(each("warah", "dera", "arija")))
+  expect not is_allowed("asif", db => db.taken_back.put(("nowhere", "asif"), times(1)))
+  expect not is_allowed("nadia", db => db.villages.remove(each("warah", "dera", "arija", "mehar")))
 }

@@ -87,6 +87,7 @@ export mutation remove(_: Staff, edit db: State, seen: Seen<ListedVillage>) {
   _ = db.distributors.remove_range(:under(id))
   _ = db.retractions.remove_range(:under(id))
   _ = db.visits.remove_range(:under(id))
+  _ = db.taken_back.remove_range(:under(id))
   db.villages.remove(id)
 }
 
