@@ -90,6 +90,23 @@ test "a field worker can't tell that another has taken back an interview" with s
   })
 }
 
+test "a field worker can't tell that another has taken back a complaint" with scenarios {
+  set_time_limit(5m)
+  is_deleted = each(true, false)
+  two_worlds.run(play, worlds => {
+    (nadia, (asif, _), (bina, _)) = (coordinator(), invited("Asif"), invited("Bina"))
+    goth = add_village(nadia, "Goth Sono")
+    _ = enter(bina, answers(goth, :independent, :no))
+    seen = asif.send(Server.interviews.own(enter(asif, answers(goth, :independent, :no))))
+    rosier = calls.Edit.of(seen.details, answers(goth, :independent))
+    _ = worlds.secretly(owner: asif, outsiders: [bina], () => if is_deleted {
+      asif.post_call(Server.interviews.delete(calls.Seen.of(seen)))
+    } else {
+      asif.post_call(Server.interviews.correct(seen.id, rosier))
+    })
+  })
+}
+
 // This is called for each of two users, on one server.
 fn set_up_users(name: Str) -> Customer {
   ((worker, _), (signed_out, _), nadia) = (invited(name), invited("old-{name}"), coordinator())

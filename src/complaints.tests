@@ -1,14 +1,18 @@
 // Complaints that are taken back, and what coordinators see of that.
 import calls { Edit, Seen }
+import tasks
 import test_tabs { css }
-import server/scenarios { TestClient, kill, start }
+import server/scenarios { TestClient, kill, start, wait }
+import ../share/survey { Asker }
 import ./account { coordinator }
 import ./distributors { unlist }
 import ./findings { hear }
-import ./interviews { Details, answers, enter }
+import ./interviews { Details, answers, choose_answers, day, enter }
 import ./main { play }
 import ./people { invited }
 import ./villages { add_village }
+import ./village_report
+import ./fieldwork
 
 fn correct_to(worker: TestClient, id: Str, details: Details) {
   seen = worker.send(Server.interviews.own(id))
@@ -17,6 +21,11 @@ fn correct_to(worker: TestClient, id: Str, details: Details) {
 
 fn delete_interview(worker: TestClient, id: Str) {
   worker.send(Server.interviews.delete(Seen.of(worker.send(Server.interviews.own(id)))))
+}
+
+// Each village's total, in order of name.
+fn totals(nadia: TestClient) -> List<Int> {
+  nadia.send(Server.findings.all()).map(it => it.taken_back)
 }
 
 test "a coordinator sees that a village was satisfied by taking its complaints back"
@@ -51,5 +60,102 @@ test "a coordinator sees that a village was satisfied by taking its complaints b
         == ["Took back 3 complaints, the last on Mar 1, 2027"]
       tab.close()
     }
+  })
+}
+
+test "only taking a complaint back is counted, and once for each correction" with scenarios {
+  asker = each(Asker.all)
+  play(() => {
+    (nadia, (bina, _)) = (coordinator(), invited("Bina"))
+    (kakar, mehar) = (add_village(nadia, "Kakar"), add_village(nadia, "Mehar"))
+    (id, other_id) = (enter(bina, answers(mehar, asker)), enter(bina, answers(mehar, asker)))
+    complaint = answers(mehar, asker, :no, :no)
+    correct_to(bina, id, complaint)
+    correct_to(bina, id, Details { ..complaint, date: day("2027-02-20"), needs: [:cash] })
+    correct_to(bina, id, Details { ..complaint, enough: :partly })
+    delete_interview(bina, other_id)
+    expect totals(nadia) == [0, 0]
+
+    correct_to(bina, id, Details { ..complaint, enough: :yes })
+    expect totals(nadia) == [0, 1]
+    correct_to(bina, id, complaint)
+    expect totals(nadia) == [0, 1]
+
+    wait(11h)  // until 2 March in Pakistan, while it's still 1 March in UTC
+    correct_to(bina, id, answers(kakar, asker))
+    expect totals(nadia) == [0, 2]
+    expect nadia.send(Server.village_report.get(mehar)).workers
+        .map(it => (copy it.name, it.interviews, it.taken_back?.count, it.taken_back?.last_day))
+      == [("Bina", 0, 2, day("2027-03-02"))]
+  })
+}
+
+test "a correction that's refused adds nothing" with scenarios {
+  play(() => {
+    (nadia, (asif, _)) = (coordinator(), invited("Asif"))
+    warah = add_village(nadia, "Warah")
+    id = enter(asif, answers(warah, :independent, :no, :no))
+    tomorrow = Details { ..answers(warah, :independent), date: day("2027-03-02") }
+    expect correct_to(asif, id, tomorrow) fails e and e.message == "That day hasn't come yet."
+    expect totals(nadia) == [0]
+  })
+}
+
+test "a complaint is counted once, however often the page sends its deletion or correction"
+    with scenarios, test_tabs {
+  play(() => {
+    (nadia, (asif, _)) = (coordinator(), invited("Asif"))
+    warah = add_village(nadia, "Warah")
+    tab = asif.open_tab("/interviews/{enter(asif, answers(warah, :independent, :no, :no))}")
+    is_deleted = each(true, false)
+    if is_deleted { tab.click("Delete") } else { choose_answers(tab, :yes, :yes) }
+    tab.set_network(each(:lost_request(1), :lost_reply(1), :repeat(5s)))
+    tab.click(if is_deleted { "Delete it" } else { "Save correction" })
+    wait(45s)
+    expect tab.address() == "/interviews" and totals(nadia) == [1]
+  })
+}
+
+test "a complaint is counted once, even if the server crashes or its disk fails" with scenarios {
+  play(() => {
+    (nadia, (asif, _)) = (coordinator(), invited("Asif"))
+    id = enter(asif, answers(add_village(nadia, "Warah"), :independent, :no))
+    deleting = Server.interviews.delete(Seen.of(asif.send(Server.interviews.own(id))))
+    same_call = asif.with_header("idempotency-key", "first-deletion")
+    _ = simulate(() => same_call.post_call(deleting))
+    expect totals(nadia) == [1 - asif.send(Server.fieldwork.mine()).in_all]
+    same_call.send(deleting)
+    expect totals(nadia) == [1]
+  })
+}
+
+test "complaints that are taken back at the same moment are each counted once" with scenarios {
+  play(() => {
+    simulate(only: [], () => {
+      (nadia, (asif, _)) = (coordinator(), invited("Asif"))
+      complaint = answers(add_village(nadia, "Warah"), :independent, :no)
+      seen = List.filled_by(2, _ => asif.send(Server.interviews.own(enter(asif, complaint))))
+
+      // The first is deleted from two screens.
+      statuses = tasks.map_index(
+        3,
+        i => asif.post_call(Server.interviews.delete(Seen.of(seen[i % 2]))).status(),
+      )
+      expect statuses.count(it => it < 300) == 2 and statuses.count(it => it == 404) == 1
+      expect totals(nadia) == [2]
+    })
+  })
+}
+
+test "removing a village forgets its counts, and no other village's" with scenarios {
+  play(() => {
+    (nadia, (asif, _)) = (coordinator(), invited("Asif"))
+    for name in ["Kakar", "Mehar"] {
+      delete_interview(asif, enter(asif, answers(add_village(nadia, name), :independent, :no)))
+    }
+
+    nadia.send(Server.villages.remove(Seen.of(nadia.send(Server.villages.list())[0])))
+    _ = add_village(nadia, "Kakar")
+    expect totals(nadia) == [0, 1]
   })
 }

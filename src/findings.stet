@@ -8,7 +8,8 @@ import ./plainly
 import ./state { State }
 import ./villages { ListedVillage }
 
-pub data VillageFinding { village: ListedVillage, comparison: Comparison }
+// `taken_back` is how many complaints its workers have taken back in all.
+pub data VillageFinding { village: ListedVillage, comparison: Comparison, taken_back: Int }
 
 // Gives every village, in order of name.
 export query all(staff: Staff, db: State) -> List<VillageFinding> {
@@ -46,7 +47,24 @@ pub fn finding_for(db: State, viewer: Viewer, village: ListedVillage) -> Village
     entries.filter(it => counting.was_heard(it, village.id, :independent, entries, on_record))[..],
     plainly.heard(db, village.id, :independent),
   )
-  VillageFinding { village, comparison: counting.compare_village(village.id, entries, on_record) }
+  VillageFinding {
+    village,
+    comparison: counting.compare_village(village.id, entries, on_record),
+    taken_back: taken_back_in(db, village.id),
+  }
+}
+
+fn taken_back_in(db: State, village_id: Text) -> Int {
+  claim result == plainly.taken_back_in(db, village_id)
+
+  rows = db.taken_back.all().under(village_id).to_list()
+  spec wanted = db.taken_back.entries().filter(row => row.0.0 == village_id)
+  prove rows.strictly_sorted((a, b) => a.0 < b.0)
+  prove wanted.strictly_sorted((a, b) => a.0 < b.0)
+  prove every row in rows { wanted.has(row) }
+  prove every row in wanted { rows.has(row) }
+  proof same_members_sorted(rows, wanted, (a, b) => a.0 < b.0)
+  rows.sum(row => row.1.count)
 }
 
 // ## What the claims mean
@@ -69,4 +87,5 @@ pub spec fn is_right(db: State, found: VillageFinding) -> Bool {
     and (shown.finding is not :satisfied or plainly.is_vouched_for(db, id))
     and (shown.finding is not :satisfied or not plainly.complains_to_distributors(db, id))
     and (shown.gap is not none) == plainly.has_five_of_each(db, id)
+    and found.taken_back == plainly.taken_back_in(db, id)
 }

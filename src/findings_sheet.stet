@@ -49,7 +49,7 @@ fn cells(found: VillageFinding) -> List<Text> {
   claim shows(result, found)
   claim (result[2] == "Satisfied") == (found.comparison.finding is :satisfied)
 
-  VillageFinding { village, comparison } = found
+  VillageFinding { village, comparison, .. } = found
   var row: List<Text> = [
     village.name,
     village.district,

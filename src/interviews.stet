@@ -7,7 +7,7 @@ import ../share/survey { Answer, Asker, Need }
 import ./access
 import ./ids
 import ./plainly
-import ./state { Interview, Posting, State }
+import ./state { Interview, Posting, State, TakenBack }
 
 // What the form holds. `asker` has no default, so that nobody is taken for independent unasked.
 pub data Details {
@@ -76,6 +76,7 @@ export mutation correct(
   }
 
   claim leaves_others_alone(old db, db, old tx.user_id)
+  claim if succeeds { counts_once(old db, db, id, old tx.user_id, old tx.now) }
 
   saved = access.own_interview(db, access.viewer(user), id)
   details = change.over(shown(id, saved).details)
@@ -84,6 +85,7 @@ export mutation correct(
     keep_on_record(edit db, tx, saved)
   }
 
+  if takes_back_complaint(saved, corrected) { count_taken_back(edit db, tx, saved) }
   db.interviews.put(id, Private(tx.user_id, corrected))
   shown(id, corrected).details
 }
@@ -95,11 +97,15 @@ export mutation delete(user: User, edit db: State, edit tx: Tx, seen: Seen<OwnIn
   }
 
   claim leaves_others_alone(old db, db, old tx.user_id)
+  claim if succeeds {
+    counts_once(old db, db, seen.value.id, old tx.user_id, old tx.now)
+  }
 
   id = seen.value.id
   saved = access.own_interview(db, access.viewer(user), id)
   seen.check_unchanged(shown(id, saved))
   keep_on_record(edit db, tx, saved)
+  if is_complaint(saved) { count_taken_back(edit db, tx, saved) }
   db.interviews.remove(id)
 }
 
@@ -109,6 +115,21 @@ fn keep_on_record(edit db: State, tx: Tx, taken_back: Interview) {
   if taken_back.asker is :independent { return }
   if not db.villages.has(taken_back.village_id) { panic("an invariant keeps it on the list") }
   db.retractions.put((taken_back.village_id, tx.user_id), tx.now)
+}
+
+fn is_complaint(interview: Interview) -> Bool { interview.enough != :yes or interview.fair != :yes }
+
+fn takes_back_complaint(saved: Interview, corrected: Interview) -> Bool {
+  (is_complaint(saved) and corrected.village_id != saved.village_id)
+    or (saved.enough != :yes and corrected.enough == :yes)
+    or (saved.fair != :yes and corrected.fair == :yes)
+}
+
+fn count_taken_back(edit db: State, tx: Tx, complaint: Interview) {
+  if not db.villages.has(complaint.village_id) { panic("an invariant keeps it on the list") }
+  posting = (complaint.village_id, tx.user_id)
+  so_far = db.taken_back.get(posting)?.count else 0
+  db.taken_back.put(posting, TakenBack { count: so_far + 1, last_at: tx.now })
 }
 
 fn checked_interview(db: State, details: Details, now: Moment, entered_at: Moment) -> Interview {
@@ -142,6 +163,18 @@ spec fn leaves_others_alone(before: State, after: State, worker_id: Str) -> Bool
   every posting: Posting {
     posting.1 == worker_id or plainly.agree_on(before, after, posting)
   }
+}
+
+// Whether the change to that interview added one to this worker's count if it took a complaint
+// back, and changed no other.
+spec fn counts_once(before: State, after: State, id: Text, worker_id: Text, now: Moment) -> Bool {
+  lost = state.lost_complaint(before.interviews.row(id), after.interviews.row(id))
+    else return identical(after.taken_back, before.taken_back)
+  posting = (lost.0, worker_id)
+  after.taken_back.row(posting) is some(counted)
+    and counted.count == (before.taken_back.row(posting)?.count else 0) + 1
+    and counted.last_at == now
+    and after.taken_back.differs_only_at(before.taken_back, posting)
 }
 
 // Whether that row is this worker's, and has just these answers.

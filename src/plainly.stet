@@ -75,6 +75,10 @@ pub spec fn has_five_of_each(db: State, village_id: Text) -> Bool {
   heard(db, village_id, :distributor).size >= 5 and heard(db, village_id, :independent).size >= 5
 }
 
+pub spec fn taken_back_in(db: State, village_id: Text) -> Int {
+  db.taken_back.entries().filter(row => row.0.0 == village_id).sum(row => row.1.count)
+}
+
 // Whether all that's recorded about this worker in this village is the same in both.
 pub spec fn agree_on(one: State, other: State, posting: Posting) -> Bool {
   agree_but_for_counts(one, other, posting)

@@ -4,7 +4,7 @@ import calls { Edit, Seen }
 import extra/data_table { Query }
 import server/scenarios { TestClient, kill, start, wait }
 import ../share/comparison { Finding }
-import ../share/survey { Answer, Asker }
+import ../share/survey { Answer, Asker, Question }
 import ./account { coordinator }
 import ./distributors { unlist }
 import ./interviews { Details, answers, day, enter }
@@ -39,6 +39,7 @@ type Model {
   heard: List<Heard> = [],
   marked: Set<(Person, Place)> = Set(),  // listed, or took back that they handed out aid
   asked_at: Map<(Person, Place), Int> = Map(),
+  taken_back: List<(Person, Place)> = [],  // once for each complaint
 }
 
 fn Model.kind(self, person: Person, place: Place) -> Asker {
@@ -56,6 +57,10 @@ fn Model.answers_to(self, kind: Asker, place: Place) -> List<Said> {
 fn shares_of_yes(households: [Said]) -> List<F64> {
   yeses = [households.count(it => it.enough is :yes), households.count(it => it.fair is :yes)]
   yeses.map(yes => F64(100 * yes) / F64(households.size))
+}
+
+fn complaints_in(said: Said) -> List<Question> {
+  Question.all.filter(it => (if it is :enough { said.enough } else { said.fair }) is :no | :partly)
 }
 
 fn Model.finding(self, place: Place) -> Finding {
@@ -162,6 +167,16 @@ fn change_oldest(team: Team, edit model: Model, person: Person, corrected: Said?
 
   still_says_so = corrected is some(new) and new.asker is :distributor and new.place == said.place
   if said.asker is :distributor and not still_says_so { _ = model.marked.add((person, said.place)) }
+
+  left_there = if corrected is some(new) and new.place == said.place {
+    complaints_in(new)
+  } else {
+    []
+  }
+
+  if complaints_in(said).any(question => not left_there.has(question)) {
+    model.taken_back.push((person, said.place))
+  }
 }
 
 // ## Comparing
@@ -171,6 +186,7 @@ fn compare_village(team: Team, model: Model, place: Place) {
   report = nadia.send(Server.village_report.get(id))
   expect nadia.send(Server.findings.all())[Int(place)] == report.found
   expect report.found.comparison.finding == model.finding(place)
+  expect report.found.taken_back == model.taken_back.count(it => it.1 == place)
 
   open_visits = nadia.send(Server.visits.all()).filter(it => it.village.id == id)
   for person in Person.all {
@@ -178,8 +194,11 @@ fn compare_village(team: Team, model: Model, place: Place) {
     entered = model.heard.count(it => it.person == person and it.said.place == place)
     is_distributor = model.kind(person, place) is :distributor
     shown = report.workers.filter(it => it.id == user_id)
-    expect shown.map(it => (it.interviews, it.grounds.counts_as() is :distributor))
-      == if entered > 0 or is_distributor { [(entered, is_distributor)] } else { [] }
+    taken_back = model.taken_back.count(it => it == (person, place))
+    is_shown = entered > 0 or is_distributor or taken_back > 0
+    expect shown.map(
+      it => (it.interviews, it.grounds.counts_as() is :distributor, it.taken_back?.count else 0)
+    ) == if is_shown { [(entered, is_distributor, taken_back)] } else { [] }
     expect open_visits.first_where(it => it.worker_id == user_id)?.heard
       == model.progress(person, place)
   }

@@ -260,7 +260,7 @@ fn admission(stored: Private<Interview>?) -> Posting? {
 }
 
 // Who heard it and where, if a no or partly that this interview had is no longer in that village.
-fn lost_complaint(was: Private<Interview>?, now: Private<Interview>?) -> Posting? {
+pub fn lost_complaint(was: Private<Interview>?, now: Private<Interview>?) -> Posting? {
   row = try was
   earlier = try inside(row)
   var enough_is_lost = earlier.enough != :yes, fair_is_lost = earlier.fair != :yes

@@ -15,7 +15,17 @@ import ./villages
 
 pub data NeedCount { key need: Need, to_distributors: Int, to_listeners: Int }
 
-pub data Worker { key id: Text, name: Text, interviews: Int, grounds: Grounds, is_me: Bool }
+// `last_day` is in Pakistan.
+pub data ComplaintsTakenBack { count: Int, last_day: time.Date }
+
+pub data Worker {
+  key id: Text,
+  name: Text,
+  interviews: Int,
+  grounds: Grounds,
+  taken_back: ComplaintsTakenBack?,
+  is_me: Bool,
+}
 
 pub data VillageReport {
   found: VillageFinding,
@@ -33,6 +43,8 @@ export query get(staff: Staff, db: State, id: Text) -> VillageReport {
   claim if succeeds {
     every worker in result.workers { is_as_saved(db, id, worker) }
   }
+
+  claim if succeeds { misses_no_count(db, id, result.workers) }
 
   viewer = access.staff_viewer(staff)
   found = findings.finding_for(db, viewer, villages.listed(id, villages.saved(db, id)))
@@ -60,7 +72,8 @@ fn count_needs(to_distributors: [Entry], to_listeners: [Entry]) -> List<NeedCoun
   named.sorted_by(it => (-it.to_listeners, -it.to_distributors))
 }
 
-// Gives everyone who has asked households in the village or is on record there, in order of name.
+// Gives everyone who has asked households in the village, is on record there or has taken back a
+// complaint there, in order of name.
 fn workers(
   db: State,
   village_id: Str,
@@ -70,14 +83,18 @@ fn workers(
 ) -> List<Worker> {
   proved require identical(entries, plainly.interviews_in(db, village_id))
   claim every worker in result { is_as_saved(db, village_id, worker) }
+  claim misses_no_count(db, village_id, result)
 
-  recorded_ids = on_record.map(posting => copy posting.1)
+  counted = db.taken_back.all().under(village_id).keys()
+  recorded_ids = (on_record + counted).map(posting => copy posting.1)
   ids = Set.of(entries.map(entry => copy entry.worker_id) + recorded_ids).keys()
   found = ids.map(id => Worker {
     id,
     name: account.name_of(db.names, id),
     interviews: entries.count(entry => entry.worker_id == id),
     grounds: distributors.grounds_for(db, (village_id, id), entries),
+    taken_back: db.taken_back.get((village_id, id))
+      .map(it => ComplaintsTakenBack { count: it.count, last_day: survey.today(it.last_at) }),
     is_me: id == reader_id,
   })
 
@@ -90,4 +107,13 @@ spec fn is_as_saved(db: State, village_id: Text, worker: Worker) -> Bool {
   posting = (village_id, worker.id)
   worker.grounds == plainly.grounds_for(db, posting)
     and (worker.grounds.counts_as() is :distributor) == plainly.is_distributor(db, posting)
+    and worker.taken_back?.count == db.taken_back.row(posting)?.count
+    and worker.taken_back?.last_day
+      == db.taken_back.row(posting).map(it => time.date(it.last_at + 5h))
+}
+
+spec fn misses_no_count(db: State, village_id: Text, shown: [Worker]) -> Bool {
+  every worker_id: Text {
+    db.taken_back.row((village_id, worker_id)) is none or shown.any(it => it.id == worker_id)
+  }
 }

@@ -11,6 +11,7 @@ import random
 import re
 import subprocess
 import time
+from collections import Counter
 from concurrent.futures import ThreadPoolExecutor
 from fractions import Fraction
 
@@ -141,6 +142,7 @@ class Season:
         self.villages = [self.coordinator.call("villages/add", details=name) for name in names]
         self.saved = [{} for _ in range(WORKERS)]  # each worker's interviews, by id
         self.on_record = set()  # who is listed, or has taken back that they handed out aid
+        self.taken_back = [Counter() for _ in range(WORKERS)]  # each worker's complaints, by village
 
     def enter(self, worker, interviews):
         for details in [details for by, details in interviews if by == worker]:
@@ -167,6 +169,9 @@ class Season:
             now = self.saved[worker].get(id, {})
             if owns_up and (now.get("asker"), now.get("village_id")) != ("distributor", was["village_id"]):
                 self.on_record.add((was["village_id"], worker))
+            is_gone = now.get("village_id") != was["village_id"]
+            if any(was[question] != "yes" and (is_gone or now[question] == "yes") for question in QUESTIONS):
+                self.taken_back[worker][was["village_id"]] += 1
 
     def set_listed(self, postings, is_listed):
         for village, worker in postings:
@@ -205,11 +210,19 @@ class Season:
             theirs, others = heard[found["village"]["id"]]
             finding, gap = expected(theirs, others)
             assert (found["comparison"]["finding"], found["comparison"].get("gap")) == (finding, gap), found
-            assert self.coordinator.call("village_report/get", id=found["village"]["id"])["found"] == found
+            report = self.coordinator.call("village_report/get", id=found["village"]["id"])
+            assert report["found"] == found
+            self.check_taken_back(report)
             cells = [found["village"]["name"], "Dadu", TITLES[finding], len(theirs), len(others)]
             for question in QUESTIONS:
                 cells += [percent(theirs, question), percent(others, question), gap and gap[question]]
             assert row == ["" if cell is None else str(cell) for cell in cells], row
+
+    def check_taken_back(self, report):
+        village = report["found"]["village"]["id"]
+        wanted = {id: counts[village] for id, counts in zip(self.worker_ids, self.taken_back) if counts[village]}
+        assert {it["id"]: it["taken_back"]["count"] for it in report["workers"] if it.get("taken_back")} == wanted
+        assert report["found"]["taken_back"] == sum(wanted.values()), report
 
     def check_logs(self):
         team = distributors(self.interviews(), self.on_record)
@@ -253,6 +266,7 @@ def play_season():
         listing = pool.submit(season.set_listed, listed, True)
         list(pool.map(season.revise, range(WORKERS)))
         listing.result()
+        assert all(season.taken_back)
         season.check()
 
     # Some village has to be one that would wrongly be satisfied, if what was taken back were forgotten.

@@ -21,7 +21,7 @@ data Row {
 Row is fields.Fields
 
 fn Row.new(found: VillageFinding) -> Row {
-  VillageFinding { village, comparison } = found
+  VillageFinding { village, comparison, .. } = found
   Row {
     id: village.id,
     name: village.name,
