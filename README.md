@@ -22,6 +22,8 @@ Someone is a distributor in a village if one of their interviews there says so, 
 
 Listing someone can still set aside a single complaint, or a minority among many, since their interviews no longer count as independent.
 
+A worker can mend a slip, and findings use only the saved answers. But if they delete a complaint, move it to another village or change a no or partly to yes, it's counted as *taken back*. Coordinators see the total on the village's card, and each worker's count on its page. The counts began with the release that added them, and go if the village is removed.
+
 The app can't tell if a distributor never says that they are one, and no coordinator lists them. Nor can it tell if a household is entered twice. NOTES.md has the other rules.
 
 The questions' Roman Urdu is unchecked: no native speaker has read it. There's no Sindhi, Saraiki, Balochi or Pashto.
@@ -30,10 +32,11 @@ The questions' Roman Urdu is unchecked: no native speaker has read it. There's n
 `stet prove` shows these for every input, in calls that don't panic. It takes Stet's own store and sign-in on trust, and stops at the server's reply.
 - **Findings.** What's sent for the findings and for a village's page counts all of that village's saved interviews, each under the right kind, and follows the table above. So a village is satisfied only with five independent interviews, of which four in five say yes to each question, and never while at least two households, and at least half of those that spoke to distributors, didn't say yes to the same question. It has a gap exactly when it has five of each kind. The findings have each village once. The spreadsheet's rows have the same figures, but its headings and writing it as CSV are only tested.
 - **Distributors.** No mutation by a field worker turns a distributor into an independent listener, and none by a coordinator does that for themselves, short of removing a village that has no interviews. A village's report gives each reason that a worker counts as a distributor, and unlisting succeeds exactly when those are as the coordinator saw them, and are someone else's. Listing, unlisting, withdrawing or disabling someone leaves everyone else's listings and visits alone, as does correcting or deleting an interview, and removing a village leaves other villages'. Entering an interview, adding or renaming a village, inviting or renaming a person and changing a role touch no listing or visit. A coordinator's mutation that's added later needs its own such claim.
+- **Complaints taken back.** No mutation deletes a complaint, moves it or turns a no or partly into yes without raising its worker's count in that village. None lowers a count, short of removing the village, or raises someone else's. A deletion or a correction adds exactly one if it takes a complaint back, and otherwise changes no count. The findings have each village's total, and its report has everyone with a count, and the day of their last. That a call which is sent twice is only saved once is up to Stet's server, and is tested.
 - **Visits.** No mutation asks someone to visit a village where they're a distributor, and the list of open visits never has one. Asking for a visit or calling it off changes only that one. That the coordinator's list misses no visit is only tested.
-- **Privacy.** A field worker gets the same replies whatever anyone else has entered, and whoever else is a distributor or is due to visit. That covers the log and its total, their own totals and visits, the villages, their name, and opening, entering, correcting or deleting an interview, with each refusal. It doesn't cover how long a reply takes, an interview's random id, signing in, passwords, the notices that refresh a page, or an export that's added later.
+- **Privacy.** A field worker gets the same replies whatever anyone else has entered, and whoever else is a distributor or is due to visit. They're also the same whatever anyone's count of complaints taken back, including their own. That covers the log and its total, their own totals and visits, the villages, their name, and opening, entering, correcting or deleting an interview, with each refusal. It doesn't cover how long a reply takes, an interview's random id, signing in, passwords, the notices that refresh a page, or an export that's added later.
 - **The log.** Before it's searched or cut into pages, a coordinator's has every saved interview and a field worker's has just their own, with the saved answers and the right kind. With no search or filter, its total is their number. A query is refused only for its length. Searching, the order and the pages are only tested.
-- **Saving.** A new interview is accepted exactly when its village is on the list and its date is from 2000 to today in Pakistan, and its answers are saved as they were given. So are those of a correction that's accepted, but that a valid correction or deletion is accepted is only tested. Entering, correcting or deleting one touches no other. No mutation adds, changes or deletes an interview for anyone but its worker, dates one after today, or leaves an interview, a listing or a visit without its village.
+- **Saving.** A new interview is accepted exactly when its village is on the list and its date is from 2000 to today in Pakistan, and its answers are saved as they were given. So are those of a correction that's accepted, but that a valid correction or deletion is accepted is only tested. Entering, correcting or deleting one touches no other. No mutation adds, changes or deletes an interview for anyone but its worker, dates one after today, or leaves an interview, a listing, a count or a visit without its village.
 - **Who may do what.** One function opens a saved interview for a query or a mutation, and it does so for just its worker and the coordinators. Its worker and its village are also in the store's indexes, which that doesn't cover. No mutation lets anyone but a coordinator change the villages, the listed distributors, the visits or someone else's name.
 
 The rules about what no mutation does are in src/state.stet. They cover mutations that are added later, and are also checked on every save.
@@ -43,7 +46,7 @@ The rules about what no mutation does are in src/state.stet. They cover mutation
 - A village's needs, the date that it was last heard, who is shown as having asked there, and a worker's own totals. So are accounts, invitations and unique village names.
 - Nothing about the page is proved. The tests read its figures back, and try lost replies, stale screens, races and crashes.
 - src/routes.tests plays generated entries, corrections, deletions, listings and visits on the server and on a plain model, and compares what each person is sent.
-- test/full_season.py enters 6,000 interviews in 300 villages into the built server, corrects and deletes some, and lists and unlists distributors. After each stage it compares every finding, the spreadsheet and each person's whole log with a separate calculation. It also checks that the log can be filtered by every village at once, and that it refuses far longer queries.
+- test/full_season.py enters 6,000 interviews in 300 villages into the built server, corrects and deletes some, and lists and unlists distributors. After each stage it compares every finding, each count of complaints taken back, the spreadsheet and each person's whole log with a separate calculation. It also checks that the log can be filtered by every village at once, and that it refuses far longer queries.
 
 ## Finding your way
 src/state.stet has the saved data and its rules, and src/access.stet says who may read what. src/counting.stet sorts interviews into the two kinds, and share/comparison.stet judges the totals. src/plainly.stet says what the saved rows mean, for the claims, and src/privacy.stet has the privacy proofs. Most other files in src/ export what the screens in site/src/ call.

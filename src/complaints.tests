@@ -159,3 +159,37 @@ test "removing a village forgets its counts, and no other village's" with scenar
     expect totals(nadia) == [0, 1]
   })
 }
+
+test "each worker's count and day are on the village's page, even with no interviews left"
+    with scenarios, test_tabs {
+  play(() => {
+    (nadia, (asif, _), (bina, _)) = (coordinator(), invited("Asif"), invited("Bina"))
+    mehar = add_village(nadia, "Mehar")
+    complaint = answers(mehar, :independent, :partly)
+    hear(nadia, mehar, :independent, "nn")
+    delete_interview(bina, enter(bina, complaint))
+    expect nadia.open_tab("/").texts(css(".taken-back")) == ["1 complaint was taken back"]
+
+    correct_to(asif, enter(asif, complaint), answers(mehar, :independent))
+    wait(11h)
+    delete_interview(bina, enter(bina, complaint))
+    tab = nadia.open_tab("/")
+    expect tab.texts(css(".taken-back")) == ["3 complaints were taken back"]
+    tab.click("Mehar")
+    expect tab.texts(css(".workers b")) == ["Asif", "Bina", "Coordinator"]
+    expect tab.texts(css(".workers small")) == ["1 interview", "0 interviews", "1 interview"]
+    expect tab.texts(css(".taken-back")) == [
+      "Took back 1 complaint, the last on Mar 1, 2027",
+      "Took back 2 complaints, the last on Mar 2, 2027",
+    ]
+  })
+}
+
+test "the correction screen says that coordinators see a complaint being taken back"
+    with scenarios, test_tabs {
+  play(() => {
+    ((asif, _), warah) = (invited("Asif"), add_village(coordinator(), "Warah"))
+    tab = asif.open_tab("/interviews/{enter(asif, answers(warah, :independent, :no))}")
+    expect tab.has_text(css("form"), "Coordinators see when a complaint is taken back.")
+  })
+}

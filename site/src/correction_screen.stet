@@ -55,6 +55,9 @@ view CorrectionScreen(id: Text) at "/interviews/{id}" in Shell {
         </p>
       }
     </InterviewFields>
+    <p class="muted">
+      "Coordinators see when a complaint is taken back. That's when you change a no or partly to yes, or when you delete an interview that has one or move it to another village."
+    </p>
     <footer>
       <button class="primary">"Save correction"</button>
       <button type="button" on.click={router.push("/interviews")}>"Cancel"</button>

@@ -107,6 +107,11 @@ view VillageCard(found: VillageFinding, visits: List<OpenVisit>) {
       <h3><a href="/villages/{found.village.id}">{found.village.name}</a></h3>
       <span class="muted">{found.village.district}</span>
     </div>
+    if found.taken_back > 0 {
+      <p class="taken-back warning">
+        "{found.taken_back.with_noun("complaint was", "complaints were")} taken back"
+      </p>
+    }
     if @comparison.finding is :visit_needed {
       <p class="heard">{unchecked_answers(@comparison.distributors)}</p>
       <p class="counts">

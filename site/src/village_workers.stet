@@ -1,5 +1,6 @@
 // Who has asked households in a village, and whether they count as independent there.
 import calls
+import locale
 import widgets/dialog
 import ../../share/grounds { Grounds }
 import ../../src/distributors
@@ -67,6 +68,11 @@ view WorkerRow(village: ListedVillage, worker: Worker, team: List<Person>) {
       <small>
         "{worker.interviews.with_noun("interview", "interviews")}{reasons(worker.grounds)}"
       </small>
+      if worker.taken_back is some(taken_back) {
+        <p class="taken-back warning">
+          "Took back {taken_back.count.with_noun("complaint", "complaints")}, the last on {locale.date(taken_back.last_day)}"
+        </p>
+      }
       if @can_be_cleared and worker.is_me {
         <p class="muted">"Only another coordinator can take you off the list."</p>
       }
