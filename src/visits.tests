@@ -3,11 +3,12 @@ import test_tabs { css }
 import server/scenarios { TestClient, wait }
 import ./account { coordinator }
 import ./findings { hear }
-import ./interviews { answers, day, enter }
+import ./interviews { Details, answers, day, enter }
 import ./main { play }
 import ./people { invited }
 import ./villages { add_village }
 import ./distributors
+import ./fieldwork
 
 pub fn ask_to_visit(by: TestClient, village_id: Str, worker_id: Str, due: Str = "2027-03-05") {
   by.send(Server.visits.ask(village_id, worker_id, day(due)))
@@ -165,5 +166,57 @@ test "a visit that's due in another year says which" with scenarios, test_tabs {
     for tab in [bina.open_tab("/"), nadia.open_tab("/"), nadia.open_tab("/villages/{goth}")] {
       expect tab.is_visible(shown)
     }
+  })
+}
+
+// ## Old interviews from paper
+
+fn praise_on(date: Str, village_id: Str) -> Details {
+  Details { ..answers(village_id, :independent), date: day(date) }
+}
+
+test "only interviews from the day of the asking in Pakistan, or later, count towards a visit"
+    with scenarios {
+  play(() => {
+    (nadia, (bina, bina_id)) = (coordinator(), invited("Bina"))
+    miro = add_village(nadia, "Miro")
+    wait(8 * 24h + 11h)  // until 01:00 on 10 March in Pakistan, which is 9 March in UTC
+    ask_to_visit(nadia, miro, bina_id, "2027-03-15")
+    wait(48h)
+    ids = List.filled_by(5, _ => enter(bina, praise_on("2027-03-09", miro)))
+    expect nadia.send(Server.findings.all())[0].comparison.finding is :satisfied
+    expect progress(nadia) == [0]
+    expect bina.send(Server.fieldwork.mine()).visits.map(it => it.heard) == [0]
+
+    for _ in 0..4 { _ = enter(bina, praise_on("2027-03-10", miro)) }
+    expect progress(nadia) == [4]
+    ask_to_visit(nadia, miro, bina_id, "2027-03-20")
+    expect progress(nadia) == [4] and nadia.send(Server.visits.all())[0].due == day("2027-03-20")
+
+    (too_early, in_time) = (praise_on("2027-03-09", miro), praise_on("2027-03-11", miro))
+    _ = bina.send(Server.interviews.correct(ids[0], calls.Edit.of(too_early, in_time)))
+    expect progress(nadia) == [] and bina.send(Server.fieldwork.mine()).visits.is_empty()
+    _ = bina.send(Server.interviews.correct(ids[0], calls.Edit.of(in_time, too_early)))
+    expect progress(nadia) == [4]
+  })
+}
+
+test "a visit that never happened stays in sight, whatever the village's finding"
+    with scenarios, test_tabs {
+  play(() => {
+    (nadia, (bina, bina_id)) = (coordinator(), invited("Bina"))
+    (miro, warah) = (add_village(nadia, "Miro"), add_village(nadia, "Warah"))
+    hear(nadia, warah, :independent, "yy yy yy yy yy")
+    ask_to_visit(nadia, miro, bina_id)
+    from_paper = Details { ..praise_on("2022-09-01", miro), fair: each(:yes, :no) }
+    for _ in 0..5 { _ = enter(bina, from_paper) }
+    expect bina.open_tab("/").texts(css(".heard")) == ["0 of 5 households"]
+
+    tab = nadia.open_tab("/")
+    expect tab.count(css("#visit_needed")) == 0
+    expect tab.texts(css(".planned p")) == ["Bina is to visit"]
+    expect tab.is_visible("0 of 5 households heard") and tab.is_visible("By Mar 5")
+    tab.click("Miro")
+    expect tab.texts(css(".visits small")) == ["0 of 5 households heard"]
   })
 }
