@@ -22,6 +22,9 @@ pub data OpenVisit {
 
 export query all(staff: Staff, db: State) -> List<OpenVisit> {
   claim succeeds and every visit in result { is_independent(db, visit) }
+  claim succeeds and every visit in result { counts_nothing_older(db, visit) }
+  claim succeeds
+    and every posting: Posting { not is_still_owed(db, posting) or lists(result, posting) }
 
   still_open(db, access.staff_viewer(staff))
 }
@@ -30,6 +33,11 @@ export query all(staff: Staff, db: State) -> List<OpenVisit> {
 pub fn still_open(db: State, viewer: Viewer) -> List<OpenVisit> {
   claim every visit in result {
     is_independent(db, visit) and access.is_for(viewer, visit.worker_id)
+  }
+
+  claim every visit in result { counts_nothing_older(db, visit) }
+  claim every posting: Posting {
+    if access.is_for(viewer, posting.1) and is_still_owed(db, posting) { lists(result, posting) }
   }
 
   soonest_first(open_in_any_order(db, viewer))
@@ -44,9 +52,25 @@ fn open_in_any_order(db: State, viewer: Viewer) -> List<OpenVisit> {
     is_independent(db, visit) and access.is_for(viewer, visit.worker_id)
   }
 
+  claim every visit in result { counts_nothing_older(db, visit) }
+  claim every posting: Posting {
+    if access.is_for(viewer, posting.1) and is_still_owed(db, posting) { lists(result, posting) }
+  }
+
   claim if not viewer.is_coordinator { identical(result[..], open_visits(db, viewer.id)) }
 
-  access.asked_visits(db, viewer).filter_map(posting => if_open(db, viewer, posting))
+  asked = access.asked_visits(db, viewer)
+  open = asked.filter_map(posting => if_open(db, viewer, posting))
+  prove identical(open[..], asked.filter_map(posting => open_visit(db, posting))[..])
+  prove every posting in asked {
+    not is_still_owed(db, posting)
+      or (open_visit(db, posting) is some(visit)
+        and open.has(visit)
+        and visit.village.id == posting.0
+        and visit.worker_id == posting.1)
+  }
+
+  open
 }
 
 // A visit is over once its worker has heard five households, or turns out to be a distributor.
@@ -152,4 +176,30 @@ spec fn changes_one_visit(before: State, after: State, posting: Posting) -> Bool
 
 spec fn is_independent(db: State, visit: OpenVisit) -> Bool {
   not plainly.is_distributor(db, (visit.village.id, visit.worker_id))
+}
+
+// How many of the worker's interviews there are dated on the day in Pakistan that they were asked
+// to visit, or later.
+spec fn dated_since_asking(db: State, posting: Posting) -> Int {
+  visit = db.visits.row(posting) else return 0
+  plainly.interviews_by(db, posting.1).count(
+    it => it.interview.village_id == posting.0
+      and it.interview.date >= time.date(visit.asked_at + 5h)
+  )
+}
+
+spec fn counts_nothing_older(db: State, visit: OpenVisit) -> Bool {
+  visit.heard <= dated_since_asking(db, (visit.village.id, visit.worker_id))
+}
+
+// Whether a listener was asked to visit, and can't have heard five households since.
+spec fn is_still_owed(db: State, posting: Posting) -> Bool {
+  db.visits.row(posting) is not none
+    and db.villages.row(posting.0) is not none
+    and not plainly.is_distributor(db, posting)
+    and dated_since_asking(db, posting) < 5
+}
+
+spec fn lists(open: [OpenVisit], posting: Posting) -> Bool {
+  open.any(it => it.village.id == posting.0 and it.worker_id == posting.1)
 }
