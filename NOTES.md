@@ -48,6 +48,7 @@ A complaint is an interview with no or partly to either question. It's *taken ba
 - Withdrawing an invitation forgets where that person was listed. If they or a removed village are added again, a distributor counts as independent until they say so or are listed again.
 - A team's only coordinator has to appoint a second to be taken off the list.
 - A visit is over once its worker has five interviews there that were entered after the asking, and are dated that day or later. A corrected date counts as corrected. Other interviews still count in the findings.
+- An open visit is on its village's card with its progress, whatever the finding.
 - A visit opens again, perhaps overdue, if it's left with fewer than five, or if it ended because its worker was a distributor and they stop being one.
 - A visit also ends if its worker turns out to be a distributor there, or is disabled. One that was called off, or ended because they were disabled, never opens again.
 - Moving an interview to another village takes back what it said about the first. If it said that they handed out aid, they still count as a distributor there.

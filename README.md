@@ -24,7 +24,7 @@ Listing someone can still set aside a single complaint, or a minority among many
 
 A worker can mend a slip, and findings use only the saved answers. But if they delete a complaint, move it to another village or change a no or partly to yes, it's counted as *taken back*. Coordinators see the total on the village's card, and each worker's count on its page. The counts began with the release that added them, and go if the village is removed.
 
-The app can't tell if a distributor never says that they are one, and no coordinator lists them. Nor can it tell if a household is entered twice. NOTES.md has the other rules.
+The app can't tell if a distributor never says that they are one, and no coordinator lists them. Nor can it tell if a household is entered twice, or an old interview is given a new date so that it counts towards a visit. NOTES.md has the other rules.
 
 The questions' Roman Urdu is unchecked: no native speaker has read it. There's no Sindhi, Saraiki, Balochi or Pashto.
 
@@ -33,7 +33,7 @@ The questions' Roman Urdu is unchecked: no native speaker has read it. There's n
 - **Findings.** What's sent for the findings and for a village's page counts all of that village's saved interviews, each under the right kind, and follows the table above. So a village is satisfied only with five independent interviews, of which four in five say yes to each question, and never while at least two households, and at least half of those that spoke to distributors, didn't say yes to the same question. It has a gap exactly when it has five of each kind. The findings have each village once. The spreadsheet's rows have the same figures, but its headings and writing it as CSV are only tested.
 - **Distributors.** No mutation by a field worker turns a distributor into an independent listener, and none by a coordinator does that for themselves, short of removing a village that has no interviews. A village's report gives each reason that a worker counts as a distributor, and unlisting succeeds exactly when those are as the coordinator saw them, and are someone else's. Listing, unlisting, withdrawing or disabling someone leaves everyone else's listings and visits alone, as does correcting or deleting an interview, and removing a village leaves other villages'. Entering an interview, adding or renaming a village, inviting or renaming a person and changing a role touch no listing or visit. A coordinator's mutation that's added later needs its own such claim.
 - **Complaints taken back.** No mutation deletes a complaint, moves it or turns a no or partly into yes without raising its worker's count in that village. None lowers a count, short of removing the village, or raises someone else's. A deletion or a correction adds exactly one if it takes a complaint back, and otherwise changes no count. The findings have each village's total, and its report has everyone with a count, and the day of their last. That a call which is sent twice is only saved once is up to Stet's server, and is tested.
-- **Visits.** No mutation asks someone to visit a village where they're a distributor, and the list of open visits never has one. Asking for a visit or calling it off changes only that one. That the coordinator's list misses no visit is only tested.
+- **Visits.** No mutation asks someone to visit a village where they're a distributor, and the list of open visits never has one. No interview dated before the day of the asking in Pakistan counts towards a visit, and the coordinator's list has every listener's visit that has fewer than five interviews from that day on. Asking again while a visit is open keeps the time that it was first asked for. Asking for a visit or calling it off changes only that one. That the coordinator's list keeps a visit whose five interviews were entered before the asking, and drops one that's over, is only tested.
 - **Privacy.** A field worker gets the same replies whatever anyone else has entered, and whoever else is a distributor or is due to visit. They're also the same whatever anyone's count of complaints taken back, including their own. That covers the log and its total, their own totals and visits, the villages, their name, and opening, entering, correcting or deleting an interview, with each refusal. It doesn't cover how long a reply takes, an interview's random id, signing in, passwords, the notices that refresh a page, or an export that's added later.
 - **The log.** Before it's searched or cut into pages, a coordinator's has every saved interview and a field worker's has just their own, with the saved answers and the right kind. With no search or filter, its total is their number. A query is refused only for its length. Searching, the order and the pages are only tested.
 - **Saving.** A new interview is accepted exactly when its village is on the list and its date is from 2000 to today in Pakistan, and its answers are saved as they were given. So are those of a correction that's accepted, but that a valid correction or deletion is accepted is only tested. Entering, correcting or deleting one touches no other. No mutation adds, changes or deletes an interview for anyone but its worker, dates one after today, or leaves an interview, a listing, a count or a visit without its village.

@@ -14,7 +14,7 @@ import ./villages { add_village }
 
 type Person = asif | bina | nadia  // Nadia is the coordinator.
 type Place = goth | miro
-data Said { place: Place, asker: Asker, enough: Answer, fair: Answer }
+data Said { place: Place, asker: Asker, enough: Answer, fair: Answer, is_from_paper: Bool = false }
 
 // A correction or a deletion is of that person's oldest interview.
 type Step =
@@ -31,7 +31,8 @@ type Step =
 type Steps = List<Step> where it.size <= 14
 
 // ## The model
-// Time is counted in steps.
+// Time is counted in steps, which are all on one day. An interview from paper is dated the day
+// before.
 
 data Heard { id: Text, person: Person, said: Said, at: Int }
 
@@ -87,7 +88,12 @@ fn Model.finding(self, place: Place) -> Finding {
 // How many households they've heard on their visit, or none if it isn't open.
 fn Model.progress(self, person: Person, place: Place) -> Int? {
   since = try @asked_at.get((person, place))
-  count = @heard.count(it => it.person == person and it.said.place == place and it.at > since)
+  count = @heard.count(
+    it => it.person == person
+      and it.said.place == place
+      and it.at > since
+      and not it.said.is_from_paper
+  )
   if count < 5 and @kind(person, place) is :independent { count } else { none }
 }
 
@@ -96,7 +102,8 @@ fn Model.progress(self, person: Person, place: Place) -> Int? {
 type Team { clients: List<TestClient>, user_ids: List<Text>, village_ids: List<Text> }
 
 fn Team.details(self, said: Said) -> Details {
-  answers(@village_ids[Int(said.place)], said.asker, said.enough, said.fair)
+  todays = answers(@village_ids[Int(said.place)], said.asker, said.enough, said.fair)
+  if said.is_from_paper { Details { ..todays, date: day("2027-02-28") } } else { todays }
 }
 
 fn Team.ids(self, person: Person, place: Place) -> (Text, Text) {
@@ -225,7 +232,7 @@ fn compare_person(team: Team, model: Model, person: Person) {
 
   own = model.heard.filter(it => it.person == person)
   work = client.send(Server.fieldwork.mine())
-  expect work.in_all == own.size and work.today == own.size
+  expect work.in_all == own.size and work.today == own.count(it => not it.said.is_from_paper)
   for place in Place.all {
     (id, kind) = (team.village_ids[Int(place)], model.kind(person, place))
     entered = own.count(it => it.said.place == place)
@@ -283,5 +290,20 @@ test "a village goes through every finding, and a visit that has ended opens aga
     :ask(:bina, :goth),
     :unlist(:bina, :goth),
     :call_off(:bina, :goth),
+  ])
+}
+
+test "a visit waits for interviews that are both entered and dated after the asking"
+    with scenarios {
+  praise = Said { place: :goth, asker: :independent, enough: :yes, fair: :yes }
+  from_paper = Said { ..praise, is_from_paper: true }
+  play_steps([
+    :ask(:bina, :goth),
+    :enter_five(:bina, from_paper),
+    :ask(:bina, :goth),
+    :correct(:bina, praise),  // 1 of 5
+    :enter_five(:asif, from_paper),
+    :ask(:asif, :goth),
+    :correct(:asif, praise),  // still 0 of 5, since it was entered before the asking
   ])
 }

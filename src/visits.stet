@@ -8,10 +8,10 @@ import ./access { Entry, Viewer }
 import ./account
 import ./counting
 import ./plainly
-import ./state { Posting, State, Visit }
+import ./state { Interview, Posting, State, Visit }
 import ./villages { ListedVillage }
 
-// `heard` is how many households the worker has entered there since they were asked.
+// `heard` is how many of the worker's interviews there count towards it.
 pub data OpenVisit {
   village: ListedVillage,
   worker_id: Text,
@@ -81,8 +81,7 @@ fn if_open(db: State, viewer: Viewer, posting: Posting) -> OpenVisit? {
   (village_id, worker_id) = posting
   visit = try db.visits.get(posting)
   entries = access.entries_in(db, viewer, village_id)
-  heard =
-    entries.count(it => it.worker_id == worker_id and it.interview.entered_at >= visit.asked_at)
+  heard = entries.count(it => it.worker_id == worker_id and counts_towards(visit, it.interview))
   if heard >= least_interviews or is_distributor(db, viewer, posting, entries) { return none }
 
   village =
@@ -94,6 +93,11 @@ fn if_open(db: State, viewer: Viewer, posting: Posting) -> OpenVisit? {
     due: visit.due,
     heard,
   }
+}
+
+// An old interview from paper is entered after the asking too, so its date has to agree.
+fn counts_towards(visit: Visit, interview: Interview) -> Bool {
+  interview.entered_at >= visit.asked_at and interview.date >= survey.today(visit.asked_at)
 }
 
 fn is_distributor(db: State, viewer: Viewer, posting: Posting, entries: [Entry]) -> Bool {
@@ -116,6 +120,14 @@ export mutation ask(
   claim if plainly.is_distributor(old db, (village_id, worker_id)) { fails }
   claim if succeeds { db.visits.row((village_id, worker_id))?.due == due }
   claim changes_one_visit(old db, db, (village_id, worker_id))
+  claim if succeeds {
+    db.visits.row((village_id, worker_id))?.asked_at
+      == if open_visit(old db, (village_id, worker_id)) is none {
+        some(old tx.now)
+      } else {
+        (old db).visits.row((village_id, worker_id))?.asked_at
+      }
+  }
 
   (viewer, village) = (access.staff_viewer(staff), villages.saved(db, village_id))
   posting = (village_id, worker_id)
@@ -157,7 +169,9 @@ pub spec fn open_visit(db: State, posting: Posting) -> OpenVisit? {
   (village_id, worker_id) = posting
   (visit, village) = (try db.visits.row(posting), try db.villages.row(village_id))
   heard = plainly.interviews_by(db, worker_id).count(
-    it => it.interview.village_id == village_id and it.interview.entered_at >= visit.asked_at
+    it => it.interview.village_id == village_id
+      and it.interview.entered_at >= visit.asked_at
+      and it.interview.date >= time.date(visit.asked_at + 5h)
   )
   if heard >= 5 or plainly.is_distributor(db, posting) { return none }
   OpenVisit {

@@ -118,7 +118,6 @@ view VillageCard(found: VillageFinding, visits: List<OpenVisit>) {
         <Progress asker={:independent} count={@comparison.independent.interviews}/>
         "{@comparison.independent.interviews} of {least_interviews} independent interviews"
       </p>
-      <Planned village_id={found.village.id} visits={visits}/>
     } else {
       <GapChart comparison={@comparison}/>
       <ConflictInCounts comparison={@comparison}/>
@@ -131,12 +130,23 @@ view VillageCard(found: VillageFinding, visits: List<OpenVisit>) {
         </span>
       </p>
     }
+
+    // Old interviews can give a village another finding while its visit is still to be made.
+    if @comparison.finding is :visit_needed or not visits.is_empty() {
+      <Planned village_id={found.village.id} visits={visits}/>
+    }
   </li>
 }
 
 view Planned(village_id: Text, visits: List<OpenVisit>) {
   for visit in visits key visit.worker_id {
-    <div class="planned"><p>"{visit.worker} is to visit"</p><DueDate due={visit.due}/></div>
+    <div class="planned">
+      <div>
+        <p>"{visit.worker} is to visit"</p>
+        <small class="muted">"{visit.heard} of {least_interviews} households heard"</small>
+      </div>
+      <DueDate due={visit.due}/>
+    </div>
   }
   if visits.is_empty() {
     <div class="planned">
