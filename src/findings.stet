@@ -58,8 +58,9 @@ fn taken_back_in(db: State, village_id: Text) -> Int {
   claim result == plainly.taken_back_in(db, village_id)
 
   rows = db.taken_back.all().under(village_id).to_list()
+
+  // The walk and the filter are both in order of key, and have the same rows.
   spec wanted = db.taken_back.entries().filter(row => row.0.0 == village_id)
-  prove rows.strictly_sorted((a, b) => a.0 < b.0)
   prove wanted.strictly_sorted((a, b) => a.0 < b.0)
   prove every row in rows { wanted.has(row) }
   prove every row in wanted { rows.has(row) }

@@ -61,6 +61,8 @@ fn open_in_any_order(db: State, viewer: Viewer) -> List<OpenVisit> {
 
   asked = access.asked_visits(db, viewer)
   open = asked.filter_map(posting => if_open(db, viewer, posting))
+
+  // A visit that's still owed is open, so its row is among these.
   prove identical(open[..], asked.filter_map(posting => open_visit(db, posting))[..])
   prove every posting in asked {
     not is_still_owed(db, posting)
