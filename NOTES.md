@@ -1,7 +1,7 @@
 # Notes
 
 ## Open questions about the spec
-There are none.
+- **Should a village with complaints taken back be removable?** Today any coordinator can remove it once it has no interviews, and its counts go too. So a coordinator who entered all of a village's interviews can delete them, remove it and add it again, which clears their own count. The other choice is to have it take another coordinator, as leaving the list of distributors does.
 
 ## Rules that must always hold
 

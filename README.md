@@ -20,7 +20,7 @@ The first row that fits applies. A gap is the percentage who said yes to distrib
 
 Someone is a distributor in a village if one of their interviews there says so, or a coordinator has listed them. Correcting or deleting that interview doesn't undo it: they stay a distributor until a coordinator takes them off the list, on the village's page. Nobody can do that for themselves.
 
-Listing someone can still set aside a single complaint, or a minority among many, since their interviews no longer count as independent.
+Listing someone can still set aside a single complaint, or a minority among many, since their interviews no longer count as independent. So can a worker's own word that they handed out aid.
 
 A worker can mend a slip, and findings use only the saved answers. But if they delete a complaint, move it to another village or change a no or partly to yes, it's counted as *taken back*. Coordinators see the total on the village's card, and each worker's count on its page. The counts began with the release that added them, and go if the village is removed.
 
@@ -61,6 +61,6 @@ Stet's pages are experimental, and `stet doc KNOWN.pages` lists their known bugs
 For a hosting service, run `stet release --verify --target x86_64-linux-gnu` and then `stet deploy docker`, which adds a Dockerfile and out/backup. Ship everything in out/, and give it these settings. `stet doc DEPLOY BACKUPS` has the rest.
 - HOST=0.0.0.0 serves other machines, and PORT is 8080 by default. HOSTS lists the names that people call it by, separated by commas, such as notes.example.com or a router's nas.lan or nas.fritz.box. The server refuses any other, apart from an address or a local name such as localhost.
 - STET_BEHIND_PROXY=https says that a proxy in front of it handles TLS. With no proxy, as on a local network, set it to `none`. Passwords and cookies then travel unencrypted.
-- DATA is the folder that it saves in, which has to be on a disk that lasts. After the first start, set DATA_THERE=1, so that it won't start empty if that disk is missing. Back it up with `out/backup --from FOLDER --to NEW_FOLDER`, and never with cp.
+- DATA is the folder that it saves in, which has to be on a disk that lasts. After the first start, set DATA_THERE=1, so that it won't start empty if that disk is missing. Back it up with `out/backup --from FOLDER --to NEW_FOLDER`, and never with cp. A release from before complaints were counted refuses this one's data, so going back to it takes a backup.
 - ADMIN_EMAIL and ADMIN_PASSWORD add the first coordinator. Use an address that's yours, since its mail can reset the password. If no coordinator can sign in, a new address adds another. Any coordinator can demote or disable the others.
 - SMTP is the mail relay's HOST:PORT, and SMTP_LOGIN is user:password@HOST if it needs a login. MAIL_FROM is the sender's address, and SITE_URL is where a mail's links lead.
