@@ -123,6 +123,7 @@ fn set_up_users(name: Str) -> Customer {
     staff: [copy nadia],
     staff_only: [
       "/findings.csv",
+      "/_calls/deliveries/*",
       "/_calls/distributors/*",
       "/_calls/findings/*",
       "/_calls/people/*",

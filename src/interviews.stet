@@ -139,15 +139,19 @@ fn checked_interview(db: State, details: Details, now: Moment, entered_at: Momen
     fail calls.invalid("That village is no longer on the list.", field: "village_id")
   }
 
+  check_date(date, now)
+  each_need_once = Need.all.filter(need => needs.has(need))
+  Interview { village_id: id, date, asker, enough, fair, needs: each_need_once, entered_at }
+}
+
+// For the date of an interview or of a delivery.
+pub fn check_date(date: time.Date, now: Moment) {
   if date > survey.today(now) {
     fail calls.invalid("That day hasn't come yet.", field: "date")
   }
 
   // A date field takes "27" for the year 27.
   if date.year < 2000 { fail calls.invalid("Check the year.", field: "date") }
-
-  each_need_once = Need.all.filter(need => needs.has(need))
-  Interview { village_id: id, date, asker, enough, fair, needs: each_need_once, entered_at }
 }
 
 // ## What the claims mean

@@ -1,5 +1,6 @@
 // What the saved rows mean, for the claims in other files. These read whole tables, with no index
 // and no viewer, and share nothing with the code that they judge. None of this is ever built.
+import time
 import server/private_rows { Private }
 import server/store
 import ../share/grounds { Grounds }
@@ -44,6 +45,10 @@ pub spec fn grounds_for(db: State, posting: Posting) -> Grounds {
     retracted_at: db.retractions.row(posting),
     listed_at: db.distributors.row(posting),
   }
+}
+
+pub spec fn latest_delivery(db: State, village_id: Text) -> time.Date? {
+  db.deliveries.entries().filter(row => row.0.0 == village_id).map(row => row.0.1).max()
 }
 
 // The village's interviews that count as this kind.

@@ -25,6 +25,7 @@ spec fn look_alike(user: User, one: State, other: State) -> Bool {
   user.role < Role.coordinator.rank()
     and identical(one.names, other.names)
     and identical(one.villages, other.villages)
+    and identical(one.deliveries, other.deliveries)
     and (every id: Text {
       identical(own_row(one, user.id, id), own_row(other, user.id, id))
     })

@@ -3,6 +3,7 @@ import server/backend
 import server/http
 import ./account
 import ./account_mail
+import ./deliveries
 import ./distributors
 import ./fieldwork
 import ./findings
@@ -25,6 +26,7 @@ pub fn config() -> http.Config {
 // A file's add_routes serves its queries and mutations.
 pub fn add(edit router: backend.Router) {
   account.add_routes(edit router)
+  deliveries.add_routes(edit router)
   distributors.add_routes(edit router)
   fieldwork.add_routes(edit router)
   findings.add_routes(edit router)

@@ -59,6 +59,9 @@ pub data Visit { due: time.Date, asked_at: Moment }
 // How many complaints a worker has taken back in a village. NOTES.md says what that means.
 pub data TakenBack { count: Int, last_at: Moment }
 
+// A village's id, and a day on which aid reached it.
+pub type Delivery = (Text, time.Date)
+
 pub type Names = store.Table<Text, UserName>
 pub type Villages = store.Table<Text, Village, store.InMemory, VillageIndexes>
 
@@ -77,6 +80,7 @@ pub type State {
   pub retractions: store.Table<Posting, Moment> = store.Table(),
   pub visits: store.Table<Posting, Visit> = store.Table(),
   pub taken_back: store.Table<Posting, TakenBack> = store.Table(),
+  pub deliveries: store.Table<Delivery, Moment> = store.Table(),  // with when each was recorded
 }
 
 pub State is store.Tables
@@ -100,7 +104,17 @@ pub State is saved_state.Stored {
   // This runs after every change, and nothing is saved if a rule is broken. A `proved require`
   // line has `stet prove` show that no mutation can break the rule above it.
   fn rules(before: State, after: State, edit tx: saved_state.Tx) {
-    State { names, villages, interviews, distributors, retractions, visits, taken_back } = after
+    State {
+      names,
+      villages,
+      interviews,
+      distributors,
+      retractions,
+      visits,
+      taken_back,
+      deliveries,
+    } = after
+
     is_coordinator = tx.role >= Role.coordinator.rank()
 
     only_own_name = names.all_changes(before.names, (user_id, _, _) => user_id == tx.user_id)
@@ -111,6 +125,18 @@ pub State is saved_state.Stored {
     villages_are_managed = villages.all_changes(before.villages, (_, _, _) => is_coordinator)
     kept_villages = tx.keeps_rule("only a coordinator changes the villages", villages_are_managed)
     proved require kept_villages
+
+    deliveries_are_managed = deliveries.all_changes(before.deliveries, (_, _, _) => is_coordinator)
+    kept_deliveries =
+      tx.keeps_rule("only a coordinator records or removes a delivery", deliveries_are_managed)
+    proved require kept_deliveries
+
+    have_happened = deliveries.all_changes(before.deliveries, (delivery, _, recorded) => {
+      recorded is none or (delivery.1.year >= 2000 and delivery.1 <= survey.today(tx.now))
+    })
+
+    kept_days = tx.keeps_rule("a delivery is dated from 2000 to today", have_happened)
+    proved require kept_days
 
     lists_are_managed = distributors.all_changes(before.distributors, (_, _, _) => is_coordinator)
     kept_lists = tx.keeps_rule("only a coordinator lists distributors", lists_are_managed)
@@ -202,7 +228,8 @@ pub State is saved_state.Stored {
 
   // These are true of all the rows, so a new release also tests them on the rows that it finds.
   fn invariants(before: State, after: State, edit checks: saved_state.Checks) {
-    State { villages, interviews, distributors, retractions, visits, taken_back, .. } = after
+    State { villages, interviews, distributors, retractions, visits, taken_back, deliveries, .. } =
+      after
 
     are_of_villages = interviews.all_new_values(
       before.interviews,
@@ -230,6 +257,14 @@ pub State is saved_state.Stored {
       are_in_villages,
     )
     proved require kept_postings
+
+    went_to_villages = deliveries.all_changes(before.deliveries, (delivery, _, recorded) => {
+      recorded is none or villages.has(delivery.0)
+    })
+
+    kept_destinations =
+      checks.keeps_rule("a delivery is to a village on the list", went_to_villages)
+    proved require kept_destinations
 
     none_are_stranded = villages.all_changes(before.villages, (id, _, _) => {
       villages.has(id) or after.is_unused(id)
@@ -305,4 +340,5 @@ fn State.is_unused(self, village_id: Text) -> Bool {
     and @retractions.count_under(village_id) == 0
     and @visits.count_under(village_id) == 0
     and @taken_back.count_under(village_id) == 0
+    and @deliveries.count_under(village_id) == 0
 }

@@ -2,7 +2,10 @@
 // a rule were weakened or removed.
 
 const goth = Village { name: "Goth Sono", district: "Dadu" }
+const this_moment = Moment.epoch() + 20_000 * 24h  // in 2024
 const visit = Visit { due: time.date(Moment.epoch()), asked_at: Moment.epoch() }
+
+fn days_from_now(days: Int) -> time.Date { time.date(this_moment).plus_days(days) else never }
 
 fn interview_by(
   worker_id: Str,
@@ -14,7 +17,7 @@ fn interview_by(
 ) -> Private<Interview> {
   Private(worker_id, Interview {
     village_id,
-    date: time.date(Moment.epoch()).plus_days(days_on) else never,
+    date: days_from_now(days_on),
     asker,
     enough,
     fair,
@@ -26,6 +29,7 @@ fn interview_by(
 // Asif has listened in Goth Sono, where Bina is listed as a distributor and Dua says she is one.
 // Warah only has a distributor, Dera only a visit, Arija only a retraction, and Miro Khan nothing.
 // Asif has a complaint in Johi, where he has taken back two, and Mehar only has such a count.
+// Kakar only has a delivery.
 fn sample_state() -> State {
   var sample = State {}
   sample.villages.insert("goth", goth)
@@ -44,6 +48,8 @@ fn sample_state() -> State {
   sample.taken_back.insert(("johi", "asif"), times(2))
   sample.villages.insert("mehar", Village { name: "Mehar", district: "Dadu" })
   sample.taken_back.insert(("mehar", "asif"), times(1))
+  sample.villages.insert("kakar", Village { name: "Kakar", district: "Dadu" })
+  sample.deliveries.insert(("kakar", days_from_now(0)), this_moment)
   sample
 }
 
@@ -53,7 +59,7 @@ fn times(count: Int) -> TakenBack { TakenBack { count, last_at: Moment.epoch() }
 fn is_allowed(user_id: Str, make_edit: fn(edit State), is_promoted: Bool = false) -> Bool {
   role: Role = if user_id == "nadia" or is_promoted { :coordinator } else { :field_worker }
   before = sample_state()
-  var after = copy before, tx = saved_state.fake_tx(user_id, Moment.epoch(), role.rank())
+  var after = copy before, tx = saved_state.fake_tx(user_id, this_moment, role.rank())
   make_edit(edit after)
   saved_state.run_rules(before, after, edit tx)
   tx.broken_rule is none
@@ -185,4 +191,29 @@ test "a distributor, a visit or a count is for a village that's on the list" {
   expect not is_allowed("asif", db => db.retractions.put(("nowhere", "asif"), Moment.epoch()))
   expect not is_allowed("asif", db => db.taken_back.put(("nowhere", "asif"), times(1)))
   expect not is_allowed("nadia", db => db.villages.remove(each("warah", "dera", "arija", "mehar")))
+}
+
+test "only a coordinator records or removes a delivery" {
+  anyone = each("asif", "nadia")
+  expect is_allowed(anyone, db => db.deliveries.put(("miro", days_from_now(0)), this_moment))
+    == (anyone == "nadia")
+  expect is_allowed(anyone, db => db.deliveries.remove(("kakar", days_from_now(0))))
+    == (anyone == "nadia")
+}
+
+test "a delivery is dated from 2000 to today" {
+  (date, is_valid) = each(
+    (time.Date.of(1999, 12, 31) else never, false),
+    (time.Date.of(2000, 1, 1) else never, true),
+    (days_from_now(1), false),
+  )
+  expect is_allowed("nadia", db => db.deliveries.put(("miro", date), this_moment)) == is_valid
+}
+
+test "a delivery's village is on the list, and stays there" {
+  expect not is_allowed(
+    "nadia",
+    db => db.deliveries.put(("nowhere", days_from_now(0)), this_moment),
+  )
+  expect not is_allowed("nadia", db => db.villages.remove("kakar"))
 }

@@ -47,7 +47,7 @@ export query get(staff: Staff, db: State, id: Text) -> VillageReport {
   claim if succeeds { misses_no_count(db, id, result.workers) }
 
   viewer = access.staff_viewer(staff)
-  found = findings.finding_for(db, viewer, villages.listed(id, villages.saved(db, id)))
+  found = findings.finding_for(db, viewer, villages.listed(db, id, villages.saved(db, id)))
   entries = access.entries_in(db, viewer, id)
   on_record = access.on_record_in(db, viewer, id)
   to_distributors = counting.heard_by(:distributor, id, entries, on_record)

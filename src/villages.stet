@@ -1,14 +1,22 @@
 // The list of villages, which coordinators keep and everyone reads.
 import calls { Edit, Seen }
+import time
 import unicode
 import server/backend { After, Staff, Tx, User }
 import ./alphabetical
 import ./ids
 import ./plainly
-import ./state { PlaceName, Posting, State, Village }
+import ./rounds
+import ./state { Delivery, PlaceName, Posting, State, Village }
 
 pub data VillageDetails { name: PlaceName, district: PlaceName }
-pub data ListedVillage { key id: Text, name: PlaceName, district: PlaceName }
+
+pub data ListedVillage {
+  key id: Text,
+  name: PlaceName,
+  district: PlaceName,
+  latest_delivery: time.Date?,
+}
 
 export query list(_: User, db: State) -> List<ListedVillage> { by_name(db) }
 
@@ -20,18 +28,20 @@ pub fn by_name(db: State) -> List<ListedVillage> {
   claim result.size == db.villages.size()
   claim every it in result { is_as_saved(db, it) }
 
-  villages = db.villages.all().to_list().map(((id, village)) => listed(id, village))
+  villages = db.villages.all().to_list().map(((id, village)) => listed(db, id, village))
   alphabetical.sorted(villages, village => "{village.name}, {village.district}")
 }
 
-pub fn listed(id: Str, village: Village) -> ListedVillage {
-  ListedVillage { id, name: village.name, district: village.district }
+pub fn listed(db: State, id: Str, village: Village) -> ListedVillage {
+  latest_delivery = rounds.latest_delivery(db, id)
+  ListedVillage { id, name: village.name, district: village.district, latest_delivery }
 }
 
 pub spec fn is_as_saved(db: State, shown: ListedVillage) -> Bool {
   db.villages.row(shown.id) is some(village)
     and shown.name == village.name
     and shown.district == village.district
+    and shown.latest_delivery == plainly.latest_delivery(db, shown.id)
 }
 
 pub fn saved(db: State, id: Str) -> Village {
@@ -77,9 +87,13 @@ export mutation remove(_: Staff, edit db: State, seen: Seen<ListedVillage>) {
     posting.0 == seen.value.id or plainly.agree_on(old db, db, posting)
   }
 
+  claim every delivery: Delivery {
+    delivery.0 == seen.value.id or db.deliveries.row(delivery) == (old db).deliveries.row(delivery)
+  }
+
   id = seen.value.id
   village = saved(db, id)
-  seen.check_unchanged(listed(id, village))
+  seen.check_unchanged(listed(db, id, village))
   if db.interviews.count_by(it => it.village, id) > 0 {
     fail calls.invalid("{village.name} has interviews now, so it stays on the list.")
   }
@@ -88,6 +102,7 @@ export mutation remove(_: Staff, edit db: State, seen: Seen<ListedVillage>) {
   _ = db.retractions.remove_range(:under(id))
   _ = db.visits.remove_range(:under(id))
   _ = db.taken_back.remove_range(:under(id))
+  _ = db.deliveries.remove_range(:under(id))
   db.villages.remove(id)
 }
 

@@ -2,6 +2,7 @@ import tasks
 import test_tabs { css, role }
 import server/scenarios { TestClient }
 import ./account { coordinator }
+import ./deliveries { deliver }
 import ./distributors
 import ./findings { hear }
 import ./interview_log { table_rows }
@@ -84,15 +85,18 @@ test "a village is renamed, but not to another's name" with scenarios, test_tabs
   })
 }
 
-test "an unused village is removed, with its visits and distributors" with scenarios, test_tabs {
+test "an unused village is removed, with its deliveries, visits and distributors"
+    with scenarios, test_tabs {
   play(() => {
     (nadia, (asif, asif_id), (_, bina_id)) = (coordinator(), invited("Asif"), invited("Bina"))
     goth = add_village(nadia, "Goth Sono")
     ask_to_visit(nadia, goth, asif_id)
     nadia.send(Server.distributors.add(goth, bina_id))
+    deliver(nadia, [goth], "2026-12-01")
     tab = nadia.open_tab("/villages/{goth}")
     tab.click("Edit")
     tab.click("Remove")
+    expect tab.has_text(css("dialog.confirm"), "Its deliveries are removed too")
     tab.click("Remove it")
     expect tab.address() == "/villages" and tab.has_text(css("main"), "No villages yet")
     expect asif.send(Server.fieldwork.mine()).visits.is_empty()

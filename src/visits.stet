@@ -87,7 +87,7 @@ fn if_open(db: State, viewer: Viewer, posting: Posting) -> OpenVisit? {
   if heard >= least_interviews or is_distributor(db, viewer, posting, entries) { return none }
 
   village =
-    villages.listed(village_id, db.villages.get(village_id) else panic("an invariant keeps it"))
+    villages.listed(db, village_id, db.villages.get(village_id) else panic("an invariant keeps it"))
   OpenVisit {
     village,
     worker_id,
@@ -177,7 +177,12 @@ pub spec fn open_visit(db: State, posting: Posting) -> OpenVisit? {
   )
   if heard >= 5 or plainly.is_distributor(db, posting) { return none }
   OpenVisit {
-    village: ListedVillage { id: village_id, name: village.name, district: village.district },
+    village: ListedVillage {
+      id: village_id,
+      name: village.name,
+      district: village.district,
+      latest_delivery: plainly.latest_delivery(db, village_id),
+    },
     worker_id,
     worker: db.names.row(worker_id) else "",
     due: visit.due,

@@ -15,7 +15,7 @@ pub view VillageEditor(village: ListedVillage, has_interviews: Bool, on.close) {
 
     is_sure = await dialog.confirm(
       "Remove {village.name}?",
-      detail: "Any visit there is called off, and any count of complaints taken back is forgotten.",
+      detail: "Its deliveries are removed too, any visit there is called off, and any count of complaints taken back is forgotten.",
       accept: "Remove it",
       is_destructive: true,
     )

@@ -1,0 +1,94 @@
+import calls { Seen }
+import tasks
+import server/scenarios { TestClient, kill, start, wait }
+import ./account { coordinator }
+import ./interviews { day }
+import ./main { play }
+import ./people { invited }
+import ./villages { add_village }
+
+pub fn deliver(by: TestClient, village_ids: List<Text>, date: Str) {
+  by.send(Server.deliveries.record(village_ids, day(date)))
+}
+
+// Each village's latest delivery, in order of name.
+fn latest(reader: TestClient) -> List<time.Date?> {
+  reader.send(Server.villages.list()).map(it => it.latest_delivery)
+}
+
+test "a delivery is dated from 2000 to today in Pakistan, and lasts through a restart"
+    with scenarios {
+  play(() => {
+    nadia = coordinator()
+    mehar = add_village(nadia, "Mehar")
+    wait(8 * 24h + 11h)  // until 01:00 on 10 March in Pakistan, which is 9 March in UTC
+    expect deliver(nadia, [mehar], "2027-03-11") fails e
+      and e.message == "That day hasn't come yet."
+    expect deliver(nadia, [mehar], "1999-12-31") fails e and e.message == "Check the year."
+    expect latest(nadia) == [none]
+
+    for date in ["2027-03-10", "2000-01-01"] { deliver(nadia, [mehar], date) }
+    kill()
+    start([])
+    expect latest(nadia) == [day("2027-03-10")]
+  })
+}
+
+test "a delivery is recorded for all of the chosen villages, or for none" with scenarios {
+  play(() => {
+    nadia = coordinator()
+    [dera, gaji, _, mehar] =
+      ["Dera", "Gaji", "Johi", "Mehar"].map(it => add_village(nadia, it)) else never
+    first = day("2026-12-01")
+    deliver(nadia, [mehar], "2026-12-01")
+    nadia.send(Server.villages.remove(Seen.of(nadia.send(Server.villages.list())[1])))
+    expect deliver(nadia, [mehar, dera, gaji], "2026-12-01") fails e
+      and e.message == "A village that you chose has been removed, so nothing was recorded."
+    expect latest(nadia) == [none, none, first]
+
+    deliver(nadia, [mehar, dera, dera], "2026-12-01")
+    expect latest(nadia) == [first, none, first]
+  })
+}
+
+test "a field worker is sent the latest delivery, but can't record one" with scenarios {
+  play(() => {
+    (nadia, (bina, _)) = (coordinator(), invited("Bina"))
+    warah = add_village(nadia, "Warah")
+    deliver(nadia, [warah], "2026-10-01")
+    expect deliver(bina, [warah], "2026-12-01") fails e and e.kind is :forbidden
+    expect latest(bina) == [day("2026-10-01")]
+  })
+}
+
+test "if a village is removed just as a delivery is recorded, exactly one of them succeeds"
+    with scenarios {
+  play(() => {
+    simulate(only: [], () => {
+      nadia = coordinator()
+      ids = ["Dera", "Gaji"].map(name => add_village(nadia, name))
+      seen = Seen.of(nadia.send(Server.villages.list())[1])
+      statuses = tasks.map_index(2, i => if i == 0 {
+        nadia.post_call(Server.villages.remove(seen)).status()
+      } else {
+        nadia.post_call(Server.deliveries.record(ids, day("2026-12-01"))).status()
+      })
+
+      if statuses[0] == 200 {
+        expect statuses[1] == 404 and latest(nadia) == [none]
+      } else {
+        expect statuses == [400, 200] and latest(nadia) == [day("2026-12-01"), day("2026-12-01")]
+      }
+    })
+  })
+}
+
+test "a crash never leaves a delivery recorded for only some of its villages" with scenarios {
+  play(() => {
+    nadia = coordinator()
+    ids = ["Dera", "Miro"].map(name => add_village(nadia, name))
+    _ = simulate(() => nadia.post_call(Server.deliveries.record(ids, day("2026-12-01"))))
+    days = latest(nadia)
+    expect days[0] == days[1]
+  })
+}
