@@ -2,6 +2,7 @@
 import ../share/comparison { Comparison, Counts, Tally }
 import ../share/survey { Answer, Asker }
 import ./access { Entry }
+import ./rounds { Round }
 import ./state { Posting }
 
 // Who handed out aid where. That's anyone who is already `on_record`, or who says so in any of
@@ -23,37 +24,44 @@ pub fn counts_as(entry: Entry, distributors: Set<Posting>) -> Asker {
   if distributors.has(entry.posting()) { :distributor } else { :independent }
 }
 
-pub fn compare_village(village_id: Str, entries: [Entry], on_record: [Posting]) -> Comparison {
-  spec to_distributors =
-    entries.filter(it => was_heard(it, village_id, :distributor, entries, on_record))
-  spec to_listeners =
-    entries.filter(it => was_heard(it, village_id, :independent, entries, on_record))
-  claim adds_up(result.distributors, to_distributors) and adds_up(result.independent, to_listeners)
+// Some of a village's interviews, by the kind that they count as.
+pub data Heard { to_distributors: List<Entry>, to_listeners: List<Entry> }
+
+// Give this the interviews of all rounds, since a distributor in one is a distributor in all.
+pub fn heard_in(village_id: Str, entries: [Entry], on_record: [Posting]) -> Heard {
+  Heard {
+    to_distributors: heard_by(:distributor, village_id, entries, on_record),
+    to_listeners: heard_by(:independent, village_id, entries, on_record),
+  }
+}
+
+pub fn Heard.during(self, round: Round) -> Heard {
+  Heard {
+    to_distributors: @to_distributors.filter(it => round.has(it.interview.date)),
+    to_listeners: @to_listeners.filter(it => round.has(it.interview.date)),
+  }
+}
+
+pub fn Heard.compare(self) -> Comparison {
+  claim adds_up(result.distributors, @to_distributors)
+    and adds_up(result.independent, @to_listeners)
 
   // A village is never shown as satisfied on distributors' interviews alone.
   claim if result.finding is :satisfied {
-    to_listeners.size >= 5
-      and 5 * to_listeners.count(it => it.interview.enough == :yes) >= 4 * to_listeners.size
-      and 5 * to_listeners.count(it => it.interview.fair == :yes) >= 4 * to_listeners.size
+    @to_listeners.size >= 5
+      and 5 * @to_listeners.count(it => it.interview.enough == :yes) >= 4 * @to_listeners.size
+      and 5 * @to_listeners.count(it => it.interview.fair == :yes) >= 4 * @to_listeners.size
   }
 
   claim result == comparison.compare(result.distributors, result.independent)
 
   // A gap is reported with five interviews of each kind, and never with fewer.
-  claim (result.gap is not none) == (to_distributors.size >= 5 and to_listeners.size >= 5)
+  claim (result.gap is not none) == (@to_distributors.size >= 5 and @to_listeners.size >= 5)
 
-  comparison.compare(
-    tally(heard_by(:distributor, village_id, entries, on_record)),
-    tally(heard_by(:independent, village_id, entries, on_record)),
-  )
+  comparison.compare(tally(@to_distributors), tally(@to_listeners))
 }
 
-pub fn heard_by(
-  asker: Asker,
-  village_id: Str,
-  entries: [Entry],
-  on_record: [Posting],
-) -> List<Entry> {
+fn heard_by(asker: Asker, village_id: Str, entries: [Entry], on_record: [Posting]) -> List<Entry> {
   claim identical(
     result[..],
     entries.filter(it => was_heard(it, village_id, asker, entries, on_record))[..],

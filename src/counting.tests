@@ -8,6 +8,10 @@ fn praise(count: Size, worker_id: Str, asker: Asker, village_id: Str = "goth") -
   List.filled(count, Entry { id: "", worker_id, interview })
 }
 
+fn compare_village(village_id: Str, entries: [Entry], on_record: [Posting]) -> Comparison {
+  heard_in(village_id, entries, on_record).compare()
+}
+
 test "one interview as a distributor makes all of that worker's there a distributor's" {
   (listening, handing_out) = (praise(5, "asif", :independent), praise(1, "asif", :distributor))
   expect compare_village("goth", listening, []).finding is :satisfied

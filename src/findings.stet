@@ -2,13 +2,15 @@
 // a field worker what the others have entered.
 import server/backend { Staff }
 import ../share/comparison { Comparison }
-import ./access { Viewer }
-import ./counting
+import ./access { Entry, Viewer }
+import ./counting { Heard }
 import ./plainly
+import ./rounds { Round }
 import ./state { State }
 import ./villages { ListedVillage }
 
-// `taken_back` is how many complaints its workers have taken back in all.
+// `comparison` is of its latest round. `taken_back` is how many complaints its workers have taken
+// back, in all rounds.
 pub data VillageFinding { village: ListedVillage, comparison: Comparison, taken_back: Int }
 
 // Gives every village, in order of name.
@@ -31,27 +33,28 @@ pub fn finding_for(db: State, viewer: Viewer, village: ListedVillage) -> Village
   proved require villages.is_as_saved(db, village)
   claim result.village == village and is_right(db, result)
 
-  entries = access.entries_in(db, viewer, village.id)
-  on_record = access.on_record_in(db, viewer, village.id)
-  prove identical(entries[..], plainly.interviews_in(db, village.id))
-  prove every worker_id: Text {
-    counting.handed_out_aid((village.id, worker_id), entries, on_record)
-      == plainly.is_distributor(db, (village.id, worker_id))
-  }
-
-  prove identical(
-    entries.filter(it => counting.was_heard(it, village.id, :distributor, entries, on_record))[..],
-    plainly.heard(db, village.id, :distributor),
-  )
-  prove identical(
-    entries.filter(it => counting.was_heard(it, village.id, :independent, entries, on_record))[..],
-    plainly.heard(db, village.id, :independent),
-  )
+  heard = heard_in(db, viewer, village.id, access.entries_in(db, viewer, village.id))
   VillageFinding {
     village,
-    comparison: counting.compare_village(village.id, entries, on_record),
+    comparison: heard.during(Round { delivery: village.latest_delivery }).compare(),
     taken_back: taken_back_in(db, village.id),
   }
+}
+
+// Sorts the village's interviews, from all of its rounds, into the two kinds.
+pub fn heard_in(db: State, viewer: Viewer, village_id: Text, entries: [Entry]) -> Heard {
+  proved require viewer.is_coordinator
+  proved require identical(entries, plainly.interviews_in(db, village_id))
+  claim identical(result.to_distributors[..], plainly.heard(db, village_id, :distributor))
+  claim identical(result.to_listeners[..], plainly.heard(db, village_id, :independent))
+
+  on_record = access.on_record_in(db, viewer, village_id)
+  prove every worker_id: Text {
+    counting.handed_out_aid((village_id, worker_id), entries, on_record)
+      == plainly.is_distributor(db, (village_id, worker_id))
+  }
+
+  counting.heard_in(village_id, entries, on_record)
 }
 
 fn taken_back_in(db: State, village_id: Text) -> Int {
@@ -82,8 +85,8 @@ pub spec fn are_right(db: State, all_found: [VillageFinding]) -> Bool {
 pub spec fn is_right(db: State, found: VillageFinding) -> Bool {
   (id, shown) = (found.village.id, found.comparison)
   villages.is_as_saved(db, found.village)
-    and counting.adds_up(shown.distributors, plainly.heard(db, id, :distributor))
-    and counting.adds_up(shown.independent, plainly.heard(db, id, :independent))
+    and counting.adds_up(shown.distributors, plainly.heard_lately(db, id, :distributor))
+    and counting.adds_up(shown.independent, plainly.heard_lately(db, id, :independent))
     and shown == comparison.compare(shown.distributors, shown.independent)
     and (shown.finding is not :satisfied or plainly.is_vouched_for(db, id))
     and (shown.finding is not :satisfied or not plainly.complains_to_distributors(db, id))

@@ -3,16 +3,23 @@ import server/scenarios { TestClient, becomes_true }
 import ../share/survey { Answer, Asker }
 import ./account { coordinator }
 import ./distributors { unlist }
-import ./interviews { answers, enter }
+import ./interviews { Details, answers, day, enter }
 import ./main { play }
 import ./people { invited }
 import ./villages { add_village }
 
 // Enters a household for each word, whose two letters are its answers. "yn" is enough, but not
 // fair.
-pub fn hear(worker: TestClient, village_id: Str, asker: Asker, households: Str) {
+pub fn hear(
+  worker: TestClient,
+  village_id: Str,
+  asker: Asker,
+  households: Str,
+  on: Str = "2027-03-01",
+) {
   for word in households.split(' ') {
-    _ = enter(worker, answers(village_id, asker, answer(word[0]), answer(word[1])))
+    said = answers(village_id, asker, answer(word[0]), answer(word[1]))
+    _ = enter(worker, Details { ..said, date: day(on) })
   }
 }
 
@@ -130,7 +137,7 @@ test "complaints stay in sight when their listener is listed as a distributor"
     nadia.send(Server.distributors.add(johi, chandni_id))
     expect names_under(nadia.open_tab("/"), "conflicting") == ["Johi"]
     expect nadia.get("/findings.csv").body.replace(`"`, "").lines()[1]
-      == "Johi,Dadu,Accounts conflict,4,5,,100,,,100,"
+      == "Johi,Dadu,Accounts conflict,4,5,,100,,,100,,"
 
     unlist(nadia, johi, chandni_id)
     expect names_under(nadia.open_tab("/"), "unsatisfied") == ["Johi"]

@@ -35,6 +35,7 @@ const headings: List<Text> = [
   "Fair: % yes to distributors",
   "Fair: % yes to independent listeners",
   "Fair: gap",
+  "Latest delivery",
 ]
 
 fn rows(db: State, viewer: Viewer) -> List<List<Text>> {
@@ -64,6 +65,7 @@ fn cells(found: VillageFinding) -> List<Text> {
     row.push(or_blank(comparison.gap?.on(question)))
   }
 
+  row.push(if village.latest_delivery is some(day) { "{day}" } else { "" })
   row
 }
 
@@ -75,7 +77,7 @@ fn or_blank(figure: Int?) -> Text {
 
 spec fn shows(row: [Text], found: VillageFinding) -> Bool {
   Comparison { distributors, independent, gap, finding } = found.comparison
-  row.size == 11
+  row.size == 12
     and row[0] == found.village.name
     and row[1] == found.village.district
     and row[2] == finding.title()
@@ -87,6 +89,11 @@ spec fn shows(row: [Text], found: VillageFinding) -> Bool {
     and holds(row[8], distributors.percent_yes(:fair))
     and holds(row[9], independent.percent_yes(:fair))
     and holds(row[10], gap?.fair)
+    and if found.village.latest_delivery is some(day) {
+      row[11] == "{day}"
+    } else {
+      row[11].is_empty()
+    }
 }
 
 spec fn holds(cell: Str, figure: Int?) -> Bool {

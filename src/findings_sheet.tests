@@ -17,11 +17,12 @@ test "the spreadsheet has each village's figures, and no gap from too few" with 
     expect lines[0]
       == "Village,District,Finding,Interviews by distributors,Independent interviews,"
         + "Enough: % yes to distributors,Enough: % yes to independent listeners,Enough: gap,"
-        + "Fair: % yes to distributors,Fair: % yes to independent listeners,Fair: gap"
+        + "Fair: % yes to distributors,Fair: % yes to independent listeners,Fair: gap,"
+        + "Latest delivery"
     expect lines[1..] == [
-      `'=Warah,Qambar,Independent visit needed,0,0,,,,,,`,
-      "Goth Sono,Dadu,Praise may be politeness,6,5,83,40,43,50,80,-30",
-      "Miro Khan,Qambar,Independent visit needed,5,4,100,,,100,,",
+      `'=Warah,Qambar,Independent visit needed,0,0,,,,,,,`,
+      "Goth Sono,Dadu,Praise may be politeness,6,5,83,40,43,50,80,-30,",
+      "Miro Khan,Qambar,Independent visit needed,5,4,100,,,100,,,",
     ]
   })
 }

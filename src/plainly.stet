@@ -6,6 +6,7 @@ import server/store
 import ../share/grounds { Grounds }
 import ../share/survey { Asker }
 import ./access { Entry }
+import ./rounds { Round }
 import ./state { Interview, Posting, State }
 
 pub spec fn opened(id: Text, stored: Private<Interview>) -> Entry {
@@ -51,25 +52,39 @@ pub spec fn latest_delivery(db: State, village_id: Text) -> time.Date? {
   db.deliveries.entries().filter(row => row.0.0 == village_id).map(row => row.0.1).max()
 }
 
-// The village's interviews that count as this kind.
+pub spec fn is_recent(db: State, village_id: Text, date: time.Date) -> Bool {
+  every day: time.Date { db.deliveries.row((village_id, day)) is none or day <= date }
+}
+
+pub spec fn is_during(round: Round, date: time.Date) -> Bool {
+  (if round.delivery is some(day) { day <= date })
+    and if round.next_delivery is some(day) { date < day }
+}
+
+// The village's interviews that count as this kind, in all of its rounds.
 pub spec fn heard(db: State, village_id: Text, asker: Asker) -> [Entry] {
   interviews_in(db, village_id)
     .filter(it => is_distributor(db, (village_id, it.worker_id)) == (asker is :distributor))
 }
 
-// Whether five or more households spoke to someone who didn't hand out aid there, and four in five
-// of them said yes to each question.
+// Those of them that are dated on or after every delivery there.
+pub spec fn heard_lately(db: State, village_id: Text, asker: Asker) -> [Entry] {
+  heard(db, village_id, asker).filter(it => is_recent(db, village_id, it.interview.date))
+}
+
+// Whether, since the latest delivery, five or more households spoke to someone who didn't hand out
+// aid there, and four in five of them said yes to each question.
 pub spec fn is_vouched_for(db: State, village_id: Text) -> Bool {
-  to_listeners = heard(db, village_id, :independent)
+  to_listeners = heard_lately(db, village_id, :independent)
   to_listeners.size >= 5
     and 5 * to_listeners.count(it => it.interview.enough == :yes) >= 4 * to_listeners.size
     and 5 * to_listeners.count(it => it.interview.fair == :yes) >= 4 * to_listeners.size
 }
 
-// Whether at least two households, and at least half of those that spoke to distributors, didn't
-// say yes to the same question.
+// Whether at least two households, and at least half of those that spoke to distributors since the
+// latest delivery, didn't say yes to the same question.
 pub spec fn complains_to_distributors(db: State, village_id: Text) -> Bool {
-  to_distributors = heard(db, village_id, :distributor)
+  to_distributors = heard_lately(db, village_id, :distributor)
   not_enough = to_distributors.size - to_distributors.count(it => it.interview.enough == :yes)
   not_fair = to_distributors.size - to_distributors.count(it => it.interview.fair == :yes)
   (not_enough >= 2 and 2 * not_enough >= to_distributors.size)
@@ -77,7 +92,8 @@ pub spec fn complains_to_distributors(db: State, village_id: Text) -> Bool {
 }
 
 pub spec fn has_five_of_each(db: State, village_id: Text) -> Bool {
-  heard(db, village_id, :distributor).size >= 5 and heard(db, village_id, :independent).size >= 5
+  heard_lately(db, village_id, :distributor).size >= 5
+    and heard_lately(db, village_id, :independent).size >= 5
 }
 
 pub spec fn taken_back_in(db: State, village_id: Text) -> Int {

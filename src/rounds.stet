@@ -3,6 +3,18 @@ import time
 import ./plainly
 import ./state { State }
 
+// A round runs from its delivery's day to the day before the next. The first round has no delivery,
+// and the latest has no next one.
+pub data Round { delivery: time.Date?, next_delivery: time.Date? = none }
+
+pub fn Round.has(self, date: time.Date) -> Bool {
+  claim result == plainly.is_during(self, date)
+
+  if @delivery is some(first) and date < first { return false }
+  if @next_delivery is some(next) and date >= next { return false }
+  true
+}
+
 pub fn latest_delivery(db: State, village_id: Str) -> time.Date? {
   claim result == plainly.latest_delivery(db, village_id)
 

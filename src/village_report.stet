@@ -6,10 +6,11 @@ import ../share/survey { Asker, Need }
 import ./access { Entry }
 import ./account
 import ./alphabetical
-import ./counting
+import ./counting { Heard }
 import ./distributors
 import ./findings { VillageFinding }
 import ./plainly
+import ./rounds { Round }
 import ./state { Posting, State }
 import ./villages
 
@@ -50,22 +51,21 @@ export query get(staff: Staff, db: State, id: Text) -> VillageReport {
   found = findings.finding_for(db, viewer, villages.listed(db, id, villages.saved(db, id)))
   entries = access.entries_in(db, viewer, id)
   on_record = access.on_record_in(db, viewer, id)
-  to_distributors = counting.heard_by(:distributor, id, entries, on_record)
-  to_listeners = counting.heard_by(:independent, id, entries, on_record)
+  heard = findings.heard_in(db, viewer, id, entries)
   VillageReport {
     found,
-    needs: count_needs(to_distributors, to_listeners),
+    needs: count_needs(heard.during(Round { delivery: found.village.latest_delivery })),
     workers: workers(db, id, entries, on_record, staff.id),
-    last_independent: to_listeners.map(entry => entry.interview.date).max(),
+    last_independent: heard.to_listeners.map(entry => entry.interview.date).max(),
   }
 }
 
 // Gives the needs that anyone named, starting with those that independent listeners heard most.
-fn count_needs(to_distributors: [Entry], to_listeners: [Entry]) -> List<NeedCount> {
+fn count_needs(heard: Heard) -> List<NeedCount> {
   counts = Need.all.map(need => NeedCount {
     need,
-    to_distributors: to_distributors.count(entry => entry.interview.needs.has(need)),
-    to_listeners: to_listeners.count(entry => entry.interview.needs.has(need)),
+    to_distributors: heard.to_distributors.count(entry => entry.interview.needs.has(need)),
+    to_listeners: heard.to_listeners.count(entry => entry.interview.needs.has(need)),
   })
 
   named = counts.filter(it => it.to_distributors > 0 or it.to_listeners > 0)

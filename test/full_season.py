@@ -216,6 +216,7 @@ class Season:
             cells = [found["village"]["name"], "Dadu", TITLES[finding], len(theirs), len(others)]
             for question in QUESTIONS:
                 cells += [percent(theirs, question), percent(others, question), gap and gap[question]]
+            cells.append(None)  # no delivery
             assert row == ["" if cell is None else str(cell) for cell in cells], row
 
     def check_taken_back(self, report):

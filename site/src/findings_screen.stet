@@ -21,6 +21,9 @@ view FindingsScreen(edit district: Text = "") at "/findings" in Shell {
       <h1>"Findings"</h1>
       <p>
         "{@interviews.with_noun("interview", "interviews")} in {@shown.size.with_noun("village", "villages")}"
+        if @shown.any(it => it.village.latest_delivery is not none) {
+          ", counting from each village's latest delivery"
+        }
       </p>
     </hgroup>
     <div class="row">

@@ -48,7 +48,9 @@ view VillagesScreen() at "/villages" in Shell {
   <header>
     <hgroup>
       <h1>"Villages"</h1>
-      <p>"Field workers choose from this list. The figures count each kind of interview."</p>
+      <p>
+        "Field workers choose from this list. The figures count each kind of interview, from a village's latest delivery on."
+      </p>
     </hgroup>
   </header>
   <NewVillageForm districts={Set.of(@found.map(it => copy it.village.district)).keys()}/>
