@@ -42,6 +42,11 @@ pub fn Heard.during(self, round: Round) -> Heard {
   }
 }
 
+pub fn Heard.complaints(self) -> Int {
+  @to_distributors.count(it => it.interview.is_complaint())
+    + @to_listeners.count(it => it.interview.is_complaint())
+}
+
 pub fn Heard.compare(self) -> Comparison {
   claim adds_up(result.distributors, @to_distributors)
     and adds_up(result.independent, @to_listeners)

@@ -11,7 +11,15 @@ import ./villages { ListedVillage }
 
 // `comparison` is of its latest round. `taken_back` is how many complaints its workers have taken
 // back, in all rounds.
-pub data VillageFinding { village: ListedVillage, comparison: Comparison, taken_back: Int }
+pub data VillageFinding {
+  village: ListedVillage,
+  comparison: Comparison,
+  earlier: EarlierRound?,
+  taken_back: Int,
+}
+
+// The most recent round before the latest that has interviews.
+pub data EarlierRound { round: Round, comparison: Comparison, complaints: Int }
 
 // Gives every village, in order of name.
 export query all(staff: Staff, db: State) -> List<VillageFinding> {
@@ -33,12 +41,23 @@ pub fn finding_for(db: State, viewer: Viewer, village: ListedVillage) -> Village
   proved require villages.is_as_saved(db, village)
   claim result.village == village and is_right(db, result)
 
-  heard = heard_in(db, viewer, village.id, access.entries_in(db, viewer, village.id))
+  entries = access.entries_in(db, viewer, village.id)
+  heard = heard_in(db, viewer, village.id, entries)
+  latest = Round { delivery: village.latest_delivery }
+  last_date_before = entries.map(it => it.interview.date).filter(date => not latest.has(date)).max()
   VillageFinding {
     village,
-    comparison: heard.during(Round { delivery: village.latest_delivery }).compare(),
+    comparison: heard.during(latest).compare(),
+    earlier: last_date_before.map(
+      date => earlier_round(heard, rounds.around(db, village.id, date))
+    ),
     taken_back: taken_back_in(db, village.id),
   }
+}
+
+fn earlier_round(heard: Heard, round: Round) -> EarlierRound {
+  heard_then = heard.during(round)
+  EarlierRound { round, comparison: heard_then.compare(), complaints: heard_then.complaints() }
 }
 
 // Sorts the village's interviews, from all of its rounds, into the two kinds.
@@ -91,5 +110,28 @@ pub spec fn is_right(db: State, found: VillageFinding) -> Bool {
     and (shown.finding is not :satisfied or plainly.is_vouched_for(db, id))
     and (shown.finding is not :satisfied or not plainly.complains_to_distributors(db, id))
     and (shown.gap is not none) == plainly.has_five_of_each(db, id)
+    and is_last_heard_before(db, id, found.earlier)
     and found.taken_back == plainly.taken_back_in(db, id)
+}
+
+// Whether that's one of the village's rounds, judged on all of its own interviews and no others.
+pub spec fn is_judged_alone(db: State, id: Text, round: Round, shown: Comparison) -> Bool {
+  plainly.is_round(db, id, round)
+    and counting.adds_up(shown.distributors, plainly.heard_during(db, id, round, :distributor))
+    and counting.adds_up(shown.independent, plainly.heard_during(db, id, round, :independent))
+    and shown == comparison.compare(shown.distributors, shown.independent)
+}
+
+spec fn is_last_heard_before(db: State, id: Text, shown: EarlierRound?) -> Bool {
+  saved = plainly.interviews_in(db, id)
+  earlier = shown else return every it in saved { plainly.is_recent(db, id, it.interview.date) }
+  end = earlier.round.next_delivery else return false
+  is_judged_alone(db, id, earlier.round, earlier.comparison)
+    and (any it in saved { plainly.is_during(earlier.round, it.interview.date) })
+    and (every it in saved {
+      it.interview.date < end or plainly.is_recent(db, id, it.interview.date)
+    })
+    and earlier.complaints
+      == plainly.complaints(plainly.heard_during(db, id, earlier.round, :distributor))
+        + plainly.complaints(plainly.heard_during(db, id, earlier.round, :independent))
 }

@@ -105,7 +105,7 @@ export mutation delete(user: User, edit db: State, edit tx: Tx, seen: Seen<OwnIn
   saved = access.own_interview(db, access.viewer(user), id)
   seen.check_unchanged(shown(id, saved))
   keep_on_record(edit db, tx, saved)
-  if is_complaint(saved) { count_taken_back(edit db, tx, saved) }
+  if saved.is_complaint() { count_taken_back(edit db, tx, saved) }
   db.interviews.remove(id)
 }
 
@@ -117,10 +117,8 @@ fn keep_on_record(edit db: State, tx: Tx, taken_back: Interview) {
   db.retractions.put((taken_back.village_id, tx.user_id), tx.now)
 }
 
-fn is_complaint(interview: Interview) -> Bool { interview.enough != :yes or interview.fair != :yes }
-
 fn takes_back_complaint(saved: Interview, corrected: Interview) -> Bool {
-  (is_complaint(saved) and corrected.village_id != saved.village_id)
+  (saved.is_complaint() and corrected.village_id != saved.village_id)
     or (saved.enough != :yes and corrected.enough == :yes)
     or (saved.fair != :yes and corrected.fair == :yes)
 }

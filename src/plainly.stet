@@ -49,7 +49,23 @@ pub spec fn grounds_for(db: State, posting: Posting) -> Grounds {
 }
 
 pub spec fn latest_delivery(db: State, village_id: Text) -> time.Date? {
-  db.deliveries.entries().filter(row => row.0.0 == village_id).map(row => row.0.1).max()
+  claim is_round(db, village_id, Round { delivery: result })
+
+  in_order = db.deliveries.entries().filter(row => row.0.0 == village_id)
+  if in_order.size == 0 { none } else { in_order[in_order.size - 1].0.1 }
+}
+
+// Whether each end that it has is a delivery to that village, with no other between them.
+pub spec fn is_round(db: State, village_id: Text, round: Round) -> Bool {
+  (if round.delivery is some(day) {
+    db.deliveries.row((village_id, day)) is not none and is_during(round, day)
+  })
+    and (if round.next_delivery is some(day) { db.deliveries.row((village_id, day)) is not none })
+    and every day: time.Date {
+      db.deliveries.row((village_id, day)) is none
+        or round.delivery == day
+        or not is_during(round, day)
+    }
 }
 
 pub spec fn is_recent(db: State, village_id: Text, date: time.Date) -> Bool {
@@ -67,7 +83,11 @@ pub spec fn heard(db: State, village_id: Text, asker: Asker) -> [Entry] {
     .filter(it => is_distributor(db, (village_id, it.worker_id)) == (asker is :distributor))
 }
 
-// Those of them that are dated on or after every delivery there.
+pub spec fn heard_during(db: State, village_id: Text, round: Round, asker: Asker) -> [Entry] {
+  heard(db, village_id, asker).filter(it => is_during(round, it.interview.date))
+}
+
+// Those that are dated on or after every delivery there.
 pub spec fn heard_lately(db: State, village_id: Text, asker: Asker) -> [Entry] {
   heard(db, village_id, asker).filter(it => is_recent(db, village_id, it.interview.date))
 }
@@ -94,6 +114,10 @@ pub spec fn complains_to_distributors(db: State, village_id: Text) -> Bool {
 pub spec fn has_five_of_each(db: State, village_id: Text) -> Bool {
   heard_lately(db, village_id, :distributor).size >= 5
     and heard_lately(db, village_id, :independent).size >= 5
+}
+
+pub spec fn complaints(entries: [Entry]) -> Int {
+  entries.count(it => it.interview.enough is :no | :partly or it.interview.fair is :no | :partly)
 }
 
 pub spec fn taken_back_in(db: State, village_id: Text) -> Int {

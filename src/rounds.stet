@@ -20,3 +20,22 @@ pub fn latest_delivery(db: State, village_id: Str) -> time.Date? {
 
   db.deliveries.all().under(village_id).reversed().limit(1).keys().first().map(it => it.1)
 }
+
+// The round that this date is in.
+pub fn around(db: State, village_id: Str, date: time.Date) -> Round {
+  claim plainly.is_round(db, village_id, result) and plainly.is_during(result, date)
+
+  days = delivery_days(db, village_id)
+  Round {
+    delivery: days.filter(day => day <= date).max(),
+    next_delivery: days.filter(day => day > date).min(),
+  }
+}
+
+fn delivery_days(db: State, village_id: Str) -> List<time.Date> {
+  claim every day: time.Date {
+    result.has(day) == (db.deliveries.row((village_id, day)) is not none)
+  }
+
+  db.deliveries.all().under(village_id).keys().map(delivery => delivery.1)
+}

@@ -1,10 +1,11 @@
-import test_tabs { css }
+import test_tabs { BrowserTab, css }
 import extra/data_table
 import server/scenarios { TestClient }
 import ./account { coordinator }
 import ./deliveries { deliver }
 import ./findings { hear }
 import ./interview_log
+import ./interviews { Details, answers, day, enter }
 import ./main { play }
 import ./people { invited }
 import ./villages { add_village }
@@ -53,11 +54,69 @@ test "no gap spans two rounds, but a distributor in one is a distributor in all"
     hear(asif, mehar, :distributor, five_yeses, on: "2026-11-20")
     hear(bina, mehar, :independent, five_noes, on: "2026-12-05")
     expect sheet_row(nadia) == "Mehar,Dadu,Not satisfied,0,5,,0,,,0,,2026-12-01"
+    earlier = copy nadia.send(Server.findings.all())[0].earlier else never
+    expect earlier.comparison.finding is :visit_needed and earlier.comparison.gap is none
 
     hear(asif, mehar, :independent, five_yeses, on: "2026-12-06")
     expect sheet_row(nadia)
       == "Mehar,Dadu,Praise may be politeness,5,5,100,0,100,100,0,100,2026-12-01"
     expect ask_to_visit(nadia, mehar, asif_id) fails e
       and e.message == "Asif handed out aid in Mehar, so ask someone else."
+  })
+}
+
+// ## The card
+
+// Returns Bina and the village, which has five complaints from the day before its latest delivery,
+// and four yeses from that day.
+fn warah_after_two_deliveries(nadia: TestClient) -> (TestClient, Text) {
+  ((bina, _), warah) = (invited("Bina"), add_village(nadia, "Warah"))
+  for date in ["2026-12-01", "2026-10-01"] { deliver(nadia, [warah], date) }
+  complaint = Details {
+    ..answers(warah, :independent, :no, :no),
+    date: day("2026-11-30"),
+    needs: [:water],
+  }
+
+  for _ in 0..5 { _ = enter(bina, complaint) }
+  hear(bina, warah, :independent, "yy yy yy yy", on: "2026-12-01")
+  (bina, warah)
+}
+
+fn earlier_on_cards(tab: BrowserTab) -> List<Text> { tab.texts(css(".earlier > *")) }
+
+test "five yeses after a delivery are enough, and the card keeps the earlier complaints in sight"
+    with scenarios, test_tabs {
+  play(() => {
+    nadia = coordinator()
+    (bina, warah) = warah_after_two_deliveries(nadia)
+    expect nadia.open_tab("/").has_text(css("#visit_needed li"), "4 of 5 independent interviews")
+
+    for date in ["2026-12-01", "2026-09-30"] {
+      hear(bina, warah, :independent, "yy", on: date)
+      tab = nadia.open_tab("/")
+      expect tab.texts(css("#satisfied h3")) == ["Warah"]
+      expect tab.texts(css(".delivery")) == ["Latest delivery on Dec 1, 2026"]
+      expect earlier_on_cards(tab)
+        == ["Earlier round: Not satisfied, with 5 complaints", "Oct 1, 2026 to Nov 30, 2026"]
+      tab.click("Warah")
+      expect tab.is_visible("No household has named anything.")
+    }
+  })
+}
+
+test "the card passes over empty rounds, and counts each complaint once, whoever heard it"
+    with scenarios, test_tabs {
+  play(() => {
+    (nadia, (asif, _), (bina, _)) = (coordinator(), invited("Asif"), invited("Bina"))
+    (dera, miro) = (add_village(nadia, "Dera"), add_village(nadia, "Miro"))
+    hear(asif, dera, :distributor, "nn yp yy", on: "2026-09-01")
+    hear(bina, dera, :independent, "py yy", on: "2026-09-30")
+    hear(bina, miro, :independent, "nn", on: "2026-12-01")
+    expect nadia.open_tab("/").count(css(".delivery, .earlier")) == 0
+
+    for date in ["2026-10-01", "2026-11-01", "2026-12-01"] { deliver(nadia, [dera, miro], date) }
+    expect earlier_on_cards(nadia.open_tab("/"))
+      == ["Earlier round: Independent visit needed, with 3 complaints", "Up to Sep 30, 2026"]
   })
 }

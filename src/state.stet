@@ -41,6 +41,8 @@ pub data Interview {
   entered_at: Moment,
 }
 
+pub fn Interview.is_complaint(self) -> Bool { @enough != :yes or @fair != :yes }
+
 pub data InterviewIndexes { worker: store.Index<Text>, village: store.Index<Text> }
 
 pub InterviewIndexes is store.Indexes<Text, Private<Interview>> {

@@ -18,7 +18,8 @@ h2 { display: flex; align-items: center; gap: 0.5rem }
 .place a::after { content: ""; position: absolute; inset: 0; z-index: 2 }
 .villages > li:hover { border-color: var(--ring) }
 .counts { display: flex; flex-wrap: wrap; align-items: center; gap: 0.25rem 1rem; margin-top: auto; color: var(--muted-foreground); font-size: 0.9em }
-.taken-back, .villages :global(.conflict) { margin: 0 }
+.delivery, .taken-back, .earlier p, .villages :global(.conflict) { margin: 0 }
+.earlier { padding: 0.5rem 0.75rem; border-radius: var(--radius); background: var(--muted); font-size: 0.9em }
 .planned { display: flex; justify-content: space-between; align-items: center; gap: 1rem; min-height: 2.5rem; padding-top: 0.6rem; border-top: 1px solid var(--border) }
 .planned p { margin: 0 }
 .planned a { z-index: 3 }

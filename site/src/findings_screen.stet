@@ -1,11 +1,13 @@
 // The coordinator's first screen: every village, under what its interviews show.
 import icons { Icon }
+import locale
 import ../../share/comparison { Finding, Tally, least_interviews }
-import ../../src/findings { VillageFinding }
+import ../../src/findings { EarlierRound, VillageFinding }
 import ../../src/visits { OpenVisit }
 import ./badges { AskerMark, DueDate }
 import ./gap_chart { GapChart, Legend, Progress }
 import ./layout { Shell }
+import ./round_days
 import ./verdicts { ConflictInCounts }
 
 view FindingsScreen(edit district: Text = "") at "/findings" in Shell {
@@ -110,6 +112,9 @@ view VillageCard(found: VillageFinding, visits: List<OpenVisit>) {
       <h3><a href="/villages/{found.village.id}">{found.village.name}</a></h3>
       <span class="muted">{found.village.district}</span>
     </div>
+    if found.village.latest_delivery is some(day) {
+      <p class="delivery muted">"Latest delivery on {locale.date(day)}"</p>
+    }
     if found.taken_back > 0 {
       <p class="taken-back warning">
         "{found.taken_back.with_noun("complaint was", "complaints were")} taken back"
@@ -133,12 +138,23 @@ view VillageCard(found: VillageFinding, visits: List<OpenVisit>) {
         </span>
       </p>
     }
+    if found.earlier is some(earlier) { <Earlier earlier={earlier}/> }
 
     // Old interviews can give a village another finding while its visit is still to be made.
     if @comparison.finding is :visit_needed or not visits.is_empty() {
       <Planned village_id={found.village.id} visits={visits}/>
     }
   </li>
+}
+
+// This has none of the finding's color, so that it isn't taken for how things stand now.
+view Earlier(earlier: EarlierRound) {
+  <div class="earlier">
+    <p>
+      "Earlier round: {earlier.comparison.finding.title()}, with {earlier.complaints.with_noun("complaint", "complaints")}"
+    </p>
+    <small class="muted">{round_days.describe(earlier.round)}</small>
+  </div>
 }
 
 view Planned(village_id: Text, visits: List<OpenVisit>) {
