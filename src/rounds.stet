@@ -21,6 +21,18 @@ pub fn latest_delivery(db: State, village_id: Str) -> time.Date? {
   db.deliveries.all().under(village_id).reversed().limit(1).keys().first().map(it => it.1)
 }
 
+// Gives the village's rounds, newest first.
+pub fn all_in(db: State, village_id: Str) -> List<Round> {
+  claim every round: Round { result.has(round) == plainly.is_round(db, village_id, round) }
+  claim every i in 1..result.size { result[i].next_delivery == result[i - 1].delivery }
+
+  days = delivery_days(db, village_id).reversed()
+  List.filled_by(days.size + 1, i => Round {
+    delivery: days.get(i),
+    next_delivery: if i > 0 { days[i - 1] } else { none },
+  })
+}
+
 // The round that this date is in.
 pub fn around(db: State, village_id: Str, date: time.Date) -> Round {
   claim plainly.is_round(db, village_id, result) and plainly.is_during(result, date)

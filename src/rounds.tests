@@ -4,7 +4,7 @@ import server/scenarios { TestClient }
 import ./account { coordinator }
 import ./deliveries { deliver }
 import ./findings { hear }
-import ./interview_log
+import ./interview_log { table_rows }
 import ./interviews { Details, answers, day, enter }
 import ./main { play }
 import ./people { invited }
@@ -118,5 +118,57 @@ test "the card passes over empty rounds, and counts each complaint once, whoever
     for date in ["2026-10-01", "2026-11-01", "2026-12-01"] { deliver(nadia, [dera, miro], date) }
     expect earlier_on_cards(nadia.open_tab("/"))
       == ["Earlier round: Independent visit needed, with 3 complaints", "Up to Sep 30, 2026"]
+  })
+}
+
+// ## The village's page
+
+test "a village's page lists its rounds, and shows the answers and needs of the chosen one"
+    with scenarios, test_tabs {
+  play(() => {
+    nadia = coordinator()
+    (bina, warah) = warah_after_two_deliveries(nadia)
+    hear(bina, warah, :independent, "yy", on: "2026-12-01")
+    tab = nadia.open_tab("/villages/{warah}")
+    two_rounds: List<Text> = [
+      "From Dec 1, 2026 | Satisfied | 0 | 5 | Too few to compare",
+      "Oct 1, 2026 to Nov 30, 2026 | Not satisfied | 0 | 5 | Too few to compare",
+    ]
+    expect table_rows(tab) == two_rounds
+    expect tab.texts(css(".bar span")) == ["5 yes", "5 yes"] and tab.count(css(".needs li")) == 0
+    expect tab.texts(css(".which-round"))[0] == "Latest round: From Dec 1, 2026"
+
+    tab.click("Oct 1, 2026 to Nov 30, 2026")
+    expect tab.texts(css(".bar span")) == ["5 no", "5 no"]
+    expect tab.texts(css(".needs li div")) == ["Clean water"]
+      and tab.texts(css(".out-of")) == ["5 of 5"]
+    expect tab.texts(css(".which-round"))[0] == "Earlier round: Oct 1, 2026 to Nov 30, 2026"
+    expect tab.texts(css(".verdict h2")) == ["Satisfied"]
+
+    hear(bina, warah, :independent, "py", on: "2026-09-30")
+    tab.reload()
+    expect table_rows(tab)
+      == two_rounds + ["Up to Sep 30, 2026 | Independent visit needed | 0 | 1 | Too few to compare"]
+    tab.click("Up to Sep 30, 2026")
+    expect tab.has_text(css(".enough"), "So far 1 partly")
+  })
+}
+
+test "each round has its own gap, and only an empty one before the first delivery is left out"
+    with scenarios, test_tabs {
+  play(() => {
+    (nadia, (asif, _), (bina, _)) = (coordinator(), invited("Asif"), invited("Bina"))
+    johi = add_village(nadia, "Johi")
+    expect table_rows(nadia.open_tab("/villages/{johi}"))
+      == ["No delivery recorded | Independent visit needed | 0 | 0 | Too few to compare"]
+
+    for date in ["2026-09-01", "2026-12-01", "2026-12-02"] { deliver(nadia, [johi], date) }
+    hear(asif, johi, :distributor, "yy yy yy yy yy yy", on: "2026-09-01")
+    hear(bina, johi, :independent, "ny ny yy yy yy", on: "2026-11-30")
+    expect table_rows(nadia.open_tab("/villages/{johi}")) == [
+      "From Dec 2, 2026 | Independent visit needed | 0 | 0 | Too few to compare",
+      "Dec 1, 2026 | Independent visit needed | 0 | 0 | Too few to compare",
+      "Sep 1, 2026 to Nov 30, 2026 | Praise may be politeness | 6 | 5 | Enough: 40 points rosier. Fair: No gap.",
+    ]
   })
 }

@@ -1,8 +1,9 @@
 // All that a coordinator sees of one village.
 import time
 import server/backend { Staff }
+import ../share/comparison { Comparison }
 import ../share/grounds { Grounds }
-import ../share/survey { Asker, Need }
+import ../share/survey { Need }
 import ./access { Entry }
 import ./account
 import ./alphabetical
@@ -16,6 +17,8 @@ import ./villages
 
 pub data NeedCount { key need: Need, to_distributors: Int, to_listeners: Int }
 
+pub data RoundReport { round: Round, comparison: Comparison, needs: List<NeedCount> }
+
 // `last_day` is in Pakistan.
 pub data ComplaintsTakenBack { count: Int, last_day: time.Date }
 
@@ -28,9 +31,10 @@ pub data Worker {
   is_me: Bool,
 }
 
+// `rounds` are newest first. `workers` and `last_independent` cover all of them.
 pub data VillageReport {
   found: VillageFinding,
-  needs: List<NeedCount>,
+  rounds: List<RoundReport>,
   workers: List<Worker>,
   last_independent: time.Date?,
 }
@@ -46,6 +50,7 @@ export query get(staff: Staff, db: State, id: Text) -> VillageReport {
   }
 
   claim if succeeds { misses_no_count(db, id, result.workers) }
+  claim if succeeds { lists_rounds(db, id, result.rounds) }
 
   viewer = access.staff_viewer(staff)
   found = findings.finding_for(db, viewer, villages.listed(db, id, villages.saved(db, id)))
@@ -54,10 +59,30 @@ export query get(staff: Staff, db: State, id: Text) -> VillageReport {
   heard = findings.heard_in(db, viewer, id, entries)
   VillageReport {
     found,
-    needs: count_needs(heard.during(Round { delivery: found.village.latest_delivery })),
+    rounds: report_rounds(db, id, heard),
     workers: workers(db, id, entries, on_record, staff.id),
     last_independent: heard.to_listeners.map(entry => entry.interview.date).max(),
   }
+}
+
+fn report_rounds(db: State, village_id: Text, heard: Heard) -> List<RoundReport> {
+  proved require identical(heard.to_distributors[..], plainly.heard(db, village_id, :distributor))
+  proved require identical(heard.to_listeners[..], plainly.heard(db, village_id, :independent))
+  claim lists_rounds(db, village_id, result)
+
+  reports = rounds.all_in(db, village_id).map(round => report_round(round, heard.during(round)))
+  reports.filter(it => not it.is_empty_before_first_delivery())
+}
+
+fn report_round(round: Round, heard: Heard) -> RoundReport {
+  RoundReport { round, comparison: heard.compare(), needs: count_needs(heard) }
+}
+
+fn RoundReport.is_empty_before_first_delivery(self) -> Bool {
+  @round.delivery is none
+    and @round.next_delivery is not none
+    and @comparison.distributors.interviews == 0
+    and @comparison.independent.interviews == 0
 }
 
 // Gives the needs that anyone named, starting with those that independent listeners heard most.
@@ -110,6 +135,21 @@ spec fn is_as_saved(db: State, village_id: Text, worker: Worker) -> Bool {
     and worker.taken_back?.count == db.taken_back.row(posting)?.count
     and worker.taken_back?.last_day
       == db.taken_back.row(posting).map(it => time.date(it.last_at + 5h))
+}
+
+// Each is judged on its own interviews, and only an empty one before the first delivery is missing.
+spec fn lists_rounds(db: State, village_id: Text, shown: [RoundReport]) -> Bool {
+  (every it in shown {
+    findings.is_judged_alone(db, village_id, it.round, it.comparison)
+  })
+    and every round: Round {
+      not plainly.is_round(db, village_id, round)
+        or shown.any(it => it.round == round)
+        or (round.delivery is none
+          and round.next_delivery is not none
+          and plainly.heard_during(db, village_id, round, :distributor).size == 0
+          and plainly.heard_during(db, village_id, round, :independent).size == 0)
+    }
 }
 
 spec fn misses_no_count(db: State, village_id: Text, shown: [Worker]) -> Bool {

@@ -48,7 +48,7 @@ view Point(asker: Asker, percent: Int, has_figure_after: Bool) {
   </span>
 }
 
-fn describe(gap: Int?) -> Text {
+pub fn describe(gap: Int?) -> Text {
   points = gap else return "Too few to compare"
   if points == 0 { return "No gap" }
   "{points.abs().with_noun("point", "points")} {if points > 0 { "rosier" } else { "worse" }}"

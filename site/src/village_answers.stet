@@ -1,12 +1,27 @@
 // What a village's households told each kind of asker.
-import ../../share/comparison { Comparison, Counts, Tally, least_interviews }
+import ../../share/comparison { Counts, Tally, least_interviews }
 import ../../share/survey { Answer, Asker, Question }
-import ../../src/village_report { NeedCount }
+import ../../src/rounds { Round }
+import ../../src/village_report { RoundReport }
 import ./badges { AskerLabel, AskerMark }
+import ./round_days
 import ./wording
 
-pub view Answers(comparison: Comparison) {
-  <h2>"What households said"</h2>
+view Heading(title: Str, round: Round) {
+  <hgroup>
+    <h2>{title}</h2>
+    if round.next_delivery is not none {
+      <p class="which-round">"Earlier round: {round_days.describe(round)}"</p>
+    } else if round.delivery is not none {
+      <p class="which-round">"Latest round: {round_days.describe(round)}"</p>
+    }
+  </hgroup>
+}
+
+pub view Answers(report: RoundReport) {
+  RoundReport { round, comparison, .. } = report
+
+  <Heading title="What households said" round={round}/>
   for question in Question.all {
     <div class="question {question.name}">
       <h3>{wording.question(question).english}</h3>
@@ -44,8 +59,10 @@ view AnswerBar(asker: Asker, tally: Tally, question: Question) {
 
 fn counted(counts: Counts, answer: Answer) -> Text { "{counts.of(answer)} {answer.name}" }
 
-pub view Needs(needs: List<NeedCount>, comparison: Comparison) {
-  <h2>"What's still needed"</h2>
+pub view Needs(report: RoundReport) {
+  RoundReport { round, comparison, needs } = report
+
+  <Heading title="What's still needed" round={round}/>
   if needs.is_empty() {
     <p class="muted">"No household has named anything."</p>
   }

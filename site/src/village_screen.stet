@@ -8,17 +8,19 @@ import ./layout { Shell }
 import ./verdicts { ConflictInCounts }
 import ./village_answers { Answers, Needs }
 import ./village_editor { VillageEditor }
+import ./village_rounds { Rounds }
 import ./village_visits { Visits }
 import ./village_workers { Workers }
 import ../../src/people
 import ../../src/visits
 
-view VillageScreen(id: Text) at "/villages/{id}" in Shell {
+view VillageScreen(id: Text, round: Text = "") at "/villages/{id}" in Shell {
   live report = await Server.village_report.get(id)
   live team = await Server.people.list()
   live visits = await Server.visits.all()
   live village = @report.found.village
-  live comparison = @report.found.comparison
+  live chosen =
+    @report.rounds.first_where(it => village_rounds.id_of(it) == round) else @report.rounds[0]
   live not_distributors = @team.filter(person => {
     @report.workers.all(it => it.id != person.id or it.grounds.counts_as() is :independent)
   })
@@ -43,9 +45,12 @@ view VillageScreen(id: Text) at "/villages/{id}" in Shell {
     />
   }
   <Verdict report={@report}/>
+  <section id="rounds">
+    <Rounds village={@village} rounds={@report.rounds} chosen_id={village_rounds.id_of(@chosen)}/>
+  </section>
   <div class="columns">
-    <section class="wide"><Answers comparison={@comparison}/></section>
-    <section><Needs needs={@report.needs} comparison={@comparison}/></section>
+    <section class="wide"><Answers report={@chosen}/></section>
+    <section><Needs report={@chosen}/></section>
   </div>
   <div class="columns">
     <section id="visits">
@@ -78,6 +83,9 @@ view Verdict(report: VillageReport) {
       </h2>
       <p>{verdicts.meaning(@finding, @comparison.gap is not none)}</p>
       <ConflictInCounts comparison={@comparison}/>
+      if report.found.village.latest_delivery is some(day) {
+        <p class="muted">"This is about the latest delivery, on {locale.date(day)}."</p>
+      }
       if report.last_independent is some(date) {
         <p class="muted">"Last heard independently on {locale.date(date)}."</p>
       }
