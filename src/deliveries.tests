@@ -1,6 +1,7 @@
 import calls { Seen }
 import tasks
-import server/scenarios { TestClient, kill, start, wait }
+import test_tabs { BrowserTab, css, in_row }
+import server/scenarios { TestClient, becomes_true, kill, start, wait }
 import ./account { coordinator }
 import ./interviews { day }
 import ./main { play }
@@ -90,5 +91,60 @@ test "a crash never leaves a delivery recorded for only some of its villages" wi
     _ = simulate(() => nadia.post_call(Server.deliveries.record(ids, day("2026-12-01"))))
     days = latest(nadia)
     expect days[0] == days[1]
+  })
+}
+
+// ## Through the page
+
+fn record_on(tab: BrowserTab, date: Str) {
+  tab.type("Day of the delivery", date)
+  tab.click("Record it")
+}
+
+fn tick(tab: BrowserTab, names: [Str]) {
+  for name in names { tab.click(in_row(name, css("input[type=checkbox]"))) }
+}
+
+test "a coordinator records a delivery on a village's page, and a refused day is explained"
+    with scenarios, test_tabs {
+  play(() => {
+    nadia = coordinator()
+    (_, miro) = (add_village(nadia, "Dera"), add_village(nadia, "Miro"))
+    tab = nadia.open_tab("/villages/{miro}")
+    tab.click("Record a delivery")
+    expect tab.value("Day of the delivery") == "2027-03-01"
+    record_on(tab, "2027-03-02")
+    expect tab.texts(css(".field-error")) == ["That day hasn't come yet."]
+
+    record_on(tab, "2026-12-01")
+    expect tab.is_visible("This is about the latest delivery, on Dec 1, 2026.")
+    expect not tab.is_visible("Record it") and latest(nadia) == [none, day("2026-12-01")]
+  })
+}
+
+test "a delivery goes to the ticked villages, unless one has just been removed"
+    with scenarios, test_tabs {
+  play(() => {
+    nadia = coordinator()
+    for name in ["Dera", "Gaji", "Johi", "Mehar"] { _ = add_village(nadia, name) }
+    tab = nadia.open_tab("/villages")
+    expect tab.is_disabled("Record a delivery")
+    tick(tab, ["Dera", "Gaji", "Mehar"])
+    tab.click("Record a delivery")
+    expect tab.is_visible("To Dera, Dadu; Gaji, Dadu; Mehar, Dadu")
+
+    nadia.send(Server.villages.remove(Seen.of(nadia.send(Server.villages.list())[1])))
+    expect becomes_true(15s, () => tab.count(css("tbody tr")) == 3)
+    record_on(tab, "2026-12-01")
+    expect tab.is_visible("A village that you chose has been removed, so nothing was recorded.")
+    expect latest(nadia) == [none, none, none]
+
+    tab.click("Cancel")
+    tab.click("Record a delivery")
+    expect tab.is_visible("To Dera, Dadu; Mehar, Dadu")
+    record_on(tab, "2026-12-01")
+    expect tab.is_visible("The delivery on Dec 1, 2026 has been recorded.")
+    expect latest(nadia) == [day("2026-12-01"), none, day("2026-12-01")]
+    expect tab.count(css("tbody input:checked")) == 0 and tab.is_disabled("Record a delivery")
   })
 }

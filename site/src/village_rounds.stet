@@ -1,10 +1,12 @@
 // A village's rounds, from which a coordinator chooses whose answers to read.
 import fields
+import icons { Icon }
 import extra/data_table
 import ../../share/comparison { Finding, Gap }
 import ../../share/survey { Question }
 import ../../src/village_report { RoundReport }
 import ../../src/villages { ListedVillage }
+import ./delivery_dialog { DeliveryDialog, Destination }
 import ./gap_chart
 import ./round_days
 import ./verdicts
@@ -45,13 +47,21 @@ pub view Rounds(village: ListedVillage, rounds: List<RoundReport>, chosen_id: Te
     data_table.column("gap", "Gap", sortable: false, cell_class: "wrap"),
   ]
   live table = data_table.table(rounds.map(it => Row(it)), row => row.id, @columns)
+  var is_recording = false
 
   <header>
     <hgroup>
       <h2>"Rounds"</h2>
       <p>"Each delivery begins a round, which is judged on its own interviews."</p>
     </hgroup>
+    <button on.click={@is_recording = true}><Icon name={icons.truck}/>"Record a delivery"</button>
   </header>
+  if @is_recording {
+    <DeliveryDialog
+      villages={[Destination { id: village.id, name: "{village.name}, {village.district}" }]}
+      on.close={@is_recording = false}
+    />
+  }
   <data_table.Table table={@table} label="Rounds">
     view cell(row, field) {
       match field {

@@ -1,11 +1,13 @@
 // The coordinator's list of villages.
 import fields
+import icons { Icon }
 import text_search
 import extra/data_table { DataTable, FilterOption }
 import widgets/combobox { Combobox }
 import ../../share/comparison { Finding }
 import ../../src/findings { VillageFinding }
 import ../../src/villages
+import ./delivery_dialog { DeliveryDialog, Destination }
 import ./layout { Field, Shell }
 import ./verdicts
 
@@ -42,14 +44,23 @@ view VillagesScreen() at "/villages" in Shell {
     data_table.column("distributors", "By distributors"),
     data_table.column("independent", "Independent"),
   ]
-  live table = data_table.table(@found.map(it => Row(it)), row => row.id, @columns)
+  live table =
+    data_table.table(@found.map(it => Row(it)), row => row.id, @columns, selectable: true)
+
+  // These are kept as they were ticked, so that the server hears of one that's removed meanwhile.
+  var delivering_to: List<Destination> = []
+
+  fn ask_for_the_day() {
+    @delivering_to =
+      @table.selected_rows().map(it => Destination { id: it.id, name: "{it.name}, {it.district}" })
+  }
 
   <title>"Villages"</title>
   <header>
     <hgroup>
       <h1>"Villages"</h1>
       <p>
-        "Field workers choose from this list. The figures count each kind of interview, from a village's latest delivery on."
+        "Field workers choose from this list. Tick villages to record a delivery to them. The figures count each kind of interview, from a village's latest delivery on."
       </p>
     </hgroup>
   </header>
@@ -62,7 +73,20 @@ view VillagesScreen() at "/villages" in Shell {
         else => "{@table.cell_text(row, field)}"
       }
     }
+
+    view buttons() {
+      <button disabled={@table.selected.is_empty()} on.click={ask_for_the_day()}>
+        <Icon name={icons.truck}/>"Record a delivery"
+      </button>
+    }
   </DataTable>
+  if not @delivering_to.is_empty() {
+    <DeliveryDialog
+      villages={@delivering_to}
+      on.record={@table.clear_selection()}
+      on.close={@delivering_to = []}
+    />
+  }
 }
 
 // Villages tend to be added a district at a time, so the district stays for the next one.

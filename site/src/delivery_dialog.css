@@ -1,0 +1,1 @@
+.destinations { max-height: 8rem; overflow-y: auto }
