@@ -1,9 +1,13 @@
 // The days on which aid reached each village, which coordinators record.
-import calls
+import calls { Seen }
 import time
 import server/backend { Staff, Tx }
+import ../share/comparison { Finding }
+import ./access
+import ./findings
 import ./interviews
 import ./state { Delivery, State }
+import ./villages
 
 // A village that already has that day is left alone.
 export mutation record(
@@ -32,4 +36,30 @@ export mutation record(
   for id in village_ids {
     if not db.deliveries.has((id, date)) { db.deliveries.insert((id, date), tx.now) }
   }
+}
+
+// `seen` is the finding that the coordinator was told the village would then have.
+export mutation remove(
+  staff: Staff,
+  edit db: State,
+  village_id: Text,
+  date: time.Date,
+  seen: Seen<Finding>,
+) {
+  claim identical(db, State { ..old db, deliveries: db.deliveries })
+  claim db.deliveries.differs_only_at(old db.deliveries, (village_id, date))
+  claim if succeeds { db.deliveries.row((village_id, date)) is none }
+
+  if not db.deliveries.has((village_id, date)) {
+    fail calls.not_found("That delivery has already been removed.")
+  }
+
+  // Nothing is saved if the check below fails.
+  db.deliveries.remove((village_id, date))
+  village = villages.listed(db, village_id, villages.saved(db, village_id))
+  finding = findings.finding_for(db, access.staff_viewer(staff), village).comparison.finding
+  seen.check_unchanged(
+    finding,
+    message: "Nothing was removed, since the finding would now be “{finding.title()}”. Check it and try again.",
+  )
 }

@@ -3,6 +3,7 @@ import tasks
 import test_tabs { BrowserTab, css, in_row }
 import server/scenarios { TestClient, becomes_true, kill, start, wait }
 import ./account { coordinator }
+import ./findings { hear }
 import ./interviews { day }
 import ./main { play }
 import ./people { invited }
@@ -10,6 +11,11 @@ import ./villages { add_village }
 
 pub fn deliver(by: TestClient, village_ids: List<Text>, date: Str) {
   by.send(Server.deliveries.record(village_ids, day(date)))
+}
+
+// `shown` is the finding that the village should then have.
+pub fn remove_delivery(by: TestClient, village_id: Str, date: Str, shown: Finding) {
+  by.send(Server.deliveries.remove(village_id, day(date), Seen.of(shown)))
 }
 
 // Each village's latest delivery, in order of name.
@@ -49,15 +55,25 @@ test "a delivery is recorded for all of the chosen villages, or for none" with s
 
     deliver(nadia, [mehar, dera, dera], "2026-12-01")
     expect latest(nadia) == [first, none, first]
+
+    // Each has that day once, and loses it alone.
+    remove_delivery(nadia, mehar, "2026-12-01", :visit_needed)
+    expect latest(nadia) == [first, none, none]
+    remove_delivery(nadia, dera, "2026-12-01", :visit_needed)
+    expect latest(nadia) == [none, none, none]
+    expect remove_delivery(nadia, dera, "2026-12-01", :visit_needed) fails e
+      and e.message == "That delivery has already been removed."
   })
 }
 
-test "a field worker is sent the latest delivery, but can't record one" with scenarios {
+test "a field worker is sent the latest delivery, but can't record or remove one" with scenarios {
   play(() => {
     (nadia, (bina, _)) = (coordinator(), invited("Bina"))
     warah = add_village(nadia, "Warah")
     deliver(nadia, [warah], "2026-10-01")
     expect deliver(bina, [warah], "2026-12-01") fails e and e.kind is :forbidden
+    expect remove_delivery(bina, warah, "2026-10-01", :visit_needed) fails e
+      and e.kind is :forbidden
     expect latest(bina) == [day("2026-10-01")]
   })
 }
@@ -146,5 +162,49 @@ test "a delivery goes to the ticked villages, unless one has just been removed"
     expect tab.is_visible("The delivery on Dec 1, 2026 has been recorded.")
     expect latest(nadia) == [day("2026-12-01"), none, day("2026-12-01")]
     expect tab.count(css("tbody input:checked")) == 0 and tab.is_disabled("Record a delivery")
+  })
+}
+
+test "removing a delivery is stopped if the finding that was shown is out of date"
+    with scenarios, test_tabs {
+  play(() => {
+    (nadia, (bina, _)) = (coordinator(), invited("Bina"))
+    johi = add_village(nadia, "Johi")
+    deliver(nadia, [johi], "2026-12-01")
+    hear(bina, johi, :independent, "yy yy yy yy", on: "2026-09-01")
+    tab = nadia.open_tab("/villages/{johi}")
+    tab.click("Remove the delivery on Dec 1, 2026")
+    expect tab.has_text(css("dialog.confirm"), "would then be “Independent visit needed”")
+
+    hear(bina, johi, :independent, "yy")
+    wait(each(0s, 15s))  // so that the page has, or hasn't, heard of it
+    tab.click("Remove it")
+    expect tab.screen().contains("Nothing was removed, since the finding would now be “Satisfied”.")
+    expect latest(nadia) == [day("2026-12-01")]
+
+    tab.click("Remove the delivery on Dec 1, 2026")
+    expect tab.has_text(css("dialog.confirm"), "would then be “Satisfied”")
+    tab.click("Remove it")
+    expect latest(nadia) == [none]
+  })
+}
+
+test "removing the latest delivery joins just two rounds, and another leaves the finding alone"
+    with scenarios, test_tabs {
+  (date, shown) =
+    each(("Dec 1, 2026", "Not satisfied"), ("Oct 1, 2026", "Independent visit needed"))
+  play(() => {
+    nadia = coordinator()
+    warah = add_village(nadia, "Warah")
+    for delivered in ["2026-10-01", "2026-12-01"] { deliver(nadia, [warah], delivered) }
+    hear(nadia, warah, :independent, "yy yy yy yy yy", on: "2026-09-30")
+    hear(nadia, warah, :independent, "nn nn yy yy", on: "2026-10-01")
+    hear(nadia, warah, :independent, "yy", on: "2026-12-01")
+    tab = nadia.open_tab("/villages/{warah}")
+    expect tab.count(css("tbody tr")) == 3 and tab.count(css("tbody button")) == 2
+    tab.click("Remove the delivery on {date}")
+    expect tab.has_text(css("dialog.confirm"), "Warah's finding would then be “{shown}”.")
+    tab.click("Remove it")
+    expect tab.count(css("tbody tr")) == 2 and tab.texts(css(".verdict h2")) == [shown]
   })
 }

@@ -43,6 +43,12 @@ test "September's praise doesn't keep a village satisfied after December's deliv
       == "Johi,Dadu,Praise may be politeness,5,5,100,0,100,100,0,100,2026-12-01"
     expect nadia.send(Server.interview_log.page(data_table.Query {})).total == 35
     expect nadia.send(Server.village_report.get(johi)).workers.map(it => it.interviews) == [10, 25]
+
+    tab.reload()
+    tab.click("Remove the delivery on Dec 1, 2026")
+    expect tab.has_text(css("dialog.confirm"), "Johi's finding would then be “Satisfied”.")
+    tab.click("Remove it")
+    expect sheet_row(nadia) == "Johi,Dadu,Satisfied,10,25,100,80,20,100,80,20,"
   })
 }
 

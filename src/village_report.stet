@@ -1,7 +1,7 @@
 // All that a coordinator sees of one village.
 import time
 import server/backend { Staff }
-import ../share/comparison { Comparison }
+import ../share/comparison { Comparison, Finding }
 import ../share/grounds { Grounds }
 import ../share/survey { Need }
 import ./access { Entry }
@@ -35,6 +35,7 @@ pub data Worker {
 pub data VillageReport {
   found: VillageFinding,
   rounds: List<RoundReport>,
+  finding_without_latest_delivery: Finding,
   workers: List<Worker>,
   last_independent: time.Date?,
 }
@@ -57,9 +58,12 @@ export query get(staff: Staff, db: State, id: Text) -> VillageReport {
   entries = access.entries_in(db, viewer, id)
   on_record = access.on_record_in(db, viewer, id)
   heard = findings.heard_in(db, viewer, id, entries)
+  reports = report_rounds(db, id, heard)
+  last_two_together = Round { delivery: reports.get(1)?.round.delivery }
   VillageReport {
     found,
-    rounds: report_rounds(db, id, heard),
+    rounds: reports,
+    finding_without_latest_delivery: heard.during(last_two_together).compare().finding,
     workers: workers(db, id, entries, on_record, staff.id),
     last_independent: heard.to_listeners.map(entry => entry.interview.date).max(),
   }

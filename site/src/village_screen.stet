@@ -46,7 +46,7 @@ view VillageScreen(id: Text, round: Text = "") at "/villages/{id}" in Shell {
   }
   <Verdict report={@report}/>
   <section id="rounds">
-    <Rounds village={@village} rounds={@report.rounds} chosen_id={village_rounds.id_of(@chosen)}/>
+    <Rounds report={@report} chosen_id={village_rounds.id_of(@chosen)}/>
   </section>
   <div class="columns">
     <section class="wide"><Answers report={@chosen}/></section>
