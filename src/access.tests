@@ -3,8 +3,9 @@ import server/scenarios { anonymous }
 import server/two_worlds
 import ../share/survey { Answer }
 import ./account { coordinator }
+import ./deliveries { deliver }
 import ./distributors { unlist }
-import ./interviews { answers, day, enter }
+import ./interviews { Details, answers, day, enter }
 import ./main { play }
 import ./people { invited }
 import ./villages { add_village }
@@ -55,6 +56,24 @@ test "a field worker can't tell what another has entered, or whether they have" 
 
     // These come afterward, so that their ids would show a counter.
     _ = enter(bina, answers(add_village(nadia, "Miro Khan"), :independent))
+  })
+}
+
+test "a field worker can't tell what another has entered in any round" with scenarios {
+  set_time_limit(5m)
+  date = day(each("2026-09-30", "2026-11-30", "2026-12-01"))
+  two_worlds.run(play, worlds => {
+    (nadia, (asif, _), (bina, bina_id)) = (coordinator(), invited("Asif"), invited("Bina"))
+    warah = add_village(nadia, "Warah")
+    for delivered in ["2026-12-01", "2026-10-01"] { deliver(nadia, [warah], delivered) }
+    ask_to_visit(nadia, warah, bina_id)
+    _ = enter(bina, answers(warah, :independent))
+    complaint = Details { ..answers(warah, :independent, :no, :no), date }
+    _ = worlds.secretly(
+      owner: asif,
+      outsiders: [bina],
+      () => asif.post_call(Server.interviews.add(complaint)),
+    )
   })
 }
 

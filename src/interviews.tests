@@ -3,6 +3,7 @@ import test_tabs { BrowserTab, css, role }
 import time
 import server/scenarios { TestClient, anonymous, kill, start, wait }
 import ./account { coordinator }
+import ./deliveries { deliver }
 import ./interview_log { rows_for, table_rows }
 import ./main { play }
 import ./people { invited }
@@ -280,5 +281,37 @@ test "a worker corrects an interview, and then deletes it" with scenarios, test_
     tab.click("Delete")
     tab.click("Delete it")
     expect tab.address() == "/interviews" and tab.is_visible("No interviews yet.")
+  })
+}
+
+test "the form and the correction screen give the latest delivery, and save an earlier interview"
+    with scenarios, test_tabs {
+  is_correction = each(false, true)
+  play(() => {
+    (nadia, (bina, _)) = (coordinator(), invited("Bina"))
+    (miro, warah) = (add_village(nadia, "Miro"), add_village(nadia, "Warah"))
+    for date in ["2026-12-01", "2026-10-01"] { deliver(nadia, [warah], date) }
+    tab = if is_correction {
+      bina.open_tab("/interviews/{enter(bina, answers(miro, :independent))}")
+    } else {
+      bina.open_tab("/")
+    }
+
+    choose_village(tab, "Miro, Dadu")
+    tab.type("Date", "2026-11-30")
+    expect tab.count(css(".delivery")) == 0
+
+    latest = "The latest delivery here was on Dec 1, 2026."
+    choose_village(tab, "Warah, Dadu")
+    tab.type("Date", "2026-12-01")
+    expect tab.texts(css(".delivery p")) == [latest, "Ask about that one."]
+    tab.type("Date", "2026-11-30")
+    expect tab.texts(css(".delivery p"))
+      == [latest, "This interview is dated before that, so it's about an earlier delivery."]
+
+    tab.click("No, I only listen")
+    choose_answers(tab, :yes, :no)
+    tab.click(if is_correction { "Save correction" } else { "Save interview" })
+    expect rows_for(bina).map(it => (copy it.village, it.date)) == [("Warah", day("2026-11-30"))]
   })
 }

@@ -1,4 +1,6 @@
 .place { display: grid; gap: 1rem; grid-template-columns: 2fr 1fr }
+.delivery { display: grid; gap: 0.25rem }
+.delivery p { margin: 0 }
 .questions { --gap: 1.5rem }
 
 fieldset { display: block; padding: 0; border: 0; min-width: 0; outline: 0; scroll-margin-top: 5rem }

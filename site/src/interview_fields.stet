@@ -1,6 +1,8 @@
 // The fields of an interview, for entering one and for correcting it.
 import editing { Draft }
+import locale
 import text_search
+import time
 import widgets/combobox { Option }
 import ../../share/survey { Answer, Asker, Need, Question }
 import ../../src/interviews { Details }
@@ -14,6 +16,8 @@ pub view InterviewFields(
   children: view(),
   on.redate,
 ) {
+  live village = villages.first_where(it => it.id == @draft.village_id.value())
+
   <div class="card stack">
     <div class="place">
       // Whether someone handed out aid is a fact about one village, so a new one asks again.
@@ -28,6 +32,9 @@ pub view InterviewFields(
         </label>
       </div>
     </div>
+    if @village?.latest_delivery is some(day) {
+      <LatestDelivery day={day} interview_date={@draft.date.value()}/>
+    }
     <AskerField asker={edit @draft.asker}/>
     children()
   </div>
@@ -57,6 +64,19 @@ view VillageField(edit village_id: Draft<Text?>, villages: List<ListedVillage>, 
         on.change={on.change()}
       />
     </label>
+  </div>
+}
+
+view LatestDelivery(day: time.Date, interview_date: time.Date?) {
+  <div class="delivery" role="status">
+    <p>"The latest delivery here was on " <b>{locale.date(day)}</b> "."</p>
+    if interview_date is some(date) and date < day {
+      <p class="alert warning">
+        "This interview is dated before that, so it's about an earlier delivery."
+      </p>
+    } else {
+      <p class="muted">"Ask about that one."</p>
+    }
   </div>
 }
 

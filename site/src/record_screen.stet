@@ -33,15 +33,15 @@ view RecordScreen() at "/record" in Shell {
 }
 
 // What stays the same from one household to the next. `date` is none for today, whenever that is.
-data Round { village_id: Text? = none, asker: Asker? = none, date: time.Date? = none }
+data CarriedOver { village_id: Text? = none, asker: Asker? = none, date: time.Date? = none }
 
 view RecordForm(villages: List<ListedVillage>, work: Fieldwork) {
-  var round = Round {}
+  var carried = CarriedOver {}
   var chosen_date: time.Date? = none
   var draft = Draft<Details>.blank().preset((edit new) => {
-    new.village_id.set(@round.village_id)
-    new.date.set(@round.date else calendar.today)
-    if @round.asker is some(asker) { new.asker.set(asker) }
+    new.village_id.set(@carried.village_id)
+    new.date.set(@carried.date else calendar.today)
+    if @carried.asker is some(asker) { new.asker.set(asker) }
   })
 
   live place = work.places.first_where(it => it.village_id == @draft.village_id.value())
@@ -60,7 +60,12 @@ view RecordForm(villages: List<ListedVillage>, work: Fieldwork) {
 
   fn move_to_next_household() {
     Details { village_id, asker, date, .. } = @draft.value() else return
-    @round = Round { village_id, asker, date: if date == @chosen_date { date } else { none } }
+    @carried = CarriedOver {
+      village_id,
+      asker,
+      date: if date == @chosen_date { date } else { none },
+    }
+
     toasts.show("Saved. Ready for the next household.", kind: :success)
     Window.focus("question-enough")
   }
