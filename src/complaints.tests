@@ -3,8 +3,10 @@ import calls { Edit, Seen }
 import tasks
 import test_tabs { css }
 import server/scenarios { TestClient, kill, start, wait }
-import ../share/survey { Asker }
+import ../share/comparison { Finding }
+import ../share/survey { Answer, Asker }
 import ./account { coordinator }
+import ./deliveries { deliver, remove_delivery }
 import ./distributors { unlist }
 import ./findings { hear }
 import ./interviews { Details, answers, choose_answers, day, enter }
@@ -26,6 +28,17 @@ fn delete_interview(worker: TestClient, id: Str) {
 // Each village's total, in order of name.
 fn totals(nadia: TestClient) -> List<Int> {
   nadia.send(Server.findings.all()).map(it => it.taken_back)
+}
+
+// The first village's total and its finding.
+fn standing(nadia: TestClient) -> (Int, Finding) {
+  found = copy nadia.send(Server.findings.all())[0]
+  (found.taken_back, found.comparison.finding)
+}
+
+// A listener's interview with this answer to both questions.
+fn dated(date: Str, village_id: Str, answer: Answer) -> Details {
+  Details { ..answers(village_id, :independent, answer, answer), date: day(date) }
 }
 
 test "a coordinator sees that a village was satisfied by taking its complaints back"
@@ -87,6 +100,51 @@ test "only taking a complaint back is counted, and once for each correction" wit
     expect nadia.send(Server.village_report.get(mehar)).workers
         .map(it => (copy it.name, it.interviews, it.taken_back?.count, it.taken_back?.last_day))
       == [("Bina", 0, 2, day("2027-03-02"))]
+  })
+}
+
+test "a complaint that's dated into another round, earlier or later, is taken back once"
+    with scenarios {
+  play(() => {
+    (nadia, (bina, _)) = (coordinator(), invited("Bina"))
+    kakar = add_village(nadia, "Kakar")
+    deliver(nadia, [kakar], "2026-12-01")
+    (yes, no) = (dated("2026-12-05", kakar, :yes), dated("2026-12-05", kakar, :no))
+    yeses = List.filled_by(5, _ => enter(bina, yes))
+    noes = List.filled_by(2, _ => enter(bina, no))
+    expect standing(nadia) == (0, :unsatisfied)
+
+    correct_to(bina, noes[0], dated("2026-12-01", kakar, :no))
+    expect standing(nadia) == (0, :unsatisfied)
+    correct_to(bina, noes[0], dated("2026-11-30", kakar, :no))
+    expect standing(nadia) == (1, :satisfied)
+    correct_to(bina, noes[0], no)
+    expect standing(nadia) == (2, :unsatisfied)
+    correct_to(bina, yeses[0], dated("2026-11-30", kakar, :yes))
+    expect standing(nadia) == (2, :unsatisfied)
+    correct_to(bina, noes[1], dated("2026-11-30", kakar, :yes))
+    expect standing(nadia) == (3, :satisfied)
+    expect nadia.send(Server.findings.all())[0].comparison.independent.interviews == 5
+
+    remove_delivery(nadia, kakar, "2026-12-01", :satisfied)
+    expect standing(nadia) == (3, :satisfied)
+  })
+}
+
+test "a new date is judged by that village's deliveries, as they're recorded at that moment"
+    with scenarios {
+  play(() => {
+    (nadia, (bina, _)) = (coordinator(), invited("Bina"))
+    (kakar, mehar) = (add_village(nadia, "Kakar"), add_village(nadia, "Mehar"))
+    deliver(nadia, [mehar], "2026-10-01")
+    id = enter(bina, dated("2026-10-01", kakar, :partly))
+    correct_to(bina, id, dated("2026-09-30", kakar, :partly))
+    for date in ["2026-10-01", "2026-12-01"] { deliver(nadia, [kakar], date) }
+    expect totals(nadia) == [0, 0]
+
+    // Neither of these rounds is the latest.
+    correct_to(bina, id, dated("2026-10-01", kakar, :partly))
+    expect totals(nadia) == [1, 0]
   })
 }
 
@@ -191,5 +249,6 @@ test "the correction screen says that coordinators see a complaint being taken b
     ((asif, _), warah) = (invited("Asif"), add_village(coordinator(), "Warah"))
     tab = asif.open_tab("/interviews/{enter(asif, answers(warah, :independent, :no))}")
     expect tab.has_text(css("form"), "Coordinators see when a complaint is taken back.")
+    expect tab.has_text(css("form"), "change its date so that it's about another delivery")
   })
 }

@@ -7,6 +7,7 @@ import ../share/survey { Answer, Asker, Need }
 import ./access
 import ./ids
 import ./plainly
+import ./rounds
 import ./state { Interview, Posting, State, TakenBack }
 
 // What the form holds. `asker` has no default, so that nobody is taken for independent unasked.
@@ -85,7 +86,7 @@ export mutation correct(
     keep_on_record(edit db, tx, saved)
   }
 
-  if takes_back_complaint(saved, corrected) { count_taken_back(edit db, tx, saved) }
+  if takes_back_complaint(db, saved, corrected) { count_taken_back(edit db, tx, saved) }
   db.interviews.put(id, Private(tx.user_id, corrected))
   shown(id, corrected).details
 }
@@ -117,8 +118,10 @@ fn keep_on_record(edit db: State, tx: Tx, taken_back: Interview) {
   db.retractions.put((taken_back.village_id, tx.user_id), tx.now)
 }
 
-fn takes_back_complaint(saved: Interview, corrected: Interview) -> Bool {
-  (saved.is_complaint() and corrected.village_id != saved.village_id)
+fn takes_back_complaint(db: State, saved: Interview, corrected: Interview) -> Bool {
+  is_moved = corrected.village_id != saved.village_id
+    or not rounds.around(db, saved.village_id, saved.date).has(corrected.date)
+  (saved.is_complaint() and is_moved)
     or (saved.enough != :yes and corrected.enough == :yes)
     or (saved.fair != :yes and corrected.fair == :yes)
 }
@@ -170,7 +173,7 @@ spec fn leaves_others_alone(before: State, after: State, worker_id: Str) -> Bool
 // Whether the change to that interview added one to this worker's count if it took a complaint
 // back, and changed no other.
 spec fn counts_once(before: State, after: State, id: Text, worker_id: Text, now: Moment) -> Bool {
-  lost = state.lost_complaint(before.interviews.row(id), after.interviews.row(id))
+  lost = before.lost_complaint(before.interviews.row(id), after.interviews.row(id))
     else return identical(after.taken_back, before.taken_back)
   posting = (lost.0, worker_id)
   after.taken_back.row(posting) is some(counted)

@@ -183,7 +183,7 @@ pub State is saved_state.Stored {
     }
 
     complaints_are_counted = interviews.all_changes(before.interviews, (_, was, now) => {
-      posting = lost_complaint(was, now) else return true
+      posting = before.lost_complaint(was, now) else return true
       (taken_back.get(posting)?.count else 0) > (before.taken_back.get(posting)?.count else 0)
     })
 
@@ -296,19 +296,29 @@ fn admission(stored: Private<Interview>?) -> Posting? {
   if interview.asker is :distributor { (interview.village_id, row.owner) } else { none }
 }
 
-// Who heard it and where, if a no or partly that this interview had is no longer in that village.
-pub fn lost_complaint(was: Private<Interview>?, now: Private<Interview>?) -> Posting? {
+// Who heard it and where, if a no or partly that this interview had is no longer in that village
+// and that round.
+pub fn State.lost_complaint(self, was: Private<Interview>?, now: Private<Interview>?) -> Posting? {
   row = try was
   earlier = try inside(row)
   var enough_is_lost = earlier.enough != :yes, fair_is_lost = earlier.fair != :yes
   if now is some(new_row)
       and inside(new_row) is some(later)
-      and later.village_id == earlier.village_id {
+      and later.village_id == earlier.village_id
+      and @is_one_round(earlier.village_id, earlier.date, later.date) {
     enough_is_lost = enough_is_lost and later.enough == :yes
     fair_is_lost = fair_is_lost and later.fair == :yes
   }
 
   if enough_is_lost or fair_is_lost { (earlier.village_id, row.owner) } else { none }
+}
+
+fn State.is_one_round(self, village_id: Text, one: time.Date, other: time.Date) -> Bool {
+  claim result == every day: time.Date {
+    @deliveries.row((village_id, day)) is none or (day <= one) == (day <= other)
+  }
+
+  @deliveries.all().under(village_id).keys().all(it => (it.1 <= one) == (it.1 <= other))
 }
 
 fn State.has_distributed(self, posting: Posting) -> Bool {

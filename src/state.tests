@@ -29,7 +29,7 @@ fn interview_by(
 // Asif has listened in Goth Sono, where Bina is listed as a distributor and Dua says she is one.
 // Warah only has a distributor, Dera only a visit, Arija only a retraction, and Miro Khan nothing.
 // Asif has a complaint in Johi, where he has taken back two, and Mehar only has such a count.
-// Kakar only has a delivery.
+// Kakar only has a delivery, and Johi had one two days ago.
 fn sample_state() -> State {
   var sample = State {}
   sample.villages.insert("goth", goth)
@@ -50,6 +50,7 @@ fn sample_state() -> State {
   sample.taken_back.insert(("mehar", "asif"), times(1))
   sample.villages.insert("kakar", Village { name: "Kakar", district: "Dadu" })
   sample.deliveries.insert(("kakar", days_from_now(0)), this_moment)
+  sample.deliveries.insert(("johi", days_from_now(-2)), this_moment)
   sample
 }
 
@@ -146,6 +147,7 @@ test "a complaint that's taken back is counted, in the village where it was" {
     interview_by("asif", "miro", enough: :partly, fair: :no),
     interview_by("asif", "johi", enough: :yes, fair: :no),
     interview_by("asif", "johi", enough: :no, fair: :yes),
+    interview_by("asif", "johi", days_on: -3, enough: :partly, fair: :no),
   )
   counted_in = each("johi", "miro", "")
   expect (counted_in == "johi") == is_allowed("asif", db => {
@@ -158,7 +160,7 @@ test "a complaint that's taken back is counted, in the village where it was" {
     if not counted_in.is_empty() { db.taken_back.put((counted_in, "asif"), times(3)) }
   })
 
-  still_complains = interview_by("asif", "johi", days_on: -1, enough: :no, fair: :partly)
+  still_complains = interview_by("asif", "johi", days_on: each(-1, -2), enough: :no, fair: :partly)
   expect is_allowed("asif", db => db.interviews.put("complaint", still_complains))
 }
 

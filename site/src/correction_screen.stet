@@ -56,7 +56,7 @@ view CorrectionScreen(id: Text) at "/interviews/{id}" in Shell {
       }
     </InterviewFields>
     <p class="muted">
-      "Coordinators see when a complaint is taken back. That's when you change a no or partly to yes, or when you delete an interview that has one or move it to another village."
+      "Coordinators see when a complaint is taken back. That's when you change a no or partly to yes, or when you delete an interview that has one, move it to another village, or change its date so that it's about another delivery."
     </p>
     <footer>
       <button class="primary">"Save correction"</button>
