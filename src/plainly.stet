@@ -55,6 +55,10 @@ pub spec fn latest_delivery(db: State, village_id: Text) -> time.Date? {
   if in_order.size == 0 { none } else { in_order[in_order.size - 1].0.1 }
 }
 
+pub spec fn latest_round(db: State, village_id: Text) -> Round {
+  Round { delivery: latest_delivery(db, village_id) }
+}
+
 // Whether each end that it has is a delivery to that village, with no other between them.
 pub spec fn is_round(db: State, village_id: Text, round: Round) -> Bool {
   (if round.delivery is some(day) {

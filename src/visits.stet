@@ -8,10 +8,11 @@ import ./access { Entry, Viewer }
 import ./account
 import ./counting
 import ./plainly
+import ./rounds { Round }
 import ./state { Interview, Posting, State, Visit }
 import ./villages { ListedVillage }
 
-// `heard` is how many of the worker's interviews there count towards it.
+// `heard` is how many of the worker's interviews in the village's latest round count towards it.
 pub data OpenVisit {
   village: ListedVillage,
   worker_id: Text,
@@ -75,7 +76,8 @@ fn open_in_any_order(db: State, viewer: Viewer) -> List<OpenVisit> {
   open
 }
 
-// A visit is over once its worker has heard five households, or turns out to be a distributor.
+// A visit is over once its worker has heard five households in one round, or turns out to be a
+// distributor.
 fn if_open(db: State, viewer: Viewer, posting: Posting) -> OpenVisit? {
   proved require access.is_for(viewer, posting.1)
   claim identical(result, open_visit(db, posting))
@@ -83,11 +85,13 @@ fn if_open(db: State, viewer: Viewer, posting: Posting) -> OpenVisit? {
   (village_id, worker_id) = posting
   visit = try db.visits.get(posting)
   entries = access.entries_in(db, viewer, village_id)
-  heard = entries.count(it => it.worker_id == worker_id and counts_towards(visit, it.interview))
-  if heard >= least_interviews or is_distributor(db, viewer, posting, entries) { return none }
+  is_done = rounds.all_in(db, village_id)
+    .any(round => heard_during(round, visit, worker_id, entries) >= least_interviews)
+  if is_done or is_distributor(db, viewer, posting, entries) { return none }
 
   village =
     villages.listed(db, village_id, db.villages.get(village_id) else panic("an invariant keeps it"))
+  heard = heard_during(Round { delivery: village.latest_delivery }, visit, worker_id, entries)
   OpenVisit {
     village,
     worker_id,
@@ -95,6 +99,14 @@ fn if_open(db: State, viewer: Viewer, posting: Posting) -> OpenVisit? {
     due: visit.due,
     heard,
   }
+}
+
+fn heard_during(round: Round, visit: Visit, worker_id: Str, entries: [Entry]) -> Int {
+  entries.count(
+    it => round.has(it.interview.date)
+      and it.worker_id == worker_id
+      and counts_towards(visit, it.interview)
+  )
 }
 
 // An old interview from paper is entered after the asking too, so its date has to agree.
@@ -170,12 +182,12 @@ pub spec fn open_visits(db: State, worker_id: Str) -> [OpenVisit] {
 pub spec fn open_visit(db: State, posting: Posting) -> OpenVisit? {
   (village_id, worker_id) = posting
   (visit, village) = (try db.visits.row(posting), try db.villages.row(village_id))
-  heard = plainly.interviews_by(db, worker_id).count(
-    it => it.interview.village_id == village_id
-      and it.interview.entered_at >= visit.asked_at
-      and it.interview.date >= time.date(visit.asked_at + 5h)
-  )
-  if heard >= 5 or plainly.is_distributor(db, posting) { return none }
+  is_done = any round: Round {
+    plainly.is_round(db, village_id, round) and heard_since_asking(db, posting, visit, round) >= 5
+  }
+
+  if is_done or plainly.is_distributor(db, posting) { return none }
+  heard = heard_since_asking(db, posting, visit, plainly.latest_round(db, village_id))
   OpenVisit {
     village: ListedVillage {
       id: village_id,
@@ -190,6 +202,15 @@ pub spec fn open_visit(db: State, posting: Posting) -> OpenVisit? {
   }
 }
 
+spec fn heard_since_asking(db: State, posting: Posting, visit: Visit, round: Round) -> Int {
+  plainly.interviews_by(db, posting.1).count(
+    it => it.interview.village_id == posting.0
+      and it.interview.entered_at >= visit.asked_at
+      and it.interview.date >= time.date(visit.asked_at + 5h)
+      and plainly.is_during(round, it.interview.date)
+  )
+}
+
 spec fn changes_one_visit(before: State, after: State, posting: Posting) -> Bool {
   identical(after, State { ..before, visits: after.visits })
     and after.visits.differs_only_at(before.visits, posting)
@@ -199,26 +220,31 @@ spec fn is_independent(db: State, visit: OpenVisit) -> Bool {
   not plainly.is_distributor(db, (visit.village.id, visit.worker_id))
 }
 
-// How many of the worker's interviews there are dated on the day in Pakistan that they were asked
-// to visit, or later.
-spec fn dated_since_asking(db: State, posting: Posting) -> Int {
+// How many of the worker's interviews in that round there are dated on the day in Pakistan that
+// they were asked to visit, or later.
+spec fn dated_since_asking(db: State, posting: Posting, round: Round) -> Int {
   visit = db.visits.row(posting) else return 0
   plainly.interviews_by(db, posting.1).count(
     it => it.interview.village_id == posting.0
       and it.interview.date >= time.date(visit.asked_at + 5h)
+      and plainly.is_during(round, it.interview.date)
   )
 }
 
+// Nothing from before the asking, or from before the latest delivery.
 spec fn counts_nothing_older(db: State, visit: OpenVisit) -> Bool {
-  visit.heard <= dated_since_asking(db, (visit.village.id, visit.worker_id))
+  latest = plainly.latest_round(db, visit.village.id)
+  visit.heard <= dated_since_asking(db, (visit.village.id, visit.worker_id), latest)
 }
 
-// Whether a listener was asked to visit, and can't have heard five households since.
+// Whether a listener was asked to visit, and can't have heard five households in one round since.
 spec fn is_still_owed(db: State, posting: Posting) -> Bool {
   db.visits.row(posting) is not none
     and db.villages.row(posting.0) is not none
     and not plainly.is_distributor(db, posting)
-    and dated_since_asking(db, posting) < 5
+    and every round: Round {
+      not plainly.is_round(db, posting.0, round) or dated_since_asking(db, posting, round) < 5
+    }
 }
 
 spec fn lists(open: [OpenVisit], posting: Posting) -> Bool {

@@ -2,6 +2,7 @@ import tasks
 import test_tabs { css }
 import server/scenarios { TestClient, wait }
 import ./account { coordinator }
+import ./deliveries { deliver, remove_delivery }
 import ./findings { hear }
 import ./interviews { Details, answers, day, enter }
 import ./main { play }
@@ -218,5 +219,55 @@ test "a visit that never happened stays in sight, whatever the village's finding
     expect tab.is_visible("0 of 5 households heard") and tab.is_visible("By Mar 5")
     tab.click("Miro")
     expect tab.texts(css(".visits small")) == ["0 of 5 households heard"]
+  })
+}
+
+// ## Deliveries
+
+test "a later delivery starts an unfinished visit again, and leaves a finished one finished"
+    with scenarios, test_tabs {
+  play(() => {
+    (nadia, (bina, bina_id)) = (coordinator(), invited("Bina"))
+    (miro, dera) = (add_village(nadia, "Miro"), add_village(nadia, "Dera"))
+    wait(9 * 24h)  // until 10 March
+    for id in [miro, dera] { ask_to_visit(nadia, id, bina_id, "2027-03-20") }
+    hear(bina, miro, :independent, "yy yy yy", on: "2027-03-10")
+    hear(bina, dera, :independent, "yy yy yy yy yy", on: "2027-03-10")
+    wait(5 * 24h)
+    deliver(nadia, [miro, dera], "2027-03-12")
+
+    hers = bina.open_tab("/")
+    expect hers.texts(css(".visit b")) == ["Miro"] and hers.is_visible("By Mar 20")
+    expect hers.texts(css(".heard")) == ["0 of 5 households"]
+    tab = nadia.open_tab("/")
+    expect tab.texts(css("#visit_needed h3")) == ["Dera", "Miro"]
+    expect tab.texts(css(".planned p")) == ["Nobody is due to visit", "Bina is to visit"]
+    expect tab.is_visible("0 of 5 households heard") and tab.is_visible("By Mar 20")
+
+    hear(bina, miro, :independent, "yy yy", on: "2027-03-15")
+    expect progress(nadia) == [2]
+    remove_delivery(nadia, miro, "2027-03-12", :satisfied)
+    expect progress(nadia) == []
+    deliver(nadia, [miro], "2027-03-12")
+    expect progress(nadia) == [2] and nadia.send(Server.visits.all())[0].due == day("2027-03-20")
+  })
+}
+
+test "five from a round that has ended finish a visit, even if they're entered after the delivery"
+    with scenarios {
+  play(() => {
+    (nadia, (bina, bina_id)) = (coordinator(), invited("Bina"))
+    miro = add_village(nadia, "Miro")
+    ask_to_visit(nadia, miro, bina_id)
+    wait(48h)
+    for date in ["2027-03-02", "2027-03-03"] { deliver(nadia, [miro], date) }
+    for date in ["2027-03-01", "2027-03-02"] {
+      hear(bina, miro, :independent, "yy yy yy yy", on: date)
+    }
+
+    hear(bina, miro, :independent, "yy", on: "2027-03-03")
+    expect progress(nadia) == [1]
+    hear(bina, miro, :independent, "yy", on: "2027-03-02")
+    expect progress(nadia) == []
   })
 }
