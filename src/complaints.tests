@@ -1,7 +1,7 @@
 // Complaints that are taken back, and what coordinators see of that.
 import calls { Edit, Seen }
 import tasks
-import test_tabs { css }
+import test_tabs { css, role }
 import server/scenarios { TestClient, kill, start, wait }
 import ../share/comparison { Finding }
 import ../share/survey { Answer, Asker }
@@ -215,6 +215,31 @@ test "removing a village forgets its counts, and no other village's" with scenar
     nadia.send(Server.villages.remove(Seen.of(nadia.send(Server.villages.list())[0])))
     _ = add_village(nadia, "Kakar")
     expect totals(nadia) == [0, 1]
+  })
+}
+
+test "it takes another coordinator to remove a village where one took back a complaint"
+    with scenarios, test_tabs {
+  play(() => {
+    (nadia, (omar, _)) = (coordinator(), invited("Omar", :coordinator))
+    gaji = add_village(nadia, "Gaji")
+    deliver(nadia, [gaji], "2026-12-01")
+    delete_interview(nadia, enter(nadia, answers(gaji, :independent, :no, :no)))
+    seen = Seen.of(nadia.send(Server.villages.list())[0])
+    expect nadia.send(Server.villages.remove(seen)) fails e
+      and e.message
+        == "You took back a complaint in Gaji, so you can't remove it. Another coordinator can."
+    hers = nadia.open_tab("/villages/{gaji}")
+    hers.click("Edit")
+    expect hers.has_text(css("dialog"), "Another coordinator can.")
+      and not hers.is_visible(role(:button, "Remove"))
+    expect totals(nadia) == [1]
+
+    his = omar.open_tab("/villages/{gaji}")
+    for button in ["Edit", "Remove", "Remove it"] { his.click(button) }
+    _ = add_village(nadia, "Gaji")
+    expect nadia.send(Server.findings.all()).map(it => (it.village.latest_delivery, it.taken_back))
+      == [(none, 0)]
   })
 }
 

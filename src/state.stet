@@ -202,6 +202,13 @@ pub State is saved_state.Stored {
     )
     proved require kept_counts
 
+    own_counts_stay = taken_back.all_changes(before.taken_back, (posting, _, now) => {
+      now is not none or posting.1 != tx.user_id
+    })
+
+    kept_own_counts = tx.keeps_rule("nobody clears their own count", own_counts_stay)
+    proved require kept_own_counts
+
     visits_are_managed = visits.all_changes(before.visits, (_, _, _) => is_coordinator)
     kept_visits = tx.keeps_rule("only a coordinator asks for a visit", visits_are_managed)
     proved require kept_visits

@@ -176,6 +176,14 @@ test "a count of complaints taken back only rises, by its own worker, until its 
   })
 }
 
+test "nobody clears their own count" {
+  coordinator = each("asif", "bina")
+  expect (coordinator == "bina") == is_allowed(coordinator, db => {
+    db.taken_back.remove(("mehar", "asif"))
+    db.villages.remove("mehar")
+  }, is_promoted: true)
+}
+
 test "only a coordinator asks for a visit" {
   expect is_allowed("nadia", db => db.visits.put(("goth", "asif"), visit))
   expect not is_allowed("asif", db => db.visits.put(("goth", "asif"), visit))

@@ -82,7 +82,8 @@ fn details_of(village: Village) -> VillageDetails {
   VillageDetails { name: village.name, district: village.district }
 }
 
-export mutation remove(_: Staff, edit db: State, seen: Seen<ListedVillage>) {
+export mutation remove(_: Staff, edit db: State, edit tx: Tx, seen: Seen<ListedVillage>) {
+  claim if (old db).taken_back.row((seen.value.id, old tx.user_id)) is not none { fails }
   claim every posting: Posting {
     posting.0 == seen.value.id or plainly.agree_on(old db, db, posting)
   }
@@ -96,6 +97,12 @@ export mutation remove(_: Staff, edit db: State, seen: Seen<ListedVillage>) {
   seen.check_unchanged(listed(db, id, village))
   if db.interviews.count_by(it => it.village, id) > 0 {
     fail calls.invalid("{village.name} has interviews now, so it stays on the list.")
+  }
+
+  if db.taken_back.has((id, tx.user_id)) {
+    fail calls.forbidden(
+      "You took back a complaint in {village.name}, so you can't remove it. Another coordinator can."
+    )
   }
 
   _ = db.distributors.remove_range(:under(id))

@@ -6,7 +6,13 @@ import widgets/dialog
 import ../../src/villages { ListedVillage, VillageDetails }
 import ./layout { Field }
 
-pub view VillageEditor(village: ListedVillage, has_interviews: Bool, on.close) {
+// `has_own_count` is whether this coordinator has taken back a complaint there.
+pub view VillageEditor(
+  village: ListedVillage,
+  has_interviews: Bool,
+  has_own_count: Bool,
+  on.close,
+) {
   live decision = calls.deciding_on(village)
   var draft = Draft.of(VillageDetails { name: village.name, district: village.district })
 
@@ -36,8 +42,13 @@ pub view VillageEditor(village: ListedVillage, has_interviews: Bool, on.close) {
       <h2>"Edit this village"</h2>
       <Field label="Village" value={edit @draft.name} required/>
       <Field label="District" value={edit @draft.district} required/>
+      if has_own_count and not has_interviews {
+        <p class="muted">
+          "You took back a complaint here, so you can't remove this village. Another coordinator can."
+        </p>
+      }
       <footer>
-        if not has_interviews {
+        if not has_interviews and not has_own_count {
           <button type="button" class="ghost danger" on.click={remove()}>"Remove"</button>
         }
         <button type="button" on.click={on.close()}>"Cancel"</button>

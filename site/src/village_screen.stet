@@ -41,6 +41,7 @@ view VillageScreen(id: Text, round: Text = "") at "/villages/{id}" in Shell {
     <VillageEditor
       village={@village}
       has_interviews={@report.workers.any(worker => worker.interviews > 0)}
+      has_own_count={@report.workers.any(worker => worker.is_me and worker.taken_back is not none)}
       on.close={@is_editing = false}
     />
   }
