@@ -1,22 +1,27 @@
 // Plays generated steps on the real server and on plain lists, and compares what each person is
 // sent. The model is written from README.md and NOTES.md, and calls none of the server's code.
 import calls { Edit, Seen }
+import time
 import extra/data_table { Query }
 import server/scenarios { TestClient, kill, start, wait }
 import ../share/comparison { Finding }
 import ../share/survey { Answer, Asker, Question }
 import ./account { coordinator }
+import ./deliveries { remove_delivery }
 import ./distributors { unlist }
 import ./interviews { Details, answers, day, enter }
 import ./main { play }
 import ./people { invited }
+import ./village_report { VillageReport }
 import ./villages { add_village }
 
 type Person = asif | bina | nadia  // Nadia is the coordinator.
 type Place = goth | miro
+type DaysAgo = Int where 0 <= it <= 2
 data Said { place: Place, asker: Asker, enough: Answer, fair: Answer, is_from_paper: Bool = false }
 
-// A correction or a deletion is of that person's oldest interview.
+// A correction or a deletion is of that person's oldest interview. The delivery that's removed is
+// the one that was recorded first.
 type Step =
   | enter_one(Person, Said)
   | enter_five(Person, Said)
@@ -26,21 +31,41 @@ type Step =
   | unlist(Person, Place)
   | ask(Person, Place)
   | call_off(Person, Place)
+  | deliver(Place, days_ago: DaysAgo)
+  | remove_delivery(Place)
+  | next_day
   | crash
 
 type Steps = List<Step> where it.size <= 14
 
 // ## The model
-// Time is counted in steps, which are all on one day. An interview from paper is dated the day
-// before.
+// Time is counted in steps, and in days from the first. An interview from paper is dated the day
+// before its step. A round is known by how many deliveries there had been, so the first is 0.
 
-data Heard { id: Text, person: Person, said: Said, at: Int }
+data Heard { id: Text, person: Person, said: Said, at: Int, day: Int }
+data Asking { at: Int, day: Int }
 
 type Model {
   heard: List<Heard> = [],
   marked: Set<(Person, Place)> = Set(),  // listed, or took back that they handed out aid
-  asked_at: Map<(Person, Place), Int> = Map(),
+  asked_at: Map<(Person, Place), Asking> = Map(),
   taken_back: List<(Person, Place)> = [],  // once for each complaint
+  deliveries: List<(Place, Int)> = [],
+  today: Int = 0,
+}
+
+fn Model.day_of(self, said: Said) -> Int {
+  if said.is_from_paper { @today - 1 } else { @today }
+}
+
+fn Model.round(self, place: Place, day: Int) -> Int {
+  @deliveries.count(it => it.0 == place and it.1 <= day)
+}
+
+fn Model.latest_round(self, place: Place) -> Int { @round(place, @today) }
+
+fn Model.heard_in(self, place: Place, round: Int) -> List<Heard> {
+  @heard.filter(it => it.said.place == place and @round(place, it.day) == round)
 }
 
 fn Model.kind(self, person: Person, place: Place) -> Asker {
@@ -50,9 +75,8 @@ fn Model.kind(self, person: Person, place: Place) -> Asker {
   if says_so or @marked.has((person, place)) { :distributor } else { :independent }
 }
 
-fn Model.answers_to(self, kind: Asker, place: Place) -> List<Said> {
-  here = @heard.filter(it => it.said.place == place and @kind(it.person, place) == kind)
-  here.map(it => it.said)
+fn Model.answers_to(self, kind: Asker, place: Place, round: Int) -> List<Said> {
+  @heard_in(place, round).filter(it => @kind(it.person, place) == kind).map(it => it.said)
 }
 
 fn shares_of_yes(households: [Said]) -> List<F64> {
@@ -64,8 +88,9 @@ fn complaints_in(said: Said) -> List<Question> {
   Question.all.filter(it => (if it is :enough { said.enough } else { said.fair }) is :no | :partly)
 }
 
-fn Model.finding(self, place: Place) -> Finding {
-  (theirs, others) = (@answers_to(:distributor, place), @answers_to(:independent, place))
+fn Model.finding(self, place: Place, round: Int) -> Finding {
+  (theirs, others) =
+    (@answers_to(:distributor, place, round), @answers_to(:independent, place, round))
   if others.size < 5 { return :visit_needed }
   var gaps = List<F64>()
   if theirs.size >= 5 {
@@ -88,22 +113,24 @@ fn Model.finding(self, place: Place) -> Finding {
 // How many households they've heard on their visit, or none if it isn't open.
 fn Model.progress(self, person: Person, place: Place) -> Int? {
   since = try @asked_at.get((person, place))
-  count = @heard.count(
-    it => it.person == person
-      and it.said.place == place
-      and it.at > since
-      and not it.said.is_from_paper
-  )
-  if count < 5 and @kind(person, place) is :independent { count } else { none }
+  counts = List.filled_by(@latest_round(place) + 1, round => {
+    @heard_in(place, round)
+      .count(it => it.person == person and it.at > since.at and it.day >= since.day)
+  })
+
+  if counts.any(count => count >= 5) or @kind(person, place) is :distributor { return none }
+  counts[@latest_round(place)]
 }
 
 // ## Taking a step in both
 
 type Team { clients: List<TestClient>, user_ids: List<Text>, village_ids: List<Text> }
 
-fn Team.details(self, said: Said) -> Details {
-  todays = answers(@village_ids[Int(said.place)], said.asker, said.enough, said.fair)
-  if said.is_from_paper { Details { ..todays, date: day("2027-02-28") } } else { todays }
+fn date_of(days_on: Int) -> time.Date { day("2027-03-01").plus_days(days_on) else never }
+
+fn Team.details(self, said: Said, days_on: Int) -> Details {
+  undated = answers(@village_ids[Int(said.place)], said.asker, said.enough, said.fair)
+  Details { ..undated, date: date_of(days_on) }
 }
 
 fn Team.ids(self, person: Person, place: Place) -> (Text, Text) {
@@ -115,8 +142,8 @@ fn take_step(team: Team, edit model: Model, step: Step, at: Int) {
   match step {
     :enter_one(person, said) | :enter_five(person, said) => {
       for _ in 0..(if step is :enter_five(_, _) { 5 } else { 1 }) {
-        id = enter(team.clients[Int(person)], team.details(said))
-        model.heard.push(Heard { id, person, said, at })
+        id = enter(team.clients[Int(person)], team.details(said, model.day_of(said)))
+        model.heard.push(Heard { id, person, said, at, day: model.day_of(said) })
       }
     }
     :correct(person, said) => change_oldest(team, edit model, person, said)
@@ -137,18 +164,35 @@ fn take_step(team: Team, edit model: Model, step: Step, at: Int) {
     }
     :ask(person, place) => {
       (village_id, user_id) = team.ids(person, place)
-      asking = Server.visits.ask(village_id, user_id, day("2027-03-05"))
+      asking = Server.visits.ask(village_id, user_id, date_of(model.today + 4))
       if model.kind(person, place) is :distributor {
         expect nadia.send(asking) fails e and e.kind is :invalid
       } else {
         nadia.send(asking)
-        if model.progress(person, place) is none { model.asked_at[(person, place)] = at }
+        if model.progress(person, place) is none {
+          model.asked_at[(person, place)] = Asking { at, day: model.today }
+        }
       }
     }
     :call_off(person, place) => {
       (village_id, user_id) = team.ids(person, place)
       nadia.send(Server.visits.call_off(village_id, user_id))
       _ = model.asked_at.swap_remove((person, place))
+    }
+    :deliver(place, days_ago) => {
+      delivery = (place, model.today - days_ago)
+      nadia.send(Server.deliveries.record([team.village_ids[Int(place)]], date_of(delivery.1)))
+      if not model.deliveries.has(delivery) { model.deliveries.push(delivery) }
+    }
+    :remove_delivery(place) => {
+      index = model.deliveries.find_where(it => it.0 == place) else return
+      (_, delivered) = model.deliveries.remove(index)
+      finding = model.finding(place, model.latest_round(place))
+      remove_delivery(nadia, team.village_ids[Int(place)], "{date_of(delivered)}", finding)
+    }
+    :next_day => {
+      wait(24h)
+      model.today += 1
     }
     :crash => {
       kill()
@@ -160,13 +204,16 @@ fn take_step(team: Team, edit model: Model, step: Step, at: Int) {
 // With no `corrected`, this deletes it.
 fn change_oldest(team: Team, edit model: Model, person: Person, corrected: Said?) {
   index = model.heard.find_where(it => it.person == person) else return
-  Heard { id, said, .. } = copy model.heard[index]
+  Heard { id, said, day: dated, .. } = copy model.heard[index]
   client = team.clients[Int(person)]
   seen = client.send(Server.interviews.own(id))
-  expect seen.details == team.details(said)
+  expect seen.details == team.details(said, dated)
   if corrected is some(new) {
-    _ = client.send(Server.interviews.correct(id, Edit.of(seen.details, team.details(new))))
+    _ = client.send(
+      Server.interviews.correct(id, Edit.of(seen.details, team.details(new, model.day_of(new))))
+    )
     model.heard[index].said = new
+    model.heard[index].day = model.day_of(new)
   } else {
     client.send(Server.interviews.delete(Seen.of(seen)))
     _ = model.heard.remove(index)
@@ -175,7 +222,9 @@ fn change_oldest(team: Team, edit model: Model, person: Person, corrected: Said?
   still_says_so = corrected is some(new) and new.asker is :distributor and new.place == said.place
   if said.asker is :distributor and not still_says_so { _ = model.marked.add((person, said.place)) }
 
-  left_there = if corrected is some(new) and new.place == said.place {
+  left_there = if corrected is some(new)
+      and new.place == said.place
+      and model.round(new.place, model.day_of(new)) == model.round(said.place, dated) {
     complaints_in(new)
   } else {
     []
@@ -192,7 +241,7 @@ fn compare_village(team: Team, model: Model, place: Place) {
   (nadia, id) = (team.clients[Int(Person.nadia)], team.village_ids[Int(place)])
   report = nadia.send(Server.village_report.get(id))
   expect nadia.send(Server.findings.all())[Int(place)] == report.found
-  expect report.found.comparison.finding == model.finding(place)
+  compare_rounds(report, model, place)
   expect report.found.taken_back == model.taken_back.count(it => it.1 == place)
 
   open_visits = nadia.send(Server.visits.all()).filter(it => it.village.id == id)
@@ -209,6 +258,38 @@ fn compare_village(team: Team, model: Model, place: Place) {
     expect open_visits.first_where(it => it.worker_id == user_id)?.heard
       == model.progress(person, place)
   }
+}
+
+fn compare_rounds(report: VillageReport, model: Model, place: Place) {
+  latest = model.latest_round(place)
+  expect report.found.comparison.finding == model.finding(place, latest)
+
+  days = model.deliveries.filter(it => it.0 == place).map(it => date_of(it.1)).sorted()
+  expect report.found.village.latest_delivery == days.last()
+  newest_first = List.filled_by(latest + 1, i => latest - i)
+  listed =
+    newest_first.filter(it => it > 0 or latest == 0 or not model.heard_in(place, 0).is_empty())
+  expect report.rounds.map(it => (it.round.delivery, it.round.next_delivery))
+    == listed.map(it => (days.get(it - 1), days.get(it)))
+  for i, round in listed {
+    shown = report.rounds[i].comparison
+    expect shown.finding == model.finding(place, round)
+    expect shown.distributors.interviews == model.answers_to(:distributor, place, round).size
+    expect shown.independent.interviews == model.answers_to(:independent, place, round).size
+  }
+
+  earlier = newest_first[1..].first_where(it => not model.heard_in(place, it).is_empty())
+  expect report.found.earlier.map(it => (it.comparison.finding, it.complaints)) == earlier.map(
+    round => (
+      model.finding(place, round),
+      model.heard_in(place, round).count(it => not complaints_in(it.said).is_empty()),
+    )
+  )
+
+  var without = copy model
+  without.deliveries.retain(it => it.0 != place or date_of(it.1) != days.last())
+  expect report.finding_without_latest_delivery
+    == without.finding(place, without.latest_round(place))
 }
 
 fn compare_person(team: Team, model: Model, person: Person) {
@@ -232,7 +313,7 @@ fn compare_person(team: Team, model: Model, person: Person) {
 
   own = model.heard.filter(it => it.person == person)
   work = client.send(Server.fieldwork.mine())
-  expect work.in_all == own.size and work.today == own.count(it => not it.said.is_from_paper)
+  expect work.in_all == own.size and work.today == own.count(it => it.day == model.today)
   for place in Place.all {
     (id, kind) = (team.village_ids[Int(place)], model.kind(person, place))
     entered = own.count(it => it.said.place == place)
@@ -305,5 +386,31 @@ test "a visit waits for interviews that are both entered and dated after the ask
     :enter_five(:asif, from_paper),
     :ask(:asif, :goth),
     :correct(:asif, praise),  // still 0 of 5, since it was entered before the asking
+  ])
+}
+
+test "deliveries split a village's findings, its visits and its complaints" with scenarios {
+  praise = Said { place: :goth, asker: :independent, enough: :yes, fair: :yes }
+  complaint = Said { ..praise, enough: :partly }
+  play_steps([
+    :ask(:bina, :goth),
+    :enter_one(:bina, complaint),
+    :enter_five(:asif, Said { ..praise, asker: :distributor }),
+    :next_day,
+    :enter_five(:bina, praise),  // satisfied, and her visit is done
+    :deliver(:goth, days_ago: 0),  // still satisfied, with an earlier round
+    :correct(:bina, complaint),  // taken back, into the latest round
+    :correct(:bina, Said { ..complaint, is_from_paper: true }),  // and again
+    :next_day,
+    :deliver(:goth, days_ago: 0),  // a visit is needed, but hers stays done
+    :enter_five(:asif, praise),    // He's still a distributor.
+    :ask(:bina, :goth),
+    :enter_one(:bina, complaint),
+    :next_day,
+    :deliver(:goth, days_ago: 0),  // Her new visit starts again.
+    :crash,
+    :remove_delivery(:goth),
+    :remove_delivery(:goth),
+    :remove_delivery(:goth),
   ])
 }
