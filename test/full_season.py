@@ -1,7 +1,8 @@
 #!/usr/bin/env python3
 """Enters a season's interviews into the built server, with all the workers at once. They then
-correct and delete some, while the coordinator lists distributors. After each stage, this compares
-every finding, the spreadsheet and the log with what's worked out here from the README's words."""
+correct and delete some, while the coordinator lists distributors. Last come deliveries, and new
+dates. After each stage, this compares every round's finding, the spreadsheet and the log with
+what's worked out here from the README's words."""
 import csv
 import http.client
 import json
@@ -18,6 +19,7 @@ from fractions import Fraction
 VILLAGES, WORKERS, INTERVIEWS = 300, 8, 6000
 PASSWORD = "a-long-password"
 QUESTIONS = ["enough", "fair"]
+DAYS = ["2022-09-01", "2022-09-30", "2022-10-01", "2022-11-30", "2022-12-01"]
 TITLES = dict(
     polite="Praise may be politeness",
     visit_needed="Independent visit needed",
@@ -73,7 +75,7 @@ def invited(coordinator, number):
 
 def make_up_interviews(villages):
     """Returns (worker, details) pairs. A few distributors forget to say that they are."""
-    draw = random.Random(2022)
+    draw, draw_day = random.Random(2022), random.Random(12)
     teams = {village: draw.sample(range(WORKERS), 3) for village in villages}
     moods = {(village, kind): draw.choice([1, 8, 50]) for village in villages for kind in (True, False)}
     interviews = []
@@ -82,7 +84,8 @@ def make_up_interviews(villages):
         distributes = worker in teams[village]
         enough, fair = draw.choices(["yes", "partly", "no"], [moods[village, distributes], 1, 1], k=2)
         asker = "distributor" if distributes and draw.random() < 0.9 else "independent"
-        details = dict(village_id=village, date="2022-09-01", asker=asker, enough=enough, fair=fair)
+        [date] = draw_day.choices(DAYS, [1, 1, 1, 1, 6])
+        details = dict(village_id=village, date=date, asker=asker, enough=enough, fair=fair)
         interviews.append((worker, details))
     return interviews
 
@@ -90,6 +93,10 @@ def make_up_interviews(villages):
 def distributors(interviews, on_record):
     """Returns (village, worker) pairs."""
     return on_record | {(it["village_id"], worker) for worker, it in interviews if it["asker"] == "distributor"}
+
+
+def is_complaint(details):
+    return any(details[question] != "yes" for question in QUESTIONS)
 
 
 def share(group, question):
@@ -143,6 +150,7 @@ class Season:
         self.saved = [{} for _ in range(WORKERS)]  # each worker's interviews, by id
         self.on_record = set()  # who is listed, or has taken back that they handed out aid
         self.taken_back = [Counter() for _ in range(WORKERS)]  # each worker's complaints, by village
+        self.deliveries = {village: set() for village in self.villages}
 
     def enter(self, worker, interviews):
         for details in [details for by, details in interviews if by == worker]:
@@ -185,6 +193,41 @@ class Season:
                 self.coordinator.call("distributors/remove", **ids, seen=grounds)
                 self.on_record.discard((village, worker))
 
+    def deliver(self, villages, date):
+        timed(self.coordinator, "deliveries/record", village_ids=villages, date=date)
+        for village in villages:
+            self.deliveries[village].add(date)
+
+    def remove_latest_deliveries(self, villages):
+        heard = self.heard(self.on_record)
+        for village in villages:
+            date = self.latest_delivery(village)
+            self.deliveries[village].remove(date)
+            finding, _ = expected(*self.during(heard[village], self.latest_delivery(village)))
+            assert self.coordinator.call("village_report/get", id=village)["finding_without_latest_delivery"] == finding
+            self.coordinator.call("deliveries/remove", village_id=village, date=date, seen=finding)
+
+    def redate(self, worker):
+        """Gives one interview in ten a date that may be in another round."""
+        draw = random.Random(worker)
+        for id, was in list(self.saved[worker].items()):
+            if draw.random() < 0.1:
+                now = self.saved[worker][id] = was | dict(date=draw.choice(DAYS))
+                seen = self.workers[worker].call("interviews/own", id=id)
+                self.workers[worker].call("interviews/correct", id=id, change=dict(was=seen["details"], now=now))
+                if is_complaint(was) and self.round_of(now) != self.round_of(was):
+                    self.taken_back[worker][was["village_id"]] += 1
+
+    def latest_delivery(self, village):
+        return max(self.deliveries[village], default=None)
+
+    def round_of(self, details):
+        """A round is known by the day of its delivery, and the first by None."""
+        return max((day for day in self.deliveries[details["village_id"]] if day <= details["date"]), default=None)
+
+    def during(self, heard, round):
+        return [[details for details in group if self.round_of(details) == round] for group in heard]
+
     def interviews(self):
         return [(worker, details) for worker in range(WORKERS) for details in self.saved[worker].values()]
 
@@ -207,17 +250,32 @@ class Season:
         assert {found["comparison"]["finding"] for found in findings} == set(TITLES)
         sheet = list(csv.reader(self.coordinator.send("GET", "/findings.csv").splitlines()))[1:]
         for found, row in zip(findings, sheet, strict=True):
-            theirs, others = heard[found["village"]["id"]]
+            village = found["village"]["id"]
+            theirs, others = self.during(heard[village], self.latest_delivery(village))
             finding, gap = expected(theirs, others)
             assert (found["comparison"]["finding"], found["comparison"].get("gap")) == (finding, gap), found
-            report = self.coordinator.call("village_report/get", id=found["village"]["id"])
+            report = self.coordinator.call("village_report/get", id=village)
             assert report["found"] == found
+            self.check_rounds(report, heard[village])
             self.check_taken_back(report)
             cells = [found["village"]["name"], "Dadu", TITLES[finding], len(theirs), len(others)]
             for question in QUESTIONS:
                 cells += [percent(theirs, question), percent(others, question), gap and gap[question]]
-            cells.append(None)  # no delivery
+            cells.append(self.latest_delivery(village))
             assert row == ["" if cell is None else str(cell) for cell in cells], row
+
+    def check_rounds(self, report, heard):
+        days = sorted(self.deliveries[report["found"]["village"]["id"]], reverse=True)
+        rounds = [(day, *self.during(heard, day)) for day in days + [None]]
+        listed = [it for it in rounds if any(it) or not days]
+        for shown, (day, theirs, others) in zip(report["rounds"], listed, strict=True):
+            judged = shown["comparison"]
+            assert shown["round"].get("delivery") == day
+            assert (judged["finding"], judged.get("gap")) == expected(theirs, others), shown
+            assert [judged[kind]["interviews"] for kind in ("distributors", "independent")] == [len(theirs), len(others)]
+        earlier = [(expected(a, b)[0], sum(map(is_complaint, a + b))) for _, a, b in rounds[1:] if a or b]
+        shown = report["found"].get("earlier")
+        assert earlier[:1] == ([(shown["comparison"]["finding"], shown["complaints"])] if shown else []), shown
 
     def check_taken_back(self, report):
         village = report["found"]["village"]["id"]
@@ -276,6 +334,18 @@ def play_season():
 
     in_order = sorted(season.on_record, key=lambda posting: (season.villages.index(posting[0]), posting[1]))
     season.set_listed(in_order[::2], False)
+    season.check()
+
+    season.deliver(season.villages[::2], "2022-12-01")
+    season.deliver(season.villages, "2022-10-01")
+    season.deliver(season.villages[::3], "2022-12-01")
+    season.check()
+
+    counted = sum(counts.total() for counts in season.taken_back)
+    with ThreadPoolExecutor(WORKERS) as pool:
+        list(pool.map(season.redate, range(WORKERS)))
+    assert sum(counts.total() for counts in season.taken_back) > counted
+    season.remove_latest_deliveries(season.villages[::5])
     season.check()
 
 
