@@ -18,6 +18,7 @@ pub view DeliveryDialog(villages: List<Destination>, on.record, on.close) {
   }
 
   <dialog.Dialog aria-label="Record a delivery" on.close={on.close()}>
+    // allow(unchecked-edit): The date is only a suggestion, and this only adds a delivery.
     <form on.submit={await record(form)}>
       <h2>"Record a delivery"</h2>
       <p class="destinations">"To {villages.map(it => copy it.name).join("; ")}"</p>

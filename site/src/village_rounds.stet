@@ -67,7 +67,9 @@ pub view Rounds(report: VillageReport, chosen_id: Text) {
   <header>
     <hgroup>
       <h2>"Rounds"</h2>
-      <p>"Each delivery begins a round, which is judged on its own interviews."</p>
+      <p>
+        "Each delivery begins a round, which is judged on its own interviews. Choose one to read its answers."
+      </p>
     </hgroup>
     <button on.click={@is_recording = true}><Icon name={icons.truck}/>"Record a delivery"</button>
   </header>
@@ -97,7 +99,6 @@ pub view Rounds(report: VillageReport, chosen_id: Text) {
 }
 
 view RemoveButton(report: VillageReport, day: time.Date) {
-  // The server is sent the finding that's in the question, however long that stays open.
   fn remove() {
     village = copy report.found.village
     finding = if day == village.latest_delivery {
@@ -113,6 +114,7 @@ view RemoveButton(report: VillageReport, day: time.Date) {
       is_destructive: true,
     )
     if is_sure {
+      // allow(unchecked-edit): This is the finding in the question, which no refresh changes.
       await Server.deliveries.remove(village.id, day, Seen.of(finding))
     }
   }
