@@ -1,5 +1,6 @@
 // What the interviews show about each village. It's only for coordinators, since a total would tell
 // a field worker what the others have entered.
+import time
 import server/backend { Staff }
 import ../share/comparison { Comparison }
 import ./access { Entry, Viewer }
@@ -44,19 +45,47 @@ pub fn finding_for(db: State, viewer: Viewer, village: ListedVillage) -> Village
   entries = access.entries_in(db, viewer, village.id)
   heard = heard_in(db, viewer, village.id, entries)
   latest = Round { delivery: village.latest_delivery }
-  last_date_before = entries.map(it => it.interview.date).filter(date => not latest.has(date)).max()
+  lately = heard.during(latest)
+  prove every date: time.Date { latest.has(date) == plainly.is_recent(db, village.id, date) }
+  prove identical(lately.to_distributors[..], plainly.heard_lately(db, village.id, :distributor))
+  prove identical(lately.to_listeners[..], plainly.heard_lately(db, village.id, :independent))
   VillageFinding {
     village,
-    comparison: heard.during(latest).compare(),
-    earlier: last_date_before.map(
-      date => earlier_round(heard, rounds.around(db, village.id, date))
-    ),
+    comparison: lately.compare(),
+    earlier: earlier_round(db, village, entries, heard),
     taken_back: taken_back_in(db, village.id),
   }
 }
 
-fn earlier_round(heard: Heard, round: Round) -> EarlierRound {
+fn earlier_round(
+  db: State,
+  village: ListedVillage,
+  entries: [Entry],
+  heard: Heard,
+) -> EarlierRound? {
+  proved require villages.is_as_saved(db, village)
+  proved require identical(entries, plainly.interviews_in(db, village.id))
+  proved require is_all_heard(db, village.id, heard)
+  claim is_last_heard_before(db, village.id, result)
+
+  latest_delivery = try village.latest_delivery
+  last_date = try entries.map(it => it.interview.date).filter(date => date < latest_delivery).max()
+  round = rounds.around(db, village.id, last_date)
   heard_then = heard.during(round)
+  prove identical(
+    heard_then.to_distributors[..],
+    plainly.heard_during(db, village.id, round, :distributor),
+  )
+  prove identical(
+    heard_then.to_listeners[..],
+    plainly.heard_during(db, village.id, round, :independent),
+  )
+  prove round.next_delivery is some(next) and last_date < next
+  prove any it in entries { it.interview.date == last_date }
+  prove every it in entries {
+    it.interview.date <= last_date or it.interview.date >= latest_delivery
+  }
+
   EarlierRound { round, comparison: heard_then.compare(), complaints: heard_then.complaints() }
 }
 
@@ -64,8 +93,7 @@ fn earlier_round(heard: Heard, round: Round) -> EarlierRound {
 pub fn heard_in(db: State, viewer: Viewer, village_id: Text, entries: [Entry]) -> Heard {
   proved require viewer.is_coordinator
   proved require identical(entries, plainly.interviews_in(db, village_id))
-  claim identical(result.to_distributors[..], plainly.heard(db, village_id, :distributor))
-  claim identical(result.to_listeners[..], plainly.heard(db, village_id, :independent))
+  claim is_all_heard(db, village_id, result)
 
   on_record = access.on_record_in(db, viewer, village_id)
   prove every worker_id: Text {
@@ -112,6 +140,11 @@ pub spec fn is_right(db: State, found: VillageFinding) -> Bool {
     and (shown.gap is not none) == plainly.has_five_of_each(db, id)
     and is_last_heard_before(db, id, found.earlier)
     and found.taken_back == plainly.taken_back_in(db, id)
+}
+
+pub spec fn is_all_heard(db: State, id: Text, heard: Heard) -> Bool {
+  identical(heard.to_distributors[..], plainly.heard(db, id, :distributor))
+    and identical(heard.to_listeners[..], plainly.heard(db, id, :independent))
 }
 
 // Whether that's one of the village's rounds, judged on all of its own interviews and no others.

@@ -26,11 +26,19 @@ pub fn all_in(db: State, village_id: Str) -> List<Round> {
   claim every round: Round { result.has(round) == plainly.is_round(db, village_id, round) }
   claim every i in 1..result.size { result[i].next_delivery == result[i - 1].delivery }
 
-  days = delivery_days(db, village_id).reversed()
-  List.filled_by(days.size + 1, i => Round {
+  days = delivery_days(db, village_id)
+  found = List.filled_by(days.size + 1, i => Round {
     delivery: days.get(i),
     next_delivery: if i > 0 { days[i - 1] } else { none },
   })
+
+  prove every i in 0..found.size { plainly.is_round(db, village_id, found[i]) }
+  prove every round: Round {
+    not plainly.is_round(db, village_id, round)
+      or any i in 0..found.size { found[i].delivery == round.delivery }
+  }
+
+  found
 }
 
 // The round that this date is in.
@@ -44,10 +52,13 @@ pub fn around(db: State, village_id: Str, date: time.Date) -> Round {
   }
 }
 
+// These are newest first.
 fn delivery_days(db: State, village_id: Str) -> List<time.Date> {
   claim every day: time.Date {
     result.has(day) == (db.deliveries.row((village_id, day)) is not none)
   }
 
-  db.deliveries.all().under(village_id).keys().map(delivery => delivery.1)
+  claim result.strictly_sorted((a, b) => a > b)
+
+  db.deliveries.all().under(village_id).reversed().keys().map(delivery => delivery.1)
 }

@@ -70,11 +70,18 @@ export query get(staff: Staff, db: State, id: Text) -> VillageReport {
 }
 
 fn report_rounds(db: State, village_id: Text, heard: Heard) -> List<RoundReport> {
-  proved require identical(heard.to_distributors[..], plainly.heard(db, village_id, :distributor))
-  proved require identical(heard.to_listeners[..], plainly.heard(db, village_id, :independent))
+  proved require findings.is_all_heard(db, village_id, heard)
   claim lists_rounds(db, village_id, result)
 
   reports = rounds.all_in(db, village_id).map(round => report_round(round, heard.during(round)))
+  prove every it in reports {
+    findings.is_judged_alone(db, village_id, it.round, it.comparison)
+  }
+
+  prove every round: Round {
+    not plainly.is_round(db, village_id, round) or reports.any(it => it.round == round)
+  }
+
   reports.filter(it => not it.is_empty_before_first_delivery())
 }
 

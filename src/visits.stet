@@ -85,13 +85,18 @@ fn if_open(db: State, viewer: Viewer, posting: Posting) -> OpenVisit? {
   (village_id, worker_id) = posting
   visit = try db.visits.get(posting)
   entries = access.entries_in(db, viewer, village_id)
-  is_done = rounds.all_in(db, village_id)
-    .any(round => heard_during(round, visit, worker_id, entries) >= least_interviews)
+  counted = entries.filter(it => it.worker_id == worker_id and counts_towards(visit, it.interview))
+  prove every round: Round {
+    count_during(round, counted) == heard_since_asking(db, posting, visit, round)
+  }
+
+  is_done =
+    rounds.all_in(db, village_id).any(round => count_during(round, counted) >= least_interviews)
   if is_done or is_distributor(db, viewer, posting, entries) { return none }
 
   village =
     villages.listed(db, village_id, db.villages.get(village_id) else panic("an invariant keeps it"))
-  heard = heard_during(Round { delivery: village.latest_delivery }, visit, worker_id, entries)
+  heard = count_during(Round { delivery: village.latest_delivery }, counted)
   OpenVisit {
     village,
     worker_id,
@@ -101,12 +106,8 @@ fn if_open(db: State, viewer: Viewer, posting: Posting) -> OpenVisit? {
   }
 }
 
-fn heard_during(round: Round, visit: Visit, worker_id: Str, entries: [Entry]) -> Int {
-  entries.count(
-    it => round.has(it.interview.date)
-      and it.worker_id == worker_id
-      and counts_towards(visit, it.interview)
-  )
+fn count_during(round: Round, entries: [Entry]) -> Int {
+  entries.count(it => round.has(it.interview.date))
 }
 
 // An old interview from paper is entered after the asking too, so its date has to agree.
