@@ -72,6 +72,8 @@ fn earlier_round(
   last_date = try entries.map(it => it.interview.date).filter(date => date < latest_delivery).max()
   round = rounds.around(db, village.id, last_date)
   heard_then = heard.during(round)
+
+  // That round has the last of the earlier interviews, so no later one but the latest has any.
   prove identical(
     heard_then.to_distributors[..],
     plainly.heard_during(db, village.id, round, :distributor),
