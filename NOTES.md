@@ -71,7 +71,8 @@ A complaint is an interview with no or partly to either question. It's *taken ba
 - A card gives the latest delivery's day. It also gives the finding and the number of complaints, to either kind of asker, of the most recent earlier round that has interviews.
 - A village's page lists its rounds, newest first, leaving out an empty one before the first delivery. Choosing one shows its answers and needs, while the finding at the top stays the latest round's.
 - The interview form and the correction screen give the chosen village's latest delivery. If the interview is dated before it, they say that it's about an earlier delivery, and still save it.
-- A delivery is recorded on a village's page, or for those that are ticked under Villages. Searching or filtering that list clears its ticks.
+- Searching or filtering the list under Villages clears the ticks for a delivery.
+- Removing a village is stopped if its latest delivery has changed since it was shown.
 - A visit can't be asked for by a day that has passed. One that's late stays open, marked as overdue. Asking the same person again while it's open only moves its due date.
 - People may share a name. A village's page gives their addresses too, but the log and the findings don't.
 - A disabled worker's interviews stay, and still count.
