@@ -26,7 +26,7 @@ Listing someone can still set aside a single complaint, or a minority among many
 
 A worker can mend a slip, and findings use only the saved answers. But if they delete a complaint, move it to another village, date it into another round or change a no or partly to yes, it's counted as *taken back*. Coordinators see the total on the village's card, and each worker's count on its page. The counts began with the release that added them, and go if the village is removed, which a coordinator with a count there can't do.
 
-Whether a new date is in another round goes by the deliveries that are recorded at that moment. So nothing is counted if a complaint is dated to before a delivery that's only recorded afterward, or that a coordinator has removed and then records again. The app also takes a coordinator's word that a delivery happened.
+Whether a new date is in another round goes by the deliveries that are recorded at that moment. So nothing is counted if a complaint is dated across a delivery that's only recorded afterward, or that a coordinator has removed and then records again. The app also takes a coordinator's word that a delivery happened.
 
 The app can't tell if a distributor never says that they are one, and no coordinator lists them. Nor can it tell if a household is entered twice, or an old interview is given a new date so that it counts towards a visit. NOTES.md has the other rules.
 
