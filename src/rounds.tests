@@ -178,3 +178,16 @@ test "each round has its own gap, and only an empty one before the first deliver
     ]
   })
 }
+
+test "the oldest of many rounds can be reached and chosen" with scenarios, test_tabs {
+  play(() => {
+    nadia = coordinator()
+    johi = add_village(nadia, "Johi")
+    for number in 1..=30 { deliver(nadia, [johi], "2026-12-{number.zero_pad(2)}") }
+    hear(nadia, johi, :independent, five_noes, on: "2026-12-01")
+    tab = nadia.open_tab("/villages/{johi}")
+    tab.click("Next page")
+    tab.click("Dec 1, 2026")
+    expect tab.count(css("tbody tr")) == 5 and tab.texts(css(".bar span")) == ["5 no", "5 no"]
+  })
+}
