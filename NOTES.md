@@ -1,7 +1,7 @@
 # Notes
 
 ## Open questions about the spec
-- **Should recording or removing a delivery leave a trace?** Today it leaves none. So a coordinator can remove a delivery, date a complaint of their own to before it and record it again, and nothing is counted as taken back. The other choice is to list removed deliveries on the village's page, with who removed each.
+- **Should a distributor with fewer than five interviews get their own gap?** It was asked for "each distributor who has interviews in the latest round", but SPEC.md reports a gap only with five interviews of each kind. That rule is kept, so their row says "Too few to compare", even where the village has a gap. The other choice is to relax SPEC.md, and one household could then make a distributor stand out by up to 100 points.
 
 ## Rules that must always hold
 
@@ -30,7 +30,8 @@ Each round is judged on its own interviews by these rules, and a village's findi
 - No finding or gap mixes interviews from different rounds, so a village is "Satisfied" only with five independent interviews dated on or after its latest delivery.
 - A village is never shown as satisfied on distributors' interviews alone.
 - A village is never "Satisfied" while at least two households, and at least half of those that spoke to distributors, didn't say yes to the same question.
-- A gap is reported only with five interviews of each kind, from that same village.
+- A gap is reported only with five interviews of each kind, from that same village. A distributor's own gap takes five of their own.
+- A distributor's own gap comes from just their interviews and the independent ones, in that village's latest round. It has no part in a finding, a card or the spreadsheet.
 - Someone who handed out aid in a village never counts as independent there, in any round, even for the interviews that they did beforehand. It's enough that one of their interviews there says so, or that a coordinator has listed them. Neither can overrule the other.
 - No correction or deletion turns a distributor into an independent listener. Only a coordinator can, never for themselves, and only once none of that worker's interviews there says that they handed out aid.
 - A coordinator who takes someone off the list is shown every reason that they're on it, and is stopped if those have changed since.
@@ -65,9 +66,10 @@ A complaint is an interview with no or partly to either question. It's *taken ba
 - Moving an interview to another village takes back what it said about the first. If it said that they handed out aid, they still count as a distributor there.
 - A deleted interview's answers are gone from every finding and log. If it said that its worker handed out aid, or was a complaint, coordinators still see that. There's no other history of corrections.
 - Under "Who asked", a village's page shows how many complaints each worker took back, and the day of the last in Pakistan. They stay in that list with no interviews left. The village's card shows the total, unless that's zero, and the spreadsheet doesn't.
+- Under "Who asked", each distributor with interviews in the latest round has their own gap on each question, whether they said so or were listed. It's rounded and worded like the village's, and one of 25 points or more, either way, stands out. It's the latest round's whichever round is chosen, and the page says so.
 - The correction screen tells the worker that coordinators see when a complaint is taken back.
 - More praise to distributors, or their taking complaints back, may settle "Accounts conflict". The village is then satisfied only if the independent interviews alone would make it so.
-- A village's card, answers, needs and spreadsheet row are its latest round's, as are the totals on Findings and the figures under Villages. The log, "Who asked", the counts of complaints taken back and the day that it was last heard independently cover all rounds.
+- A village's card, answers, needs and spreadsheet row are its latest round's, as are the totals on Findings and the figures under Villages. The log, the list and the counts under "Who asked", the counts of complaints taken back and the day that it was last heard independently cover all rounds.
 - A card gives the latest delivery's day. It also gives the finding and the number of complaints, to either kind of asker, of the most recent earlier round that has interviews.
 - A village's page lists its rounds, newest first, leaving out an empty one before the first delivery. Choosing one shows its answers and needs, while the finding at the top stays the latest round's.
 - The interview form and the correction screen give the chosen village's latest delivery. If the interview is dated before it, they say that it's about an earlier delivery, and still save it.
