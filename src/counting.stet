@@ -42,6 +42,10 @@ pub fn Heard.during(self, round: Round) -> Heard {
   }
 }
 
+pub fn Heard.by_distributor(self, worker_id: Str) -> Tally {
+  tally(@to_distributors.filter(it => it.worker_id == worker_id))
+}
+
 pub fn Heard.complaints(self) -> Int {
   @to_distributors.count(it => it.interview.is_complaint())
     + @to_listeners.count(it => it.interview.is_complaint())

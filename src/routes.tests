@@ -4,7 +4,7 @@ import calls { Edit, Seen }
 import time
 import extra/data_table { Query }
 import server/scenarios { TestClient, kill, start, wait }
-import ../share/comparison { Finding }
+import ../share/comparison { Finding, Gap }
 import ../share/survey { Answer, Asker, Question }
 import ./account { coordinator }
 import ./deliveries { remove_delivery }
@@ -12,7 +12,7 @@ import ./distributors { unlist }
 import ./interviews { Details, answers, day, enter }
 import ./main { play }
 import ./people { invited }
-import ./village_report { VillageReport }
+import ./village_report { OwnGap, VillageReport }
 import ./villages { add_village }
 
 type Person = asif | bina | nadia  // Nadia is the coordinator.
@@ -108,6 +108,19 @@ fn Model.finding(self, place: Place, round: Int) -> Finding {
   } else {
     :satisfied
   }
+}
+
+fn Model.own_gap(self, person: Person, place: Place) -> OwnGap? {
+  latest = @latest_round(place)
+  theirs = @heard_in(place, latest).filter(it => it.person == person).map(it => it.said)
+  others = @answers_to(:independent, place, latest)
+  if @kind(person, place) is :independent or theirs.is_empty() { return none }
+  if theirs.size < 5 or others.size < 5 { return :too_few }
+  gaps = List.filled_by(2, i => {
+    (shares_of_yes(theirs)[i].round() - shares_of_yes(others)[i].round()).to_int() else never
+  })
+
+  :points(Gap { enough: gaps[0], fair: gaps[1] })
 }
 
 // How many households they've heard on their visit, or none if it isn't open.
@@ -255,6 +268,7 @@ fn compare_village(team: Team, model: Model, place: Place) {
     expect shown.map(
       it => (it.interviews, it.grounds.counts_as() is :distributor, it.taken_back?.count else 0)
     ) == if is_shown { [(entered, is_distributor, taken_back)] } else { [] }
+    expect shown.first()?.own_gap == model.own_gap(person, place)
     expect open_visits.first_where(it => it.worker_id == user_id)?.heard
       == model.progress(person, place)
   }
@@ -411,6 +425,25 @@ test "deliveries split a village's findings, its visits and its complaints" with
     :crash,
     :remove_delivery(:goth),
     :remove_delivery(:goth),
+    :remove_delivery(:goth),
+  ])
+}
+
+test "two distributors' own gaps follow listings, corrections and deliveries" with scenarios {
+  praise = Said { place: :goth, asker: :independent, enough: :yes, fair: :yes }
+  handing_out = Said { ..praise, asker: :distributor }
+  play_steps([
+    :enter_five(:asif, handing_out),  // too few, with no listeners
+    :enter_five(:bina, Said { ..praise, enough: :no }),
+    :enter_five(:bina, Said { ..praise, place: :miro, fair: :no }),  // no change in Goth Sono
+    :enter_five(:nadia, Said { ..praise, fair: :partly }),
+    :list(:nadia, :goth),  // Each has their own.
+    :correct(:asif, Said { ..handing_out, fair: :no, is_from_paper: true }),
+    :deliver(:goth, days_ago: 0),  // Asif has too few, though the village has a gap.
+    :enter_one(:asif, praise),
+    :delete(:bina),  // too few for both
+    :next_day,
+    :deliver(:goth, days_ago: 0),  // Neither has interviews in this round.
     :remove_delivery(:goth),
   ])
 }

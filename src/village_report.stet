@@ -1,7 +1,7 @@
 // All that a coordinator sees of one village.
 import time
 import server/backend { Staff }
-import ../share/comparison { Comparison, Finding }
+import ../share/comparison { Comparison, Finding, Gap, Tally }
 import ../share/grounds { Grounds }
 import ../share/survey { Need }
 import ./access { Entry }
@@ -22,16 +22,23 @@ pub data RoundReport { round: Round, comparison: Comparison, needs: List<NeedCou
 // `last_day` is in Pakistan.
 pub data ComplaintsTakenBack { count: Int, last_day: time.Date }
 
+// What one distributor heard, against all of the independent listeners. Like a village's gap, it
+// takes five interviews of each kind.
+pub type OwnGap = too_few | points(Gap)
+
+// `own_gap` is of the latest round, and is none unless they're a distributor with interviews in it.
 pub data Worker {
   key id: Text,
   name: Text,
   interviews: Int,
   grounds: Grounds,
   taken_back: ComplaintsTakenBack?,
+  own_gap: OwnGap?,
   is_me: Bool,
 }
 
-// `rounds` are newest first. `workers` and `last_independent` cover all of them.
+// `rounds` are newest first. `last_independent` covers all of them, as do `workers`, apart from
+// their own gaps.
 pub data VillageReport {
   found: VillageFinding,
   rounds: List<RoundReport>,
@@ -59,12 +66,13 @@ export query get(staff: Staff, db: State, id: Text) -> VillageReport {
   on_record = access.on_record_in(db, viewer, id)
   heard = findings.heard_in(db, viewer, id, entries)
   reports = report_rounds(db, id, heard)
+  lately = heard.during(Round { delivery: found.village.latest_delivery })
   last_two_together = Round { delivery: reports.get(1)?.round.delivery }
   VillageReport {
     found,
     rounds: reports,
     finding_without_latest_delivery: heard.during(last_two_together).compare().finding,
-    workers: workers(db, id, entries, on_record, staff.id),
+    workers: workers(db, id, entries, on_record, lately, staff.id),
     last_independent: heard.to_listeners.map(entry => entry.interview.date).max(),
   }
 }
@@ -115,6 +123,7 @@ fn workers(
   village_id: Str,
   entries: [Entry],
   on_record: [Posting],
+  lately: Heard,
   reader_id: Str,
 ) -> List<Worker> {
   proved require identical(entries, plainly.interviews_in(db, village_id))
@@ -124,6 +133,7 @@ fn workers(
   counted = db.taken_back.all().under(village_id).keys()
   recorded_ids = (on_record + counted).map(posting => copy posting.1)
   ids = Set.of(entries.map(entry => copy entry.worker_id) + recorded_ids).keys()
+  listeners = lately.compare().independent
   found = ids.map(id => Worker {
     id,
     name: account.name_of(db.names, id),
@@ -131,10 +141,17 @@ fn workers(
     grounds: distributors.grounds_for(db, (village_id, id), entries),
     taken_back: db.taken_back.get((village_id, id))
       .map(it => ComplaintsTakenBack { count: it.count, last_day: survey.today(it.last_at) }),
+    own_gap: own_gap(lately.by_distributor(id), listeners),
     is_me: id == reader_id,
   })
 
   alphabetical.sorted(found, worker => worker.name)
+}
+
+fn own_gap(theirs: Tally, listeners: Tally) -> OwnGap? {
+  if theirs.interviews == 0 { return none }
+  gap = comparison.compare(theirs, listeners).gap else return :too_few
+  :points(gap)
 }
 
 // ## What the claims mean
