@@ -12,11 +12,11 @@ import ./villages { add_village }
 import ./visits { ask_to_visit }
 import ./village_report
 
-const five_yeses = "yy yy yy yy yy"
-const five_noes = "nn nn nn nn nn"
+pub const five_yeses = "yy yy yy yy yy"
+pub const five_noes = "nn nn nn nn nn"
 
 // The first village's row in the spreadsheet.
-fn sheet_row(nadia: TestClient) -> Text {
+pub fn sheet_row(nadia: TestClient) -> Text {
   copy nadia.get("/findings.csv").body.replace(`"`, "").lines()[1]
 }
 

@@ -2,12 +2,16 @@
 import calls
 import locale
 import widgets/dialog
+import ../../share/comparison { least_interviews, wide_gap }
 import ../../share/grounds { Grounds }
+import ../../share/survey { Question }
 import ../../src/distributors
 import ../../src/people { Person }
-import ../../src/village_report { Worker }
+import ../../src/village_report { OwnGap, Worker }
 import ../../src/villages { ListedVillage }
 import ./badges { AskerLabel }
+import ./gap_chart
+import ./wording
 import ./worker_name { WorkerName }
 import ./worker_select { WorkerSelect }
 
@@ -18,7 +22,14 @@ pub view Workers(
   others: List<Person>,
   team: List<Person>,
 ) {
-  <h2>"Who asked"</h2>
+  <hgroup>
+    <h2>"Who asked"</h2>
+    if workers.any(worker => worker.own_gap is not none) {
+      <p class="about-gaps">
+        "A distributor's gap compares their own interviews with all the independent ones, and takes {least_interviews} of each. Both are from the latest round, whichever round is chosen above. The counts cover all rounds."
+      </p>
+    }
+  </hgroup>
   if workers.is_empty() { <p class="muted">"Nobody has entered an interview here."</p> }
   <ul class="list workers">
     for worker in workers {
@@ -83,7 +94,22 @@ view WorkerRow(village: ListedVillage, worker: Worker, team: List<Person>) {
       </button>
     }
     <AskerLabel asker={worker.grounds.counts_as()}/>
+    if worker.own_gap is some(gap) { <OwnGapLine gap={gap}/> }
   </li>
+}
+
+view OwnGapLine(gap: OwnGap) {
+  <p class="own-gap">
+    match gap {
+      :too_few => "{gap_chart.describe(none)} in the latest round."
+      :points(points) => for question in Question.all {
+        <span class.stands-out={points.on(question).abs() >= wide_gap}>
+          "{wording.topic(question)}: {gap_chart.describe(points.on(question))}."
+        </span>
+        " "
+      }
+    }
+  </p>
 }
 
 fn reasons(grounds: Grounds) -> Text {
