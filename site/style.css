@@ -40,6 +40,9 @@ form.inline > .form-error { flex-basis: 100% }
 .list small { white-space: normal }
 input[role=combobox] { width: 100% }
 
+/* On a phone, a row is a card, whose highlight has to reach past its text. A wider table's rows ignore this. */
+.highlights-rows tbody tr { margin-inline: -0.6rem; padding-inline: 0.6rem }
+
 /* On a tablet, a coordinator's links leave no room for the app's name. */
 @media (48rem <= width < 60rem) { .brand span { display: none } }
 

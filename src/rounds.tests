@@ -191,3 +191,24 @@ test "the oldest of many rounds can be reached and chosen" with scenarios, test_
     expect tab.count(css("tbody tr")) == 5 and tab.texts(css(".bar span")) == ["5 no", "5 no"]
   })
 }
+
+test "on a phone, a chosen round and a ticked village have room inside their highlights"
+    with scenarios, test_tabs {
+  play(() => {
+    nadia = coordinator()
+    tab = nadia.open_tab("/villages/{add_village(nadia, "Johi")}")
+    tab.resize(390, 800)
+    expect_room_beside(tab, css("tbody [aria-current]"))
+
+    tab.visit("/villages")
+    tab.click("Select Johi")
+    expect_room_beside(tab, "Select Johi")
+  })
+}
+
+fn expect_room_beside(tab: BrowserTab, first_in_row: Str) {
+  row = tab.bounding_box(css("tbody tr"))
+  expect row.x >= 0.0 and tab.bounding_box(first_in_row).x - row.x >= 8.0
+  expect not tab.overflows_horizontally(css("html"))
+  expect not tab.overflows_horizontally(css(".highlights-rows"))
+}

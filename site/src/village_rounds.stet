@@ -79,7 +79,7 @@ pub view Rounds(report: VillageReport, chosen_id: Text) {
       on.close={@is_recording = false}
     />
   }
-  <data_table.Table table={@table} label="Rounds">
+  <data_table.Table table={@table} label="Rounds" class="highlights-rows">
     view cell(row, field) {
       match field {
         "days" => <a

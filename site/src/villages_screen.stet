@@ -65,7 +65,12 @@ view VillagesScreen() at "/villages" in Shell {
     </hgroup>
   </header>
   <NewVillageForm districts={Set.of(@found.map(it => copy it.village.district)).keys()}/>
-  <DataTable table={@table} label="Villages" empty="No villages yet. Add the first one above.">
+  <DataTable
+    table={@table}
+    label="Villages"
+    class="highlights-rows"
+    empty="No villages yet. Add the first one above."
+  >
     view cell(row, field) {
       match field {
         "name" => <a class="row-link" href="/villages/{row.id}">{row.name}</a>
