@@ -1,8 +1,8 @@
 #!/usr/bin/env python3
 """Enters a season's interviews into the built server, with all the workers at once. They then
 correct and delete some, while the coordinator lists distributors. Last come deliveries, and new
-dates. After each stage, this compares every round's finding, the spreadsheet and the log with
-what's worked out here from the README's words."""
+dates. After each stage, this compares every round's finding, each distributor's own gap, the
+spreadsheet and the log with what's worked out here from the README's words."""
 import csv
 import http.client
 import json
@@ -12,7 +12,7 @@ import random
 import re
 import subprocess
 import time
-from collections import Counter
+from collections import Counter, defaultdict
 from concurrent.futures import ThreadPoolExecutor
 from fractions import Fraction
 
@@ -242,6 +242,7 @@ class Season:
 
     def check(self):
         self.check_findings()
+        self.check_own_gaps()
         self.check_logs()
 
     def check_findings(self):
@@ -282,6 +283,23 @@ class Season:
         wanted = {id: counts[village] for id, counts in zip(self.worker_ids, self.taken_back) if counts[village]}
         assert {it["id"]: it["taken_back"]["count"] for it in report["workers"] if it.get("taken_back")} == wanted
         assert report["found"]["taken_back"] == sum(wanted.values()), report
+
+    def check_own_gaps(self):
+        heard, team = self.heard(self.on_record), distributors(self.interviews(), self.on_record)
+        wanted, shown, latest = {}, {}, defaultdict(list)
+        for worker, details in self.interviews():
+            village = details["village_id"]
+            if (village, worker) in team and self.round_of(details) == self.latest_delivery(village):
+                latest[village, self.worker_ids[worker]].append(details)
+        for (village, id), theirs in latest.items():
+            _, others = self.during(heard[village], self.latest_delivery(village))
+            _, gap = expected(theirs, others)
+            wanted[village, id] = dict(points=gap) if gap else "too_few"
+        for village in self.villages:
+            workers = self.coordinator.call("village_report/get", id=village)["workers"]
+            shown |= {(village, it["id"]): it["own_gap"] for it in workers if it.get("own_gap")}
+        assert {gap == "too_few" for gap in wanted.values()} == {True, False}
+        assert shown == wanted, [(it, shown.get(it), wanted.get(it)) for it in shown | wanted if shown.get(it) != wanted.get(it)][:5]
 
     def check_logs(self):
         team = distributors(self.interviews(), self.on_record)
