@@ -43,6 +43,8 @@ pub fn Heard.during(self, round: Round) -> Heard {
 }
 
 pub fn Heard.by_distributor(self, worker_id: Str) -> Tally {
+  claim adds_up(result, @to_distributors.filter(it => it.worker_id == worker_id))
+
   tally(@to_distributors.filter(it => it.worker_id == worker_id))
 }
 

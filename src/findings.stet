@@ -44,17 +44,22 @@ pub fn finding_for(db: State, viewer: Viewer, village: ListedVillage) -> Village
 
   entries = access.entries_in(db, viewer, village.id)
   heard = heard_in(db, viewer, village.id, entries)
-  latest = Round { delivery: village.latest_delivery }
-  lately = heard.during(latest)
-  prove every date: time.Date { latest.has(date) == plainly.is_recent(db, village.id, date) }
-  prove identical(lately.to_distributors[..], plainly.heard_lately(db, village.id, :distributor))
-  prove identical(lately.to_listeners[..], plainly.heard_lately(db, village.id, :independent))
   VillageFinding {
     village,
-    comparison: lately.compare(),
+    comparison: in_latest_round(db, village, heard).compare(),
     earlier: earlier_round(db, village, entries, heard),
     taken_back: taken_back_in(db, village.id),
   }
+}
+
+pub fn in_latest_round(db: State, village: ListedVillage, heard: Heard) -> Heard {
+  proved require villages.is_as_saved(db, village)
+  proved require is_all_heard(db, village.id, heard)
+  claim is_heard_lately(db, village.id, result)
+
+  latest = Round { delivery: village.latest_delivery }
+  prove every date: time.Date { latest.has(date) == plainly.is_recent(db, village.id, date) }
+  heard.during(latest)
 }
 
 fn earlier_round(
@@ -147,6 +152,11 @@ pub spec fn is_right(db: State, found: VillageFinding) -> Bool {
 pub spec fn is_all_heard(db: State, id: Text, heard: Heard) -> Bool {
   identical(heard.to_distributors[..], plainly.heard(db, id, :distributor))
     and identical(heard.to_listeners[..], plainly.heard(db, id, :independent))
+}
+
+pub spec fn is_heard_lately(db: State, id: Text, heard: Heard) -> Bool {
+  identical(heard.to_distributors[..], plainly.heard_lately(db, id, :distributor))
+    and identical(heard.to_listeners[..], plainly.heard_lately(db, id, :independent))
 }
 
 // Whether that's one of the village's rounds, judged on all of its own interviews and no others.

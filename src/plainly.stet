@@ -4,7 +4,7 @@ import time
 import server/private_rows { Private }
 import server/store
 import ../share/grounds { Grounds }
-import ../share/survey { Asker }
+import ../share/survey { Asker, Question }
 import ./access { Entry }
 import ./rounds { Round }
 import ./state { Interview, Posting, State }
@@ -94,6 +94,19 @@ pub spec fn heard_during(db: State, village_id: Text, round: Round, asker: Asker
 // Those that are dated on or after every delivery there.
 pub spec fn heard_lately(db: State, village_id: Text, asker: Asker) -> [Entry] {
   heard(db, village_id, asker).filter(it => is_recent(db, village_id, it.interview.date))
+}
+
+// How many in a hundred said yes, to the nearest, with a half rounded up.
+pub spec fn percent_yes(entries: [Entry], question: Question) -> Int {
+  require entries.size > 0
+
+  yeses = if question is :enough {
+    entries.count(it => it.interview.enough == :yes)
+  } else {
+    entries.count(it => it.interview.fair == :yes)
+  }
+
+  (200 * yeses + entries.size) / (2 * entries.size)
 }
 
 // Whether, since the latest delivery, five or more households spoke to someone who didn't hand out

@@ -59,6 +59,7 @@ export query get(staff: Staff, db: State, id: Text) -> VillageReport {
 
   claim if succeeds { misses_no_count(db, id, result.workers) }
   claim if succeeds { lists_rounds(db, id, result.rounds) }
+  claim if succeeds { gives_own_gaps(db, id, result.workers) }
 
   viewer = access.staff_viewer(staff)
   found = findings.finding_for(db, viewer, villages.listed(db, id, villages.saved(db, id)))
@@ -66,7 +67,7 @@ export query get(staff: Staff, db: State, id: Text) -> VillageReport {
   on_record = access.on_record_in(db, viewer, id)
   heard = findings.heard_in(db, viewer, id, entries)
   reports = report_rounds(db, id, heard)
-  lately = heard.during(Round { delivery: found.village.latest_delivery })
+  lately = findings.in_latest_round(db, found.village, heard)
   last_two_together = Round { delivery: reports.get(1)?.round.delivery }
   VillageReport {
     found,
@@ -127,12 +128,12 @@ fn workers(
   reader_id: Str,
 ) -> List<Worker> {
   proved require identical(entries, plainly.interviews_in(db, village_id))
+  proved require findings.is_heard_lately(db, village_id, lately)
   claim every worker in result { is_as_saved(db, village_id, worker) }
   claim misses_no_count(db, village_id, result)
+  claim gives_own_gaps(db, village_id, result)
 
-  counted = db.taken_back.all().under(village_id).keys()
-  recorded_ids = (on_record + counted).map(posting => copy posting.1)
-  ids = Set.of(entries.map(entry => copy entry.worker_id) + recorded_ids).keys()
+  ids = worker_ids(db, village_id, entries, on_record)
   listeners = lately.compare().independent
   found = ids.map(id => Worker {
     id,
@@ -141,14 +142,39 @@ fn workers(
     grounds: distributors.grounds_for(db, (village_id, id), entries),
     taken_back: db.taken_back.get((village_id, id))
       .map(it => ComplaintsTakenBack { count: it.count, last_day: survey.today(it.last_at) }),
-    own_gap: own_gap(lately.by_distributor(id), listeners),
+    own_gap: own_gap(db, (village_id, id), lately, listeners),
     is_me: id == reader_id,
   })
 
+  prove every worker in found { is_as_saved(db, village_id, worker) }
+  prove every id in ids { found.any(it => it.id == id) }
+  prove every entry in lately.to_distributors { entries.has(entry) }
+  prove every entry in lately.to_distributors { ids.has(entry.worker_id) }
+  prove gives_own_gaps(db, village_id, found)
   alphabetical.sorted(found, worker => worker.name)
 }
 
-fn own_gap(theirs: Tally, listeners: Tally) -> OwnGap? {
+fn worker_ids(db: State, village_id: Str, entries: [Entry], on_record: [Posting]) -> List<Text> {
+  claim every entry in entries { result.has(entry.worker_id) }
+  claim every id: Text {
+    db.taken_back.row((village_id, id)) is none or result.has(id)
+  }
+
+  counted = db.taken_back.all().under(village_id).keys()
+  recorded_ids = (on_record + counted).map(posting => copy posting.1)
+  Set.of(entries.map(entry => copy entry.worker_id) + recorded_ids).keys()
+}
+
+fn own_gap(db: State, posting: Posting, lately: Heard, listeners: Tally) -> OwnGap? {
+  proved require findings.is_heard_lately(db, posting.0, lately)
+  proved require counting.adds_up(listeners, lately.to_listeners)
+  claim is_own_gap(db, posting, result)
+
+  // Nobody is singled out for aid that they didn't hand out, or on a few households' word.
+  claim if result is not none { plainly.is_distributor(db, posting) }
+  claim if result is some(:points(_)) { plainly.has_five_of_each(db, posting.0) }
+
+  theirs = lately.by_distributor(posting.1)
   if theirs.interviews == 0 { return none }
   gap = comparison.compare(theirs, listeners).gap else return :too_few
   :points(gap)
@@ -178,6 +204,24 @@ spec fn lists_rounds(db: State, village_id: Text, shown: [RoundReport]) -> Bool 
           and plainly.heard_during(db, village_id, round, :distributor).size == 0
           and plainly.heard_during(db, village_id, round, :independent).size == 0)
     }
+}
+
+// Every distributor with interviews in the latest round is shown, and each row's gap is right.
+spec fn gives_own_gaps(db: State, village_id: Text, shown: [Worker]) -> Bool {
+  (every entry in plainly.heard_lately(db, village_id, :distributor) {
+    shown.any(it => it.id == entry.worker_id)
+  }) and every worker in shown { is_own_gap(db, (village_id, worker.id), worker.own_gap) }
+}
+
+spec fn is_own_gap(db: State, posting: Posting, shown: OwnGap?) -> Bool {
+  theirs = plainly.heard_lately(db, posting.0, :distributor).filter(it => it.worker_id == posting.1)
+  to_listeners = plainly.heard_lately(db, posting.0, :independent)
+  if theirs.size == 0 { return shown is none }
+  if theirs.size < 5 or to_listeners.size < 5 { return shown is some(:too_few) }
+  shown is some(:points(gap))
+    and gap.enough
+      == plainly.percent_yes(theirs, :enough) - plainly.percent_yes(to_listeners, :enough)
+    and gap.fair == plainly.percent_yes(theirs, :fair) - plainly.percent_yes(to_listeners, :fair)
 }
 
 spec fn misses_no_count(db: State, village_id: Text, shown: [Worker]) -> Bool {
