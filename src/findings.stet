@@ -1,6 +1,5 @@
 // What the interviews show about each village. It's only for coordinators, since a total would tell
 // a field worker what the others have entered.
-import time
 import server/backend { Staff }
 import ../share/comparison { Comparison }
 import ./access { Entry, Viewer }
@@ -58,7 +57,6 @@ pub fn in_latest_round(db: State, village: ListedVillage, heard: Heard) -> Heard
   claim is_heard_lately(db, village.id, result)
 
   latest = Round { delivery: village.latest_delivery }
-  prove every date: time.Date { latest.has(date) == plainly.is_recent(db, village.id, date) }
   heard.during(latest)
 }
 

@@ -147,6 +147,8 @@ fn workers(
   })
 
   prove every worker in found { is_as_saved(db, village_id, worker) }
+
+  // Nobody is missing, since each id has its row.
   prove every id in ids { found.any(it => it.id == id) }
   prove every entry in lately.to_distributors { entries.has(entry) }
   prove every entry in lately.to_distributors { ids.has(entry.worker_id) }
