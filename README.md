@@ -22,11 +22,13 @@ The first row that fits applies. A gap is the percentage who said yes to distrib
 
 Someone is a distributor in all of a village's rounds if one of their interviews there says so, or a coordinator has listed them. Correcting or deleting that interview doesn't undo it: they stay a distributor until a coordinator takes them off the list, on the village's page. Nobody can do that for themselves.
 
+Under "Who asked", a village's page gives each distributor who has interviews in the latest round their *own gap*: their interviews against all of the independent ones, in that round. It too takes five of each kind, so with fewer than five of their own, or five independent, their row says that there are too few to compare. It changes no finding.
+
 Listing someone can still set aside a single complaint, or a minority among many, since their interviews no longer count as independent. So can a worker's own word that they handed out aid.
 
 A worker can mend a slip, and findings use only the saved answers. But if they delete a complaint, move it to another village, date it into another round or change a no or partly to yes, it's counted as *taken back*. Coordinators see the total on the village's card, and each worker's count on its page. The counts began with the release that added them, and go if the village is removed, which a coordinator with a count there can't do.
 
-Whether a new date is in another round goes by the deliveries that are recorded at that moment. So nothing is counted if a complaint is dated across a delivery that's only recorded afterward, or that a coordinator has removed and then records again. The app also takes a coordinator's word that a delivery happened.
+Whether a new date is in another round goes by the deliveries that are recorded at that moment. So nothing is counted if a complaint is dated across a delivery that's only recorded afterward, or that a coordinator has removed and then records again. Recording or removing a delivery leaves no trace, and the app takes a coordinator's word that a delivery happened.
 
 The app can't tell if a distributor never says that they are one, and no coordinator lists them. Nor can it tell if a household is entered twice, or an old interview is given a new date so that it counts towards a visit. NOTES.md has the other rules.
 
@@ -36,6 +38,7 @@ The questions' Roman Urdu is unchecked: no native speaker has read it. There's n
 `stet prove` shows these for every input, in calls that don't panic. It takes Stet's own store and sign-in on trust, and stops at the server's reply.
 - **Findings.** A village's finding, as it's sent for Findings and for its page, counts all of its saved interviews that are dated on or after its latest delivery, and no others, each under the right kind, and follows the table above. So a village is satisfied only with five such independent interviews, of which four in five say yes to each question, and never while at least two households, and at least half of those that spoke to distributors, didn't say yes to the same question. It has a gap exactly when it has five of each kind. The findings have each village once. The spreadsheet's rows have the same figures and the latest delivery, but its headings and writing it as CSV are only tested.
 - **Rounds.** A village's report has every round, apart from an empty one before the first delivery, and each is judged on all of its own interviews and no others. The earlier round that's sent for a card is the most recent that has interviews, with its own finding and number of complaints. The rounds' order, and that the empty one is left out, are only tested.
+- **Own gaps.** A village's report has every distributor with interviews in its latest round. Each has a gap exactly when that round has five of their interviews and five independent ones, and it's the difference between the rounded percentages of yes in just those two groups. Otherwise they're marked as having too few, and nobody else has either. Its wording, and which gaps stand out, are only tested.
 - **Deliveries.** Recording one succeeds exactly when each village is on the list and the day is from 2000 to today in Pakistan. It then adds that day to just the chosen villages that lack it, and otherwise adds none. Removing one removes just that one. Neither changes anything else that's saved, so no interview, count or standing as a distributor. That a removal leaves the finding that the coordinator was shown is checked on every call. Working that finding out beforehand, and that a valid removal is accepted, are only tested.
 - **Distributors.** No mutation by a field worker turns a distributor into an independent listener, and none by a coordinator does that for themselves, short of removing a village that has no interviews. A village's report gives each reason that a worker counts as a distributor, and unlisting succeeds exactly when those are as the coordinator saw them, and are someone else's. Listing, unlisting, withdrawing or disabling someone leaves everyone else's listings and visits alone, as does correcting or deleting an interview, and removing a village leaves other villages'. Entering an interview, adding or renaming a village, inviting or renaming a person and changing a role touch no listing or visit. A coordinator's mutation that's added later needs its own such claim.
 - **Complaints taken back.** No mutation deletes a complaint, moves it to another village, dates it into another round or turns a no or partly into yes without raising its worker's count in that village. None raises someone else's count, or lowers one, short of another coordinator removing the village. A deletion or a correction adds exactly one if it takes a complaint back, and otherwise changes no count. The findings have each village's total, and its report has everyone with a count, and the day of their last. That a call which is sent twice is only saved once is up to Stet's server, and is tested.
@@ -49,10 +52,10 @@ The rules about what no mutation does are in src/state.stet. They cover mutation
 
 ## What's only tested
 - That the coordinators' routes refuse everyone else is up to Stet's server, and is checked on every call. src/access.tests tries every route as the wrong person. It also plays scenes with and without another worker's interview, and compares what a field worker is sent, by any route.
-- A round's needs, the date that a village was last heard, who is shown as having asked there, and a worker's own totals. So are accounts, invitations and unique village names.
+- A round's needs, the date that a village was last heard, who else is shown as having asked there and everyone's number of interviews, and a worker's own totals. So are accounts, invitations and unique village names.
 - Nothing about the page is proved. The tests read its figures back, and try lost replies, stale screens, races and crashes.
 - src/routes.tests plays generated entries, corrections, deletions, listings, visits and deliveries on the server and on a plain model, and compares what each person is sent.
-- test/full_season.py enters 6,000 interviews in 300 villages into the built server, corrects and deletes some, lists and unlists distributors, records and removes deliveries, and gives interviews new dates. After each stage it compares every round's finding, each count of complaints taken back, the spreadsheet and each person's whole log with a separate calculation. It also checks that the log can be filtered by every village at once, and that it refuses far longer queries.
+- test/full_season.py enters 6,000 interviews in 300 villages into the built server, corrects and deletes some, lists and unlists distributors, records and removes deliveries, and gives interviews new dates. After each stage it compares every round's finding, each distributor's own gap, each count of complaints taken back, the spreadsheet and each person's whole log with a separate calculation. It also checks that the log can be filtered by every village at once, and that it refuses far longer queries.
 
 ## Finding your way
 src/state.stet has the saved data and its rules, and src/access.stet says who may read what. src/rounds.stet divides a village's time at its deliveries, src/counting.stet sorts interviews into the two kinds, and share/comparison.stet judges the totals. src/plainly.stet says what the saved rows mean, for the claims, and src/privacy.stet has the privacy proofs. Most other files in src/ export what the screens in site/src/ call.
