@@ -30,30 +30,80 @@ A worker can mend a slip, and findings use only the saved answers. But if they d
 
 Whether a new date is in another round goes by the deliveries that are recorded at that moment. So nothing is counted if a complaint is dated across a delivery that's only recorded afterward, or that a coordinator has removed and then records again. Recording or removing a delivery leaves no trace, and the app takes a coordinator's word that a delivery happened.
 
-The app can't tell if a distributor never says that they are one, and no coordinator lists them. Nor can it tell if a household is entered twice, or an old interview is given a new date so that it counts towards a visit. NOTES.md has the other rules.
+The app can't tell if a distributor never says that they are one, and no coordinator lists them. Nor can it tell if a household is entered twice, or an old interview is given a new date so that it counts towards a visit or the latest finding. NOTES.md has the other rules.
 
 The questions' Roman Urdu is unchecked: no native speaker has read it. There's no Sindhi, Saraiki, Balochi or Pashto.
 
 ## What's proved
-`stet prove` shows these for every input, in calls that don't panic. It takes Stet's own store and sign-in on trust, and stops at the server's reply.
-- **Findings.** A village's finding, as it's sent for Findings and for its page, counts all of its saved interviews that are dated on or after its latest delivery, and no others, each under the right kind, and follows the table above. So a village is satisfied only with five such independent interviews, of which four in five say yes to each question, and never while at least two households, and at least half of those that spoke to distributors, didn't say yes to the same question. It has a gap exactly when it has five of each kind. The findings have each village once. The spreadsheet's rows have the same figures and the latest delivery, but its headings and writing it as CSV are only tested.
-- **Rounds.** A village's report has every round, apart from an empty one before the first delivery, and each is judged on all of its own interviews and no others. The earlier round that's sent for a card is the most recent that has interviews, with its own finding and number of complaints. The rounds' order, and that the empty one is left out, are only tested.
-- **Own gaps.** A village's report has every distributor with interviews in its latest round. Each has a gap exactly when that round has five of their interviews and five independent ones, and it's the difference between the rounded percentages of yes in just those two groups. Otherwise they're marked as having too few, and nobody else has either. Its wording, and which gaps stand out, are only tested.
-- **Deliveries.** Recording one succeeds exactly when each village is on the list and the day is from 2000 to today in Pakistan. It then adds that day to just the chosen villages that lack it, and otherwise adds none. Removing one removes just that one. Neither changes anything else that's saved, so no interview, count or standing as a distributor. That a removal leaves the finding that the coordinator was shown is checked on every call. Working that finding out beforehand, and that a valid removal is accepted, are only tested.
-- **Distributors.** No mutation by a field worker turns a distributor into an independent listener, and none by a coordinator does that for themselves, short of removing a village that has no interviews. A village's report gives each reason that a worker counts as a distributor, and unlisting succeeds exactly when those are as the coordinator saw them, and are someone else's. Listing, unlisting, withdrawing or disabling someone leaves everyone else's listings and visits alone, as does correcting or deleting an interview, and removing a village leaves other villages'. Entering an interview, adding or renaming a village, inviting or renaming a person and changing a role touch no listing or visit. A coordinator's mutation that's added later needs its own such claim.
-- **Complaints taken back.** No mutation deletes a complaint, moves it to another village, dates it into another round or turns a no or partly into yes without raising its worker's count in that village. None raises someone else's count, or lowers one, short of another coordinator removing the village. A deletion or a correction adds exactly one if it takes a complaint back, and otherwise changes no count. The findings have each village's total, and its report has everyone with a count, and the day of their last. That a call which is sent twice is only saved once is up to Stet's server, and is tested.
-- **Visits.** No mutation asks someone to visit a village where they're a distributor, and the list of open visits never has one. No interview dated before the day of the asking in Pakistan counts towards a visit, and its progress has none from before the latest delivery. The coordinator's list has every listener's visit that doesn't have five interviews from that day on in one round. Asking again while a visit is open keeps the time that it was first asked for. Asking for a visit or calling it off changes only that one. That the coordinator's list keeps a visit whose five interviews were entered before the asking, and drops one that's over, is only tested.
-- **Privacy.** A field worker gets the same replies whatever anyone else has entered, and whoever else is a distributor or is due to visit. They're also the same whatever anyone's count of complaints taken back, including their own. That covers the log and its total, their own totals and visits, the villages with their latest deliveries, their name, and opening, entering, correcting or deleting an interview, with each refusal. It doesn't cover how long a reply takes, an interview's random id, signing in, passwords, the notices that refresh a page, or an export that's added later.
-- **The log.** Before it's searched or cut into pages, a coordinator's has every saved interview and a field worker's has just their own, with the saved answers and the right kind. With no search or filter, its total is their number. A query is refused only for its length. Searching, the order and the pages are only tested.
-- **Saving.** A new interview is accepted exactly when its village is on the list and its date is from 2000 to today in Pakistan, and its answers are saved as they were given. So are those of a correction that's accepted, but that a valid correction or deletion is accepted is only tested. Entering, correcting or deleting one touches no other. No mutation adds, changes or deletes an interview for anyone but its worker, dates one after today, or leaves an interview, a delivery, a listing, a count or a visit without its village.
-- **Who may do what.** One function opens a saved interview for a query or a mutation, and it does so for just its worker and the coordinators. Its worker and its village are also in the store's indexes, which that doesn't cover. No mutation lets anyone but a coordinator change the villages, the deliveries, the listed distributors, the visits or someone else's name.
+`stet prove` shows that these rules hold for every input. The proofs stop at the server's reply, so nothing about the page is proved. They take Stet's own storage and sign-in on trust, and say nothing of a call that ends in a panic. "Today" is the day in Pakistan. The next section has the parts that are only tested.
 
-The rules about what no mutation does are in src/state.stet. They cover mutations that are added later, and are also checked on every save.
+**Findings**
+- A village's finding follows the table above. It counts every interview there that's dated on or after the latest delivery, and no other, each under the right kind.
+- So a village is satisfied only with five independent interviews in that round, of which four in five say yes to each question.
+- It's never satisfied while at least two households, and at least half of those that spoke to distributors, didn't say yes to the same question.
+- It has a gap exactly when it has five interviews of each kind.
+- Findings has each village once. The spreadsheet's rows have the same figures, and the latest delivery.
+
+**Rounds and own gaps**
+- A village's page gets every round, except perhaps an empty one before the first delivery. Each is judged on all of its own interviews, and no others.
+- A card's earlier round is the most recent one that has interviews, with its own finding and number of complaints.
+- A village's page gets every distributor who has interviews in the latest round. With five of their own and five independent ones in that round, they have an own gap, which is the difference between just those two groups' rounded percentages of yes. With fewer, they're marked as having too few. Nobody else has an own gap.
+
+**Interviews**
+- A new interview is accepted exactly when its village is on the list, and its date is from 2000 to today.
+- Answers are saved as they were given, in a new interview or an accepted correction. Entering, correcting or deleting one interview changes no other.
+- Only its own worker can ever enter, correct or delete an interview, and never with a date after today.
+- Before it's searched or cut into pages, a coordinator's log has every interview, and a field worker's has just their own. Each has its saved date and answers, and the right kind. With no search or filter, the log's total is their number.
+
+**Deliveries**
+- A delivery is accepted exactly when all of its villages are on the list, and its day is from 2000 to today. It's then recorded for just those villages, and otherwise for none.
+- Removing a delivery removes only that one. Recording or removing one changes nothing else that's saved.
+
+**Distributors**
+- Only a coordinator can ever turn a distributor into an independent listener. They can't do it for themselves, short of removing a village that has no interviews.
+- For each worker that it shows, a village's page gets every reason that they count as a distributor.
+- Taking someone else off the list succeeds exactly when those reasons are still as the coordinator saw them.
+
+**Complaints taken back**
+- Nobody can ever take a complaint back without raising their own count in that village.
+- A deletion or a correction adds exactly one if it takes a complaint back, and otherwise changes no count.
+- Nobody can ever raise someone else's count. A count never falls, unless another coordinator removes the village.
+- Findings has each village's total. A village's page gets everyone who has a count, and the day of their last.
+
+**Visits**
+- Nobody is ever asked to visit a village where they're a distributor, and the coordinators' list of open visits never has such a visit.
+- Unless it's called off or they're disabled, a listener's visit stays on that list at least until they have five interviews in one round, dated on or after the day that they were asked.
+- The progress on that list counts nothing that's dated before that day, or before the latest delivery.
+- Asking again while a visit is open keeps the time that it was first asked for.
+
+**Privacy**
+- What a field worker is sent doesn't depend on anyone else's interviews, listings or visits, or on anyone's count of complaints taken back, even their own.
+- That covers their log, totals, visits and name, the list of villages, and opening, entering, correcting or deleting an interview, with each refusal.
+- It doesn't cover how long a reply takes, an interview's random id, signing in, passwords, or the notices that refresh a page.
+- An interview is only ever opened for its own worker or a coordinator. Who entered it, and in which village, are also kept in indexes, which that rule doesn't guard.
+
+**Other changes**
+- Only a coordinator can ever change the villages, the deliveries, who is listed as a distributor, the visits or someone else's name.
+- No interview, delivery, listing, count or visit is ever left without its village.
+- Listing, unlisting, withdrawing or disabling someone leaves everyone else's listings and visits alone. So does correcting or deleting an interview.
+- Asking for a visit, or calling it off, changes only that visit. Removing a village leaves other villages' listings and visits alone.
+- Entering an interview, adding or renaming a village, inviting or renaming a person, and changing a role touch no listing or visit.
+
+The rules in src/state.stet, on what nobody can ever change, also cover code that's added later, and are checked on every save. Any other rule, privacy included, needs a new claim for each new query or mutation.
 
 ## What's only tested
-- That the coordinators' routes refuse everyone else is up to Stet's server, and is checked on every call. src/access.tests tries every route as the wrong person. It also plays scenes with and without another worker's interview, and compares what a field worker is sent, by any route.
-- A round's needs, the date that a village was last heard, who else is shown as having asked there and everyone's number of interviews, and a worker's own totals. So are accounts, invitations and unique village names.
-- Nothing about the page is proved. The tests read its figures back, and try lost replies, stale screens, races and crashes.
+- **Access:** that the coordinators' routes refuse everyone else is up to Stet's server, and is checked on every call. src/access.tests tries every route as the wrong person. It also plays scenes with and without another worker's interview, and compares what a field worker is sent, by any route.
+- **Findings and rounds:** the findings' names, the spreadsheet's headings and writing it as CSV, the rounds' order, and leaving out an empty first round.
+- **A village's page:** a round's needs, the day that it was last heard, everyone's number of interviews, and who is under "Who asked", beyond those named above.
+- **The log:** the worker's and the village's name on each row, searching, filtering, the order, the pages, and which searches are refused as too long.
+- **Visits:** that progress counts every interview that it should, that interviews entered before the asking don't count, and that a finished visit leaves the list.
+- **Beside the interview form:** a worker's own visits and totals.
+- **Saving:** that a valid correction or deletion, or a valid removal of a delivery, is accepted, and that a call which is sent twice is saved once.
+- **Removing a delivery:** working out beforehand which finding it would leave. That it leaves the one that the coordinator was shown is checked on every call.
+- **People and places:** accounts, invitations, giving each person the right role, and unique village names.
+- **The page,** including how gaps are worded and which stand out. The tests read its figures back, and try lost replies, stale screens, races and crashes.
+
+Two larger tests compare the server with a separate calculation:
 - src/routes.tests plays generated entries, corrections, deletions, listings, visits and deliveries on the server and on a plain model, and compares what each person is sent.
 - test/full_season.py enters 6,000 interviews in 300 villages into the built server, corrects and deletes some, lists and unlists distributors, records and removes deliveries, and gives interviews new dates. After each stage it compares every round's finding, each distributor's own gap, each count of complaints taken back, the spreadsheet and each person's whole log with a separate calculation. It also checks that the log can be filtered by every village at once, and that it refuses far longer queries.
 
