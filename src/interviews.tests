@@ -137,6 +137,32 @@ pub fn choose_answers(tab: BrowserTab, enough: Answer, fair: Answer) {
   tab.click(css("#question-fair input[value={fair.name}]"))
 }
 
+// What the fields of an interview show. A question that isn't answered has "".
+pub data OnForm {
+  village: Text,
+  date: Text,
+  asker: Text,
+  enough: Text,
+  fair: Text,
+  needs: List<Text>,
+}
+
+pub fn on_form(tab: BrowserTab) -> OnForm {
+  (askers, replies) = (Asker.all.map(it => Text(it.name)), Answer.all.map(it => Text(it.name)))
+  OnForm {
+    village: tab.value("Village"),
+    date: tab.value("Date"),
+    asker: ticked(tab, "#who-asks", askers).join(""),
+    enough: ticked(tab, "#question-enough", replies).join(""),
+    fair: ticked(tab, "#question-fair", replies).join(""),
+    needs: ticked(tab, ".needs", Need.all.map(it => Text(it.name))),
+  }
+}
+
+fn ticked(tab: BrowserTab, group: Str, choices: [Text]) -> List<Text> {
+  choices.filter(choice => tab.is_checked(css("{group} input[value={choice}]")))
+}
+
 // Returns Asif, and his page with an interview in Goth Sono that's ready to save.
 fn filled_form() -> (TestClient, BrowserTab) {
   ((asif, _), nadia) = (invited("Asif"), coordinator())

@@ -4,7 +4,7 @@ import server/scenarios { TestClient, becomes_true, wait }
 import ../share/survey { Answer }
 import ./account { coordinator }
 import ./interview_log { rows_for }
-import ./interviews { choose_answers, choose_village }
+import ./interviews { OnForm, choose_answers, choose_village, on_form }
 import ./main { play }
 import ./people { invited }
 import ./villages { add_village }
@@ -98,5 +98,88 @@ test "a household that couldn't be saved stays in its village, though Start was 
     tab.set_network(:ok)
     tab.click("Save interview")
     expect tab.is_visible(saved) and log_of(bina) == [in_johi, in_warah]
+  })
+}
+
+type Connection = slow_request | slow_reply | lost_reply | gone
+
+table Touch     | control: Str {
+  start         | ".visit button"
+  type_village  | "input[role=combobox]"
+  paste_village | "input[role=combobox]"
+  step_date     | "input[type=date]"
+  tick_asker    | "input[value=independent]"
+  tick_answer   | "#question-fair input[value=no]"
+  tick_need     | "input[value=water]"
+}
+
+// Does nothing if the control is disabled.
+fn try_to(tab: BrowserTab, touch: Touch) {
+  control = css(touch.control)
+  if tab.is_disabled(control) { return }
+  match touch {
+    :type_village => tab.type(control, "Meh")
+    :paste_village => tab.paste(control, "Meh")
+    :step_date => tab.press_in(control, "down")
+    else => tab.click(control)
+  }
+}
+
+test "whatever is touched during a save, that household is saved as it was, and no change is lost"
+    with scenarios, test_tabs {
+  set_time_limit(5m)
+  (connection, touch) = (each(Connection.all), each(Touch.all))
+  play(() => {
+    bina = bina_in_dadu()
+    tab = ready_to_save_johi(bina)
+    sent = on_form(tab)
+    tab.set_network(match connection {
+      :slow_request => :late_request(3s)
+      :slow_reply => :late_reply(3s)
+      :lost_reply => :lost_reply(1)
+      :gone => :offline
+    })
+
+    tab.click("Save interview")
+    wait(1s)
+    try_to(tab, touch)
+    touched = on_form(tab)
+    if connection is :gone {
+      wait(1m)
+      expect on_form(tab) == sent
+      tab.set_network(:ok)
+      tab.click("Save interview")
+    }
+
+    expect becomes_true(15s, () => tab.is_visible(saved))
+    expect log_of(bina) == [in_johi, in_warah]
+
+    // The place and the day stay as she last saw them, and so does any answer that she changed.
+    expect on_form(tab) == OnForm {
+      ..touched,
+      enough: if touched.enough == sent.enough { "" } else { touched.enough },
+      fair: if touched.fair == sent.fair { "" } else { touched.fair },
+    }
+  })
+}
+
+test "a correction that's being saved takes no change that would then be lost"
+    with scenarios, test_tabs {
+  set_time_limit(5m)
+  touch = each(Touch.all.filter(it => it is not :start))
+  play(() => {
+    bina = bina_in_dadu()
+    tab = ready_to_save_johi(bina)
+    tab.click("Save interview")
+    tab.visit("/interviews/{rows_for(bina)[0].id}")
+    choose_answers(tab, :no, :yes)
+    sent = on_form(tab)
+    tab.set_network(:late_reply(3s))
+    tab.click("Save correction")
+    wait(1s)
+    try_to(tab, touch)
+    expect on_form(tab) == sent
+    wait(5s)
+    expect log_of(bina) == ["Johi 2027-03-01 distributor no/yes", in_warah]
   })
 }
