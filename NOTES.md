@@ -16,6 +16,7 @@
 - An interview has no place for a household's name. Every answer is a choice, and nothing is typed.
 - Every interview is of a village on the list, and says whether its worker also handed out aid there.
 - No interview is dated later than today in Pakistan.
+- An interview or a correction is saved with the village, date and answers that its form showed when Save was pressed.
 - An interview is saved once, however often a poor connection sends it. If the page can't tell whether it was saved, as after a day with no signal, it asks the worker to check.
 
 ### Deliveries and rounds
@@ -50,6 +51,7 @@ A complaint is an interview with no or partly to either question. It's *taken ba
 
 ## Other rules that a user would notice
 - The next household starts with the same village and answer about handing out aid. Choosing another village asks that question again.
+- While an interview or a correction is being saved, its fields and the visits' Start buttons are disabled. If the save fails, the form is still as it was sent.
 - An interview is dated on the day that its form was begun, unless the worker types another. An earlier day that they've typed is kept for the next households, until the page is left or reloaded.
 - A date before the year 2000 is refused as a slip.
 - With fewer than five interviews of a kind, its answers are shown as counts, with no percentage or bar.

@@ -14,6 +14,7 @@ view CorrectionScreen(id: Text) at "/interviews/{id}" in Shell {
   live villages = await Server.villages.list()
   live interview = await Server.interviews.own(id)
   live decision = calls.deciding_on(@interview)
+  live is_saving = not Server.interviews.correct.pending.is_empty()
   var draft = Draft.of(@interview.details)
 
   action delete() {
@@ -48,7 +49,7 @@ view CorrectionScreen(id: Text) at "/interviews/{id}" in Shell {
       router.push("/interviews")
     }
   >
-    <InterviewFields draft={edit @draft} villages={@villages}>
+    <InterviewFields draft={edit @draft} villages={@villages} is_saving={@is_saving}>
       if @interview.details.asker is :distributor {
         <p class="muted">
           "You said that you handed out aid. Even if you change or delete this interview, you'll count as a distributor in its village. If that was a slip, tell your coordinator too."

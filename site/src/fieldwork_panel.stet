@@ -7,7 +7,7 @@ import ./badges { DueDate }
 import ./gap_chart { Progress }
 
 // `on.start` gets the id of the village that the worker has chosen to begin in.
-pub view AskedVisits(visits: List<OpenVisit>, on.start: Text) {
+pub view AskedVisits(visits: List<OpenVisit>, can_start: Bool, on.start: Text) {
   if visits.is_empty() { return }
   <div class="card stack asked">
     <h2>"Visits asked of you"</h2>
@@ -22,6 +22,7 @@ pub view AskedVisits(visits: List<OpenVisit>, on.start: Text) {
         <button
           class="small"
           aria-label="Start in {visit.village.name}"
+          disabled={not can_start}
           on.click={on.start(visit.village.id)}
         >
           "Start"

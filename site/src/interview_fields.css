@@ -4,6 +4,7 @@
 .questions { --gap: 1.5rem }
 
 fieldset { display: block; padding: 0; border: 0; min-width: 0; outline: 0; scroll-margin-top: 5rem }
+fieldset.fields { display: grid; gap: 1rem }
 legend { width: 100%; margin-bottom: 0.5rem; padding: 0; font-size: 1.05rem; font-weight: 600 }
 legend .both { flex-flow: row wrap; justify-content: space-between; align-items: baseline; column-gap: 1rem }
 

@@ -13,36 +13,40 @@ import ./wording { Phrase }
 pub view InterviewFields(
   edit draft: Draft<Details>,
   villages: List<ListedVillage>,
+  is_saving: Bool,
   children: view(),
   on.redate,
 ) {
   live village = villages.first_where(it => it.id == @draft.village_id.value())
 
-  <div class="card stack">
-    <div class="place">
-      // Whether someone handed out aid is a fact about one village, so a new one asks again.
-      <VillageField
-        village_id={edit @draft.village_id}
-        villages={villages}
-        on.change={@draft.asker = Draft<Asker>.blank()}
-      />
-      <div>
-        <label>
-          "Date" <input type="date" value={edit @draft.date} required on.change={on.redate()}/>
-        </label>
+  // A form that's busy still takes a paste, and holds keys for later, unless it's disabled too.
+  <fieldset class="fields" disabled={is_saving}>
+    <div class="card stack">
+      <div class="place">
+        // Whether someone handed out aid is a fact about one village, so a new one asks again.
+        <VillageField
+          village_id={edit @draft.village_id}
+          villages={villages}
+          on.change={@draft.asker = Draft<Asker>.blank()}
+        />
+        <div>
+          <label>
+            "Date" <input type="date" value={edit @draft.date} required on.change={on.redate()}/>
+          </label>
+        </div>
       </div>
+      if @village?.latest_delivery is some(day) {
+        <LatestDelivery day={day} interview_date={@draft.date.value()}/>
+      }
+      <AskerField asker={edit @draft.asker}/>
+      children()
     </div>
-    if @village?.latest_delivery is some(day) {
-      <LatestDelivery day={day} interview_date={@draft.date.value()}/>
-    }
-    <AskerField asker={edit @draft.asker}/>
-    children()
-  </div>
-  <div class="card stack questions">
-    <AnswerField question={:enough} answer={edit @draft.enough}/>
-    <AnswerField question={:fair} answer={edit @draft.fair}/>
-    <NeedsField needs={edit @draft.needs}/>
-  </div>
+    <div class="card stack questions">
+      <AnswerField question={:enough} answer={edit @draft.enough}/>
+      <AnswerField question={:fair} answer={edit @draft.fair}/>
+      <NeedsField needs={edit @draft.needs}/>
+    </div>
+  </fieldset>
 }
 
 view VillageField(edit village_id: Draft<Text?>, villages: List<ListedVillage>, on.change) {

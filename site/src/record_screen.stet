@@ -45,6 +45,7 @@ view RecordForm(villages: List<ListedVillage>, work: Fieldwork) {
   })
 
   live place = work.places.first_where(it => it.village_id == @draft.village_id.value())
+  live is_saving = not Server.interviews.add.pending.is_empty()
 
   fn start_in(village_id: Text) {
     if @draft.village_id.value() != village_id { @draft.asker = Draft<Asker>.blank() }
@@ -58,8 +59,8 @@ view RecordForm(villages: List<ListedVillage>, work: Fieldwork) {
     @chosen_date = if typed != calendar.today { typed } else { none }
   }
 
-  fn move_to_next_household() {
-    Details { village_id, asker, date, .. } = @draft.value() else return
+  fn move_on_from(saved: Details) {
+    Details { village_id, asker, date, .. } = saved
     @carried = CarriedOver {
       village_id,
       asker,
@@ -72,7 +73,7 @@ view RecordForm(villages: List<ListedVillage>, work: Fieldwork) {
 
   <div class="record">
     <aside>
-      <AskedVisits visits={work.visits} on.start={start_in(value)}/>
+      <AskedVisits visits={work.visits} can_start={not @is_saving} on.start={start_in(value)}/>
       <Totals work={work}/>
     </aside>
     <form
@@ -80,12 +81,13 @@ view RecordForm(villages: List<ListedVillage>, work: Fieldwork) {
       edits={edit @draft}
       key={1}
       on.submit={
+        shown = @draft.value()
         _ = await Server.interviews.add(form)
-        move_to_next_household()
+        move_on_from(shown else panic("only a complete form is sent"))
         form.reset()
       }
     >
-      <InterviewFields draft={edit @draft} villages={villages} on.redate={note_chosen_date()}>
+      <InterviewFields draft={edit @draft} villages={villages} is_saving={@is_saving} on.redate={note_chosen_date()}>
         if (@place, @draft.asker.value()) is (some(known), some(said)) {
           <ChangeOfKind place={known} said={said}/>
         }
