@@ -1,6 +1,7 @@
 // Record, as a worker meets it in the field.
 import test_tabs { BrowserTab, css }
-import server/scenarios { TestClient, becomes_true, wait }
+import time
+import server/scenarios { TestClient, becomes_true, move_clock, wait }
 import ../share/survey { Answer }
 import ./account { coordinator }
 import ./interview_log { rows_for }
@@ -181,5 +182,42 @@ test "a correction that's being saved takes no change that would then be lost"
     expect on_form(tab) == sent
     wait(5s)
     expect log_of(bina) == ["Johi 2027-03-01 distributor no/yes", in_warah]
+  })
+}
+
+// ## The date
+
+// The first midnight in Pakistan after a scene starts, which begins 2 March.
+fn midnight() -> Moment {
+  time.parse("2027-03-02T00:00:00+05:00") else panic("that's a time")
+}
+
+fn wait_until(moment: Moment) { wait(moment - Clock.now()) }
+
+// A sleeping phone's clock moves on, but its timers don't.
+fn sleep_until(moment: Moment) { move_clock(moment - Clock.now()) }
+
+test "the first interview after midnight, or after a night's sleep, is dated that day"
+    with scenarios, test_tabs {
+  has_slept = each(true, false)
+  play(() => {
+    bina = bina_in_dadu()
+    tab = bina.open_tab("/record")
+    if has_slept {
+      tab.hide()
+      sleep_until(midnight() + 7h)
+      tab.show()
+      wait(10s)
+    } else {
+      wait_until(midnight() - 30s)
+      wait(35s)
+    }
+
+    tab.click("Start in Mehar")
+    tab.click("No, I only listen")
+    choose_answers(tab, :yes, :yes)
+    wait(2m)
+    tab.click("Save interview")
+    expect log_of(bina) == ["Mehar 2027-03-02 independent yes/yes"]
   })
 }
