@@ -221,3 +221,28 @@ test "the first interview after midnight, or after a night's sleep, is dated tha
     expect log_of(bina) == ["Mehar 2027-03-02 independent yes/yes"]
   })
 }
+
+test "an interview has the day of its first touch, however that comes and whenever it's finished"
+    with scenarios, test_tabs {
+  set_time_limit(5m)
+  (begun, has_slept) = (each(midnight() - 300ms, midnight() + 1ms), each(false, true))
+  touch = each(Touch.all.filter(it => it is not :step_date))
+  play(() => {
+    tab = bina_in_dadu().open_tab("/record")
+    if has_slept { sleep_until(begun) } else { wait_until(begun) }
+    try_to(tab, touch)
+    wait(2m)
+    expect tab.value("Date") == if begun < midnight() { "2027-03-01" } else { "2027-03-02" }
+  })
+}
+
+test "a delivery that's recorded as soon as a phone wakes is offered that day"
+    with scenarios, test_tabs {
+  play(() => {
+    nadia = coordinator()
+    tab = nadia.open_tab("/villages/{add_village(nadia, "Johi")}")
+    sleep_until(midnight() + 7h)
+    tab.click("Record a delivery")
+    expect tab.value("Day of the delivery") == "2027-03-02"
+  })
+}
