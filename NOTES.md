@@ -53,6 +53,7 @@ A complaint is an interview with no or partly to either question. It's *taken ba
 - The next household starts with the same village and answer about handing out aid. Choosing another village asks that question again.
 - While an interview or a correction is being saved, its fields and the visits' Start buttons are disabled. If the save fails, the form is still as it was sent.
 - An interview is dated on the day in Pakistan that its form was begun, even if the phone has just woken, unless the worker types another. An earlier day that they've typed is kept for the next households, until the page is left or reloaded.
+- Whenever the date on Record is before today, it says so beside "Save interview", and can still be saved. The correction screen has no such warning.
 - A date before the year 2000 is refused as a slip.
 - With fewer than five interviews of a kind, its answers are shown as counts, with no percentage or bar.
 - If accounts conflict with no gap, the village's card and page give the counts for each question that caused it. Nothing said of that round speaks of points, including the village's heading on Findings.

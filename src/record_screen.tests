@@ -197,6 +197,8 @@ fn wait_until(moment: Moment) { wait(moment - Clock.now()) }
 // A sleeping phone's clock moves on, but its timers don't.
 fn sleep_until(moment: Moment) { move_clock(moment - Clock.now()) }
 
+fn date_warnings(tab: BrowserTab) -> List<Text> { tab.texts(css("form footer .warning")) }
+
 test "the first interview after midnight, or after a night's sleep, is dated that day"
     with scenarios, test_tabs {
   has_slept = each(true, false)
@@ -217,6 +219,7 @@ test "the first interview after midnight, or after a night's sleep, is dated tha
     tab.click("No, I only listen")
     choose_answers(tab, :yes, :yes)
     wait(2m)
+    expect date_warnings(tab).is_empty()
     tab.click("Save interview")
     expect log_of(bina) == ["Mehar 2027-03-02 independent yes/yes"]
   })
@@ -244,5 +247,54 @@ test "a delivery that's recorded as soon as a phone wakes is offered that day"
     sleep_until(midnight() + 7h)
     tab.click("Record a delivery")
     expect tab.value("Day of the delivery") == "2027-03-02"
+  })
+}
+
+test "a date that was typed stays for days, with a warning beside Save until it's today's"
+    with scenarios, test_tabs {
+  play(() => {
+    bina = bina_in_dadu()
+    tab = bina.open_tab("/record")
+    warning = "This interview is dated Feb 10, 2027, not today."
+    choose_village(tab, "Johi, Dadu")
+    tab.type("Date", "2027-02-10")
+    expect date_warnings(tab) == [warning]
+    tab.click("No, I only listen")
+    save_household(tab)
+    expect log_of(bina) == ["Johi 2027-02-10 independent yes/yes"]
+
+    wait_until(midnight() + 33h)
+    tab.click("Start in Mehar")
+    expect tab.value("Date") == "2027-02-10" and date_warnings(tab) == [warning]
+    tab.type("Date", "2027-03-03")
+    expect date_warnings(tab).is_empty()
+
+    tab.visit("/interviews/{rows_for(bina)[0].id}")
+    expect tab.value("Date") == "2027-02-10" and not tab.has_text(css("main"), "not today")
+  })
+}
+
+test "a form that was begun before midnight keeps its day, and says so afterward"
+    with scenarios, test_tabs {
+  has_slept = each(false, true)
+  play(() => {
+    bina = bina_in_dadu()
+    tab = bina.open_tab("/record")
+    wait_until(midnight() - 2m)
+    tab.click("Start in Mehar")
+    tab.click("No, I only listen")
+    expect date_warnings(tab).is_empty()
+    if has_slept {
+      tab.hide()
+      sleep_until(midnight() + 2m)
+      tab.show()
+    } else {
+      wait_until(midnight() + 2m)
+    }
+
+    expect date_warnings(tab) == ["This interview is dated Mar 1, 2027, not today."]
+    save_household(tab)
+    expect log_of(bina) == ["Mehar 2027-03-01 independent yes/yes"]
+    expect tab.value("Date") == "2027-03-02" and date_warnings(tab).is_empty()
   })
 }

@@ -1,6 +1,7 @@
 // Where a worker enters one household after another.
 import drafts
 import editing { Draft }
+import locale
 import time
 import widgets/toasts
 import ../../share/survey { Asker }
@@ -93,7 +94,14 @@ view RecordForm(villages: List<ListedVillage>, work: Fieldwork) {
         }
       </InterviewFields>
       <drafts.Autosave name="interview"/>
-      <footer><button class="primary">"Save interview"</button></footer>
+      <footer>
+        if @draft.date.value() is some(date) and date < calendar.today {
+          <p class="alert warning earlier-day" role="status">
+            "This interview is dated {locale.date(date)}, not today."
+          </p>
+        }
+        <button class="primary">"Save interview"</button>
+      </footer>
     </form>
   </div>
 }
