@@ -15,20 +15,20 @@ import ./findings
 const saved = "Saved. Ready for the next household."
 
 // Returns Bina, who has been asked to visit Mehar.
-fn bina_in_dadu() -> TestClient {
+pub fn bina_in_dadu() -> TestClient {
   (nadia, (bina, bina_id)) = (coordinator(), invited("Bina"))
   for name in ["Johi", "Warah"] { _ = add_village(nadia, name) }
   ask_to_visit(nadia, add_village(nadia, "Mehar"), bina_id)
   bina
 }
 
-fn save_household(tab: BrowserTab, enough: Answer = :yes, fair: Answer = :yes) {
+pub fn save_household(tab: BrowserTab, enough: Answer = :yes, fair: Answer = :yes) {
   choose_answers(tab, enough, fair)
   tab.click("Save interview")
 }
 
 // A worker's interviews, newest first.
-fn log_of(worker: TestClient) -> List<Text> {
+pub fn log_of(worker: TestClient) -> List<Text> {
   rows_for(worker).map(it => {
     "{it.village} {it.date} {it.counts_as.name} {it.enough.name}/{it.fair.name}"
   })
