@@ -17,6 +17,7 @@
 - Every interview is of a village on the list, and says whether its worker also handed out aid there.
 - No interview is dated later than today in Pakistan.
 - An interview or a correction is saved with the village, date and answers that its form showed when Save was pressed.
+- Once it's begun, an unsaved interview or correction never changes by itself, or comes back only in part.
 - An interview is saved once, however often a poor connection sends it. If the page can't tell whether it was saved, as after a day with no signal, it asks the worker to check.
 
 ### Deliveries and rounds
@@ -70,6 +71,7 @@ A complaint is an interview with no or partly to either question. It's *taken ba
 - A deleted interview's answers are gone from every finding and log. If it said that its worker handed out aid, or was a complaint, coordinators still see that. There's no other history of corrections.
 - Under "Who asked", a village's page shows how many complaints each worker took back, and the day of the last in Pakistan. They stay in that list with no interviews left. The village's card shows the total, unless that's zero, and the spreadsheet doesn't.
 - Under "Who asked", each distributor with interviews in the latest round has their own gap on each question, whether they said so or were listed. It's rounded and worded like the village's, and one of 25 points or more, either way, stands out. It's the latest round's whichever round is chosen, and the page says so.
+- An unsaved correction stays on the device, and comes back with a notice whenever that interview is opened there. Cancel drops it, and so does deleting the interview.
 - The correction screen tells the worker that coordinators see when a complaint is taken back.
 - More praise to distributors, or their taking complaints back, may settle "Accounts conflict". The village is then satisfied only if the independent interviews alone would make it so.
 - A village's card, answers, needs and spreadsheet row are its latest round's, as are the totals on Findings and the figures under Villages. The log, the list and the counts under "Who asked", the counts of complaints taken back and the day that it was last heard independently cover all rounds.

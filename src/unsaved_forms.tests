@@ -63,6 +63,19 @@ test "Cancel drops a correction, even one that has come back" with scenarios, te
   })
 }
 
+test "a correction stays on the device until it's saved, or its interview is deleted"
+    with scenarios, test_tabs {
+  buttons: List<Str> = each(["Save correction"], ["Delete", "Delete it"])
+  play(() => {
+    (_, tab) = after_one_household()
+    open_correction(tab)
+    tab.click(css(three_changes[0]))
+    expect tab.stored_keys(:unsent).size == 1
+    for button in buttons { tab.click(button) }
+    expect tab.address() == "/interviews" and tab.stored_keys(:unsent).is_empty()
+  })
+}
+
 // ## Any changes, and any interruption
 
 type Change = go_to_warah | date_earlier | asker(Asker) | enough(Answer) | fair(Answer) | need(Need)

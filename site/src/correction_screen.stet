@@ -1,5 +1,6 @@
 // Where a worker corrects or deletes one of their interviews.
 import calls
+import drafts
 import editing { Draft }
 import locale
 import router
@@ -28,6 +29,7 @@ view CorrectionScreen(id: Text) at "/interviews/{id}" in Shell {
     )
     if not is_sure { return }
     await Server.interviews.delete(@decision.seen)
+    for unsaved in drafts.all.filter(it => it.path == "/interviews/{id}") { drafts.discard(unsaved) }
     toasts.show("The interview has been deleted.")
     router.replace("/interviews")
   }
@@ -59,9 +61,10 @@ view CorrectionScreen(id: Text) at "/interviews/{id}" in Shell {
     <p class="muted">
       "Coordinators see when a complaint is taken back. That's when you change a no or partly to yes, or when you delete an interview that has one, move it to another village, or change its date so that it's about another delivery."
     </p>
+    <drafts.Autosave name="correction"/>
     <footer>
       <button class="primary">"Save correction"</button>
-      <button type="button" on.click={router.push("/interviews")}>"Cancel"</button>
+      <button type="button" on.click={form.reset(); router.push("/interviews")}>"Cancel"</button>
       <button type="button" class="ghost danger" on.click={delete()}>"Delete"</button>
     </footer>
   </form>
