@@ -72,6 +72,7 @@ A complaint is an interview with no or partly to either question. It's *taken ba
 - Under "Who asked", a village's page shows how many complaints each worker took back, and the day of the last in Pakistan. They stay in that list with no interviews left. The village's card shows the total, unless that's zero, and the spreadsheet doesn't.
 - Under "Who asked", each distributor with interviews in the latest round has their own gap on each question, whether they said so or were listed. It's rounded and worded like the village's, and one of 25 points or more, either way, stands out. It's the latest round's whichever round is chosen, and the page says so.
 - An unsaved correction stays on the device, and comes back with a notice whenever that interview is opened there. Cancel drops it, and so does deleting the interview.
+- If the same interview is corrected on another device meanwhile, the first Save is stopped, and shows what changed there. A correction that comes back after a reload or a link is laid over the interview as it's saved by then.
 - The correction screen tells the worker that coordinators see when a complaint is taken back.
 - More praise to distributors, or their taking complaints back, may settle "Accounts conflict". The village is then satisfied only if the independent interviews alone would make it so.
 - A village's card, answers, needs and spreadsheet row are its latest round's, as are the totals on Findings and the figures under Villages. The log, the list and the counts under "Who asked", the counts of complaints taken back and the day that it was last heard independently cover all rounds.

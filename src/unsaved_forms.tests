@@ -176,11 +176,12 @@ test "so does one that has a change to every field, or has moved and been left u
 
 test "a correction that's begun isn't changed by one from another device until Save is pressed"
     with scenarios, test_tabs {
-  is_begun = each(true, false)
+  (is_begun, is_reloaded) = (each(true, false), each(false, true))
   play(() => {
     (bina, tab) = after_one_household()
     open_correction(tab)
     if is_begun { make(tab, :enough(:no)) }
+    if is_reloaded { tab.reload() }
     entered = on_form(tab)
 
     own = bina.send(Server.interviews.own(rows_for(bina)[0].id))

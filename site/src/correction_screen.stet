@@ -2,6 +2,7 @@
 import calls
 import drafts
 import editing { Draft }
+import form_state
 import locale
 import router
 import widgets/dialog
@@ -16,7 +17,16 @@ view CorrectionScreen(id: Text) at "/interviews/{id}" in Shell {
   live interview = await Server.interviews.own(id)
   live decision = calls.deciding_on(@interview)
   live is_saving = not Server.interviews.correct.pending.is_empty()
-  var draft = Draft.of(@interview.details)
+  var begun_from = @interview.details
+  var draft = Draft.of(@begun_from)
+
+  // A correction from another device mustn't slip into one that has been begun here.
+  task follow_until_begun {
+    run while not form_state.is_dirty("correction")
+    restart on @interview.details
+
+    @begun_from = @interview.details
+  }
 
   action delete() {
     skip if running
@@ -42,10 +52,14 @@ view CorrectionScreen(id: Text) at "/interviews/{id}" in Shell {
     </hgroup>
   </header>
   <form
+    id="correction"
     class="interview"
     edits={edit @draft}
     key={id}
     on.submit={
+      // If there has been one, the form now marks what it changed, and stops this press.
+      @begun_from = @interview.details
+      await next_draw()
       await Server.interviews.correct(id, form)
       toasts.show("Your correction has been saved.", kind: :success)
       router.push("/interviews")
