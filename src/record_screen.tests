@@ -12,7 +12,7 @@ import ./villages { add_village }
 import ./visits { ask_to_visit }
 import ./findings
 
-const saved = "Saved. Ready for the next household."
+pub const saved = "Saved. Ready for the next household."
 
 // Returns Bina, who has been asked to visit Mehar.
 pub fn bina_in_dadu() -> TestClient {
