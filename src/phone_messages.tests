@@ -5,7 +5,7 @@ import ../share/survey { Answer }
 import ./account { sign_in_by_form }
 import ./interviews { choose_village }
 import ./main { play }
-import ./record_screen { bina_in_dadu, log_of, saved }
+import ./record_screen { bina_in_dadu, log_of, save_household, saved }
 
 // Returns Bina's touch screen, on Record, where she has said that she only listens in Johi.
 fn phone_in_johi(width: Int, height: Int) -> BrowserTab {
@@ -15,6 +15,7 @@ fn phone_in_johi(width: Int, height: Int) -> BrowserTab {
   tab.visit("/")
   sign_in_by_form(tab, "bina", "a-password")
   choose_village(tab, "Johi, Dadu")
+  wait(1s)  // or the next tap may be taken for half of a double one
   tab.tap("No, I only listen")
   tab
 }
@@ -56,6 +57,57 @@ test "six households from paper are all saved, wherever Save is tapped" with sce
     expect log_of(bina).size == 6
     for answers in ["yes/yes", "no/no"] {
       expect log_of(bina).count(it => it == "Johi 2027-03-01 independent {answers}") == 3
+    }
+  })
+}
+
+// Scrolls up from the bottom in steps. Wherever the message lies over a choice or a button, it
+// points there, which fails if the message is what would be pressed.
+fn check_takes_no_tap(tab: BrowserTab, message: Str) {
+  controls = ["yes", "partly", "no"].map(it => css("#question-fair .choice:has([value={it}])"))
+    + ["hygiene", "bedding", "fodder", "cash"].map(it => css(".choice:has([value={it}])"))
+    + [css("form.interview .primary")]
+  scroll_to_bottom(tab)
+  for _ in 0..8 {
+    over = box_of(tab, message)
+    for control in controls {
+      under = tab.bounding_box(control)
+      (left, right) = (max(over.x, under.x), min(over.x + over.width, under.x + under.width))
+      (top, bottom) = (max(over.y, under.y), min(over.y + over.height, under.y + under.height))
+      if right - left > 10.0 and bottom - top > 10.0 {
+        tab.point_at(control, (left + right) / 2.0 - under.x, (top + bottom) / 2.0 - under.y)
+      }
+    }
+
+    tab.scroll_by(css("main"), 0.0, -30.0)
+  }
+}
+
+type Done = entry | correction | deletion
+
+test "no message takes a tap that's meant for an interview's form, however it's scrolled"
+    with scenarios, test_tabs {
+  set_time_limit(2m)
+  ((width, height), done) = (each((320, 568), (390, 844), (844, 390)), each(Done.all))
+  play(() => {
+    _ = bina_in_dadu()
+    tab = phone_in_johi(width, height)
+    save_household(tab)
+    if done is not :entry {
+      wait(1m)
+      for link in ["Interviews", "Correct the interview in Johi"] { tab.click(link) }
+    }
+
+    match done {
+      :entry => check_takes_no_tap(tab, saved)
+      :correction => {
+        for it in ["Save correction", "Correct the interview in Johi"] { tab.press_in(it, "enter") }
+        check_takes_no_tap(tab, "Your correction has been saved.")
+      }
+      :deletion => {
+        for it in ["Delete", "Delete it", "Record"] { tab.click(it) }
+        check_takes_no_tap(tab, "The interview has been deleted.")
+      }
     }
   })
 }
