@@ -52,6 +52,7 @@ A complaint is an interview with no or partly to either question. It's *taken ba
 
 ## Other rules that a user would notice
 - The next household starts with the same village and answer about handing out aid. Choosing another village asks that question again.
+- "Saved" stays in view on Record until anything is ticked or typed for the next household. A tap goes through it, and through any toast that's over an interview's form.
 - While an interview or a correction is being saved, its fields and the visits' Start buttons are disabled. If the save fails, the form is still as it was sent.
 - An interview is dated on the day in Pakistan that its form was begun, even if the phone has just woken, unless the worker types another. An earlier day that they've typed is kept for the next households, until the page is left or reloaded.
 - Whenever the date on Record is before today, it says so beside "Save interview", and can still be saved. The correction screen has no such warning.

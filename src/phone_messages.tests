@@ -62,11 +62,17 @@ test "six households from paper are all saved, wherever Save is tapped" with sce
 }
 
 // Scrolls up from the bottom in steps. Wherever the message lies over a choice or a button, it
-// points there, which fails if the message is what would be pressed.
-fn check_takes_no_tap(tab: BrowserTab, message: Str) {
-  controls = ["yes", "partly", "no"].map(it => css("#question-fair .choice:has([value={it}])"))
-    + ["hygiene", "bedding", "fodder", "cash"].map(it => css(".choice:has([value={it}])"))
-    + [css("form.interview .primary")]
+// points there, which fails or has to scroll if the message is what would be pressed.
+fn check_takes_no_tap(tab: BrowserTab, message: Str, window_height: Int) {
+  controls = [
+    css(".choice:has([value=distributor])"),
+    css("#question-enough .choice:has([value=no])"),
+    css("#question-fair .choice:has([value=no])"),
+    css(".choice:has([value=water])"),
+    css(".choice:has([value=cash])"),
+    css("form.interview .primary"),
+  ]
+
   scroll_to_bottom(tab)
   for _ in 0..8 {
     over = box_of(tab, message)
@@ -74,8 +80,10 @@ fn check_takes_no_tap(tab: BrowserTab, message: Str) {
       under = tab.bounding_box(control)
       (left, right) = (max(over.x, under.x), min(over.x + over.width, under.x + under.width))
       (top, bottom) = (max(over.y, under.y), min(over.y + over.height, under.y + under.height))
-      if right - left > 10.0 and bottom - top > 10.0 {
+      is_in_window = 0.0 <= under.y and under.y + under.height <= F64(window_height)
+      if is_in_window and right - left > 10.0 and bottom - top > 10.0 {
         tab.point_at(control, (left + right) / 2.0 - under.x, (top + bottom) / 2.0 - under.y)
+        expect tab.bounding_box(control) == under
       }
     }
 
@@ -99,14 +107,14 @@ test "no message takes a tap that's meant for an interview's form, however it's 
     }
 
     match done {
-      :entry => check_takes_no_tap(tab, saved)
+      :entry => check_takes_no_tap(tab, saved, height)
       :correction => {
         for it in ["Save correction", "Correct the interview in Johi"] { tab.press_in(it, "enter") }
-        check_takes_no_tap(tab, "Your correction has been saved.")
+        check_takes_no_tap(tab, "Your correction has been saved.", height)
       }
       :deletion => {
         for it in ["Delete", "Delete it", "Record"] { tab.click(it) }
-        check_takes_no_tap(tab, "The interview has been deleted.")
+        check_takes_no_tap(tab, "The interview has been deleted.", height)
       }
     }
   })

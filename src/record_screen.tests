@@ -137,12 +137,13 @@ test "whatever is touched during a save, that household is saved as it was, and 
     tab.set_network(match connection {
       :slow_request => :late_request(3s)
       :slow_reply => :late_reply(3s)
-      :lost_reply => :lost_reply(1)
+      :lost_reply => :lost_reply(3)
       :gone => :offline
     })
 
     tab.click("Save interview")
     wait(1s)
+    expect not tab.is_visible(saved)
     try_to(tab, touch)
     touched = on_form(tab)
     if connection is :gone {
@@ -296,5 +297,34 @@ test "a form that was begun before midnight keeps its day, and says so afterward
     save_household(tab)
     expect log_of(bina) == ["Mehar 2027-03-01 independent yes/yes"]
     expect tab.value("Date") == "2027-03-02" and date_warnings(tab).is_empty()
+  })
+}
+
+// ## After a save
+
+test "\"Saved\" stays until the next household is begun, however that is"
+    with scenarios, test_tabs {
+  set_time_limit(2m)
+  touch = each(Touch.all.filter(it => it is not :start))
+  play(() => {
+    tab = ready_to_save_johi(bina_in_dadu())
+    tab.click("Save interview")
+    wait(1m)
+    expect tab.is_visible(saved)
+    try_to(tab, touch)
+    expect not tab.is_visible(saved)
+  })
+}
+
+test "\"Saved\" isn't shown over a draft that's brought back" with scenarios, test_tabs {
+  play(() => {
+    tab = ready_to_save_johi(bina_in_dadu())
+    tab.reload()
+    tab.click("Start in Mehar")
+    tab.click("No, I only listen")
+    save_household(tab)
+    expect tab.is_visible(saved)
+    tab.click("Continue here")
+    expect tab.value("Village") == "Johi, Dadu" and not tab.is_visible(saved)
   })
 }

@@ -3,7 +3,6 @@ import drafts
 import editing { Draft }
 import locale
 import time
-import widgets/toasts
 import ../../share/survey { Asker }
 import ../../src/fieldwork { Fieldwork }
 import ../../src/interviews { Details }
@@ -39,6 +38,7 @@ data CarriedOver { village_id: Text? = none, asker: Asker? = none, date: time.Da
 view RecordForm(villages: List<ListedVillage>, work: Fieldwork) {
   var carried = CarriedOver {}
   var chosen_date: time.Date? = none
+  var has_just_saved = false
   var draft = Draft<Details>.blank().preset((edit new) => {
     new.village_id.set(@carried.village_id)
     new.date.set(@carried.date else calendar.today)
@@ -68,7 +68,7 @@ view RecordForm(villages: List<ListedVillage>, work: Fieldwork) {
       date: if date == @chosen_date { date } else { none },
     }
 
-    toasts.show("Saved. Ready for the next household.", kind: :success)
+    @has_just_saved = true
     Window.focus("question-enough")
   }
 
@@ -81,6 +81,7 @@ view RecordForm(villages: List<ListedVillage>, work: Fieldwork) {
       class="interview"
       edits={edit @draft}
       key={1}
+      on.input={@has_just_saved = false}
       on.submit={
         shown = @draft.value()
         _ = await Server.interviews.add(form)
@@ -103,5 +104,12 @@ view RecordForm(villages: List<ListedVillage>, work: Fieldwork) {
         <button class="primary">"Save interview"</button>
       </footer>
     </form>
+
+    // A toast can't be taken down when the next household is begun, or a draft is brought back.
+    <div class="saved" role="status">
+      if @has_just_saved and @draft.enough.value() is none {
+        <p class="alert success">"Saved. Ready for the next household."</p>
+      }
+    </div>
   </div>
 }
