@@ -2,6 +2,7 @@
 import test_tabs { BrowserTab, css }
 import server/scenarios { TestClient }
 import ./account { coordinator }
+import ./distributors
 import ./main { play }
 import ./people
 import ./villages { add_village }
@@ -42,4 +43,81 @@ test "names that differ only in their spaces are offered with their addresses"
     tab.click("Ask to visit")
     expect nadia.send(Server.visits.all()).map(it => copy it.worker_id) == [ids[1]]
   })
+}
+
+table Stray          | text: Str {
+  space              | " "
+  tab                | "\t"
+  no_break_space     | "\u{a0}"
+  wide_space         | "\u{3000}"
+  zero_width_space   | "\u{200b}"
+  non_joiner         | "\u{200c}"
+  right_to_left_mark | "\u{200f}"
+  word_joiner        | "\u{2060}"
+  byte_order_mark    | "\u{feff}"
+  soft_hyphen        | "\u{ad}"
+  variation_selector | "\u{fe0f}"
+  hangul_filler      | "\u{3164}"
+  braille_blank      | "\u{2800}"
+  annotation_anchor  | "\u{fff9}"
+  control            | "\u{7f}"
+}
+
+type Position = Int where 0 <= it <= 8
+type Strays = List<(Position, Stray)> where it.size <= 3
+
+fn spelled_with(name: Str, strays: [(Position, Stray)]) -> Text {
+  var spelled = ""
+  for at, char in name.chars.list() {
+    for (position, stray) in strays {
+      if position == at { spelled.add(stray.text) }
+    }
+
+    spelled.push_char(char)
+  }
+
+  for (position, stray) in strays {
+    if position >= name.char_count() { spelled.add(stray.text) }
+  }
+
+  spelled
+}
+
+// Someone who is listed as a distributor is left out of both lists, and their namesake isn't.
+fn check_told_apart(first: Str, second: Str, is_first_listed: Bool) {
+  play(() => {
+    nadia = coordinator()
+    johi = add_village(nadia, "Johi")
+    first_id = invite(nadia, first, "first@example.com")
+    _ = invite(nadia, second, "second@example.com")
+    _ = invite(nadia, "Ali Khanum", "third@example.com")
+    if is_first_listed { nadia.send(Server.distributors.add(johi, first_id)) }
+
+    for list in offered(nadia.open_tab("/villages/{johi}")) {
+      expect list.count(it => it.ends_with("(first@example.com)"))
+        == if is_first_listed { 0 } else { 1 }
+      expect list.count(it => it.ends_with("(second@example.com)")) == 1
+      expect list.has("Ali Khanum") and list.has("Coordinator")
+    }
+  })
+}
+
+test "whoever has a namesake is offered with their address, and nobody else is" (
+  first: Strays,
+  second: Strays,
+  is_urdu: Bool,
+  is_first_listed: Bool,
+) with scenarios, test_tabs {
+  set_time_limit(2m)
+  name: Str = if is_urdu { "علی خان" } else { "Ali Khan" }
+  check_told_apart(spelled_with(name, first), spelled_with(name, second), is_first_listed)
+}
+
+test "no one stray character makes another name" with scenarios, test_tabs {
+  set_time_limit(2m)
+  check_told_apart("Ali Khan", spelled_with("Ali Khan", [(2, each(Stray.all))]), false)
+}
+
+test "a namesake who isn't offered still counts" with scenarios, test_tabs {
+  check_told_apart("Ali", "Ali", true)
 }
