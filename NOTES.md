@@ -83,7 +83,7 @@ A complaint is an interview with no or partly to either question. It's *taken ba
 - Searching or filtering the list under Villages clears the ticks for a delivery.
 - Removing a village is stopped if its latest delivery has changed since it was shown.
 - A visit can't be asked for by a day that has passed. One that's late stays open, marked as overdue. Asking the same person again while it's open only moves its due date.
-- People may share a name. A village's page gives their addresses too, but the log and the findings don't.
+- People may share a name. A village's page gives their addresses too, but the log and the findings don't. Where a worker is chosen, someone has their address if anyone else on the team has their name, ignoring spaces and invisible characters.
 - A disabled worker's interviews stay, and still count.
 - A coordinator can enter interviews and be asked to visit, like anyone else.
 - A search of the log is refused if it's over 1,000 bytes. Every village can be ticked in its filter at once.

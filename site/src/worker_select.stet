@@ -5,9 +5,8 @@ pub view WorkerSelect(people: List<Person>) {
   <select name="worker_id" required>
     <option value="">"Choose someone"</option>
     for person in people {
-      is_shared = people.count(other => other.name == person.name) > 1
       <option value={person.id}>
-        {if is_shared { "{person.name} ({person.email})" } else { person.name }}
+        {if person.has_namesake { "{person.name} ({person.email})" } else { person.name }}
       </option>
     }
   </select>
