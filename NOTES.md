@@ -1,7 +1,7 @@
 # Notes
 
 ## Open questions about the spec
-- **Should a distributor with fewer than five interviews get their own gap?** It was asked for "each distributor who has interviews in the latest round", but SPEC.md reports a gap only with five interviews of each kind. That rule is kept, so their row says "Too few to compare", even where the village has a gap. The other choice is to relax SPEC.md, and one household could then make a distributor stand out by up to 100 points.
+There are none.
 
 ## Rules that must always hold
 
@@ -32,7 +32,7 @@ Each round is judged on its own interviews by these rules, and a village's findi
 - No finding or gap mixes interviews from different rounds, so a village is "Satisfied" only with five independent interviews dated on or after its latest delivery.
 - A village is never shown as satisfied on distributors' interviews alone.
 - A village is never "Satisfied" while at least two households, and at least half of those that spoke to distributors, didn't say yes to the same question.
-- A gap is reported only with five interviews of each kind, from that same village. A distributor's own gap takes five of their own.
+- A gap is reported only with five interviews of each kind, from that same village. A distributor's own gap takes five of their own and five independent.
 - A distributor's own gap comes from just their interviews and the independent ones, in that village's latest round. It has no part in a finding, a card or the spreadsheet.
 - Someone who handed out aid in a village never counts as independent there, in any round, even for the interviews that they did beforehand. It's enough that one of their interviews there says so, or that a coordinator has listed them. Neither can overrule the other.
 - No correction or deletion turns a distributor into an independent listener. Only a coordinator can, never for themselves, and only once none of that worker's interviews there says that they handed out aid.
@@ -54,6 +54,7 @@ A complaint is an interview with no or partly to either question. It's *taken ba
 - The next household starts with the same village and answer about handing out aid. Choosing another village asks that question again.
 - "Saved" stays in view on Record until anything is ticked or typed for the next household. A tap goes through it, and through any toast that's over an interview's form.
 - While an interview or a correction is being saved, its fields and the visits' Start buttons are disabled. If the save fails, the form is still as it was sent.
+- Start is the same as choosing that village, so it keeps the date and any answers that are ticked, even those of a household whose save has failed.
 - An interview is dated on the day in Pakistan that its form was begun, even if the phone has just woken, unless the worker types another. An earlier day that they've typed is kept for the next households, until the page is left or reloaded.
 - Whenever the date on Record is before today, it says so beside "Save interview", and can still be saved. The correction screen has no such warning.
 - A date before the year 2000 is refused as a slip.

@@ -34,6 +34,18 @@ The app can't tell if a distributor never says that they are one, and no coordin
 
 The questions' Roman Urdu is unchecked: no native speaker has read it. There's no Sindhi, Saraiki, Balochi or Pashto.
 
+## Other limits
+- More praise to distributors can settle "Accounts conflict", and leave a village satisfied on its independent interviews.
+- An earlier date on the interview form never expires, whether it was typed or the form was begun that day. A warning beside Save is all that marks it.
+- Renaming a village leaves no trace, so swapping two names swaps their findings.
+- A district's spelling can't be corrected in case alone while another village has it, and the dialog doesn't say so.
+- Village names that look the same but have different letters, such as an Urdu and an Arabic yeh, are two villages.
+- The form doesn't offer a village's exact name first, so "Johi" and Enter can choose "Goth Johi".
+- Under Villages, a ticked village loses its tick if a new finding takes it out of the filter, and so misses that delivery.
+- Disable, Withdraw and Call off don't ask first, and a second tap can land on the next person's button.
+- Percentages are rounded, so 39 of 49 is shown as 80%, though it's fewer than four in five.
+- On a phone, the bars of answers give up their scale to fit their labels. The counts are right.
+
 ## What's proved
 `stet prove` shows that these rules hold for every input. The proofs stop at the server's reply, so nothing about the page is proved. They take Stet's own storage and sign-in on trust, and say nothing of a call that ends in a panic. "Today" is the day in Pakistan. The next section has the parts that are only tested.
 
@@ -101,6 +113,8 @@ The rules in src/state.stet, on what nobody can ever change, also cover code tha
 - **Saving:** that a valid correction or deletion, or a valid removal of a delivery, is accepted, and that a call which is sent twice is saved once.
 - **Removing a delivery:** working out beforehand which finding it would leave. That it leaves the one that the coordinator was shown is checked on every call.
 - **People and places:** accounts, invitations, giving each person the right role, and unique village names.
+- **The interview form and the correction screen:** that each is saved as it was shown, can't be changed during a save, and comes back whole after a reload or a link. So are the date at midnight and after a phone's sleep, its warning, and that no message takes a tap. Sleep and touch screens are imitated, and no real phone was tried.
+- **Namesakes:** that they're offered with their addresses.
 - **The page,** including how gaps are worded and which stand out. The tests read its figures back, and try lost replies, stale screens, races and crashes.
 
 Two larger tests compare the server with a separate calculation:
@@ -110,9 +124,9 @@ Two larger tests compare the server with a separate calculation:
 ## Finding your way
 src/state.stet has the saved data and its rules, and src/access.stet says who may read what. src/rounds.stet divides a village's time at its deliveries, src/counting.stet sorts interviews into the two kinds, and share/comparison.stet judges the totals. src/plainly.stet says what the saved rows mean, for the claims, and src/privacy.stet has the privacy proofs. Most other files in src/ export what the screens in site/src/ call.
 
-The page uses Stet's look, data table, combobox, dialogs, toasts, avatars and icons. The people, and a village's workers and needs, are plain lists and not data tables, since they're short and have nothing to sort by. A worker is chosen from the browser's own select for the same reason. A round is chosen from a data table and not with tabs, since each has figures and there may be many. Stet has no part for charts, so those are drawn here.
+The page uses Stet's look, data table, combobox, dialogs, toasts, avatars and icons. The people, and a village's workers and needs, are plain lists and not data tables, since they're short and have nothing to sort by. A worker is chosen from the browser's own select for the same reason. A round is chosen from a data table and not with tabs, since each has figures and there may be many. Record's "Saved" isn't a toast, since the page can't take one down when the next household is begun. Stet has no part for charts, so those are drawn here.
 
-Saving needs a connection. An unfinished interview stays on the worker's device until it's saved, but there's no queue of several.
+Saving needs a connection. An unfinished interview or correction stays on the worker's device until it's saved or dropped, but there's no queue of several.
 
 ## Putting it online
 Stet's pages are experimental, and `stet doc KNOWN.pages` lists their known bugs.
