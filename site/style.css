@@ -50,4 +50,4 @@ input[role=combobox] { width: 100% }
 @media (width < 48rem) { .toasts { --toasts-inset: auto 1rem 4.5rem auto } }
 
 /* A toast from the last screen may lie over an interview's answers or its Save, so a tap goes through it. */
-body:has(form.interview) :is(.toasts, .toasts *) { pointer-events: none }
+.toasts.over-interview, .toasts.over-interview * { pointer-events: none }

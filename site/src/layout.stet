@@ -26,6 +26,7 @@ pub view Doorway(children: view()) in Layout { <main class="flow narrow">childre
 // Goes around the screens that need an account.
 pub view Shell(children: view()) in Layout {
   live me = await Server.account.me()
+  live shows_interview = router.segments() is ["record"] | ["interviews", _]
 
   task live { await Server.follow_changes() }
 
@@ -58,7 +59,7 @@ pub view Shell(children: view()) in Layout {
     </main>
   </div>
   <dialog.ConfirmDialog/>
-  <toasts.ToastList/>
+  <toasts.ToastList class.over-interview={@shows_interview}/>
 }
 
 view NavLink(to: Str, icon: icons.Drawing, children: view()) {
