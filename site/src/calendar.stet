@@ -3,8 +3,8 @@ import ../../share/survey
 
 pub var today = survey.today(Clock.now())
 
-// A sleeping phone's timers stand still, so the clock is also read when the page is shown again, and
-// just before any click or entry that could begin a form.
+// A sleeping phone's timers stand still, so the clock is also read when the page is shown again,
+// and just before any click or entry that could begin a form.
 const signs_of_use: List<Str> = ["visibilitychange", "pointerdown", "keydown", "focusin"]
 
 task follow_the_date {

@@ -39,7 +39,10 @@ view CorrectionScreen(id: Text) at "/interviews/{id}" in Shell {
     )
     if not is_sure { return }
     await Server.interviews.delete(@decision.seen)
-    for unsaved in drafts.all.filter(it => it.path == "/interviews/{id}") { drafts.discard(unsaved) }
+    for unsaved in drafts.all.filter(it => it.path == "/interviews/{id}") {
+      drafts.discard(unsaved)
+    }
+
     toasts.show("The interview has been deleted.")
     router.replace("/interviews")
   }
@@ -57,7 +60,7 @@ view CorrectionScreen(id: Text) at "/interviews/{id}" in Shell {
     edits={edit @draft}
     key={id}
     on.submit={
-      // If there has been one, the form now marks what it changed, and stops this press.
+      // If another device has saved since, the form now marks what changed, and stops this press.
       @begun_from = @interview.details
       await next_draw()
       await Server.interviews.correct(id, form)
@@ -78,7 +81,15 @@ view CorrectionScreen(id: Text) at "/interviews/{id}" in Shell {
     <drafts.Autosave name="correction"/>
     <footer>
       <button class="primary">"Save correction"</button>
-      <button type="button" on.click={form.reset(); router.push("/interviews")}>"Cancel"</button>
+      <button
+        type="button"
+        on.click={
+          form.reset()
+          router.push("/interviews")
+        }
+      >
+        "Cancel"
+      </button>
       <button type="button" class="ghost danger" on.click={delete()}>"Delete"</button>
     </footer>
   </form>

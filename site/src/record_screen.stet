@@ -89,7 +89,12 @@ view RecordForm(villages: List<ListedVillage>, work: Fieldwork) {
         form.reset()
       }
     >
-      <InterviewFields draft={edit @draft} villages={villages} is_saving={@is_saving} on.redate={note_chosen_date()}>
+      <InterviewFields
+        draft={edit @draft}
+        villages={villages}
+        is_saving={@is_saving}
+        on.redate={note_chosen_date()}
+      >
         if (@place, @draft.asker.value()) is (some(known), some(said)) {
           <ChangeOfKind place={known} said={said}/>
         }
@@ -105,7 +110,7 @@ view RecordForm(villages: List<ListedVillage>, work: Fieldwork) {
       </footer>
     </form>
 
-    // A toast can't be taken down when the next household is begun, or a draft is brought back.
+    // This isn't a toast, since it has to go once the next household is begun or brought back.
     <div class="saved" role="status">
       if @has_just_saved and @draft.enough.value() is none {
         <p class="alert success">"Saved. Ready for the next household."</p>
