@@ -2,14 +2,13 @@ import server/access_test { Customer }
 import server/scenarios { anonymous }
 import server/two_worlds
 import ../share/survey { Answer }
-import ./account { coordinator }
-import ./deliveries { deliver }
-import ./distributors { unlist }
-import ./interviews { Details, answers, day, enter }
+import ./distributors
+import ./helpers {
+  add_village, answers, ask_to_visit, coordinator, day, deliver, enter, invited, unlist,
+}
+import ./interviews { Details }
 import ./main { play }
-import ./people { invited }
-import ./villages { add_village }
-import ./visits { ask_to_visit }
+import ./people
 
 // This fails if a field worker can see or change what's another's, or use what's only for
 // coordinators. It finds each export by itself.

@@ -5,25 +5,18 @@ import test_tabs { css, role }
 import server/scenarios { TestClient, kill, start, wait }
 import ../share/comparison { Finding }
 import ../share/survey { Answer, Asker }
-import ./account { coordinator }
-import ./deliveries { deliver, remove_delivery }
-import ./distributors { unlist }
-import ./findings { hear }
-import ./interviews { Details, answers, choose_answers, day, enter }
-import ./main { play }
-import ./people { invited }
-import ./villages { add_village }
-import ./village_report
+import ./distributors
 import ./fieldwork
-
-fn correct_to(worker: TestClient, id: Str, details: Details) {
-  seen = worker.send(Server.interviews.own(id))
-  _ = worker.send(Server.interviews.correct(id, Edit.of(seen.details, details)))
+import ./findings
+import ./helpers {
+  add_village, answers, coordinator, correct_to, day, delete_interview, deliver, enter, hear,
+  invited, remove_delivery, unlist,
 }
-
-fn delete_interview(worker: TestClient, id: Str) {
-  worker.send(Server.interviews.delete(Seen.of(worker.send(Server.interviews.own(id)))))
-}
+import ./interviews { Details, choose_answers }
+import ./main { play }
+import ./people
+import ./village_report
+import ./villages
 
 // Each village's total, in order of name.
 fn totals(nadia: TestClient) -> List<Int> {

@@ -2,21 +2,8 @@ import calls { Seen }
 import tasks
 import test_tabs { BrowserTab, css, in_row }
 import server/scenarios { TestClient, becomes_true, kill, start, wait }
-import ./account { coordinator }
-import ./findings { hear }
-import ./interviews { day }
+import ./helpers { add_village, coordinator, day, deliver, hear, invited, remove_delivery }
 import ./main { play }
-import ./people { invited }
-import ./villages { add_village }
-
-pub fn deliver(by: TestClient, village_ids: List<Text>, date: Str) {
-  by.send(Server.deliveries.record(village_ids, day(date)))
-}
-
-// `shown` is the finding that the village should then have.
-pub fn remove_delivery(by: TestClient, village_id: Str, date: Str, shown: Finding) {
-  by.send(Server.deliveries.remove(village_id, day(date), Seen.of(shown)))
-}
 
 // Each village's latest delivery, in order of name.
 fn latest(reader: TestClient) -> List<time.Date?> {

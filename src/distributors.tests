@@ -4,26 +4,15 @@ import test_tabs { css }
 import server/scenarios { TestClient, wait }
 import ../share/comparison { Finding }
 import ../share/survey { Asker }
-import ./account { coordinator }
-import ./findings { hear }
-import ./interview_log { rows_for }
-import ./interviews { Details, answers, enter }
-import ./main { play }
-import ./people { invited }
-import ./village_report
-import ./villages { add_village }
-import ./visits { ask_to_visit }
 import ./fieldwork
+import ./helpers {
+  add_village, answers, ask_to_visit, coordinator, enter, hear, invited, rows_for, unlist,
+}
+import ./interviews { Details }
+import ./main { play }
+import ./village_report
 
 fn kinds(reader: TestClient) -> List<Asker> { rows_for(reader).map(row => row.counts_as) }
-
-// Takes someone off the list, as from a page that's up to date.
-pub fn unlist(by: TestClient, village_id: Str, worker_id: Str) {
-  workers = copy coordinator().send(Server.village_report.get(village_id)).workers
-  shown = workers.first_where(it => it.id == worker_id)?.grounds
-    else Grounds { says_so: false, retracted_at: none, listed_at: none }
-  by.send(Server.distributors.remove(village_id, worker_id, Seen.of(shown)))
-}
 
 test "a worker can't overrule the coordinator's list" with scenarios {
   play(() => {

@@ -1,13 +1,9 @@
 import test_tabs { css }
 import server/scenarios { becomes_true }
-import ./account { coordinator }
 import ./distributors
-import ./findings { hear }
-import ./interviews { Details, answers, choose_answers, choose_village, day, enter }
+import ./helpers { add_village, answers, ask_to_visit, coordinator, day, enter, hear, invited }
+import ./interviews { Details, choose_answers, choose_village }
 import ./main { play }
-import ./people { invited }
-import ./villages { add_village }
-import ./visits { ask_to_visit }
 
 test "a worker is shown their own visits, and works through one" with scenarios, test_tabs {
   play(() => {

@@ -1,45 +1,8 @@
 import test_tabs { BrowserTab, css }
-import server/scenarios { TestClient, becomes_true }
-import ../share/survey { Answer, Asker }
-import ./account { coordinator }
-import ./distributors { unlist }
-import ./interviews { Details, answers, day, enter }
+import server/scenarios { becomes_true }
+import ./distributors
+import ./helpers { add_village, coordinator, hear, invited, style_of, surveyed, unlist }
 import ./main { play }
-import ./people { invited }
-import ./villages { add_village }
-
-// Enters a household for each word, whose two letters are its answers. "yn" is enough, but not
-// fair.
-pub fn hear(
-  worker: TestClient,
-  village_id: Str,
-  asker: Asker,
-  households: Str,
-  on: Str = "2027-03-01",
-) {
-  for word in households.split(' ') {
-    said = answers(village_id, asker, answer(word[0]), answer(word[1]))
-    _ = enter(worker, Details { ..said, date: day(on) })
-  }
-}
-
-table answer(letter: u8) -> Answer {
-  'y'  => :yes
-  'p'  => :partly
-  else => :no
-}
-
-// Returns the coordinator, after Asif has handed out aid and Bina has listened in these villages.
-pub fn surveyed(plan: [(Str, Str, Str)]) -> TestClient {
-  (nadia, (asif, _), (bina, _)) = (coordinator(), invited("Asif"), invited("Bina"))
-  for (name, to_asif, to_bina) in plan {
-    village = add_village(nadia, name, if name.starts_with("Goth") { "Dadu" } else { "Qambar" })
-    if not to_asif.is_empty() { hear(asif, village, :distributor, to_asif) }
-    if not to_bina.is_empty() { hear(bina, village, :independent, to_bina) }
-  }
-
-  nadia
-}
 
 fn names_under(tab: BrowserTab, finding: Str) -> List<Text> { tab.texts(css("#{finding} h3")) }
 
@@ -82,10 +45,6 @@ test "the chart draws each kind's share of yes, and the gap between them"
     expect style_of(tab, ".gap-line:first-child .point.independent") == "left:40%"
     expect style_of(tab, ".gap-line:last-child .between") == "left:50%width:30%"
   })
-}
-
-pub fn style_of(tab: BrowserTab, selector: Str) -> Text {
-  (tab.attribute(css(selector), "style") else "").replace(" ", "").replace(";", "")
 }
 
 test "with four distributors' interviews, neither a gap nor their share is drawn"

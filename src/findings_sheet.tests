@@ -1,8 +1,6 @@
 import server/scenarios { anonymous }
-import ./account { coordinator }
-import ./findings { surveyed }
+import ./helpers { coordinator, invited, surveyed }
 import ./main { play }
-import ./people { invited }
 
 test "the spreadsheet has each village's figures, and no gap from too few" with scenarios {
   play(() => {

@@ -1,20 +1,8 @@
-import test_tabs { BrowserTab, css }
+import test_tabs
 import server/scenarios { TestClient }
-import ./account { coordinator }
-import ./interviews { Details, answers, day, enter }
+import ./helpers { add_village, answers, coordinator, day, enter, invited, rows_for, table_rows }
+import ./interviews { Details }
 import ./main { play }
-import ./people { invited }
-import ./villages { add_village }
-
-pub fn rows_for(reader: TestClient) -> List<LogRow> {
-  copy reader.send(Server.interview_log.page(Query {})).rows
-}
-
-// The text of each row of a table, with a bar between the cells that have any.
-pub fn table_rows(tab: BrowserTab) -> List<Text> {
-  rows = tab.texts(css("tbody td")).chunks(tab.count(css("thead th"))).list()
-  rows.map(cells => cells.filter(cell => not cell.is_empty()).join(" | "))
-}
 
 // Returns the coordinator and Asif, after he has entered two interviews and Bina one.
 fn three_interviews() -> (TestClient, TestClient) {

@@ -1,30 +1,10 @@
 import tasks
 import test_tabs { BrowserTab, css, role }
-import time
 import server/scenarios { TestClient, anonymous, kill, start, wait }
-import ./account { coordinator }
-import ./deliveries { deliver }
-import ./interview_log { rows_for, table_rows }
+import ./helpers {
+  add_village, answers, coordinator, day, deliver, enter, invited, rows_for, table_rows,
+}
 import ./main { play }
-import ./people { invited }
-import ./villages { add_village }
-
-pub fn day(text: Str) -> time.Date { time.Date.parse(text) else panic("that's not a date") }
-
-// An interview on the day that a scene starts.
-pub fn answers(
-  village_id: Str,
-  asker: Asker,
-  enough: Answer = :yes,
-  fair: Answer = :yes,
-) -> Details {
-  Details { village_id: Text(village_id), date: day("2027-03-01"), asker, enough, fair }
-}
-
-// Returns the new interview's id.
-pub fn enter(worker: TestClient, details: Details) -> Text {
-  worker.send(Server.interviews.add(details))
-}
 
 test "an interview needs a worker who is signed in, and a village from the list" with scenarios {
   play(() => {

@@ -1,11 +1,10 @@
 // Telling apart people whose names look the same, on a village's page.
 import test_tabs { BrowserTab, css }
 import server/scenarios { TestClient }
-import ./account { coordinator }
 import ./distributors
+import ./helpers { add_village, coordinator }
 import ./main { play }
 import ./people
-import ./villages { add_village }
 import ./visits
 
 // Returns their account's id.

@@ -1,30 +1,15 @@
 import test_tabs { open_tab }
-import server/scenarios { TestClient, anonymous, checkpoint }
-import ./account { coordinator, mailed_code, signed_in }
+import server/scenarios { anonymous, checkpoint }
 import ./distributors
-import ./interview_log { rows_for }
-import ./interviews { answers, enter }
+import ./helpers {
+  add_village, answers, ask_to_visit, coordinator, enter, id_of, invited, mailed_code, rows_for,
+  signed_in,
+}
 import ./main { play }
 import ./people
 import ./reset
-import ./roles { Role }
-import ./villages { add_village }
-import ./visits { ask_to_visit }
 import ./village_report
-
-// Returns someone whom the coordinator has invited, and their account's id.
-pub fn invited(name: Str, role: Role = :field_worker) -> (TestClient, Text) {
-  (nadia, since) = (coordinator(), checkpoint())
-  nadia.send(Server.people.invite(name, "{name.lower_ascii()}@example.com", role))
-  anonymous().send(Server.reset.set_password(mailed_code(name, since), "a-password"))
-  (signed_in(name), id_of(nadia, name))
-}
-
-fn id_of(staff: TestClient, name: Str) -> Text {
-  everyone = staff.send(Server.people.list())
-  copy (everyone.first_where(it => it.email == "{name.lower_ascii()}@example.com")
-    else panic("not listed")).id
-}
+import ./visits
 
 test "a coordinator invites another, demotes them, and disables them" with scenarios, test_tabs {
   play(() => {

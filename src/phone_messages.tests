@@ -2,7 +2,7 @@
 import test_tabs { BoundingBox, BrowserTab, css, open_blank_tab }
 import server/scenarios { wait }
 import ../share/survey { Answer }
-import ./account { sign_in_by_form }
+import ./helpers { sign_in_by_form }
 import ./interviews { choose_village }
 import ./main { play }
 import ./record_screen { bina_in_dadu, log_of, save_household, saved }

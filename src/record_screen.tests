@@ -3,14 +3,10 @@ import test_tabs { BrowserTab, css }
 import time
 import server/scenarios { TestClient, becomes_true, move_clock, wait }
 import ../share/survey { Answer }
-import ./account { coordinator }
-import ./interview_log { rows_for }
+import ./findings
+import ./helpers { add_village, ask_to_visit, coordinator, invited, rows_for }
 import ./interviews { OnForm, choose_answers, choose_village, on_form }
 import ./main { play }
-import ./people { invited }
-import ./villages { add_village }
-import ./visits { ask_to_visit }
-import ./findings
 
 pub const saved = "Saved. Ready for the next household."
 

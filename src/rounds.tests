@@ -1,24 +1,15 @@
 import test_tabs { BrowserTab, css }
 import extra/data_table
 import server/scenarios { TestClient }
-import ./account { coordinator }
-import ./deliveries { deliver }
-import ./findings { hear }
-import ./interview_log { table_rows }
-import ./interviews { Details, answers, day, enter }
-import ./main { play }
-import ./people { invited }
-import ./villages { add_village }
-import ./visits { ask_to_visit }
-import ./village_report
-
-pub const five_yeses = "yy yy yy yy yy"
-pub const five_noes = "nn nn nn nn nn"
-
-// The first village's row in the spreadsheet.
-pub fn sheet_row(nadia: TestClient) -> Text {
-  copy nadia.get("/findings.csv").body.replace(`"`, "").lines()[1]
+import ./findings
+import ./helpers {
+  add_village, answers, ask_to_visit, coordinator, day, deliver, enter, five_noes, five_yeses, hear,
+  invited, sheet_row, table_rows,
 }
+import ./interview_log
+import ./interviews { Details }
+import ./main { play }
+import ./village_report
 
 test "September's praise doesn't keep a village satisfied after December's delivery"
     with scenarios, test_tabs {

@@ -6,14 +6,12 @@ import extra/data_table { Query }
 import server/scenarios { TestClient, kill, start, wait }
 import ../share/comparison { Finding, Gap }
 import ../share/survey { Answer, Asker, Question }
-import ./account { coordinator }
-import ./deliveries { remove_delivery }
-import ./distributors { unlist }
-import ./interviews { Details, answers, day, enter }
+import ./helpers {
+  add_village, answers, coordinator, day, deliver, enter, invited, remove_delivery, unlist,
+}
+import ./interviews { Details }
 import ./main { play }
-import ./people { invited }
 import ./village_report { OwnGap, VillageReport }
-import ./villages { add_village }
 
 type Person = asif | bina | nadia  // Nadia is the coordinator.
 type Place = goth | miro

@@ -3,7 +3,7 @@ import calls { Edit }
 import test_tabs { BrowserTab, css }
 import server/scenarios { TestClient, wait }
 import ../share/survey { Answer, Asker, Need }
-import ./interview_log { rows_for }
+import ./helpers { rows_for }
 import ./interviews { Details, OnForm, choose_village, on_form }
 import ./main { play }
 import ./record_screen { bina_in_dadu, log_of, save_household }

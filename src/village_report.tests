@@ -1,15 +1,14 @@
 import calls
 import test_tabs { BrowserTab, css, in_row }
 import server/scenarios { becomes_true }
-import ./account { UserName, coordinator }
-import ./deliveries { deliver }
-import ./findings { hear, style_of }
-import ./interviews { Details, answers, day, enter }
+import ./account { UserName }
+import ./helpers {
+  add_village, answers, ask_to_visit, coordinator, day, deliver, enter, five_noes, five_yeses, hear,
+  invited, sheet_row, style_of,
+}
+import ./interviews { Details }
 import ./main { play }
-import ./people { invited }
-import ./rounds { five_noes, five_yeses, sheet_row }
-import ./villages { add_village }
-import ./visits { ask_to_visit }
+import ./visits
 
 test "a village's page counts each answer, and draws no bar for too few" with scenarios, test_tabs {
   play(() => {

@@ -1,21 +1,13 @@
 import tasks
 import test_tabs { css, role }
-import server/scenarios { TestClient }
-import ./account { coordinator }
-import ./deliveries { deliver }
+import server/scenarios
 import ./distributors
-import ./findings { hear }
-import ./interview_log { table_rows }
-import ./interviews { answers }
-import ./main { play }
-import ./people { invited }
-import ./visits { ask_to_visit }
 import ./fieldwork
-
-// Returns the new village's id.
-pub fn add_village(by: TestClient, name: Str, district: Str = "Dadu") -> Text {
-  by.send(Server.villages.add(VillageDetails { name, district }))
+import ./helpers {
+  add_village, answers, ask_to_visit, coordinator, deliver, hear, invited, table_rows,
 }
+import ./interviews
+import ./main { play }
 
 fn already_listed(name: Str) -> Text {
   "{name} is already listed in Dadu. If this is another village, add its union council to the name."

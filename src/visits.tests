@@ -1,19 +1,16 @@
 import tasks
 import test_tabs { css }
 import server/scenarios { TestClient, wait }
-import ./account { coordinator }
-import ./deliveries { deliver, remove_delivery }
-import ./findings { hear }
-import ./interviews { Details, answers, day, enter }
-import ./main { play }
-import ./people { invited }
-import ./villages { add_village }
 import ./distributors
 import ./fieldwork
-
-pub fn ask_to_visit(by: TestClient, village_id: Str, worker_id: Str, due: Str = "2027-03-05") {
-  by.send(Server.visits.ask(village_id, worker_id, day(due)))
+import ./findings
+import ./helpers {
+  add_village, answers, ask_to_visit, coordinator, day, deliver, enter, hear, invited,
+  remove_delivery,
 }
+import ./interviews { Details }
+import ./main { play }
+import ./people
 
 fn progress(nadia: TestClient) -> List<Int> { nadia.send(Server.visits.all()).map(it => it.heard) }
 
