@@ -6,7 +6,7 @@ import ./distributors
 import ./helpers {
   add_village, answers, ask_to_visit, coordinator, day, deliver, enter, invited, unlist,
 }
-import ./interviews { Details }
+import ./interviews
 import ./main { play }
 import ./people
 
@@ -60,14 +60,14 @@ test "a field worker can't tell what another has entered, or whether they have" 
 
 test "a field worker can't tell what another has entered in any round" with scenarios {
   set_time_limit(5m)
-  date = day(each("2026-09-30", "2026-11-30", "2026-12-01"))
+  date = each("2026-09-30", "2026-11-30", "2026-12-01")
   two_worlds.run(play, worlds => {
     (nadia, (asif, _), (bina, bina_id)) = (coordinator(), invited("Asif"), invited("Bina"))
     warah = add_village(nadia, "Warah")
     for delivered in ["2026-12-01", "2026-10-01"] { deliver(nadia, [warah], delivered) }
     ask_to_visit(nadia, warah, bina_id)
     _ = enter(bina, answers(warah, :independent))
-    complaint = Details { ..answers(warah, :independent, :no, :no), date }
+    complaint = answers(warah, :independent, :no, :no, on: date)
     _ = worlds.secretly(
       owner: asif,
       outsiders: [bina],

@@ -4,19 +4,18 @@ import tasks
 import test_tabs { css, role }
 import server/scenarios { TestClient, kill, start, wait }
 import ../share/comparison { Finding }
-import ../share/survey { Answer, Asker }
+import ../share/survey { Asker }
 import ./distributors
 import ./fieldwork
 import ./findings
 import ./helpers {
-  add_village, answers, coordinator, correct_to, day, delete_interview, deliver, enter, hear,
-  invited, remove_delivery, unlist,
+  add_village, answers, coordinator, correct_to, day, delete_interview, deliver, enter, five_yeses,
+  hear, invited, remove_delivery, remove_village, unlist,
 }
 import ./interviews { Details, choose_answers }
 import ./main { play }
 import ./people
 import ./village_report
-import ./villages
 
 // Each village's total, in order of name.
 fn totals(nadia: TestClient) -> List<Int> {
@@ -29,17 +28,12 @@ fn standing(nadia: TestClient) -> (Int, Finding) {
   (found.taken_back, found.comparison.finding)
 }
 
-// A listener's interview with this answer to both questions.
-fn dated(date: Str, village_id: Str, answer: Answer) -> Details {
-  Details { ..answers(village_id, :independent, answer, answer), date: day(date) }
-}
-
 test "a coordinator sees that a village was satisfied by taking its complaints back"
     with scenarios, test_tabs {
   play(() => {
     (nadia, (asif, asif_id)) = (coordinator(), invited("Asif"))
     (warah, _) = (add_village(nadia, "Warah"), add_village(nadia, "Miro"))
-    hear(asif, warah, :independent, "yy yy yy yy yy")
+    hear(asif, warah, :independent, five_yeses)
     ids = List.filled_by(3, _ => enter(asif, answers(warah, :independent, :no, :no)))
     for id in ids[..2] { delete_interview(asif, id) }
     correct_to(asif, ids[2], answers(warah, :independent))
@@ -77,7 +71,11 @@ test "only taking a complaint back is counted, and once for each correction" wit
     (id, other_id) = (enter(bina, answers(mehar, asker)), enter(bina, answers(mehar, asker)))
     complaint = answers(mehar, asker, :no, :no)
     correct_to(bina, id, complaint)
-    correct_to(bina, id, Details { ..complaint, date: day("2027-02-20"), needs: [:cash] })
+    correct_to(bina, id, Details {
+      ..answers(mehar, asker, :no, :no, on: "2027-02-20"),
+      needs: [:cash],
+    })
+
     correct_to(bina, id, Details { ..complaint, enough: :partly })
     delete_interview(bina, other_id)
     expect totals(nadia) == [0, 0]
@@ -102,20 +100,21 @@ test "a complaint that's dated into another round, earlier or later, is taken ba
     (nadia, (bina, _)) = (coordinator(), invited("Bina"))
     kakar = add_village(nadia, "Kakar")
     deliver(nadia, [kakar], "2026-12-01")
-    (yes, no) = (dated("2026-12-05", kakar, :yes), dated("2026-12-05", kakar, :no))
+    yes = answers(kakar, :independent, on: "2026-12-05")
+    no = answers(kakar, :independent, :no, :no, on: "2026-12-05")
     yeses = List.filled_by(5, _ => enter(bina, yes))
     noes = List.filled_by(2, _ => enter(bina, no))
     expect standing(nadia) == (0, :unsatisfied)
 
-    correct_to(bina, noes[0], dated("2026-12-01", kakar, :no))
+    correct_to(bina, noes[0], answers(kakar, :independent, :no, :no, on: "2026-12-01"))
     expect standing(nadia) == (0, :unsatisfied)
-    correct_to(bina, noes[0], dated("2026-11-30", kakar, :no))
+    correct_to(bina, noes[0], answers(kakar, :independent, :no, :no, on: "2026-11-30"))
     expect standing(nadia) == (1, :satisfied)
     correct_to(bina, noes[0], no)
     expect standing(nadia) == (2, :unsatisfied)
-    correct_to(bina, yeses[0], dated("2026-11-30", kakar, :yes))
+    correct_to(bina, yeses[0], answers(kakar, :independent, on: "2026-11-30"))
     expect standing(nadia) == (2, :unsatisfied)
-    correct_to(bina, noes[1], dated("2026-11-30", kakar, :yes))
+    correct_to(bina, noes[1], answers(kakar, :independent, on: "2026-11-30"))
     expect standing(nadia) == (3, :satisfied)
     expect nadia.send(Server.findings.all())[0].comparison.independent.interviews == 5
 
@@ -130,13 +129,13 @@ test "a new date is judged by that village's deliveries, as they're recorded at 
     (nadia, (bina, _)) = (coordinator(), invited("Bina"))
     (kakar, mehar) = (add_village(nadia, "Kakar"), add_village(nadia, "Mehar"))
     deliver(nadia, [mehar], "2026-10-01")
-    id = enter(bina, dated("2026-10-01", kakar, :partly))
-    correct_to(bina, id, dated("2026-09-30", kakar, :partly))
+    id = enter(bina, answers(kakar, :independent, :partly, :partly, on: "2026-10-01"))
+    correct_to(bina, id, answers(kakar, :independent, :partly, :partly, on: "2026-09-30"))
     for date in ["2026-10-01", "2026-12-01"] { deliver(nadia, [kakar], date) }
     expect totals(nadia) == [0, 0]
 
     // Neither of these rounds is the latest.
-    correct_to(bina, id, dated("2026-10-01", kakar, :partly))
+    correct_to(bina, id, answers(kakar, :independent, :partly, :partly, on: "2026-10-01"))
     expect totals(nadia) == [1, 0]
   })
 }
@@ -146,7 +145,7 @@ test "a correction that's refused adds nothing" with scenarios {
     (nadia, (asif, _)) = (coordinator(), invited("Asif"))
     warah = add_village(nadia, "Warah")
     id = enter(asif, answers(warah, :independent, :no, :no))
-    tomorrow = Details { ..answers(warah, :independent), date: day("2027-03-02") }
+    tomorrow = answers(warah, :independent, on: "2027-03-02")
     expect correct_to(asif, id, tomorrow) fails e and e.message == "That day hasn't come yet."
     expect totals(nadia) == [0]
   })
@@ -205,7 +204,7 @@ test "removing a village forgets its counts, and no other village's" with scenar
       delete_interview(asif, enter(asif, answers(add_village(nadia, name), :independent, :no)))
     }
 
-    nadia.send(Server.villages.remove(Seen.of(nadia.send(Server.villages.list())[0])))
+    remove_village(nadia, "Kakar")
     _ = add_village(nadia, "Kakar")
     expect totals(nadia) == [0, 1]
   })
@@ -218,8 +217,7 @@ test "it takes another coordinator to remove a village where one took back a com
     gaji = add_village(nadia, "Gaji")
     deliver(nadia, [gaji], "2026-12-01")
     delete_interview(nadia, enter(nadia, answers(gaji, :independent, :no, :no)))
-    seen = Seen.of(nadia.send(Server.villages.list())[0])
-    expect nadia.send(Server.villages.remove(seen)) fails e
+    expect remove_village(nadia, "Gaji") fails e
       and e.message
         == "You took back a complaint in Gaji, so you can't remove it. Another coordinator can."
     hers = nadia.open_tab("/villages/{gaji}")

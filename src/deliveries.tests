@@ -2,7 +2,10 @@ import calls { Seen }
 import tasks
 import test_tabs { BrowserTab, css, in_row }
 import server/scenarios { TestClient, becomes_true, kill, start, wait }
-import ./helpers { add_village, coordinator, day, deliver, hear, invited, remove_delivery }
+import ./helpers {
+  add_village, coordinator, day, deliver, five_yeses, hear, invited, remove_delivery,
+  remove_village, village_named,
+}
 import ./main { play }
 
 // Each village's latest delivery, in order of name.
@@ -35,7 +38,7 @@ test "a delivery is recorded for all of the chosen villages, or for none" with s
       ["Dera", "Gaji", "Johi", "Mehar"].map(it => add_village(nadia, it)) else never
     first = day("2026-12-01")
     deliver(nadia, [mehar], "2026-12-01")
-    nadia.send(Server.villages.remove(Seen.of(nadia.send(Server.villages.list())[1])))
+    remove_village(nadia, "Gaji")
     expect deliver(nadia, [mehar, dera, gaji], "2026-12-01") fails e
       and e.message == "A village that you chose has been removed, so nothing was recorded."
     expect latest(nadia) == [none, none, first]
@@ -71,7 +74,7 @@ test "if a village is removed just as a delivery is recorded, exactly one of the
     simulate(only: [], () => {
       nadia = coordinator()
       ids = ["Dera", "Gaji"].map(name => add_village(nadia, name))
-      seen = Seen.of(nadia.send(Server.villages.list())[1])
+      seen = Seen.of(village_named(nadia, "Gaji"))
       statuses = tasks.map_index(2, i => if i == 0 {
         nadia.post_call(Server.villages.remove(seen)).status()
       } else {
@@ -136,7 +139,7 @@ test "a delivery goes to the ticked villages, unless one has just been removed"
     tab.click("Record a delivery")
     expect tab.is_visible("To Dera, Dadu; Gaji, Dadu; Mehar, Dadu")
 
-    nadia.send(Server.villages.remove(Seen.of(nadia.send(Server.villages.list())[1])))
+    remove_village(nadia, "Gaji")
     expect becomes_true(15s, () => tab.count(css("tbody tr")) == 3)
     record_on(tab, "2026-12-01")
     expect tab.is_visible("A village that you chose has been removed, so nothing was recorded.")
@@ -184,7 +187,7 @@ test "removing the latest delivery joins just two rounds, and another leaves the
     nadia = coordinator()
     warah = add_village(nadia, "Warah")
     for delivered in ["2026-10-01", "2026-12-01"] { deliver(nadia, [warah], delivered) }
-    hear(nadia, warah, :independent, "yy yy yy yy yy", on: "2026-09-30")
+    hear(nadia, warah, :independent, five_yeses, on: "2026-09-30")
     hear(nadia, warah, :independent, "nn nn yy yy", on: "2026-10-01")
     hear(nadia, warah, :independent, "yy", on: "2026-12-01")
     tab = nadia.open_tab("/villages/{warah}")

@@ -1,4 +1,4 @@
-import calls { Edit, Seen }
+import calls { Seen }
 import tasks
 import test_tabs { css }
 import server/scenarios { TestClient, wait }
@@ -6,7 +6,8 @@ import ../share/comparison { Finding }
 import ../share/survey { Asker }
 import ./fieldwork
 import ./helpers {
-  add_village, answers, ask_to_visit, coordinator, enter, hear, invited, rows_for, unlist,
+  add_village, answers, ask_to_visit, coordinator, correct_to, delete_interview, enter, five_yeses,
+  hear, invited, remove_village, rows_for, unlist,
 }
 import ./interviews { Details }
 import ./main { play }
@@ -59,14 +60,12 @@ type TakingBack = delete | deny | move
 
 // `id` is an interview of theirs that says that they handed out aid.
 fn take_back(worker: TestClient, id: Str, way: TakingBack, other_village_id: Str) {
-  seen = worker.send(Server.interviews.own(id))
-  corrected = match way {
-    :delete => return worker.send(Server.interviews.delete(Seen.of(seen)))
-    :deny => Details { ..seen.details, asker: :independent }
-    :move => Details { ..seen.details, village_id: Text(other_village_id) }
+  saved = worker.send(Server.interviews.own(id)).details
+  match way {
+    :delete => delete_interview(worker, id)
+    :deny => correct_to(worker, id, Details { ..saved, asker: :independent })
+    :move => correct_to(worker, id, Details { ..saved, village_id: Text(other_village_id) })
   }
-
-  _ = worker.send(Server.interviews.correct(id, Edit.of(seen.details, corrected)))
 }
 
 test "a distributor can't make a village satisfied by deleting or correcting what they said"
@@ -75,7 +74,7 @@ test "a distributor can't make a village satisfied by deleting or correcting wha
     (nadia, (asif, asif_id)) = (coordinator(), invited("Asif"))
     (goth, miro) = (add_village(nadia, "Goth Sono"), add_village(nadia, "Miro Khan"))
     id = enter(asif, answers(goth, :distributor))
-    hear(asif, goth, :independent, "yy yy yy yy yy")
+    hear(asif, goth, :independent, five_yeses)
     take_back(asif, id, each(TakingBack.all), miro)
     expect finding(nadia, goth) is :visit_needed
     expect kinds(asif).all(kind => kind is :distributor)
@@ -127,8 +126,8 @@ test "a village whose only interview was taken back can still be removed" with s
   play(() => {
     (nadia, (asif, _)) = (coordinator(), invited("Asif"))
     goth = add_village(nadia, "Goth Sono")
-    take_back(asif, enter(asif, answers(goth, :distributor)), :delete, "")
-    nadia.send(Server.villages.remove(Seen.of(nadia.send(Server.villages.list())[0])))
+    delete_interview(asif, enter(asif, answers(goth, :distributor)))
+    remove_village(nadia, "Goth Sono")
     expect asif.send(Server.fieldwork.mine()).places.is_empty()
   })
 }
@@ -160,9 +159,9 @@ test "a worker can't pass a coordinator's listing off as a slip of their own"
   play(() => {
     (nadia, (asif, asif_id)) = (coordinator(), invited("Asif"))
     goth = add_village(nadia, "Goth Sono")
-    hear(asif, goth, :independent, "yy yy yy yy yy")
+    hear(asif, goth, :independent, five_yeses)
     nadia.send(Server.distributors.add(goth, asif_id))
-    take_back(asif, enter(asif, answers(goth, :distributor)), :delete, "")
+    delete_interview(asif, enter(asif, answers(goth, :distributor)))
 
     tab = invited("Omar", :coordinator).0.open_tab("/villages/{goth}")
     expect tab.has_text(css(".workers small"), "listed by a coordinator")
@@ -178,7 +177,7 @@ test "a village's page gives every reason that someone counts as a distributor, 
     hear(asif, goth, :independent, "yy")
     if is_listed { nadia.send(Server.distributors.add(goth, asif_id)) }
     if has_retracted {
-      take_back(asif, enter(asif, answers(goth, :distributor)), :delete, "")
+      delete_interview(asif, enter(asif, answers(goth, :distributor)))
     }
 
     if says_so { hear(asif, goth, :distributor, "yy") }
@@ -198,11 +197,11 @@ test "taking someone off the list doesn't wipe what they've said since it was sh
   play(() => {
     (nadia, (asif, asif_id)) = (coordinator(), invited("Asif"))
     goth = add_village(nadia, "Goth Sono")
-    hear(asif, goth, :independent, "yy yy yy yy yy")
+    hear(asif, goth, :independent, five_yeses)
     nadia.send(Server.distributors.add(goth, asif_id))
     tab = nadia.open_tab("/villages/{goth}")
     tab.click("Take Asif off the list")
-    take_back(asif, enter(asif, answers(goth, :distributor)), :delete, "")
+    delete_interview(asif, enter(asif, answers(goth, :distributor)))
     tab.click("Count as independent")
     expect finding(nadia, goth) == :visit_needed
   })
@@ -213,7 +212,7 @@ type News = listed | retracted | said_so
 fn bring(news: News, asif: TestClient, asif_id: Str, goth: Str) {
   match news {
     :listed => coordinator().send(Server.distributors.add(goth, asif_id))
-    :retracted => take_back(asif, enter(asif, answers(goth, :distributor)), :delete, "")
+    :retracted => delete_interview(asif, enter(asif, answers(goth, :distributor)))
     :said_so => hear(asif, goth, :distributor, "yy")
   }
 }
@@ -255,7 +254,7 @@ test "a coordinator who handed out aid can't vouch for the village by clearing t
   play(() => {
     (nadia, (omar, omar_id)) = (coordinator(), invited("Omar", :coordinator))
     goth = add_village(nadia, "Goth Sono")
-    hear(omar, goth, :independent, "yy yy yy yy yy")
+    hear(omar, goth, :independent, five_yeses)
     bring(each(News.listed, :retracted), omar, omar_id, goth)
     expect unlist(omar, goth, omar_id) fails e and e.kind is :forbidden
     expect finding(nadia, goth) == :visit_needed

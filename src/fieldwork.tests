@@ -1,8 +1,8 @@
 import test_tabs { css }
 import server/scenarios { becomes_true }
 import ./distributors
-import ./helpers { add_village, answers, ask_to_visit, coordinator, day, enter, hear, invited }
-import ./interviews { Details, choose_answers, choose_village }
+import ./helpers { add_village, answers, ask_to_visit, coordinator, enter, hear, invited }
+import ./interviews { choose_answers, choose_village }
 import ./main { play }
 
 test "a worker is shown their own visits, and works through one" with scenarios, test_tabs {
@@ -35,7 +35,7 @@ test "the totals count only one's own interviews, even for a coordinator"
     (nadia, (asif, _)) = (coordinator(), invited("Asif"))
     goth = add_village(nadia, "Goth Sono")
     hear(asif, goth, :independent, "yy yy")
-    _ = enter(asif, Details { ..answers(goth, :independent), date: day("2027-02-28") })
+    _ = enter(asif, answers(goth, :independent, on: "2027-02-28"))
     hear(nadia, goth, :independent, "yy")
     expect asif.open_tab("/record").texts(css("dd")) == ["2", "3"]
     expect nadia.open_tab("/record").texts(css("dd")) == ["1", "1"]

@@ -1,7 +1,10 @@
 import test_tabs { BrowserTab, css }
 import server/scenarios { becomes_true }
 import ./distributors
-import ./helpers { add_village, coordinator, hear, invited, style_of, surveyed, unlist }
+import ./helpers {
+  add_village, coordinator, five_yeses, hear, invited, sheet_row, style_of, surveyed, unlist,
+  village_named,
+}
 import ./main { play }
 
 fn names_under(tab: BrowserTab, finding: Str) -> List<Text> { tab.texts(css("#{finding} h3")) }
@@ -9,12 +12,12 @@ fn names_under(tab: BrowserTab, finding: Str) -> List<Text> { tab.texts(css("#{f
 test "each village is under its finding, with the most pressing first" with scenarios, test_tabs {
   play(() => {
     tab = surveyed([
-      ("Goth Ali", "yy yy yy yy yy", "yy yy yy ny py"),
-      ("Goth Sono", "yy yy yy yy yy", "yn yn yp yp yy"),
+      ("Goth Ali", five_yeses, "yy yy yy ny py"),
+      ("Goth Sono", five_yeses, "yn yn yp yp yy"),
       ("Arija", "", ""),
       ("Miro Khan", "yy yy yy yy yy yy", "yy yy yy yy"),
       ("Warah", "yy", "nn nn yy yy yy"),
-      ("Dera", "nn nn nn yy yy", "yy yy yy yy yy"),
+      ("Dera", "nn nn nn yy yy", five_yeses),
       ("Goth Qasim", "", "yy yy yy yy pn"),
     ]).open_tab("/")
     expect tab.is_visible("51 interviews in 7 villages")
@@ -67,7 +70,7 @@ test "a praised village waits for its fifth independent interview, and then move
     )
     expect tab.is_visible("4 of 5 independent interviews") and tab.count(css(".missing")) == 1
 
-    hear(invited("Dua").0, nadia.send(Server.villages.list())[0].id, :independent, "yy")
+    hear(invited("Dua").0, village_named(nadia, "Goth Sono").id, :independent, "yy")
     expect becomes_true(15s, () => names_under(tab, "satisfied") == ["Goth Sono"])
   })
 }
@@ -90,13 +93,12 @@ test "complaints stay in sight when their listener is listed as a distributor"
     (nadia, (asif, _), (chandni, chandni_id)) = (coordinator(), invited("Asif"), invited("Chandni"))
     johi = add_village(nadia, "Johi")
     hear(chandni, johi, :independent, "nn nn nn nn")
-    hear(asif, johi, :independent, "yy yy yy yy yy")
+    hear(asif, johi, :independent, five_yeses)
     expect names_under(nadia.open_tab("/"), "unsatisfied") == ["Johi"]
 
     nadia.send(Server.distributors.add(johi, chandni_id))
     expect names_under(nadia.open_tab("/"), "conflicting") == ["Johi"]
-    expect nadia.get("/findings.csv").body.replace(`"`, "").lines()[1]
-      == "Johi,Dadu,Accounts conflict,4,5,,100,,,100,,"
+    expect sheet_row(nadia) == "Johi,Dadu,Accounts conflict,4,5,,100,,,100,,"
 
     unlist(nadia, johi, chandni_id)
     expect names_under(nadia.open_tab("/"), "unsatisfied") == ["Johi"]
@@ -106,10 +108,8 @@ test "complaints stay in sight when their listener is listed as a distributor"
 test "with no gap, the card and the page give the reason in counts, and never in points"
     with scenarios, test_tabs {
   play(() => {
-    tab = surveyed([
-      ("Johi", "nn nn nn nn", "yy yy yy yy yy"),
-      ("Kakar", "yp nn yy", "yy yy yy yy yy"),
-    ]).open_tab("/")
+    tab = surveyed([("Johi", "nn nn nn nn", five_yeses), ("Kakar", "yp nn yy", five_yeses)])
+      .open_tab("/")
     in_johi: List<Text> = [
       "Enough: 4 of 4 households didn't tell distributors yes.",
       "Fair: 4 of 4 households didn't tell distributors yes.",
@@ -132,8 +132,8 @@ test "points are only spoken of where there's a gap, and counts only where they'
     with scenarios, test_tabs {
   play(() => {
     tab = surveyed([
-      ("Dera", "nn nn nn yy yy", "yy yy yy yy yy"),
-      ("Johi", "ny ny", "yy yy yy yy yy"),
+      ("Dera", "nn nn nn yy yy", five_yeses),
+      ("Johi", "ny ny", five_yeses),
       ("Warah", "nn nn nn nn", "yy yy yy ny ny"),
     ]).open_tab("/")
     expect tab.texts(css("#conflicting hgroup p"))
@@ -146,14 +146,13 @@ test "points are only spoken of where there's a gap, and counts only where they'
 }
 
 test "it takes two households, and half of the distributors', on the same question" with scenarios {
-  praise = "yy yy yy yy yy"
   play(() => {
     found = surveyed([
-      ("A", "nn", praise),
-      ("B", "ny yn", praise),
-      ("C", "yp yn", praise),
-      ("D", "ny ny yy yy", praise),
-      ("E", "ny ny yy yy yy yy yy yy yy", praise),
+      ("A", "nn", five_yeses),
+      ("B", "ny yn", five_yeses),
+      ("C", "yp yn", five_yeses),
+      ("D", "ny ny yy yy", five_yeses),
+      ("E", "ny ny yy yy yy yy yy yy yy", five_yeses),
       ("F", "nn nn nn nn", "yy yy yy yy"),
       ("G", "nn nn nn nn", "yy yy yy ny ny"),
     ]).send(Server.findings.all())

@@ -1,17 +1,16 @@
 import server/scenarios { anonymous }
-import ./helpers { coordinator, invited, surveyed }
+import ./helpers { coordinator, five_yeses, invited, sheet_lines, surveyed }
 import ./main { play }
 
 test "the spreadsheet has each village's figures, and no gap from too few" with scenarios {
   play(() => {
     nadia = surveyed([
       ("Goth Sono", "yy yy yy yn yn pn", "yy ny py ny yp"),
-      ("Miro Khan", "yy yy yy yy yy", "nn nn nn nn"),
+      ("Miro Khan", five_yeses, "nn nn nn nn"),
       ("=Warah", "", ""),
     ])
 
-    // The writer may put any cell in quotes.
-    lines = nadia.get("/findings.csv").body.replace(`"`, "").lines()
+    lines = sheet_lines(nadia)
     expect lines[0]
       == "Village,District,Finding,Interviews by distributors,Independent interviews,"
         + "Enough: % yes to distributors,Enough: % yes to independent listeners,Enough: gap,"

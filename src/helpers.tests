@@ -19,8 +19,11 @@ import ./people
 import ./reset
 import ./roles { Role }
 import ./village_report
-import ./villages { VillageDetails }
+import ./villages { ListedVillage, VillageDetails }
 import ./visits
+
+// A scene starts just after 14:00 on this Monday in Pakistan.
+const first_day = "2027-03-01"
 
 pub fn day(text: Str) -> time.Date { time.Date.parse(text) else panic("that's not a date") }
 
@@ -30,33 +33,39 @@ pub fn day(text: Str) -> time.Date { time.Date.parse(text) else panic("that's no
 pub fn coordinator() -> TestClient { signed_in("nadia") }
 
 pub fn signed_in(name: Str) -> TestClient {
-  signing_in = Server.account.sign_in("{name.lower_ascii()}@example.com", "a-password")
+  signing_in = Server.account.sign_in(address_of(name), "a-password")
   as_user(name).with_login(anonymous().post_call(signing_in))
 }
 
 pub fn sign_in_by_form(tab: BrowserTab, name: Str, password: Str) {
-  tab.type("Email", "{name}@example.com")
+  tab.type("Email", address_of(name))
   tab.type("Password", password)
   tab.click("Sign in")
 }
 
-// Returns someone whom the coordinator has invited, and their account's id.
+// Returns someone who has accepted the coordinator's invitation, and their account's id.
 pub fn invited(name: Str, role: Role = :field_worker) -> (TestClient, Text) {
   (nadia, since) = (coordinator(), checkpoint())
-  nadia.send(Server.people.invite(name, "{name.lower_ascii()}@example.com", role))
+  id = invite(nadia, name, address_of(name), role)
   anonymous().send(Server.reset.set_password(mailed_code(name, since), "a-password"))
-  (signed_in(name), id_of(nadia, name))
+  (signed_in(name), id)
 }
 
-pub fn id_of(staff: TestClient, name: Str) -> Text {
-  everyone = staff.send(Server.people.list())
-  copy (everyone.first_where(it => it.email == "{name.lower_ascii()}@example.com")
-    else panic("not listed")).id
+// Sends an invitation that nobody accepts, and returns the new account's id.
+pub fn invite(by: TestClient, name: Str, email: Str, role: Role = :field_worker) -> Text {
+  by.send(Server.people.invite(name, email, role))
+  id_of(by, email)
 }
+
+pub fn id_of(staff: TestClient, email: Str) -> Text {
+  staff.send(Server.people.list()).first_where(it => it.email == email)?.id else panic("not listed")
+}
+
+fn address_of(name: Str) -> Text { "{name.lower_ascii()}@example.com" }
 
 // Returns the code in the newest mail to them, which starts with a link that ends in it.
 pub fn mailed_code(name: Str, since: Checkpoint) -> Text {
-  to_them: Text = "MAIL {name.lower_ascii()}@example.com"
+  to_them: Text = "MAIL {address_of(name)}"
   expect becomes_true(20s, () => not since.outgoing_calls(to_them).is_empty())
   line = copy last_as_reply(since.outgoing_calls(to_them)).body.lines()[0]
   Text(line.cut('#').1 else line)
@@ -67,6 +76,16 @@ pub fn mailed_code(name: Str, since: Checkpoint) -> Text {
 // Returns the new village's id.
 pub fn add_village(by: TestClient, name: Str, district: Str = "Dadu") -> Text {
   by.send(Server.villages.add(VillageDetails { name, district }))
+}
+
+// The village as the list now has it.
+pub fn village_named(reader: TestClient, name: Str) -> ListedVillage {
+  copy (reader.send(Server.villages.list()).first_where(it => it.name == name)
+    else panic("not listed"))
+}
+
+pub fn remove_village(by: TestClient, name: Str) {
+  by.send(Server.villages.remove(Seen.of(village_named(by, name))))
 }
 
 pub fn deliver(by: TestClient, village_ids: List<Text>, date: Str) {
@@ -92,14 +111,15 @@ pub fn unlist(by: TestClient, village_id: Str, worker_id: Str) {
 
 // ## Interviews
 
-// An interview on the day that a scene starts.
+// An interview, by default on the day that a scene starts.
 pub fn answers(
   village_id: Str,
   asker: Asker,
   enough: Answer = :yes,
   fair: Answer = :yes,
+  on: Str = first_day,
 ) -> Details {
-  Details { village_id: Text(village_id), date: day("2027-03-01"), asker, enough, fair }
+  Details { village_id: Text(village_id), date: day(on), asker, enough, fair }
 }
 
 // Returns the new interview's id.
@@ -123,11 +143,10 @@ pub fn hear(
   village_id: Str,
   asker: Asker,
   households: Str,
-  on: Str = "2027-03-01",
+  on: Str = first_day,
 ) {
   for word in households.split(' ') {
-    said = answers(village_id, asker, answer(word[0]), answer(word[1]))
-    _ = enter(worker, Details { ..said, date: day(on) })
+    _ = enter(worker, answers(village_id, asker, answer(word[0]), answer(word[1]), on: on))
   }
 }
 
@@ -158,10 +177,13 @@ pub fn rows_for(reader: TestClient) -> List<LogRow> {
   copy reader.send(Server.interview_log.page(Query {})).rows
 }
 
-// The first village's row in the spreadsheet.
-pub fn sheet_row(nadia: TestClient) -> Text {
-  copy nadia.get("/findings.csv").body.replace(`"`, "").lines()[1]
+// The spreadsheet, without the quotes that its writer may put around any cell.
+pub fn sheet_lines(nadia: TestClient) -> List<Text> {
+  nadia.get("/findings.csv").body.replace(`"`, "").lines().map(it => Text(it))
 }
+
+// The first village's row in it.
+pub fn sheet_row(nadia: TestClient) -> Text { copy sheet_lines(nadia)[1] }
 
 // The text of each row of a table, with a bar between the cells that have any.
 pub fn table_rows(tab: BrowserTab) -> List<Text> {

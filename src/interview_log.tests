@@ -1,6 +1,6 @@
 import test_tabs
 import server/scenarios { TestClient }
-import ./helpers { add_village, answers, coordinator, day, enter, invited, rows_for, table_rows }
+import ./helpers { add_village, answers, coordinator, enter, invited, rows_for, table_rows }
 import ./interviews { Details }
 import ./main { play }
 
@@ -14,7 +14,7 @@ fn three_interviews() -> (TestClient, TestClient) {
     needs: [:cash, :food, :cash],
   })
 
-  _ = enter(asif, Details { ..answers(goth, :independent, :partly, :no), date: day("2027-02-20") })
+  _ = enter(asif, answers(goth, :independent, :partly, :no, on: "2027-02-20"))
   (nadia, asif)
 }
 

@@ -2,7 +2,7 @@ import tasks
 import test_tabs { BrowserTab, css, role }
 import server/scenarios { TestClient, anonymous, kill, start, wait }
 import ./helpers {
-  add_village, answers, coordinator, day, deliver, enter, invited, rows_for, table_rows,
+  add_village, answers, coordinator, correct_to, day, deliver, enter, invited, rows_for, table_rows,
 }
 import ./main { play }
 
@@ -23,7 +23,7 @@ test "an interview can't be dated after today, which begins at midnight in Pakis
     with scenarios {
   play(() => {
     ((asif, _), goth) = (invited("Asif"), add_village(coordinator(), "Goth Sono"))
-    on_tuesday = Details { ..answers(goth, :independent), date: day("2027-03-02") }
+    on_tuesday = answers(goth, :independent, on: "2027-03-02")
 
     // A scene starts just after 14:00 on Monday in Pakistan.
     wait(9h + 50m)
@@ -31,8 +31,8 @@ test "an interview can't be dated after today, which begins at midnight in Pakis
     wait(10m)
     _ = enter(asif, on_tuesday)
 
-    _ = enter(asif, Details { ..on_tuesday, date: day("2022-09-01") })
-    expect enter(asif, Details { ..on_tuesday, date: day("0027-03-01") }) fails e
+    _ = enter(asif, answers(goth, :independent, on: "2022-09-01"))
+    expect enter(asif, answers(goth, :independent, on: "0027-03-01")) fails e
       and e.message == "Check the year."
   })
 }
@@ -62,8 +62,7 @@ test "a screen that's out of date can't undo or delete a correction" with scenar
     ((asif, _), goth) = (invited("Asif"), add_village(coordinator(), "Goth Sono"))
     id = enter(asif, answers(goth, :independent))
     seen = asif.send(Server.interviews.own(id))
-    correct_to = Server.interviews.correct(id, Edit.of(seen.details, answers(goth, :distributor)))
-    _ = asif.send(correct_to)
+    correct_to(asif, id, answers(goth, :distributor))
 
     late = Server.interviews.correct(id, Edit.of(seen.details, answers(goth, :independent, :no)))
     expect asif.send(late) fails e and e.code == "changed_elsewhere"
@@ -76,9 +75,8 @@ test "a correction is checked as a new interview is" with scenarios {
   play(() => {
     ((asif, _), goth) = (invited("Asif"), add_village(coordinator(), "Goth Sono"))
     valid = answers(goth, :independent)
-    wrong = each(Details { ..valid, date: day("2027-03-02") }, answers("gone", :independent))
-    expect asif.send(Server.interviews.correct(enter(asif, valid), Edit.of(valid, wrong))) fails e
-      and e.kind is :invalid
+    wrong = each(answers(goth, :independent, on: "2027-03-02"), answers("gone", :independent))
+    expect correct_to(asif, enter(asif, valid), wrong) fails e and e.kind is :invalid
   })
 }
 

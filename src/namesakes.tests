@@ -1,18 +1,10 @@
 // Telling apart people whose names look the same, on a village's page.
 import test_tabs { BrowserTab, css }
-import server/scenarios { TestClient }
+import server/scenarios
 import ./distributors
-import ./helpers { add_village, coordinator }
+import ./helpers { add_village, coordinator, invite }
 import ./main { play }
-import ./people
 import ./visits
-
-// Returns their account's id.
-fn invite(nadia: TestClient, name: Str, email: Str) -> Text {
-  nadia.send(Server.people.invite(name, email, :field_worker))
-  copy (nadia.send(Server.people.list()).first_where(it => it.email == email)
-    else panic("not listed")).id
-}
 
 // Whom "Who should go?" offers, and then "Who else handed out aid here?".
 fn offered(tab: BrowserTab) -> List<List<Text>> {

@@ -2,8 +2,8 @@ import test_tabs { open_tab }
 import server/scenarios { anonymous, checkpoint }
 import ./distributors
 import ./helpers {
-  add_village, answers, ask_to_visit, coordinator, enter, id_of, invited, mailed_code, rows_for,
-  signed_in,
+  add_village, answers, ask_to_visit, coordinator, enter, id_of, invite, invited, mailed_code,
+  rows_for, signed_in,
 }
 import ./main { play }
 import ./people
@@ -42,7 +42,7 @@ test "a field worker can't invite anyone, or promote themselves" with scenarios 
 test "a coordinator can disable another, even the first, but not themselves" with scenarios {
   play(() => {
     ((ann, ann_id), first) = (invited("ann", :coordinator), coordinator())
-    ann.send(Server.people.set_disabled(id_of(ann, "nadia"), true))
+    ann.send(Server.people.set_disabled(id_of(ann, "nadia@example.com"), true))
     expect first.send(Server.people.list()) fails e and e.kind is :signed_out
     expect ann.send(Server.people.set_disabled(ann_id, true)) fails e and e.kind is :forbidden
   })
@@ -68,9 +68,9 @@ test "a withdrawn invitation leaves no visit or listing behind" with scenarios, 
   play(() => {
     nadia = coordinator()
     (goth, miro) = (add_village(nadia, "Goth Sono"), add_village(nadia, "Miro Khan"))
-    nadia.send(Server.people.invite("Dua", "dua@example.com", :field_worker))
-    ask_to_visit(nadia, goth, id_of(nadia, "Dua"))
-    nadia.send(Server.distributors.add(miro, id_of(nadia, "Dua")))
+    dua_id = invite(nadia, "Dua", "dua@example.com")
+    ask_to_visit(nadia, goth, dua_id)
+    nadia.send(Server.distributors.add(miro, dua_id))
 
     tab = nadia.open_tab("/people")
     tab.click("Withdraw the invitation to dua@example.com")

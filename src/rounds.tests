@@ -3,7 +3,7 @@ import extra/data_table
 import server/scenarios { TestClient }
 import ./findings
 import ./helpers {
-  add_village, answers, ask_to_visit, coordinator, day, deliver, enter, five_noes, five_yeses, hear,
+  add_village, answers, ask_to_visit, coordinator, deliver, enter, five_noes, five_yeses, hear,
   invited, sheet_row, table_rows,
 }
 import ./interview_log
@@ -70,8 +70,7 @@ fn warah_after_two_deliveries(nadia: TestClient) -> (TestClient, Text) {
   ((bina, _), warah) = (invited("Bina"), add_village(nadia, "Warah"))
   for date in ["2026-12-01", "2026-10-01"] { deliver(nadia, [warah], date) }
   complaint = Details {
-    ..answers(warah, :independent, :no, :no),
-    date: day("2026-11-30"),
+    ..answers(warah, :independent, :no, :no, on: "2026-11-30"),
     needs: [:water],
   }
 

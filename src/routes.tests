@@ -1,13 +1,13 @@
 // Plays generated steps on the real server and on plain lists, and compares what each person is
 // sent. The model is written from README.md and NOTES.md, and calls none of the server's code.
-import calls { Edit, Seen }
 import time
 import extra/data_table { Query }
 import server/scenarios { TestClient, kill, start, wait }
 import ../share/comparison { Finding, Gap }
 import ../share/survey { Answer, Asker, Question }
 import ./helpers {
-  add_village, answers, coordinator, day, deliver, enter, invited, remove_delivery, unlist,
+  add_village, answers, coordinator, correct_to, day, delete_interview, deliver, enter, invited,
+  remove_delivery, unlist,
 }
 import ./interviews { Details }
 import ./main { play }
@@ -140,8 +140,8 @@ type Team { clients: List<TestClient>, user_ids: List<Text>, village_ids: List<T
 fn date_of(days_on: Int) -> time.Date { day("2027-03-01").plus_days(days_on) else never }
 
 fn Team.details(self, said: Said, days_on: Int) -> Details {
-  undated = answers(@village_ids[Int(said.place)], said.asker, said.enough, said.fair)
-  Details { ..undated, date: date_of(days_on) }
+  village_id = @village_ids[Int(said.place)]
+  answers(village_id, said.asker, said.enough, said.fair, on: "{date_of(days_on)}")
 }
 
 fn Team.ids(self, person: Person, place: Place) -> (Text, Text) {
@@ -217,16 +217,13 @@ fn change_oldest(team: Team, edit model: Model, person: Person, corrected: Said?
   index = model.heard.find_where(it => it.person == person) else return
   Heard { id, said, day: dated, .. } = copy model.heard[index]
   client = team.clients[Int(person)]
-  seen = client.send(Server.interviews.own(id))
-  expect seen.details == team.details(said, dated)
+  expect client.send(Server.interviews.own(id)).details == team.details(said, dated)
   if corrected is some(new) {
-    _ = client.send(
-      Server.interviews.correct(id, Edit.of(seen.details, team.details(new, model.day_of(new))))
-    )
+    correct_to(client, id, team.details(new, model.day_of(new)))
     model.heard[index].said = new
     model.heard[index].day = model.day_of(new)
   } else {
-    client.send(Server.interviews.delete(Seen.of(seen)))
+    delete_interview(client, id)
     _ = model.heard.remove(index)
   }
 

@@ -1,9 +1,8 @@
 // What becomes of an interview or a correction that has been begun, and not yet saved.
-import calls { Edit }
 import test_tabs { BrowserTab, css }
 import server/scenarios { TestClient, wait }
 import ../share/survey { Answer, Asker, Need }
-import ./helpers { rows_for }
+import ./helpers { correct_to, rows_for }
 import ./interviews { Details, OnForm, choose_village, on_form }
 import ./main { play }
 import ./record_screen { bina_in_dadu, log_of, save_household }
@@ -185,8 +184,7 @@ test "a correction that's begun isn't changed by one from another device until S
     entered = on_form(tab)
 
     own = bina.send(Server.interviews.own(rows_for(bina)[0].id))
-    elsewhere = Edit.of(own.details, Details { ..own.details, fair: :partly })
-    _ = bina.send(Server.interviews.correct(own.id, elsewhere))
+    correct_to(bina, own.id, Details { ..own.details, fair: :partly })
     wait(20s)
     if is_begun {
       expect on_form(tab) == entered

@@ -3,8 +3,8 @@ import test_tabs { BrowserTab, css, in_row }
 import server/scenarios { becomes_true }
 import ./account { UserName }
 import ./helpers {
-  add_village, answers, ask_to_visit, coordinator, day, deliver, enter, five_noes, five_yeses, hear,
-  invited, sheet_row, style_of,
+  add_village, answers, ask_to_visit, coordinator, correct_to, deliver, enter, five_noes,
+  five_yeses, hear, invited, sheet_row, style_of,
 }
 import ./interviews { Details }
 import ./main { play }
@@ -37,13 +37,16 @@ test "needs and the last visit go by what independent listeners heard" with scen
   play(() => {
     (nadia, (asif, _), (bina, _)) = (coordinator(), invited("Asif"), invited("Bina"))
     goth = add_village(nadia, "Goth Sono")
-    listening = answers(goth, :independent)
     for _ in 0..3 {
       _ = enter(asif, Details { ..answers(goth, :distributor), needs: [:food] })
     }
 
-    _ = enter(bina, Details { ..listening, date: day("2027-02-20"), needs: [:food, :cash] })
-    _ = enter(bina, Details { ..listening, date: day("2027-02-11"), needs: [:cash] })
+    _ = enter(bina, Details {
+      ..answers(goth, :independent, on: "2027-02-20"),
+      needs: [:food, :cash],
+    })
+
+    _ = enter(bina, Details { ..answers(goth, :independent, on: "2027-02-11"), needs: [:cash] })
 
     tab = nadia.open_tab("/villages/{goth}")
     expect tab.texts(css(".needs li div")) == ["Cash", "Food"]
@@ -57,7 +60,7 @@ test "a village stops being satisfied when its listener is listed as a distribut
   play(() => {
     (nadia, (asif, _), (bina, _)) = (coordinator(), invited("Asif"), invited("Bina"))
     goth = add_village(nadia, "Goth Sono")
-    hear(bina, goth, :independent, "yy yy yy yy yy")
+    hear(bina, goth, :independent, five_yeses)
     hear(asif, goth, :independent, "yy")
     hear(asif, goth, :distributor, "yy")
     tab = nadia.open_tab("/villages/{goth}")
@@ -93,7 +96,7 @@ test "a coordinator can tell which of two Alis entered the interviews" with scen
     (nadia, _, (khoso, _)) = (coordinator(), invited("Ali"), invited("Khoso"))
     goth = add_village(nadia, "Goth Sono")
     _ = khoso.send(Server.account.rename(calls.Edit.of("Khoso", "Ali")))
-    hear(khoso, goth, :independent, "yy yy yy yy yy")
+    hear(khoso, goth, :independent, five_yeses)
     expect nadia.open_tab("/villages/{goth}").has_text(css(".workers li"), "khoso@example.com")
   })
 }
@@ -133,7 +136,7 @@ test "Johi's families are only polite to Asif, and a correction moves just his g
     (nadia, (asif, _), (bina, _)) = (coordinator(), invited("Asif"), invited("Bina"))
     (johi, (dawood, _)) = (add_village(nadia, "Johi"), invited("Dawood"))
     hear(bina, johi, :independent, "yy yy nn nn nn", on: "2026-12-02")
-    praise = Details { ..answers(johi, :distributor), date: day("2026-12-02") }
+    praise = answers(johi, :distributor, on: "2026-12-02")
     ids = List.filled_by(5, _ => enter(asif, praise))
     hear(dawood, johi, :distributor, "yy yy yy yy nn nn nn nn nn nn", on: "2026-12-02")
     tab = nadia.open_tab("/villages/{johi}")
@@ -146,11 +149,7 @@ test "Johi's families are only polite to Asif, and a correction moves just his g
     expect standing_out(tab) == ["Enough: 60 points rosier.", "Fair: 60 points rosier."]
     expect sheet_row(nadia) == "Johi,Dadu,Not satisfied,15,5,60,40,20,60,40,20,"
 
-    _ = asif.send(Server.interviews.correct(ids[0], calls.Edit.of(praise, Details {
-      ..praise,
-      enough: :no,
-    })))
-
+    correct_to(asif, ids[0], Details { ..praise, enough: :no })
     expect becomes_true(
       15s,
       () => own_gaps(tab)[0] == "Enough: 40 points rosier. Fair: 60 points rosier.",

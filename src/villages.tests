@@ -4,7 +4,8 @@ import server/scenarios
 import ./distributors
 import ./fieldwork
 import ./helpers {
-  add_village, answers, ask_to_visit, coordinator, deliver, hear, invited, table_rows,
+  add_village, answers, ask_to_visit, coordinator, deliver, five_noes, hear, invited, table_rows,
+  village_named,
 }
 import ./interviews
 import ./main { play }
@@ -30,9 +31,9 @@ test "a coordinator adds villages, which are listed by name" with scenarios, tes
     tab.click("Add village")
     expect tab.texts(css(".field-error")) == [already_listed("Goth Sono")]
 
-    miro = copy nadia.send(Server.villages.list())[1].id
+    miro = village_named(nadia, "Miro Khan").id
     hear(invited("Asif").0, miro, :distributor, "yy yy")
-    hear(nadia, miro, :independent, "nn nn nn nn nn")
+    hear(nadia, miro, :independent, five_noes)
     expect table_rows(nadia.open_tab("/villages")) == [
       "Goth Sono | Dadu | Independent visit needed | 0 | 0",
       "Miro Khan | Qambar | Not satisfied | 2 | 5",
@@ -99,7 +100,7 @@ test "a village that has had an interview since it was shown isn't removed" with
   play(() => {
     nadia = coordinator()
     goth = add_village(nadia, "Goth Sono")
-    seen = Seen.of(nadia.send(Server.villages.list())[0])
+    seen = Seen.of(village_named(nadia, "Goth Sono"))
     hear(invited("Asif").0, goth, :independent, "nn")
     expect nadia.send(Server.villages.remove(seen)) fails e
       and e.message == "Goth Sono has interviews now, so it stays on the list."
@@ -112,7 +113,7 @@ test "if a village is removed just as an interview comes, exactly one of them su
     simulate(only: [], () => {
       (nadia, (asif, _)) = (coordinator(), invited("Asif"))
       goth = add_village(nadia, "Goth Sono")
-      seen = Seen.of(nadia.send(Server.villages.list())[0])
+      seen = Seen.of(village_named(nadia, "Goth Sono"))
       statuses = tasks.map_index(2, i => if i == 0 {
         nadia.post_call(Server.villages.remove(seen)).status()
       } else {

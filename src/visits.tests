@@ -5,10 +5,10 @@ import ./distributors
 import ./fieldwork
 import ./findings
 import ./helpers {
-  add_village, answers, ask_to_visit, coordinator, day, deliver, enter, hear, invited,
-  remove_delivery,
+  add_village, answers, ask_to_visit, coordinator, correct_to, day, deliver, enter, five_yeses,
+  hear, invite, invited, remove_delivery,
 }
-import ./interviews { Details }
+import ./interviews
 import ./main { play }
 import ./people
 
@@ -118,7 +118,7 @@ test "a coordinator asks for a visit, sees it fall overdue, and calls it off"
 test "two workers with one name are told apart" with scenarios, test_tabs {
   play(() => {
     (nadia, _) = (coordinator(), invited("Ali"))
-    nadia.send(Server.people.invite("Ali", "ali.khoso@example.com", :field_worker))
+    _ = invite(nadia, "Ali", "ali.khoso@example.com")
     tab = nadia.open_tab("/villages/{add_village(nadia, "Goth Sono")}")
     expect tab.texts(css("#visits option"))[1..]
       == ["Ali (ali@example.com)", "Ali (ali.khoso@example.com)", "Coordinator"]
@@ -132,8 +132,7 @@ test "correcting an old interview doesn't count towards a new visit" with scenar
     id = enter(bina, answers(goth, :independent))
     wait(1h)
     ask_to_visit(nadia, goth, bina_id)
-    change = calls.Edit.of(answers(goth, :independent), answers(goth, :independent, :no))
-    _ = bina.send(Server.interviews.correct(id, change))
+    correct_to(bina, id, answers(goth, :independent, :no))
     expect progress(nadia) == [0]
   })
 }
@@ -169,10 +168,6 @@ test "a visit that's due in another year says which" with scenarios, test_tabs {
 
 // ## Old interviews from paper
 
-fn praise_on(date: Str, village_id: Str) -> Details {
-  Details { ..answers(village_id, :independent), date: day(date) }
-}
-
 test "only interviews from the day of the asking in Pakistan, or later, count towards a visit"
     with scenarios {
   play(() => {
@@ -181,20 +176,19 @@ test "only interviews from the day of the asking in Pakistan, or later, count to
     wait(8 * 24h + 11h)  // until 01:00 on 10 March in Pakistan, which is 9 March in UTC
     ask_to_visit(nadia, miro, bina_id, "2027-03-15")
     wait(48h)
-    ids = List.filled_by(5, _ => enter(bina, praise_on("2027-03-09", miro)))
+    ids = List.filled_by(5, _ => enter(bina, answers(miro, :independent, on: "2027-03-09")))
     expect nadia.send(Server.findings.all())[0].comparison.finding is :satisfied
     expect progress(nadia) == [0]
     expect bina.send(Server.fieldwork.mine()).visits.map(it => it.heard) == [0]
 
-    for _ in 0..4 { _ = enter(bina, praise_on("2027-03-10", miro)) }
+    hear(bina, miro, :independent, "yy yy yy yy", on: "2027-03-10")
     expect progress(nadia) == [4]
     ask_to_visit(nadia, miro, bina_id, "2027-03-20")
     expect progress(nadia) == [4] and nadia.send(Server.visits.all())[0].due == day("2027-03-20")
 
-    (too_early, in_time) = (praise_on("2027-03-09", miro), praise_on("2027-03-11", miro))
-    _ = bina.send(Server.interviews.correct(ids[0], calls.Edit.of(too_early, in_time)))
+    correct_to(bina, ids[0], answers(miro, :independent, on: "2027-03-11"))
     expect progress(nadia) == [] and bina.send(Server.fieldwork.mine()).visits.is_empty()
-    _ = bina.send(Server.interviews.correct(ids[0], calls.Edit.of(in_time, too_early)))
+    correct_to(bina, ids[0], answers(miro, :independent, on: "2027-03-09"))
     expect progress(nadia) == [4]
   })
 }
@@ -204,9 +198,9 @@ test "a visit that never happened stays in sight, whatever the village's finding
   play(() => {
     (nadia, (bina, bina_id)) = (coordinator(), invited("Bina"))
     (miro, warah) = (add_village(nadia, "Miro"), add_village(nadia, "Warah"))
-    hear(nadia, warah, :independent, "yy yy yy yy yy")
+    hear(nadia, warah, :independent, five_yeses)
     ask_to_visit(nadia, miro, bina_id)
-    from_paper = Details { ..praise_on("2022-09-01", miro), fair: each(:yes, :no) }
+    from_paper = answers(miro, :independent, fair: each(:yes, :no), on: "2022-09-01")
     for _ in 0..5 { _ = enter(bina, from_paper) }
     expect bina.open_tab("/").texts(css(".heard")) == ["0 of 5 households"]
 
@@ -229,7 +223,7 @@ test "a later delivery starts an unfinished visit again, and leaves a finished o
     wait(9 * 24h)  // until 10 March
     for id in [miro, dera] { ask_to_visit(nadia, id, bina_id, "2027-03-20") }
     hear(bina, miro, :independent, "yy yy yy", on: "2027-03-10")
-    hear(bina, dera, :independent, "yy yy yy yy yy", on: "2027-03-10")
+    hear(bina, dera, :independent, five_yeses, on: "2027-03-10")
     wait(5 * 24h)
     deliver(nadia, [miro, dera], "2027-03-12")
 
