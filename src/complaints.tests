@@ -8,11 +8,12 @@ import ../share/survey { Asker }
 import ./distributors
 import ./fieldwork
 import ./findings
+import ./form_helpers { choose_answers }
 import ./helpers {
   add_village, answers, coordinator, correct_to, day, delete_interview, deliver, enter, five_yeses,
   hear, invited, remove_delivery, remove_village, unlist,
 }
-import ./interviews { Details, choose_answers }
+import ./interviews { Details }
 import ./main { play }
 import ./people
 import ./village_report

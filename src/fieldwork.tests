@@ -1,8 +1,8 @@
 import test_tabs { css }
 import server/scenarios { becomes_true }
 import ./distributors
+import ./form_helpers { choose_answers, choose_village }
 import ./helpers { add_village, answers, ask_to_visit, coordinator, enter, hear, invited }
-import ./interviews { choose_answers, choose_village }
 import ./main { play }
 
 test "a worker is shown their own visits, and works through one" with scenarios, test_tabs {

@@ -1,6 +1,9 @@
 import tasks
-import test_tabs { BrowserTab, css, role }
-import server/scenarios { TestClient, anonymous, kill, start, wait }
+import test_tabs { css }
+import server/scenarios { anonymous, kill, start, wait }
+import ./form_helpers {
+  bina_on_record, choose_answers, choose_village, complaint_in_johi, saved_message,
+}
 import ./helpers {
   add_village, answers, coordinator, correct_to, day, deliver, enter, invited, rows_for, table_rows,
 }
@@ -105,72 +108,22 @@ test "an interview is saved once, even if the server crashes or its disk fails" 
 
 // ## Through the page
 
-pub fn choose_village(tab: BrowserTab, label: Str) {
-  tab.type("Village", label.first_bytes(4))
-  tab.click(role(:option, label))
-}
-
-pub fn choose_answers(tab: BrowserTab, enough: Answer, fair: Answer) {
-  tab.click(css("#question-enough input[value={enough.name}]"))
-  tab.click(css("#question-fair input[value={fair.name}]"))
-}
-
-// What the fields of an interview show. A question that isn't answered has "".
-pub data OnForm {
-  village: Text,
-  date: Text,
-  asker: Text,
-  enough: Text,
-  fair: Text,
-  needs: List<Text>,
-}
-
-pub fn on_form(tab: BrowserTab) -> OnForm {
-  (askers, replies) = (Asker.all.map(it => Text(it.name)), Answer.all.map(it => Text(it.name)))
-  OnForm {
-    village: tab.value("Village"),
-    date: tab.value("Date"),
-    asker: ticked(tab, "#who-asks", askers).join(""),
-    enough: ticked(tab, "#question-enough", replies).join(""),
-    fair: ticked(tab, "#question-fair", replies).join(""),
-    needs: ticked(tab, ".needs", Need.all.map(it => Text(it.name))),
-  }
-}
-
-fn ticked(tab: BrowserTab, group: Str, choices: [Text]) -> List<Text> {
-  choices.filter(choice => tab.is_checked(css("{group} input[value={choice}]")))
-}
-
-// Returns Asif, and his page with an interview in Goth Sono that's ready to save.
-fn filled_form() -> (TestClient, BrowserTab) {
-  ((asif, _), nadia) = (invited("Asif"), coordinator())
-  for name in ["Goth Sono", "Miro Khan"] { _ = add_village(nadia, name) }
-  tab = asif.open_tab("/")
-  choose_village(tab, "Goth Sono, Dadu")
-  tab.click("No, I only listen")
-  choose_answers(tab, :partly, :no)
-  tab.click(css("input[value=water]"))
-  (asif, tab)
-}
-
-const saved = "Saved. Ready for the next household."
-
 test "the next household starts with the same village and day, and no answers"
     with scenarios, test_tabs {
   play(() => {
-    (_, tab) = filled_form()
+    (_, tab) = bina_on_record(unsaved: complaint_in_johi)
     expect tab.value("Date") == "2027-03-01"
     tab.type("Date", "2027-02-27")
     tab.click("Save interview")
-    expect tab.is_visible(saved)
-    expect tab.value("Village") == "Goth Sono, Dadu" and tab.value("Date") == "2027-02-27"
+    expect tab.is_visible(saved_message)
+    expect tab.value("Village") == "Johi, Dadu" and tab.value("Date") == "2027-02-27"
     expect tab.is_checked("No, I only listen") and tab.count(css("input:checked")) == 1
   })
 }
 
 test "a form that's left open overnight moves on to the new day" with scenarios, test_tabs {
   play(() => {
-    (_, tab) = filled_form()
+    (_, tab) = bina_on_record(unsaved: complaint_in_johi)
     tab.click("Save interview")
     wait(11h)
     expect tab.value("Date") == "2027-03-02"
@@ -180,10 +133,10 @@ test "a form that's left open overnight moves on to the new day" with scenarios,
 test "an interview that's saved after midnight doesn't hold back the next one's date"
     with scenarios, test_tabs {
   play(() => {
-    (_, tab) = filled_form()
+    (_, tab) = bina_on_record(unsaved: complaint_in_johi)
     wait(11h)
     tab.click("Save interview")
-    expect tab.is_visible(saved)
+    expect tab.is_visible(saved_message)
     expect tab.value("Date") == "2027-03-02"
   })
 }
@@ -194,7 +147,7 @@ test "only an earlier day that the worker typed is kept for the next households"
   (typed, is_overnight) = (each("", "2027-03-01", "2027-02-28"), each(true, false))
   play(() => {
     wait(9h + 50m)  // until just before midnight in Pakistan
-    (asif, tab) = filled_form()
+    (bina, tab) = bina_on_record(unsaved: complaint_in_johi)
     if not typed.is_empty() {
       for date in ["2027-02-01", typed] { tab.type("Date", date) }
     }
@@ -212,76 +165,74 @@ test "only an earlier day that the worker typed is kept for the next households"
       [today, today, "2027-03-01"]
     }
 
-    expect rows_for(asif).map(row => row.date) == wanted.map(day)
+    expect rows_for(bina).map(row => row.date) == wanted.map(day)
   })
 }
 
 test "in another village, a worker has to say again whether they handed out aid"
     with scenarios, test_tabs {
   play(() => {
-    (_, tab) = filled_form()
-    choose_village(tab, "Miro Khan, Dadu")
+    (_, tab) = bina_on_record(unsaved: complaint_in_johi)
+    choose_village(tab, "Warah, Dadu")
     tab.click("Save interview")
-    expect not tab.is_visible(saved) and tab.count(css(".field-error")) == 1
+    expect not tab.is_visible(saved_message) and tab.count(css(".field-error")) == 1
     tab.click("Yes, I handed out aid")
     tab.click("Save interview")
-    expect tab.is_visible(saved)
+    expect tab.is_visible(saved_message)
   })
 }
 
 test "a refused date is explained, and the answers last through a reload"
     with scenarios, test_tabs {
   play(() => {
-    (_, tab) = filled_form()
+    (_, tab) = bina_on_record(unsaved: complaint_in_johi)
     tab.type("Date", "2027-03-09")
     tab.click("Save interview")
     expect tab.is_visible("That day hasn't come yet.")
     tab.reload()
-    expect tab.value("Village") == "Goth Sono, Dadu" and tab.count(css("input:checked")) == 4
+    expect tab.value("Village") == "Johi, Dadu" and tab.count(css("input:checked")) == 4
   })
 }
 
 test "what a worker ticks is saved once, whatever the network does" with scenarios, test_tabs {
   play(() => {
-    (_, tab) = filled_form()
+    (_, tab) = bina_on_record(unsaved: complaint_in_johi)
     tab.set_network(each(:ok, :lost_request(1), :lost_reply(1), :repeat(5s)))
     tab.click("Save interview")
     wait(45s)
     tab.visit("/interviews")
-    expect table_rows(tab)
-      == ["Goth Sono, Dadu | Mar 1, 2027 | Independent | Partly | No | Clean water"]
+    expect table_rows(tab) == ["Johi, Dadu | Mar 1, 2027 | Independent | Partly | No | Clean water"]
   })
 }
 
 test "with no signal, the answers wait on the screen to be sent again" with scenarios, test_tabs {
   play(() => {
-    (asif, tab) = filled_form()
+    (bina, tab) = bina_on_record(unsaved: complaint_in_johi)
     tab.set_network(:offline)
     tab.click("Save interview")
     wait(2m)
-    expect not tab.is_visible(saved) and tab.count(css("input:checked")) == 4
+    expect not tab.is_visible(saved_message) and tab.count(css("input:checked")) == 4
     tab.set_network(:ok)
     tab.click("Save interview")
     wait(1m)
-    expect rows_for(asif).size == 1
+    expect rows_for(bina).size == 1
   })
 }
 
 test "a worker corrects an interview, and then deletes it" with scenarios, test_tabs {
   play(() => {
-    (_, tab) = filled_form()
+    (_, tab) = bina_on_record(unsaved: complaint_in_johi)
     tab.click("Save interview")
     expect coordinator().open_tab("/interviews").count(css("tbody a")) == 0
     tab.click("Interviews")
-    tab.click("Correct the interview in Goth Sono")
-    choose_village(tab, "Miro Khan, Dadu")
+    tab.click("Correct the interview in Johi")
+    choose_village(tab, "Warah, Dadu")
     tab.click("Yes, I handed out aid")
     choose_answers(tab, :yes, :no)
     tab.click("Save correction")
-    expect table_rows(tab)
-      == ["Miro Khan, Dadu | Mar 1, 2027 | Distributor | Yes | No | Clean water"]
+    expect table_rows(tab) == ["Warah, Dadu | Mar 1, 2027 | Distributor | Yes | No | Clean water"]
 
-    tab.click("Correct the interview in Miro Khan")
+    tab.click("Correct the interview in Warah")
     tab.click("Delete")
     tab.click("Delete it")
     expect tab.address() == "/interviews" and tab.is_visible("No interviews yet.")

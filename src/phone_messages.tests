@@ -1,24 +1,11 @@
 // The messages that lie over an interview's form on a phone.
-import test_tabs { BoundingBox, BrowserTab, css, open_blank_tab }
+import test_tabs { BoundingBox, BrowserTab, css }
 import server/scenarios { wait }
 import ../share/survey { Answer }
-import ./helpers { sign_in_by_form }
-import ./interviews { choose_village }
-import ./main { play }
-import ./record_screen { bina_in_dadu, log_of, save_household, saved }
-
-// Returns Bina's touch screen, on Record, where she has said that she only listens in Johi.
-fn phone_in_johi(width: Int, height: Int) -> BrowserTab {
-  tab = open_blank_tab()
-  tab.add_touch_screen()
-  tab.resize(width, height)
-  tab.visit("/")
-  sign_in_by_form(tab, "bina", "a-password")
-  choose_village(tab, "Johi, Dadu")
-  wait(1s)  // or the next tap may be taken for half of a double one
-  tab.tap("No, I only listen")
-  tab
+import ./form_helpers {
+  Touch, bina_on_record, choose_village, log_of, open_correction, praise_in_johi, saved_message,
 }
+import ./main { play }
 
 fn scroll_to_bottom(tab: BrowserTab) { tab.scroll_by(css("form footer"), 0.0, 3000.0) }
 
@@ -29,7 +16,7 @@ fn box_of(tab: BrowserTab, message: Str) -> BoundingBox {
 // Whether all of "Saved" is between the bars along the top and the bottom.
 fn is_saved_in_view(tab: BrowserTab) -> Bool {
   (top, bottom) = (tab.bounding_box(css(".shell > header")), tab.bounding_box(css(".shell nav")))
-  message = box_of(tab, saved)
+  message = box_of(tab, saved_message)
   top.y + top.height <= message.y and message.y + message.height <= bottom.y
 }
 
@@ -37,26 +24,28 @@ test "six households from paper are all saved, wherever Save is tapped" with sce
   set_time_limit(2m)
   (width, height) = each((390, 844), (390, 800), (412, 915))
   play(() => {
-    bina = bina_in_dadu()
-    tab = phone_in_johi(width, height)
+    (bina, tab) = bina_on_record(phone: (width, height))
+    choose_village(tab, "Johi, Dadu")
+    wait(1s)  // or the next tap may be taken for half of a double one
+    tab.tap("No, I only listen")
     scroll_to_bottom(tab)
     for i in 0..6 {
       answer: Answer = if i % 2 == 0 { :yes } else { :no }
-      tab.tap(css("#question-enough input[value={answer.name}]"))
-      expect not tab.is_visible(saved)
-      tab.tap(css("#question-fair input[value={answer.name}]"))
+      tab.tap(Touch.enough(answer).control())
+      expect not tab.is_visible(saved_message)
+      tab.tap(Touch.fair(answer).control())
 
       // From the top left of the button to its bottom right.
       (button, along) = (tab.bounding_box("Save interview"), 0.05 + 0.18 * F64(i))
       tab.finger_down("Save interview", button.width * along, button.height * along)
       tab.finger_up()
-      expect is_saved_in_view(tab) and not box_of(tab, saved).overlaps(button)
+      expect is_saved_in_view(tab) and not box_of(tab, saved_message).overlaps(button)
       wait(3s)
     }
 
     expect log_of(bina).size == 6
-    for answers in ["yes/yes", "no/no"] {
-      expect log_of(bina).count(it => it == "Johi 2027-03-01 independent {answers}") == 3
+    for said in ["yes/yes", "no/no"] {
+      expect log_of(bina).count(it => it == "Johi 2027-03-01 independent {said}") == 3
     }
   })
 }
@@ -98,16 +87,14 @@ test "no message takes a tap that's meant for an interview's form, however it's 
   set_time_limit(2m)
   ((width, height), done) = (each((320, 568), (390, 844), (844, 390)), each(Done.all))
   play(() => {
-    _ = bina_in_dadu()
-    tab = phone_in_johi(width, height)
-    save_household(tab)
+    (_, tab) = bina_on_record(saved: praise_in_johi, phone: (width, height))
     if done is not :entry {
       wait(1m)
-      for link in ["Interviews", "Correct the interview in Johi"] { tab.click(link) }
+      open_correction(tab)
     }
 
     match done {
-      :entry => check_takes_no_tap(tab, saved, height)
+      :entry => check_takes_no_tap(tab, saved_message, height)
       :correction => {
         for it in ["Save correction", "Correct the interview in Johi"] { tab.press_in(it, "enter") }
         check_takes_no_tap(tab, "Your correction has been saved.", height)

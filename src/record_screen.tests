@@ -1,58 +1,24 @@
 // Record, as a worker meets it in the field.
 import test_tabs { BrowserTab, css }
 import time
-import server/scenarios { TestClient, becomes_true, move_clock, wait }
-import ../share/survey { Answer }
+import server/scenarios { becomes_true, move_clock, wait }
 import ./findings
-import ./helpers { add_village, ask_to_visit, coordinator, invited, rows_for }
-import ./interviews { OnForm, choose_answers, choose_village, on_form }
+import ./form_helpers {
+  OnForm, Touch, bina_on_record, choose_answers, choose_village, field_touches, log_of, on_form,
+  praise_in_warah, praise_to_distributor, save_household, saved_message, touch,
+}
+import ./helpers { add_village, coordinator, rows_for }
 import ./main { play }
-
-pub const saved = "Saved. Ready for the next household."
-
-// Returns Bina, who has been asked to visit Mehar.
-pub fn bina_in_dadu() -> TestClient {
-  (nadia, (bina, bina_id)) = (coordinator(), invited("Bina"))
-  for name in ["Johi", "Warah"] { _ = add_village(nadia, name) }
-  ask_to_visit(nadia, add_village(nadia, "Mehar"), bina_id)
-  bina
-}
-
-pub fn save_household(tab: BrowserTab, enough: Answer = :yes, fair: Answer = :yes) {
-  choose_answers(tab, enough, fair)
-  tab.click("Save interview")
-}
-
-// A worker's interviews, newest first.
-pub fn log_of(worker: TestClient) -> List<Text> {
-  rows_for(worker).map(it => {
-    "{it.village} {it.date} {it.counts_as.name} {it.enough.name}/{it.fair.name}"
-  })
-}
 
 // ## During a save
 
 const in_warah = "Warah 2027-03-01 independent yes/yes"
 const in_johi = "Johi 2027-03-01 distributor yes/yes"
 
-// Returns her page once she has saved a household in Warah, and filled in another in Johi.
-fn ready_to_save_johi(bina: TestClient) -> BrowserTab {
-  tab = bina.open_tab("/record")
-  choose_village(tab, "Warah, Dadu")
-  tab.click("No, I only listen")
-  save_household(tab)
-  wait(1m)
-  choose_village(tab, "Johi, Dadu")
-  tab.click("Yes, I handed out aid")
-  choose_answers(tab, :yes, :yes)
-  tab
-}
-
 test "a visit that's started during a slow save gets its own interviews" with scenarios, test_tabs {
   is_signal_lost = each(false, true)
   play(() => {
-    bina = bina_in_dadu()
-    tab = ready_to_save_johi(bina)
+    (bina, tab) = bina_on_record(saved: praise_in_warah, unsaved: praise_to_distributor)
     tab.set_network(if is_signal_lost { :offline } else { :late_request(3s) })
     tab.click("Save interview")
     wait(1s)
@@ -63,9 +29,9 @@ test "a visit that's started during a slow save gets its own interviews" with sc
       tab.set_network(:ok)
     }
 
-    expect becomes_true(15s, () => tab.is_visible(saved))
+    expect becomes_true(15s, () => tab.is_visible(saved_message))
     if not could_start { tab.click("Start in Mehar") }
-    expect tab.is_visible(saved)
+    expect tab.is_visible(saved_message)
     expect tab.value("Village") == "Mehar, Dadu" and tab.count(css("input:checked")) == 0
 
     tab.click("No, I only listen")
@@ -82,53 +48,29 @@ test "a visit that's started during a slow save gets its own interviews" with sc
 test "a household that couldn't be saved stays in its village, though Start was tried meanwhile"
     with scenarios, test_tabs {
   play(() => {
-    bina = bina_in_dadu()
-    tab = ready_to_save_johi(bina)
+    (bina, tab) = bina_on_record(saved: praise_in_warah, unsaved: praise_to_distributor)
     tab.set_network(:offline)
     tab.click("Save interview")
     wait(1s)
     if tab.is_enabled("Start in Mehar") { tab.click("Start in Mehar") }
     wait(2m)
     expect tab.value("Village") == "Johi, Dadu" and tab.is_checked("Yes, I handed out aid")
-    expect tab.count(css("input[value=yes]:checked")) == 2 and not tab.is_visible(saved)
+    expect tab.count(css("input[value=yes]:checked")) == 2 and not tab.is_visible(saved_message)
 
     tab.set_network(:ok)
     tab.click("Save interview")
-    expect tab.is_visible(saved) and log_of(bina) == [in_johi, in_warah]
+    expect tab.is_visible(saved_message) and log_of(bina) == [in_johi, in_warah]
   })
 }
 
 type Connection = slow_request | slow_reply | lost_reply | gone
 
-table Touch     | control: Str {
-  start         | ".visit button"
-  type_village  | "input[role=combobox]"
-  paste_village | "input[role=combobox]"
-  step_date     | "input[type=date]"
-  tick_asker    | "input[value=independent]"
-  tick_answer   | "#question-fair input[value=no]"
-  tick_need     | "input[value=water]"
-}
-
-// Does nothing if the control is disabled.
-fn try_to(tab: BrowserTab, touch: Touch) {
-  control = css(touch.control)
-  if tab.is_disabled(control) { return }
-  match touch {
-    :type_village => tab.type(control, "Meh")
-    :paste_village => tab.paste(control, "Meh")
-    :step_date => tab.press_in(control, "down")
-    else => tab.click(control)
-  }
-}
-
 test "whatever is touched during a save, that household is saved as it was, and no change is lost"
     with scenarios, test_tabs {
   set_time_limit(5m)
-  (connection, touch) = (each(Connection.all), each(Touch.all))
+  (connection, how) = (each(Connection.all), each([Touch.start_in_mehar] + field_touches))
   play(() => {
-    bina = bina_in_dadu()
-    tab = ready_to_save_johi(bina)
+    (bina, tab) = bina_on_record(saved: praise_in_warah, unsaved: praise_to_distributor)
     sent = on_form(tab)
     tab.set_network(match connection {
       :slow_request => :late_request(3s)
@@ -139,8 +81,8 @@ test "whatever is touched during a save, that household is saved as it was, and 
 
     tab.click("Save interview")
     wait(1s)
-    expect not tab.is_visible(saved)
-    try_to(tab, touch)
+    expect not tab.is_visible(saved_message)
+    if tab.is_enabled(how.control()) { touch(tab, how) }
     touched = on_form(tab)
     if connection is :gone {
       wait(1m)
@@ -149,7 +91,7 @@ test "whatever is touched during a save, that household is saved as it was, and 
       tab.click("Save interview")
     }
 
-    expect becomes_true(15s, () => tab.is_visible(saved))
+    expect becomes_true(15s, () => tab.is_visible(saved_message))
     expect log_of(bina) == [in_johi, in_warah]
 
     // The place and the day stay as she last saw them, and so does any answer that she changed.
@@ -164,10 +106,9 @@ test "whatever is touched during a save, that household is saved as it was, and 
 test "a correction that's being saved takes no change that would then be lost"
     with scenarios, test_tabs {
   set_time_limit(5m)
-  touch = each(Touch.all.filter(it => it is not :start))
+  how = each(field_touches)
   play(() => {
-    bina = bina_in_dadu()
-    tab = ready_to_save_johi(bina)
+    (bina, tab) = bina_on_record(saved: praise_in_warah, unsaved: praise_to_distributor)
     tab.click("Save interview")
     tab.visit("/interviews/{rows_for(bina)[0].id}")
     choose_answers(tab, :no, :yes)
@@ -175,7 +116,7 @@ test "a correction that's being saved takes no change that would then be lost"
     tab.set_network(:late_reply(3s))
     tab.click("Save correction")
     wait(1s)
-    try_to(tab, touch)
+    if tab.is_enabled(how.control()) { touch(tab, how) }
     expect on_form(tab) == sent
     wait(5s)
     expect log_of(bina) == ["Johi 2027-03-01 distributor no/yes", in_warah]
@@ -200,8 +141,7 @@ test "the first interview after midnight, or after a night's sleep, is dated tha
     with scenarios, test_tabs {
   has_slept = each(true, false)
   play(() => {
-    bina = bina_in_dadu()
-    tab = bina.open_tab("/record")
+    (bina, tab) = bina_on_record()
     if has_slept {
       tab.hide()
       sleep_until(midnight() + 7h)
@@ -226,11 +166,11 @@ test "an interview has the day of its first touch, however that comes and whenev
     with scenarios, test_tabs {
   set_time_limit(5m)
   (begun, has_slept) = (each(midnight() - 300ms, midnight() + 1ms), each(false, true))
-  touch = each(Touch.all.filter(it => it is not :step_date))
+  how = each([Touch.start_in_mehar] + field_touches.filter(it => it is not :step_date))
   play(() => {
-    tab = bina_in_dadu().open_tab("/record")
+    (_, tab) = bina_on_record()
     if has_slept { sleep_until(begun) } else { wait_until(begun) }
-    try_to(tab, touch)
+    touch(tab, how)
     wait(2m)
     expect tab.value("Date") == if begun < midnight() { "2027-03-01" } else { "2027-03-02" }
   })
@@ -250,8 +190,7 @@ test "a delivery that's recorded as soon as a phone wakes is offered that day"
 test "a date that was typed stays for days, with a warning beside Save until it's today's"
     with scenarios, test_tabs {
   play(() => {
-    bina = bina_in_dadu()
-    tab = bina.open_tab("/record")
+    (bina, tab) = bina_on_record()
     warning = "This interview is dated Feb 10, 2027, not today."
     choose_village(tab, "Johi, Dadu")
     tab.type("Date", "2027-02-10")
@@ -275,8 +214,7 @@ test "a form that was begun before midnight keeps its day, and says so afterward
     with scenarios, test_tabs {
   has_slept = each(false, true)
   play(() => {
-    bina = bina_in_dadu()
-    tab = bina.open_tab("/record")
+    (bina, tab) = bina_on_record()
     wait_until(midnight() - 2m)
     tab.click("Start in Mehar")
     tab.click("No, I only listen")
@@ -301,26 +239,26 @@ test "a form that was begun before midnight keeps its day, and says so afterward
 test "\"Saved\" stays until the next household is begun, however that is"
     with scenarios, test_tabs {
   set_time_limit(2m)
-  touch = each(Touch.all.filter(it => it is not :start))
+  how = each(field_touches)
   play(() => {
-    tab = ready_to_save_johi(bina_in_dadu())
+    (_, tab) = bina_on_record(saved: praise_in_warah, unsaved: praise_to_distributor)
     tab.click("Save interview")
     wait(1m)
-    expect tab.is_visible(saved)
-    try_to(tab, touch)
-    expect not tab.is_visible(saved)
+    expect tab.is_visible(saved_message)
+    touch(tab, how)
+    expect not tab.is_visible(saved_message)
   })
 }
 
 test "\"Saved\" isn't shown over a draft that's brought back" with scenarios, test_tabs {
   play(() => {
-    tab = ready_to_save_johi(bina_in_dadu())
+    (_, tab) = bina_on_record(saved: praise_in_warah, unsaved: praise_to_distributor)
     tab.reload()
     tab.click("Start in Mehar")
     tab.click("No, I only listen")
     save_household(tab)
-    expect tab.is_visible(saved)
+    expect tab.is_visible(saved_message)
     tab.click("Continue here")
-    expect tab.value("Village") == "Johi, Dadu" and not tab.is_visible(saved)
+    expect tab.value("Village") == "Johi, Dadu" and not tab.is_visible(saved_message)
   })
 }

@@ -1,40 +1,22 @@
 // What becomes of an interview or a correction that has been begun, and not yet saved.
 import test_tabs { BrowserTab, css }
 import server/scenarios { TestClient, wait }
-import ../share/survey { Answer, Asker, Need }
+import ./form_helpers {
+  OnForm, Touch, bina_on_record, log_of, on_form, open_correction, praise_in_johi, touch,
+}
 import ./helpers { correct_to, rows_for }
-import ./interviews { Details, OnForm, choose_village, on_form }
+import ./interviews { Details }
 import ./main { play }
-import ./record_screen { bina_in_dadu, log_of, save_household }
 
-// Returns Bina, and her page on Record once she has saved an independent yes/yes in Johi.
-fn after_one_household() -> (TestClient, BrowserTab) {
-  bina = bina_in_dadu()
-  tab = bina.open_tab("/record")
-  choose_village(tab, "Johi, Dadu")
-  tab.click("No, I only listen")
-  save_household(tab)
-  (bina, tab)
-}
-
-fn open_correction(tab: BrowserTab) {
-  tab.click("Interviews")
-  tab.click("Correct the interview in Johi")
-}
-
-const three_changes: List<Str> = [
-  "#question-enough input[value=no]",
-  "#question-fair input[value=no]",
-  "input[value=distributor]",
-]
+const three_changes: List<Touch> = [:enough(:no), :fair(:no), :asker(:distributor)]
 
 test "all of a correction comes back after a reload or Back" with scenarios, test_tabs {
   order = each([0, 1, 2], [0, 2, 1], [1, 0, 2], [1, 2, 0], [2, 0, 1], [2, 1, 0])
   is_reloaded = each(true, false)
   play(() => {
-    (bina, tab) = after_one_household()
+    (bina, tab) = bina_on_record(saved: praise_in_johi)
     open_correction(tab)
-    for i in order { tab.click(css(three_changes[i])) }
+    for i in order { touch(tab, three_changes[i]) }
     if is_reloaded {
       tab.reload()
     } else {
@@ -42,7 +24,7 @@ test "all of a correction comes back after a reload or Back" with scenarios, tes
       tab.back()
     }
 
-    expect three_changes.all(it => tab.is_checked(css(it)))
+    expect three_changes.all(it => tab.is_checked(it.control()))
     tab.click("Save correction")
     expect log_of(bina) == ["Johi 2027-03-01 distributor no/no"]
   })
@@ -51,9 +33,9 @@ test "all of a correction comes back after a reload or Back" with scenarios, tes
 test "Cancel drops a correction, even one that has come back" with scenarios, test_tabs {
   is_reloaded = each(false, true)
   play(() => {
-    (bina, tab) = after_one_household()
+    (bina, tab) = bina_on_record(saved: praise_in_johi)
     open_correction(tab)
-    for change in three_changes { tab.click(css(change)) }
+    for change in three_changes { touch(tab, change) }
     if is_reloaded { tab.reload() }
     tab.click("Cancel")
     tab.click("Correct the interview in Johi")
@@ -66,9 +48,9 @@ test "a correction stays on the device until it's saved, or its interview is del
     with scenarios, test_tabs {
   buttons: List<Str> = each(["Save correction"], ["Delete", "Delete it"])
   play(() => {
-    (_, tab) = after_one_household()
+    (_, tab) = bina_on_record(saved: praise_in_johi)
     open_correction(tab)
-    tab.click(css(three_changes[0]))
+    touch(tab, :enough(:no))
     expect tab.stored_keys(:unsent).size == 1
     for button in buttons { tab.click(button) }
     expect tab.address() == "/interviews" and tab.stored_keys(:unsent).is_empty()
@@ -77,21 +59,11 @@ test "a correction stays on the device until it's saved, or its interview is del
 
 // ## Any changes, and any interruption
 
-type Change = go_to_warah | date_earlier | asker(Asker) | enough(Answer) | fair(Answer) | need(Need)
+// A touch that leaves one field with a whole value.
+type Change = Touch where it is not :start_in_mehar | :type_village | :paste_village | :step_date
 
 type Changes = List<Change> where it.size <= 4
 type Interruption = reload | link_and_back | link_and_link | failed_save | next_day
-
-fn make(tab: BrowserTab, change: Change) {
-  match change {
-    :go_to_warah => choose_village(tab, "Warah, Dadu")
-    :date_earlier => tab.type("Date", "2027-02-10")
-    :asker(asker) => tab.click(css("input[value={asker.name}]"))
-    :enough(answer) => tab.click(css("#question-enough input[value={answer.name}]"))
-    :fair(answer) => tab.click(css("#question-fair input[value={answer.name}]"))
-    :need(need) => tab.click(css("input[value={need.name}]"))
-  }
-}
 
 fn interrupt(tab: BrowserTab, interruption: Interruption, is_correction: Bool) {
   match interruption {
@@ -137,19 +109,19 @@ fn last_entered(bina: TestClient) -> OnForm {
   }
 }
 
-fn check_survives(changes: [Change], interruption: Interruption, is_correction: Bool) {
+fn check_survives(changes: [Touch], interruption: Interruption, is_correction: Bool) {
   play(() => {
-    (bina, tab) = after_one_household()
+    (bina, tab) = bina_on_record(saved: praise_in_johi)
     wait(1m)
     if is_correction { open_correction(tab) }
-    make(tab, :enough(:no))
-    for change in changes { make(tab, change) }
+    touch(tab, :enough(:no))
+    for change in changes { touch(tab, change) }
     entered = on_form(tab)
     interrupt(tab, interruption, is_correction)
     expect on_form(tab) == entered
 
-    if entered.asker.is_empty() { make(tab, :asker(:independent)) }
-    if entered.fair.is_empty() { make(tab, :fair(:partly)) }
+    if entered.asker.is_empty() { touch(tab, :asker(:independent)) }
+    if entered.fair.is_empty() { touch(tab, :fair(:partly)) }
     finished = on_form(tab)
     tab.click(css("form.interview .primary"))
     expect last_entered(bina) == finished
@@ -168,8 +140,8 @@ test "an unsaved form comes through any interruption whole, and is saved as it's
 test "so does one that has a change to every field, or has moved and been left unanswered"
     with scenarios, test_tabs {
   set_time_limit(5m)
-  every_field: List<Change> = [:date_earlier, :asker(:distributor), :fair(:partly), :need(:water)]
-  changes = each([Change.go_to_warah] + every_field, every_field + [Change.go_to_warah])
+  every_field: List<Touch> = [:date_earlier, :asker(:distributor), :fair(:partly), :need(:water)]
+  changes = each([Touch.go_to_warah] + every_field, every_field + [Touch.go_to_warah])
   check_survives(changes, each(Interruption.all), each(true, false))
 }
 
@@ -177,9 +149,9 @@ test "a correction that's begun isn't changed by one from another device until S
     with scenarios, test_tabs {
   (is_begun, is_reloaded) = (each(true, false), each(false, true))
   play(() => {
-    (bina, tab) = after_one_household()
+    (bina, tab) = bina_on_record(saved: praise_in_johi)
     open_correction(tab)
-    if is_begun { make(tab, :enough(:no)) }
+    if is_begun { touch(tab, :enough(:no)) }
     if is_reloaded { tab.reload() }
     entered = on_form(tab)
 
