@@ -3,8 +3,8 @@ import tasks
 import test_tabs { BrowserTab, css, in_row }
 import server/scenarios { TestClient, becomes_true, kill, start, wait }
 import ./helpers {
-  add_village, coordinator, day, deliver, five_yeses, hear, invited, remove_delivery,
-  remove_village, village_named,
+  add_village, coordinator, day, deliver, five_yeses, hear, invited, midnight, remove_delivery,
+  remove_village, sleep_until, village_named,
 }
 import ./main { play }
 
@@ -196,5 +196,16 @@ test "removing the latest delivery joins just two rounds, and another leaves the
     expect tab.has_text(css("dialog.confirm"), "Warah's finding would then be “{shown}”.")
     tab.click("Remove it")
     expect tab.count(css("tbody tr")) == 2 and tab.texts(css(".verdict h2")) == [shown]
+  })
+}
+
+test "a delivery that's recorded as soon as a phone wakes is offered that day"
+    with scenarios, test_tabs {
+  play(() => {
+    nadia = coordinator()
+    tab = nadia.open_tab("/villages/{add_village(nadia, "Johi")}")
+    sleep_until(midnight() + 7h)
+    tab.click("Record a delivery")
+    expect tab.value("Day of the delivery") == "2027-03-02"
   })
 }

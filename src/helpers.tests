@@ -5,7 +5,8 @@ import test_tabs { BrowserTab, css }
 import time
 import extra/data_table { Query }
 import server/scenarios {
-  Checkpoint, TestClient, anonymous, as_user, becomes_true, checkpoint, last_as_reply,
+  Checkpoint, TestClient, anonymous, as_user, becomes_true, checkpoint, last_as_reply, move_clock,
+  wait,
 }
 import ../share/comparison { Finding }
 import ../share/grounds { Grounds }
@@ -22,10 +23,22 @@ import ./village_report
 import ./villages { ListedVillage, VillageDetails }
 import ./visits
 
+// ## Time
+
 // A scene starts just after 14:00 on this Monday in Pakistan.
 const first_day = "2027-03-01"
 
 pub fn day(text: Str) -> time.Date { time.Date.parse(text) else panic("that's not a date") }
+
+// The first midnight in Pakistan after a scene starts, which begins 2 March.
+pub fn midnight() -> Moment {
+  time.parse("2027-03-02T00:00:00+05:00") else panic("that's a time")
+}
+
+pub fn wait_until(moment: Moment) { wait(moment - Clock.now()) }
+
+// A sleeping phone's clock moves on, but its timers don't.
+pub fn sleep_until(moment: Moment) { move_clock(moment - Clock.now()) }
 
 // ## People
 

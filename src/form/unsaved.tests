@@ -1,12 +1,12 @@
 // What becomes of an interview or a correction that has been begun, and not yet saved.
 import test_tabs { BrowserTab, css }
 import server/scenarios { TestClient, wait }
-import ./form_helpers {
+import ../form_helpers {
   OnForm, Touch, bina_on_record, log_of, on_form, open_correction, praise_in_johi, touch,
 }
-import ./helpers { correct_to, rows_for }
-import ./interviews { Details }
-import ./main { play }
+import ../helpers { correct_to, rows_for }
+import ../interviews { Details }
+import ../main { play }
 
 const three_changes: List<Touch> = [:enough(:no), :fair(:no), :asker(:distributor)]
 

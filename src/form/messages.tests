@@ -1,11 +1,41 @@
-// The messages that lie over an interview's form on a phone.
+// When "Saved" shows, and that no message gets in the way of the form.
 import test_tabs { BoundingBox, BrowserTab, css }
 import server/scenarios { wait }
-import ../share/survey { Answer }
-import ./form_helpers {
-  Touch, bina_on_record, choose_village, log_of, open_correction, praise_in_johi, saved_message,
+import ../../share/survey { Answer }
+import ../form_helpers {
+  Touch, bina_on_record, choose_village, field_touches, log_of, open_correction, praise_in_johi,
+  praise_in_warah, praise_to_distributor, save_household, saved_message, touch,
 }
-import ./main { play }
+import ../main { play }
+
+test "\"Saved\" stays until the next household is begun, however that is"
+    with scenarios, test_tabs {
+  set_time_limit(2m)
+  how = each(field_touches)
+  play(() => {
+    (_, tab) = bina_on_record(saved: praise_in_warah, unsaved: praise_to_distributor)
+    tab.click("Save interview")
+    wait(1m)
+    expect tab.is_visible(saved_message)
+    touch(tab, how)
+    expect not tab.is_visible(saved_message)
+  })
+}
+
+test "\"Saved\" isn't shown over a draft that's brought back" with scenarios, test_tabs {
+  play(() => {
+    (_, tab) = bina_on_record(saved: praise_in_warah, unsaved: praise_to_distributor)
+    tab.reload()
+    tab.click("Start in Mehar")
+    tab.click("No, I only listen")
+    save_household(tab)
+    expect tab.is_visible(saved_message)
+    tab.click("Continue here")
+    expect tab.value("Village") == "Johi, Dadu" and not tab.is_visible(saved_message)
+  })
+}
+
+// ## On a phone
 
 fn scroll_to_bottom(tab: BrowserTab) { tab.scroll_by(css("form footer"), 0.0, 3000.0) }
 
