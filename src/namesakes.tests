@@ -1,14 +1,29 @@
 // Telling apart people whose names look the same, on a village's page.
-import test_tabs { BrowserTab, css }
+import calls
+import test_tabs { BrowserTab, css, in_row }
 import server/scenarios
+import ./account { UserName }
 import ./distributors
-import ./helpers { add_village, coordinator, invite }
+import ./helpers { add_village, ask_to_visit, coordinator, five_yeses, hear, invite, invited }
 import ./main { play }
+import ./village_report
 import ./visits
+
+// ## Choosing a worker
 
 // Whom "Who should go?" offers, and then "Who else handed out aid here?".
 fn offered(tab: BrowserTab) -> List<List<Text>> {
   ["#visits", "section:has(.workers)"].map(list => tab.texts(css("{list} option"))[1..].sorted())
+}
+
+test "two workers with one name are told apart" with scenarios, test_tabs {
+  play(() => {
+    (nadia, _) = (coordinator(), invited("Ali"))
+    _ = invite(nadia, "Ali", "ali.khoso@example.com")
+    tab = nadia.open_tab("/villages/{add_village(nadia, "Goth Sono")}")
+    expect tab.texts(css("#visits option"))[1..]
+      == ["Ali (ali@example.com)", "Ali (ali.khoso@example.com)", "Coordinator"]
+  })
 }
 
 test "names that differ only in their spaces are offered with their addresses"
@@ -111,4 +126,39 @@ test "no one stray character makes another name" with scenarios, test_tabs {
 
 test "a namesake who isn't offered still counts" with scenarios, test_tabs {
   check_told_apart("Ali", "Ali", true)
+}
+
+// ## The rows of workers and visits
+
+test "a coordinator can tell which of two Alis entered the interviews" with scenarios, test_tabs {
+  play(() => {
+    (nadia, _, (khoso, _)) = (coordinator(), invited("Ali"), invited("Khoso"))
+    goth = add_village(nadia, "Goth Sono")
+    _ = khoso.send(Server.account.rename(calls.Edit.of("Khoso", "Ali")))
+    hear(khoso, goth, :independent, five_yeses)
+    expect nadia.open_tab("/villages/{goth}").has_text(css(".workers li"), "khoso@example.com")
+  })
+}
+
+test "whatever a worker calls themselves, each row that can be decided on says who it is"
+    with scenarios, test_tabs {
+  play(() => {
+    (nadia, (_, ali_id), (khoso, khoso_id)) = (coordinator(), invited("Ali"), invited("Khoso"))
+    name: UserName = each("Ali", "Ali ", "A\u{200b}li", "Аli", "Zed")
+    _ = khoso.send(Server.account.rename(calls.Edit.of("Khoso", name)))
+    (goth, miro) = (add_village(nadia, "Goth Sono"), add_village(nadia, "Miro Khan"))
+    for id in [ali_id, khoso_id] {
+      nadia.send(Server.distributors.add(goth, id))
+      ask_to_visit(nadia, miro, id)
+    }
+
+    tab = nadia.open_tab("/villages/{goth}")
+    tab.click(in_row("khoso@example.com", css(".workers button")))
+    tab.click("Count as independent")
+    expect nadia.send(Server.village_report.get(goth)).workers.map(it => copy it.id) == [ali_id]
+
+    tab.visit("/villages/{miro}")
+    tab.click(in_row("khoso@example.com", css(".visits button")))
+    expect nadia.send(Server.visits.all()).map(it => copy it.worker_id) == [ali_id]
+  })
 }

@@ -1,14 +1,11 @@
-import calls
-import test_tabs { BrowserTab, css, in_row }
+import test_tabs { BrowserTab, css }
 import server/scenarios { becomes_true }
-import ./account { UserName }
 import ./helpers {
-  add_village, answers, ask_to_visit, coordinator, correct_to, deliver, enter, five_noes,
-  five_yeses, hear, invited, sheet_row, style_of,
+  add_village, answers, coordinator, correct_to, deliver, enter, five_noes, five_yeses, hear,
+  invited, sheet_row, style_of,
 }
 import ./interviews { Details }
 import ./main { play }
-import ./visits
 
 test "a village's page counts each answer, and draws no bar for too few" with scenarios, test_tabs {
   play(() => {
@@ -88,39 +85,6 @@ test "a village with no interviews says so, but only to a coordinator" with scen
     expect tab.texts(css(".verdict h2")) == ["Independent visit needed"]
     expect tab.is_visible("Nobody has entered an interview here.")
     expect invited("Asif").0.send(Server.village_report.get(goth)) fails e and e.kind is :forbidden
-  })
-}
-
-test "a coordinator can tell which of two Alis entered the interviews" with scenarios, test_tabs {
-  play(() => {
-    (nadia, _, (khoso, _)) = (coordinator(), invited("Ali"), invited("Khoso"))
-    goth = add_village(nadia, "Goth Sono")
-    _ = khoso.send(Server.account.rename(calls.Edit.of("Khoso", "Ali")))
-    hear(khoso, goth, :independent, five_yeses)
-    expect nadia.open_tab("/villages/{goth}").has_text(css(".workers li"), "khoso@example.com")
-  })
-}
-
-test "whatever a worker calls themselves, each row that can be decided on says who it is"
-    with scenarios, test_tabs {
-  play(() => {
-    (nadia, (_, ali_id), (khoso, khoso_id)) = (coordinator(), invited("Ali"), invited("Khoso"))
-    name: UserName = each("Ali", "Ali ", "A\u{200b}li", "Аli", "Zed")
-    _ = khoso.send(Server.account.rename(calls.Edit.of("Khoso", name)))
-    (goth, miro) = (add_village(nadia, "Goth Sono"), add_village(nadia, "Miro Khan"))
-    for id in [ali_id, khoso_id] {
-      nadia.send(Server.distributors.add(goth, id))
-      ask_to_visit(nadia, miro, id)
-    }
-
-    tab = nadia.open_tab("/villages/{goth}")
-    tab.click(in_row("khoso@example.com", css(".workers button")))
-    tab.click("Count as independent")
-    expect nadia.send(Server.village_report.get(goth)).workers.map(it => copy it.id) == [ali_id]
-
-    tab.visit("/villages/{miro}")
-    tab.click(in_row("khoso@example.com", css(".visits button")))
-    expect nadia.send(Server.visits.all()).map(it => copy it.worker_id) == [ali_id]
   })
 }
 

@@ -6,7 +6,7 @@ import ./fieldwork
 import ./findings
 import ./helpers {
   add_village, answers, ask_to_visit, coordinator, correct_to, day, deliver, enter, five_yeses,
-  hear, invite, invited, remove_delivery,
+  hear, invited, remove_delivery,
 }
 import ./interviews
 import ./main { play }
@@ -112,16 +112,6 @@ test "a coordinator asks for a visit, sees it fall overdue, and calls it off"
     expect tab.count(css(".visits li")) == 1
     tab.click("Call off Bina's visit")
     expect tab.is_visible("Nobody is due to visit.")
-  })
-}
-
-test "two workers with one name are told apart" with scenarios, test_tabs {
-  play(() => {
-    (nadia, _) = (coordinator(), invited("Ali"))
-    _ = invite(nadia, "Ali", "ali.khoso@example.com")
-    tab = nadia.open_tab("/villages/{add_village(nadia, "Goth Sono")}")
-    expect tab.texts(css("#visits option"))[1..]
-      == ["Ali (ali@example.com)", "Ali (ali.khoso@example.com)", "Coordinator"]
   })
 }
 
