@@ -51,6 +51,29 @@ test "names that differ only in their spaces are offered with their addresses"
   })
 }
 
+test "spaces don't tell people apart and capitals do, but with villages it's the other way around"
+    with scenarios, test_tabs {
+  play(() => {
+    nadia = coordinator()
+    for i, name in ["Ali Khan", "AliKhan", "Dua", "dua"] {
+      _ = invite(nadia, name, "worker{i + 1}@example.com")
+    }
+
+    tab = nadia.open_tab("/villages/{add_village(nadia, "Goth Sono")}")
+    expect offered(tab)[0] == [
+      "Ali Khan (worker1@example.com)",
+      "AliKhan (worker2@example.com)",
+      "Coordinator",
+      "Dua",
+      "dua",
+    ]
+
+    _ = add_village(nadia, "GothSono")
+    expect add_village(nadia, "goth sono") fails e
+      and e.message.starts_with("Goth Sono is already listed in Dadu.")
+  })
+}
+
 table Stray          | text: Str {
   space              | " "
   tab                | "\t"

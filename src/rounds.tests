@@ -150,6 +150,28 @@ test "a village's page lists its rounds, and shows the answers and needs of the 
   })
 }
 
+test "if the chosen round's delivery is removed, the latest round is shown"
+    with scenarios, test_tabs {
+  play(() => {
+    (nadia, (bina, _)) = (coordinator(), invited("Bina"))
+    johi = add_village(nadia, "Johi")
+    for date in ["2026-10-01", "2026-12-01"] { deliver(nadia, [johi], date) }
+    hear(bina, johi, :independent, "nn", on: "2026-10-05")
+    hear(bina, johi, :independent, "yy", on: "2026-12-05")
+    tab = nadia.open_tab("/villages/{johi}")
+    tab.click("Oct 1, 2026 to Nov 30, 2026")
+    tab.click("Remove the delivery on Oct 1, 2026")
+    tab.click("Remove it")
+
+    expect tab.texts(css(".which-round"))[0] == "Latest round: From Dec 1, 2026"
+    expect tab.has_text(css(".enough"), "So far 1 yes")
+    expect table_rows(tab) == [
+      "From Dec 1, 2026 | Independent visit needed | 0 | 1 | Too few to compare",
+      "Up to Nov 30, 2026 | Independent visit needed | 0 | 1 | Too few to compare",
+    ]
+  })
+}
+
 test "each round has its own gap, and only an empty one before the first delivery is left out"
     with scenarios, test_tabs {
   play(() => {

@@ -54,6 +54,28 @@ test "a village is listed once in its district, however it's typed" with scenari
   })
 }
 
+test "villages with one name are told apart by their districts, and go in that order"
+    with scenarios, test_tabs {
+  play(() => {
+    (nadia, (bina, _)) = (coordinator(), invited("Bina"))
+    (in_qambar, in_dadu) = (add_village(nadia, "Johi", "Qambar"), add_village(nadia, "Johi"))
+    for id in [copy in_qambar, in_dadu] { hear(bina, id, :independent, "yy") }
+    in_order: List<Text> = ["Johi, Dadu", "Johi, Qambar"]
+    tab = bina.open_tab("/record")
+    tab.type("Village", "Johi")
+    expect tab.texts(css("[role=option]")) == in_order
+
+    for (sort, wanted) in [("village", copy in_order), ("-village", in_order.reversed())] {
+      tab.visit("/interviews?sort={sort}")
+      expect tab.texts(css("tbody td:first-child")) == wanted
+    }
+
+    office = nadia.open_tab("/villages/{in_qambar}")
+    office.click("Record a delivery")
+    expect office.is_visible("To Johi, Qambar")
+  })
+}
+
 test "a field worker reads the list, but can't add to it" with scenarios {
   play(() => {
     (asif, _) = invited("Asif")

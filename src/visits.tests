@@ -6,7 +6,7 @@ import ./fieldwork
 import ./findings
 import ./helpers {
   add_village, answers, ask_to_visit, coordinator, correct_to, day, deliver, enter, five_yeses,
-  hear, invited, remove_delivery,
+  hear, invited, remove_delivery, rows_for, sheet_row, signed_in,
 }
 import ./interviews
 import ./main { play }
@@ -137,6 +137,43 @@ test "a village's page has only its own visits, and doesn't offer someone who ha
     tab = nadia.open_tab("/villages/{goth}")
     expect tab.is_visible("Nobody is due to visit.")
     expect tab.texts(css("#visits option"))[1..] == ["Bina", "Coordinator"]
+  })
+}
+
+test "a village's page offers nobody if the whole team has handed out aid there"
+    with scenarios, test_tabs {
+  play(() => {
+    (nadia, (bina, _)) = (coordinator(), invited("Bina"))
+    johi = add_village(nadia, "Johi")
+    for worker in [copy nadia, bina] { hear(worker, johi, :distributor, "yy") }
+    tab = nadia.open_tab("/villages/{johi}")
+    expect not tab.is_visible("Who should go?")
+    expect not tab.is_visible("Who else handed out aid here?")
+    expect tab.is_visible(
+      "Everyone on the team has handed out aid here. Invite someone who hasn't."
+    )
+  })
+}
+
+test "someone who is disabled and enabled again keeps their interviews, but not their visit"
+    with scenarios, test_tabs {
+  play(() => {
+    (nadia, (first_session, bina_id)) = (coordinator(), invited("Bina"))
+    mehar = add_village(nadia, "Mehar")
+    ask_to_visit(nadia, mehar, bina_id)
+    hear(first_session, mehar, :independent, "yy yy yy")
+    expect progress(nadia) == [3]
+    tab = nadia.open_tab("/people")
+    tab.click("Disable bina@example.com")
+    tab.click("Enable bina@example.com")
+
+    bina = signed_in("Bina")
+    expect rows_for(bina).size == 3
+    expect sheet_row(nadia) == "Mehar,Dadu,Independent visit needed,0,3,,,,,,,"
+    expect progress(nadia) == [] and bina.send(Server.fieldwork.mine()).visits.is_empty()
+    wait(1m)
+    ask_to_visit(nadia, mehar, bina_id)
+    expect progress(nadia) == [0]
   })
 }
 

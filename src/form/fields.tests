@@ -9,6 +9,14 @@ import ../helpers {
 }
 import ../main { play }
 
+test "with no villages, Record has no form, and says who adds them" with scenarios, test_tabs {
+  play(() => {
+    tab = invited("Bina").0.open_tab("/record")
+    expect tab.count(css("form")) == 0
+    expect tab.is_visible("There are no villages yet. A coordinator adds them under Villages.")
+  })
+}
+
 test "the next household starts with the same village and day, and no answers"
     with scenarios, test_tabs {
   play(() => {

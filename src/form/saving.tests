@@ -3,8 +3,8 @@ import test_tabs { css }
 import server/scenarios { becomes_true, wait }
 import ../findings
 import ../form_helpers {
-  OnForm, Touch, bina_on_record, choose_answers, complaint_in_johi, field_touches, log_of, on_form,
-  praise_in_warah, praise_to_distributor, save_household, saved_message, touch,
+  Household, OnForm, Touch, bina_on_record, choose_answers, complaint_in_johi, field_touches,
+  log_of, on_form, praise_in_warah, praise_to_distributor, save_household, saved_message, touch,
 }
 import ../helpers { coordinator, rows_for, table_rows }
 import ../main { play }
@@ -31,6 +31,38 @@ test "with no signal, the answers wait on the screen to be sent again" with scen
     tab.click("Save interview")
     wait(1m)
     expect rows_for(bina).size == 1
+  })
+}
+
+test "once a save has failed, Start moves that household to the visit's village, and asks about aid"
+    with scenarios, test_tabs {
+  play(() => {
+    household = Household { village: "Johi", asker: :distributor, enough: :no, fair: :partly }
+    (bina, tab) = bina_on_record(unsaved: household)
+    touch(tab, :date_earlier)
+    tab.set_network(:offline)
+    tab.click("Save interview")
+    wait(2m)
+    tab.click("Start in Mehar")
+    in_mehar = OnForm {
+      village: "Mehar, Dadu",
+      date: "2027-02-10",
+      asker: "",
+      enough: "no",
+      fair: "partly",
+      needs: [],
+    }
+
+    expect on_form(tab) == in_mehar
+
+    tab.click("No, I only listen")
+    tab.click("Start in Mehar")
+    expect on_form(tab) == OnForm { ..in_mehar, asker: "independent" }
+
+    tab.set_network(:ok)
+    tab.click("Save interview")
+    expect log_of(bina) == ["Mehar 2027-02-10 independent no/partly"]
+    expect tab.texts(css(".heard")) == ["0 of 5 households"]
   })
 }
 

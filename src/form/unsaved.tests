@@ -1,13 +1,16 @@
 // What becomes of an interview or a correction that has been begun, and not yet saved.
 import test_tabs { BrowserTab, css }
 import server/scenarios { TestClient, wait }
+import ../findings
 import ../form_helpers {
-  OnForm, Touch, bina_on_record, log_of, on_form, open_correction, praise_in_johi, touch,
+  OnForm, Touch, bina_on_record, choose_answers, log_of, on_form, open_correction, praise_in_johi,
+  touch,
 }
-import ../helpers { correct_to, rows_for }
+import ../helpers { answers, coordinator, correct_to, rows_for }
 import ../interviews { Details }
 import ../main { play }
 
+const unsaved_notice = "You typed this earlier, and it hasn't been saved."
 const three_changes: List<Touch> = [:enough(:no), :fair(:no), :asker(:distributor)]
 
 test "all of a correction comes back after a reload or Back" with scenarios, test_tabs {
@@ -41,6 +44,21 @@ test "Cancel drops a correction, even one that has come back" with scenarios, te
     tab.click("Correct the interview in Johi")
     expect tab.is_checked("No, I only listen") and tab.count(css("input[value=yes]:checked")) == 2
     expect log_of(bina) == ["Johi 2027-03-01 independent yes/yes"]
+  })
+}
+
+test "Discard drops a correction that has come back, for good" with scenarios, test_tabs {
+  play(() => {
+    (_, tab) = bina_on_record(saved: praise_in_johi)
+    open_correction(tab)
+    as_saved = on_form(tab)
+    choose_answers(tab, :no, :no)
+    tab.reload()
+    expect tab.is_visible(unsaved_notice)
+    tab.click("Discard")
+    expect on_form(tab) == as_saved
+    tab.reload()
+    expect on_form(tab) == as_saved and not tab.is_visible(unsaved_notice)
   })
 }
 
@@ -145,6 +163,8 @@ test "so does one that has a change to every field, or has moved and been left u
   check_survives(changes, each(Interruption.all), each(true, false))
 }
 
+// ## A correction from another device
+
 test "a correction that's begun isn't changed by one from another device until Save is pressed"
     with scenarios, test_tabs {
   (is_begun, is_reloaded) = (each(true, false), each(false, true))
@@ -170,5 +190,24 @@ test "a correction that's begun isn't changed by one from another device until S
     wait(1s)
     tab.click("Save correction")
     expect last_entered(bina) == both
+  })
+}
+
+test "a correction that comes back is laid over a newer one, and is saved as it's shown"
+    with scenarios, test_tabs {
+  play(() => {
+    (bina, tab) = bina_on_record(saved: praise_in_johi)
+    open_correction(tab)
+    touch(tab, :enough(:no))
+    tab.click("Interviews")
+    row = copy rows_for(bina)[0]
+    correct_to(bina, row.id, answers(row.village_id, :independent, :yes, :partly))
+
+    tab.click("Correct the interview in Johi")
+    expect (on_form(tab).enough, on_form(tab).fair) == ("no", "partly")
+    expect tab.is_visible(unsaved_notice)
+    tab.click("Save correction")
+    expect log_of(bina) == ["Johi 2027-03-01 independent no/partly"]
+    expect coordinator().send(Server.findings.all()).all(it => it.taken_back == 0)
   })
 }
