@@ -9,13 +9,14 @@ import ../../src/interviews { Details }
 import ../../src/villages { ListedVillage }
 import ./wording { Phrase }
 
-// `children` goes under the question about handing out aid. `on.redate` hears a date being typed.
+// `children` goes under the question about handing out aid. `on.type_date` gets each date that the
+// worker types, and none of those that the form starts with.
 pub view InterviewFields(
   edit draft: Draft<Details>,
   villages: List<ListedVillage>,
   is_saving: Bool,
   children: view(),
-  on.redate,
+  on.type_date: time.Date?,
 ) {
   live village = villages.first_where(it => it.id == @draft.village_id.value())
 
@@ -23,15 +24,20 @@ pub view InterviewFields(
   <fieldset class="fields" disabled={is_saving}>
     <div class="card stack">
       <div class="place">
-        // Whether someone handed out aid is a fact about one village, so a new one asks again.
         <VillageField
           village_id={edit @draft.village_id}
           villages={villages}
-          on.change={@draft.asker = Draft<Asker>.blank()}
+          on.change={ask_again_about_aid(edit @draft)}
         />
         <div>
           <label>
-            "Date" <input type="date" value={edit @draft.date} required on.change={on.redate()}/>
+            "Date"
+            <input
+              type="date"
+              value={edit @draft.date}
+              required
+              on.change={on.type_date(@draft.date.value())}
+            />
           </label>
         </div>
       </div>
@@ -48,6 +54,15 @@ pub view InterviewFields(
     </div>
   </fieldset>
 }
+
+// Does what choosing that village in its field does.
+pub fn go_to(edit draft: Draft<Details>, village_id: Text) {
+  if draft.village_id.value() != village_id { ask_again_about_aid(edit draft) }
+  draft.village_id.set(village_id)
+}
+
+// Whether someone handed out aid is a fact about one village, so each new village asks again.
+fn ask_again_about_aid(edit draft: Draft<Details>) { draft.asker = Draft<Asker>.blank() }
 
 view VillageField(edit village_id: Draft<Text?>, villages: List<ListedVillage>, on.change) {
   var search = ""

@@ -2,8 +2,6 @@
 import drafts
 import editing { Draft }
 import locale
-import time
-import ../../share/survey { Asker }
 import ../../src/fieldwork { Fieldwork }
 import ../../src/interviews { Details }
 import ../../src/villages { ListedVillage }
@@ -11,6 +9,7 @@ import ./calendar
 import ./fieldwork_panel { AskedVisits, ChangeOfKind, Totals }
 import ./interview_fields { InterviewFields }
 import ./layout { Shell }
+import ./next_household { NextHousehold }
 
 view RecordScreen() at "/record" in Shell {
   live villages = await Server.villages.list()
@@ -32,43 +31,26 @@ view RecordScreen() at "/record" in Shell {
   }
 }
 
-// What stays the same from one household to the next. `date` is none for today, whenever that is.
-data CarriedOver { village_id: Text? = none, asker: Asker? = none, date: time.Date? = none }
-
 view RecordForm(villages: List<ListedVillage>, work: Fieldwork) {
-  var carried = CarriedOver {}
-  var chosen_date: time.Date? = none
-  var has_just_saved = false
-  var draft = Draft<Details>.blank().preset((edit new) => {
-    new.village_id.set(@carried.village_id)
-    new.date.set(@carried.date else calendar.today)
-    if @carried.asker is some(asker) { new.asker.set(asker) }
-  })
+  var next = NextHousehold()
+  var draft = Draft<Details>.blank().preset((edit new) => @next.fill_in(edit new, calendar.today))
+  var is_untouched_since_save = false
 
   live place = work.places.first_where(it => it.village_id == @draft.village_id.value())
   live is_saving = not Server.interviews.add.pending.is_empty()
 
+  // "Saved" goes once the next household is begun. A draft that's brought back with "Continue here"
+  // begins one with no input event, so that's known by its first answer.
+  live shows_saved = @is_untouched_since_save and @draft.enough.value() is none
+
   fn start_in(village_id: Text) {
-    if @draft.village_id.value() != village_id { @draft.asker = Draft<Asker>.blank() }
-    @draft.village_id.set(village_id)
+    interview_fields.go_to(edit @draft, village_id)
     Window.focus("who-asks")
   }
 
-  // A form that's begun before midnight also ends up with an earlier date, which nobody chose.
-  fn note_chosen_date() {
-    typed = @draft.date.value()
-    @chosen_date = if typed != calendar.today { typed } else { none }
-  }
-
   fn move_on_from(saved: Details) {
-    Details { village_id, asker, date, .. } = saved
-    @carried = CarriedOver {
-      village_id,
-      asker,
-      date: if date == @chosen_date { date } else { none },
-    }
-
-    @has_just_saved = true
+    @next.follow(saved)
+    @is_untouched_since_save = true
     Window.focus("question-enough")
   }
 
@@ -77,15 +59,19 @@ view RecordForm(villages: List<ListedVillage>, work: Fieldwork) {
       <AskedVisits visits={work.visits} can_start={not @is_saving} on.start={start_in(value)}/>
       <Totals work={work}/>
     </aside>
+
+    // A form that edits a draft needs a key, and starts afresh when that changes. This one's never
+    // does, since `form.reset()` starts each household.
     <form
       class="interview"
       edits={edit @draft}
       key={1}
-      on.input={@has_just_saved = false}
+      on.input={@is_untouched_since_save = false}
       on.submit={
-        shown = @draft.value()
+        // The next household follows from what's sent, whatever the draft holds after the wait.
+        sent = @draft.value()
         _ = await Server.interviews.add(form)
-        move_on_from(shown else panic("only a complete form is sent"))
+        move_on_from(sent else panic("only a complete form is sent"))
         form.reset()
       }
     >
@@ -93,7 +79,7 @@ view RecordForm(villages: List<ListedVillage>, work: Fieldwork) {
         draft={edit @draft}
         villages={villages}
         is_saving={@is_saving}
-        on.redate={note_chosen_date()}
+        on.type_date={@next.remember_typed(value, calendar.today)}
       >
         if (@place, @draft.asker.value()) is (some(known), some(said)) {
           <ChangeOfKind place={known} said={said}/>
@@ -112,7 +98,7 @@ view RecordForm(villages: List<ListedVillage>, work: Fieldwork) {
 
     // This isn't a toast, since it has to go once the next household is begun or brought back.
     <div class="saved" role="status">
-      if @has_just_saved and @draft.enough.value() is none {
+      if @shows_saved {
         <p class="alert success">"Saved. Ready for the next household."</p>
       }
     </div>
