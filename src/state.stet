@@ -103,77 +103,32 @@ pub State is saved_state.Stored {
   keeps_jobs = true
   staff_role = Role.coordinator.rank()
 
-  // This runs after every change, and nothing is saved if a rule is broken. A `proved require`
-  // line has `stet prove` show that no mutation can break the rule above it.
+  // This runs after every change, and nothing is saved if a rule is broken.
   fn rules(before: State, after: State, edit tx: saved_state.Tx) {
+    // A new table won't compile until it's listed here. Give it rules in one of the groups below.
     State {
-      names,
+      names: _,
       villages,
-      interviews,
-      distributors,
-      retractions,
-      visits,
-      taken_back,
-      deliveries,
+      interviews: _,
+      distributors: _,
+      retractions: _,
+      visits: _,
+      taken_back: _,
+      deliveries: _,
     } = after
 
-    is_coordinator = tx.role >= Role.coordinator.rank()
+    rules_on_names_and_villages(before, after, edit tx)
+    rules_on_deliveries(before, after, edit tx)
+    rules_on_interviews(before, after, edit tx)
+    rules_on_distributors(before, after, edit tx)
+    rules_on_complaint_counts(before, after, edit tx)
+    rules_on_visits(before, after, edit tx)
 
-    only_own_name = names.all_changes(before.names, (user_id, _, _) => user_id == tx.user_id)
-    kept_names =
-      tx.keeps_rule("only a coordinator sets someone else's name", only_own_name or is_coordinator)
-    proved require kept_names
-
-    villages_are_managed = villages.all_changes(before.villages, (_, _, _) => is_coordinator)
-    kept_villages = tx.keeps_rule("only a coordinator changes the villages", villages_are_managed)
-    proved require kept_villages
-
-    deliveries_are_managed = deliveries.all_changes(before.deliveries, (_, _, _) => is_coordinator)
-    kept_deliveries =
-      tx.keeps_rule("only a coordinator records or removes a delivery", deliveries_are_managed)
-    proved require kept_deliveries
-
-    have_happened = deliveries.all_changes(before.deliveries, (delivery, _, recorded) => {
-      recorded is none or (delivery.1.year >= 2000 and delivery.1 <= survey.today(tx.now))
-    })
-
-    kept_days = tx.keeps_rule("a delivery is dated from 2000 to today", have_happened)
-    proved require kept_days
-
-    lists_are_managed = distributors.all_changes(before.distributors, (_, _, _) => is_coordinator)
-    kept_lists = tx.keeps_rule("only a coordinator lists distributors", lists_are_managed)
-    proved require kept_lists
-
-    retractions_are_managed = retractions.all_changes(before.retractions, (posting, _, now) => {
-      is_coordinator or (now is not none and posting.1 == tx.user_id)
-    })
-
-    kept_retractions = tx.keeps_rule(
-      "a worker only adds their own retraction, and only a coordinator clears one",
-      retractions_are_managed,
-    )
-    proved require kept_retractions
-
-    words_are_kept = interviews.all_changes(before.interviews, (_, was, now) => {
-      posting = admission(was) else return true
-      admission(now) == posting or retractions.has(posting)
-    })
-
-    kept_words = tx.keeps_rule("whoever says they handed out aid stays on record", words_are_kept)
-    proved require kept_words
-
-    own_records_stay = distributors.all_changes(before.distributors, (posting, _, now) => {
-      now is not none or posting.1 != tx.user_id or not villages.has(posting.0)
-    })
-      and retractions.all_changes(before.retractions, (posting, _, now) => {
-        now is not none or posting.1 != tx.user_id or not villages.has(posting.0)
-      })
-
-    kept_records = tx.keeps_rule("nobody takes themselves off the list", own_records_stay)
-    proved require kept_records
-
-    // The harm that those rules prevent: it takes a coordinator, and someone other than the
-    // distributor, to make them independent. Only a test that breaks a rule skips the proof.
+    // The harm that the rules on interviews and distributors prevent: it takes a coordinator, and
+    // someone other than the distributor, to make them independent. Only a test that breaks a rule
+    // skips the proof. Stet only hands the groups' proofs on to each mutation if this function has
+    // such a line too.
+    is_coordinator = is_by_coordinator(tx)
     if not tx.skips_proof {
       proved require every posting: Posting {
         not plainly.is_distributor(before, posting)
@@ -181,58 +136,6 @@ pub State is saved_state.Stored {
           or (is_coordinator and (posting.1 != tx.user_id or not villages.has(posting.0)))
       }
     }
-
-    complaints_are_counted = interviews.all_changes(before.interviews, (_, was, now) => {
-      posting = before.lost_complaint(was, now) else return true
-      (taken_back.get(posting)?.count else 0) > (before.taken_back.get(posting)?.count else 0)
-    })
-
-    kept_complaints =
-      tx.keeps_rule("a complaint that's taken back is counted", complaints_are_counted)
-    proved require kept_complaints
-
-    counts_only_rise = taken_back.all_changes(before.taken_back, (posting, was, now) => {
-      counted = now else return not villages.has(posting.0)
-      posting.1 == tx.user_id and counted.count > (was?.count else 0)
-    })
-
-    kept_counts = tx.keeps_rule(
-      "a count of complaints taken back only rises, by its own worker, until its village goes",
-      counts_only_rise,
-    )
-    proved require kept_counts
-
-    own_counts_stay = taken_back.all_changes(before.taken_back, (posting, _, now) => {
-      now is not none or posting.1 != tx.user_id
-    })
-
-    kept_own_counts = tx.keeps_rule("nobody clears their own count", own_counts_stay)
-    proved require kept_own_counts
-
-    visits_are_managed = visits.all_changes(before.visits, (_, _, _) => is_coordinator)
-    kept_visits = tx.keeps_rule("only a coordinator asks for a visit", visits_are_managed)
-    proved require kept_visits
-
-    visitors_are_independent = visits.all_changes(before.visits, (posting, _, visit) => {
-      visit is none or not after.has_distributed(posting)
-    })
-
-    kept_visitors =
-      tx.keeps_rule("nobody is sent to listen where they handed out aid", visitors_are_independent)
-    proved require kept_visitors
-
-    only_own_interviews = interviews.all_old_rows(before.interviews, row => row.owner == tx.user_id)
-      and interviews.all_new_values(before.interviews, row => row.owner, id => id == tx.user_id)
-    kept_own = tx.keeps_rule("an interview is only ever changed by its worker", only_own_interviews)
-    proved require kept_own
-
-    are_dated_by_today = interviews.all_new_values(
-      before.interviews,
-      row => inside(row)?.date,
-      dated => dated is some(date) and date <= survey.today(tx.now),
-    )
-    kept_dates = tx.keeps_rule("no interview is dated after today", are_dated_by_today)
-    proved require kept_dates
   }
 
   // These are true of all the rows, so a new release also tests them on the rows that it finds.
@@ -287,8 +190,148 @@ pub State is saved_state.Stored {
   }
 }
 
+// ## The rules, by the tables whose changes they test
+// A `proved require` line has `stet prove` show that no mutation can break the rule above it.
+
+fn rules_on_names_and_villages(before: State, after: State, edit tx: saved_state.Tx) {
+  State { names, villages, .. } = after
+  is_coordinator = is_by_coordinator(tx)
+
+  only_own_name = names.all_changes(before.names, (user_id, _, _) => user_id == tx.user_id)
+  kept_names =
+    tx.keeps_rule("only a coordinator sets someone else's name", only_own_name or is_coordinator)
+  proved require kept_names
+
+  villages_are_managed = villages.all_changes(before.villages, (_, _, _) => is_coordinator)
+  kept_villages = tx.keeps_rule("only a coordinator changes the villages", villages_are_managed)
+  proved require kept_villages
+}
+
+fn rules_on_deliveries(before: State, after: State, edit tx: saved_state.Tx) {
+  State { deliveries, .. } = after
+  is_coordinator = is_by_coordinator(tx)
+
+  deliveries_are_managed = deliveries.all_changes(before.deliveries, (_, _, _) => is_coordinator)
+  kept_deliveries =
+    tx.keeps_rule("only a coordinator records or removes a delivery", deliveries_are_managed)
+  proved require kept_deliveries
+
+  have_happened = deliveries.all_changes(before.deliveries, (delivery, _, recorded) => {
+    recorded is none or (delivery.1.year >= 2000 and delivery.1 <= survey.today(tx.now))
+  })
+
+  kept_days = tx.keeps_rule("a delivery is dated from 2000 to today", have_happened)
+  proved require kept_days
+}
+
+fn rules_on_interviews(before: State, after: State, edit tx: saved_state.Tx) {
+  State { interviews, retractions, taken_back, .. } = after
+
+  only_own_interviews = interviews.all_old_rows(before.interviews, row => row.owner == tx.user_id)
+    and interviews.all_new_values(before.interviews, row => row.owner, id => id == tx.user_id)
+  kept_own = tx.keeps_rule("an interview is only ever changed by its worker", only_own_interviews)
+  proved require kept_own
+
+  are_dated_by_today = interviews.all_new_values(
+    before.interviews,
+    row => inside(row)?.date,
+    dated => dated is some(date) and date <= survey.today(tx.now),
+  )
+  kept_dates = tx.keeps_rule("no interview is dated after today", are_dated_by_today)
+  proved require kept_dates
+
+  retractions_are_recorded = interviews.all_changes(before.interviews, (_, was, now) => {
+    posting = admission(was) else return true
+    admission(now) == posting or retractions.has(posting)
+  })
+
+  kept_on_record =
+    tx.keeps_rule("whoever says they handed out aid stays on record", retractions_are_recorded)
+  proved require kept_on_record
+
+  complaints_are_counted = interviews.all_changes(before.interviews, (_, was, now) => {
+    posting = before.lost_complaint(was, now) else return true
+    (taken_back.get(posting)?.count else 0) > (before.taken_back.get(posting)?.count else 0)
+  })
+
+  kept_complaints =
+    tx.keeps_rule("a complaint that's taken back is counted", complaints_are_counted)
+  proved require kept_complaints
+}
+
+// These are on the coordinators' listings, and on retractions.
+fn rules_on_distributors(before: State, after: State, edit tx: saved_state.Tx) {
+  State { villages, distributors, retractions, .. } = after
+  is_coordinator = is_by_coordinator(tx)
+
+  lists_are_managed = distributors.all_changes(before.distributors, (_, _, _) => is_coordinator)
+  kept_lists = tx.keeps_rule("only a coordinator lists distributors", lists_are_managed)
+  proved require kept_lists
+
+  retractions_are_managed = retractions.all_changes(before.retractions, (posting, _, now) => {
+    is_coordinator or (now is not none and posting.1 == tx.user_id)
+  })
+
+  kept_retractions = tx.keeps_rule(
+    "a worker only adds their own retraction, and only a coordinator clears one",
+    retractions_are_managed,
+  )
+  proved require kept_retractions
+
+  own_records_stay = distributors.all_changes(before.distributors, (posting, _, now) => {
+    now is not none or posting.1 != tx.user_id or not villages.has(posting.0)
+  })
+    and retractions.all_changes(before.retractions, (posting, _, now) => {
+      now is not none or posting.1 != tx.user_id or not villages.has(posting.0)
+    })
+
+  kept_records = tx.keeps_rule("nobody takes themselves off the list", own_records_stay)
+  proved require kept_records
+}
+
+fn rules_on_complaint_counts(before: State, after: State, edit tx: saved_state.Tx) {
+  State { villages, taken_back, .. } = after
+
+  counts_only_rise = taken_back.all_changes(before.taken_back, (posting, was, now) => {
+    counted = now else return not villages.has(posting.0)
+    posting.1 == tx.user_id and counted.count > (was?.count else 0)
+  })
+
+  kept_counts = tx.keeps_rule(
+    "a count of complaints taken back only rises, by its own worker, until its village goes",
+    counts_only_rise,
+  )
+  proved require kept_counts
+
+  own_counts_stay = taken_back.all_changes(before.taken_back, (posting, _, now) => {
+    now is not none or posting.1 != tx.user_id
+  })
+
+  kept_own_counts = tx.keeps_rule("nobody clears their own count", own_counts_stay)
+  proved require kept_own_counts
+}
+
+fn rules_on_visits(before: State, after: State, edit tx: saved_state.Tx) {
+  State { visits, .. } = after
+  is_coordinator = is_by_coordinator(tx)
+
+  visits_are_managed = visits.all_changes(before.visits, (_, _, _) => is_coordinator)
+  kept_visits = tx.keeps_rule("only a coordinator asks for a visit", visits_are_managed)
+  proved require kept_visits
+
+  visitors_are_independent = visits.all_changes(before.visits, (posting, _, visit) => {
+    visit is none or not after.has_distributed(posting)
+  })
+
+  kept_visitors =
+    tx.keeps_rule("nobody is sent to listen where they handed out aid", visitors_are_independent)
+  proved require kept_visitors
+}
+
 // ## For the rules
 // The claim in main.stet stops anything else from calling `inside`.
+
+fn is_by_coordinator(tx: saved_state.Tx) -> Bool { tx.role >= Role.coordinator.rank() }
 
 fn inside(row: Private<Interview>) -> read Interview? {
   from row
