@@ -69,7 +69,7 @@ A complaint is an interview with no or partly to either question. It's *taken ba
 - An open visit is on its village's card with its progress, whatever the finding.
 - A visit opens again, perhaps overdue, if it's left with fewer than five, if a delivery splits its five, or if it ended because its worker was a distributor and they stop being one.
 - A visit also ends if its worker turns out to be a distributor there, or is disabled. One that was called off, or ended because they were disabled, never opens again.
-- Moving an interview to another village takes back what it said about the first. If it said that they handed out aid, they still count as a distributor there.
+- If an interview that says that its worker handed out aid is moved to another village, that's a retraction, and they still count as a distributor in the first.
 - A deleted interview's answers are gone from every finding and log. If it said that its worker handed out aid, or was a complaint, coordinators still see that. There's no other history of corrections.
 - Under "Who asked", a village's page shows how many complaints each worker took back, and the day of the last in Pakistan. They stay in that list with no interviews left. The village's card shows the total, unless that's zero, and the spreadsheet doesn't.
 - Under "Who asked", each distributor with interviews in the latest round has their own gap on each question, whether they said so or were listed. It's rounded and worded like the village's, and one of 25 points or more, either way, stands out. It's the latest round's whichever round is chosen, and the page says so.

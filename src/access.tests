@@ -93,7 +93,7 @@ test "a field worker can't tell who else is a distributor, or has been asked to 
   })
 }
 
-test "a field worker can't tell that another has taken back an interview" with scenarios {
+test "a field worker can't tell that another has made a retraction" with scenarios {
   set_time_limit(5m)
   two_worlds.run(play, worlds => {
     (nadia, (asif, _), (bina, _)) = (coordinator(), invited("Asif"), invited("Bina"))

@@ -32,8 +32,8 @@ export mutation add(_: Staff, edit db: State, edit tx: Tx, village_id: Text, wor
   db.distributors.put((village_id, worker_id), tx.now)
 }
 
-// This also accepts that what they took back was a slip. Someone whose interviews still say that
-// they handed out aid goes on counting as a distributor.
+// This also clears any retraction, accepting that what they first said was a slip. Someone whose
+// interviews still say that they handed out aid goes on counting as a distributor.
 export mutation remove(
   staff: Staff,
   edit db: State,

@@ -50,16 +50,16 @@ test "only a real person is listed, in a real village" with scenarios {
   })
 }
 
-// ## Taking back what one said
+// ## Retracting that one handed out aid
 
 fn finding(nadia: TestClient, village_id: Str) -> Finding {
   nadia.send(Server.village_report.get(village_id)).found.comparison.finding
 }
 
-type TakingBack = delete | deny | move
+type Retraction = delete | deny | move
 
 // `id` is an interview of theirs that says that they handed out aid.
-fn take_back(worker: TestClient, id: Str, way: TakingBack, other_village_id: Str) {
+fn retract(worker: TestClient, id: Str, way: Retraction, other_village_id: Str) {
   saved = worker.send(Server.interviews.own(id)).details
   match way {
     :delete => delete_interview(worker, id)
@@ -75,7 +75,7 @@ test "a distributor can't make a village satisfied by deleting or correcting wha
     (goth, miro) = (add_village(nadia, "Goth Sono"), add_village(nadia, "Miro Khan"))
     id = enter(asif, answers(goth, :distributor))
     hear(asif, goth, :independent, five_yeses)
-    take_back(asif, id, each(TakingBack.all), miro)
+    retract(asif, id, each(Retraction.all), miro)
     expect finding(nadia, goth) is :visit_needed
     expect kinds(asif).all(kind => kind is :distributor)
     expect ask_to_visit(nadia, goth, asif_id) fails e and e.kind is :invalid
@@ -86,14 +86,14 @@ test "a distributor can't make a village satisfied by deleting or correcting wha
   })
 }
 
-test "two interviews that say so can't both be taken back unnoticed, by doing it at once"
+test "two interviews that say so can't both be retracted unnoticed, by doing it at once"
     with scenarios {
   play(() => {
     simulate(only: [], () => {
       (nadia, (asif, _)) = (coordinator(), invited("Asif"))
       goth = add_village(nadia, "Goth Sono")
       ids = List.filled_by(2, _ => enter(asif, answers(goth, :distributor)))
-      _ = tasks.map_index(2, i => take_back(asif, ids[i], TakingBack.all[i], ""))
+      _ = tasks.map_index(2, i => retract(asif, ids[i], Retraction.all[i], ""))
       expect kinds(nadia) == [:distributor]
     })
   })
@@ -114,15 +114,15 @@ test "a coordinator who has accepted a slip isn't overruled by a later correctio
     (nadia, (asif, asif_id)) = (coordinator(), invited("Asif"))
     (goth, miro) = (add_village(nadia, "Goth Sono"), add_village(nadia, "Miro Khan"))
     id = enter(asif, answers(goth, :distributor))
-    take_back(asif, id, :deny, miro)
+    retract(asif, id, :deny, miro)
     unlist(nadia, goth, asif_id)
-    take_back(asif, id, :move, miro)
+    retract(asif, id, :move, miro)
     hear(asif, goth, :independent, "yy")
     expect kinds(nadia) == [:independent, :independent]
   })
 }
 
-test "a village whose only interview was taken back can still be removed" with scenarios {
+test "a village that has only a retraction left can still be removed" with scenarios {
   play(() => {
     (nadia, (asif, _)) = (coordinator(), invited("Asif"))
     goth = add_village(nadia, "Goth Sono")

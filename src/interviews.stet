@@ -83,7 +83,7 @@ export mutation correct(
   details = change.over(shown(id, saved).details)
   corrected = checked_interview(db, details, now: tx.now, entered_at: saved.entered_at)
   if corrected.asker != saved.asker or corrected.village_id != saved.village_id {
-    keep_on_record(edit db, tx, saved)
+    record_any_retraction(edit db, tx, saved)
   }
 
   if takes_back_complaint(db, saved, corrected) { count_taken_back(edit db, tx, saved) }
@@ -105,17 +105,17 @@ export mutation delete(user: User, edit db: State, edit tx: Tx, seen: Seen<OwnIn
   id = seen.value.id
   saved = access.own_interview(db, access.viewer(user), id)
   seen.check_unchanged(shown(id, saved))
-  keep_on_record(edit db, tx, saved)
+  record_any_retraction(edit db, tx, saved)
   if saved.is_complaint() { count_taken_back(edit db, tx, saved) }
   db.interviews.remove(id)
 }
 
 // Otherwise a distributor could have the rest of their interviews there counted as independent, by
-// taking back the one in which they said so.
-fn keep_on_record(edit db: State, tx: Tx, taken_back: Interview) {
-  if taken_back.asker is :independent { return }
-  if not db.villages.has(taken_back.village_id) { panic("an invariant keeps it on the list") }
-  db.retractions.put((taken_back.village_id, tx.user_id), tx.now)
+// correcting or deleting the one in which they said so.
+fn record_any_retraction(edit db: State, tx: Tx, replaced: Interview) {
+  if replaced.asker is :independent { return }
+  if not db.villages.has(replaced.village_id) { panic("an invariant keeps it on the list") }
+  db.retractions.put((replaced.village_id, tx.user_id), tx.now)
 }
 
 fn takes_back_complaint(db: State, saved: Interview, corrected: Interview) -> Bool {
@@ -173,9 +173,9 @@ spec fn leaves_others_alone(before: State, after: State, worker_id: Str) -> Bool
 // Whether the change to that interview added one to this worker's count if it took a complaint
 // back, and changed no other.
 spec fn counts_once(before: State, after: State, id: Text, worker_id: Text, now: Moment) -> Bool {
-  lost = before.lost_complaint(before.interviews.row(id), after.interviews.row(id))
+  where_heard = before.complaint_taken_back(before.interviews.row(id), after.interviews.row(id))
     else return identical(after.taken_back, before.taken_back)
-  posting = (lost.0, worker_id)
+  posting = (where_heard.0, worker_id)
   after.taken_back.row(posting) is some(counted)
     and counted.count == (before.taken_back.row(posting)?.count else 0) + 1
     and counted.last_at == now

@@ -45,7 +45,7 @@ data Asking { at: Int, day: Int }
 
 type Model {
   heard: List<Heard> = [],
-  marked: Set<(Person, Place)> = Set(),  // listed, or took back that they handed out aid
+  marked: Set<(Person, Place)> = Set(),  // listed, or retracted that they handed out aid
   asked_at: Map<(Person, Place), Asking> = Map(),
   taken_back: List<(Person, Place)> = [],  // once for each complaint
   deliveries: List<(Place, Int)> = [],

@@ -58,7 +58,8 @@ pub type Posting = (Text, Text)
 // A coordinator's request that a worker go to a village and listen.
 pub data Visit { due: time.Date, asked_at: Moment }
 
-// How many complaints a worker has taken back in a village. NOTES.md says what that means.
+// How many complaints a worker has taken back in a village. README.md says what that means. Only a
+// complaint is ever said to be taken back.
 pub data TakenBack { count: Int, last_at: Moment }
 
 // A village's id, and a day on which aid reached it.
@@ -78,7 +79,8 @@ pub type State {
   // Those whom a coordinator has listed as handing out aid, and when.
   pub distributors: store.Table<Posting, Moment> = store.Table(),
 
-  // Those who said so in an interview that they've since corrected or deleted, and when they did.
+  // Those who said so in an interview, and have since retracted that by correcting or deleting it,
+  // and when they did.
   pub retractions: store.Table<Posting, Moment> = store.Table(),
   pub visits: store.Table<Posting, Visit> = store.Table(),
   pub taken_back: store.Table<Posting, TakenBack> = store.Table(),
@@ -250,7 +252,7 @@ fn rules_on_interviews(before: State, after: State, edit tx: saved_state.Tx) {
   proved require kept_on_record
 
   complaints_are_counted = interviews.all_changes(before.interviews, (_, was, now) => {
-    posting = before.lost_complaint(was, now) else return true
+    posting = before.complaint_taken_back(was, now) else return true
     (taken_back.get(posting)?.count else 0) > (before.taken_back.get(posting)?.count else 0)
   })
 
@@ -348,19 +350,23 @@ fn admission(stored: Private<Interview>?) -> Posting? {
 
 // Who heard it and where, if a no or partly that this interview had is no longer in that village
 // and that round.
-pub fn State.lost_complaint(self, was: Private<Interview>?, now: Private<Interview>?) -> Posting? {
+pub fn State.complaint_taken_back(
+  self,
+  was: Private<Interview>?,
+  now: Private<Interview>?,
+) -> Posting? {
   row = try was
   earlier = try inside(row)
-  var enough_is_lost = earlier.enough != :yes, fair_is_lost = earlier.fair != :yes
+  var enough_is_gone = earlier.enough != :yes, fair_is_gone = earlier.fair != :yes
   if now is some(new_row)
       and inside(new_row) is some(later)
       and later.village_id == earlier.village_id
       and @is_one_round(earlier.village_id, earlier.date, later.date) {
-    enough_is_lost = enough_is_lost and later.enough == :yes
-    fair_is_lost = fair_is_lost and later.fair == :yes
+    enough_is_gone = enough_is_gone and later.enough == :yes
+    fair_is_gone = fair_is_gone and later.fair == :yes
   }
 
-  if enough_is_lost or fair_is_lost { (earlier.village_id, row.owner) } else { none }
+  if enough_is_gone or fair_is_gone { (earlier.village_id, row.owner) } else { none }
 }
 
 fn State.is_one_round(self, village_id: Text, one: time.Date, other: time.Date) -> Bool {

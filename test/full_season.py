@@ -148,7 +148,7 @@ class Season:
         names = [dict(name=f"Goth {number}", district="Dadu") for number in range(VILLAGES)]
         self.villages = [self.coordinator.call("villages/add", details=name) for name in names]
         self.saved = [{} for _ in range(WORKERS)]  # each worker's interviews, by id
-        self.on_record = set()  # who is listed, or has taken back that they handed out aid
+        self.on_record = set()  # who is listed, or has retracted that they handed out aid
         self.taken_back = [Counter() for _ in range(WORKERS)]  # each worker's complaints, by village
         self.deliveries = {village: set() for village in self.villages}
 
@@ -346,7 +346,7 @@ def play_season():
         assert all(season.taken_back)
         season.check()
 
-    # Some village has to be one that would wrongly be satisfied, if what was taken back were forgotten.
+    # Some village has to be one that would wrongly be satisfied, if the retractions were forgotten.
     kept, forgotten = season.heard(season.on_record), season.heard(listed)
     assert any(expected(*forgotten[it])[0] == "satisfied" != expected(*kept[it])[0] for it in season.villages)
 
