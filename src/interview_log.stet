@@ -5,6 +5,7 @@ import text_search
 import time
 import extra/data_table { Query, ServerPage }
 import server/backend { User }
+import ../share/places
 import ../share/survey { Answer, Asker, Need }
 import ./access { Entry, Viewer }
 import ./account
@@ -173,7 +174,8 @@ fn put_in_order(edit rows: List<LogRow>, order: data_table.Sort) {
   claim is_permutation(rows, old rows)
 
   match order.field {
-    "village" => rows = alphabetical.sorted(rows, row => "{row.village}, {row.district}")
+    "village" =>
+      rows = alphabetical.sorted(rows, row => places.full_name(row.village, row.district))
     "worker" => rows = alphabetical.sorted(rows, row => row.worker)
     "counts_as" => rows.sort_by(row => Int(row.counts_as))
     "enough" => rows.sort_by(row => Int(row.enough))

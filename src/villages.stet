@@ -3,6 +3,7 @@ import calls { Edit, Seen }
 import time
 import unicode
 import server/backend { After, Staff, Tx, User }
+import ../share/places
 import ./alphabetical
 import ./ids
 import ./plainly
@@ -29,7 +30,7 @@ pub fn by_name(db: State) -> List<ListedVillage> {
   claim every it in result { is_as_saved(db, it) }
 
   villages = db.villages.all().to_list().map(((id, village)) => listed(db, id, village))
-  alphabetical.sorted(villages, village => "{village.name}, {village.district}")
+  alphabetical.sorted(villages, village => places.full_name(village.name, village.district))
 }
 
 pub fn listed(db: State, id: Str, village: Village) -> ListedVillage {

@@ -4,7 +4,7 @@ import ../../share/survey { Asker }
 import ../../src/fieldwork { Fieldwork, Place }
 import ../../src/visits { OpenVisit }
 import ./badges { DueDate }
-import ./gap_chart { Progress }
+import ./progress { Progress }
 
 // `on.start` gets the id of the village that the worker has chosen to begin in.
 pub view AskedVisits(visits: List<OpenVisit>, can_start: Bool, on.start: Text) {

@@ -5,8 +5,9 @@ import ../../share/comparison { Finding, Tally, least_interviews }
 import ../../src/findings { EarlierRound, VillageFinding }
 import ../../src/visits { OpenVisit }
 import ./badges { AskerMark, DueDate }
-import ./gap_chart { GapChart, Legend, Progress }
+import ./gap_chart { GapChart, Legend }
 import ./layout { Shell }
+import ./progress { Progress }
 import ./round_days
 import ./verdicts { ConflictInCounts }
 

@@ -20,6 +20,4 @@
 .gap { grid-area: gap; color: var(--muted-foreground); font-size: 0.9em; white-space: nowrap }
 .gap.wide { color: var(--foreground); font-weight: 700 }
 
-.progress { display: inline-flex; gap: 0.3em }
-.progress .missing { background: none; box-shadow: inset 0 0 0 1.5px var(--input) }
 .legend { display: flex; flex-wrap: wrap; gap: 0.25rem 1rem; color: var(--muted-foreground) }

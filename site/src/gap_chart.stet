@@ -1,7 +1,8 @@
 // For each question, a line from 0 to 100% with a mark for how often each kind of asker heard yes.
-import ../../share/comparison { Comparison, least_interviews, wide_gap }
+import ../../share/comparison { Comparison }
 import ../../share/survey { Asker, Question }
 import ./badges { AskerMark }
+import ./gaps
 import ./wording
 
 pub view GapChart(comparison: Comparison) {
@@ -14,6 +15,7 @@ view GapLine(comparison: Comparison, question: Question) {
   live by_distributors = comparison.distributors.percent_yes(question)
   live by_listeners = comparison.independent.percent_yes(question)
   live gap = comparison.gap?.on(question)
+  live stands_out = @gap is some(points) and gaps.stands_out(points)
 
   // Each figure goes on the side that's away from the other mark.
   live is_rosier = (@gap else 0) >= 0
@@ -24,7 +26,7 @@ view GapLine(comparison: Comparison, question: Question) {
       if (@by_distributors, @by_listeners) is (some(one), some(other)) {
         <span
           class="between"
-          class.wide={(@gap else 0) >= wide_gap}
+          class.wide={@stands_out and @is_rosier}
           style.left="{min(one, other)}%"
           style.width="{(one - other).abs()}%"
         ></span>
@@ -36,7 +38,7 @@ view GapLine(comparison: Comparison, question: Question) {
         <Point asker={:independent} percent={percent} has_figure_after={not @is_rosier}/>
       }
     </div>
-    <span class="gap" class.wide={(@gap else 0).abs() >= wide_gap}>{describe(@gap)}</span>
+    <span class="gap" class.wide={@stands_out}>{gaps.describe(@gap)}</span>
   </div>
 }
 
@@ -45,21 +47,6 @@ view Point(asker: Asker, percent: Int, has_figure_after: Bool) {
     <AskerMark asker={asker}/>
     <span class="sr-only">"{wording.asker(asker)} "</span>
     <b>"{percent}%"</b>
-  </span>
-}
-
-pub fn describe(gap: Int?) -> Text {
-  points = gap else return "Too few to compare"
-  if points == 0 { return "No gap" }
-  "{points.abs().with_noun("point", "points")} {if points > 0 { "rosier" } else { "worse" }}"
-}
-
-// A mark for each of the interviews that a comparison takes, filled in for those that it has.
-pub view Progress(asker: Asker, count: Int) {
-  <span class="progress" aria-hidden="true">
-    for number in 1..=least_interviews {
-      <AskerMark asker={asker} class.missing={number > count}/>
-    }
   </span>
 }
 

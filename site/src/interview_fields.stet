@@ -4,6 +4,7 @@ import locale
 import text_search
 import time
 import widgets/combobox { Option }
+import ../../share/places
 import ../../share/survey { Answer, Asker, Need, Question }
 import ../../src/interviews { Details }
 import ../../src/villages { ListedVillage }
@@ -66,7 +67,8 @@ fn ask_again_about_aid(edit draft: Draft<Details>) { draft.asker = Draft<Asker>.
 
 view VillageField(edit village_id: Draft<Text?>, villages: List<ListedVillage>, on.change) {
   var search = ""
-  live options = villages.map(it => Option { value: it.id, label: "{it.name}, {it.district}" })
+  live options =
+    villages.map(it => Option { value: it.id, label: places.full_name(it.name, it.district) })
 
   <div>
     <label>

@@ -2,6 +2,7 @@
 import icons { Icon }
 import locale
 import extra/data_table { Column, DataTable, FilterOption, Query }
+import ../../share/places
 import ../../share/survey { Answer, Asker }
 import ../../src/account
 import ../../src/interview_log { LogRow }
@@ -19,22 +20,10 @@ view InterviewsScreen(
 ) at "/interviews" in Shell {
   live me = await Server.account.me()
   live villages = await Server.villages.list()
-  live found = await Server.interview_log.page(Query {
-    search: @search,
-    filter: @filter,
-    sort: @sort,
-    page: @page,
-    page_size: @page_size,
-  })
+  live query = query_of(@search, @filter, @sort, @page, @page_size)
 
-  live query = Query {
-    search: @search,
-    filter: @filter,
-    sort: @sort,
-    page: @page,
-    page_size: @page_size,
-  }
-
+  // Stet runs an awaited query before the view exists, so this one can't be given `@query`.
+  live found = await Server.interview_log.page(query_of(@search, @filter, @sort, @page, @page_size))
   live columns = log_columns(@villages, @me.is_coordinator)
   live table = data_table.table(
     @found.rows,
@@ -63,12 +52,17 @@ view InterviewsScreen(
   <DataTable table={@table} label={@heading} empty="No interviews yet." cell={Cell}/>
 }
 
+fn query_of(search: Str, filter: Str, sort: Str, page: Int, page_size: Int) -> Query {
+  Query { search, filter, sort, page, page_size }
+}
+
 fn log_columns(villages: [ListedVillage], shows_workers: Bool) -> List<Column> {
-  places = villages.map(it => FilterOption { value: it.id, label: "{it.name}, {it.district}" })
+  names =
+    villages.map(it => FilterOption { value: it.id, label: places.full_name(it.name, it.district) })
   askers = Asker.all.map(it => FilterOption { value: it.name, label: wording.asker(it) })
   answers = Answer.all.map(it => FilterOption { value: it.name, label: wording.answer(it).english })
   columns: List<Column> = [
-    data_table.column("village", "Village", options: places),
+    data_table.column("village", "Village", options: names),
     data_table.column("date", "Date"),
     data_table.column("worker", "Worker"),
     data_table.column("counts_as", "Counts as", options: askers),
@@ -83,7 +77,7 @@ fn log_columns(villages: [ListedVillage], shows_workers: Bool) -> List<Column> {
 
 view Cell(row: LogRow, field: Text) {
   match field {
-    "village" => "{row.village}, {row.district}"
+    "village" => "{places.full_name(row.village, row.district)}"
     "date" => "{locale.date(row.date)}"
     "worker" => "{row.worker}"
     "counts_as" => <AskerLabel asker={row.counts_as}/>

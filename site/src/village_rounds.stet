@@ -6,15 +6,14 @@ import locale
 import time
 import extra/data_table
 import widgets/dialog
-import ../../share/comparison { Finding, Gap }
-import ../../share/survey { Question }
+import ../../share/comparison { Finding }
+import ../../share/places
 import ../../src/deliveries
 import ../../src/village_report { RoundReport, VillageReport }
 import ./delivery_dialog { DeliveryDialog, Destination }
-import ./gap_chart
+import ./gaps
 import ./round_days
 import ./verdicts
-import ./wording
 
 // What the page's address calls a round.
 pub fn id_of(report: RoundReport) -> Text {
@@ -42,13 +41,8 @@ fn Row.new(report: RoundReport) -> Row {
     finding: comparison.finding,
     distributors: comparison.distributors.interviews,
     independent: comparison.independent.interviews,
-    gap: describe_both(comparison.gap),
+    gap: gaps.describe_both(comparison.gap),
   }
-}
-
-fn describe_both(gap: Gap?) -> Text {
-  points = gap else return gap_chart.describe(none)
-  Question.all.map(it => "{wording.topic(it)}: {gap_chart.describe(points.on(it))}.").join(" ")
 }
 
 pub view Rounds(report: VillageReport, chosen_id: Text) {
@@ -75,7 +69,9 @@ pub view Rounds(report: VillageReport, chosen_id: Text) {
   </header>
   if @is_recording {
     <DeliveryDialog
-      villages={[Destination { id: @village.id, name: "{@village.name}, {@village.district}" }]}
+      villages={[
+        Destination { id: @village.id, name: places.full_name(@village.name, @village.district) },
+      ]}
       on.close={@is_recording = false}
     />
   }

@@ -3,8 +3,9 @@ import icons { Icon }
 import locale
 import ../../share/comparison { Comparison, least_interviews }
 import ../../src/village_report { VillageReport }
-import ./gap_chart { GapChart, Legend, Progress }
+import ./gap_chart { GapChart, Legend }
 import ./layout { Shell }
+import ./progress { Progress }
 import ./verdicts { ConflictInCounts }
 import ./village_answers { Answers, Needs }
 import ./village_editor { VillageEditor }

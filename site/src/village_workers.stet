@@ -2,7 +2,7 @@
 import calls
 import locale
 import widgets/dialog
-import ../../share/comparison { least_interviews, wide_gap }
+import ../../share/comparison { least_interviews }
 import ../../share/grounds { Grounds }
 import ../../share/survey { Question }
 import ../../src/distributors
@@ -10,8 +10,7 @@ import ../../src/people { Person }
 import ../../src/village_report { OwnGap, Worker }
 import ../../src/villages { ListedVillage }
 import ./badges { AskerLabel }
-import ./gap_chart
-import ./wording
+import ./gaps
 import ./worker_name { WorkerName }
 import ./worker_select { WorkerSelect }
 
@@ -101,10 +100,10 @@ view WorkerRow(village: ListedVillage, worker: Worker, team: List<Person>) {
 view OwnGapLine(gap: OwnGap) {
   <p class="own-gap">
     match gap {
-      :too_few => "{gap_chart.describe(none)} in the latest round."
+      :too_few => "{gaps.too_few} in the latest round."
       :points(points) => for question in Question.all {
-        <span class.stands-out={points.on(question).abs() >= wide_gap}>
-          "{wording.topic(question)}: {gap_chart.describe(points.on(question))}."
+        <span class.stands-out={gaps.stands_out(points.on(question))}>
+          {gaps.describe_on(points, question)}
         </span>
         " "
       }

@@ -5,6 +5,7 @@ import text_search
 import extra/data_table { DataTable, FilterOption }
 import widgets/combobox { Combobox }
 import ../../share/comparison { Finding }
+import ../../share/places
 import ../../src/findings { VillageFinding }
 import ../../src/villages
 import ./delivery_dialog { DeliveryDialog, Destination }
@@ -51,8 +52,8 @@ view VillagesScreen() at "/villages" in Shell {
   var delivering_to: List<Destination> = []
 
   fn ask_for_the_day() {
-    @delivering_to =
-      @table.selected_rows().map(it => Destination { id: it.id, name: "{it.name}, {it.district}" })
+    @delivering_to = @table.selected_rows()
+      .map(it => Destination { id: it.id, name: places.full_name(it.name, it.district) })
   }
 
   <title>"Villages"</title>
