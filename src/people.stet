@@ -4,7 +4,6 @@
 // Nothing here sets a password or an address, since whoever can do that can sign in as anyone, and
 // read what's private to them. People choose their own passwords, by a link that's mailed to them.
 import calls
-import unicode
 import extra/text_order
 import server/backend { After, Staff, Tx }
 import server/members
@@ -15,6 +14,7 @@ import ./account_mail
 import ./roles
 import ./roles { Role }
 import ./plainly
+import ./spelling
 import ./state { database, Posting, State }
 
 // If the role went to whoever joined first, a stranger could take over a new server. If no
@@ -52,29 +52,17 @@ export query list(staff: Staff) -> List<Person> {
   })
 
   var sharing = Map<Text, Int>()
-  for person in everyone { sharing.get_or_insert(visible_part(person.name), 0) += 1 }
+  for person in everyone {
+    sharing.get_or_insert(spelling.visible_part(person.name), 0) += 1
+  }
+
   for edit person in everyone {
-    person.has_namesake = sharing.get(visible_part(person.name)) != 1
+    person.has_namesake = sharing.get(spelling.visible_part(person.name)) != 1
   }
 
   text_order.sort_by(edit everyone, person => person.name)
   everyone
 }
-
-// Names are saved as they were typed, and nobody can tell two apart by what this leaves out.
-fn visible_part(name: Str) -> Text {
-  var visible = ""
-  for char in name.chars {
-    is_blank = char.is_space() or char == braille_blank
-    is_invisible =
-      unicode.category(char) is :control | :format or unicode.is_default_ignorable(char)
-    if not is_blank and not is_invisible { visible.push_char(char) }
-  }
-
-  visible
-}
-
-const braille_blank = '\u{2800}'
 
 // Adds a member, and mails them a link. Until they've used it, inviting them again sends a new one.
 // Checking the mail settings needs a port, which a transaction can't use. So this returns `After`,

@@ -8,6 +8,7 @@ import ./alphabetical
 import ./ids
 import ./plainly
 import ./rounds
+import ./spelling
 import ./state { Delivery, PlaceName, Posting, State, Village }
 
 pub data VillageDetails { name: PlaceName, district: PlaceName }
@@ -116,8 +117,8 @@ export mutation remove(_: Staff, edit db: State, edit tx: Tx, seen: Seen<ListedV
 
 fn checked_village(db: State, id: Str, details: VillageDetails) -> Village {
   village = Village {
-    name: tidy(details.name, "name"),
-    district: known_spelling(db, id, tidy(details.district, "district")),
+    name: checked_name(details.name, "name"),
+    district: known_spelling(db, id, checked_name(details.district, "district")),
   }
 
   if db.villages.find(it => it.place, village.place()) is some((other_id, other))
@@ -138,26 +139,6 @@ fn known_spelling(db: State, village_id: Str, district: PlaceName) -> PlaceName 
   district
 }
 
-// A pasted name may have odd spaces or invisible marks, which would make one place into two.
-fn tidy(typed: Str, field: Str) -> PlaceName {
-  chars = typed.chars.list()
-  var visible = ""
-  for at, char in chars {
-    if not is_invisible(char) or keeps_letters_apart(chars, at) { visible.push_char(char) }
-  }
-
-  PlaceName.of(unicode.words(visible).join(" "))
-    else fail calls.invalid("Enter a name.", field: field)
-}
-
-fn is_invisible(char: Char) -> Bool {
-  is_control = unicode.category(char) is :control and not char.is_space()
-  is_control or unicode.is_default_ignorable(char)
-}
-
-// In Urdu or Sindhi, a non-joiner between two letters is part of the spelling.
-fn keeps_letters_apart(chars: [Char], at: Int) -> Bool {
-  chars[at] == '\u{200c}'
-    and 0 < at < chars.size - 1
-    and [chars[at - 1], chars[at + 1]].all(char => unicode.script(char) is :arabic)
+fn checked_name(typed: Str, field: Str) -> PlaceName {
+  PlaceName.of(spelling.tidy(typed)) else fail calls.invalid("Enter a name.", field: field)
 }
