@@ -32,14 +32,7 @@ export query all(staff: Staff, db: State) -> List<OpenVisit> {
 
 // Gives the open visits that the viewer may see, with the soonest first.
 pub fn still_open(db: State, viewer: Viewer) -> List<OpenVisit> {
-  claim every visit in result {
-    is_independent(db, visit) and access.is_for(viewer, visit.worker_id)
-  }
-
-  claim every visit in result { counts_nothing_older(db, visit) }
-  claim every posting: Posting {
-    if access.is_for(viewer, posting.1) and is_still_owed(db, posting) { lists(result, posting) }
-  }
+  claim are_right_for(db, viewer, result)
 
   soonest_first(open_in_any_order(db, viewer))
 }
@@ -48,16 +41,9 @@ fn soonest_first(open: [OpenVisit]) -> List<OpenVisit> {
   open.sorted_by(visit => (visit.due.day_number(), visit.village.name[..]))
 }
 
+// This is apart from the sort so that it can claim its exact list, which privacy.stet relies on.
 fn open_in_any_order(db: State, viewer: Viewer) -> List<OpenVisit> {
-  claim every visit in result {
-    is_independent(db, visit) and access.is_for(viewer, visit.worker_id)
-  }
-
-  claim every visit in result { counts_nothing_older(db, visit) }
-  claim every posting: Posting {
-    if access.is_for(viewer, posting.1) and is_still_owed(db, posting) { lists(result, posting) }
-  }
-
+  claim are_right_for(db, viewer, result)
   claim if not viewer.is_coordinator { identical(result[..], open_visits(db, viewer.id)) }
 
   asked = access.asked_visits(db, viewer)
@@ -176,6 +162,15 @@ export mutation call_off(_: Staff, edit db: State, village_id: Text, worker_id: 
 
 // ## What the claims mean
 
+spec fn changes_one_visit(before: State, after: State, posting: Posting) -> Bool {
+  identical(after, State { ..before, visits: after.visits })
+    and after.visits.differs_only_at(before.visits, posting)
+}
+
+// ### The rule, exactly
+// `heard_since_asking` restates which interviews count, to fix each visit's progress to the number.
+// The proofs about privacy and about asking again need that.
+
 pub spec fn open_visits(db: State, worker_id: Str) -> [OpenVisit] {
   plainly.postings_of(db.visits, worker_id).filter_map(posting => open_visit(db, posting))
 }
@@ -212,9 +207,20 @@ spec fn heard_since_asking(db: State, posting: Posting, visit: Visit, round: Rou
   )
 }
 
-spec fn changes_one_visit(before: State, after: State, posting: Posting) -> Bool {
-  identical(after, State { ..before, visits: after.visits })
-    and after.visits.differs_only_at(before.visits, posting)
+// ### The harm that the rule prevents
+// A claim that restates a rule shares its mistakes. So these go by dates alone, as a coordinator
+// would: old interviews mustn't pass for a visit. `dated_since_asking` ignores when an interview
+// was entered, which makes it a limit on the progress and not the progress itself. Keep it apart
+// from `heard_since_asking`, or one slip would change both.
+
+spec fn are_right_for(db: State, viewer: Viewer, open: [OpenVisit]) -> Bool {
+  (every visit in open {
+    is_independent(db, visit) and access.is_for(viewer, visit.worker_id)
+  })
+    and (every visit in open { counts_nothing_older(db, visit) })
+    and every posting: Posting {
+      if access.is_for(viewer, posting.1) and is_still_owed(db, posting) { lists(open, posting) }
+    }
 }
 
 spec fn is_independent(db: State, visit: OpenVisit) -> Bool {
